@@ -1,0 +1,117 @@
+// What the planner has entered for one day. A plan may promise more than the station can deliver,
+// since it has to pass through such states while it's being filled in.
+import ./station { Lake, PerLake, Power, Station, Volume, max_power, max_volume }
+
+const max_inflow = 9_999_999
+
+// In m³ an hour. It's negative for a lake that loses more than it gains.
+pub type Inflow = Int where -max_inflow <= it <= max_inflow
+
+// `level` is the lake's volume as the day begins. There's no safe default for it.
+pub data Reading { level: Volume? = none, inflow: Inflow = 0 }
+
+pub type Service = pump | generate | standby
+
+// What one machine does for one hour. Standby is generation that the grid may call on, on top of
+// what's scheduled.
+pub data Duty { pump: Power = 0, generate: Power = 0, standby: Power = 0 }
+
+pub fn Duty.power(self, service: Service) -> edit Power {
+  match service {
+    :pump => @pump
+    :generate => @generate
+    :standby => @standby
+  }
+}
+
+// Returns whether the machine is already promised in the other direction.
+pub fn Duty.opposes(self, service: Service) -> Bool {
+  match service {
+    :pump => @generate > 0 or @standby > 0
+    :generate | :standby => @pump > 0
+  }
+}
+
+pub data Slot { hour: Size, machine: Size, service: Service }
+pub type Field = level(Lake) | inflow(Lake) | power(Slot)
+
+// The least and the most that can be entered.
+pub fn Field.range(self) -> (Int, Int) {
+  match self {
+    :level(_) => (0, max_volume)
+    :inflow(_) => (-max_inflow, max_inflow)
+    :power(_) => (0, max_power)
+  }
+}
+
+pub type Plan {
+  pub readonly station: Station,
+  pub readonly readings: PerLake<Reading>,
+  pub readonly hours: List<List<Duty>>,
+}
+  // Each hour has a duty for each of the station's machines.
+  claim every duties in @hours { duties.size == @station.machines.size }
+  // No machine pumps and generates in the same hour, even if its standby is called.
+  claim every duties in @hours {
+    every duty in duties { duty.pump == 0 or duty.generate + duty.standby == 0 }
+  }
+
+pub fn Plan.blank(take station: Station, hour_count: Size) -> Plan {
+  idle = List.filled(station.machines.size, Duty {})
+  Plan {
+    station,
+    readings: PerLake { upper: Reading {}, lower: Reading {} },
+    hours: List.filled(hour_count, idle),
+  }
+}
+
+pub fn Plan.has(self, field: Field) -> Bool {
+  :power(slot) = field else return true
+  slot.hour < @hours.size and slot.machine < @station.machines.size
+}
+
+pub fn Plan.has_levels(self) -> Bool {
+  @readings.upper.level is not none and @readings.lower.level is not none
+}
+
+// Returns none for a level that hasn't been entered.
+pub fn Plan.get(self, field: Field) -> Int? {
+  require @has(field)
+
+  match field {
+    :level(lake) => try @readings.at(lake).level
+    :inflow(lake) => @readings.at(lake).inflow
+    :power(slot) => @hours[slot.hour][slot.machine].power(slot.service)
+  }
+}
+
+pub type Refusal = out_of_range | both_directions
+
+pub fn Plan.set(edit self, field: Field, value: Int) {
+  require @has(field)
+
+  claim if succeeds {
+    @get(field) == value and differ_only_at(old self, self, field)
+  }
+
+  claim if fails { self == old self }
+
+  (least, most) = field.range()
+  if not least <= value <= most { fail Refusal.out_of_range }
+
+  match field {
+    :level(lake) => @readings.at(lake).level = value
+    :inflow(lake) => @readings.at(lake).inflow = value
+    :power(slot) => {
+      edit duty = @hours[slot.hour][slot.machine]
+      if value > 0 and duty.opposes(slot.service) { fail Refusal.both_directions }
+      duty.power(slot.service) = value
+    }
+  }
+}
+
+pub spec fn differ_only_at(a: Plan, b: Plan, field: Field) -> Bool {
+  a.station == b.station and a.hours.size == b.hours.size and every other: Field {
+    if other != field and a.has(other) { a.get(other) == b.get(other) }
+  }
+}

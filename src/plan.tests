@@ -1,0 +1,30 @@
+import ./samples { anna, berta, plan_with, small_station }
+
+test "a blank plan is idle, and has no levels" {
+  var plan = Plan.blank(small_station(), 24)
+  expect plan.get(berta(23, :standby)) == 0 and plan.get(:level(:upper)) is none
+  plan.set(:level(:upper), 0)
+  expect not plan.has_levels()
+  plan.set(:level(:lower), 0)
+  expect plan.has_levels()
+}
+
+test "a machine can't be promised in both directions, whichever comes first" {
+  output = each(Service.generate, Service.standby)
+  (first, second) = each((Service.pump, output), (output, Service.pump))
+  var plan = plan_with([(anna(3, first), 10)])
+  expect plan.set(anna(3, second), 1) fails :both_directions
+
+  plan.set(anna(3, second), 0)
+  plan.set(anna(4, second), 1)
+  plan.set(berta(3, second), 1)
+  plan.set(anna(3, first), 0)
+  plan.set(anna(3, second), 1)
+}
+
+test "a number outside its field's range is refused" {
+  var plan = plan_with([(:inflow(:lower), -9_999_999), (anna(0, :pump), 9_999)])
+  expect plan.set(:inflow(:lower), -10_000_000) fails :out_of_range
+  expect plan.set(anna(0, :pump), each(-1, 10_000)) fails :out_of_range
+  expect plan.set(:level(:upper), each(-1, 1_000_000_000)) fails :out_of_range
+}
