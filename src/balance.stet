@@ -31,3 +31,30 @@ pub spec fn volume(plan: Plan, lake: Lake, call: Call, elapsed: Int) -> Int {
     + reading.inflow
     + if lake is :upper { uphill } else { -uphill }
 }
+
+pub spec fn is_within_limits(plan: Plan, lake: Lake, call: Call, elapsed: Int) -> Bool {
+  limits = plan.station.lakes.at(lake)
+  limits.min_m3 <= volume(plan, lake, call, elapsed) <= limits.max_m3
+}
+
+pub spec fn lakes_hold(plan: Plan, elapsed: Int) -> Bool {
+  every lake: Lake, call: Call { is_within_limits(plan, lake, call, elapsed) }
+}
+
+pub spec fn is_within_rating(machine: Machine, duty: Duty) -> Bool {
+  duty.pump <= machine.pump.max_mw and duty.generate + duty.standby <= machine.turbine.max_mw
+}
+
+pub spec fn machines_hold(plan: Plan, hour: Int) -> Bool {
+  duties = plan.hours.get(hour) else return true
+  every index, duty in duties { is_within_rating(plan.station.machines[index], duty) }
+}
+
+// Every promise in the first `hour_count` hours can be kept.
+pub spec fn is_kept_for(plan: Plan, hour_count: Int) -> Bool {
+  plan.has_levels()
+    and lakes_hold(plan, 0)
+    and every hour in 0..hour_count { machines_hold(plan, hour) and lakes_hold(plan, hour + 1) }
+}
+
+pub spec fn can_be_kept(plan: Plan) -> Bool { is_kept_for(plan, plan.hours.size) }

@@ -1,0 +1,107 @@
+// Finds the first promise in a plan that can't be kept.
+import ./balance { Call }
+import ./forecast { Outlook }
+import ./plan { Duty, Plan, Service }
+import ./station { Lake, Limits, Machine, PerLake }
+
+pub type Bound = minimum | maximum
+
+// A lake is past one of its limits, by `m3`.
+pub data Overrun { lake: Lake, bound: Bound, m3: Int }
+
+pub type Cause = over_rating(machine: Size) | water(Call, Overrun)
+pub type Breach = no_level(Lake) | at_start(Overrun) | in_hour(Size, Cause)
+
+pub fn first_breach(plan: Plan) -> Breach? {
+  claim (result is none) == balance.can_be_kept(plan)
+  claim if result is some(breach) { is_first_breach(breach, plan) }
+
+  upper = plan.readings.upper.level else return :no_level(:upper)
+  lower = plan.readings.lower.level else return :no_level(:lower)
+  if first_overrun(plan.station.lakes, PerLake { upper, lower }) is some(overrun) {
+    return :at_start(overrun)
+  }
+
+  outlooks = forecast.forecast(plan) else panic("both levels are in")
+  for hour, outlook in outlooks {
+    invariant balance.is_kept_for(plan, hour)
+
+    if cause_in_hour(plan, hour, outlook) is some(cause) { return :in_hour(hour, cause) }
+  }
+
+  none
+}
+
+// Standby is blamed last, so that it's only named if the schedule alone would hold.
+fn cause_in_hour(plan: Plan, hour: Size, outlook: Outlook) -> Cause? {
+  require hour < plan.hours.size
+  proved require forecast.is_outlook_after(outlook, plan, hour + 1)
+
+  claim (result is none)
+    == (balance.machines_hold(plan, hour) and balance.lakes_hold(plan, hour + 1))
+  claim if result is some(cause) { is_cause(cause, plan, hour) }
+
+  for index, duty in plan.hours[hour] {
+    machine = plan.station.machines[index]
+    if spare_mw(machine, duty, :pump) < 0 or spare_mw(machine, duty, :generate) < 0 {
+      return :over_rating(index)
+    }
+  }
+
+  lakes = plan.station.lakes
+  if first_overrun(lakes, outlook.unused) is some(overrun) { return :water(:unused, overrun) }
+  :water(:full, try first_overrun(lakes, outlook.full))
+}
+
+// What's left of a machine's rating, which is negative if the duty exceeds it.
+pub fn spare_mw(machine: Machine, duty: Duty, service: Service) -> Int {
+  match service {
+    :pump => machine.pump.max_mw - duty.pump
+    :generate | :standby => machine.turbine.max_mw - duty.generate - duty.standby
+  }
+}
+
+fn first_overrun(lakes: PerLake<Limits>, volumes: PerLake<Int>) -> Overrun? {
+  overrun_of(:upper, lakes.upper, volumes.upper) else overrun_of(:lower, lakes.lower, volumes.lower)
+}
+
+fn overrun_of(lake: Lake, limits: Limits, volume: Int) -> Overrun? {
+  if volume < limits.min_m3 {
+    return Overrun { lake, bound: :minimum, m3: limits.min_m3 - volume }
+  }
+
+  if volume > limits.max_m3 {
+    return Overrun { lake, bound: :maximum, m3: volume - limits.max_m3 }
+  }
+
+  none
+}
+
+// The breach is real, and nothing goes wrong before it.
+spec fn is_first_breach(breach: Breach, plan: Plan) -> Bool {
+  match breach {
+    :no_level(lake) => plan.readings.at(lake).level is none
+    :at_start(overrun) => is_overrun(overrun, plan, :unused, 0)
+    :in_hour(hour, cause) => balance.is_kept_for(plan, hour) and is_cause(cause, plan, hour)
+  }
+}
+
+spec fn is_cause(cause: Cause, plan: Plan, hour: Int) -> Bool {
+  duties = plan.hours.get(hour) else return false
+  match cause {
+    :over_rating(index) => index < duties.size
+      and not balance.is_within_rating(plan.station.machines[index], duties[index])
+    :water(:unused, overrun) => is_overrun(overrun, plan, :unused, hour + 1)
+    :water(:full, overrun) => is_overrun(overrun, plan, :full, hour + 1)
+      and every lake: Lake { balance.is_within_limits(plan, lake, :unused, hour + 1) }
+  }
+}
+
+spec fn is_overrun(overrun: Overrun, plan: Plan, call: Call, elapsed: Int) -> Bool {
+  limits = plan.station.lakes.at(overrun.lake)
+  volume = balance.volume(plan, overrun.lake, call, elapsed)
+  overrun.m3 > 0 and match overrun.bound {
+    :minimum => volume == limits.min_m3 - overrun.m3
+    :maximum => volume == limits.max_m3 + overrun.m3
+  }
+}

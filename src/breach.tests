@@ -1,0 +1,54 @@
+import ./samples { anna, berta, plan_with, small_station }
+
+fn water(hour: Size, call: Call, lake: Lake, bound: Bound, m3: Int) -> Breach {
+  :in_hour(hour, :water(call, Overrun { lake, bound, m3 }))
+}
+
+test "the day has to start from levels that are entered, and within the limits" {
+  var plan = Plan.blank(small_station(), 24)
+  expect first_breach(plan) == :no_level(:upper)
+  plan.set(:level(:upper), 99)
+  expect first_breach(plan) == :no_level(:lower)
+  plan.set(:level(:lower), 1200)
+  expect first_breach(plan) == :at_start(Overrun { lake: :upper, bound: :minimum, m3: 1 })
+  plan.set(:level(:upper), 100)
+  expect first_breach(plan) is none
+}
+
+test "a lake may reach its limit, but not pass it by one cubic metre" {
+  var plan = plan_with([(anna(22, :generate), 50), (anna(23, :generate), 50)])
+  expect first_breach(plan) is none
+  plan.set(:level(:upper), 499)
+  expect first_breach(plan) == water(23, :unused, :upper, :minimum, 1)
+}
+
+test "standby in the morning can break a promise in the evening" {
+  plan = plan_with([(berta(6, :standby), 30), (anna(18, :generate), 50)])
+  expect first_breach(plan) == water(18, :full, :upper, :minimum, 10)
+}
+
+test "standby needs room in the lower lake, as well as water in the upper" {
+  plan = plan_with([(:level(:lower), 1190), (anna(2, :standby), 3)])
+  expect first_breach(plan) == water(2, :full, :lower, :maximum, 2)
+}
+
+test "pumping can't count on standby being called to make room for it" {
+  plan = plan_with([(:level(:upper), 990), (anna(0, :standby), 50), (anna(1, :pump), 10)])
+  expect first_breach(plan) == water(1, :unused, :upper, :maximum, 20)
+}
+
+test "water that comes back later doesn't mend an earlier hour" {
+  plan = plan_with([(:level(:lower), 60), (anna(4, :pump), 10), (anna(5, :generate), 50)])
+  expect first_breach(plan) == water(4, :unused, :lower, :minimum, 20)
+}
+
+test "inflow alone can overfill a lake" {
+  expect first_breach(plan_with([(:inflow(:upper), 50)]))
+    == water(10, :unused, :upper, :maximum, 50)
+}
+
+test "generation and standby share the turbine's rating, and the pump has its own" {
+  expect first_breach(plan_with([(berta(7, :generate), 20), (berta(7, :standby), 11)]))
+    == :in_hour(7, :over_rating(1))
+  expect first_breach(plan_with([(anna(9, :pump), 41)])) == :in_hour(9, :over_rating(0))
+}
