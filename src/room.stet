@@ -1,0 +1,117 @@
+// Works out what a field can hold while the rest of the plan stays as it is. Each volume changes in
+// proportion to each field, so every limit gives a bound, and the room is what all of them allow.
+import ./balance { Call }
+import ./breach
+import ./forecast { Outlook }
+import ./plan { Duty, Field, Plan, Service, Slot, differ_only_at }
+import ./station { Lake, Machine }
+
+part room_proof
+
+// The changes to a field, from `least` to `most`, that respect every limit which the field bears
+// on. In a plan that can't be kept, these may leave out 0, or there may be none.
+pub data Room { least: Int, most: Int }
+
+pub fn Room.is_empty(self) -> Bool { @least > @most }
+
+spec fn Room.allows(self, change: Int) -> Bool { @least <= change <= @most }
+
+fn Room.within(self, other: Room) -> Room {
+  Room { least: max(@least, other.least), most: min(@most, other.most) }
+}
+
+// Returns none until both levels are entered.
+pub fn room_for(plan: Plan, field: Field) -> Room? {
+  require plan.has(field)
+
+  claim (result is not none) == plan.has_levels()
+  claim if result is some(found) { is_room_for(found, plan, field) }
+
+  outlooks = try forecast.forecast(plan)
+  var room = own_room(plan, field, try plan.get(field))
+  for hour, outlook in outlooks {
+    invariant every change: Int { room.allows(change) == fits_for(plan, field, change, hour) }
+
+    room = room.narrowed(plan, field, outlook, :upper, :unused, hour + 1)
+    room = room.narrowed(plan, field, outlook, :upper, :full, hour + 1)
+    room = room.narrowed(plan, field, outlook, :lower, :unused, hour + 1)
+    room = room.narrowed(plan, field, outlook, :lower, :full, hour + 1)
+  }
+
+  room
+}
+
+// The limits on the field's own value, before any water has moved.
+fn own_room(plan: Plan, field: Field, value: Int) -> Room {
+  match field {
+    :level(lake) => {
+      limits = plan.station.lakes.at(lake)
+      Room { least: limits.min_m3 - value, most: limits.max_m3 - value }
+    }
+    :inflow(_) => Room { least: field.range().0 - value, most: field.range().1 - value }
+    :power(slot) => {
+      duty = plan.hours[slot.hour][slot.machine]
+      spare = breach.spare_mw(plan.station.machines[slot.machine], duty, slot.service)
+      Room { least: -value, most: if duty.opposes(slot.service) { 0 } else { spare } }
+    }
+  }
+}
+
+// Leaves out the changes that would put this one volume outside its lake's limits.
+fn Room.narrowed(
+  self,
+  plan: Plan,
+  field: Field,
+  outlook: Outlook,
+  lake: Lake,
+  call: Call,
+  elapsed: Size,
+) -> Room {
+  require plan.has(field)
+  proved require forecast.is_outlook_after(outlook, plan, elapsed)
+
+  claim every change: Int {
+    result.allows(change)
+      == (@allows(change) and fits_lake(plan, field, change, lake, call, elapsed))
+  }
+
+  limits = plan.station.lakes.at(lake)
+  water_left = outlook.volume(lake, call) - limits.min_m3
+  space_left = limits.max_m3 - outlook.volume(lake, call)
+  gain = gain_per_unit(plan, field, lake, call, elapsed)
+  if gain > 0 { return @within(steps_within(water_left, space_left, gain)) }
+  if gain < 0 { return @within(steps_within(space_left, water_left, -gain)) }
+  self
+}
+
+// The numbers of whole steps that go no more than `behind` back, and no more than `ahead` forward.
+fn steps_within(behind: Int, ahead: Int, step: Int) -> Room {
+  require step > 0
+
+  claim every change: Int { result.allows(change) == (-behind <= change * step <= ahead) }
+
+  Room { least: -behind.floor_div(step), most: ahead.floor_div(step) }
+}
+
+// How much more a lake holds after this many hours, for each unit that's added to the field.
+fn gain_per_unit(plan: Plan, field: Field, lake: Lake, call: Call, elapsed: Int) -> Int {
+  require plan.has(field)
+
+  match field {
+    :level(own) => if own == lake { 1 } else { 0 }
+    :inflow(own) => if own == lake { elapsed } else { 0 }
+    :power(slot) => {
+      if elapsed <= slot.hour { return 0 }
+      uphill = uphill_per_mw(plan.station.machines[slot.machine], slot.service, call)
+      if lake is :upper { uphill } else { -uphill }
+    }
+  }
+}
+
+fn uphill_per_mw(machine: Machine, service: Service, call: Call) -> Int {
+  match service {
+    :pump => machine.pump.m3_per_mwh
+    :generate => -machine.turbine.m3_per_mwh
+    :standby => if call is :full { -machine.turbine.m3_per_mwh } else { 0 }
+  }
+}
