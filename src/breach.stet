@@ -1,7 +1,7 @@
 // Finds the first promise in a plan that can't be kept.
 import ./balance { Call }
 import ./forecast { Outlook }
-import ./plan { Duty, Plan, Service }
+import ./plan { Duty, Plan, Service, Slot }
 import ./station { Lake, Limits, Machine, PerLake }
 
 pub type Bound = minimum | maximum
@@ -75,6 +75,27 @@ fn overrun_of(lake: Lake, limits: Limits, volume: Int) -> Overrun? {
   }
 
   none
+}
+
+// Returns the hour's first promise that adds to this cause. There's none if inflow alone takes the
+// lake over its limit.
+pub fn slot_to_blame(plan: Plan, hour: Size, cause: Cause) -> Slot? {
+  for service in suspects(cause) {
+    for machine, duty in plan.hours[hour] {
+      if cause is :over_rating(overloaded) and machine != overloaded { continue }
+      if duty.power(service) > 0 { return Slot { hour, machine, service } }
+    }
+  }
+
+  none
+}
+
+fn suspects(cause: Cause) -> List<Service> {
+  :water(call, overrun) = cause else return [:standby, :generate, :pump]
+  match (overrun.lake, overrun.bound) {
+    (:upper, :maximum) | (:lower, :minimum) => [:pump]
+    else => if call is :full { [:standby, :generate] } else { [:generate] }
+  }
 }
 
 // The breach is real, and nothing goes wrong before it.

@@ -1,0 +1,28 @@
+import ./samples { anna, berta, plan_with }
+
+fn field_after(moves: [Move]) -> Field {
+  plan = plan_with([])
+  var cursor = Cursor {}
+  for move in moves { cursor.move(move, plan) }
+  cursor.field
+}
+
+test "going onward visits each reading, and then goes down the hours" {
+  expect [1, 2, 3, 4, 5].map(count => field_after(List.filled(count, Move.onward)))
+    == [:inflow(:upper), :level(:lower), :inflow(:lower), anna(0, :pump), anna(1, :pump)]
+}
+
+test "left and right cross from one machine to the next" {
+  expect field_after([:bottom, :right, :right, :right]) == berta(23, :pump)
+  expect field_after([:bottom, :next_machine, :left, :page_up]) == anna(17, :standby)
+  expect field_after([:bottom, :right, :next_machine, :next_machine]) == anna(23, :generate)
+}
+
+test "the column is kept during a visit to the readings" {
+  expect field_after([:page_down, :next_machine, :up]) == :level(:lower)
+  expect field_after([:page_down, :next_machine, :up, :down]) == berta(0, :pump)
+}
+
+test "no moves lead off the form" (moves: List<Move>) {
+  expect plan_with([]).has(field_after(moves))
+}

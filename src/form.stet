@@ -1,0 +1,141 @@
+// The plan as it's being edited, and what the planner can do to it. Nothing here uses the screen or
+// the disk.
+import ./breach
+import ./cursor { Cursor, Move }
+import ./plan { Field, Plan, Refusal, Slot }
+import ./room
+
+pub type Action =
+  | type_text(Text)
+  | backspace
+  | cancel
+  | move(Move)
+  | clear
+  | repeat_previous_hour
+  | use_all_room
+  | undo
+  | go_to_breach
+
+// The plan as it was before `field` was changed.
+type Change { before: Frozen<Plan>, field: Field }
+
+pub type Form {
+  pub readonly plan: Plan,
+  pub readonly cursor: Cursor = Cursor {},
+  // What has been typed in the selected field, and isn't yet part of the plan.
+  pub readonly typed: Text = "",
+  // Why the last action was refused, if it was.
+  pub readonly complaint: Text? = none,
+  history: List<Change> = [],
+}
+
+type Complaint { text: Text }
+
+pub fn Form.new(take plan: Plan) -> Form { Form { plan } }
+
+pub fn Form.is_typing(self) -> Bool { not @typed.is_empty() }
+
+pub fn Form.apply(edit self, action: Action) {
+  @complaint = none
+  @perform(action) catch refused { @complaint = refused.text }
+}
+
+// Enters whatever has been typed. Returns false, with a complaint, if that's refused.
+pub fn Form.finish_typing(edit self) -> Bool {
+  @complaint = none
+  @enter_typed() catch refused { @complaint = refused.text }
+  @complaint is none
+}
+
+fn Form.perform(edit self, action: Action) {
+  match action {
+    :type_text(text) => @typed.add(text)
+    :backspace => _ = @typed.pop()
+    :cancel => @typed.clear()
+    :move(move) => {
+      @enter_typed()
+      @cursor.move(move, @plan)
+    }
+    :clear => @enter(0)
+    :repeat_previous_hour => @enter_and_go_on(@previous_hour())
+    :use_all_room => @enter_and_go_on(@most_that_fits())
+    :undo => @undo()
+    :go_to_breach => @go_to_breach()
+  }
+}
+
+fn Form.enter_typed(edit self) {
+  if not @is_typing() { return }
+  @enter(whole_number(@typed) else fail Complaint { text: "\"{@typed}\" isn't a whole number." })
+}
+
+// Commas are taken only between thousands, so that 12,5 can't turn into 125.
+fn whole_number(typed: Str) -> Int? {
+  text = typed.trim()
+  number = try text.replace(",", "").to_int()
+  if text.contains(",") and text != number.with_commas() { none } else { number }
+}
+
+fn Form.enter(edit self, value: Int) {
+  field = @cursor.field
+  if @plan.get(field) != value {
+    before = Frozen.of(@plan)
+    @plan.set(field, value) catch refusal { fail Complaint { text: explain(refusal, field) } }
+    @history.push(Change { before, field })
+  }
+
+  @typed.clear()
+}
+
+fn explain(refusal: Refusal, field: Field) -> Text {
+  (least, most) = field.range()
+  match refusal {
+    :out_of_range => "This field takes {least.with_commas()} to {most.with_commas()}."
+    :both_directions => "A machine can't pump in an hour when it generates or is on standby."
+  }
+}
+
+fn Form.enter_and_go_on(edit self, value: Int) {
+  @enter(value)
+  @cursor.move(:onward, @plan)
+}
+
+fn Form.previous_hour(self) -> Int {
+  if @cursor.field is :power(slot) and slot.hour > 0 {
+    return @plan.hours[slot.hour - 1][slot.machine].power(slot.service)
+  }
+
+  fail Complaint { text: "There's no earlier hour to repeat." }
+}
+
+fn Form.most_that_fits(self) -> Int {
+  :power(slot) = @cursor.field else fail Complaint { text: "A level or an inflow has to be typed." }
+  found = room.room_for(@plan, @cursor.field)
+    else fail Complaint { text: "Enter both levels first." }
+  most = @plan.hours[slot.hour][slot.machine].power(slot.service) + found.most
+  if most < 0 {
+    fail Complaint { text: "Nothing fits here until another field changes." }
+  }
+
+  most
+}
+
+fn Form.undo(edit self) {
+  change = @history.pop() else fail Complaint { text: "There's nothing to undo." }
+  @typed.clear()
+  @plan = change.before
+  @cursor.select(change.field)
+}
+
+fn Form.go_to_breach(edit self) {
+  @enter_typed()
+  found = breach.first_breach(@plan) else fail Complaint { text: "No promise is broken." }
+  @cursor.select(match found {
+    :no_level(lake) => :level(lake)
+    :at_start(overrun) => :level(overrun.lake)
+    :in_hour(hour, cause) => match breach.slot_to_blame(@plan, hour, cause) {
+      some(slot) => :power(slot)
+      none => @cursor.in_hour(hour)
+    }
+  })
+}

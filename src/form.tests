@@ -1,0 +1,92 @@
+import ./samples { anna, berta, plan_with, small_station }
+
+fn form_at(field: Field, entries: [(Field, Int)] = []) -> Form {
+  var form = Form.new(plan_with(entries))
+  form.cursor.select(field)
+  form
+}
+
+fn Form.submit(edit self, text: Str) {
+  @apply(:type_text(text))
+  @apply(:move(:onward))
+}
+
+test "leaving a field enters what was typed there" {
+  var form = form_at(anna(0, :pump))
+  form.apply(:type_text("129"))
+  form.apply(:backspace)
+  expect form.plan.get(anna(0, :pump)) == 0
+  form.apply(:move(each(Move.all)))
+  expect form.plan == plan_with([(anna(0, :pump), 12)]) and not form.is_typing()
+}
+
+test "only whole numbers are taken" {
+  expect whole_number("1,200,000") == 1_200_000 and whole_number(" -040 ") == -40
+  expect whole_number(each("12,5", "12.5", "1.200", "0,500", "1e3", "-", "5 5", "9".repeat(30)))
+    is none
+}
+
+test "an entry that's refused stays, to be corrected or canceled" {
+  var form = form_at(anna(3, :standby), [(anna(3, :pump), 10)])
+  (typed, reason) = each(("1.5", "whole number"), ("-1", "0 to 9,999"), ("5", "can't pump"))
+  form.submit(typed)
+  expect form.complaint?.contains(reason) == true and not form.finish_typing()
+  expect form.typed == typed and form.cursor.field == anna(3, :standby)
+  form.apply(:cancel)
+  expect form.finish_typing() and form.plan == plan_with([(anna(3, :pump), 10)])
+}
+
+test "an hour can repeat the one before it" {
+  var form = form_at(anna(0, :pump))
+  form.apply(:repeat_previous_hour)
+  expect form.complaint == "There's no earlier hour to repeat."
+  form.submit("7")
+  form.apply(:repeat_previous_hour)
+  expect form.plan == plan_with([(anna(0, :pump), 7), (anna(1, :pump), 7)])
+  expect form.cursor.field == anna(2, :pump)
+}
+
+test "using all the room stops when the water runs out" {
+  var form = form_at(berta(0, :generate))
+  for _ in 0..3 { form.apply(:use_all_room) }
+  expect form.plan == plan_with([(berta(0, :generate), 30), (berta(1, :generate), 27)])
+}
+
+test "using all the room cuts back a promise that's too large, if that's enough" {
+  var form = form_at(anna(0, :generate), [(anna(1, :generate), 500)])
+  form.apply(:use_all_room)
+  expect form.complaint == "Nothing fits here until another field changes."
+  form.apply(:move(:down))
+  form.apply(:use_all_room)
+  expect form.plan == plan_with([(anna(1, :generate), 50)])
+}
+
+test "the cursor can go to the promise that breaks" {
+  (entries, blamed): (List<(Field, Int)>, Field) = each(
+    ([(berta(6, :standby), 30), (anna(18, :generate), 50)], anna(18, :generate)),
+    ([(anna(9, :generate), 50), (berta(9, :standby), 30)], berta(9, :standby)),
+    ([(anna(2, :pump), 5), (berta(2, :pump), 21)], berta(2, :pump)),
+    ([(:level(:lower), 50), (anna(4, :generate), 1), (berta(4, :pump), 9)], berta(4, :pump)),
+    ([(:inflow(:upper), 50)], anna(10, :pump)),
+    ([(:level(:lower), 0)], :level(:lower)),
+  )
+  var form = form_at(:level(:upper), entries)
+  form.apply(:go_to_breach)
+  expect form.cursor.field == blamed
+}
+
+type Step = act(Action) | number(u8)
+
+test "whatever is done can be undone" (steps: List<Step>, has_levels: Bool) {
+  start = if has_levels { plan_with([], 3) } else { Plan.blank(small_station(), 3) }
+  var form = Form.new(start)
+  for step in steps {
+    match step {
+      :act(action) => form.apply(action)
+      :number(number) => form.submit("{number}")
+    }
+  }
+
+  for _ in steps { form.apply(:undo) }
+  expect form.plan == start
+}
