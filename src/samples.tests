@@ -1,4 +1,7 @@
 // A station whose numbers are small enough to check by hand, and plans for it.
+import time
+import tzdata
+import ./day { Day }
 import ./plan { Field, Plan, Service, Slot }
 import ./station { Limits, Machine, PerLake, Rating, Station }
 
@@ -36,3 +39,11 @@ pub fn plan_with(entries: [(Field, Int)], hour_count: Size = 24) -> Plan {
   for (field, value) in entries { made.set(field, value) }
   made
 }
+
+pub fn alpine_day(date: Str) -> Day {
+  time_zone = tzdata.load("Europe/Zurich") else panic("that's a zone")
+  Day.of(time.Date.parse(date) else panic("that's a date"), time_zone)
+    else panic("it has whole hours")
+}
+
+pub fn winter_day() -> Day { alpine_day("2027-01-09") }

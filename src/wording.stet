@@ -1,0 +1,89 @@
+// Puts breaches, fields and their room into the planner's words.
+import ./breach { Breach, Cause, Overrun }
+import ./day { Day }
+import ./plan { Field, Plan, Service, Slot }
+import ./room
+
+// A headline, and a line that explains it.
+pub data Verdict { headline: Text, reason: Text }
+
+pub fn verdict(plan: Plan, day: Day, found: Breach?) -> Verdict {
+  match found {
+    none => Verdict {
+      headline: "Every promise can be kept.",
+      reason: "Both lakes stay within their limits, whether or not standby is called.",
+    }
+    some(:no_level(lake)) => Verdict {
+      headline: "The {lake.name} lake's level is missing.",
+      reason: "Enter what it will hold when the day begins.",
+    }
+    some(:at_start(overrun)) => Verdict {
+      headline: "The day can't start from these levels.",
+      reason: "The {overrun.lake.name} lake is {excess(overrun)}.",
+    }
+    some(:in_hour(hour, cause)) => Verdict {
+      headline: "Can't keep {day.hours[hour].label}: {promise(plan, hour, cause)}.",
+      reason: reason(plan, hour, cause),
+    }
+  }
+}
+
+fn promise(plan: Plan, hour: Size, cause: Cause) -> Text {
+  slot = breach.slot_to_blame(plan, hour, cause) else return "the plan doesn't offset the inflow"
+  mw = plan.hours[hour][slot.machine].power(slot.service)
+  "{mw} MW of {service_name(slot.service)} on {plan.station.machines[slot.machine].name}"
+}
+
+fn reason(plan: Plan, hour: Size, cause: Cause) -> Text {
+  match cause {
+    :water(:unused, overrun) => "The {overrun.lake.name} lake would end the hour {excess(overrun)}."
+    :water(:full, overrun) =>
+      "With all standby called, the {overrun.lake.name} lake would be {excess(overrun)}."
+    :over_rating(index) => {
+      machine = plan.station.machines[index]
+      duty = plan.hours[hour][index]
+      if duty.pump > 0 { return "Its pump is rated for {machine.pump.max_mw} MW." }
+      "Generation and standby come to {duty.generate + duty.standby} MW, and its turbine is rated for {machine.turbine.max_mw} MW."
+    }
+  }
+}
+
+fn excess(overrun: Overrun) -> Text {
+  side = if overrun.bound is :minimum { "below" } else { "above" }
+  "{overrun.m3.with_commas()} m³ {side} its {overrun.bound.name}"
+}
+
+table service_name(service: Service) -> Str {
+  :pump     => "pumping"
+  :generate => "generation"
+  :standby  => "standby"
+}
+
+pub fn field_name(plan: Plan, day: Day, field: Field) -> Text {
+  match field {
+    :level(lake) => "Level of the {lake.name} lake"
+    :inflow(lake) => "Inflow to the {lake.name} lake"
+    :power(Slot { hour, machine, service }) => {
+      "{plan.station.machines[machine].name}, {service_name(service)} at {day.hours[hour].label}"
+    }
+  }
+}
+
+pub table unit(field: Field) -> Str {
+  :level(_)  => "m³"
+  :inflow(_) => "m³/h"
+  :power(_)  => "MW"
+}
+
+// Says what the field can hold.
+pub fn advice(plan: Plan, field: Field) -> Text {
+  (some(found), some(value)) =
+    (room.room_for(plan, field), plan.get(field)) else return "type a whole number of {unit(field)}"
+
+  if field is :power(slot) and plan.hours[slot.hour][slot.machine].opposes(slot.service) {
+    return "the machine is promised the other way in this hour"
+  }
+
+  if found.is_empty() { return "this field alone can't mend the plan" }
+  "{(value + found.least).with_commas()} to {(value + found.most).with_commas()} {unit(field)} fits"
+}

@@ -1,0 +1,44 @@
+import ./samples { anna, berta, plan_with, small_station, winter_day }
+
+fn said(entries: [(Field, Int)]) -> List<Text> {
+  plan = plan_with(entries)
+  Verdict { headline, reason: why } = verdict(plan, winter_day(), breach.first_breach(plan))
+  [headline, why]
+}
+
+test "a broken promise is named with its hour, its machine and the shortfall" {
+  expect said([(anna(9, :generate), 50), (berta(9, :standby), 30)]) == [
+    "Can't keep 09:00: 30 MW of standby on Berta.",
+    "With all standby called, the upper lake would be 10 m³ below its minimum.",
+  ]
+  expect said([(:level(:upper), 990), (anna(1, :pump), 10)]) == [
+    "Can't keep 01:00: 10 MW of pumping on Anna.",
+    "The upper lake would end the hour 20 m³ above its maximum.",
+  ]
+}
+
+test "no machine is blamed for what the inflow does" {
+  expect said([(:inflow(:lower), -100), (anna(4, :generate), 1)]) == [
+    "Can't keep 04:00: the plan doesn't offset the inflow.",
+    "The lower lake would end the hour 46 m³ below its minimum.",
+  ]
+}
+
+test "a machine's rating is quoted when it's exceeded" {
+  expect said([(anna(0, :pump), 41)])[1] == "Its pump is rated for 40 MW."
+  expect said([(berta(0, :generate), 20), (berta(0, :standby), 11)])[1]
+    == "Generation and standby come to 31 MW, and its turbine is rated for 30 MW."
+}
+
+test "a level that's out from the start is reported as that" {
+  expect said([(:level(:lower), 2500)])[1] == "The lower lake is 1,300 m³ above its maximum."
+}
+
+test "the advice gives the values that fit, or the reason that none does" {
+  plan = plan_with([(berta(6, :standby), 30), (anna(18, :generate), 50)])
+  expect advice(plan, anna(2, :pump)) == "4 to 40 MW fits"
+  expect advice(plan, :level(:upper)) == "510 to 1,000 m³ fits"
+  expect advice(plan, anna(2, :generate)) == "this field alone can't mend the plan"
+  expect advice(plan, berta(6, :pump)) == "the machine is promised the other way in this hour"
+  expect advice(Plan.blank(small_station(), 24), :inflow(:upper)) == "type a whole number of m³/h"
+}
