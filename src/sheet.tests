@@ -1,0 +1,47 @@
+import ./samples { alpine_day, anna, berta, plan_with, small_station, winter_day }
+import ./station { PerLake, Station }
+
+fn texts(lines: [Line]) -> List<Text> { lines.map(line => line.map(run => run.text).join("")) }
+
+test "each reading has its room beside it" {
+  expect texts(readings(Form.new(plan_with([(:inflow(:upper), 10)])))) == [
+    " Lake     Level, m³ room                     Inflow, m³/h room",
+    " Upper          500 -400 +260                          10 -26 +10",
+    " Lower          500 -450 +700                           0 -18 +29",
+  ]
+}
+
+test "each hour shows its fields, their room and both lakes" {
+  plan = plan_with([(anna(0, :pump), 10), (berta(1, :standby), 30), (anna(2, :generate), 60)])
+  expect texts(hours(Form.new(plan), winter_day(), 2, 80, 6)) == [
+    "        Anna (1 of 2), MW                 Upper lake, m³  Lower lake, m³",
+    " Hour   Pump room   Gen room  Stby room   lowest highest  lowest highest",
+    " Limit    40         50 with standby         100   1,000      50   1,200",
+    " 00:00    10 +30      0 ×        0 ×         530     530     470     470",
+    " 01:00     0 +40      0 +0       0 +0        320     530     470     680",
+    "!02:00     0 ×       60 -10      0 +0        !80     290     710     920",
+  ]
+}
+
+test "the table follows the cursor, and shows more machines on a wider screen" {
+  var form = Form.new(plan_with([], 25))
+  form.apply(:move(:bottom))
+  form.apply(:move(:next_machine))
+  narrow = texts(hours(form, alpine_day("2027-10-31"), none, 80, 5))
+  expect narrow[0].contains("Berta") and not narrow[0].contains("Anna")
+  expect narrow[3].starts_with(" 22:00") and narrow[4].starts_with(" 23:00")
+
+  wide = texts(hours(form, alpine_day("2027-10-31"), none, 120, 50))
+  expect wide.size == 3 + 25 and wide[0].contains("Anna") and wide[0].contains("Berta")
+}
+
+test "the largest lakes fit in 80 columns" {
+  limits = Limits { min_m3: 0, max_m3: station.max_volume }
+  var plan =
+    Plan.blank(Station { ..small_station(), lakes: PerLake { upper: limits, lower: limits } }, 24)
+  for lake in Lake.all { plan.set(:level(lake), 500_000_000) }
+  form = Form.new(plan)
+  lines = texts(readings(form) + hours(form, winter_day(), none, 80, 10))
+  expect lines.all(line => unicode.display_width(line) <= 80)
+  expect lines.last()?.ends_with(" 500000000 500000000") == true
+}
