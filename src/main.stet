@@ -4,10 +4,13 @@
 import cli
 import io
 import screen_io { ScreenIo }
+import system
 import terminal
 import time
 import extra/term_ui as ui
 import ./app { App }
+import ./draft
+import ./folder { Folder }
 import ./view
 
 // Plans a day for the station that FOLDER/station.json describes, and saves its declaration there.
@@ -36,12 +39,23 @@ fn run_on_screen(edit app: App) -> ui.Ending {
 
 fn main() -> u8 {
   options = cli.read<Options>("declare") catch e { return cli.report(e) }
-  var app = App.open(options.folder.path(), options.date, Clock.now()) catch e {
+  folder = Folder { path: options.folder.path() }
+  _lock = folder.lock() catch e { return io.report(1, "declare: {e}") }
+  var app = App.open(folder, options.date, Clock.now()) catch e {
     return io.report(1, "declare: {e}")
   }
 
   ending = run_on_screen(edit app) catch e {
     return io.report(1, "declare: can't use the terminal: {e}")
+  }
+
+  as_cleanup(() => app.save_draft())
+  if app.draft_failure is some(why) {
+    Console.print(draft.encode(app.form.plan))
+    return io.report(
+      1,
+      "declare: can't save the draft, so it's printed above: {system.unquoted_line(why)}",
+    )
   }
 
   match ending {

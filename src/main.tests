@@ -1,6 +1,8 @@
 // These tests run the real main on a simulated machine, and type into its terminal.
 import extra/tui
-import server/scenarios { HostProcess, becomes_true, run_command, start_command, write_file }
+import server/scenarios {
+  HostProcess, becomes_true, main_host, read_file, run_command, start_command, write_file,
+}
 
 const example_station: Str = embed "../example/station.json"
 const arguments = "pass --date 2027-01-09"
@@ -75,5 +77,51 @@ test "it says what keeps it from starting" with scenarios {
     expect refusal().contains("machines[0].pump.m3_per_mwh")
     expect run_command("nowhere").stderr.contains("no such file or folder")
     expect run_command("pass --date 2027-02-30").exit_code == 2
+  })
+}
+
+test "entries come back after a kill, and so does one that's typed just before quitting"
+    with scenarios {
+  at_station(() => {
+    first = open_form()
+    press(first, "{readings}{right}151\r", "Can't keep 00:00")
+    first.signal(:kill)
+    _ = first.wait_for_exit(5s)
+
+    second = open_form()
+    press(second, "1234567", "Can't keep 00:00")
+    quit(second)
+
+    third = open_form()
+    press(third, "", "1,234,567")
+    quit(third)
+  })
+}
+
+test "a second form for the station is kept out while the first is open" with scenarios {
+  at_station(() => {
+    first = open_form()
+    expect refusal() == "declare: this station's form is already open somewhere else\n"
+    press(first, readings, "Every promise can be kept")
+    quit(first)
+  })
+}
+
+test "a draft that can't be read is left alone" with scenarios {
+  at_station(() => {
+    write_file("pass/drafts/2027-01-09.json", "torn")
+    expect refusal().starts_with("declare: drafts/2027-01-09.json: ")
+    expect read_file("pass/drafts/2027-01-09.json") == "torn"
+  })
+}
+
+test "a draft that can't be saved is printed at the end" with scenarios {
+  at_station(() => {
+    process = open_form()
+    main_host().edit_disk((edit disk) => disk.free_bytes = 0)
+    press(process, readings, "The draft isn't saved")
+    process.type_text("q")
+    expect process.wait_for_exit(5s) == 1
+    expect process.terminal_output().contains(`"level":1500000`)
   })
 }

@@ -21,6 +21,10 @@ pub fn show(edit app: App) {
   ui.column(padding: (1, 0), () => {
     show_verdict(app, found)
     show_selected_field(app)
+    if app.draft_failure is some(why) {
+      ui.text("The draft isn't saved: {why}", style: sheet.alarm)
+    }
+
     ui.key_help()
   })
 
@@ -65,7 +69,7 @@ fn handle_keys(edit app: App) {
     if ui.is_pressed(:char('b'), help: "broken promise") { app.apply(:go_to_breach) }
   }
 
-  if ui.is_pressed(:char('q'), help: "quit") { ui.quit() }
+  if ui.is_pressed(:char('q'), help: "quit") and app.finish_typing() { ui.quit() }
 
   ui.on_event(event => {
     app.apply(editing_action(event) else return false)

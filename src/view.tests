@@ -2,6 +2,7 @@
 import json
 import system { FakeDisk }
 import time
+import ./folder { Folder }
 import ./samples { anna, berta, plan_with, small_station }
 
 const right = "\x1b[C"
@@ -19,7 +20,7 @@ type Desk { app: App, session: ui.Session }
 
 fn Desk.new(size: (Int, Int) = (80, 24)) -> Desk {
   now = time.parse("2027-01-08T10:00:00Z") else panic("that's a time")
-  Desk { app: App.open("toy", none, now), session: ui.Session.new(size) }
+  Desk { app: App.open(Folder { path: "toy" }, none, now), session: ui.Session.new(size) }
 }
 
 // Returns the text on the screen after these keys are typed.
@@ -64,4 +65,13 @@ test "any keys work on a screen of any size" (columns: u8, rows: u8, choices: [u
   _ = desk.press(levels)
   for choice in choices { _ = desk.press(all_keys[choice % all_keys.size]) }
   expect not desk.session.has_quit()
+}
+
+test "the draft catches up once the disk has room again" {
+  var desk = Desk.new()
+  Fs.free_bytes = 0
+  expect desk.press(levels).contains("The draft isn't saved")
+  Fs.free_bytes = 1_000_000
+  expect not desk.press(right).contains("The draft isn't saved")
+  expect Desk.new().app.form.plan == plan_with([])
 }

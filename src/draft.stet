@@ -1,0 +1,68 @@
+// The saved form of a plan that's still being worked on. Its machines go by name, so that entries
+// stay with their machine when the station file changes.
+import json { Json }
+import ./plan { Duty, Plan, Reading, Service, Slot }
+import ./station { Lake, PerLake, Station }
+
+data Draft { lakes: PerLake<Reading>, machines: Map<Text, List<Duty>> }
+
+Draft is Json { is_saved = true }
+
+pub fn encode(plan: Plan) -> Text {
+  var machines = Map<Text, List<Duty>>()
+  for index, machine in plan.station.machines {
+    machines[machine.name] = plan.hours.map(duties => duties[index])
+  }
+
+  json.encode(Draft { lakes: plan.readings, machines }) + "\n"
+}
+
+pub type Misfit = unknown_machine(Text) | wrong_hour_count(Text) | both_directions(Text)
+
+Misfit is Shown {
+  fn text(self) -> LogLine {
+    match self {
+      :unknown_machine(name) => "it has entries for {name}, which the station doesn't have"
+      :wrong_hour_count(name) => "it has the wrong number of hours for {name}"
+      :both_directions(name) => "it has {name} pumping and generating in the same hour"
+    }
+  }
+}
+
+pub fn decode(source: [u8], station: Station, hour_count: Size) -> Plan {
+  saved = json.decode_saved<Draft>(source)
+  var plan = Plan.blank(station, hour_count)
+  for lake in Lake.all { restore_reading(edit plan, lake, saved.lakes.at(lake)) }
+  for name, duties in saved.machines {
+    // Nothing is lost if an idle machine has left the station.
+    if duties.any(duty => duty != Duty {}) { restore_machine(edit plan, name, duties) }
+  }
+
+  plan
+}
+
+fn restore_reading(edit plan: Plan, lake: Lake, reading: Reading) {
+  {
+    if reading.level is some(level) { plan.set(:level(lake), level) }
+    plan.set(:inflow(lake), reading.inflow)
+  } catch _ {
+    panic("a reading's types have the same ranges as its fields")
+  }
+}
+
+fn restore_machine(edit plan: Plan, name: Str, duties: [Duty]) {
+  machine = plan.station.machines.find_where(known => known.name == name)
+    else fail Misfit.unknown_machine(name)
+  if duties.size != plan.hours.size { fail Misfit.wrong_hour_count(name) }
+
+  for hour, duty in duties {
+    for service in Service.all {
+      plan.set(:power(Slot { hour, machine, service }), duty.power(service)) catch refusal {
+        match refusal {
+          :both_directions => fail Misfit.both_directions(name)
+          :out_of_range => panic("a power's type has the same range as its field")
+        }
+      }
+    }
+  }
+}

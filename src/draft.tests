@@ -1,0 +1,40 @@
+import ./samples { anna, berta, plan_with, small_station }
+
+type Hour = Int where 0 <= it < 3
+
+test "a draft reads back as it was" (
+  upper: Reading,
+  lower: Reading,
+  entries: List<(Hour, Bool, Service, station.Power)>,
+) {
+  var plan = Plan.blank(small_station(), 3)
+  for (lake, reading) in [(Lake.upper, upper), (Lake.lower, lower)] {
+    if reading.level is some(level) { plan.set(:level(lake), level) }
+    plan.set(:inflow(lake), reading.inflow)
+  }
+
+  for (hour, is_anna, service, mw) in entries {
+    field = if is_anna { anna(hour, service) } else { berta(hour, service) }
+    plan.set(field, mw) catch :both_directions {}
+  }
+
+  expect decode(encode(plan), small_station(), 3) == plan
+}
+
+test "entries stay with their machine when the station's list changes" {
+  saved = encode(plan_with([(berta(5, :pump), 9)]))
+  machines = small_station().machines
+  changed = Station { ..small_station(), machines: each(machines.reversed(), copy machines[1..]) }
+  expect decode(saved, changed, 24).hours[5][0] == Duty { pump: 9 }
+}
+
+test "a draft that doesn't fit is refused, and not trimmed to fit" {
+  saved = encode(plan_with([(berta(5, :pump), 9)]))
+  toy = small_station()
+  expect decode(saved.replace("Berta", "Clara"), toy, 24) fails Misfit.unknown_machine("Clara")
+  expect decode(saved, toy, 23) fails Misfit.wrong_hour_count("Berta")
+  expect decode(saved.replace(`"standby":0`, `"standby":1`), toy, 24) fails Misfit.both_directions(
+    "Berta"
+  )
+  expect decode(saved.replace("pump", "pumps"), toy, 24) fails json.Error { .. }
+}
