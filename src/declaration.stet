@@ -1,0 +1,92 @@
+// The document that's saved for the grid: each hour's promises, and the water behind them.
+import json { Json }
+import time { Date }
+import ./balance
+import ./day { Day }
+import ./forecast { Outlook }
+import ./plan { Inflow, Plan }
+import ./station { Lake, PerLake, Power, Volume }
+
+data Declaration {
+  station: Text,
+  date: Date,
+  lakes: PerLake<DeclaredLake>,
+  hours: List<DeclaredHour>,
+}
+
+data DeclaredLake { min_m3: Volume, max_m3: Volume, start_m3: Volume, inflow_m3_per_hour: Inflow }
+data DeclaredHour { start: Text, machines: List<DeclaredDuty>, lakes_at_end: PerLake<Spread> }
+data DeclaredDuty { name: Text, pump_mw: Power, generate_mw: Power, standby_mw: Power }
+data Spread { lowest_m3: Int, highest_m3: Int }
+
+Declaration is Json
+
+pub fn encode(plan: Plan, day: Day) -> Text { json.pretty(json.encode(declare(plan, day))) + "\n" }
+
+fn declare(plan: Plan, day: Day) -> Declaration {
+  require plan.has_levels() and day.hours.size == plan.hours.size
+
+  claim result.hours.size == plan.hours.size
+  claim every hour, declared in result.hours { declares_hour(declared, plan, hour) }
+
+  outlooks = forecast.forecast(plan) else panic("both levels are in")
+  var hours = List<DeclaredHour>()
+  for hour, outlook in outlooks {
+    invariant hours.size == hour
+    invariant every past, declared in hours { declares_hour(declared, plan, past) }
+
+    hours.push(DeclaredHour {
+      start: day.hours[hour].start,
+      machines: declare_duties(plan, hour),
+      lakes_at_end: PerLake { upper: spread(outlook, :upper), lower: spread(outlook, :lower) },
+    })
+  }
+
+  lakes = PerLake { upper: declare_lake(plan, :upper), lower: declare_lake(plan, :lower) }
+  Declaration { station: plan.station.name, date: day.date, lakes, hours }
+}
+
+fn declare_lake(plan: Plan, lake: Lake) -> DeclaredLake {
+  limits = plan.station.lakes.at(lake)
+  reading = plan.readings.at(lake)
+  DeclaredLake {
+    min_m3: limits.min_m3,
+    max_m3: limits.max_m3,
+    start_m3: reading.level else panic("both levels are in"),
+    inflow_m3_per_hour: reading.inflow,
+  }
+}
+
+fn declare_duties(plan: Plan, hour: Size) -> List<DeclaredDuty> {
+  require hour < plan.hours.size
+
+  duties = plan.hours[hour]
+  List.filled_by(duties.size, index => DeclaredDuty {
+    name: plan.station.machines[index].name,
+    pump_mw: duties[index].pump,
+    generate_mw: duties[index].generate,
+    standby_mw: duties[index].standby,
+  })
+}
+
+fn spread(outlook: Outlook, lake: Lake) -> Spread {
+  Spread { lowest_m3: outlook.lowest(lake), highest_m3: outlook.highest(lake) }
+}
+
+// The hour has the power that was entered for each machine, and the volumes that follow from it.
+spec fn declares_hour(declared: DeclaredHour, plan: Plan, hour: Int) -> Bool {
+  duties = plan.hours.get(hour) else return false
+  has_duties = declared.machines.size == duties.size and every index, entry in declared.machines {
+    entry.name == plan.station.machines[index].name
+      and entry.pump_mw == duties[index].pump
+      and entry.generate_mw == duties[index].generate
+      and entry.standby_mw == duties[index].standby
+  }
+
+  has_duties and every lake: Lake {
+    unused = balance.volume(plan, lake, :unused, hour + 1)
+    full = balance.volume(plan, lake, :full, hour + 1)
+    declared.lakes_at_end.at(lake).lowest_m3 == min(unused, full)
+      and declared.lakes_at_end.at(lake).highest_m3 == max(unused, full)
+  }
+}
