@@ -2,10 +2,23 @@
 import error
 import time { Date }
 import tzdata
+import ./breach
 import ./day { Day }
+import ./declaration
 import ./folder { Folder }
 import ./form { Action, Form }
 import ./plan { Plan }
+
+// How the saved declaration compares with what's on the form.
+pub table Standing | title: Str {
+  undeclared       | "Not declared"
+  declared         | "Declared"
+  outdated         | "Declaration is out of date"
+  failed           | "Saving the declaration failed"
+}
+
+// What came of asking to declare. It's shown until the next key.
+pub type Notice = saved | refused | would_replace | failed(Text)
 
 pub type App {
   folder: Folder,
@@ -14,6 +27,10 @@ pub type App {
   // The plan that the form would open with now.
   drafted: Plan,
   pub readonly draft_failure: Text? = none,
+  // The declaration's file, as it was last read or written.
+  declared: List<u8>?,
+  has_failed_to_declare: Bool = false,
+  pub readonly notice: Notice? = none,
 }
 
 // Without a date, it opens the next day.
@@ -25,10 +42,12 @@ pub fn App.open(folder: Folder, requested: Date?, now: Moment) -> App {
   date = requested else day.tomorrow(now, time_zone)
   planned = Day.of(date, time_zone) else fail error.other("{date} can't be divided into hours")
   drafted = folder.read_draft(station, planned) else Plan.blank(station, planned.hours.size)
-  App { folder, day: planned, form: Form.new(drafted), drafted }
+  declared = folder.read_declaration(date)
+  App { folder, day: planned, form: Form.new(drafted), drafted, declared }
 }
 
 pub fn App.apply(edit self, action: Action) {
+  @dismiss()
   @form.apply(action)
   @save_draft()
 }
@@ -52,4 +71,51 @@ pub fn App.save_draft(edit self) {
 
   @drafted = @form.plan
   @draft_failure = none
+}
+
+// Saves the declaration, or else selects the first promise that can't be kept. One that's already
+// there may have gone to the grid, so it takes a second call, with `may_replace`, to change it.
+pub fn App.declare(edit self, may_replace: Bool) {
+  @dismiss()
+  if not @finish_typing() { return }
+
+  plan = @form.plan
+  if breach.first_breach(plan) is not none {
+    @form.apply(:go_to_breach)
+    @notice = :refused
+    return
+  }
+
+  {
+    @declared = @folder.read_declaration(@day.date)
+    if @declared is not none and not @is_declared() and not may_replace {
+      @notice = :would_replace
+      return
+    }
+
+    @folder.save_declaration(plan, @day)
+  } catch e {
+    @has_failed_to_declare = true
+    @notice = :failed("{e}")
+    return
+  }
+
+  @declared = declaration.encode(plan, @day).into_bytes()
+  @has_failed_to_declare = false
+  @notice = :saved
+}
+
+pub fn App.dismiss(edit self) { @notice = none }
+
+// The limits are checked again, since a machine may have been derated after it was declared.
+fn App.is_declared(self) -> Bool {
+  @declared is some(saved)
+    and breach.first_breach(@form.plan) is none
+    and saved == declaration.encode(@form.plan, @day).bytes
+}
+
+pub fn App.standing(self) -> Standing {
+  if @has_failed_to_declare { return :failed }
+  if @declared is none { return :undeclared }
+  if @is_declared() { :declared } else { :outdated }
 }

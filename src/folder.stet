@@ -3,7 +3,9 @@ import error
 import io
 import json
 import time { Date }
+import ./balance
 import ./day { Day }
+import ./declaration
 import ./draft
 import ./plan { Plan }
 import ./station { Station }
@@ -36,4 +38,18 @@ pub fn Folder.read_draft(self, station: Station, day: Day) -> Plan? {
 pub fn Folder.save_draft(self, plan: Plan, date: Date) {
   io.make_folders("{@path}/drafts")
   io.save("{@path}/drafts/{date}.json", draft.encode(plan))
+}
+
+fn Folder.declaration_path(self, date: Date) -> Path { "{@path}/declarations/{date}.json" }
+
+pub fn Folder.read_declaration(self, date: Date) -> List<u8>? {
+  io.read(@declaration_path(date)) catch io.Error { reason: :missing, .. } { return none }
+}
+
+pub fn Folder.save_declaration(self, plan: Plan, day: Day) {
+  // Nothing is ever declared that the station can't deliver.
+  proved require balance.can_be_kept(plan)
+
+  io.make_folders("{@path}/declarations")
+  io.save(@declaration_path(day.date), declaration.encode(plan, day))
 }

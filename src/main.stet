@@ -21,6 +21,9 @@ data Options {
 
 Options is cli.Cli { folder as "FOLDER", date as "--date DATE" }
 
+// Nothing else writes, so the rule on `save_declaration` covers every declaration that's written.
+claim never uses files except [files.read, Folder.lock, Folder.save_draft, Folder.save_declaration]
+
 // How long the program has to finish after a signal such as SIGTERM.
 const time_to_stop = 5s
 
@@ -58,6 +61,7 @@ fn main() -> u8 {
     )
   }
 
+  Console.print("{app.day.title()}: {app.standing().title}")
   match ending {
     :quit => 0
     :interrupted => 130  // as a shell reports Ctrl-C

@@ -125,3 +125,19 @@ test "a draft that can't be saved is printed at the end" with scenarios {
     expect process.terminal_output().contains(`"level":1500000`)
   })
 }
+
+test "the last line says whether the day was declared" with scenarios {
+  at_station(() => {
+    first = open_form()
+    press(first, readings, "Every promise can be kept")
+    quit(first)
+    expect screen(first).trim() == "Sat 9 Jan 2027: Not declared"
+    expect read_file("pass/declarations/2027-01-09.json") is none
+
+    second = open_form()
+    press(second, "s", "Saved as")
+    quit(second)
+    expect screen(second).trim() == "Sat 9 Jan 2027: Declared"
+    expect read_file("pass/declarations/2027-01-09.json")?.contains(`"start_m3": 1500000`) == true
+  })
+}

@@ -7,9 +7,12 @@ import ./form { Action }
 import ./sheet { Line }
 import ./wording
 
+const success = Style { color: :green, bold: true }
+const caution = Style { color: :yellow, bold: true }
+
 pub fn show(edit app: App) {
   found = breach.first_breach(app.form.plan)
-  ui.label(" {app.form.plan.station.name}, {app.day.title()}", style: sheet.heading)
+  show_title(app)
   show_lines(sheet.readings(app.form))
   ui.separator()
   ui.with_size((columns, rows) => {
@@ -20,7 +23,7 @@ pub fn show(edit app: App) {
   ui.separator()
   ui.column(padding: (1, 0), () => {
     show_verdict(app, found)
-    show_selected_field(app)
+    show_status(app)
     if app.draft_failure is some(why) {
       ui.text("The draft isn't saved: {why}", style: sheet.alarm)
     }
@@ -29,6 +32,31 @@ pub fn show(edit app: App) {
   })
 
   handle_keys(edit app)
+  if app.notice is some(:would_replace) { confirm_replacement(edit app) }
+}
+
+fn show_title(app: App) {
+  standing = app.standing()
+  style = match standing {
+    :undeclared => caution
+    :declared => success
+    :outdated | :failed => sheet.alarm
+  }
+
+  // The date comes first, so that a long name can't push it off the screen.
+  ui.row(gap: 1, padding: (1, 0), () => {
+    ui.label("{app.day.title()}, {app.form.plan.station.name}", style: sheet.heading, width: :fill)
+    ui.label(standing.title, style: style)
+  })
+}
+
+fn confirm_replacement(edit app: App) {
+  ui.dialog("replace", "Replace the declaration?", gap: 1, () => {
+    ui.text("A different one is already saved for {app.day.title()}.")
+    if ui.is_pressed(:char('y'), help: "replace") { app.declare(may_replace: true) }
+    if ui.is_pressed(:char('n'), help: "keep") or ui.is_pressed(:escape) { app.dismiss() }
+    ui.key_help()
+  })
 }
 
 fn show_lines(take lines: List<Line>) {
@@ -38,13 +66,22 @@ fn show_lines(take lines: List<Line>) {
 fn show_verdict(app: App, found: Breach?) {
   verdict = wording.verdict(app.form.plan, app.day, found)
   style = match found {
-    none => Style { color: :green, bold: true }
-    some(:no_level(_)) => Style { color: :yellow, bold: true }
+    none => success
+    some(:no_level(_)) => caution
     some(_) => sheet.alarm
   }
 
   ui.text(verdict.headline, style: style)
   ui.text(verdict.reason)
+}
+
+fn show_status(app: App) {
+  match app.notice {
+    some(:saved) => ui.text("Saved as declarations/{app.day.date}.json.", style: success)
+    some(:refused) => ui.text("Nothing was declared. Mend this first.", style: sheet.alarm)
+    some(:failed(why)) => ui.text("Can't save the declaration: {why}", style: sheet.alarm)
+    some(:would_replace) | none => show_selected_field(app)
+  }
 }
 
 fn show_selected_field(app: App) {
@@ -69,6 +106,7 @@ fn handle_keys(edit app: App) {
     if ui.is_pressed(:char('b'), help: "broken promise") { app.apply(:go_to_breach) }
   }
 
+  if ui.is_pressed(:char('s'), help: "declare") { app.declare(may_replace: false) }
   if ui.is_pressed(:char('q'), help: "quit") and app.finish_typing() { ui.quit() }
 
   ui.on_event(event => {

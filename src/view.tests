@@ -32,7 +32,7 @@ fn Desk.press(edit self, keys: Str) -> Text {
 test "the form opens on the next day, and asks for the levels" {
   var desk = Desk.new()
   screen = desk.press("")
-  expect screen.contains("Toy, Sat 9 Jan 2027") and screen.contains("upper lake's level is missing")
+  expect screen.contains("Sat 9 Jan 2027, Toy") and screen.contains("upper lake's level is missing")
 }
 
 test "keys fill in the plan, find the promise that breaks, and cut it back" {
@@ -56,7 +56,7 @@ test "a slip inside a number is refused, and neither dropped nor obeyed" {
 }
 
 const all_keys: List<Text> = [
-  "0", "7", "9999", "-", "r", "m", "u", "b", "\r", "\t", "\x1b", "\x7f", "\x1b[3~",
+  "0", "7", "9999", "-", "r", "m", "u", "b", "s", "y", "\r", "\t", "\x1b", "\x7f", "\x1b[3~",
   "\x1b[A", "\x1b[B", "\x1b[C", "\x1b[D", "\x1b[H", "\x1b[F", "\x1b[5~", "\x1b[6~",
 ]
 
@@ -74,4 +74,73 @@ test "the draft catches up once the disk has room again" {
   Fs.free_bytes = 1_000_000
   expect not desk.press(right).contains("The draft isn't saved")
   expect Desk.new().app.form.plan == plan_with([])
+}
+
+const declaration_file = "toy/declarations/2027-01-09.json"
+
+fn declared_pumping(hour: Int) -> Int {
+  json.parse(Fs.files[declaration_file])
+    .at("hours")
+    .item(hour)
+    .at("machines")
+    .item(0)
+    .at("pump_mw")
+    .int()
+}
+
+test "a day that can't be kept isn't declared, and its first broken promise is selected" {
+  var desk = Desk.new()
+  expect desk.press("s").contains("Nothing was declared")
+  screen = desk.press("{levels}{right}50\rrrr\x1b[Hs")
+  expect screen.contains("Can't keep 02:00") and screen.contains("Not declared")
+  expect desk.app.form.cursor.field == anna(2, :generate) and not Fs.files.has(declaration_file)
+}
+
+test "a number that's still being typed is declared too, or else nothing is" {
+  var desk = Desk.new()
+  expect desk.press("{levels}12.s").contains("isn't a whole number")
+    and not Fs.files.has(declaration_file)
+  expect desk.press("\x7fs").contains("Saved as declarations/2027-01-09.json")
+  expect declared_pumping(0) == 12 and Desk.new().app.standing() == :declared
+}
+
+test "a declaration is only replaced after y, and is out of date until then" {
+  var desk = Desk.new()
+  expect desk.press("{levels}12s13\r").contains("Declaration is out of date")
+  expect Desk.new().app.standing() == :outdated
+  expect desk.press("s9\r").contains("Replace the declaration?")
+  expect desk.press("n").contains("Declaration is out of date") and declared_pumping(0) == 12
+  expect desk.press("sy").contains("Declared")
+  expect declared_pumping(0) == 13 and declared_pumping(1) == 0
+}
+
+test "derating a machine puts its declaration out of date" {
+  var desk = Desk.new()
+  expect desk.press("{levels}40s").contains("Declared")
+  var derated = small_station()
+  derated.machines[0].pump.max_mw = 39
+  Fs.files["toy/station.json"] = json.encode(derated).into_bytes()
+  expect Desk.new().app.standing() == :outdated
+}
+
+test "a declaration that can't be saved isn't reported as saved, and can be tried again" {
+  var desk = Desk.new()
+  _ = desk.press("{levels}12s13\r")
+  Fs.free_bytes = 0
+  expect desk.press("sy").contains("Can't save the declaration") and declared_pumping(0) == 12
+  expect desk.press(right).contains("Saving the declaration failed")
+  Fs.free_bytes = 1_000_000
+  expect desk.press("sy").contains("Declared") and declared_pumping(0) == 13
+}
+
+test "a power cut leaves the old or the new files, and the new if they were reported as saved" {
+  var desk = Desk.new()
+  _ = desk.press("{levels}12s13")
+  Disk.power_loss_after = each(0..16)
+  _ = desk.press("sy")
+  Disk.restart(each(0..4))
+
+  drafted = Desk.new().app.form.plan.get(anna(0, :pump))
+  expect drafted == 13 or (drafted == 12 and desk.app.draft_failure is not none)
+  expect declared_pumping(0) == 13 or (declared_pumping(0) == 12 and desk.app.standing() == :failed)
 }
