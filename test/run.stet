@@ -1,6 +1,7 @@
 // Types into the built program, PROGRAM, on a terminal of its own, and checks what it draws.
 import exec
 import io
+import json
 import net
 import settings
 import tasks
@@ -16,7 +17,12 @@ fn wait_for(terminal: net.Conn, edit screen: tui.Pane, text: Str) {
   }
 }
 
-fn main() {
+// Types each step's keys and waits for its text, and then quits. Returns the saved declaration.
+fn plan_a_day(station: Str, steps: [(Str, Str)]) -> List<u8> {
+  io.remove_tree("station")
+  io.make_folders("station")
+  io.save("station/station.json", station)
+
   program = settings.program("PROGRAM") else panic("PROGRAM isn't set")
   options = exec.Start {
     input: :terminal,
@@ -26,16 +32,63 @@ fn main() {
     input_permit: exec.any_input(),
   }
 
-  io.save("station.json", example_station)
-  :started(child) = exec.start("{program} .", options) else panic("it didn't start")
+  :started(child) = exec.start("{program} station", options) else panic("it didn't start")
   terminal = Exec.stream(child, :input) else panic("it has no terminal")
   var screen = tui.Pane.new(80, 24, 0)
   wait_for(terminal, edit screen, "level is missing")
-  terminal.add("1500000\r9000\r1400000\r-2000\r".bytes)
-  wait_for(terminal, edit screen, "Every promise can be kept")
+  for (keys, expected) in steps {
+    terminal.add(keys.bytes)
+    wait_for(terminal, edit screen, expected)
+  }
+
   terminal.add("q".bytes)
 
   // Read to the end, since it can't end while the terminal's buffer is full.
   while tasks.limit_waits(10s, () => terminal.next()) is not none {}
   if not exec.wait_for_end(child) is :exited(0) { panic("it didn't end cleanly") }
+
+  [name] = io.list_names("station/declarations") else panic("it didn't save one declaration")
+  io.read("station/declarations/{name}")
+}
+
+fn check_lowest_at_midnight(declaration: [u8], expected: Int) {
+  document = json.parse(declaration)
+  var lowest = 0
+  for hour in document.at("hours").items() {
+    lowest = hour.at("lakes_at_end").at("upper").at("lowest_m3").int()
+  }
+
+  if lowest != expected { panic("the upper lake ends at {lowest}, and not {expected}") }
+}
+
+fn follow_the_readme() {
+  declaration = plan_a_day(example_station, [
+    ("700000\r\r1400000\r\r", "Every promise can be kept"),
+    ("\x1b[C150\rr\x1b[C150\r", "Can't keep 02:00: 150 MW of standby on Unit 1"),
+    ("bm", "Every promise can be kept"),
+    ("s", "Saved as"),
+  ])
+  check_lowest_at_midnight(declaration, 700_000 - (150 + 150 + 141) * 680)
+}
+
+fn plan_the_largest_numbers() {
+  rating = `{"max_mw":9999,"m3_per_mwh":999999}`
+  limits = `{"min_m3":0,"max_m3":999999999}`
+  machines =
+    List.filled_by(500, index => "\{\"name\":\"M{index}\",\"pump\":{rating},\"turbine\":{rating}}")
+  station =
+    `{"name":"Huge","time_zone":"UTC","lakes":{"upper":LIMITS,"lower":LIMITS},"machines":[ALL]}`
+      .replace("LIMITS", limits)
+      .replace("ALL", machines.join(","))
+  declaration = plan_a_day(station, [
+    ("999999999\r-9999999\r0\r9999999\r", "Every promise can be kept"),
+    ("\x1b[C9999\r{"r".repeat(23)}", "Can't keep 00:00: 9999 MW of generation on M0"),
+    ("{"u".repeat(24)}ms", "Saved as"),
+  ])
+  check_lowest_at_midnight(declaration, 999_999_999 - 24 * 9_999_999 - 760 * 999_999)
+}
+
+fn main() {
+  follow_the_readme()
+  plan_the_largest_numbers()
 }
