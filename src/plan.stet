@@ -95,6 +95,8 @@ pub fn Plan.set(edit self, field: Field, value: Int) {
   }
 
   claim if fails { self == old self }
+  claim succeeds
+    == (field.range().0 <= value <= field.range().1 and not runs_both_ways(old self, field, value))
 
   (least, most) = field.range()
   if not least <= value <= most { fail Refusal.out_of_range }
@@ -108,6 +110,12 @@ pub fn Plan.set(edit self, field: Field, value: Int) {
       duty.power(slot.service) = value
     }
   }
+}
+
+spec fn runs_both_ways(plan: Plan, field: Field, value: Int) -> Bool {
+  :power(slot) = field else return false
+  duty = plan.hours[slot.hour][slot.machine]
+  value > 0 and if slot.service is :pump { duty.generate + duty.standby > 0 } else { duty.pump > 0 }
 }
 
 pub spec fn differ_only_at(a: Plan, b: Plan, field: Field) -> Bool {
