@@ -24,6 +24,7 @@ pub fn first_breach(plan: Plan) -> Breach? {
 
   outlooks = forecast.forecast(plan) else panic("both levels are in")
   for hour, outlook in outlooks {
+    // This is what makes the breach that's found the first.
     invariant balance.is_kept_for(plan, hour)
 
     if cause_in_hour(plan, hour, outlook) is some(cause) { return :in_hour(hour, cause) }

@@ -33,7 +33,6 @@ fn declare(plan: Plan, day: Day) -> Declaration {
   var hours = List<DeclaredHour>()
   for hour, outlook in outlooks {
     invariant hours.size == hour
-    invariant every past, declared in hours { declares_hour(declared, plan, past) }
 
     hours.push(DeclaredHour {
       start: day.hours[hour].start,

@@ -60,9 +60,7 @@ pub fn forecast(plan: Plan) -> List<Outlook>? {
     outlooks.push(outlook)
   }
 
-  prove every hour in 0..outlooks.size { is_conserved(plan, hour + 1) } by {
-    conserves(plan, hour + 1)
-  }
+  prove every hour in 0..outlooks.size { is_conserved(plan, hour + 1) }
 
   outlooks
 }
@@ -82,8 +80,6 @@ fn net_uphill(machines: [Machine], duties: [Duty], call: Call) -> Int {
 
   var uphill = 0
   for index, duty in duties {
-    invariant uphill == balance.lifted(machines, duties[..index], call)
-
     machine = machines[index]
     uphill += duty.pump * machine.pump.m3_per_mwh
     uphill -= duty.generate * machine.turbine.m3_per_mwh
@@ -103,12 +99,4 @@ spec fn is_conserved(plan: Plan, elapsed: Int) -> Bool {
     balance.volume(plan, :upper, call, elapsed) + balance.volume(plan, :lower, call, elapsed)
       == total_water(plan, elapsed)
   }
-}
-
-proof fn conserves(plan: Plan, elapsed: Int) {
-  require 0 <= elapsed <= plan.hours.size
-
-  claim is_conserved(plan, elapsed)
-
-  if elapsed > 0 { conserves(plan, elapsed - 1) }
 }

@@ -61,16 +61,7 @@ proof fn extreme_holds_all_hour(plan: Plan, lake: Lake, call: Call, seconds: Int
     <= extreme_volume(plan, lake, call, seconds)
     <= plan.station.lakes.at(lake).max_m3 * seconds_per_hour
 
-  hour = seconds / seconds_per_hour
-  if hour > 0 {
-    prove balance.machines_hold(plan, hour - 1) and balance.lakes_hold(plan, hour - 1 + 1)
-  }
-
-  prove balance.is_within_limits(plan, lake, call, hour)
-  if hour < plan.hours.size {
-    prove balance.machines_hold(plan, hour) and balance.lakes_hold(plan, hour + 1)
-    prove balance.is_within_limits(plan, lake, call, hour + 1)
-  }
+  prove balance.is_within_limits(plan, lake, call, seconds / seconds_per_hour)
 }
 
 proof fn stays_between_extremes(plan: Plan, lake: Lake, calls: [List<Int>]) {
@@ -87,7 +78,7 @@ proof fn stays_between_extremes(plan: Plan, lake: Lake, calls: [List<Int>]) {
     stays_between_extremes(plan, lake, calls[..second])
     lifts_between_extremes(plan.station.machines, plan.hours[second / seconds_per_hour], called)
     extreme_moves_steadily(plan, lake, :unused, second)
-    extreme_moves_steadily(plan, lake, :full, second)
+    extreme_moves_steadily(plan, lake, :full, second)  // Both bounds move on by one second.
   }
 }
 

@@ -99,8 +99,6 @@ proof fn kept_if_fits(plan: Plan, edited: Plan, field: Field, change: Int, elaps
     } by {
       duty_changes(plan, edited, field, change, hour, index)
     }
-
-    prove balance.lakes_hold(edited, hour + 1)
   }
 }
 
@@ -170,10 +168,6 @@ proof fn duty_changes(
     == was.generate + change_at(:power(Slot { hour, machine, service: :generate }), field, change)
   claim now.standby
     == was.standby + change_at(:power(Slot { hour, machine, service: :standby }), field, change)
-
-  keeps(plan, edited, field, :power(Slot { hour, machine, service: :pump }))
-  keeps(plan, edited, field, :power(Slot { hour, machine, service: :generate }))
-  keeps(plan, edited, field, :power(Slot { hour, machine, service: :standby }))
 }
 
 proof fn readings_change(plan: Plan, edited: Plan, field: Field, change: Int) {
