@@ -1,4 +1,4 @@
-// declare FOLDER [--date DATE]
+// day-declaration FOLDER [--date DATE]
 //
 // Opens the planning form for the pumped-storage station in FOLDER.
 import cli
@@ -41,15 +41,15 @@ fn run_on_screen(edit app: App) -> ui.Ending {
 }
 
 fn main() -> u8 {
-  options = cli.read<Options>("declare") catch e { return cli.report(e) }
+  options = cli.read<Options>("day-declaration") catch e { return cli.report(e) }
   folder = Folder { path: options.folder.path() }
-  _lock = folder.lock() catch e { return io.report(1, "declare: {e}") }
+  _lock = folder.lock() catch e { return io.report(1, "day-declaration: {e}") }
   var app = App.open(folder, options.date, Clock.now()) catch e {
-    return io.report(1, "declare: {e}")
+    return io.report(1, "day-declaration: {e}")
   }
 
   ending = run_on_screen(edit app) catch e {
-    return io.report(1, "declare: can't use the terminal: {e}")
+    return io.report(1, "day-declaration: can't use the terminal: {e}")
   }
 
   as_cleanup(() => app.save_draft())
@@ -57,7 +57,7 @@ fn main() -> u8 {
     Console.print(draft.encode(app.form.plan))
     return io.report(
       1,
-      "declare: can't save the draft, so it's printed above: {system.unquoted_line(why)}",
+      "day-declaration: can't save the draft, so it's printed above: {system.unquoted_line(why)}",
     )
   }
 

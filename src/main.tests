@@ -101,7 +101,7 @@ test "entries come back after a kill, and so does one that's typed just before q
 test "a second form for the station is kept out while the first is open" with scenarios {
   at_station(() => {
     first = open_form()
-    expect refusal() == "declare: this station's form is already open somewhere else\n"
+    expect refusal() == "day-declaration: this station's form is already open somewhere else\n"
     press(first, readings, "Every promise can be kept")
     quit(first)
   })
@@ -110,7 +110,7 @@ test "a second form for the station is kept out while the first is open" with sc
 test "a draft that can't be read is left alone" with scenarios {
   at_station(() => {
     write_file("pass/drafts/2027-01-09.json", "torn")
-    expect refusal().starts_with("declare: drafts/2027-01-09.json: ")
+    expect refusal().starts_with("day-declaration: drafts/2027-01-09.json: ")
     expect read_file("pass/drafts/2027-01-09.json") == "torn"
   })
 }
