@@ -13,3 +13,22 @@
 4. A day that can be kept is never refused. One that can't is refused with its first broken promise.
 5. I can trust the room beside a field: using all of it breaks nothing, and one more would.
 6. What's declared is what I entered, and my entries aren't lost without my being told.
+
+## Other rules
+- Water is in whole m³, and power in whole MW. A volume is at most 999,999,999 m³, a power 9,999 MW, an inflow ±9,999,999 m³/h, and a machine moves 1 to 999,999 m³ per MWh.
+- A level is the lake's volume at the start of the day. Both have to be typed for each day, and be within the limits. The other fields start at 0.
+- Inflow is net, so a lake that feeds a river may have a negative one.
+- A lake may stand exactly at a limit. Nothing spills, so inflow that would overfill a lake breaks the plan.
+- One machine may pump while another generates.
+- Generation and standby together count against the turbine's rating.
+- An entry that would run a machine both ways is refused. One that exceeds a rating or the water is taken and flagged, so that a day can be filled in in any order.
+- Within an hour, a rating is reported first, then the schedule, and then standby, with the upper lake before the lower. The machine that's named is the first that adds to the breach.
+- While a day can't be kept, a field's room covers only the limits that the field bears on, so it may not mend the whole day.
+- A number may have commas between its thousands. One with anything else in it, such as 12.5 or 12,5, is refused.
+- `s` and `q` first enter a number that's being typed, and do nothing more if it's refused. Ctrl-C and signals drop it.
+- The next day and its hours go by the station's time zone, so a day may have 23 or 25 hours. The date is fixed when the form opens, and `--date` may name a past one.
+- Replacing a different declaration takes a `y`. Later edits, or a change to the station, leave the saved one in place and mark it as out of date.
+- Only one form can be open on a station's folder.
+- A draft that's damaged, or has entries for a machine that's gone, stops the form from opening and is left alone.
+- If the draft can't be saved, the form says so and tries again at each edit or move. If it still can't at the end, it prints the draft and exits with 1.
+- `q` exits with 0 whether or not the day was declared, and the last line says which.

@@ -59,7 +59,7 @@ pub fn App.finish_typing(edit self) -> Bool {
   is_entered
 }
 
-// After a failure the planner can go on working, and each key tries the save again.
+// After a failure the planner can go on working, and each edit or move tries the save again.
 pub fn App.save_draft(edit self) {
   // A save that failed may still have replaced the file.
   if @form.plan == @drafted and @draft_failure is none { return }
