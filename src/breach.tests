@@ -1,3 +1,4 @@
+import ./model { Check }
 import ./samples { anna, berta, plan_with, small_station }
 
 fn water(hour: Size, call: Call, lake: Lake, bound: Bound, m3: Int) -> Breach {
@@ -51,4 +52,34 @@ test "generation and standby share the turbine's rating, and the pump has its ow
   expect first_breach(plan_with([(berta(7, :generate), 20), (berta(7, :standby), 11)]))
     == :in_hour(7, :over_rating(1))
   expect first_breach(plan_with([(anna(9, :pump), 41)])) == :in_hour(9, :over_rating(0))
+}
+
+fn as_check(plan: Plan, breach: Breach) -> Check {
+  match breach {
+    :no_level(_) => panic("both levels are in")
+    :at_start(overrun) => overrun_as_check(0, :unused, overrun)
+    :in_hour(hour, :water(call, overrun)) => overrun_as_check(hour + 1, call, overrun)
+    :in_hour(hour, :over_rating(index)) => {
+      spare = Service.all.map(service => {
+        spare_mw(plan.station.machines[index], plan.hours[hour][index], service)
+      })
+
+      Check { elapsed: hour + 1, limit: :rating(index), excess: -(spare.min() else 0) }
+    }
+  }
+}
+
+fn overrun_as_check(elapsed: Int, call: Call, overrun: Overrun) -> Check {
+  limit: model.Limit = match overrun.bound {
+    :minimum => :minimum(overrun.lake, call is :full)
+    :maximum => :maximum(overrun.lake, call is :full)
+  }
+
+  Check { elapsed, limit, excess: overrun.m3 }
+}
+
+test "the breach is the first limit that the model finds broken" (seed: u64) {
+  for plan in model.drawn_plans(seed) {
+    expect first_breach(plan).map(breach => as_check(plan, breach)) == model.first_failed(plan)
+  }
 }

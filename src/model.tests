@@ -1,0 +1,110 @@
+// A slow, plain version of the rules in SPEC.md and NOTES.md, and small plans to try it on. It
+// reads a plan's entries, and calls none of the code that it's compared with.
+import random
+import ./plan { Plan, Service, Slot }
+import ./station { Lake, Limits, Machine, PerLake, Rating, Station }
+
+// Short days at stations with little room, so that limits are often met exactly or passed, and
+// often several at once. Generated numbers would nearly all break in the first hour.
+pub fn drawn_plans(seed: u64, count: Size = 20) -> List<Plan> {
+  var rng = random.new(seed)
+  List.filled_by(count, _ => drawn_plan(edit rng))
+}
+
+fn drawn_plan(edit rng: random.Rng) -> Plan {
+  lakes = PerLake { upper: drawn_limits(edit rng), lower: drawn_limits(edit rng) }
+  var machines = List<Machine>()
+  for name in ["Anna", "Berta", "Clara"].first_items(rng.between(1, 3)) {
+    machines.push(Machine { name, pump: drawn_rating(edit rng), turbine: drawn_rating(edit rng) })
+  }
+
+  station = Station { name: "Toy", time_zone: "Europe/Zurich", lakes, machines }
+  var plan = Plan.blank(station, rng.between(1, 5))
+  for lake in Lake.all {
+    Limits { min_m3, max_m3 } = lakes.at(lake)
+    plan.set(:level(lake), rng.between(min_m3 - 1, max_m3 + 1))
+    plan.set(:inflow(lake), rng.between(-3, 3))
+  }
+
+  for slot in slots(plan) {
+    if rng.below(3) == 0 {
+      plan.set(:power(slot), rng.below(5)) catch :both_directions {}
+    }
+  }
+
+  plan
+}
+
+fn drawn_limits(edit rng: random.Rng) -> Limits {
+  min_m3 = rng.between(1, 9)
+  Limits { min_m3, max_m3: min_m3 + rng.below(60) }
+}
+
+fn drawn_rating(edit rng: random.Rng) -> Rating {
+  Rating { max_mw: rng.between(2, 7), m3_per_mwh: rng.between(1, 4) }
+}
+
+pub fn slots(plan: Plan) -> List<Slot> {
+  var all = List<Slot>()
+  for hour in 0..plan.hours.size {
+    for machine in 0..plan.station.machines.size {
+      for service in Service.all { all.push(Slot { hour, machine, service }) }
+    }
+  }
+
+  all
+}
+
+// What a lake holds once this many hours have passed.
+pub fn volume(plan: Plan, lake: Lake, is_called: Bool, elapsed: Int) -> Int {
+  var upper = plan.readings.upper.level else 0, lower = plan.readings.lower.level else 0
+  for duties in plan.hours[..elapsed] {
+    upper += plan.readings.upper.inflow
+    lower += plan.readings.lower.inflow
+    for index, duty in duties {
+      machine = plan.station.machines[index]
+      output = duty.generate + if is_called { duty.standby } else { 0 }
+      downhill = output * machine.turbine.m3_per_mwh - duty.pump * machine.pump.m3_per_mwh
+      upper -= downhill
+      lower += downhill
+    }
+  }
+
+  if lake is :upper { upper } else { lower }
+}
+
+pub type Limit =
+  | rating(machine: Size)
+  | minimum(Lake, is_called: Bool)
+  | maximum(Lake, is_called: Bool)
+
+// A limit after `elapsed` hours, and how far past it the plan is, which is 0 if it holds.
+pub data Check { elapsed: Int, limit: Limit, excess: Int }
+
+// Every limit of the day, in the order that they're reported in.
+pub fn checks(plan: Plan) -> List<Check> {
+  var all = List<Check>()
+  for elapsed in 0..=plan.hours.size {
+    if plan.hours.get(elapsed - 1) is some(duties) {
+      for index, duty in duties {
+        machine = plan.station.machines[index]
+        excess = max(duty.pump - machine.pump.max_mw, 0)
+          + max(duty.generate + duty.standby - machine.turbine.max_mw, 0)
+        all.push(Check { elapsed, limit: :rating(index), excess })
+      }
+    }
+
+    for is_called in [false, true] {
+      for lake in [Lake.upper, Lake.lower] {
+        Limits { min_m3, max_m3 } = plan.station.lakes.at(lake)
+        held = volume(plan, lake, is_called, elapsed)
+        all.push(Check { elapsed, limit: :minimum(lake, is_called), excess: max(min_m3 - held, 0) })
+        all.push(Check { elapsed, limit: :maximum(lake, is_called), excess: max(held - max_m3, 0) })
+      }
+    }
+  }
+
+  all
+}
+
+pub fn first_failed(plan: Plan) -> Check? { checks(plan).filter(check => check.excess > 0).first() }
