@@ -38,7 +38,7 @@ To try it, type `700000` Enter Enter `1400000` Enter Enter, and then → `150` E
 Now `m` cuts the standby to 141 MW, and `s` declares the day.
 
 ## Using the form
-The lakes' columns are for the end of each hour, and `!` marks what's out of limits. The room is how much a field can change if the others stay as they are, looking ahead to the end of the day. `+140` means that 140 MW more fit, `-9` that 9 MW have to go, and `×` that the machine is promised the other way. A level or an inflow shows both the least and the most that it can change by.
+The lakes' columns are for the end of each hour, and `!` marks what's out of limits. The room is how much a field can change if the others stay as they are, looking ahead to the end of the day. `+140` means that 140 MW more fit, `-9` that 9 MW have to go, `none` that no cut to this field alone will do, and `×` that the machine is promised the other way. A level or an inflow shows both the least and the most that it can change by.
 
 | Key | What it does |
 |-|-|

@@ -110,14 +110,10 @@ fn Form.previous_hour(self) -> Int {
 
 fn Form.most_that_fits(self) -> Int {
   :power(slot) = @cursor.field else fail Complaint { text: "A level or an inflow has to be typed." }
-  found = room.room_for(@plan, @cursor.field)
-    else fail Complaint { text: "Enter both levels first." }
-  most = @plan.hours[slot.hour][slot.machine].power(slot.service) + found.most
-  if most < 0 {
-    fail Complaint { text: "Nothing fits here until another field changes." }
-  }
-
-  most
+  if not @plan.has_levels() { fail Complaint { text: "Enter both levels first." } }
+  change = room.headroom(@plan, slot)
+    else fail Complaint { text: "Nothing fits here until another field changes." }
+  @plan.hours[slot.hour][slot.machine].power(slot.service) + change
 }
 
 fn Form.undo(edit self) {

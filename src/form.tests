@@ -1,3 +1,4 @@
+import ./model
 import ./samples { anna, berta, plan_with, small_station }
 
 fn form_at(field: Field, entries: [(Field, Int)] = []) -> Form {
@@ -59,6 +60,26 @@ test "using all the room cuts back a promise that's too large, if that's enough"
   form.apply(:move(:down))
   form.apply(:use_all_room)
   expect form.plan == plan_with([(anna(1, :generate), 50)])
+}
+
+test "using all the room makes nothing worse, and mends the day if this field can" (seed: u64) {
+  for plan in model.drawn_plans(seed, 3) {
+    for slot in model.slots(plan) {
+      var form = Form.new(plan)
+      form.cursor.select(:power(slot))
+      form.apply(:use_all_room)
+      expect not model.is_worse(form.plan, plan)
+      expect form.complaint is none or form.plan == plan
+
+      var largest: Plan? = none
+      for mw in 0..10 {
+        edited = model.with_entry(plan, :power(slot), mw) else continue
+        if model.first_failed(edited) is none { largest = edited }
+      }
+
+      if largest is some(expected) { expect form.plan == expected }
+    }
+  }
 }
 
 test "the cursor can go to the promise that breaks" {

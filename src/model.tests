@@ -1,7 +1,7 @@
 // A slow, plain version of the rules in SPEC.md and NOTES.md, and small plans to try it on. It
 // reads a plan's entries, and calls none of the code that it's compared with.
 import random
-import ./plan { Plan, Service, Slot }
+import ./plan { Field, Plan, Service, Slot }
 import ./station { Lake, Limits, Machine, PerLake, Rating, Station }
 
 // Short days at stations with little room, so that limits are often met exactly or passed, and
@@ -53,6 +53,13 @@ pub fn slots(plan: Plan) -> List<Slot> {
   }
 
   all
+}
+
+// Returns none if the entry is refused.
+pub fn with_entry(plan: Plan, field: Field, value: Int) -> Plan? {
+  var edited = copy plan
+  edited.set(field, value) catch _ { return none }
+  edited
 }
 
 // What a lake holds once this many hours have passed.
@@ -108,3 +115,13 @@ pub fn checks(plan: Plan) -> List<Check> {
 }
 
 pub fn first_failed(plan: Plan) -> Check? { checks(plan).filter(check => check.excess > 0).first() }
+
+// Returns whether `edited` passes a limit that held in `plan`, or passes one by more than it did.
+pub fn is_worse(edited: Plan, plan: Plan) -> Bool {
+  before = checks(plan)
+  for index, check in checks(edited) {
+    if check.excess > before[index].excess { return true }
+  }
+
+  false
+}

@@ -41,6 +41,18 @@ pub fn room_for(plan: Plan, field: Field) -> Room? {
   room
 }
 
+// The change to a power that's shown beside it, and that `m` makes. Returns none until both levels
+// are entered, or if the power is too high and no cut would do.
+pub fn headroom(plan: Plan, slot: Slot) -> Int? {
+  require plan.has(:power(slot))
+
+  room = try room_for(plan, :power(slot))
+
+  // A rise that isn't enough to mend the day still helps. But a cut past the room's other end would
+  // take the field below 0, or a lake past its opposite limit.
+  if room.most < 0 and room.is_empty() { none } else { room.most }
+}
+
 // The limits on the field's own value, before any water has moved.
 fn own_room(plan: Plan, field: Field, value: Int) -> Room {
   match field {

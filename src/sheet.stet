@@ -80,12 +80,13 @@ fn signed(number: Int) -> Text {
 // How much more power a field can take, or how much too much it has.
 fn power_room(plan: Plan, slot: Slot) -> Run {
   duty = plan.hours[slot.hour][slot.machine]
-  (text, style): (Text, Style) = match room.room_for(plan, :power(slot))?.most {
+  (text, style): (Text, Style) = match room.headroom(plan, slot) {
     _ if duty.opposes(slot.service) => ("×", muted)
-    none => ("", muted)
-    some(most) if most > 0 => ("+{most}", room_style)
-    some(most) if most == 0 or duty.power(slot.service) == 0 => ("+0", muted)
-    some(most) => (if most < -station.max_power { "over" } else { "{most}" }, alarm)
+    _ if not plan.has_levels() => ("", muted)
+    some(change) if change > 0 => ("+{change}", room_style)
+    some(change) if change < 0 => ("{change}", alarm)
+    none if duty.power(slot.service) > 0 => ("none", alarm)
+    else => ("+0", muted)
   }
 
   Run { text: unicode.pad_end(" {text}", power_room_width), style }

@@ -1,3 +1,4 @@
+import ./model
 import ./samples { alpine_day, anna, berta, plan_with, small_station, winter_day }
 import ./station { PerLake, Station }
 
@@ -44,4 +45,48 @@ test "the largest lakes fit in 80 columns" {
   lines = texts(readings(form) + hours(form, winter_day(), none, 80, 10))
   expect lines.all(line => unicode.display_width(line) <= 80)
   expect lines.last()?.ends_with(" 500000000 500000000") == true
+}
+
+fn number_in(text: Str) -> Int? { text.trim().replace(",", "").to_int() }
+
+test "the room beside a power makes nothing worse, and one more would" (seed: u64) {
+  for plan in model.drawn_plans(seed, 5) {
+    for slot in model.slots(plan) {
+      field = Field.power(slot)
+      value = plan.hours[slot.hour][slot.machine].power(slot.service)
+      shown = power_room(plan, slot).text.trim()
+      if number_in(shown) is some(change) {
+        used = model.with_entry(plan, field, value + change) else panic("it can't be entered")
+        expect not model.is_worse(used, plan)
+        expect model.with_entry(plan, field, value + change + 1)
+            .map(more => model.is_worse(more, used))
+          != false
+      } else if shown == "×" {
+        expect model.with_entry(plan, field, 1) is none
+      } else {
+        expect shown == "none"
+        for mw in 0..10 {
+          expect model.first_failed(model.with_entry(plan, field, mw) else continue) is not none
+        }
+      }
+    }
+  }
+}
+
+test "either end of the room beside a reading makes nothing worse, and one more would" (seed: u64) {
+  for plan in model.drawn_plans(seed, 5) {
+    for field in Lake.all.flat_map(lake => [Field.level(lake), Field.inflow(lake)]) {
+      value = plan.get(field) else panic("both levels are in")
+      shown = reading_room(plan, field, 0).text.trim()
+      if shown.words().filter_map(number_in) is [least, most] {
+        for (change, step) in [(least, -1), (most, 1)] {
+          used = model.with_entry(plan, field, value + change) else panic("it can't be entered")
+          more = model.with_entry(plan, field, value + change + step) else panic("it's in range")
+          expect not model.is_worse(used, plan) and model.is_worse(more, used)
+        }
+      } else {
+        expect shown == "none"
+      }
+    }
+  }
 }

@@ -5,6 +5,7 @@ import time
 import ./folder { Folder }
 import ./samples { anna, berta, plan_with, small_station }
 
+const example_station: Str = embed "../example/station.json"
 const right = "\x1b[C"
 const levels = "500\r\r500\r\r"
 
@@ -45,6 +46,16 @@ test "keys fill in the plan, find the promise that breaks, and cut it back" {
     == plan_with([(anna(0, :generate), 40), (anna(1, :generate), 40), (berta(2, :standby), 11)])
   expect desk.press("u").contains("Can't keep 02:00")
   expect desk.press("\x1b[3~").contains("Every promise can be kept")
+}
+
+test "no cut is offered that would break the hours before the broken one" {
+  Fs.files["toy/station.json"] = copy example_station.bytes
+  var desk = Desk.new()
+  screen = desk.press("3000000\r10000\r2380000\r\r{right}100\r\r\r\r150\r150\r\x1b[5~")
+  expect screen.contains("Can't keep 05:00") and screen.contains(" 00:00     0 ×      100 none ")
+
+  before = copy desk.app.form.plan
+  expect desk.press("m").contains("Nothing fits here") and desk.app.form.plan == before
 }
 
 test "a slip inside a number is refused, and neither dropped nor obeyed" {
