@@ -58,3 +58,46 @@ pub spec fn is_kept_for(plan: Plan, hour_count: Int) -> Bool {
 }
 
 pub spec fn can_be_kept(plan: Plan) -> Bool { is_kept_for(plan, plan.hours.size) }
+
+// How far a lake is under its minimum, or over its maximum. It's 0 if that limit holds.
+pub spec fn shortfall(plan: Plan, lake: Lake, call: Call, elapsed: Int) -> Int {
+  max(plan.station.lakes.at(lake).min_m3 - volume(plan, lake, call, elapsed), 0)
+}
+
+pub spec fn surplus(plan: Plan, lake: Lake, call: Call, elapsed: Int) -> Int {
+  max(volume(plan, lake, call, elapsed) - plan.station.lakes.at(lake).max_m3, 0)
+}
+
+// How far a machine is over its rating.
+pub spec fn overload(plan: Plan, hour: Int, index: Int) -> Int {
+  duties = plan.hours.get(hour) else return 0
+  duty = duties.get(index) else return 0
+  machine = plan.station.machines.get(index) else return 0
+  max(duty.pump - machine.pump.max_mw, 0)
+    + max(duty.generate + duty.standby - machine.turbine.max_mw, 0)
+}
+
+pub spec fn lakes_are_no_worse(edited: Plan, plan: Plan, elapsed: Int) -> Bool {
+  every lake: Lake, call: Call {
+    shortfall(edited, lake, call, elapsed) <= shortfall(plan, lake, call, elapsed)
+      and surplus(edited, lake, call, elapsed) <= surplus(plan, lake, call, elapsed)
+  }
+}
+
+pub spec fn machines_are_no_worse(edited: Plan, plan: Plan) -> Bool {
+  every hour in 0..plan.hours.size {
+    every index in 0..plan.station.machines.size {
+      overload(edited, hour, index) <= overload(plan, hour, index)
+    }
+  }
+}
+
+pub spec fn is_no_worse_for(edited: Plan, plan: Plan, hour_count: Int) -> Bool {
+  machines_are_no_worse(edited, plan)
+    and every elapsed in 0..=hour_count { lakes_are_no_worse(edited, plan, elapsed) }
+}
+
+// Every limit that holds in `plan` still does in `edited`, and none is passed by more than it was.
+pub spec fn is_no_worse(edited: Plan, plan: Plan) -> Bool {
+  is_no_worse_for(edited, plan, plan.hours.size)
+}

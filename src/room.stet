@@ -16,6 +16,13 @@ pub fn Room.is_empty(self) -> Bool { @least > @most }
 
 spec fn Room.allows(self, change: Int) -> Bool { @least <= change <= @most }
 
+// The proofs take each end by itself, since one may still be of use when the room is empty.
+type End = least | most
+
+spec fn Room.reaches(self, change: Int, end: End) -> Bool {
+  if end is :most { change <= @most } else { @least <= change }
+}
+
 fn Room.within(self, other: Room) -> Room {
   Room { least: max(@least, other.least), most: min(@most, other.most) }
 }
@@ -30,7 +37,9 @@ pub fn room_for(plan: Plan, field: Field) -> Room? {
   outlooks = try forecast.forecast(plan)
   var room = own_room(plan, field, try plan.get(field))
   for hour, outlook in outlooks {
-    invariant every change: Int { room.allows(change) == fits_for(plan, field, change, hour) }
+    invariant every change: Int, end: End {
+      room.reaches(change, end) == fits_for(plan, field, change, end, hour)
+    }
 
     room = room.narrowed(plan, field, outlook, :upper, :unused, hour + 1)
     room = room.narrowed(plan, field, outlook, :upper, :full, hour + 1)
@@ -82,9 +91,9 @@ fn Room.narrowed(
   require plan.has(field)
   proved require forecast.is_outlook_after(outlook, plan, elapsed)
 
-  claim every change: Int {
-    result.allows(change)
-      == (@allows(change) and fits_lake(plan, field, change, lake, call, elapsed))
+  claim every change: Int, end: End {
+    result.reaches(change, end)
+      == (@reaches(change, end) and fits_lake(plan, field, change, end, lake, call, elapsed))
   }
 
   limits = plan.station.lakes.at(lake)
@@ -100,7 +109,8 @@ fn Room.narrowed(
 fn steps_within(behind: Int, ahead: Int, step: Int) -> Room {
   require step > 0
 
-  claim every change: Int { result.allows(change) == (-behind <= change * step <= ahead) }
+  claim every change: Int { (result.least <= change) == (-behind <= change * step) }
+  claim every change: Int { (change <= result.most) == (change * step <= ahead) }
 
   Room { least: -behind.floor_div(step), most: ahead.floor_div(step) }
 }

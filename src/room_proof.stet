@@ -16,16 +16,50 @@ pub proof fn room_is_exact(plan: Plan, edited: Plan, field: Field, change: Int) 
     balance.can_be_kept(edited)
   }
 
-  prove if plan.has_levels() and balance.can_be_kept(edited) {
-    fits_for(plan, field, change, plan.hours.size)
-  } by {
-    fits_if_kept(plan, edited, field, change, plan.hours.size)
+  if plan.has_levels() {
+    if balance.can_be_kept(edited) {
+      fits_if_kept(plan, edited, field, change, :least, plan.hours.size)
+      fits_if_kept(plan, edited, field, change, :most, plan.hours.size)
+    }
+
+    compare_edits(plan, plan, edited, field, 0, change)
+    readings_change(plan, edited, field, change)
+    if balance.can_be_kept(plan) and balance.is_no_worse(edited, plan) {
+      kept_if_no_worse(plan, edited)
+    }
+  }
+}
+
+// This holds whether or not the plan can be kept. Going from one value of a field to another makes
+// something worse exactly if it rises above the room, or falls below it.
+pub proof fn room_is_safe(plan: Plan, first: Plan, second: Plan, field: Field, from: Int, to: Int) {
+  require is_edit(plan, first, field, from) and is_edit(plan, second, field, to)
+
+  claim if room_for(plan, field) is some(room) {
+    balance.is_no_worse(second, first) == (min(room.least, from) <= to <= max(room.most, from))
   }
 
-  prove if balance.can_be_kept(plan) and fits_for(plan, field, change, plan.hours.size) {
-    balance.can_be_kept(edited)
-  } by {
-    kept_if_fits(plan, edited, field, change, plan.hours.size)
+  compare_edits(plan, first, second, field, from, to)
+}
+
+// Using all of a power's headroom makes nothing worse, and one more would. If it has none, no value
+// of that power gives a day that can be kept, and any rise makes something worse.
+pub proof fn headroom_is_exact(plan: Plan, used: Plan, more: Plan, slot: Slot, change: Int) {
+  require plan.has_levels() and is_edit(plan, used, :power(slot), change)
+
+  claim if headroom(plan, slot) == change { balance.is_no_worse(used, plan) }
+  claim if headroom(plan, slot) == change and is_edit(plan, more, :power(slot), change + 1) {
+    not balance.is_no_worse(more, used)
+  }
+
+  claim if headroom(plan, slot) is none {
+    not balance.can_be_kept(used) and (change <= 0 or not balance.is_no_worse(used, plan))
+  }
+
+  room_is_exact(plan, used, :power(slot), change)
+  room_is_safe(plan, plan, used, :power(slot), 0, change)
+  if is_edit(plan, more, :power(slot), change + 1) {
+    room_is_safe(plan, used, more, :power(slot), change, change + 1)
   }
 }
 
@@ -38,66 +72,140 @@ spec fn is_edit(plan: Plan, edited: Plan, field: Field, change: Int) -> Bool {
 }
 
 spec fn is_room_for(room: Room, plan: Plan, field: Field) -> Bool {
-  every change: Int {
-    room.allows(change) == fits_for(plan, field, change, plan.hours.size)
+  every change: Int, end: End {
+    room.reaches(change, end) == fits_for(plan, field, change, end, plan.hours.size)
   }
 }
 
-spec fn fits_for(plan: Plan, field: Field, change: Int, elapsed: Int) -> Bool {
+spec fn fits_for(plan: Plan, field: Field, change: Int, end: End, elapsed: Int) -> Bool {
   if not plan.has(field) or elapsed > plan.hours.size { return false }
   if elapsed <= 0 {
-    return plan.get(field) is some(value) and own_room(plan, field, value).allows(change)
+    return plan.get(field) is some(value) and own_room(plan, field, value).reaches(change, end)
   }
 
-  fits_for(plan, field, change, elapsed - 1)
-    and every lake: Lake, call: Call { fits_lake(plan, field, change, lake, call, elapsed) }
+  fits_for(plan, field, change, end, elapsed - 1)
+    and every lake: Lake, call: Call { fits_lake(plan, field, change, end, lake, call, elapsed) }
 }
 
+// The volume respects the limit that it approaches as the field goes toward this end.
 spec fn fits_lake(
   plan: Plan,
   field: Field,
   change: Int,
+  end: End,
   lake: Lake,
   call: Call,
   elapsed: Int,
 ) -> Bool {
   limits = plan.station.lakes.at(lake)
   gain = gain_per_unit(plan, field, lake, call, elapsed)
+  volume = balance.volume(plan, lake, call, elapsed) + change * gain
   gain == 0
-    or limits.min_m3 <= balance.volume(plan, lake, call, elapsed) + change * gain <= limits.max_m3
+    or if (gain > 0) == (end is :most) { volume <= limits.max_m3 } else { limits.min_m3 <= volume }
 }
 
-proof fn fits_if_kept(plan: Plan, edited: Plan, field: Field, change: Int, elapsed: Int) {
+proof fn fits_if_kept(plan: Plan, edited: Plan, field: Field, change: Int, end: End, elapsed: Int) {
   require is_edit(plan, edited, field, change) and 0 <= elapsed <= plan.hours.size
   require balance.is_kept_for(edited, elapsed)
   require every hour in 0..edited.hours.size { balance.machines_hold(edited, hour) }
 
-  claim fits_for(plan, field, change, elapsed)
+  claim fits_for(plan, field, change, end, elapsed)
 
   volumes_shift(plan, edited, field, change, elapsed)
   if field is :power(slot) {
     duty_changes(plan, edited, field, change, slot.hour, slot.machine)
   }
 
-  if elapsed > 0 { fits_if_kept(plan, edited, field, change, elapsed - 1) }
+  if elapsed > 0 { fits_if_kept(plan, edited, field, change, end, elapsed - 1) }
 }
 
-proof fn kept_if_fits(plan: Plan, edited: Plan, field: Field, change: Int, elapsed: Int) {
-  require is_edit(plan, edited, field, change) and 0 <= elapsed <= plan.hours.size
-  require balance.can_be_kept(plan) and fits_for(plan, field, change, elapsed)
+proof fn kept_if_no_worse(plan: Plan, edited: Plan) {
+  require edited.station == plan.station and edited.hours.size == plan.hours.size
+  require edited.has_levels() and balance.can_be_kept(plan) and balance.is_no_worse(edited, plan)
 
-  claim balance.is_kept_for(edited, elapsed) and fits_for(plan, field, change, 0)
+  claim balance.can_be_kept(edited)
 
-  readings_change(plan, edited, field, change)
-  volumes_shift(plan, edited, field, change, elapsed)
-  if elapsed > 0 {
-    hour = elapsed - 1
-    kept_if_fits(plan, edited, field, change, hour)
-    prove balance.machines_hold(plan, hour) and balance.lakes_hold(plan, hour + 1)
+  prove balance.lakes_are_no_worse(edited, plan, 0)
+  prove every hour in 0..plan.hours.size { balance.lakes_hold(edited, hour + 1) } by {
+    prove balance.lakes_hold(plan, hour + 1) and balance.lakes_are_no_worse(edited, plan, hour + 1)
+  }
+
+  prove every hour in 0..plan.hours.size { balance.machines_hold(edited, hour) } by {
+    prove balance.machines_hold(plan, hour)
     prove every index, duty in edited.hours[hour] {
       balance.is_within_rating(edited.station.machines[index], duty)
     } by {
-      duty_changes(plan, edited, field, change, hour, index)
+      prove balance.overload(edited, hour, index) <= balance.overload(plan, hour, index)
+    }
+  }
+}
+
+spec fn goes_too_far(plan: Plan, field: Field, from: Int, to: Int, elapsed: Int) -> Bool {
+  from != to and not fits_for(plan, field, to, end_ahead(from, to), elapsed)
+}
+
+spec fn end_ahead(from: Int, to: Int) -> End {
+  if from < to { :most } else { :least }
+}
+
+proof fn compare_edits(plan: Plan, first: Plan, second: Plan, field: Field, from: Int, to: Int) {
+  require is_edit(plan, first, field, from) and is_edit(plan, second, field, to)
+
+  claim balance.is_no_worse(second, first) != goes_too_far(plan, field, from, to, plan.hours.size)
+
+  compare_until(plan, first, second, field, from, to, plan.hours.size)
+}
+
+proof fn compare_until(
+  plan: Plan,
+  first: Plan,
+  second: Plan,
+  field: Field,
+  from: Int,
+  to: Int,
+  elapsed: Int,
+) {
+  require is_edit(plan, first, field, from) and is_edit(plan, second, field, to)
+  require 0 <= elapsed <= plan.hours.size
+
+  claim balance.is_no_worse_for(second, first, elapsed)
+    != goes_too_far(plan, field, from, to, elapsed)
+
+  volumes_shift(plan, first, field, from, elapsed)
+  volumes_shift(plan, second, field, to, elapsed)
+  if elapsed > 0 {
+    compare_until(plan, first, second, field, from, to, elapsed - 1)
+    prove balance.lakes_are_no_worse(second, first, elapsed)
+      == (from == to or every lake: Lake, call: Call {
+        fits_lake(plan, field, to, end_ahead(from, to), lake, call, elapsed)
+      })
+  } else {
+    compare_machines(plan, first, second, field, from, to)
+  }
+}
+
+proof fn compare_machines(plan: Plan, first: Plan, second: Plan, field: Field, from: Int, to: Int) {
+  require is_edit(plan, first, field, from) and is_edit(plan, second, field, to)
+
+  spec is_overloaded = field is :power(_) and goes_too_far(plan, field, from, to, 0)
+  claim balance.machines_are_no_worse(second, first) != is_overloaded
+
+  if field is :power(slot) {
+    duty_changes(plan, first, field, from, slot.hour, slot.machine)
+    duty_changes(plan, second, field, to, slot.hour, slot.machine)
+    prove is_overloaded
+      == (balance.overload(second, slot.hour, slot.machine)
+        > balance.overload(first, slot.hour, slot.machine))
+  }
+
+  if not is_overloaded {
+    prove every hour in 0..plan.hours.size {
+      every index in 0..plan.station.machines.size {
+        balance.overload(second, hour, index) <= balance.overload(first, hour, index)
+      }
+    } by {
+      duty_changes(plan, first, field, from, hour, index)
+      duty_changes(plan, second, field, to, hour, index)
     }
   }
 }
