@@ -1,8 +1,9 @@
 // The plan as it's being edited, and what the planner can do to it. Nothing here uses the screen or
 // the disk.
+import ./balance
 import ./breach
 import ./cursor { Cursor, Move }
-import ./plan { Field, Plan, Refusal, Slot }
+import ./plan { Field, Plan, Refusal, Slot, differ_only_at }
 import ./room
 
 pub type Action =
@@ -36,6 +37,10 @@ pub fn Form.new(take plan: Plan) -> Form { Form { plan } }
 pub fn Form.is_typing(self) -> Bool { not @typed.is_empty() }
 
 pub fn Form.apply(edit self, action: Action) {
+  // No action but undo changes any field other than the selected one.
+  claim action is :undo or differ_only_at(old @plan, @plan, old @cursor.field)
+  claim if action is :use_all_room { balance.is_no_worse(@plan, old @plan) }
+
   @complaint = none
   @perform(action) catch refused { @complaint = refused.text }
 }
@@ -58,7 +63,7 @@ fn Form.perform(edit self, action: Action) {
     }
     :clear => @enter(0)
     :repeat_previous_hour => @enter_and_go_on(@previous_hour())
-    :use_all_room => @enter_and_go_on(@most_that_fits())
+    :use_all_room => @use_all_room()
     :undo => @undo()
     :go_to_breach => @go_to_breach()
   }
@@ -108,12 +113,23 @@ fn Form.previous_hour(self) -> Int {
   fail Complaint { text: "There's no earlier hour to repeat." }
 }
 
-fn Form.most_that_fits(self) -> Int {
+fn Form.use_all_room(edit self) {
+  require @plan.has(@cursor.field)
+
+  claim balance.is_no_worse(@plan, old @plan)
+  claim if fails { @plan == old @plan }
+  claim succeeds
+    == (old @cursor.field is :power(slot) and room.headroom(old @plan, slot) is not none)
+  claim if old @cursor.field is :power(slot) and room.headroom(old @plan, slot) is some(change) {
+    room.is_edit(old @plan, @plan, :power(slot), change)
+  }
+
   :power(slot) = @cursor.field else fail Complaint { text: "A level or an inflow has to be typed." }
   if not @plan.has_levels() { fail Complaint { text: "Enter both levels first." } }
   change = room.headroom(@plan, slot)
     else fail Complaint { text: "Nothing fits here until another field changes." }
-  @plan.hours[slot.hour][slot.machine].power(slot.service) + change
+  @enter_and_go_on(@plan.hours[slot.hour][slot.machine].power(slot.service) + change)
+  proof room.headroom_is_exact(old @plan, @plan, @plan, slot, change)
 }
 
 fn Form.undo(edit self) {

@@ -55,7 +55,16 @@ pub fn room_for(plan: Plan, field: Field) -> Room? {
 pub fn headroom(plan: Plan, slot: Slot) -> Int? {
   require plan.has(:power(slot))
 
+  // It can always be entered.
+  spec duty = plan.hours[slot.hour][slot.machine]
+  claim if result is some(change) {
+    0 <= duty.power(slot.service) + change <= station.max_power
+      and (change == 0 or not duty.opposes(slot.service))
+  }
+
   room = try room_for(plan, :power(slot))
+  proof fits_own_room(plan, :power(slot), room.most, :most, plan.hours.size)
+  proof fits_own_room(plan, :power(slot), room.least, :least, plan.hours.size)
 
   // A rise that isn't enough to mend the day still helps. But a cut past the room's other end would
   // take the field below 0, or a lake past its opposite limit.

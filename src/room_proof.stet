@@ -63,7 +63,7 @@ pub proof fn headroom_is_exact(plan: Plan, used: Plan, more: Plan, slot: Slot, c
   }
 }
 
-spec fn is_edit(plan: Plan, edited: Plan, field: Field, change: Int) -> Bool {
+pub spec fn is_edit(plan: Plan, edited: Plan, field: Field, change: Int) -> Bool {
   plan.has(field)
     and differ_only_at(plan, edited, field)
     and plan.get(field) is some(was)
@@ -102,6 +102,14 @@ spec fn fits_lake(
   volume = balance.volume(plan, lake, call, elapsed) + change * gain
   gain == 0
     or if (gain > 0) == (end is :most) { volume <= limits.max_m3 } else { limits.min_m3 <= volume }
+}
+
+proof fn fits_own_room(plan: Plan, field: Field, change: Int, end: End, elapsed: Int) {
+  require fits_for(plan, field, change, end, elapsed)
+
+  claim fits_for(plan, field, change, end, 0)
+
+  if elapsed > 0 { fits_own_room(plan, field, change, end, elapsed - 1) }
 }
 
 proof fn fits_if_kept(plan: Plan, edited: Plan, field: Field, change: Int, end: End, elapsed: Int) {

@@ -77,10 +77,21 @@ fn signed(number: Int) -> Text {
   if number > 0 { "+{number.with_commas()}" } else { number.with_commas() }
 }
 
-// How much more power a field can take, or how much too much it has.
 fn power_room(plan: Plan, slot: Slot) -> Run {
+  (text, style) = describe_headroom(plan, slot)
+  Run { text: unicode.pad_end(" {text}", power_room_width), style }
+}
+
+// How much more power a field can take, or how much too much it has.
+fn describe_headroom(plan: Plan, slot: Slot) -> (Text, Style) {
+  require plan.has(:power(slot))
+
+  // The only number that's shown is the headroom, or 0 for a field at 0 that has none.
+  claim if result.0.to_int() is some(shown) { shown == (room.headroom(plan, slot) else 0) }
+  claim if room.headroom(plan, slot) is some(change) and change != 0 { result.0.to_int() == change }
+
   duty = plan.hours[slot.hour][slot.machine]
-  (text, style): (Text, Style) = match room.headroom(plan, slot) {
+  match room.headroom(plan, slot) {
     _ if duty.opposes(slot.service) => ("×", muted)
     _ if not plan.has_levels() => ("", muted)
     some(change) if change > 0 => ("+{change}", room_style)
@@ -88,8 +99,6 @@ fn power_room(plan: Plan, slot: Slot) -> Run {
     none if duty.power(slot.service) > 0 => ("none", alarm)
     else => ("+0", muted)
   }
-
-  Run { text: unicode.pad_end(" {text}", power_room_width), style }
 }
 
 // Which machines the table of hours has room for, and how it writes a volume.
