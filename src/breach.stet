@@ -81,22 +81,27 @@ fn overrun_of(lake: Lake, limits: Limits, volume: Int) -> Overrun? {
 // Returns the hour's first promise that adds to this cause. There's none if inflow alone takes the
 // lake over its limit.
 pub fn slot_to_blame(plan: Plan, hour: Size, cause: Cause) -> Slot? {
-  for service in suspects(cause) {
-    for machine, duty in plan.hours[hour] {
-      if cause is :over_rating(overloaded) and machine != overloaded { continue }
-      if duty.power(service) > 0 { return Slot { hour, machine, service } }
+  match cause {
+    :over_rating(machine) => {
+      service = service_over_rating(plan.station.machines[machine], plan.hours[hour][machine])
+      Slot { hour, machine, service }
+    }
+    :water(call, overrun) => match (overrun.lake, overrun.bound, call) {
+      (:upper, :maximum, _) | (:lower, :minimum, _) => first_promise(plan, hour, :pump)
+      (_, _, :unused) => first_promise(plan, hour, :generate)
+      (_, _, :full) => first_promise(plan, hour, :standby) else first_promise(plan, hour, :generate)
     }
   }
-
-  none
 }
 
-fn suspects(cause: Cause) -> List<Service> {
-  :water(call, overrun) = cause else return [:standby, :generate, :pump]
-  match (overrun.lake, overrun.bound) {
-    (:upper, :maximum) | (:lower, :minimum) => [:pump]
-    else => if call is :full { [:standby, :generate] } else { [:generate] }
-  }
+// As with the water, standby is only named if the schedule alone would hold.
+fn service_over_rating(machine: Machine, duty: Duty) -> Service {
+  if duty.pump > machine.pump.max_mw { return :pump }
+  if duty.generate > machine.turbine.max_mw { :generate } else { :standby }
+}
+
+fn first_promise(plan: Plan, hour: Size, service: Service) -> Slot? {
+  Slot { hour, machine: try plan.hours[hour].find_where(duty => duty.power(service) > 0), service }
 }
 
 // The breach is real, and nothing goes wrong before it.

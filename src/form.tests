@@ -1,4 +1,4 @@
-import ./model
+import ./model { Check }
 import ./samples { anna, berta, plan_with, small_station }
 
 fn form_at(field: Field, entries: [(Field, Int)] = []) -> Form {
@@ -86,6 +86,8 @@ test "the cursor can go to the promise that breaks" {
   (entries, blamed): (List<(Field, Int)>, Field) = each(
     ([(berta(6, :standby), 30), (anna(18, :generate), 50)], anna(18, :generate)),
     ([(anna(9, :generate), 50), (berta(9, :standby), 30)], berta(9, :standby)),
+    ([(anna(3, :generate), 50), (anna(3, :standby), 1)], anna(3, :standby)),
+    ([(anna(3, :generate), 51), (anna(3, :standby), 1)], anna(3, :generate)),
     ([(anna(2, :pump), 5), (berta(2, :pump), 21)], berta(2, :pump)),
     ([(:level(:lower), 50), (anna(4, :generate), 1), (berta(4, :pump), 9)], berta(4, :pump)),
     ([(:inflow(:upper), 50)], anna(10, :pump)),
@@ -94,6 +96,24 @@ test "the cursor can go to the promise that breaks" {
   var form = form_at(:level(:upper), entries)
   form.apply(:go_to_breach)
   expect form.cursor.field == blamed
+}
+
+test "the cursor goes to the promise that the model names, or else to its hour or level" (
+  seed: u64,
+) {
+  for plan in model.drawn_plans(seed) {
+    var form = Form.new(plan)
+    form.apply(:go_to_breach)
+    expect form.plan == plan
+    match (model.first_failed(plan), model.promise_to_name(plan)) {
+      (none, _) => expect form.complaint == "No promise is broken."
+      (_, some(slot)) => expect form.cursor.field == :power(slot)
+      (some(Check { elapsed: 0, limit: :minimum(lake, _) | :maximum(lake, _), .. }), _) => {
+        expect form.cursor.field == :level(lake)
+      }
+      (some(broken), _) => expect form.cursor.field == anna(broken.elapsed - 1, :pump)
+    }
+  }
 }
 
 type Step = act(Action) | number(u8)

@@ -125,3 +125,27 @@ pub fn is_worse(edited: Plan, plan: Plan) -> Bool {
 
   false
 }
+
+// The promise to name for the first limit that's broken. One adds to the breach if withdrawing it
+// would lessen it. Standby is named first, unless the limit is broken without any.
+pub fn promise_to_name(plan: Plan) -> Slot? {
+  at = try checks(plan).find_where(check => check.excess > 0)
+  broken = checks(plan)[at]
+  adding = slots(plan).filter(slot => {
+    slot.hour == broken.elapsed - 1 and checks(without(plan, [slot]))[at].excess < broken.excess
+  })
+
+  schedule = without(plan, slots(plan).filter(slot => slot.service is :standby))
+  scheduled = adding.filter(slot => slot.service is not :standby)
+  if checks(schedule)[at].excess > 0 { return scheduled.first() }
+  adding.filter(slot => slot.service is :standby).first() else scheduled.first()
+}
+
+fn without(plan: Plan, withdrawn: [Slot]) -> Plan {
+  var edited = copy plan
+  for slot in withdrawn {
+    edited.set(:power(slot), 0) catch _ { panic("0 is always taken") }
+  }
+
+  edited
+}

@@ -1,3 +1,4 @@
+import ./model
 import ./samples { anna, berta, plan_with, small_station, winter_day }
 
 fn said(entries: [(Field, Int)]) -> List<Text> {
@@ -28,6 +29,34 @@ test "a machine's rating is quoted when it's exceeded" {
   expect said([(anna(0, :pump), 41)])[1] == "Its pump is rated for 40 MW."
   expect said([(berta(0, :generate), 20), (berta(0, :standby), 11)])[1]
     == "Generation and standby come to 31 MW, and its turbine is rated for 30 MW."
+}
+
+test "the verdict names the model's hour, promise, lake and shortfall" (seed: u64) {
+  for plan in model.drawn_plans(seed, 10) {
+    Verdict { headline, reason: why } = verdict(plan, winter_day(), breach.first_breach(plan))
+    expect (headline == "Every promise can be kept.") == (model.first_failed(plan) is none)
+    broken = model.first_failed(plan) else continue
+
+    opening = "Can't keep 0{broken.elapsed - 1}:00:"
+    expect headline == match model.promise_to_name(plan) {
+      _ if broken.elapsed == 0 => "The day can't start from these levels."
+      none => "{opening} the plan doesn't offset the inflow."
+      some(Slot { hour, machine, service }) => {
+        mw = plan.hours[hour][machine].power(service)
+        kind = ["pumping", "generation", "standby"][Int(service)]
+        "{opening} {mw} MW of {kind} on {plan.station.machines[machine].name}."
+      }
+    }
+
+    (lake, is_called, side) = match broken.limit {
+      :rating(_) => continue
+      :minimum(lake, is_called) => (lake, is_called, "below its minimum")
+      :maximum(lake, is_called) => (lake, is_called, "above its maximum")
+    }
+
+    expect why.contains("{lake.name} lake") and why.ends_with(" {broken.excess} m³ {side}.")
+    expect why.starts_with("With all standby called") == is_called
+  }
 }
 
 test "a level that's out from the start is reported as that" {
