@@ -1,8 +1,10 @@
 // Finds the first promise in a plan that can't be kept.
 import ./balance { Call }
 import ./forecast { Outlook }
-import ./plan { Duty, Plan, Service, Slot }
+import ./plan { Duty, Field, Plan, Service, Slot }
 import ./station { Lake, Limits, Machine, PerLake }
+
+part breach_proof
 
 pub type Bound = minimum | maximum
 
@@ -81,6 +83,8 @@ fn overrun_of(lake: Lake, limits: Limits, volume: Int) -> Overrun? {
 // Returns the hour's first promise that adds to this cause. There's none if inflow alone takes the
 // lake over its limit.
 pub fn slot_to_blame(plan: Plan, hour: Size, cause: Cause) -> Slot? {
+  claim if is_cause(cause, plan, hour) { is_blame_for(result, cause, plan, hour) }
+
   match cause {
     :over_rating(machine) => {
       service = service_over_rating(plan.station.machines[machine], plan.hours[hour][machine])
@@ -102,33 +106,4 @@ fn service_over_rating(machine: Machine, duty: Duty) -> Service {
 
 fn first_promise(plan: Plan, hour: Size, service: Service) -> Slot? {
   Slot { hour, machine: try plan.hours[hour].find_where(duty => duty.power(service) > 0), service }
-}
-
-// The breach is real, and nothing goes wrong before it.
-spec fn is_first_breach(breach: Breach, plan: Plan) -> Bool {
-  match breach {
-    :no_level(lake) => plan.readings.at(lake).level is none
-    :at_start(overrun) => is_overrun(overrun, plan, :unused, 0)
-    :in_hour(hour, cause) => balance.is_kept_for(plan, hour) and is_cause(cause, plan, hour)
-  }
-}
-
-spec fn is_cause(cause: Cause, plan: Plan, hour: Int) -> Bool {
-  duties = plan.hours.get(hour) else return false
-  match cause {
-    :over_rating(index) => index < duties.size
-      and not balance.is_within_rating(plan.station.machines[index], duties[index])
-    :water(:unused, overrun) => is_overrun(overrun, plan, :unused, hour + 1)
-    :water(:full, overrun) => is_overrun(overrun, plan, :full, hour + 1)
-      and every lake: Lake { balance.is_within_limits(plan, lake, :unused, hour + 1) }
-  }
-}
-
-spec fn is_overrun(overrun: Overrun, plan: Plan, call: Call, elapsed: Int) -> Bool {
-  limits = plan.station.lakes.at(overrun.lake)
-  volume = balance.volume(plan, overrun.lake, call, elapsed)
-  overrun.m3 > 0 and match overrun.bound {
-    :minimum => volume == limits.min_m3 - overrun.m3
-    :maximum => volume == limits.max_m3 + overrun.m3
-  }
 }

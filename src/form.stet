@@ -140,6 +140,13 @@ fn Form.undo(edit self) {
 }
 
 fn Form.go_to_breach(edit self) {
+  claim if succeeds {
+    breach.first_breach(@plan) is some(first)
+      and breach.is_field_to_mend(@cursor.field, first, @plan)
+  }
+
+  claim if not old @is_typing() { succeeds != balance.can_be_kept(@plan) }
+
   @enter_typed()
   found = breach.first_breach(@plan) else fail Complaint { text: "No promise is broken." }
   @cursor.select(match found {
