@@ -51,8 +51,7 @@ fn restore_reading(edit plan: Plan, lake: Lake, reading: Reading) {
 }
 
 fn restore_machine(edit plan: Plan, name: Str, duties: [Duty]) {
-  machine = plan.station.machines.find_where(known => known.name == name)
-    else fail Misfit.unknown_machine(name)
+  machine = plan.station.find_machine(name) else fail Misfit.unknown_machine(name)
   if duties.size != plan.hours.size { fail Misfit.wrong_hour_count(name) }
 
   for hour, duty in duties {

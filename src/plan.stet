@@ -123,3 +123,52 @@ pub spec fn differ_only_at(a: Plan, b: Plan, field: Field) -> Bool {
     if other != field and a.has(other) { a.get(other) == b.get(other) }
   }
 }
+
+// The station has no machine of this name, though the plan has entries for one.
+pub data MachineGone { name: Text }
+
+// Returns the same entries at a station that may have changed. Machines are matched by name.
+pub fn Plan.moved_to(self, station: Station) -> Plan {
+  claim fails == any index, machine in @station.machines {
+    is_in_use(self, index) and not station.machines.any(other => other.name == machine.name)
+  }
+
+  claim if succeeds { result.station == station and has_same_entries(result, self) }
+
+  for index, machine in @station.machines {
+    is_gone = station.find_machine(machine.name) is none
+    if is_gone and @hours.any(duties => duties[index] != Duty {}) {
+      fail MachineGone { name: machine.name }
+    }
+  }
+
+  sources = station.machines.map(machine => @station.find_machine(machine.name))
+  hours = @hours.map(duties => sources.map(source => if source is some(index) {
+    duties[index]
+  } else {
+    Duty {}
+  }))
+
+  Plan { station, readings: @readings, hours }
+}
+
+spec fn is_in_use(plan: Plan, machine: Int) -> Bool {
+  any duties in plan.hours { duties.get(machine) is some(duty) and duty != Duty {} }
+}
+
+// Each machine has the duties that it had before, and one that's new is idle.
+pub spec fn has_same_entries(moved: Plan, plan: Plan) -> Bool {
+  moved.readings == plan.readings
+    and moved.hours.size == plan.hours.size
+    and every hour, duties in moved.hours {
+      every index, duty in duties {
+        duty == duty_of(plan, hour, moved.station.machines[index].name)
+      }
+    }
+}
+
+spec fn duty_of(plan: Plan, hour: Int, name: Str) -> Duty {
+  duties = plan.hours.get(hour) else return Duty {}
+  index = plan.station.machines.find_where(machine => machine.name == name) else return Duty {}
+  duties[index]
+}

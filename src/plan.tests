@@ -28,3 +28,23 @@ test "a number outside its field's range is refused" {
   expect plan.set(anna(0, :pump), each(-1, 10_000)) fails :out_of_range
   expect plan.set(:level(:upper), each(-1, 1_000_000_000)) fails :out_of_range
 }
+
+test "entries stay with their machine when the station changes" {
+  plan = plan_with([(:inflow(:lower), 3), (berta(5, :pump), 9)])
+  var changed = small_station()
+  changed.machines.reverse()
+  changed.machines[1].name = "Clara"
+  changed.lakes.upper.max_m3 = 900
+
+  moved = plan.moved_to(changed)
+  expect moved.station == changed and moved.readings == plan.readings
+  expect moved.hours[5] == [Duty { pump: 9 }, Duty {}]
+  expect moved.moved_to(small_station()) == plan
+}
+
+test "a machine that has entries can't be left behind" {
+  var changed = small_station()
+  changed.machines[1].name = "Clara"
+  plan = plan_with([(berta(23, each(Service.all)), 1)])
+  expect plan.moved_to(changed) fails MachineGone { name: "Berta" }
+}

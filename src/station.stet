@@ -40,4 +40,8 @@ fn have_distinct_names(machines: [Machine]) -> Bool {
   }
 }
 
+pub fn Station.find_machine(self, name: Str) -> Size? {
+  @machines.find_where(machine => machine.name == name)
+}
+
 pub fn Station.from_json(source: [u8]) -> Station { json.decode_strict<Station>(source) }
