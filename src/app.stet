@@ -31,6 +31,8 @@ pub type App {
   declared: List<u8>?,
   has_failed_to_declare: Bool = false,
   pub readonly notice: Notice? = none,
+  // Asking to declare found that the station had changed. This is shown along with the notice.
+  pub readonly has_new_station: Bool = false,
 }
 
 // Without a date, it opens the next day.
@@ -79,6 +81,8 @@ pub fn App.declare(edit self, may_replace: Bool) {
   @dismiss()
   if not @finish_typing() { return }
 
+  @follow_station() catch e { return @fail_to_declare("{e}") }
+
   plan = @form.plan
   if breach.first_breach(plan) is not none {
     @form.apply(:go_to_breach)
@@ -95,9 +99,7 @@ pub fn App.declare(edit self, may_replace: Bool) {
 
     @folder.save_declaration(plan, @day)
   } catch e {
-    @has_failed_to_declare = true
-    @notice = :failed("{e}")
-    return
+    return @fail_to_declare("{e}")
   }
 
   @declared = declaration.encode(plan, @day).into_bytes()
@@ -105,7 +107,35 @@ pub fn App.declare(edit self, may_replace: Bool) {
   @notice = :saved
 }
 
-pub fn App.dismiss(edit self) { @notice = none }
+fn App.fail_to_declare(edit self, take why: Text) {
+  @has_failed_to_declare = true
+  @notice = :failed(why)
+}
+
+// Reads the station again, since its file may be edited while the form is open.
+fn App.follow_station(edit self) {
+  claim if fails { @form.plan == old @form.plan }
+  claim @form.plan == old @form.plan or plan.has_same_entries(@form.plan, old @form.plan)
+
+  station = @folder.read_station()
+  if station == @form.plan.station { return }
+  if station.time_zone != @form.plan.station.time_zone {
+    fail error.other("station.json has another time zone now, so open the form again")
+  }
+
+  moved = @form.plan.moved_to(station) catch gone {
+    fail error.other("there are entries for {gone.name}, which has gone from station.json")
+  }
+
+  // The form starts afresh, or undo would bring back the old station.
+  @form = Form.new(moved)
+  @has_new_station = true
+}
+
+pub fn App.dismiss(edit self) {
+  @notice = none
+  @has_new_station = false
+}
 
 // The limits are checked again, since a machine may have been derated after it was declared.
 fn App.is_declared(self) -> Bool {

@@ -24,6 +24,11 @@ Options is cli.Cli { folder as "FOLDER", date as "--date DATE" }
 // Nothing else writes, so the rule on `save_declaration` covers every declaration that's written.
 claim never uses files except [files.read, Folder.lock, Folder.save_draft, Folder.save_declaration]
 
+// That rule is met at the station as its file is when the planner asks, and not an earlier one.
+claim before Folder.save_declaration(folder, plan, _) inside App.declare {
+  last Folder.read_station(source) returned station and source == folder and station == plan.station
+}
+
 // How long the program has to finish after a signal such as SIGTERM.
 const time_to_stop = 5s
 

@@ -141,3 +141,15 @@ test "the last line says whether the day was declared" with scenarios {
     expect read_file("pass/declarations/2027-01-09.json")?.contains(`"start_m3": 1500000`) == true
   })
 }
+
+test "a pump that's taken out of service while the form is open can't be declared" with scenarios {
+  at_station(() => {
+    process = open_form()
+    press(process, readings, "Every promise can be kept")
+    write_file("pass/station.json", example_station.replace(`"max_mw": 140`, `"max_mw": 0`))
+    press(process, "100s", "Its pump is rated for 0 MW")
+    quit(process)
+    expect screen(process).trim() == "Sat 9 Jan 2027: Not declared"
+    expect read_file("pass/declarations/2027-01-09.json") is none
+  })
+}

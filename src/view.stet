@@ -23,6 +23,10 @@ pub fn show(edit app: App) {
   ui.separator()
   ui.column(padding: (1, 0), () => {
     show_verdict(app, found)
+    if app.has_new_station {
+      ui.text("station.json has changed, so the day was checked again.", style: caution)
+    }
+
     show_status(app)
     if app.draft_failure is some(why) {
       ui.text("The draft isn't saved: {why}", style: sheet.alarm)

@@ -4,6 +4,7 @@ import system { FakeDisk }
 import time
 import ./folder { Folder }
 import ./samples { anna, berta, plan_with, small_station }
+import ./station { Station }
 
 const example_station: Str = embed "../example/station.json"
 const right = "\x1b[C"
@@ -125,13 +126,72 @@ test "a declaration is only replaced after y, and is out of date until then" {
   expect declared_pumping(0) == 13 and declared_pumping(1) == 0
 }
 
+fn edit_station(change: fn(edit Station)) {
+  var station = small_station()
+  change(edit station)
+  Fs.files["toy/station.json"] = json.encode(station).into_bytes()
+}
+
 test "derating a machine puts its declaration out of date" {
   var desk = Desk.new()
   expect desk.press("{levels}40s").contains("Declared")
-  var derated = small_station()
-  derated.machines[0].pump.max_mw = 39
-  Fs.files["toy/station.json"] = json.encode(derated).into_bytes()
+  edit_station((edit station) => station.machines[0].pump.max_mw = 39)
   expect Desk.new().app.standing() == :outdated
+}
+
+test "a change to the station while the form is open counts, even after undo" {
+  var desk = Desk.new()
+  _ = desk.press("{levels}40\r1\r")
+  change = each(0..3)
+  edit_station((edit station) => match change {
+    0 => station.machines[0].pump.max_mw = 39
+    1 => station.machines[0].pump.m3_per_mwh = 12
+    else => station.lakes.upper.max_m3 = 619
+  })
+
+  screen = desk.press("s")
+  expect screen.contains("Can't keep 00:00: 40 MW of pumping on Anna")
+  expect screen.contains("station.json has changed")
+    and desk.app.form.cursor.field == anna(0, :pump)
+  screen_after_undo = desk.press("us")
+  expect screen_after_undo.contains("Nothing was declared") and not Fs.files.has(declaration_file)
+  expect not screen_after_undo.contains("station.json has changed")
+}
+
+test "a change to the station counts even while the form waits for y" {
+  var desk = Desk.new()
+  expect desk.press("{levels}12s13s").contains("Replace the declaration?")
+  edit_station((edit station) => station.machines[0].pump.max_mw = 12)
+  expect desk.press("y").contains("Nothing was declared") and declared_pumping(0) == 12
+}
+
+test "a day that only the changed station can keep is declared, with each machine's own entries" {
+  var desk = Desk.new()
+  expect desk.press("{levels}\t21\r22").contains("Can't keep 00:00")
+  edit_station((edit station) => {
+    station.machines.reverse()
+    station.machines[0].pump.max_mw = 22
+  })
+
+  expect desk.press("s").contains("Saved as") and declared_pumping(1) == 22
+  expect Desk.new().app.form.plan == desk.app.form.plan and Desk.new().app.standing() == :declared
+}
+
+test "nothing is declared or lost while the station's file doesn't fit the form" {
+  var desk = Desk.new()
+  _ = desk.press(levels)
+  original = json.encode(small_station())
+  (source, reason) = each(
+    ("torn", "station.json: "),
+    (original.replace("Anna", "Clara"), "there are entries for Anna"),
+    (original.replace("Zurich", "London"), "another time zone"),
+  )
+  Fs.files["toy/station.json"] = copy source.bytes
+  expect desk.press("12s").contains(reason) and not Fs.files.has(declaration_file)
+  expect desk.app.form.plan == plan_with([(anna(0, :pump), 12)])
+
+  Fs.files["toy/station.json"] = copy original.bytes
+  expect desk.press("s").contains("Saved as") and declared_pumping(0) == 12
 }
 
 test "a declaration that can't be saved isn't reported as saved, and can be tried again" {
