@@ -149,3 +149,13 @@ pub fn App.standing(self) -> Standing {
   if @declared is none { return :undeclared }
   if @is_declared() { :declared } else { :outdated }
 }
+
+// The standing to leave the planner with, which allows for a change to the station since it was
+// read.
+pub fn App.final_standing(edit self) -> Standing {
+  @follow_station() catch _ {
+    if @standing() is :declared { return :outdated }
+  }
+
+  @standing()
+}

@@ -66,7 +66,8 @@ fn main() -> u8 {
     )
   }
 
-  Console.print("{app.day.title()}: {app.standing().title}")
+  standing = as_cleanup(() => app.final_standing())
+  Console.print("{app.day.title()}: {standing.title}")
   match ending {
     :quit => 0
     :interrupted => 130  // as a shell reports Ctrl-C

@@ -153,3 +153,20 @@ test "a pump that's taken out of service while the form is open can't be declare
     expect read_file("pass/declarations/2027-01-09.json") is none
   })
 }
+
+test "the last line allows for a change to the station since the day was declared" with scenarios {
+  (station, standing) = each(
+    (example_station.replace(`"max_mw": 140`, `"max_mw": 100`), "Declared"),
+    (example_station.replace(`"max_mw": 140`, `"max_mw": 99`), "Declaration is out of date"),
+    (example_station.replace("Unit 1", "Unit 3"), "Declaration is out of date"),
+  )
+  is_signaled = each(false, true)
+  at_station(() => {
+    process = open_form()
+    press(process, "{readings}100s", "Saved as")
+    write_file("pass/station.json", station)
+    if is_signaled { process.signal(:term) } else { process.type_text("q") }
+    expect process.wait_for_exit(10s) == if is_signaled { 143 } else { 0 }
+    expect screen(process).trim() == "Sat 9 Jan 2027: {standing}"
+  })
+}
