@@ -2,6 +2,7 @@
 import error
 import time { Date }
 import tzdata
+import ./balance
 import ./breach
 import ./day { Day }
 import ./declaration
@@ -78,6 +79,14 @@ pub fn App.save_draft(edit self) {
 // Saves the declaration, or else selects the first promise that can't be kept. One that's already
 // there may have gone to the grid, so it takes a second call, with `may_replace`, to change it.
 pub fn App.declare(edit self, may_replace: Bool) {
+  // What's saved is what's left on the form, and it's reported as saved exactly if it was.
+  claim every Folder.save_declaration(_, saved, saved_day) returned _ {
+    saved == @form.plan and saved_day == @day
+  }
+
+  claim (@notice is some(:saved)) == (Folder.save_declaration returned _)
+  claim if @notice is some(:refused) { not balance.can_be_kept(@form.plan) }
+
   @dismiss()
   if not @finish_typing() { return }
 

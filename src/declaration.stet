@@ -21,13 +21,19 @@ data Spread { lowest_m3: Int, highest_m3: Int }
 
 Declaration is Json
 
-pub fn encode(plan: Plan, day: Day) -> Text { json.pretty(json.encode(declare(plan, day))) + "\n" }
+pub fn encode(plan: Plan, day: Day) -> Text {
+  claim is_document_for(result.bytes, plan, day)
+
+  declaration = declare(plan, day)
+  document = json.pretty(json.encode(declaration)) + "\n"
+  prove json.means(document.bytes, declaration)
+  document
+}
 
 fn declare(plan: Plan, day: Day) -> Declaration {
   require plan.has_levels() and day.hours.size == plan.hours.size
 
-  claim result.hours.size == plan.hours.size
-  claim every hour, declared in result.hours { declares_hour(declared, plan, hour) }
+  claim declares_day(result, plan, day)
 
   outlooks = forecast.forecast(plan) else panic("both levels are in")
   var hours = List<DeclaredHour>()
@@ -70,6 +76,31 @@ fn declare_duties(plan: Plan, hour: Size) -> List<DeclaredDuty> {
 
 fn spread(outlook: Outlook, lake: Lake) -> Spread {
   Spread { lowest_m3: outlook.lowest(lake), highest_m3: outlook.highest(lake) }
+}
+
+// The text reads, as JSON, as the declaration of this plan for this day.
+pub spec fn is_document_for(text: [u8], plan: Plan, day: Day) -> Bool {
+  any declared: Declaration {
+    json.means(text, declared) and declares_day(declared, plan, day)
+  }
+}
+
+spec fn declares_day(declared: Declaration, plan: Plan, day: Day) -> Bool {
+  has_lakes = every lake: Lake { declares_lake(declared.lakes.at(lake), plan, lake) }
+  has_hours = declared.hours.size == plan.hours.size
+    and declared.hours.size == day.hours.size
+    and every hour, entry in declared.hours {
+      entry.start == day.hours[hour].start and declares_hour(entry, plan, hour)
+    }
+
+  declared.station == plan.station.name and declared.date == day.date and has_lakes and has_hours
+}
+
+spec fn declares_lake(declared: DeclaredLake, plan: Plan, lake: Lake) -> Bool {
+  declared.min_m3 == plan.station.lakes.at(lake).min_m3
+    and declared.max_m3 == plan.station.lakes.at(lake).max_m3
+    and plan.get(:level(lake)) == declared.start_m3
+    and plan.get(:inflow(lake)) == declared.inflow_m3_per_hour
 }
 
 // The hour has the power that was entered for each machine, and the volumes that follow from it.

@@ -50,6 +50,13 @@ pub fn Folder.save_declaration(self, plan: Plan, day: Day) {
   // Nothing is ever declared that the station can't deliver.
   proved require balance.can_be_kept(plan)
 
+  claim before io.save(_, text, durable) {
+    declaration.is_document_for(text, plan, day) and durable
+  }
+
+  claim if succeeds { io.save returned _ }
+  claim never uses files except [io.make_folders, io.save]
+
   io.make_folders("{@path}/declarations")
   io.save(@declaration_path(day.date), declaration.encode(plan, day))
 }
