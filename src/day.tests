@@ -40,3 +40,23 @@ test "tomorrow goes by the station's clock" {
   expect "{tomorrow(late, zone_named("Europe/Zurich"))}" == "2027-01-10"
   expect "{tomorrow(late - 1h, zone_named("Europe/Zurich"))}" == "2027-01-09"
 }
+
+test "every hour of a year is in one day, in order, and is labeled with its start" {
+  (zone_name, new_year) = each(
+    ("Europe/Zurich", "2027-12-31T23:00:00Z"),
+    ("America/Santiago", "2028-01-01T03:00:00Z"),  // Its clocks change at midnight.
+    ("Asia/Kathmandu", "2027-12-31T18:15:00Z"),
+  )
+  time_zone = zone_named(zone_name)
+  var next_start = time.parse(new_year) else panic("that's a time")
+  for offset in 0..366 {
+    date = Date.parse("2028-01-01")?.plus_days(offset) else panic("that's a date")
+    day = Day.of(date, time_zone) else panic("it has whole hours")
+    expect day.date == date
+    for hour in day.hours {
+      expect time.parse(hour.start) == next_start
+      expect hour.start.starts_with("{date}T{hour.label.first_bytes(5)}:00")
+      next_start += 1h
+    }
+  }
+}

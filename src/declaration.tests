@@ -1,3 +1,4 @@
+import ./model { clock_times }
 import ./samples { alpine_day, anna, berta, plan_with }
 
 test "the declaration has each hour's promises, and the water behind them" {
@@ -22,4 +23,16 @@ test "the declaration has each hour's promises, and the water behind them" {
       `{"name":"Berta","pump_mw":0,"generate_mw":2,"standby_mw":5}],"lakes_at_end":{`,
       `"upper":{"lowest_m3":481,"highest_m3":516},"lower":{"lowest_m3":480,"highest_m3":515}}}`,
     ].join("")
+}
+
+test "the whole document is the model's, on a day of any length" (seed: u64, choice: u8) {
+  days: List<(Text, List<Text>)> = [
+    ("2027-01-09", clock_times(0, 24, 1)),
+    ("2027-03-28", clock_times(0, 2, 1) + clock_times(3, 24, 2)),
+    ("2027-10-31", clock_times(0, 3, 2) + clock_times(2, 24, 1)),
+  ]
+  (date, times) = days[choice % days.size]
+  plan = model.lengthened(model.drawn_plans(seed, 1)[0], times.size, repeats: true)
+  expect encode(plan, alpine_day(date)).words().list().join("")
+    == model.declaration(plan, date, times)
 }

@@ -149,3 +149,73 @@ fn without(plan: Plan, withdrawn: [Slot]) -> Plan {
 
   edited
 }
+
+// The same entries in a day of this many hours, which repeats them or else is idle after them.
+pub fn lengthened(plan: Plan, hour_count: Size, repeats: Bool) -> Plan {
+  var longer = Plan.blank(plan.station, hour_count)
+  for lake in Lake.all {
+    longer.set(:level(lake), plan.readings.at(lake).level else panic("both levels are in"))
+    longer.set(:inflow(lake), plan.readings.at(lake).inflow)
+  }
+
+  for slot in slots(longer) {
+    if slot.hour >= plan.hours.size and not repeats { break }
+    duty = plan.hours[slot.hour % plan.hours.size][slot.machine]
+    longer.set(:power(slot), duty.power(slot.service))
+  }
+
+  longer
+}
+
+// The declaration as JSON with no spaces, given each hour's time and offset from UTC.
+pub fn declaration(plan: Plan, date: Str, times: [Text]) -> Text {
+  var hours = List<Text>()
+  for hour, duties in plan.hours {
+    var machines = List<Text>()
+    for index, duty in duties {
+      machines.push(object([
+        ("name", "\"{plan.station.machines[index].name}\""),
+        ("pump_mw", "{duty.pump}"),
+        ("generate_mw", "{duty.generate}"),
+        ("standby_mw", "{duty.standby}"),
+      ]))
+    }
+
+    lakes_at_end = per_lake(lake => {
+      (unused, called) = (volume(plan, lake, false, hour + 1), volume(plan, lake, true, hour + 1))
+      object([("lowest_m3", "{min(unused, called)}"), ("highest_m3", "{max(unused, called)}")])
+    })
+
+    hours.push(object([
+      ("start", "\"{date}T{times[hour]}\""),
+      ("machines", "[{machines.join(",")}]"),
+      ("lakes_at_end", lakes_at_end),
+    ]))
+  }
+
+  lakes = per_lake(lake => object([
+    ("min_m3", "{plan.station.lakes.at(lake).min_m3}"),
+    ("max_m3", "{plan.station.lakes.at(lake).max_m3}"),
+    ("start_m3", "{volume(plan, lake, false, 0)}"),
+    ("inflow_m3_per_hour", "{plan.readings.at(lake).inflow}"),
+  ]))
+  object([
+    ("station", "\"{plan.station.name}\""),
+    ("date", "\"{date}\""),
+    ("lakes", lakes),
+    ("hours", "[{hours.join(",")}]"),
+  ])
+}
+
+// The times from one whole hour up to another, at this many hours ahead of UTC.
+pub fn clock_times(from: Int, until: Int, offset: Int) -> List<Text> {
+  List.filled_by(until - from, index => "{(from + index).zero_pad(2)}:00:00+0{offset}:00")
+}
+
+fn object(members: [(Text, Text)]) -> Text {
+  "\{{members.map(((name, value)) => "\"{name}\":{value}").join(",")}}"
+}
+
+fn per_lake(describe: fn(Lake) -> Text) -> Text {
+  object([("upper", describe(:upper)), ("lower", describe(:lower))])
+}

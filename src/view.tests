@@ -3,8 +3,10 @@ import json
 import system { FakeDisk }
 import time
 import ./folder { Folder }
+import ./model
+import ./plan { Plan, Service }
 import ./samples { anna, berta, plan_with, small_station }
-import ./station { Station }
+import ./station { Lake, Station }
 
 const example_station: Str = embed "../example/station.json"
 const right = "\x1b[C"
@@ -214,4 +216,45 @@ test "a power cut leaves the old or the new files, and the new if they were repo
   drafted = Desk.new().app.form.plan.get(anna(0, :pump))
   expect drafted == 13 or (drafted == 12 and desk.app.draft_failure is not none)
   expect declared_pumping(0) == 13 or (declared_pumping(0) == 12 and desk.app.standing() == :failed)
+}
+
+// This types one column after another. Page Up only gets back to the top from the first few hours.
+fn keys_for(plan: Plan) -> Text {
+  var keys = ""
+  for reading in [plan.readings.upper, plan.readings.lower] {
+    keys.add("{reading.level else panic("both levels are in")}\r{reading.inflow}\r")
+  }
+
+  for machine in 0..plan.station.machines.size {
+    for service in Service.all {
+      for duties in plan.hours { keys.add("{duties[machine].power(service)}\r") }
+      keys.add("\x1b[5~{right}")
+    }
+  }
+
+  keys
+}
+
+test "a typed day is declared as it was typed, exactly if the model can keep it" (
+  seed: u64,
+  has_inflow: Bool,
+) {
+  var typed = copy model.drawn_plans(seed, 1)[0]
+  if not has_inflow {
+    // Few of these small lakes can take a whole day's inflow.
+    for lake in Lake.all { typed.set(:inflow(lake), 0) }
+  }
+
+  Fs.files["toy/station.json"] = json.encode(typed.station).into_bytes()
+  var desk = Desk.new()
+  screen = desk.press("{keys_for(typed)}s")
+  whole_day = model.lengthened(typed, 24, repeats: false)
+  expect Desk.new().app.form.plan == whole_day
+  if model.first_failed(whole_day) is none {
+    expect screen.contains("Saved as")
+    expect Fs.files[declaration_file].utf8_lossy().words().list().join("")
+      == model.declaration(whole_day, "2027-01-09", model.clock_times(0, 24, 1))
+  } else {
+    expect screen.contains("Nothing was declared") and not Fs.files.has(declaration_file)
+  }
 }
