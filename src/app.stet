@@ -50,6 +50,8 @@ pub fn App.open(folder: Folder, requested: Date?, now: Moment) -> App {
 }
 
 pub fn App.apply(edit self, action: Action) {
+  claim @is_drafted_or_flagged()
+
   @dismiss()
   @form.apply(action)
   @save_draft()
@@ -57,13 +59,25 @@ pub fn App.apply(edit self, action: Action) {
 
 // Returns false if what has been typed is refused.
 pub fn App.finish_typing(edit self) -> Bool {
+  claim @is_drafted_or_flagged()
+
   is_entered = @form.finish_typing()
   @save_draft()
   is_entered
 }
 
+spec fn App.is_drafted_or_flagged(self) -> Bool {
+  @drafted == @form.plan or @draft_failure is not none
+}
+
 // After a failure the planner can go on working, and each edit or move tries the save again.
 pub fn App.save_draft(edit self) {
+  // It only counts as drafted once it has been saved, and a failure is only cleared by a save.
+  claim if @draft_failure is none
+      and (old @draft_failure is not none or old @drafted != @form.plan) {
+    last Folder.save_draft(_, saved, date) returned _ and saved == @form.plan and date == @day.date
+  }
+
   // A save that failed may still have replaced the file.
   if @form.plan == @drafted and @draft_failure is none { return }
 
