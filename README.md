@@ -11,9 +11,9 @@ The folder's `station.json` gives the lakes' limits, the machines and the time z
 To try it, type `700000` Enter Enter `1400000` Enter Enter, and then → `150` Enter `r` → `150` Enter `b`:
 
      Sat 9 Jan 2027, Steinbock Pass                                    Not declared
-     Lake     Level, m³ room                     Inflow, m³/h room
-     Upper      700,000 +6,000 +2,300,000                   0 +2,000 +104,333
-     Lower    1,400,000 -1,100,000 +894,000                 0 -54,333 +37,250
+     Lake    Level, m³ room                     Inflow, m³/h room
+     Upper     700,000 +6,000 +2,300,000                   0 +2,000 +104,333
+     Lower   1,400,000 -1,100,000 +894,000                 0 -54,333 +37,250
     ────────────────────────────────────────────────────────────────────────────────
             Unit 1 (1 of 2), MW                   Upper lake, m³      Lower lake, m³
      Hour   Pump room   Gen room  Stby room     lowest   highest    lowest   highest

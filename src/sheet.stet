@@ -17,6 +17,7 @@ const room_style = Style { color: :cyan }
 
 // With one machine and the largest lakes, both tables fit in 80 columns.
 const label_width = 7
+const lake_width = 6
 const reading_width = 12
 const reading_room_width = 26
 const power_width = 5
@@ -25,7 +26,7 @@ const machine_width = 3 * (power_width + power_room_width)
 
 pub fn readings(form: Form) -> List<Line> {
   titles = [
-    " Lake".pad_end(label_width),
+    " Lake".pad_end(lake_width),
     unicode.pad_start("Level, m³", reading_width),
     " room".pad_end(reading_room_width),
     unicode.pad_start("Inflow, m³/h", reading_width),
@@ -34,7 +35,7 @@ pub fn readings(form: Form) -> List<Line> {
   var lines: List<Line> = [[Run { text: titles.join(""), style: heading }]]
   for lake in Lake.all {
     lines.push([
-      Run { text: " {lake_title(lake)}".pad_end(label_width) },
+      Run { text: " {lake_title(lake)}".pad_end(lake_width) },
       entry(form, :level(lake), reading_width),
       reading_room(form.plan, :level(lake), reading_room_width),
       entry(form, :inflow(lake), reading_width),

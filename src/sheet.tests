@@ -6,9 +6,9 @@ fn texts(lines: [Line]) -> List<Text> { lines.map(line => line.map(run => run.te
 
 test "each reading has its room beside it" {
   expect texts(readings(Form.new(plan_with([(:inflow(:upper), 10)])))) == [
-    " Lake     Level, m³ room                     Inflow, m³/h room",
-    " Upper          500 -400 +260                          10 -26 +10",
-    " Lower          500 -450 +700                           0 -18 +29",
+    " Lake    Level, m³ room                     Inflow, m³/h room",
+    " Upper         500 -400 +260                          10 -26 +10",
+    " Lower         500 -450 +700                           0 -18 +29",
   ]
 }
 
@@ -89,4 +89,15 @@ test "either end of the room beside a reading makes nothing worse, and one more 
       }
     }
   }
+}
+
+test "the widest rooms beside the readings fit in 80 columns, so that no digit is cut off" {
+  limits = Limits { min_m3: 0, max_m3: station.max_volume }
+  var plan =
+    Plan.blank(Station { ..small_station(), lakes: PerLake { upper: limits, lower: limits } }, 24)
+  plan.set(:level(:upper), each(0, 500_000_000, station.max_volume))
+  plan.set(:level(:lower), 500_000_000)
+  plan.set(:inflow(:upper), each(-9_999_999, 0, 9_999_999))
+  plan.set(anna(0, each(Service.pump, Service.generate)), 1)
+  expect texts(readings(Form.new(plan))).all(line => unicode.display_width(line) <= 80)
 }
