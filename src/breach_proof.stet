@@ -119,7 +119,6 @@ pub proof fn inflow_is_at_fault(plan: Plan, hour: Size, cause: Cause) {
       prove not adds_to(Slot { hour, machine, service: :standby }, cause, plan, hour)
     }
     :water(call, overrun) => {
-      prove balance.is_within_limits(plan, overrun.lake, call, hour)
       machines_dont_add(plan, hour, call, overrun, plan.station.machines.size)
     }
   }

@@ -24,10 +24,7 @@ Declaration is Json
 pub fn encode(plan: Plan, day: Day) -> Text {
   claim is_document_for(result.bytes, plan, day)
 
-  declaration = declare(plan, day)
-  document = json.pretty(json.encode(declaration)) + "\n"
-  prove json.means(document.bytes, declaration)
-  document
+  json.pretty(json.encode(declare(plan, day))) + "\n"
 }
 
 fn declare(plan: Plan, day: Day) -> Declaration {

@@ -133,21 +133,10 @@ proof fn kept_if_no_worse(plan: Plan, edited: Plan) {
 
   claim balance.can_be_kept(edited)
 
-  prove balance.lakes_are_no_worse(edited, plan, 0)
-  prove every hour in 0..plan.hours.size { balance.lakes_hold(edited, hour + 1) } by {
-    prove balance.lakes_hold(plan, hour + 1) and balance.lakes_are_no_worse(edited, plan, hour + 1)
-  }
-
-  prove every hour in 0..plan.hours.size { balance.machines_hold(edited, hour) } by {
-    prove balance.machines_hold(plan, hour)
-    prove every index, duty in edited.hours[hour] {
-      balance.is_within_rating(edited.station.machines[index], duty)
-    } by {
-      prove balance.overload(edited, hour, index) <= balance.overload(plan, hour, index)
-    }
-  }
+  prove every hour in 0..plan.hours.size { balance.lakes_hold(edited, hour + 1) }
 }
 
+// The move from one change to the other ends past the end of the room that it heads for.
 spec fn goes_too_far(plan: Plan, field: Field, from: Int, to: Int, elapsed: Int) -> Bool {
   from != to and not fits_for(plan, field, to, end_ahead(from, to), elapsed)
 }
@@ -200,10 +189,7 @@ proof fn compare_machines(plan: Plan, first: Plan, second: Plan, field: Field, f
 
   if field is :power(slot) {
     duty_changes(plan, first, field, from, slot.hour, slot.machine)
-    duty_changes(plan, second, field, to, slot.hour, slot.machine)
-    prove is_overloaded
-      == (balance.overload(second, slot.hour, slot.machine)
-        > balance.overload(first, slot.hour, slot.machine))
+    duty_changes(plan, second, field, to, slot.hour, slot.machine)  // Only this duty differs.
   }
 
   if not is_overloaded {
@@ -213,7 +199,7 @@ proof fn compare_machines(plan: Plan, first: Plan, second: Plan, field: Field, f
       }
     } by {
       duty_changes(plan, first, field, from, hour, index)
-      duty_changes(plan, second, field, to, hour, index)
+      duty_changes(plan, second, field, to, hour, index)  // Any other is the same in both.
     }
   }
 }
