@@ -47,6 +47,12 @@ test "an hour can repeat the one before it" {
   expect form.cursor.field == anna(2, :pump)
 }
 
+test "it's the same machine's entry that's repeated" {
+  var form = form_at(berta(1, :standby), [(anna(0, :standby), 3), (berta(0, :standby), 4)])
+  form.apply(:repeat_previous_hour)
+  expect form.plan.hours[1].map(duty => duty.standby) == [0, 4]
+}
+
 test "using all the room stops when the water runs out" {
   var form = form_at(berta(0, :generate))
   for _ in 0..3 { form.apply(:use_all_room) }

@@ -101,3 +101,26 @@ test "the widest rooms beside the readings fit in 80 columns, so that no digit i
   plan.set(anna(0, each(Service.pump, Service.generate)), 1)
   expect texts(readings(Form.new(plan))).all(line => unicode.display_width(line) <= 80)
 }
+
+test "each row has its own machines' entries and room, and the model's volumes" (seed: u64) {
+  for plan in model.drawn_plans(seed, 2) {
+    rows = texts(hours(Form.new(plan), winter_day(), none, 200, 20)).last_items(plan.hours.size)
+    for hour, row in rows {
+      var expected: List<Text> = ["0{hour}:00"]
+      for slot in model.slots(plan).filter(slot => slot.hour == hour) {
+        expected.push("{plan.hours[hour][slot.machine].power(slot.service)}")
+        expected.push(describe_headroom(plan, slot).0)
+      }
+
+      for lake in Lake.all {
+        Limits { min_m3, max_m3 } = plan.station.lakes.at(lake)
+        volumes = [false, true].map(is_called => model.volume(plan, lake, is_called, hour + 1))
+        for m3 in volumes.sorted() {
+          expected.push(if min_m3 <= m3 <= max_m3 { "{m3}" } else { "!{m3}" })
+        }
+      }
+
+      expect row.words().list().join(" ") == expected.join(" ")
+    }
+  }
+}

@@ -69,6 +69,14 @@ test "a slip inside a number is refused, and neither dropped nor obeyed" {
   expect desk.app.form.plan == plan_with([])
 }
 
+test "q doesn't drop a number that's refused" {
+  var desk = Desk.new()
+  expect desk.press("{levels}1.5q").contains("isn't a whole number") and not desk.session.has_quit()
+  _ = desk.press("\x1b")
+  _ = desk.press("q")
+  expect desk.session.has_quit()
+}
+
 const all_keys: List<Text> = [
   "0", "7", "9999", "-", "r", "m", "u", "b", "s", "y", "\r", "\t", "\x1b", "\x7f", "\x1b[3~",
   "\x1b[A", "\x1b[B", "\x1b[C", "\x1b[D", "\x1b[H", "\x1b[F", "\x1b[5~", "\x1b[6~",
@@ -126,6 +134,14 @@ test "a declaration is only replaced after y, and is out of date until then" {
   expect desk.press("n").contains("Declaration is out of date") and declared_pumping(0) == 12
   expect desk.press("sy").contains("Declared")
   expect declared_pumping(0) == 13 and declared_pumping(1) == 0
+}
+
+test "a declaration that appears while the form is open is only replaced after y too" {
+  var desk = Desk.new()
+  _ = desk.press(levels)
+  Fs.files[declaration_file] = copy "sent by hand".bytes
+  expect desk.press("s").contains("Replace the declaration?")
+  expect Fs.files[declaration_file] == "sent by hand".bytes
 }
 
 fn edit_station(change: fn(edit Station)) {
