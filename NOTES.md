@@ -4,6 +4,7 @@
 - **Is standby only extra generation?** It's taken to be, so a machine that pumps can't also be on standby: a call would make it do both. Standby that starts or sheds pumping isn't offered.
 - **Does inflow vary through the day?** The spec asks for power by the hour, but not inflow. It's taken as one steady rate for each lake.
 - **Where do the lakes' limits and the machines come from?** The planner doesn't enter them, so they're read from a station file that the form never changes.
+- **What's a field's room while the day can't be kept?** The spec doesn't say. It's taken as what can be used without making any limit worse, so a cut that would mend one hour and break another isn't offered.
 - **What format does the grid want?** None is given, so the declaration is JSON.
 
 ## Rules that must always hold

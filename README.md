@@ -6,7 +6,7 @@ A terminal form for planning a pumped-storage station's next day. Enter the lake
     cp -r example tmp/steinbock
     tmp/day-declaration tmp/steinbock
 
-The folder's `station.json` gives the lakes' limits, the machines and the time zone: start from [the example](example/station.json). Each entry is saved at once in the folder's `drafts/`, and the declaration goes to `declarations/DATE.json`. Add `--date 2027-10-31` to plan another day. The screen needs 80 columns.
+The folder's `station.json` gives the lakes' limits, the machines and the time zone: start from [the example](example/station.json). Each entry is saved at once in the folder's `drafts/`, and the declaration goes to `declarations/DATE.json`. The station file is read again when you declare. Add `--date 2027-10-31` to plan another day. The screen needs 80 columns.
 
 To try it, type `700000` Enter Enter `1400000` Enter Enter, and then → `150` Enter `r` → `150` Enter `b`:
 
@@ -57,11 +57,22 @@ The lakes' columns are for the end of each hour, and `!` marks what's out of lim
 The proofs are against the water balance in [src/balance.stet](src/balance.stet), which takes the inflow to be steady and as expected, and each machine to move a fixed volume per MWh.
 
 - A declaration is only saved if every machine is within its rating, and both lakes are within their limits with all of the standby called and with none. The lakes then also hold for any partial call, at every second of the day.
+- Those ratings and limits are the ones that were read on the key press that saves it. If the station has changed, each entry stays with its machine's name. The file isn't locked, so an edit in the instant between that read and the save is only noticed later.
 - No machine pumps in an hour when it generates or is on standby.
 - Only inflow changes the two lakes' total, to the cubic metre.
-- The check passes every day that can be kept. Otherwise it finds the first hour that can't, and a lake's exact shortfall or excess.
-- A change beyond a field's room always gives a day that can't be kept. If the day can be kept, it still can after a change within the room.
-- Setting a field changes no other, and the declaration's record has the plan's power and volumes for each hour.
+- The check passes every day that can be kept. Otherwise it finds the first hour that can't, that hour's first broken limit in the order that NOTES.md gives, and a lake's exact shortfall or excess.
+- The promise that's blamed and selected is in that hour, and is the first that adds to the breach. If none is blamed, none adds to it, and the inflow does run toward that limit.
+- In any day, even one that can't be kept, a change within a field's room takes no lake or machine further past a limit, and going on past either end would. A change outside the room never gives a day that can be kept.
+- The number beside a power is the change that `m` makes. It makes nothing worse, and one more would. Where `m` finds that nothing fits, no value of that field gives a day that can be kept, and the only number shown is `+0`.
+- Setting a field changes no other, and only undo changes a field that isn't selected. After each edit, the plan has gone to be saved as the draft, or the failure is recorded.
+- The text that's saved reads as JSON with the form's station name, date, limits, levels and inflows, and each hour's start, powers and volumes. Asking to declare ends with the "saved" notice exactly if that save succeeded.
+
+The proofs cover calls that return. Indexes and arithmetic overflow are checked at run time.
 
 ## What's only tested
-The keys, reading typed numbers, the screen and its wording, and which of a broken hour's promises is named. So are the calendar, reading the station file, writing the record as JSON, and saving and restoring files, including on a full disk and after a power cut. Indexes and arithmetic overflow are checked at run time.
+- The keys, reading typed numbers and undo, and that `s` does save a day that can be kept.
+- Putting the proved answers on the screen: the wording, the notices, which cell a number goes in, the digits of a level's or an inflow's room, and whether the day shows as declared.
+- The calendar, which gives the date and each hour's start.
+- Reading the station file, the declaration's JSON field names, the draft's contents, and which file each is saved in, including on a full disk and after a power cut.
+
+The verdict, the room, the table of hours and the whole declaration are also compared with a separate, plain model of the rules, [src/model.tests](src/model.tests), on drawn stations and days.
