@@ -18,6 +18,12 @@ test "a broken promise is named with its hour, its machine and the shortfall" {
   ]
 }
 
+test "a promise that there's water for isn't named in place of the next machine's" {
+  // There are 100 m³ to spare, of which Anna needs 4 and Berta 210.
+  expect said([(:level(:upper), 200), (anna(0, :generate), 1), (berta(0, :generate), 30)])[0]
+    == "Can't keep 00:00: 30 MW of generation on Berta."
+}
+
 test "no machine is blamed for what the inflow does" {
   expect said([(:inflow(:lower), -100), (anna(4, :generate), 1)]) == [
     "Can't keep 04:00: the plan doesn't offset the inflow.",
