@@ -53,13 +53,40 @@ pub spec fn is_field_to_mend(field: Field, breach: Breach, plan: Plan) -> Bool {
   }
 }
 
-// The promise is in the broken hour, it adds to the breach, and no other that does comes before it.
+// The promise is in the broken hour, it can't be kept, and no other that can't comes before it.
 // Only if none adds to the breach is none blamed.
 spec fn is_blame_for(blamed: Slot?, cause: Cause, plan: Plan, hour: Int) -> Bool {
   slot = blamed else return every other: Slot { not adds_to(other, cause, plan, hour) }
-  adds_to(slot, cause, plan, hour) and every other: Slot {
-    if adds_to(other, cause, plan, hour) and other != slot { comes_before(slot, other) }
+  is_broken(slot, cause, plan, hour) and every other: Slot {
+    if is_broken(other, cause, plan, hour) and other != slot { comes_before(slot, other) }
   }
+}
+
+// The promise adds to the breach, and the limit would still be passed if the machines after it
+// withdrew theirs.
+spec fn is_broken(slot: Slot, cause: Cause, plan: Plan, hour: Int) -> Bool {
+  adds_to(slot, cause, plan, hour) and match cause {
+    :over_rating(_) => true
+    :water(call, overrun) =>
+      added_from(slot.machine + 1, plan, hour, slot.service, call, overrun) < overrun.m3
+  }
+}
+
+// How much of the overrun comes from this service, on the machines from `first` on.
+spec fn added_from(
+  first: Int,
+  plan: Plan,
+  hour: Int,
+  service: Service,
+  call: Call,
+  overrun: Overrun,
+) -> Int {
+  decreases plan.station.machines.size - first
+
+  machine = plan.station.machines.get(first) else return 0
+  duties = plan.hours.get(hour) else return 0
+  toward(overrun, lifted_for(machine, duties[first], service, call))
+    + added_from(first + 1, plan, hour, service, call, overrun)
 }
 
 spec fn comes_before(slot: Slot, other: Slot) -> Bool {

@@ -126,19 +126,23 @@ pub fn is_worse(edited: Plan, plan: Plan) -> Bool {
   false
 }
 
-// The promise to name for the first limit that's broken. One adds to the breach if withdrawing it
-// would lessen it. Standby is named first, unless the limit is broken without any.
+// The promise to name for the first limit that's broken. One can't be kept if withdrawing it would
+// lessen the breach, and withdrawing the later machines' wouldn't end it. Standby is named first,
+// unless the limit is broken without any.
 pub fn promise_to_name(plan: Plan) -> Slot? {
   at = try checks(plan).find_where(check => check.excess > 0)
   broken = checks(plan)[at]
-  adding = slots(plan).filter(slot => {
-    slot.hour == broken.elapsed - 1 and checks(without(plan, [slot]))[at].excess < broken.excess
+  in_hour = slots(plan).filter(slot => slot.hour == broken.elapsed - 1)
+  unkept = in_hour.filter(slot => {
+    later = in_hour.filter(other => other.service == slot.service and other.machine > slot.machine)
+    checks(without(plan, [slot]))[at].excess < broken.excess
+      and checks(without(plan, later))[at].excess > 0
   })
 
   schedule = without(plan, slots(plan).filter(slot => slot.service is :standby))
-  scheduled = adding.filter(slot => slot.service is not :standby)
+  scheduled = unkept.filter(slot => slot.service is not :standby)
   if checks(schedule)[at].excess > 0 { return scheduled.first() }
-  adding.filter(slot => slot.service is :standby).first() else scheduled.first()
+  unkept.filter(slot => slot.service is :standby).first() else scheduled.first()
 }
 
 fn without(plan: Plan, withdrawn: [Slot]) -> Plan {
