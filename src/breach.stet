@@ -80,7 +80,7 @@ fn overrun_of(lake: Lake, limits: Limits, volume: Int) -> Overrun? {
   none
 }
 
-// Returns the hour's first promise that adds to this cause. There's none if inflow alone takes the
+// Returns the hour's first promise that this cause breaks. There's none if inflow alone takes the
 // lake over its limit.
 pub fn slot_to_blame(plan: Plan, hour: Size, cause: Cause) -> Slot? {
   claim if is_cause(cause, plan, hour) { is_blame_for(result, cause, plan, hour) }
@@ -91,9 +91,10 @@ pub fn slot_to_blame(plan: Plan, hour: Size, cause: Cause) -> Slot? {
       Slot { hour, machine, service }
     }
     :water(call, overrun) => match (overrun.lake, overrun.bound, call) {
-      (:upper, :maximum, _) | (:lower, :minimum, _) => first_promise(plan, hour, :pump)
-      (_, _, :unused) => first_promise(plan, hour, :generate)
-      (_, _, :full) => first_promise(plan, hour, :standby) else first_promise(plan, hour, :generate)
+      (:upper, :maximum, _) | (:lower, :minimum, _) => first_unkept(plan, hour, :pump, overrun.m3)
+      (_, _, :unused) => first_unkept(plan, hour, :generate, overrun.m3)
+      (_, _, :full) => first_unkept(plan, hour, :standby, overrun.m3)
+        else first_unkept(plan, hour, :generate, overrun.m3)
     }
   }
 }
@@ -104,6 +105,32 @@ fn service_over_rating(machine: Machine, duty: Duty) -> Service {
   if duty.generate > machine.turbine.max_mw { :generate } else { :standby }
 }
 
-fn first_promise(plan: Plan, hour: Size, service: Service) -> Slot? {
-  Slot { hour, machine: try plan.hours[hour].find_where(duty => duty.power(service) > 0), service }
+// The machines are served in order, so it's the last ones that have to make up the overrun.
+fn first_unkept(plan: Plan, hour: Size, service: Service, overrun_m3: Int) -> Slot? {
+  var first: Size? = none, withdrawn_m3 = 0
+  for index, duty in reverse plan.hours[hour] {
+    invariant withdrawn_m3 == moved_from(index, plan, hour, service)
+    invariant if first is none and overrun_m3 > 0 {
+      withdrawn_m3 == 0 and every other in index..plan.hours[hour].size {
+        plan.hours[hour][other].power(service) == 0
+      }
+    }
+
+    invariant if first is some(found) {
+      index <= found < plan.hours[hour].size
+        and plan.hours[hour][found].power(service) > 0
+        and moved_from(found + 1, plan, hour, service) < overrun_m3
+        and every other in index..found {
+          plan.hours[hour][other].power(service) == 0
+            or moved_from(other + 1, plan, hour, service) >= overrun_m3
+        }
+    }
+
+    if duty.power(service) > 0 and withdrawn_m3 < overrun_m3 { first = index }
+    machine = plan.station.machines[index]
+    rating = if service is :pump { machine.pump } else { machine.turbine }
+    withdrawn_m3 += duty.power(service) * rating.m3_per_mwh
+  }
+
+  Slot { hour, machine: try first, service }
 }

@@ -67,26 +67,18 @@ spec fn is_blame_for(blamed: Slot?, cause: Cause, plan: Plan, hour: Int) -> Bool
 spec fn is_broken(slot: Slot, cause: Cause, plan: Plan, hour: Int) -> Bool {
   adds_to(slot, cause, plan, hour) and match cause {
     :over_rating(_) => true
-    :water(call, overrun) =>
-      added_from(slot.machine + 1, plan, hour, slot.service, call, overrun) < overrun.m3
+    :water(_, overrun) => moved_from(slot.machine + 1, plan, hour, slot.service) < overrun.m3
   }
 }
 
-// How much of the overrun comes from this service, on the machines from `first` on.
-spec fn added_from(
-  first: Int,
-  plan: Plan,
-  hour: Int,
-  service: Service,
-  call: Call,
-  overrun: Overrun,
-) -> Int {
+// The water that this service moves in the hour, on the machines from `first` on.
+spec fn moved_from(first: Int, plan: Plan, hour: Int, service: Service) -> Int {
   decreases plan.station.machines.size - first
 
   machine = plan.station.machines.get(first) else return 0
   duties = plan.hours.get(hour) else return 0
-  toward(overrun, lifted_for(machine, duties[first], service, call))
-    + added_from(first + 1, plan, hour, service, call, overrun)
+  lifted_for(machine, duties[first], service, :full).abs()
+    + moved_from(first + 1, plan, hour, service)
 }
 
 spec fn comes_before(slot: Slot, other: Slot) -> Bool {
