@@ -52,6 +52,15 @@ test "the form checks each entry as it's made" with scenarios {
   })
 }
 
+test "digits don't run together across Esc, Backspace or Enter" with scenarios {
+  (keys, mw) = each(("1\x1b200\r", 200), ("19\x0850\r", 150), ("141\n5\r", 141))
+  at_station(() => {
+    process = open_form()
+    press(process, "{readings}{keys}", "Can't keep 00:00: {mw} MW of pumping")
+    quit(process)
+  })
+}
+
 test "Ctrl-C isn't a success" with scenarios {
   at_station(() => {
     process = open_form()
