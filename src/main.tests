@@ -1,8 +1,10 @@
 // These tests run the real main on a simulated machine, and type into its terminal.
+import random
 import extra/tui
 import server/scenarios {
   HostProcess, becomes_true, main_host, read_file, run_command, start_command, write_file,
 }
+import ./station { Station }
 
 const example_station: Str = embed "../example/station.json"
 const arguments = "pass --date 2027-01-09"
@@ -58,6 +60,36 @@ test "digits don't run together across Esc, Backspace or Enter" with scenarios {
     process = open_form()
     press(process, "{readings}{keys}", "Can't keep 00:00: {mw} MW of pumping")
     quit(process)
+  })
+}
+
+test "a column holds what was typed, however fast the keys come and however they're sent" (
+  seed: u64,
+) with scenarios {
+  var rng = random.new(seed), keys: Text = readings, column = List<Int>()
+  for _ in 0..24 {
+    var digits = ""
+    for _ in 0..4 {
+      key = ["0", "1", "5", "9", "\x7f", "\x08", "\x1b"][rng.below(7)]
+      keys += key
+      match key {
+        "\x7f" | "\x08" => _ = digits.pop()
+        "\x1b" => digits.clear()
+        else => digits += key
+      }
+    }
+
+    keys += ["\r", "\n", "\x1bOM", "\x1b[B", "\x1bOB"][rng.below(5)]
+    column.push(digits.to_int() else 0)
+  }
+
+  at_station(() => {
+    process = open_form()
+    process.type_text(keys)
+    quit(process)
+    saved = read_file("pass/drafts/2027-01-09.json") else panic("the readings were entered")
+    plan = draft.decode(saved, Station.from_json(example_station), 24)
+    expect plan.hours.map(duties => Int(duties[0].pump)) == column
   })
 }
 
