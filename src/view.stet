@@ -123,10 +123,11 @@ fn editing_action(event: tui.Event) -> Action? {
   match event {
     :key(:char(char), :plain) => :type_text("{char}")
     :paste(text) => :type_text(text.trim())
-    :key(:backspace, _) => :backspace
+    // Some terminals send Backspace as Ctrl-H, and an Enter that's typed ahead arrives as Ctrl-J.
+    :key(:backspace, _) | :key(:char('h'), :ctrl) => :backspace
+    :key(:enter, _) | :key(:char('j'), :ctrl) => :move(:onward)
     :key(:delete, _) => :clear
     :key(:escape, _) => :cancel
-    :key(:enter, _) => :move(:onward)
     :key(:tab, :plain) => :move(:next_machine)
     :key(:up, _) => :move(:up)
     :key(:down, _) => :move(:down)
