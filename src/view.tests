@@ -176,6 +176,15 @@ test "a change to the station while the form is open counts, even after undo" {
   expect not screen_after_undo.contains("station.json has changed")
 }
 
+test "the next number goes where it would have, after a change to the station" {
+  var desk = Desk.new()
+  _ = desk.press("{levels}\t11\r")
+  edit_station((edit station) => station.machines.reverse())
+  _ = desk.press("s12\r")
+  expect desk.app.form.plan.moved_to(small_station())
+    == plan_with([(berta(0, :pump), 11), (berta(1, :pump), 12)])
+}
+
 test "a change to the station counts even while the form waits for y" {
   var desk = Desk.new()
   expect desk.press("{levels}12s13s").contains("Replace the declaration?")
