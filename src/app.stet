@@ -139,6 +139,7 @@ fn App.fail_to_declare(edit self, take why: Text) {
 fn App.follow_station(edit self) {
   claim if fails { @form.plan == old @form.plan }
   claim @form.plan == old @form.plan or plan.has_same_entries(@form.plan, old @form.plan)
+  claim @form == old @form or form.keeps_place(@form, old @form)
 
   station = @folder.read_station()
   if station == @form.plan.station { return }

@@ -52,6 +52,17 @@ pub fn Form.finish_typing(edit self) -> Bool {
   @complaint is none
 }
 
+// The same field is selected, going by its machine's name, unless that machine has gone.
+pub spec fn keeps_place(moved: Form, form: Form) -> Bool {
+  (was, now) = (form.cursor, moved.cursor)
+  selected = form.plan.station.machines.get(was.slot.machine) else return false
+  machines = moved.plan.station.machines
+  now.field == (if was.field is :power(_) { :power(now.slot) } else { was.field })
+    and now.slot == Slot { ..was.slot, machine: now.slot.machine }
+    and machines.get(now.slot.machine) is some(machine)
+    and (machine.name == selected.name or machines.all(other => other.name != selected.name))
+}
+
 fn Form.perform(edit self, action: Action) {
   match action {
     :type_text(text) => @typed.add(text)
