@@ -147,12 +147,10 @@ fn App.follow_station(edit self) {
     fail error.other("station.json has another time zone now, so open the form again")
   }
 
-  moved = @form.plan.moved_to(station) catch gone {
+  @form = @form.moved_to(station) catch gone {
     fail error.other("there are entries for {gone.name}, which has gone from station.json")
   }
 
-  // The form starts afresh, or undo would bring back the old station.
-  @form = Form.new(moved)
   @has_new_station = true
 }
 

@@ -38,6 +38,11 @@ pub fn Cursor.move(edit self, move: Move, plan: Plan) {
 
 pub fn Cursor.in_hour(self, hour: Size) -> Field { :power(Slot { ..@slot, hour }) }
 
+pub fn Cursor.on_machine(self, machine: Size) -> Cursor {
+  slot = Slot { ..@slot, machine }
+  Cursor { field: if @field is :power(_) { :power(slot) } else { @field }, slot }
+}
+
 fn Cursor.from_readings(self, move: Move) -> Field {
   match (@field, move) {
     (:level(lake), :right | :onward | :next_machine) => :inflow(lake)

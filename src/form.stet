@@ -5,6 +5,7 @@ import ./breach
 import ./cursor { Cursor, Move }
 import ./plan { Field, Plan, Refusal, Slot, differ_only_at }
 import ./room
+import ./station { Station }
 
 pub type Action =
   | type_text(Text)
@@ -50,6 +51,13 @@ pub fn Form.finish_typing(edit self) -> Bool {
   @complaint = none
   @enter_typed() catch refused { @complaint = refused.text }
   @complaint is none
+}
+
+// Returns this form at a station that has changed. It has no history, or undo would bring back the
+// old station.
+pub fn Form.moved_to(self, station: Station) -> Form {
+  selected = station.find_machine(@plan.station.machines[@cursor.slot.machine].name)
+  Form { plan: @plan.moved_to(station), cursor: @cursor.on_machine(selected else 0) }
 }
 
 // The same field is selected, going by its machine's name, unless that machine has gone.
