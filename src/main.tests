@@ -211,3 +211,24 @@ test "the last line allows for a change to the station since the day was declare
     expect screen(process).trim() == "Sat 9 Jan 2027: {standing}"
   })
 }
+
+test "an open form stops saying Declared once its pump is derated" with scenarios {
+  at_station(() => {
+    process = open_form()
+    press(process, "{readings}100s", "Saved as")
+    write_file("pass/station.json", example_station.replace(`"max_mw": 140`, `"max_mw": 50`))
+    press(process, "", "Declaration is out of date")
+    expect screen(process).contains("!00:00   100 -50 ")
+    quit(process)
+  })
+}
+
+test "the last line doesn't say Declared if the declaration has been overwritten" with scenarios {
+  at_station(() => {
+    process = open_form()
+    press(process, "{readings}100s", "Saved as")
+    write_file("pass/declarations/2027-01-09.json", "another plan")
+    quit(process)
+    expect screen(process).trim() == "Sat 9 Jan 2027: Declaration is out of date"
+  })
+}
