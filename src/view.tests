@@ -1,5 +1,6 @@
 // A Session runs the view with no terminal.
 import json
+import random
 import system { FakeDisk }
 import time
 import ./folder { Folder }
@@ -31,6 +32,12 @@ fn Desk.new(size: (Int, Int) = (80, 24)) -> Desk {
 fn Desk.press(edit self, keys: Str) -> Text {
   @session.send_keys(keys, uses_alt: false)
   @session.render((edit provider) => with ui.View = edit provider { show(edit @app) }).text()
+}
+
+// Returns the text on the screen a second later.
+fn Desk.wait(edit self) -> Text {
+  @session.advance(1s)
+  @press("")
 }
 
 test "the form opens on the next day, and asks for the levels" {
@@ -219,6 +226,28 @@ test "nothing is declared or lost while the station's file doesn't fit the form"
 
   Fs.files["toy/station.json"] = copy original.bytes
   expect desk.press("s").contains("Saved as") and declared_pumping(0) == 12
+}
+
+test "within a second, an open form agrees with one that's opened afresh" (seed: u64) {
+  var rng = random.new(seed), desk = Desk.new()
+  _ = desk.press(levels)
+  for _ in 0..10 {
+    match rng.below(6) {
+      0 => _ = desk.press("{rng.below(30)}\t")
+      1 => _ = Fs.files.swap_remove(declaration_file)
+      2 => Fs.files[declaration_file] = copy "sent by hand".bytes
+      3 => edit_station((edit station) => {
+        station.machines[rng.below(2)].pump.max_mw = rng.below(40)
+        station.lakes.upper.max_m3 -= rng.below(2)
+        if rng.below(2) == 0 { station.machines.reverse() }
+      })
+      else => _ = desk.press("sy\x1b")
+    }
+
+    _ = desk.wait()
+    fresh = Desk.new().app
+    expect desk.app.standing() == fresh.standing() and desk.app.form.plan == fresh.form.plan
+  }
 }
 
 test "a declaration that can't be saved isn't reported as saved, and can be tried again" {
