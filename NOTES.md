@@ -29,8 +29,9 @@
 - Ctrl-H is Backspace, and Ctrl-J is Enter. Alt with a letter counts as Esc and then that letter.
 - `s` and `q` first enter a number that's being typed, and do nothing more if it's refused. Ctrl-C and signals drop it.
 - The next day and its hours go by the station's time zone, so a day may have 23 or 25 hours. The date is fixed when the form opens, and `--date` may name a past one.
-- Replacing a different declaration takes a `y`. Later edits, or a change to the station, leave the saved one in place and mark it as out of date. A change to the station is noticed when the form opens, when it's asked to declare, and for the last line.
-- The station file is read again at each `s` and `y`, and rules 1 and 2 go by what it says then. If it has changed, the form says so, entries and the selection stay with their machine's name, and earlier entries can no longer be undone. If the selected machine has gone, the first is selected. Nothing is declared while the file can't be read, has another time zone, or lacks a machine that has entries.
+- Replacing a different declaration takes a `y`. Later edits, or a change to the station, leave the saved one in place. It's marked as out of date unless `s` would save the same text now.
+- The station file and the declaration are read again every second, at each `s` and `y`, and for the last line. Rules 1 and 2 go by what's read at the key press. If the station has changed, the form says so, entries and the selection stay with their machine's name, and earlier entries can no longer be undone. If the selected machine has gone, the first is selected.
+- The form shows a warning, and nothing is declared, while either file can't be read, or the station has another time zone or lacks a machine that has entries. A number that's being typed counts as an entry.
 - Only one form can be open on a station's folder.
 - A draft that's damaged, or has entries for a machine that's gone, stops the form from opening and is left alone.
 - If the draft can't be saved, the form says so and tries again at each edit or move. If it still can't at the end, it prints the draft and exits with 1.

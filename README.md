@@ -6,7 +6,7 @@ A terminal form for planning a pumped-storage station's next day. Enter the lake
     cp -r example tmp/steinbock
     tmp/day-declaration tmp/steinbock
 
-The folder's `station.json` gives the lakes' limits, the machines and the time zone: start from [the example](example/station.json). Each entry is saved at once in the folder's `drafts/`, and the declaration goes to `declarations/DATE.json`. The station file is read again when you declare. Add `--date 2027-10-31` to plan another day. The screen needs 80 columns.
+The folder's `station.json` gives the lakes' limits, the machines and the time zone: start from [the example](example/station.json). Each entry is saved at once in the folder's `drafts/`, and the declaration goes to `declarations/DATE.json`. The station file and the declaration are read again every second, and when you declare. Add `--date 2027-10-31` to plan another day. The screen needs 80 columns.
 
 To try it, type `700000` Enter Enter `1400000` Enter Enter, and then → `150` Enter `r` → `150` Enter `b`:
 
@@ -72,6 +72,7 @@ The proofs cover calls that return. Indexes and arithmetic overflow are checked 
 ## What's only tested
 - The keys, reading typed numbers and undo, and that `s` does save a day that can be kept.
 - Putting the proved answers on the screen: the wording, the notices, which cell a number goes in, the digits of a level's or an inflow's room, and whether the day shows as declared.
+- Noticing, between key presses, that the station or the declaration has changed.
 - The calendar, which gives the date and each hour's start.
 - Reading the station file, the declaration's JSON field names, the draft's contents, and which file each is saved in, including on a full disk and after a power cut.
 

@@ -32,8 +32,10 @@ pub type App {
   declared: List<u8>?,
   has_failed_to_declare: Bool = false,
   pub readonly notice: Notice? = none,
-  // Asking to declare found that the station had changed. This is shown along with the notice.
+  // The station has changed since the last key. This is shown along with the notice.
   pub readonly has_new_station: Bool = false,
+  // Why the form couldn't catch up with the folder, the last time that it tried.
+  pub readonly refresh_failure: Text? = none,
 }
 
 // Without a date, it opens the next day.
@@ -104,7 +106,8 @@ pub fn App.declare(edit self, may_replace: Bool) {
   @dismiss()
   if not @finish_typing() { return }
 
-  @follow_station() catch e { return @fail_to_declare("{e}") }
+  @refresh()
+  if @refresh_failure is some(why) { return @fail_to_declare(why) }
 
   plan = @form.plan
   if breach.first_breach(plan) is not none {
@@ -113,17 +116,12 @@ pub fn App.declare(edit self, may_replace: Bool) {
     return
   }
 
-  {
-    @declared = @folder.read_declaration(@day.date)
-    if @declared is not none and not @is_declared() and not may_replace {
-      @notice = :would_replace
-      return
-    }
-
-    @folder.save_declaration(plan, @day)
-  } catch e {
-    return @fail_to_declare("{e}")
+  if @declared is not none and not @is_declared() and not may_replace {
+    @notice = :would_replace
+    return
   }
+
+  @folder.save_declaration(plan, @day) catch e { return @fail_to_declare("{e}") }
 
   @declared = declaration.encode(plan, @day).into_bytes()
   @has_failed_to_declare = false
@@ -135,7 +133,17 @@ fn App.fail_to_declare(edit self, take why: Text) {
   @notice = :failed(why)
 }
 
-// Reads the station again, since its file may be edited while the form is open.
+// Reads the declaration and the station again, since others may change them while the form is open.
+pub fn App.refresh(edit self) {
+  @refresh_failure = none
+  {
+    @declared = @folder.read_declaration(@day.date)
+    @follow_station()
+  } catch e {
+    @refresh_failure = "{e}"
+  }
+}
+
 fn App.follow_station(edit self) {
   claim if fails { @form.plan == old @form.plan }
   claim @form.plan == old @form.plan or plan.has_same_entries(@form.plan, old @form.plan)
@@ -161,7 +169,8 @@ pub fn App.dismiss(edit self) {
 
 // The limits are checked again, since a machine may have been derated after it was declared.
 fn App.is_declared(self) -> Bool {
-  @declared is some(saved)
+  @refresh_failure is none
+    and @declared is some(saved)
     and breach.first_breach(@form.plan) is none
     and saved == declaration.encode(@form.plan, @day).bytes
 }
@@ -170,14 +179,4 @@ pub fn App.standing(self) -> Standing {
   if @has_failed_to_declare { return :failed }
   if @declared is none { return :undeclared }
   if @is_declared() { :declared } else { :outdated }
-}
-
-// The standing to leave the planner with, which allows for a change to the station since it was
-// read.
-pub fn App.final_standing(edit self) -> Standing {
-  @follow_station() catch _ {
-    if @standing() is :declared { return :outdated }
-  }
-
-  @standing()
 }

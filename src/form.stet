@@ -3,7 +3,7 @@
 import ./balance
 import ./breach
 import ./cursor { Cursor, Move }
-import ./plan { Field, Plan, Refusal, Slot, differ_only_at }
+import ./plan { Field, MachineGone, Plan, Refusal, Slot, differ_only_at }
 import ./room
 import ./station { Station }
 
@@ -56,19 +56,31 @@ pub fn Form.finish_typing(edit self) -> Bool {
 // Returns this form at a station that has changed. It has no history, or undo would bring back the
 // old station.
 pub fn Form.moved_to(self, station: Station) -> Form {
-  selected = station.find_machine(@plan.station.machines[@cursor.slot.machine].name)
-  Form { plan: @plan.moved_to(station), cursor: @cursor.on_machine(selected else 0) }
+  name = @plan.station.machines[@cursor.slot.machine].name
+  selected = station.find_machine(name)
+  if selected is none and @is_typing() and @cursor.field is :power(_) { fail MachineGone { name } }
+
+  Form {
+    ..self,
+    plan: @plan.moved_to(station),
+    cursor: @cursor.on_machine(selected else 0),
+    history: [],
+  }
 }
 
-// The same field is selected, going by its machine's name, unless that machine has gone.
+// The same field is selected, going by its machine's name, with the same text typed in it. If that
+// machine has gone, nothing that was typed for it passes to another.
 pub spec fn keeps_place(moved: Form, form: Form) -> Bool {
   (was, now) = (form.cursor, moved.cursor)
   selected = form.plan.station.machines.get(was.slot.machine) else return false
   machines = moved.plan.station.machines
-  now.field == (if was.field is :power(_) { :power(now.slot) } else { was.field })
+  may_leave = machines.all(other => other.name != selected.name)
+    and (form.typed == "" or was.field is not :power(_))
+  moved.typed == form.typed
+    and now.field == (if was.field is :power(_) { :power(now.slot) } else { was.field })
     and now.slot == Slot { ..was.slot, machine: now.slot.machine }
     and machines.get(now.slot.machine) is some(machine)
-    and (machine.name == selected.name or machines.all(other => other.name != selected.name))
+    and (machine.name == selected.name or may_leave)
 }
 
 fn Form.perform(edit self, action: Action) {

@@ -68,8 +68,8 @@ fn main() -> u8 {
     )
   }
 
-  standing = as_cleanup(() => app.final_standing())
-  Console.print("{app.day.title()}: {standing.title}")
+  as_cleanup(() => app.refresh())
+  Console.print("{app.day.title()}: {app.standing().title}")
   match ending {
     :quit => 0
     :interrupted => 130  // as a shell reports Ctrl-C

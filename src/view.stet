@@ -11,6 +11,8 @@ const success = Style { color: :green, bold: true }
 const caution = Style { color: :yellow, bold: true }
 
 pub fn show(edit app: App) {
+  if ui.every("refresh", 1s) { app.refresh() }
+
   found = breach.first_breach(app.form.plan)
   show_title(app)
   show_lines(sheet.readings(app.form))
@@ -25,6 +27,10 @@ pub fn show(edit app: App) {
     show_verdict(app, found)
     if app.has_new_station {
       ui.text("station.json has changed, so the day was checked again.", style: caution)
+    }
+
+    if app.refresh_failure is some(why) and app.notice != some(:failed(why)) {
+      ui.text("This form may be out of date: {why}", style: sheet.alarm)
     }
 
     show_status(app)

@@ -228,6 +228,38 @@ test "nothing is declared or lost while the station's file doesn't fit the form"
   expect desk.press("s").contains("Saved as") and declared_pumping(0) == 12
 }
 
+test "a number that's being typed stays with its machine when the station changes" {
+  var desk = Desk.new()
+  _ = desk.press("{levels}\t1")
+  edit_station((edit station) => station.machines.reverse())
+  expect desk.wait().contains("station.json has changed")
+  _ = desk.press("2\r")
+  expect desk.app.form.plan.moved_to(small_station()) == plan_with([(berta(0, :pump), 12)])
+}
+
+test "a number that's being typed for a machine that has gone isn't given to another" {
+  var desk = Desk.new()
+  _ = desk.press("{levels}\t1")
+  edit_station((edit station) => station.machines[1].name = "Clara")
+  expect desk.wait().contains("there are entries for Berta")
+  _ = desk.press("\x1b")
+  expect desk.wait().contains("station.json has changed")
+  expect desk.app.form.plan.moved_to(small_station()) == plan_with([])
+}
+
+test "the form warns for as long as it can't read the station, and keeps its undo" {
+  var desk = Desk.new()
+  _ = desk.press("{levels}12s")
+  Fs.files["toy/station.json"] = copy "torn".bytes
+  expect desk.wait().contains("This form may be out of date: station.json: ")
+  expect desk.press(right).contains("This form may be") and desk.app.standing() == :outdated
+
+  edit_station((edit _station) => {})
+  expect not desk.wait().contains("out of date") and desk.app.standing() == :declared
+  _ = desk.press("u")
+  expect desk.app.form.plan == plan_with([])
+}
+
 test "within a second, an open form agrees with one that's opened afresh" (seed: u64) {
   var rng = random.new(seed), desk = Desk.new()
   _ = desk.press(levels)
