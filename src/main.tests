@@ -232,3 +232,16 @@ test "the last line doesn't say Declared if the declaration has been overwritten
     expect screen(process).trim() == "Sat 9 Jan 2027: Declaration is out of date"
   })
 }
+
+test "the last line says Declared, even if s was pressed while the station was half written"
+    with scenarios {
+  at_station(() => {
+    process = open_form()
+    press(process, "{readings}100s", "Saved as")
+    write_file("pass/station.json", "torn")
+    press(process, "s", "Can't save the declaration")
+    write_file("pass/station.json", example_station)
+    quit(process)
+    expect screen(process).trim() == "Sat 9 Jan 2027: Declared"
+  })
+}
