@@ -264,7 +264,7 @@ test "within a second, an open form agrees with one that's opened afresh" (seed:
   var rng = random.new(seed), desk = Desk.new()
   _ = desk.press(levels)
   for _ in 0..10 {
-    match rng.below(6) {
+    match rng.below(7) {
       0 => _ = desk.press("{rng.below(30)}\t")
       1 => _ = Fs.files.swap_remove(declaration_file)
       2 => Fs.files[declaration_file] = copy "sent by hand".bytes
@@ -273,6 +273,13 @@ test "within a second, an open form agrees with one that's opened afresh" (seed:
         station.lakes.upper.max_m3 -= rng.below(2)
         if rng.below(2) == 0 { station.machines.reverse() }
       })
+      4 => {
+        source = copy Fs.files["toy/station.json"]
+        misfits = [source.replace("lakes", "seas"), source.replace("Zurich", "Vienna")]
+        Fs.files["toy/station.json"] = misfits[rng.below(2)]
+        _ = desk.press("s")
+        Fs.files["toy/station.json"] = source
+      }
       else => _ = desk.press("sy\x1b")
     }
 
