@@ -35,4 +35,4 @@
 - Only one form can be open on a station's folder.
 - A draft that's damaged, or has entries for a machine that's gone, stops the form from opening and is left alone.
 - If the draft can't be saved, the form says so and tries again at each edit or move. If it still can't at the end, it prints the draft and exits with 1.
-- `q` exits with 0 whether or not the day was declared, and the last line says which.
+- `q` exits with 0 whether or not the day was declared, and the last line says which. If the last try at writing the declaration failed, it says that instead.

@@ -30,6 +30,7 @@ pub type App {
   pub readonly draft_failure: Text? = none,
   // The declaration's file, as it was last read or written.
   declared: List<u8>?,
+  // After a save that failed, even a file that reads right may not survive a power cut.
   has_failed_to_declare: Bool = false,
   pub readonly notice: Notice? = none,
   // The station has changed since the last key. This is shown along with the notice.
@@ -107,7 +108,10 @@ pub fn App.declare(edit self, may_replace: Bool) {
   if not @finish_typing() { return }
 
   @refresh()
-  if @refresh_failure is some(why) { return @fail_to_declare(why) }
+  if @refresh_failure is some(why) {
+    @notice = :failed(why)
+    return
+  }
 
   plan = @form.plan
   if breach.first_breach(plan) is not none {
@@ -121,16 +125,15 @@ pub fn App.declare(edit self, may_replace: Bool) {
     return
   }
 
-  @folder.save_declaration(plan, @day) catch e { return @fail_to_declare("{e}") }
+  @folder.save_declaration(plan, @day) catch e {
+    @has_failed_to_declare = true
+    @notice = :failed("{e}")
+    return
+  }
 
   @declared = declaration.encode(plan, @day).into_bytes()
   @has_failed_to_declare = false
   @notice = :saved
-}
-
-fn App.fail_to_declare(edit self, take why: Text) {
-  @has_failed_to_declare = true
-  @notice = :failed(why)
 }
 
 // Reads the declaration and the station again, since others may change them while the form is open.

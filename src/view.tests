@@ -308,7 +308,10 @@ test "a power cut leaves the old or the new files, and the new if they were repo
 
   drafted = Desk.new().app.form.plan.get(anna(0, :pump))
   expect drafted == 13 or (drafted == 12 and desk.app.draft_failure is not none)
-  expect declared_pumping(0) == 13 or (declared_pumping(0) == 12 and desk.app.standing() == :failed)
+
+  // If the disk had already stopped when the folder was read, no save was tried.
+  unsaved: app.Standing = if desk.app.refresh_failure is none { :failed } else { :outdated }
+  expect declared_pumping(0) == 13 or (declared_pumping(0) == 12 and desk.app.standing() == unsaved)
 }
 
 // This types one column after another. Page Up only gets back to the top from the first few hours.
