@@ -31,6 +31,14 @@ test "a number with a plus sign may have commas too" {
   expect whole_number("+9000") == 9000 and whole_number("+9,000") == 9000
 }
 
+test "any number is read with or without its commas, whatever its sign" (magnitude: u32) {
+  size = Int(magnitude)
+  for digits in ["{size}", size.with_commas()] {
+    expect whole_number(digits) == size and whole_number("+{digits}") == size
+    expect whole_number("-{digits}") == -size
+  }
+}
+
 test "an entry that's refused stays, to be corrected or canceled" {
   var form = form_at(anna(3, :standby), [(anna(3, :pump), 10)])
   (typed, reason) = each(("1.5", "whole number"), ("-1", "0 to 9,999"), ("5", "can't pump"))
