@@ -109,7 +109,7 @@ fn Form.enter_typed(edit self) {
 fn whole_number(typed: Str) -> Int? {
   text = typed.trim()
   number = try text.replace(",", "").to_int()
-  if text.contains(",") and text != number.with_commas() { none } else { number }
+  if text.contains(",") and text.trim_prefix("+") != number.with_commas() { none } else { number }
 }
 
 fn Form.enter(edit self, value: Int) {
