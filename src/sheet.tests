@@ -47,6 +47,12 @@ test "the largest lakes fit in 80 columns" {
   expect lines.last()?.ends_with(" 500000000 500000000") == true
 }
 
+test "a lake that overflows doesn't push the other off an 80-column screen" {
+  plan = plan_with([(:level(:upper), station.max_volume), (:inflow(:upper), 1)])
+  lines = texts(hours(Form.new(plan), winter_day(), none, 80, 4))
+  expect unicode.display_width(lines[3]) <= 80 and lines[3].ends_with(" 500")
+}
+
 fn number_in(text: Str) -> Int? { text.trim().replace(",", "").to_int() }
 
 test "the room beside a power makes nothing worse, and one more would" (seed: u64) {
