@@ -53,6 +53,23 @@ test "a lake that overflows doesn't push the other off an 80-column screen" {
   expect unicode.display_width(lines[3]) <= 80 and lines[3].ends_with(" 500")
 }
 
+test "the hours fit any screen of 80 columns or more, whatever is entered" (
+  level: station.Volume,
+  inflow: plan.Inflow,
+  mw: station.Power,
+  rating: station.Rating,
+  service: Service,
+  spare: u8,
+) {
+  var large = small_station()
+  large.machines[0] = station.Machine { name: "Anna", pump: rating, turbine: rating }
+  entered = plan_with([(:level(:upper), level), (:inflow(:lower), inflow), (anna(0, service), mw)])
+  for columns in [80, 80 + Int(spare)] {
+    lines = texts(hours(Form.new(entered.moved_to(large)), winter_day(), none, columns, 27))
+    expect lines.all(line => unicode.display_width(line) <= columns)
+  }
+}
+
 fn number_in(text: Str) -> Int? { text.trim().replace(",", "").to_int() }
 
 test "the room beside a power makes nothing worse, and one more would" (seed: u64) {
