@@ -25,6 +25,7 @@
 - An entry that would run a machine both ways is refused. One that exceeds a rating or the water is taken and flagged, so that a day can be filled in in any order.
 - Within an hour, a rating is reported first, then the schedule, and then standby, with the upper lake before the lower. Standby is only named if the schedule alone would respect that limit, and is then named before any generation. The machine that's named is the first that adds to the breach and would still pass the limit if the machines after it withdrew that service.
 - While a day can't be kept, a field's room covers only the limits that the field bears on, so it may not mend the whole day. Using it takes no lake or machine further past a limit, and one more would. A rise is offered even if it's too small to mend those limits, but a cut only if it mends them all: otherwise a power shows `none`, or `+0` if it's at 0, and `m` is refused.
+- A volume that's so far out that its digits don't fit the screen shows as `!too high` or `!too low`.
 - A number may have a sign, and commas between its thousands. One with anything else in it, such as 12.5 or 12,5, is refused. It's always the field's new value, so `+40` enters 40 and doesn't add it.
 - Ctrl-H is Backspace, and Ctrl-J is Enter. Alt with a letter counts as Esc and then that letter.
 - `s` and `q` first enter a number that's being typed, and do nothing more if it's refused. Ctrl-C and signals drop it.

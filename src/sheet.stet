@@ -23,6 +23,7 @@ const reading_room_width = 26
 const power_width = 5
 const power_room_width = 6
 const machine_width = 3 * (power_width + power_room_width)
+const full_lake_width = " {station.max_volume}".size
 
 pub fn readings(form: Form) -> List<Line> {
   titles = [
@@ -114,8 +115,9 @@ fn Layout.new(form: Form, outlooks: [Outlook], columns: Int) -> Layout {
     }
   }
 
-  has_commas = label_width + machine_width + 4 * width_for(volumes, true) <= columns
-  volume_width = width_for(volumes, has_commas)
+  space = (columns - label_width - machine_width) / 4
+  has_commas = width_for(volumes, true) <= space
+  volume_width = min(width_for(volumes, has_commas), max(space, full_lake_width))
   machines_that_fit = (columns - label_width - 4 * volume_width) / machine_width
   machines = window(form.plan.station.machines.size, machines_that_fit, form.cursor.slot.machine)
   Layout { machines, volume_width, has_commas }
@@ -198,11 +200,12 @@ fn Layout.headings(self, plan: Plan) -> List<Line> {
 }
 
 fn Layout.volume(self, volume: Int, limits: Limits) -> Run {
-  (mark, style) = if limits.min_m3 <= volume <= limits.max_m3 {
-    ("", Style {})
-  } else {
-    ("!", alarm)
+  digits = volume_text(volume, @has_commas)
+  if limits.min_m3 <= volume <= limits.max_m3 {
+    return Run { text: digits.pad_start(@volume_width) }
   }
 
-  Run { text: "{mark}{volume_text(volume, @has_commas)}".pad_start(@volume_width), style }
+  side = if volume < limits.min_m3 { "low" } else { "high" }
+  text = if digits.size < @volume_width { "!{digits}" } else { "!too {side}" }
+  Run { text: text.pad_start(@volume_width), style: alarm }
 }

@@ -53,6 +53,19 @@ test "a lake that overflows doesn't push the other off an 80-column screen" {
   expect unicode.display_width(lines[3]) <= 80 and lines[3].ends_with(" 500")
 }
 
+test "a volume is put in words only where its digits don't fit" {
+  plan = plan_with([
+    (:level(:upper), station.max_volume),
+    (:inflow(:upper), 1),
+    (:inflow(:lower), -5_000_000),
+  ])
+  (columns, ending) = each(
+    (80, " !too high !too high  !too low  !too low"),
+    (84, "!1000000023!1000000023!-119999500!-119999500"),
+  )
+  expect texts(hours(Form.new(plan), winter_day(), none, columns, 27))[26].ends_with(ending)
+}
+
 test "the hours fit any screen of 80 columns or more, whatever is entered" (
   level: station.Volume,
   inflow: plan.Inflow,
