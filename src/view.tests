@@ -76,6 +76,12 @@ test "a slip inside a number is refused, and neither dropped nor obeyed" {
   expect desk.app.form.plan == plan_with([])
 }
 
+test "pasting a whole column doesn't hide the form, or why it's refused" {
+  var desk = Desk.new()
+  screen = desk.press("{levels}\x1b[200~{"10\n".repeat(24)}\x1b[201~\r")
+  expect screen.contains("isn't a whole number") and screen.contains(" 05:00 ")
+}
+
 test "q doesn't drop a number that's refused" {
   var desk = Desk.new()
   expect desk.press("{levels}1.5q").contains("isn't a whole number") and not desk.session.has_quit()
