@@ -82,6 +82,20 @@ test "pasting a whole column doesn't hide the form, or why it's refused" {
   expect screen.contains("isn't a whole number") and screen.contains(" 05:00 ")
 }
 
+test "nothing that's pasted hides the hours or a warning" (
+  piece: Text,
+  count: u8,
+  has_lines: Bool,
+) {
+  var desk = Desk.new()
+  Fs.free_bytes = 0
+  _ = desk.press(levels)
+  desk.session.send_event(:paste("{piece}{if has_lines { "\n" } else { "" }}".repeat(count)))
+  for screen in [desk.press(""), desk.press("\r")] {
+    expect screen.contains(" 05:00 ") and screen.contains("The draft isn't saved")
+  }
+}
+
 test "q doesn't drop a number that's refused" {
   var desk = Desk.new()
   expect desk.press("{levels}1.5q").contains("isn't a whole number") and not desk.session.has_quit()
