@@ -7,6 +7,8 @@ import ./plan { Field, MachineGone, Plan, Refusal, Slot, differ_only_at }
 import ./room
 import ./station { Station }
 
+const max_excerpt_bytes = 20
+
 pub type Action =
   | type_text(Text)
   | backspace
@@ -36,6 +38,12 @@ type Complaint { text: Text }
 pub fn Form.new(take plan: Plan) -> Form { Form { plan } }
 
 pub fn Form.is_typing(self) -> Bool { not @typed.is_empty() }
+
+// The end of what has been typed, on one short line, so that a message can quote even a long paste.
+pub fn Form.typed_excerpt(self) -> Text {
+  end = @typed.last_bytes(max_excerpt_bytes).replace("\n", " ").replace("\r", " ")
+  if @typed.size > max_excerpt_bytes { "…{end}" } else { end }
+}
 
 pub fn Form.apply(edit self, action: Action) {
   // No action but undo changes any field other than the selected one.
@@ -102,7 +110,8 @@ fn Form.perform(edit self, action: Action) {
 
 fn Form.enter_typed(edit self) {
   if not @is_typing() { return }
-  @enter(whole_number(@typed) else fail Complaint { text: "\"{@typed}\" isn't a whole number." })
+  @enter(whole_number(@typed)
+    else fail Complaint { text: "\"{@typed_excerpt()}\" isn't a whole number." })
 }
 
 // Commas are taken only between thousands, so that 12,5 can't turn into 125.

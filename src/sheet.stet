@@ -56,7 +56,8 @@ fn entry(form: Form, field: Field, width: Size) -> Run {
   is_selected = form.cursor.field == field
   value = form.plan.get(field)
   text = match value {
-    _ if is_selected and form.is_typing() => unicode.truncate_start("{form.typed}_", width)
+    _ if is_selected and form.is_typing() =>
+      unicode.truncate_start("{form.typed_excerpt()}_", width)
     some(number) => if field is :power(_) { "{number}" } else { number.with_commas() }
     none => "?"
   }

@@ -98,7 +98,7 @@ fn show_selected_field(app: App) {
   if app.form.complaint is some(complaint) { return ui.text(complaint, style: sheet.alarm) }
 
   field = app.form.cursor.field
-  typed = if app.form.is_typing() { " = {app.form.typed}" } else { "" }
+  typed = if app.form.is_typing() { " = {app.form.typed_excerpt()}" } else { "" }
   name = wording.field_name(app.form.plan, app.day, field)
   ui.text("{name}{typed}: {wording.advice(app.form.plan, field)}.", style: Style { color: :cyan })
 }
