@@ -6,7 +6,7 @@ A terminal form for planning a pumped-storage station's next day. Enter the lake
     cp -r example tmp/steinbock
     tmp/day-declaration tmp/steinbock
 
-The folder's `station.json` gives the lakes' limits, the machines and the time zone: start from [the example](example/station.json). Each entry is saved at once in the folder's `drafts/`, and the declaration goes to `declarations/DATE.json`. The station file and the declaration are read again every second, and when you declare. Add `--date 2027-10-31` to plan another day. The screen needs 80 columns.
+The folder's `station.json` gives the lakes' limits, the machines and the time zone: start from [the example](example/station.json). Each entry is saved at once in the folder's `drafts/`, and the declaration goes to `declarations/DATE.json`. The station file and the declaration are read again every second, and when you declare. Add `--date 2027-10-31` to plan another day. The screen needs 80 columns and 24 rows.
 
 To try it, type `700000` Enter Enter `1400000` Enter Enter, and then → `150` Enter `r` → `150` Enter `b`:
 
@@ -57,20 +57,21 @@ The lakes' columns are for the end of each hour, and `!` marks what's out of lim
 The proofs are against the water balance in [src/balance.stet](src/balance.stet), which takes the inflow to be steady and as expected, and each machine to move a fixed volume per MWh.
 
 - A declaration is only saved if every machine is within its rating, and both lakes are within their limits with all of the standby called and with none. The lakes then also hold for any partial call, at every second of the day.
-- Those ratings and limits are the ones that were read on the key press that saves it. If the station has changed, each entry stays with its machine's name. The file isn't locked, so an edit in the instant between that read and the save is only noticed later.
+- Those ratings and limits are the ones that were read on the key press that saves it. If the station has changed, each entry stays with its machine's name. The file isn't locked, so an edit in the instant between that read and the save is only noticed at the next read.
 - No machine pumps in an hour when it generates or is on standby.
 - Only inflow changes the two lakes' total, to the cubic metre.
 - The check passes every day that can be kept. Otherwise it finds the first hour that can't, that hour's first broken limit in the order that NOTES.md gives, and a lake's exact shortfall or excess.
 - The promise that's blamed and selected is in that hour. It's the first that adds to the breach and can't be saved by withdrawing the same service on later machines. If none is blamed, none in that hour adds to the breach, and the inflow does run toward that limit.
 - In any day, even one that can't be kept, a change within a field's room takes no lake or machine further past a limit, and going on past either end would. A change outside the room never gives a day that can be kept.
-- The number beside a power is the change that `m` makes. It makes nothing worse, and one more would. Where `m` finds that nothing fits, no value of that field gives a day that can be kept, and the only number shown is `+0`.
+- The number beside a power is the change that `m` makes. It makes nothing worse, and one more would. Where `m` finds that nothing fits, no value of that field gives a day that can be kept, and the only number shown is `+0`, beside a field that's at 0.
 - Setting a field changes no other, and only undo changes a field that isn't selected. After each edit, the plan has gone to be saved as the draft, or the failure is recorded.
+- With no number being typed, declaring adjusts no entry. Unless it's told that it may replace, it only saves if its last read found no declaration, or this same one.
 - The text that's saved reads as JSON with the form's station name, date, limits, levels and inflows, and each hour's start, powers and volumes. Asking to declare ends with the "saved" notice exactly if that save succeeded.
 
 The proofs cover calls that return. Indexes and arithmetic overflow are checked at run time.
 
 ## What's only tested
-- The keys, reading typed numbers and undo, and that `s` does save a day that can be kept.
+- The keys, reading typed numbers and undo, that only `y` allows replacing, and that `s` does save a day that can be kept.
 - Putting the proved answers on the screen: the wording, the notices, which cell a number goes in, the digits of a level's or an inflow's room, and whether the day shows as declared.
 - Noticing, between key presses, that the station or the declaration has changed.
 - The calendar, which gives the date and each hour's start.

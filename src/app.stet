@@ -8,7 +8,7 @@ import ./day { Day }
 import ./declaration
 import ./folder { Folder }
 import ./form { Action, Form }
-import ./plan { Plan }
+import ./plan { Plan, has_same_entries }
 
 // How the saved declaration compares with what's on the form.
 pub table Standing | title: Str {
@@ -104,6 +104,19 @@ pub fn App.declare(edit self, may_replace: Bool) {
   claim (@notice is some(:saved)) == (Folder.save_declaration returned _)
   claim if @notice is some(:refused) { not balance.can_be_kept(@form.plan) }
 
+  // Declaring never adjusts an entry to make the day fit.
+  claim if old @form.typed == "" {
+    @form.plan == old @form.plan or has_same_entries(@form.plan, old @form.plan)
+  }
+
+  // Without the planner's consent, it only saves if it found no declaration, or this same one.
+  claim before Folder.save_declaration(_, saved, saved_day) {
+    may_replace
+      or (last Folder.read_declaration(_, date) returned found
+        and date == saved_day.date
+        and if found is some(text) { declaration.is_document_for(text, saved, saved_day) })
+  }
+
   @dismiss()
   if not @finish_typing() { return }
 
@@ -149,7 +162,7 @@ pub fn App.refresh(edit self) {
 
 fn App.follow_station(edit self) {
   claim if fails { @form.plan == old @form.plan }
-  claim @form.plan == old @form.plan or plan.has_same_entries(@form.plan, old @form.plan)
+  claim @form.plan == old @form.plan or has_same_entries(@form.plan, old @form.plan)
   claim @form == old @form or form.keeps_place(@form, old @form)
 
   station = @folder.read_station()

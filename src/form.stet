@@ -56,6 +56,9 @@ pub fn Form.apply(edit self, action: Action) {
 
 // Enters whatever has been typed. Returns false, with a complaint, if that's refused.
 pub fn Form.finish_typing(edit self) -> Bool {
+  claim differ_only_at(old @plan, @plan, old @cursor.field)
+  claim if old @typed == "" { result and @plan == old @plan }
+
   @complaint = none
   @enter_typed() catch refused { @complaint = refused.text }
   @complaint is none

@@ -90,7 +90,11 @@ fn describe_headroom(plan: Plan, slot: Slot) -> (Text, Style) {
   require plan.has(:power(slot))
 
   // The only number that's shown is the headroom, or 0 for a field at 0 that has none.
-  claim if result.0.to_int() is some(shown) { shown == (room.headroom(plan, slot) else 0) }
+  claim if result.0.to_int() is some(shown) {
+    shown == (room.headroom(plan, slot) else 0)
+      and (room.headroom(plan, slot) is not none or plan.get(:power(slot)) == 0)
+  }
+
   claim if room.headroom(plan, slot) is some(change) and change != 0 { result.0.to_int() == change }
 
   duty = plan.hours[slot.hour][slot.machine]
