@@ -63,6 +63,14 @@ test "digits don't run together across Esc, Backspace or Enter" with scenarios {
   })
 }
 
+test "an Enter that's sent as CR LF moves on by one field" with scenarios {
+  at_station(() => {
+    process = open_form()
+    press(process, "{readings}5\r\n141\r\n", "Can't keep 01:00: 141 MW")
+    quit(process)
+  })
+}
+
 test "a column holds what was typed, however fast the keys come and however they're sent" (
   seed: u64,
 ) with scenarios {
