@@ -87,7 +87,7 @@ test "a column holds what was typed, however fast the keys come and however they
       }
     }
 
-    keys += ["\r", "\n", "\x1bOM", "\x1b[B", "\x1bOB"][rng.below(5)]
+    keys += ["\r", "\n", "\r\n", "\x1bOM", "\x1b[B", "\x1bOB"][rng.below(6)]
     column.push(digits.to_int() else 0)
   }
 
