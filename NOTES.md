@@ -27,7 +27,7 @@
 - While a day can't be kept, a field's room covers only the limits that the field bears on, so it may not mend the whole day. Using it takes no lake or machine further past a limit, and one more would. A rise is offered even if it's too small to mend those limits, but a cut only if it mends them all: otherwise a power shows `none`, or `+0` if it's at 0, and `m` is refused.
 - A volume that's so far out that its digits don't fit the screen shows as `!too high` or `!too low`.
 - A number may have a sign, and commas between its thousands. One with anything else in it, such as 12.5 or 12,5, is refused. It's always the field's new value, so `+40` enters 40 and doesn't add it.
-- Ctrl-H is Backspace, and Ctrl-J is Enter. Alt with a letter counts as Esc and then that letter.
+- Ctrl-H is Backspace, and Ctrl-J is Enter unless it comes straight after one, as in CR LF. Alt with a letter counts as Esc and then that letter.
 - `s` and `q` first enter a number that's being typed, and do nothing more if it's refused. Ctrl-C and signals drop it.
 - The next day and its hours go by the station's time zone, so a day may have 23 or 25 hours. The date is fixed when the form opens, and `--date` may name a past one.
 - Replacing a different declaration takes a `y`. Later edits, or a change to the station, leave the saved one in place. It's marked as out of date unless `s` would save the same text now.

@@ -1,4 +1,5 @@
 // What the screen shows, and what each key does.
+import bytes { Bytes, encode_to, try_decode }
 import extra/term_ui as ui
 import extra/tui { Style }
 import ./app { App }
@@ -11,6 +12,7 @@ const success = Style { color: :green, bold: true }
 const caution = Style { color: :yellow, bold: true }
 
 pub fn show(edit app: App) {
+  skip_lf_after_cr()
   if ui.every("refresh", 1s) { app.refresh() }
 
   found = breach.first_breach(app.form.plan)
@@ -101,6 +103,27 @@ fn show_selected_field(app: App) {
   typed = if app.form.is_typing() { " = {app.form.typed_excerpt()}" } else { "" }
   name = wording.field_name(app.form.plan, app.day, field)
   ui.text("{name}{typed}: {wording.advice(app.form.plan, field)}.", style: Style { color: :cyan })
+}
+
+type LastKey { was_enter: Bool = false }
+
+LastKey is Bytes
+
+// A terminal may send Enter as CR LF, which would otherwise count twice.
+fn skip_lf_after_cr() {
+  ui.with_state(
+    "keys",
+    "last",
+    LastKey {},
+    try_decode<LastKey>,
+    encode_to<LastKey>,
+    (edit last) => {
+      ui.intercept_keys(event => {
+        follows_enter = replace(edit last.was_enter, event is :key(:enter, _))
+        follows_enter and event is :key(:char('j'), :ctrl)
+      })
+    },
+  )
 }
 
 fn handle_keys(edit app: App) {
