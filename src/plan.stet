@@ -156,9 +156,16 @@ spec fn is_in_use(plan: Plan, machine: Int) -> Bool {
   any duties in plan.hours { duties.get(machine) is some(duty) and duty != Duty {} }
 }
 
-// Each machine has the duties that it had before, and one that's new is idle.
+// Each machine has the duties that it had before, and any that's new or has gone is idle.
 pub spec fn has_same_entries(moved: Plan, plan: Plan) -> Bool {
-  moved.readings == plan.readings
+  drops_none = every index, machine in plan.station.machines {
+    if is_in_use(plan, index) {
+      moved.station.machines.any(other => other.name == machine.name)
+    }
+  }
+
+  drops_none
+    and moved.readings == plan.readings
     and moved.hours.size == plan.hours.size
     and every hour, duties in moved.hours {
       every index, duty in duties {
