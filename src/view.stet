@@ -1,5 +1,4 @@
 // What the screen shows, and what each key does.
-import bytes { Bytes, encode_to, try_decode }
 import extra/term_ui as ui
 import extra/tui { Style }
 import ./app { App }
@@ -105,25 +104,20 @@ fn show_selected_field(app: App) {
   ui.text("{name}{typed}: {wording.advice(app.form.plan, field)}.", style: Style { color: :cyan })
 }
 
-type LastKey { was_enter: Bool = false }
-
-LastKey is Bytes
-
 // A terminal may send Enter as CR LF, which would otherwise count twice.
 fn skip_lf_after_cr() {
-  ui.with_state(
-    "keys",
-    "last",
-    LastKey {},
-    try_decode<LastKey>,
-    encode_to<LastKey>,
-    (edit last) => {
-      ui.intercept_keys(event => {
-        follows_enter = replace(edit last.was_enter, event is :key(:enter, _))
-        follows_enter and event is :key(:char('j'), :ctrl)
-      })
-    },
-  )
+  ui.with_state("keys", "was enter", false, read_flag, write_flag, (edit was_enter) => {
+    ui.intercept_keys(event => {
+      follows_enter = replace(edit was_enter, event is :key(:enter, _))
+      follows_enter and event is :key(:char('j'), :ctrl)
+    })
+  })
+}
+
+fn read_flag(state: [u8]) -> Bool? { state.has(1) }
+
+fn write_flag(flag: Bool, edit state: List<u8>) {
+  state.push(if flag { 1 } else { 0 })
 }
 
 fn handle_keys(edit app: App) {
