@@ -5,6 +5,10 @@
 - **Does inflow vary through the day?** The spec asks for power by the hour, but not inflow. It's taken as one steady rate for each lake.
 - **Where do the lakes' limits and the machines come from?** The planner doesn't enter them, so they're read from a station file that the form never changes.
 - **What's a field's room while the day can't be kept?** The spec doesn't say. It's taken as what can be used without making any limit worse, so a cut that would mend one hour and break another isn't offered.
+- **Should an earlier promise be named when the inflow breaks a later hour?** If the night's pumping leaves a lake nearly full and the inflow overfills it at noon, the form names noon and no promise. It could name the pumping instead.
+- **Which of an hour's promises gives way first?** Standby is taken to give way before the schedule, and later machines in the station file before earlier ones.
+- **May a day be declared once it has begun?** It may, with no warning, so a form that's left open past midnight declares today. It could refuse instead, or at the grid's deadline.
+- **Should a declaration be withdrawn if the station changes and it can't be kept?** It's left in place, since it may have been sent, and only the form says that it's out of date. The station file isn't locked, so that includes an edit in the instant before the save.
 - **What format does the grid want?** None is given, so the declaration is JSON.
 
 ## Rules that must always hold

@@ -61,7 +61,7 @@ The proofs are against the water balance in [src/balance.stet](src/balance.stet)
 - No machine pumps in an hour when it generates or is on standby.
 - Only inflow changes the two lakes' total, to the cubic metre.
 - The check passes every day that can be kept. Otherwise it finds the first hour that can't, that hour's first broken limit in the order that NOTES.md gives, and a lake's exact shortfall or excess.
-- The promise that's blamed and selected is in that hour. It's the first that adds to the breach and can't be saved by withdrawing the same service on later machines. If none is blamed, none in that hour adds to the breach, and the inflow does run toward that limit.
+- The promise that's blamed and selected is in that hour. It's the first that adds to the breach and would still pass the limit if later machines withdrew that service. If none is blamed, none in that hour adds to the breach, and the inflow does run toward that limit.
 - In any day, even one that can't be kept, a change within a field's room takes no lake or machine further past a limit, and going on past either end would. A change outside the room never gives a day that can be kept.
 - The number beside a power is the change that `m` makes. It makes nothing worse, and one more would. Where `m` finds that nothing fits, no value of that field gives a day that can be kept, and the only number shown is `+0`, beside a field that's at 0.
 - Setting a field changes no other, and only undo changes a field that isn't selected. After each edit, the plan has gone to be saved as the draft, or the failure is recorded.
