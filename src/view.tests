@@ -5,7 +5,7 @@ import system { FakeDisk }
 import time
 import ./folder { Folder }
 import ./model
-import ./plan { Plan, Service }
+import ./plan { Plan, Service, Slot }
 import ./samples { anna, berta, plan_with, small_station }
 import ./station { Lake, Station }
 
@@ -143,6 +143,69 @@ test "a day that can't be kept isn't declared, and its first broken promise is s
   screen = desk.press("{levels}{right}50\rrrr\x1b[Hs")
   expect screen.contains("Can't keep 02:00") and screen.contains("Not declared")
   expect desk.app.form.cursor.field == anna(2, :generate) and not Fs.files.has(declaration_file)
+}
+
+// Opens a blank form at the example station, and types these keys.
+fn at_example(keys: Str) -> Desk {
+  Fs.files["toy/station.json"] = copy example_station.bytes
+  var desk = Desk.new()
+  _ = desk.press(keys)
+  desk
+}
+
+// Checks the first line of the verdict, and the explanation under it, which may be wrapped.
+fn Desk.expect_verdict(edit self, headline: Str, reason: Str) {
+  expect @press("").words().list().join(" ").contains("{headline} {reason}")
+}
+
+const snowmelt = "2500000\r8000\r1400000\r\r"
+const night_of_pumping = "140\rrrrr"
+
+test "the night's pumping is named when the inflow overfills the lake later, and can be cut back" {
+  var desk = at_example("{snowmelt}{night_of_pumping}")
+  desk.expect_verdict(
+    "Can't keep 04:00: 140 MW of pumping on Unit 1.",
+    "The upper lake would end the 15:00 hour 6,000 m³ above its maximum.",
+  )
+  screen = desk.press("\x1b[6~\x1b[A")
+  expect screen.contains("!15:00 ") and not desk.press("b").contains("!04:00 ")
+  expect desk.press("").contains("Unit 1, pumping at 04:00: 0 to 10 MW fits.")
+  expect desk.press("ms").contains("Saved as") and declared_pumping(4) == 10
+}
+
+test "a later promise is only named if withdrawing it is enough" {
+  (mw, headline, excess) = each(
+    (1, "Can't keep 04:00: 140 MW of pumping on Unit 1.", "15:00 hour 6,525"),
+    (5, "Can't keep 05:00: 5 MW of pumping on Unit 2.", "14:00 hour 625"),
+  )
+  var desk = at_example("{snowmelt}{night_of_pumping}\t{mw}\r")
+  desk.expect_verdict(headline, "The upper lake would end the {excess} m³ above its maximum.")
+}
+
+test "the night's pumping is named when the lower lake drains later" {
+  var desk = at_example("1000000\r\r800000\r-8000\r{night_of_pumping}")
+  desk.expect_verdict(
+    "Can't keep 04:00: 140 MW of pumping on Unit 1.",
+    "The lower lake would end the 15:00 hour 6,000 m³ below its minimum.",
+  )
+}
+
+test "earlier standby is named before its hour's generation, and a refused s selects it" {
+  var desk = at_example("700000\r-10000\r1400000\r\r\r{right}50{right}100\x1b[H")
+  desk.expect_verdict(
+    "Can't keep 01:00: 100 MW of standby on Unit 1.",
+    "With all standby called, the upper lake would be 2,000 m³ below its minimum in the 19:00 hour.",
+  )
+  expect desk.press("s").contains("Nothing was declared") and not Fs.files.has(declaration_file)
+  expect desk.app.form.cursor.field == :power(Slot { hour: 1, machine: 0, service: :standby })
+}
+
+test "the inflow is blamed if withdrawing every earlier promise isn't enough" {
+  var desk = at_example("2900000\r8000\r1400000\r\r1\r")
+  desk.expect_verdict(
+    "Can't keep 12:00: the plan doesn't offset the inflow.",
+    "The upper lake would end the hour 4,540 m³ above its maximum.",
+  )
 }
 
 test "a number that's still being typed is declared too, or else nothing is" {
