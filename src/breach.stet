@@ -1,10 +1,10 @@
 // Finds the first promise in a plan that can't be kept.
 import ./balance { Call }
 import ./forecast { Outlook }
-import ./plan { Duty, Field, Plan, Service, Slot }
+import ./plan { Duty, Field, Plan, Service, Slot, differ_only_at }
 import ./station { Lake, Limits, Machine, PerLake }
 
-part breach_proof
+part breach_proof, blame_proof
 
 pub type Bound = minimum | maximum
 

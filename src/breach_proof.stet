@@ -48,18 +48,72 @@ pub spec fn is_field_to_mend(field: Field, breach: Breach, plan: Plan) -> Bool {
     :no_level(lake) => field == :level(lake)
     :at_start(overrun) => field == :level(overrun.lake)
     :in_hour(hour, cause) => field is :power(slot)
-      and slot.hour == hour
-      and (is_blame_for(slot, cause, plan, hour) or is_blame_for(none, cause, plan, hour))
+      and (is_blame_for(slot, cause, plan, hour)
+        or (slot.hour == hour and is_blame_for(none, cause, plan, hour)))
   }
 }
 
-// The promise is in the broken hour, it can't be kept, and no other that can't comes before it.
-// Only if none adds to the breach is none blamed.
+// A promise in the broken hour can't be kept, and no other that can't comes before it. Only if none
+// in that hour adds to the breach is an earlier one blamed, or none.
 spec fn is_blame_for(blamed: Slot?, cause: Cause, plan: Plan, hour: Int) -> Bool {
-  slot = blamed else return every other: Slot { not adds_to(other, cause, plan, hour) }
-  is_broken(slot, cause, plan, hour) and every other: Slot {
-    if is_broken(other, cause, plan, hour) and other != slot { comes_before(slot, other) }
+  if blamed is some(slot) and slot.hour == hour {
+    return is_broken(slot, cause, plan, hour) and every other: Slot {
+      if is_broken(other, cause, plan, hour) and other != slot { comes_before(slot, other) }
+    }
   }
+
+  :water(call, overrun) = cause else return false
+  is_earlier_blame(blamed, plan, hour, call, overrun)
+    and every other: Slot { not adds_to(other, cause, plan, hour) }
+}
+
+// The earlier promises are withdrawn whole: the latest hour first, its standby before the rest, and
+// later machines before earlier ones. The one that's blamed is the first to make up the overrun,
+// and none is only if they all fall short of it.
+spec fn is_earlier_blame(
+  blamed: Slot?,
+  plan: Plan,
+  hour: Int,
+  call: Call,
+  overrun: Overrun,
+) -> Bool {
+  slot = blamed else return added_between(0, hour, plan, call, overrun) < overrun.m3
+  standby = if slot.service is :standby {
+    0
+  } else {
+    added_from(0, plan, slot.hour, :standby, call, overrun)
+  }
+
+  left = overrun.m3 - added_between(slot.hour + 1, hour, plan, call, overrun) - standby
+  slot.hour < hour
+    and plan.has(:power(slot))
+    and added_from(slot.machine + 1, plan, slot.hour, slot.service, call, overrun) < left
+    and added_from(slot.machine, plan, slot.hour, slot.service, call, overrun) >= left
+}
+
+// How much the promises in these hours add to the overrun. Those that lessen it don't count.
+spec fn added_between(from: Int, until: Int, plan: Plan, call: Call, overrun: Overrun) -> Int {
+  decreases until - from
+
+  if from >= until { return 0 }
+  added_from(0, plan, from, :pump, call, overrun)
+    + added_from(0, plan, from, :generate, call, overrun)
+    + added_from(0, plan, from, :standby, call, overrun)
+    + added_between(from + 1, until, plan, call, overrun)
+}
+
+// The same for one service in one hour, on the machines from `first` on.
+spec fn added_from(
+  first: Int,
+  plan: Plan,
+  hour: Int,
+  service: Service,
+  call: Call,
+  overrun: Overrun,
+) -> Int {
+  is_used = service is not :standby or call is :full
+  uphill = if service is :pump { 1 } else { -1 }
+  if is_used and toward(overrun, uphill) > 0 { moved_from(first, plan, hour, service) } else { 0 }
 }
 
 // The promise adds to the breach, and the limit would still be passed if the machines after it
@@ -120,40 +174,4 @@ spec fn lifted_for(machine: Machine, duty: Duty, service: Service, call: Call) -
 spec fn toward(overrun: Overrun, uphill: Int) -> Int {
   gain = if overrun.lake is :upper { uphill } else { -uphill }
   if overrun.bound is :maximum { gain } else { -gain }
-}
-
-// The form says that the inflow is at fault when it blames no promise, and that's always true.
-pub proof fn inflow_is_at_fault(plan: Plan, hour: Size, cause: Cause) {
-  require is_first_breach(:in_hour(hour, cause), plan) and is_blame_for(none, cause, plan, hour)
-
-  claim cause is :water(_, overrun) and match overrun.bound {
-    :minimum => plan.readings.at(overrun.lake).inflow < 0
-    :maximum => plan.readings.at(overrun.lake).inflow > 0
-  }
-
-  match cause {
-    :over_rating(machine) => {
-      prove not adds_to(Slot { hour, machine, service: :pump }, cause, plan, hour)
-      prove not adds_to(Slot { hour, machine, service: :generate }, cause, plan, hour)
-      prove not adds_to(Slot { hour, machine, service: :standby }, cause, plan, hour)
-    }
-    :water(call, overrun) => {
-      machines_dont_add(plan, hour, call, overrun, plan.station.machines.size)
-    }
-  }
-}
-
-proof fn machines_dont_add(plan: Plan, hour: Size, call: Call, overrun: Overrun, count: Size) {
-  require hour < plan.hours.size and count <= plan.station.machines.size
-  require is_blame_for(none, :water(call, overrun), plan, hour)
-
-  claim toward(overrun, balance.lifted(plan.station.machines, plan.hours[hour][..count], call)) <= 0
-
-  if count > 0 {
-    machine = count - 1
-    machines_dont_add(plan, hour, call, overrun, machine)
-    prove not adds_to(Slot { hour, machine, service: :pump }, :water(call, overrun), plan, hour)
-    prove not adds_to(Slot { hour, machine, service: :generate }, :water(call, overrun), plan, hour)
-    prove not adds_to(Slot { hour, machine, service: :standby }, :water(call, overrun), plan, hour)
-  }
 }

@@ -119,7 +119,7 @@ test "the cursor can go to the promise that breaks" {
 test "the cursor goes to the promise that the model names, or else to its hour or level" (
   seed: u64,
 ) {
-  for plan in model.drawn_plans(seed) {
+  for plan in model.drawn_plans(seed) + model.drawn_late_breaches(seed) {
     var form = Form.new(plan)
     form.apply(:go_to_breach)
     expect form.plan == plan

@@ -35,6 +35,37 @@ fn drawn_plan(edit rng: random.Rng) -> Plan {
   plan
 }
 
+// Days whose last hour is idle, and in which a lake has just too little room for that hour's
+// inflow. Few of the other drawn plans break so late, with several promises before that add to it.
+pub fn drawn_late_breaches(seed: u64, count: Size = 10) -> List<Plan> {
+  var rng = random.new(seed)
+  List.filled_by(count, _ => drawn_late_breach(edit rng))
+}
+
+fn drawn_late_breach(edit rng: random.Rng) -> Plan {
+  wide = Limits { min_m3: 0, max_m3: 2000 }
+  busy = drawn_plan(edit rng)
+  var station = Station { ..busy.station, lakes: PerLake { upper: wide, lower: wide } }
+  for edit machine in station.machines { (machine.pump.max_mw, machine.turbine.max_mw) = (8, 8) }
+
+  var plan = lengthened(busy.moved_to(station), busy.hours.size + 1, repeats: false)
+  for lake in Lake.all { plan.set(:level(lake), 1000) }
+  lake = Lake.all[rng.below(2)]
+  inflow = rng.between(1, 30)
+  is_filling = rng.below(2) == 0
+  plan.set(:inflow(lake), if is_filling { inflow } else { -inflow })
+
+  ends = [false, true].map(is_called => volume(plan, lake, is_called, plan.hours.size))
+  excess = rng.between(1, inflow)
+  station.lakes.at(lake) = if is_filling {
+    Limits { ..wide, max_m3: max(ends[0], ends[1]) - excess }
+  } else {
+    Limits { ..wide, min_m3: min(ends[0], ends[1]) + excess }
+  }
+
+  plan.moved_to(station)
+}
+
 fn drawn_limits(edit rng: random.Rng) -> Limits {
   min_m3 = rng.between(1, 9)
   Limits { min_m3, max_m3: min_m3 + rng.below(60) }
@@ -128,7 +159,7 @@ pub fn is_worse(edited: Plan, plan: Plan) -> Bool {
 
 // The promise to name for the first limit that's broken. One can't be kept if withdrawing it would
 // lessen the breach, and withdrawing the later machines' wouldn't end it. Standby is named first,
-// unless the limit is broken without any.
+// unless the limit is broken without any. If none in its hour lessens it, an earlier one is named.
 pub fn promise_to_name(plan: Plan) -> Slot? {
   at = try checks(plan).find_where(check => check.excess > 0)
   broken = checks(plan)[at]
@@ -141,8 +172,30 @@ pub fn promise_to_name(plan: Plan) -> Slot? {
 
   schedule = without(plan, slots(plan).filter(slot => slot.service is :standby))
   scheduled = unkept.filter(slot => slot.service is not :standby)
-  if checks(schedule)[at].excess > 0 { return scheduled.first() }
-  unkept.filter(slot => slot.service is :standby).first() else scheduled.first()
+  if checks(schedule)[at].excess > 0 {
+    return scheduled.first() else earlier_to_name(plan, at, false)
+  }
+
+  unkept.filter(slot => slot.service is :standby).first()
+    else scheduled.first()
+    else earlier_to_name(plan, at, true)
+}
+
+// Withdraws the earlier promises that add to a check's excess, one by one, until it has none.
+fn earlier_to_name(plan: Plan, at: Size, has_standby: Bool) -> Slot? {
+  broken = checks(plan)[at]
+  earlier = slots(plan).filter(slot => {
+    slot.hour < broken.elapsed - 1
+      and (has_standby or slot.service is not :standby)
+      and checks(without(plan, [slot]))[at].excess < broken.excess
+  })
+
+  in_turn = earlier.sorted_by(slot => (-slot.hour, slot.service is not :standby, -slot.machine))
+  for index, slot in in_turn {
+    if checks(without(plan, in_turn[..index + 1]))[at].excess == 0 { return slot }
+  }
+
+  none
 }
 
 fn without(plan: Plan, withdrawn: [Slot]) -> Plan {

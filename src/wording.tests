@@ -38,19 +38,20 @@ test "a machine's rating is quoted when it's exceeded" {
 }
 
 test "the verdict names the model's hour, promise, lake and shortfall" (seed: u64) {
-  for plan in model.drawn_plans(seed, 10) {
+  for plan in model.drawn_plans(seed, 10) + model.drawn_late_breaches(seed) {
     Verdict { headline, reason: why } = verdict(plan, winter_day(), breach.first_breach(plan))
     expect (headline == "Every promise can be kept.") == (model.first_failed(plan) is none)
     broken = model.first_failed(plan) else continue
 
-    opening = "Can't keep 0{broken.elapsed - 1}:00:"
-    expect headline == match model.promise_to_name(plan) {
+    broken_hour = "0{broken.elapsed - 1}:00"
+    named = model.promise_to_name(plan)
+    expect headline == match named {
       _ if broken.elapsed == 0 => "The day can't start from these levels."
-      none => "{opening} the plan doesn't offset the inflow."
+      none => "Can't keep {broken_hour}: the plan doesn't offset the inflow."
       some(Slot { hour, machine, service }) => {
         mw = plan.hours[hour][machine].power(service)
         kind = ["pumping", "generation", "standby"][Int(service)]
-        "{opening} {mw} MW of {kind} on {plan.station.machines[machine].name}."
+        "Can't keep 0{hour}:00: {mw} MW of {kind} on {plan.station.machines[machine].name}."
       }
     }
 
@@ -60,7 +61,10 @@ test "the verdict names the model's hour, promise, lake and shortfall" (seed: u6
       :maximum(lake, is_called) => (lake, is_called, "above its maximum")
     }
 
-    expect why.contains("{lake.name} lake") and why.ends_with(" {broken.excess} m³ {side}.")
+    is_earlier = named is some(slot) and slot.hour < broken.elapsed - 1
+    when = if is_earlier and is_called { " in the {broken_hour} hour" } else { "" }
+    expect why.contains("{lake.name} lake") and why.ends_with(" {broken.excess} m³ {side}{when}.")
+    expect why.contains("the {broken_hour} hour") == is_earlier
     expect why.starts_with("With all standby called") == is_called
   }
 }
