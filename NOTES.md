@@ -7,7 +7,7 @@ None.
 1. A declaration is saved only if both lakes stay within their limits all day, whether the grid calls all of the standby power, some of it or none.
 2. No machine pumps and generates in the same hour, even if its standby is called, and none is declared above its rating.
 3. The water that leaves one lake arrives in the other, to the cubic metre.
-4. A day that can be kept is never refused. One that can't is refused with its first broken promise.
+4. A day that can be kept is never refused. One that can't is refused with its first broken promise. A promise that's named really adds to the breach, and the inflow alone is blamed only when withdrawing promises couldn't mend that hour's breach.
 5. I can trust the room beside a field: using all of it breaks nothing, and one more would.
 6. What's declared is what I entered, and my entries aren't lost without my being told.
 7. A day that has begun is never declared without my `y`.
@@ -23,6 +23,7 @@ None.
 - An entry that would run a machine both ways is refused. One that exceeds a rating or the water is taken and flagged, so that a day can be filled in in any order.
 - Standby gives way before the schedule, and later machines in the station file before earlier ones.
 - Within an hour, a rating is reported first, then the schedule, and then standby, with the upper lake before the lower. Standby is only named if the schedule alone would respect that limit, and is then named before any generation. The machine that's named is the first that adds to the breach and would still pass the limit if the machines after it withdrew that service.
+- If no promise in the first broken hour adds to the breach, the earlier ones that move that lake toward that limit are imagined withdrawn, each whole: the latest hour first, an hour's standby before its generation, and later machines first. Standby is among them only if the schedule alone would respect the limit. The first that brings the lake back to its limit, at the end of the broken hour, is named with its own hour, and `b` and a refused `s` select it. The explanation gives the broken hour, which keeps the `!`. If they all aren't enough, the inflow is blamed.
 - While a day can't be kept, a field's room covers only the limits that the field bears on, so it may not mend the whole day. Using it takes no lake or machine further past a limit, and one more would. A rise is offered even if it's too small to mend those limits, but a cut only if it mends them all: otherwise a power shows `none`, or `+0` if it's at 0, and `m` is refused.
 - A volume that's so far out that its digits don't fit the screen shows as `!too high` or `!too low`.
 - A number may have a sign, and commas between its thousands. One with anything else in it, such as 12.5 or 12,5, is refused. It's always the field's new value, so `+40` enters 40 and doesn't add it.

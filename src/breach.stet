@@ -80,8 +80,8 @@ fn overrun_of(lake: Lake, limits: Limits, volume: Int) -> Overrun? {
   none
 }
 
-// Returns the hour's first promise that this cause breaks. There's none if inflow alone takes the
-// lake over its limit.
+// Returns the hour's first promise that this cause breaks, or an earlier one if none in the hour
+// adds to it. There's none if the inflow would take the lake over its limit without any of them.
 pub fn slot_to_blame(plan: Plan, hour: Size, cause: Cause) -> Slot? {
   claim if is_cause(cause, plan, hour) { is_blame_for(result, cause, plan, hour) }
 
@@ -90,12 +90,22 @@ pub fn slot_to_blame(plan: Plan, hour: Size, cause: Cause) -> Slot? {
       service = service_over_rating(plan.station.machines[machine], plan.hours[hour][machine])
       Slot { hour, machine, service }
     }
-    :water(call, overrun) => match (overrun.lake, overrun.bound, call) {
-      (:upper, :maximum, _) | (:lower, :minimum, _) => first_unkept(plan, hour, :pump, overrun.m3)
-      (_, _, :unused) => first_unkept(plan, hour, :generate, overrun.m3)
-      (_, _, :full) => first_unkept(plan, hour, :standby, overrun.m3)
-        else first_unkept(plan, hour, :generate, overrun.m3)
+    :water(call, overrun) => {
+      for service in services_behind(call, overrun) {
+        if first_unkept(plan, hour, service, overrun.m3) is some(slot) { return slot }
+      }
+
+      earlier_unkept(plan, hour, call, overrun)
     }
+  }
+}
+
+// The services that take the lake toward the limit that it passes, in the order that they give way.
+fn services_behind(call: Call, overrun: Overrun) -> List<Service> {
+  match (overrun.lake, overrun.bound, call) {
+    (:upper, :maximum, _) | (:lower, :minimum, _) => [:pump]
+    (_, _, :unused) => [:generate]
+    (_, _, :full) => [:standby, :generate]
   }
 }
 
@@ -127,10 +137,33 @@ fn first_unkept(plan: Plan, hour: Size, service: Service, overrun_m3: Int) -> Sl
     }
 
     if duty.power(service) > 0 and withdrawn_m3 < overrun_m3 { first = index }
-    machine = plan.station.machines[index]
-    rating = if service is :pump { machine.pump } else { machine.turbine }
-    withdrawn_m3 += duty.power(service) * rating.m3_per_mwh
+    withdrawn_m3 += moved_m3(plan.station.machines[index], duty, service)
   }
 
   Slot { hour, machine: try first, service }
+}
+
+// Withdraws the promises before the broken hour, from the last back, until one makes up the
+// overrun.
+fn earlier_unkept(plan: Plan, broken_hour: Size, call: Call, overrun: Overrun) -> Slot? {
+  claim if overrun.m3 > 0 { is_earlier_blame(result, plan, broken_hour, call, overrun) }
+
+  services = services_behind(call, overrun)
+  var withdrawn_m3 = 0
+  for hour in reverse 0..broken_hour {
+    for service in services {
+      for index, duty in reverse plan.hours[hour] {
+        withdrawn_m3 += moved_m3(plan.station.machines[index], duty, service)
+        if withdrawn_m3 >= overrun.m3 { return Slot { hour, machine: index, service } }
+      }
+    }
+  }
+
+  none
+}
+
+// The water that one promise moves, in whichever direction.
+fn moved_m3(machine: Machine, duty: Duty, service: Service) -> Int {
+  rating = if service is :pump { machine.pump } else { machine.turbine }
+  duty.power(service) * rating.m3_per_mwh
 }

@@ -1,6 +1,7 @@
 // Puts breaches, fields and their room into the planner's words.
+import ./balance { Call }
 import ./breach { Breach, Cause, Overrun }
-import ./day { Day }
+import ./day { Day, Hour }
 import ./plan { Field, Plan, Service, Slot }
 import ./room
 
@@ -21,16 +22,23 @@ pub fn verdict(plan: Plan, day: Day, found: Breach?) -> Verdict {
       headline: "The day can't start from these levels.",
       reason: "The {overrun.lake.name} lake is {excess(overrun)}.",
     }
-    some(:in_hour(hour, cause)) => Verdict {
-      headline: "Can't keep {day.hours[hour].label}: {promise(plan, hour, cause)}.",
-      reason: reason(plan, hour, cause),
+    some(:in_hour(hour, cause)) => {
+      blamed = breach.slot_to_blame(plan, hour, cause)
+      named_hour = blamed?.hour else hour
+      Verdict {
+        headline: "Can't keep {day.hours[named_hour].label}: {promise(plan, blamed)}.",
+        reason: match cause {
+          :water(call, overrun) if named_hour < hour => later_reason(day.hours[hour], call, overrun)
+          else => reason(plan, hour, cause)
+        },
+      }
     }
   }
 }
 
-fn promise(plan: Plan, hour: Size, cause: Cause) -> Text {
-  slot = breach.slot_to_blame(plan, hour, cause) else return "the plan doesn't offset the inflow"
-  mw = plan.hours[hour][slot.machine].power(slot.service)
+fn promise(plan: Plan, blamed: Slot?) -> Text {
+  slot = blamed else return "the plan doesn't offset the inflow"
+  mw = plan.hours[slot.hour][slot.machine].power(slot.service)
   "{mw} MW of {service_name(slot.service)} on {plan.station.machines[slot.machine].name}"
 }
 
@@ -45,6 +53,16 @@ fn reason(plan: Plan, hour: Size, cause: Cause) -> Text {
       if duty.pump > 0 { return "Its pump is rated for {machine.pump.max_mw} MW." }
       "Generation and standby come to {duty.generate + duty.standby} MW, and its turbine is rated for {machine.turbine.max_mw} MW."
     }
+  }
+}
+
+// The headline has the promise's hour, so this gives the one in which the limit is passed.
+fn later_reason(hour: Hour, call: Call, overrun: Overrun) -> Text {
+  lake = "{overrun.lake.name} lake"
+  match call {
+    :unused => "The {lake} would end the {hour.label} hour {excess(overrun)}."
+    :full =>
+      "With all standby called, the {lake} would be {excess(overrun)} in the {hour.label} hour."
   }
 }
 
