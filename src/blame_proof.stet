@@ -11,10 +11,14 @@ pub proof fn named_promise_adds(
   slot: Slot,
 ) {
   require is_cause(:water(call, overrun), plan, hour)
-  require differ_only_at(plan, cut, :power(slot))
+  require plan.has(:power(slot)) and differ_only_at(plan, cut, :power(slot))
 
   claim if slot_to_blame(plan, hour, :water(call, overrun)) == slot and cut.get(:power(slot)) == 0 {
     past_limit(cut, call, overrun, hour + 1) < overrun.m3
+  }
+
+  if plan.get(:power(slot)) is some(mw) and cut.get(:power(slot)) == 0 {
+    room.volumes_shift(plan, cut, :power(slot), -mw, hour + 1)
   }
 }
 
@@ -23,8 +27,89 @@ pub proof fn named_promise_adds(
 pub proof fn no_cut_would_mend(plan: Plan, cut: Plan, hour: Size, call: Call, overrun: Overrun) {
   require is_cause(:water(call, overrun), plan, hour) and promises_no_more(cut, plan)
 
-  claim if slot_to_blame(plan, hour, :water(call, overrun)) is none {
+  claim if slot_to_blame(plan, hour, :water(call, overrun)) returns none {
     past_limit(cut, call, overrun, hour + 1) > 0
+  }
+
+  if slot_to_blame(plan, hour, :water(call, overrun)) returns none {
+    hour_adds_nothing(plan, hour, call, overrun, 0)
+    cuts_gain_at_most(plan, cut, call, overrun, hour, hour + 1)
+    cuts_gain_at_most(plan, cut, call, overrun, 0, hour)
+    prove added_between(hour, hour + 1, plan, call, overrun) == 0
+    prove relief(plan, cut, call, overrun, 0) == 0
+    prove relief(plan, cut, call, overrun, hour + 1) < overrun.m3
+    prove past_limit(cut, call, overrun, hour + 1) > 0
+  }
+}
+
+proof fn hour_adds_nothing(plan: Plan, hour: Size, call: Call, overrun: Overrun, first: Size) {
+  require hour < plan.hours.size and first <= plan.station.machines.size
+  require is_blame_for(none, :water(call, overrun), plan, hour)
+  decreases plan.station.machines.size - first
+
+  claim added_in_hour(first, plan, hour, call, overrun) == 0
+
+  if first < plan.station.machines.size {
+    hour_adds_nothing(plan, hour, call, overrun, first + 1)
+    machine = first
+    prove not adds_to(Slot { hour, machine, service: :pump }, :water(call, overrun), plan, hour)
+    prove not adds_to(Slot { hour, machine, service: :generate }, :water(call, overrun), plan, hour)
+    prove not adds_to(Slot { hour, machine, service: :standby }, :water(call, overrun), plan, hour)
+  }
+}
+
+// How much further from its limit the cuts leave the lake, once this many hours have passed.
+spec fn relief(plan: Plan, cut: Plan, call: Call, overrun: Overrun, elapsed: Int) -> Int {
+  fall = balance.volume(plan, overrun.lake, call, elapsed)
+    - balance.volume(cut, overrun.lake, call, elapsed)
+  if overrun.bound is :maximum { fall } else { -fall }
+}
+
+// Over these hours, the cuts take away no more than the promises added.
+proof fn cuts_gain_at_most(
+  plan: Plan,
+  cut: Plan,
+  call: Call,
+  overrun: Overrun,
+  from: Int,
+  until: Int,
+) {
+  require promises_no_more(cut, plan) and 0 <= from <= until <= plan.hours.size
+  decreases until - from
+
+  claim relief(plan, cut, call, overrun, until) - relief(plan, cut, call, overrun, from)
+    <= added_between(from, until, plan, call, overrun)
+
+  if from < until {
+    cuts_gain_at_most(plan, cut, call, overrun, from + 1, until)
+    machines_gain_at_most(plan, cut, call, overrun, from, plan.station.machines.size)
+  }
+}
+
+// The same for the first `count` machines in one hour.
+proof fn machines_gain_at_most(
+  plan: Plan,
+  cut: Plan,
+  call: Call,
+  overrun: Overrun,
+  hour: Int,
+  count: Int,
+) {
+  require promises_no_more(cut, plan)
+  require 0 <= hour < plan.hours.size and 0 <= count <= plan.station.machines.size
+
+  spec machines = plan.station.machines
+  spec uphill = balance.lifted(machines, plan.hours[hour][..count], call)
+    - balance.lifted(machines, cut.hours[hour][..count], call)
+  claim toward(overrun, uphill)
+    <= added_in_hour(0, plan, hour, call, overrun) - added_in_hour(count, plan, hour, call, overrun)
+
+  if count > 0 {
+    machines_gain_at_most(plan, cut, call, overrun, hour, count - 1)
+    (was, now) = (plan.hours[hour][count - 1], cut.hours[hour][count - 1])
+    prove now.power(:pump) <= was.power(:pump)
+    prove now.power(:generate) <= was.power(:generate)
+    prove now.power(:standby) <= was.power(:standby)
   }
 }
 

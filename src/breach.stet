@@ -2,6 +2,7 @@
 import ./balance { Call }
 import ./forecast { Outlook }
 import ./plan { Duty, Field, Plan, Service, Slot, differ_only_at }
+import ./room
 import ./station { Lake, Limits, Machine, PerLake }
 
 part breach_proof, blame_proof
@@ -146,13 +147,27 @@ fn first_unkept(plan: Plan, hour: Size, service: Service, overrun_m3: Int) -> Sl
 // Withdraws the promises before the broken hour, from the last back, until one makes up the
 // overrun.
 fn earlier_unkept(plan: Plan, broken_hour: Size, call: Call, overrun: Overrun) -> Slot? {
-  claim if overrun.m3 > 0 { is_earlier_blame(result, plan, broken_hour, call, overrun) }
+  require overrun.m3 > 0
+
+  claim is_earlier_blame(result, plan, broken_hour, call, overrun)
 
   services = services_behind(call, overrun)
   var withdrawn_m3 = 0
   for hour in reverse 0..broken_hour {
-    for service in services {
+    invariant withdrawn_m3 == added_between(hour, broken_hour, plan, call, overrun)
+    invariant withdrawn_m3 < overrun.m3
+
+    spec later_m3 = withdrawn_m3
+    for turn, service in services {
+      invariant withdrawn_m3
+        == later_m3 + services[..turn].sum(done => moved_from(0, plan, hour, done))
+      invariant withdrawn_m3 < overrun.m3
+
+      spec before_m3 = withdrawn_m3
       for index, duty in reverse plan.hours[hour] {
+        invariant withdrawn_m3 == before_m3 + moved_from(index, plan, hour, service)
+        invariant withdrawn_m3 < overrun.m3
+
         withdrawn_m3 += moved_m3(plan.station.machines[index], duty, service)
         if withdrawn_m3 >= overrun.m3 { return Slot { hour, machine: index, service } }
       }

@@ -96,13 +96,17 @@ spec fn added_between(from: Int, until: Int, plan: Plan, call: Call, overrun: Ov
   decreases until - from
 
   if from >= until { return 0 }
-  added_from(0, plan, from, :pump, call, overrun)
-    + added_from(0, plan, from, :generate, call, overrun)
-    + added_from(0, plan, from, :standby, call, overrun)
-    + added_between(from + 1, until, plan, call, overrun)
+  added_in_hour(0, plan, from, call, overrun) + added_between(from + 1, until, plan, call, overrun)
 }
 
-// The same for one service in one hour, on the machines from `first` on.
+// The same for one hour, on the machines from `first` on.
+spec fn added_in_hour(first: Int, plan: Plan, hour: Int, call: Call, overrun: Overrun) -> Int {
+  added_from(first, plan, hour, :pump, call, overrun)
+    + added_from(first, plan, hour, :generate, call, overrun)
+    + added_from(first, plan, hour, :standby, call, overrun)
+}
+
+// The same for one service.
 spec fn added_from(
   first: Int,
   plan: Plan,

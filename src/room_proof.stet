@@ -204,7 +204,7 @@ proof fn compare_machines(plan: Plan, first: Plan, second: Plan, field: Field, f
   }
 }
 
-proof fn volumes_shift(plan: Plan, edited: Plan, field: Field, change: Int, elapsed: Int) {
+pub proof fn volumes_shift(plan: Plan, edited: Plan, field: Field, change: Int, elapsed: Int) {
   require is_edit(plan, edited, field, change) and 0 <= elapsed <= plan.hours.size
 
   claim every lake: Lake, call: Call {
