@@ -1,4 +1,5 @@
 // These tests run the real main on a simulated machine, and type into its terminal.
+import io
 import random
 import extra/tui
 import server/scenarios {
@@ -9,6 +10,7 @@ import ./station { Station }
 const example_station: Str = embed "../example/station.json"
 const arguments = "pass --date 2027-01-09"
 const readings = "1500000\r9000\r1400000\r-2000\r"
+const draft_file = "pass/drafts/2027-01-09.json"
 const right = "\x1b[C"
 
 fn at_station(scene: fn()) {
@@ -95,7 +97,7 @@ test "a column holds what was typed, however fast the keys come and however they
     process = open_form()
     process.type_text(keys)
     quit(process)
-    saved = read_file("pass/drafts/2027-01-09.json") else panic("the readings were entered")
+    saved = read_file(draft_file) else panic("the readings were entered")
     plan = draft.decode(saved, Station.from_json(example_station), 24)
     expect plan.hours.map(duties => Int(duties[0].pump)) == column
   })
@@ -158,9 +160,9 @@ test "a second form for the station is kept out while the first is open" with sc
 
 test "a draft that can't be read is left alone" with scenarios {
   at_station(() => {
-    write_file("pass/drafts/2027-01-09.json", "torn")
+    write_file(draft_file, "torn")
     expect refusal().starts_with("day-declaration: drafts/2027-01-09.json: ")
-    expect read_file("pass/drafts/2027-01-09.json") == "torn"
+    expect read_file(draft_file) == "torn"
   })
 }
 
@@ -172,6 +174,48 @@ test "a draft that can't be saved is printed at the end" with scenarios {
     process.type_text("q")
     expect process.wait_for_exit(5s) == 1
     expect process.terminal_output().contains(`"level":1500000`)
+  })
+}
+
+fn remove(path: Path) {
+  main_host().run_function(() => io.remove_tree(path) catch e { panic("{e}") })
+}
+
+const three_entries = "700000\r\r1400000\r\r100\r"
+
+test "a draft that's deleted while the form is open is written again at q" with scenarios {
+  has_folder_gone = each(false, true)
+  at_station(() => {
+    first = open_form()
+    press(first, three_entries, "pumping at 01:00")
+    if has_folder_gone { remove("pass/drafts") } else { remove("pass/drafts/2027-01-09.json") }
+    quit(first)
+
+    second = open_form()
+    press(second, "", " 00:00   100 ")
+    expect screen(second).contains("Upper     700,000")
+      and screen(second).contains("Lower   1,400,000")
+    quit(second)
+  })
+}
+
+test "a draft that can't be saved makes the exit 1 after a signal too" with scenarios {
+  at_station(() => {
+    process = open_form()
+    main_host().edit_disk((edit disk) => disk.free_bytes = 0)
+    press(process, readings, "The draft isn't saved")
+    process.signal(:term)
+    expect process.wait_for_exit(10s) == 1
+  })
+}
+
+test "a day with no entries gets no draft, even if the station changes" with scenarios {
+  at_station(() => {
+    process = open_form()
+    write_file("pass/station.json", example_station.replace("140", "139"))
+    press(process, "", "station.json has changed")
+    quit(process)
+    expect read_file(draft_file) is none
   })
 }
 
