@@ -1,10 +1,12 @@
 // These tests run the real main on a simulated machine, and type into its terminal.
 import io
+import json
 import random
 import extra/tui
 import server/scenarios {
   HostProcess, becomes_true, main_host, read_file, run_command, start_command, write_file,
 }
+import ./plan { Plan, Slot }
 import ./station { Station }
 
 const example_station: Str = embed "../example/station.json"
@@ -216,6 +218,80 @@ test "a day with no entries gets no draft, even if the station changes" with sce
     press(process, "", "station.json has changed")
     quit(process)
     expect read_file(draft_file) is none
+  })
+}
+
+type Entries = never_made | made_now | made_earlier | undone
+type Meddling = reformatted | station_changed | deleted | folder_deleted | torn | other_entries
+
+fn meddle(meddling: Meddling) {
+  match meddling {
+    :reformatted => if read_file(draft_file) is some(text) {
+      write_file(draft_file, json.pretty(text))
+    }
+    :station_changed => write_file("pass/station.json", example_station.replace("140", "139"))
+    :deleted => remove("pass/drafts/2027-01-09.json")
+    :folder_deleted => remove("pass/drafts")
+    :torn => write_file(draft_file, "torn")
+    :other_entries => write_file(draft_file, draft.encode(plan_that_pumps(99)))
+  }
+}
+
+fn blank_plan() -> Plan { Plan.blank(Station.from_json(example_station), 24) }
+
+fn plan_that_pumps(mw: Int) -> Plan {
+  var plan = blank_plan()
+  plan.set(:level(:upper), 700_000)
+  plan.set(:level(:lower), 1_400_000)
+  plan.set(:power(Slot { hour: 0, machine: 0, service: :pump }), mw)
+  plan
+}
+
+table Exit  | code: Int {
+  q         | 0
+  ctrl_c    | 130
+  hangup    | 129
+  interrupt | 130
+  terminate | 143
+}
+
+fn end_form(process: HostProcess, exit: Exit) {
+  match exit {
+    :q => process.type_text("q")
+    :ctrl_c => process.type_text("\x03")
+    :hangup => process.signal(:hup)
+    :interrupt => process.signal(:int)
+    :terminate => process.signal(:term)
+  }
+}
+
+test "however the form ends, its entries are in the draft, or else it prints them and exits with 1" (
+  entries: Entries,
+  meddling: Meddling,
+  exit: Exit,
+  is_disk_full: Bool,
+) with scenarios {
+  plan = if entries is :made_now | :made_earlier { plan_that_pumps(100) } else { blank_plan() }
+  at_station(() => {
+    if entries is :made_earlier { write_file(draft_file, draft.encode(plan)) }
+    process = open_form()
+    if entries is :made_now | :undone { press(process, three_entries, "pumping at 01:00") }
+    if entries is :undone { press(process, "uuu", "upper lake's level is missing") }
+
+    meddle(meddling)
+    if meddling is :station_changed { press(process, "", "station.json has changed") }
+    left = read_file(draft_file)
+    if is_disk_full { main_host().edit_disk((edit disk) => disk.free_bytes = 0) }
+    end_form(process, exit)
+    code = process.wait_for_exit(10s)
+
+    if entries is :never_made or meddling is :reformatted | :station_changed {
+      expect code == exit.code and read_file(draft_file) == left
+    } else if is_disk_full {
+      expect code == 1 and process.terminal_output().contains(draft.encode(plan).trim())
+    } else {
+      expect code == exit.code and read_file(draft_file) == draft.encode(plan)
+    }
   })
 }
 
