@@ -25,8 +25,8 @@ pub type App {
   folder: Folder,
   pub readonly day: Day,
   pub readonly form: Form,
-  // The plan that the form would open with now.
-  drafted: Plan,
+  // The draft, as it was last read or written. There's none if the day has never had one.
+  drafted: Plan?,
   pub readonly draft_failure: Text? = none,
   // The declaration's file, as it was last read or written.
   declared: List<u8>?,
@@ -47,9 +47,10 @@ pub fn App.open(folder: Folder, requested: Date?, now: Moment) -> App {
 
   date = requested else day.tomorrow(now, time_zone)
   planned = Day.of(date, time_zone) else fail error.other("{date} can't be divided into hours")
-  drafted = folder.read_draft(station, planned) else Plan.blank(station, planned.hours.size)
+  drafted = folder.read_draft(station, planned)
+  plan = drafted else Plan.blank(station, planned.hours.size)
   declared = folder.read_declaration(date)
-  App { folder, day: planned, form: Form.new(drafted), drafted, declared }
+  App { folder, day: planned, form: Form.new(plan), drafted, declared }
 }
 
 pub fn App.apply(edit self, action: Action) {
@@ -70,20 +71,51 @@ pub fn App.finish_typing(edit self) -> Bool {
 }
 
 spec fn App.is_drafted_or_flagged(self) -> Bool {
-  @drafted == @form.plan or @draft_failure is not none
+  @drafted == @form.plan or @draft_failure is not none or @is_untouched()
 }
 
+// A day gets no draft until something is entered in it.
+fn App.is_untouched(self) -> Bool { @drafted is none and @form.plan.is_blank() }
+
 // After a failure the planner can go on working, and each edit or move tries the save again.
-pub fn App.save_draft(edit self) {
+fn App.save_draft(edit self) {
   // It only counts as drafted once it has been saved, and a failure is only cleared by a save.
   claim if @draft_failure is none
-      and (old @draft_failure is not none or old @drafted != @form.plan) {
+      and (old @draft_failure is not none
+        or (old @drafted != @form.plan and not (old self).is_untouched())) {
     last Folder.save_draft(_, saved, date) returned _ and saved == @form.plan and date == @day.date
   }
 
   // A save that failed may still have replaced the file.
-  if @form.plan == @drafted and @draft_failure is none { return }
+  if @draft_failure is none and (@drafted == @form.plan or @is_untouched()) { return }
+  @write_draft()
+}
 
+// For when the form ends. This goes by the file, since others may have removed or changed it.
+pub fn App.secure_draft(edit self) {
+  // Unless a failure is recorded, any entries were just read back from the draft, or saved to it.
+  claim if @draft_failure is none and not (old self).is_untouched() {
+    (last Folder.read_draft(_, _, read_day) returned found
+        and read_day == @day
+        and found == @form.plan)
+      or (last Folder.save_draft(_, saved, date) returned _
+        and saved == @form.plan
+        and date == @day.date)
+  }
+
+  claim @form.plan == old @form.plan
+
+  if @draft_failure is none and (@is_untouched() or @is_in_draft()) { return }
+  @write_draft()
+}
+
+// A draft that can't be read is no more use than one that has gone.
+fn App.is_in_draft(self) -> Bool {
+  found = @folder.read_draft(@form.plan.station, @day) catch _ { return false }
+  found == @form.plan
+}
+
+fn App.write_draft(edit self) {
   @folder.save_draft(@form.plan, @day.date) catch e {
     @draft_failure = "{e}"
     return

@@ -7,6 +7,7 @@ import screen_io { ScreenIo }
 import system
 import terminal
 import time
+import unix
 import extra/term_ui as ui
 import ./app { App }
 import ./draft
@@ -32,19 +33,20 @@ claim before Folder.save_declaration(folder, plan, _) inside App.declare {
 // How long the program has to finish after a signal such as SIGTERM.
 const time_to_stop = 5s
 
-// Takes over the terminal, runs the view until it ends, and then puts the terminal back.
-fn run_on_screen(edit app: App) -> ui.Ending {
+// Takes over the terminal, runs the view until it ends, makes sure of the draft, and then puts the
+// terminal back. Also returns the signal that stopped it, if one did.
+fn run_on_screen(edit app: App) -> (ui.Ending, unix.SignalKind?) {
   // Otherwise an Esc that arrives together with the next key would be read as Alt, and not cancel.
   options = ui.Options { uses_alt: false }
-  (ending, received) = terminal.full_screen(time_to_stop, screen => with ScreenIo = screen.io() {
-    ui.run(edit app, options, (edit draft, edit provider) => with ui.View = edit provider {
+  terminal.full_screen(time_to_stop, screen => with ScreenIo = screen.io() {
+    ending = ui.run(edit app, options, (edit draft, edit provider) => with ui.View = edit provider {
       view.show(edit draft)
     })
-  })
 
-  // If a signal stopped the program, it exits by that signal once main has returned.
-  if received is some(signal) { Signals.exit_with_signal(signal) }
-  ending
+    // Signals are still caught here, so one that comes now leaves time for the save.
+    as_cleanup(() => app.secure_draft())
+    ending
+  })
 }
 
 fn main() -> u8 {
@@ -55,11 +57,10 @@ fn main() -> u8 {
     return io.report(1, "day-declaration: {e}")
   }
 
-  ending = run_on_screen(edit app) catch e {
+  (ending, received) = run_on_screen(edit app) catch e {
     return io.report(1, "day-declaration: can't use the terminal: {e}")
   }
 
-  as_cleanup(() => app.save_draft())
   if app.draft_failure is some(why) {
     Console.print(draft.encode(app.form.plan))
     return io.report(
@@ -67,6 +68,9 @@ fn main() -> u8 {
       "day-declaration: can't save the draft, so it's printed above: {system.unquoted_line(why)}",
     )
   }
+
+  // This makes the program exit by the signal once main has returned, so it would hide the 1 above.
+  if received is some(signal) { Signals.exit_with_signal(signal) }
 
   as_cleanup(() => app.refresh())
   Console.print("{app.day.title()}: {app.standing().title}")

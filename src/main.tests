@@ -211,6 +211,20 @@ test "a draft that can't be saved makes the exit 1 after a signal too" with scen
   })
 }
 
+test "a signal that comes just after q doesn't cut short the draft's save" with scenarios {
+  at_station(() => {
+    process = open_form()
+    press(process, three_entries, "pumping at 01:00")
+    remove("pass/drafts")
+    scenarios.set_disk_fault(:slow(500ms))
+    process.type_text("q")
+    scenarios.wait(100ms)
+    process.signal(:hup)
+    expect process.wait_for_exit(10s) == 129
+    expect read_file(draft_file) == draft.encode(plan_that_pumps(100))
+  })
+}
+
 test "a day with no entries gets no draft, even if the station changes" with scenarios {
   at_station(() => {
     process = open_form()

@@ -74,6 +74,8 @@ pub fn Plan.has_levels(self) -> Bool {
   @readings.upper.level is not none and @readings.lower.level is not none
 }
 
+pub fn Plan.is_blank(self) -> Bool { self == Plan.blank(@station, @hours.size) }
+
 // Returns none for a level that hasn't been entered.
 pub fn Plan.get(self, field: Field) -> Int? {
   require @has(field)
