@@ -18,8 +18,15 @@ pub table Standing | title: Str {
   failed           | "Saving the declaration failed"
 }
 
+// The things about declaring that the planner has to agree to first.
+pub data Concerns { has_begun: Bool = false, would_replace: Bool = false }
+
+fn Concerns.are_within(self, agreed: Concerns) -> Bool {
+  (agreed.has_begun or not @has_begun) and (agreed.would_replace or not @would_replace)
+}
+
 // What came of asking to declare. It's shown until the next key.
-pub type Notice = saved | refused | would_replace | failed(Text)
+pub type Notice = saved | refused | question(Concerns) | failed(Text)
 
 pub type App {
   folder: Folder,
@@ -125,9 +132,10 @@ fn App.write_draft(edit self) {
   @draft_failure = none
 }
 
-// Saves the declaration, or else selects the first promise that can't be kept. One that's already
-// there may have gone to the grid, so it takes a second call, with `may_replace`, to change it.
-pub fn App.declare(edit self, may_replace: Bool) {
+// Saves the declaration, or else selects the first promise that can't be kept. If the day has
+// begun, or one that's already there may have gone to the grid, it asks first. It then takes a
+// second call, with what the planner has `agreed` to.
+pub fn App.declare(edit self, agreed: Concerns = Concerns {}) {
   // What's saved is what's left on the form, and it's reported as saved exactly if it was.
   claim every Folder.save_declaration(_, saved, saved_day) returned _ {
     saved == @form.plan and saved_day == @day
@@ -143,12 +151,24 @@ pub fn App.declare(edit self, may_replace: Bool) {
 
   // Without the planner's consent, it only saves if it found no declaration, or this same one.
   claim before Folder.save_declaration(_, saved, saved_day) {
-    may_replace
+    agreed.would_replace
       or (last Folder.read_declaration(_, date) returned found
         and date == saved_day.date
         and if found is some(text) { declaration.is_document_for(text, saved, saved_day) })
   }
 
+  // Nor does it save without consent if the day has begun, by a clock that's read in this call.
+  claim before Folder.save_declaration(_, _, saved_day) {
+    agreed.has_begun or (last Clock.now returned time and time < saved_day.start)
+  }
+
+  // It only asks about a day that can be kept, and says that it has begun exactly if it has.
+  claim if @notice is some(:question(asked)) {
+    balance.can_be_kept(@form.plan)
+      and (last Clock.now returned time and asked.has_begun == (time >= @day.start))
+  }
+
+  now = Clock.now()
   @dismiss()
   if not @finish_typing() { return }
 
@@ -165,8 +185,13 @@ pub fn App.declare(edit self, may_replace: Bool) {
     return
   }
 
-  if @declared is not none and not @is_declared() and not may_replace {
-    @notice = :would_replace
+  concerns = Concerns {
+    has_begun: now >= @day.start,
+    would_replace: @declared is not none and not @is_declared(),
+  }
+
+  if not concerns.are_within(agreed) {
+    @notice = :question(concerns)
     return
   }
 

@@ -9,7 +9,7 @@ pub data Hour {
   start: Text,
 }
 
-pub data Day { date: Date, hours: List<Hour> }
+pub data Day { date: Date, start: Moment, hours: List<Hour> }
 
 pub fn tomorrow(now: Moment, time_zone: Zone) -> Date {
   time_zone.to_local(now).date.plus_days(1) else panic("the clock is past the end of the calendar")
@@ -18,13 +18,14 @@ pub fn tomorrow(now: Moment, time_zone: Zone) -> Date {
 // Returns none if the day doesn't divide into whole hours, or is the calendar's last.
 pub fn Day.of(date: Date, time_zone: Zone) -> Day? {
   end = time_zone.start_of_day(try date.plus_days(1))
-  var start = time_zone.start_of_day(date), hours = List<Hour>()
-  while start < end {
-    hours.push(hour_from(start, time_zone))
-    start += 1h
+  start = time_zone.start_of_day(date)
+  var next = start, hours = List<Hour>()
+  while next < end {
+    hours.push(hour_from(next, time_zone))
+    next += 1h
   }
 
-  if start == end and not hours.is_empty() { Day { date, hours } } else { none }
+  if next == end and not hours.is_empty() { Day { date, start, hours } } else { none }
 }
 
 fn hour_from(start: Moment, time_zone: Zone) -> Hour {

@@ -52,7 +52,7 @@ test "every hour of a year is in one day, in order, and is labeled with its star
   for offset in 0..366 {
     date = Date.parse("2028-01-01")?.plus_days(offset) else panic("that's a date")
     day = Day.of(date, time_zone) else panic("it has whole hours")
-    expect day.date == date
+    expect day.date == date and day.start == next_start
     for hour in day.hours {
       expect time.parse(hour.start) == next_start
       expect hour.start.starts_with("{date}T{hour.label.first_bytes(5)}:00")

@@ -2,6 +2,7 @@
 import io
 import json
 import random
+import time
 import extra/tui
 import server/scenarios {
   HostProcess, becomes_true, main_host, read_file, run_command, start_command, write_file,
@@ -15,8 +16,13 @@ const readings = "1500000\r9000\r1400000\r-2000\r"
 const draft_file = "pass/drafts/2027-01-09.json"
 const right = "\x1b[C"
 
+// The scene begins a minute before the day that's planned.
 fn at_station(scene: fn()) {
-  scenarios.run(main, autostart: false, files: [("pass/station.json", example_station)], scene)
+  scenarios.run(main, autostart: false, files: [("pass/station.json", example_station)], () => {
+    eve = time.parse("2027-01-08T23:59:00+01:00") else panic("that's a time")
+    scenarios.move_clock(eve - Clock.now())
+    scene()
+  })
 }
 
 fn screen(process: HostProcess) -> Text {
@@ -322,6 +328,18 @@ test "the last line says whether the day was declared" with scenarios {
     quit(second)
     expect screen(second).trim() == "Sat 9 Jan 2027: Declared"
     expect read_file("pass/declarations/2027-01-09.json")?.contains(`"start_m3": 1500000`) == true
+  })
+}
+
+test "a form that's left open past midnight asks before it declares" with scenarios {
+  at_station(() => {
+    process = open_form("pass")
+    press(process, three_entries, "pumping at 01:00")
+    scenarios.wait(1m)
+    press(process, "s", "The day has already begun")
+    expect read_file("pass/declarations/2027-01-09.json") is none
+    press(process, "y", "Saved as declarations/2027-01-09.json")
+    quit(process)
   })
 }
 

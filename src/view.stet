@@ -1,7 +1,7 @@
 // What the screen shows, and what each key does.
 import extra/term_ui as ui
 import extra/tui { Style }
-import ./app { App }
+import ./app { App, Concerns }
 import ./breach { Breach }
 import ./form { Action }
 import ./sheet { Line }
@@ -43,7 +43,7 @@ pub fn show(edit app: App) {
   })
 
   handle_keys(edit app)
-  if app.notice is some(:would_replace) { confirm_replacement(edit app) }
+  if app.notice is some(:question(concerns)) { confirm(edit app, concerns) }
 }
 
 fn show_title(app: App) {
@@ -61,11 +61,21 @@ fn show_title(app: App) {
   })
 }
 
-fn confirm_replacement(edit app: App) {
-  ui.dialog("replace", "Replace the declaration?", gap: 1, () => {
-    ui.text("A different one is already saved for {app.day.title()}.")
-    if ui.is_pressed(:char('y'), help: "replace") { app.declare(may_replace: true) }
-    if ui.is_pressed(:char('n'), help: "keep") or ui.is_pressed(:escape) { app.dismiss() }
+fn confirm(edit app: App, concerns: Concerns) {
+  (title, yes, no) = if concerns.would_replace {
+    ("Replace the declaration?", "replace", "keep")
+  } else {
+    ("Declare the day anyway?", "declare", "cancel")
+  }
+
+  ui.dialog("confirm", title, gap: 1, () => {
+    if concerns.would_replace {
+      ui.text("A different one is already saved for {app.day.title()}.")
+    }
+
+    if concerns.has_begun { ui.text("The day has already begun.", style: caution) }
+    if ui.is_pressed(:char('y'), help: yes) { app.declare(agreed: concerns) }
+    if ui.is_pressed(:char('n'), help: no) or ui.is_pressed(:escape) { app.dismiss() }
     ui.key_help()
   })
 }
@@ -91,7 +101,7 @@ fn show_status(app: App) {
     some(:saved) => ui.text("Saved as declarations/{app.day.date}.json.", style: success)
     some(:refused) => ui.text("Nothing was declared. Mend this first.", style: sheet.alarm)
     some(:failed(why)) => ui.text("Can't save the declaration: {why}", style: sheet.alarm)
-    some(:would_replace) | none => show_selected_field(app)
+    some(:question(_)) | none => show_selected_field(app)
   }
 }
 
@@ -133,7 +143,7 @@ fn handle_keys(edit app: App) {
     if ui.is_pressed(:char('b'), help: "broken promise") { app.apply(:go_to_breach) }
   }
 
-  if ui.is_pressed(:char('s'), help: "declare") { app.declare(may_replace: false) }
+  if ui.is_pressed(:char('s'), help: "declare") { app.declare() }
   if ui.is_pressed(:char('q'), help: "quit") and app.finish_typing() { ui.quit() }
 
   ui.on_event(event => {

@@ -1,4 +1,5 @@
 // A Session runs the view with no terminal.
+import clock { FakeClock }
 import json
 import random
 import system { FakeDisk }
@@ -19,13 +20,20 @@ fn disk_with_station() -> FakeDisk {
   disk
 }
 
-with Fs, Disk, FileInfo, FileControl = disk_with_station()
+fn unix_ms(text: Str) -> Int { (time.parse(text) else panic("that's a time")).ms() }
+
+fn stopped_clock() -> FakeClock {
+  var stopped = FakeClock.new()
+  (stopped.ms, stopped.frozen) = (unix_ms("2027-01-08T10:00:00Z"), true)
+  stopped
+}
+
+with Fs, Disk, FileInfo, FileControl = disk_with_station(), Clock = stopped_clock()
 
 type Desk { app: App, session: ui.Session }
 
 fn Desk.new(size: (Int, Int) = (80, 24)) -> Desk {
-  now = time.parse("2027-01-08T10:00:00Z") else panic("that's a time")
-  Desk { app: App.open(Folder { path: "toy" }, none, now), session: ui.Session.new(size) }
+  Desk { app: App.open(Folder { path: "toy" }, none, Clock.now()), session: ui.Session.new(size) }
 }
 
 // Returns the text on the screen after these keys are typed.
@@ -234,6 +242,80 @@ test "a declaration that appears while the form is open is only replaced after y
   expect Fs.files[declaration_file] == "sent by hand".bytes
 }
 
+const last_second = "2027-01-08T23:59:59+01:00"
+const midnight = "2027-01-09T00:00:00+01:00"
+const begun = "The day has already begun."
+const replacing = "Replace the declaration?"
+const three_entries = "700000\r\r1400000\r\r100"
+
+test "a day is declared at once in the last second before it begins" {
+  var desk = at_example(three_entries)
+  Clock.ms = unix_ms(last_second)
+  expect desk.press("s").contains("Saved as") and declared_pumping(0) == 100
+}
+
+test "a day that has begun takes a y, and one y also replaces its declaration" {
+  var desk = at_example(three_entries)
+  Clock.ms = unix_ms(midnight)
+  question = desk.press("s")
+  expect question.contains(begun) and not question.contains(replacing)
+  expect not desk.press(each("n", "\x1b")).contains(begun) and not Fs.files.has(declaration_file)
+  expect desk.press("y").contains("Not declared") and not Fs.files.has(declaration_file)
+  expect desk.press("\x7fsy").contains("Saved as") and declared_pumping(0) == 100
+
+  both = desk.press("90s")
+  expect both.contains(begun) and both.contains(replacing) and declared_pumping(0) == 100
+  expect desk.press("y").contains("Saved as") and declared_pumping(0) == 90
+}
+
+test "a day that has begun and can't be kept is refused with no question" {
+  var desk = at_example("{three_entries}0")
+  Clock.ms = unix_ms(midnight)
+  screen = desk.press("s")
+  expect screen.contains("Nothing was declared") and not screen.contains(begun)
+}
+
+test "a y to replacing doesn't declare a day that has begun since the question" {
+  var desk = at_example("{three_entries}s90")
+  Clock.ms = unix_ms(last_second)
+  expect not desk.press("s").contains(begun)
+  Clock.ms = unix_ms(midnight)
+  both = desk.press("y")
+  expect both.contains(begun) and both.contains(replacing) and declared_pumping(0) == 100
+  expect desk.press("y").contains("Saved as") and declared_pumping(0) == 90
+}
+
+test "a y to a day that has begun doesn't replace a declaration that has appeared since" {
+  var desk = at_example(three_entries)
+  Clock.ms = unix_ms(midnight)
+  _ = desk.press("s")
+  Fs.files[declaration_file] = copy "sent by hand".bytes
+  both = desk.press("y")
+  expect both.contains(begun) and both.contains(replacing)
+  expect Fs.files[declaration_file] == "sent by hand".bytes
+  expect desk.press("y").contains("Saved as") and declared_pumping(0) == 100
+}
+
+test "once the day has begun, only a y to a screen that says so changes the declaration" (
+  seed: u64,
+) {
+  var rng = random.new(seed), desk = Desk.new()
+  _ = desk.press(levels)
+  for _ in 0..20 {
+    was_told = desk.press("").contains(begun)
+    before = copy Fs.files.get(declaration_file)
+
+    // The clock may be set back as well as run on.
+    offset_ms = [-1, 0, 1, -86_400_000, 86_400_000][rng.below(5)]
+    Clock.ms = unix_ms(midnight) + offset_ms
+    key = ["s", "s", "y", "y", "n", "1\r", "\r", "\x1b"][rng.below(8)]
+    _ = desk.press(key)
+    if offset_ms >= 0 and Fs.files.get(declaration_file) != before {
+      expect key == "y" and was_told
+    }
+  }
+}
+
 fn edit_station(change: fn(edit Station)) {
   var station = small_station()
   change(edit station)
@@ -280,6 +362,14 @@ test "a change to the station counts even while the form waits for y" {
   expect desk.press("{levels}12s13s").contains("Replace the declaration?")
   edit_station((edit station) => station.machines[0].pump.max_mw = 12)
   expect desk.press("y").contains("Nothing was declared") and declared_pumping(0) == 12
+}
+
+test "a change to the station counts at the y for a day that has begun too" {
+  var desk = Desk.new()
+  Clock.ms = unix_ms(midnight)
+  expect desk.press("{levels}13s").contains(begun)
+  edit_station((edit station) => station.machines[0].pump.max_mw = 12)
+  expect desk.press("y").contains("Nothing was declared") and not Fs.files.has(declaration_file)
 }
 
 test "a day that only the changed station can keep is declared, with each machine's own entries" {
