@@ -83,7 +83,10 @@ fn plan_the_largest_numbers() {
   declaration = plan_a_day(station, [
     ("999999999\r-9999999\r0\r9999999\r", "Every promise can be kept"),
     ("\x1b[C9999\r{"r".repeat(23)}", "Can't keep 00:00: 9999 MW of generation on M0"),
-    ("{"u".repeat(24)}ms", "Saved as"),
+
+    // The inflow breaks a late hour, and the search goes back through every machine's fields.
+    ("{"u".repeat(24)}780\r", "Can't keep 00:00: 780 MW of generation on M0"),
+    ("bms", "Saved as"),
   ])
   check_lowest_at_midnight(declaration, 999_999_999 - 24 * 9_999_999 - 760 * 999_999)
 }
