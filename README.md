@@ -6,7 +6,7 @@ A terminal form for planning a pumped-storage station's next day. Enter the lake
     cp -r example tmp/steinbock
     tmp/day-declaration tmp/steinbock
 
-The folder's `station.json` gives the lakes' limits, the machines and the time zone: start from [the example](example/station.json). Each entry is saved at once in the folder's `drafts/`, and the declaration goes to `declarations/DATE.json`. The station file and the declaration are read again every second, and when you declare. Add `--date 2027-10-31` to plan another day. The screen needs 80 columns and 24 rows.
+The folder's `station.json` gives the lakes' limits, the machines and the time zone: start from [the example](example/station.json). Each entry is saved at once in the folder's `drafts/`, and the declaration goes to `declarations/DATE.json`. The station file and the declaration are read again every second, and when you declare. The draft is read back when the form ends, and written again if it doesn't hold the entries. Add `--date 2027-10-31` to plan another day. The screen needs 80 columns and 24 rows.
 
 To try it, type `700000` Enter Enter `1400000` Enter Enter, and then → `150` Enter `r` → `150` Enter `b`:
 
@@ -50,7 +50,7 @@ The lakes' columns are for the end of each hour, and `!` marks what's out of lim
 | `m` | Enters the most that fits |
 | `u` | Undoes an entry |
 | `b` | Goes to the first broken promise |
-| `s` | Saves the declaration |
+| `s` | Saves the declaration. It asks for a `y` first if the day has begun, or a different one would be replaced |
 | `q` | Quits |
 
 ## What's proved
@@ -61,20 +61,24 @@ The proofs are against the water balance in [src/balance.stet](src/balance.stet)
 - No machine pumps in an hour when it generates or is on standby.
 - Only inflow changes the two lakes' total, to the cubic metre.
 - The check passes every day that can be kept. Otherwise it finds the first hour that can't, that hour's first broken limit in the order that NOTES.md gives, and a lake's exact shortfall or excess.
-- The promise that's blamed and selected is in that hour. It's the first that adds to the breach and would still pass the limit if later machines withdrew that service. If none is blamed, none in that hour adds to the breach, and the inflow does run toward that limit.
+- If a promise in that hour adds to the breach, the one that's blamed and selected is the first that does and would still pass the limit if later machines withdrew that service. Otherwise it's the earlier promise whose withdrawal first makes up the shortfall or excess, in the order that NOTES.md gives.
+- Withdrawing just the promise that's blamed for a lake leaves it less far past its limit in that hour. If none is blamed, no cuts to the promises would mend that breach, and the inflow does run toward that limit.
 - In any day, even one that can't be kept, a change within a field's room takes no lake or machine further past a limit, and going on past either end would. A change outside the room never gives a day that can be kept.
 - The number beside a power is the change that `m` makes. It makes nothing worse, and one more would. Where `m` finds that nothing fits, no value of that field gives a day that can be kept, and the only number shown is `+0`, beside a field that's at 0.
-- Setting a field changes no other, and only undo changes a field that isn't selected. After each edit, the plan has gone to be saved as the draft, or the failure is recorded.
+- Setting a field changes no other, and only undo changes a field that isn't selected. After each edit, the plan has gone to be saved as the draft, or the failure is recorded, unless the day is blank and has never had a draft.
+- With that same exception, the last check of the draft either reads the form's entries back, saves them, or records the failure.
 - With no number being typed, declaring adjusts no entry. Unless it's told that it may replace, it only saves if its last read found no declaration, or this same one.
+- Unless it's told that the planner agrees, it only saves if the clock, as it read it on that key press, is before the day's start. It only asks about a day that can be kept, and its question counts the day as begun exactly if it has.
 - The text that's saved reads as JSON with the form's station name, date, limits, levels and inflows, and each hour's start, powers and volumes. Asking to declare ends with the "saved" notice exactly if that save succeeded.
 
 The proofs cover calls that return. Indexes and arithmetic overflow are checked at run time.
 
 ## What's only tested
-- The keys, reading typed numbers and undo, that only `y` allows replacing, and that `s` does save a day that can be kept.
+- The keys, reading typed numbers and undo, that only `y` allows replacing or declaring a day that has begun, and that `s` does save a day that can be kept.
 - Putting the proved answers on the screen: the wording, the notices, which cell a number goes in, the digits of a level's or an inflow's room, and whether the day shows as declared.
 - Noticing, between key presses, that the station or the declaration has changed.
-- The calendar, which gives the date and each hour's start.
+- That the last check of the draft is made however the form ends, that a failure prints the draft and exits with 1, and that a day with no entries gets no draft.
+- The calendar, which gives the date and the start of the day and of each hour.
 - Reading the station file, the declaration's JSON field names, the draft's contents, and which file each is saved in, including on a full disk and after a power cut.
 
 The verdict, the room, the table of hours and the whole declaration are also compared with a separate, plain model of the rules, [src/model.tests](src/model.tests), on drawn stations and days.
