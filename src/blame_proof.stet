@@ -35,10 +35,6 @@ pub proof fn no_cut_would_mend(plan: Plan, cut: Plan, hour: Size, call: Call, ov
     hour_adds_nothing(plan, hour, call, overrun, 0)
     cuts_gain_at_most(plan, cut, call, overrun, hour, hour + 1)
     cuts_gain_at_most(plan, cut, call, overrun, 0, hour)
-    prove added_between(hour, hour + 1, plan, call, overrun) == 0
-    prove relief(plan, cut, call, overrun, 0) == 0
-    prove relief(plan, cut, call, overrun, hour + 1) < overrun.m3
-    prove past_limit(cut, call, overrun, hour + 1) > 0
   }
 }
 
@@ -142,15 +138,8 @@ pub proof fn inflow_is_at_fault(plan: Plan, hour: Size, cause: Cause) {
     :maximum => plan.readings.at(overrun.lake).inflow > 0
   }
 
-  match cause {
-    :over_rating(machine) => {
-      prove not adds_to(Slot { hour, machine, service: :pump }, cause, plan, hour)
-      prove not adds_to(Slot { hour, machine, service: :generate }, cause, plan, hour)
-      prove not adds_to(Slot { hour, machine, service: :standby }, cause, plan, hour)
-    }
-    :water(call, overrun) => {
-      machines_dont_add(plan, hour, call, overrun, plan.station.machines.size)
-    }
+  if cause is :water(call, overrun) {
+    machines_dont_add(plan, hour, call, overrun, plan.station.machines.size)
   }
 }
 

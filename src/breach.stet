@@ -161,12 +161,10 @@ fn earlier_unkept(plan: Plan, broken_hour: Size, call: Call, overrun: Overrun) -
     for turn, service in services {
       invariant withdrawn_m3
         == later_m3 + services[..turn].sum(done => moved_from(0, plan, hour, done))
-      invariant withdrawn_m3 < overrun.m3
 
       spec before_m3 = withdrawn_m3
       for index, duty in reverse plan.hours[hour] {
         invariant withdrawn_m3 == before_m3 + moved_from(index, plan, hour, service)
-        invariant withdrawn_m3 < overrun.m3
 
         withdrawn_m3 += moved_m3(plan.station.machines[index], duty, service)
         if withdrawn_m3 >= overrun.m3 { return Slot { hour, machine: index, service } }
