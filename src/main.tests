@@ -231,6 +231,18 @@ test "a signal that comes just after q doesn't cut short the draft's save" with 
   })
 }
 
+test "a draft that holds the entries needs no room on the disk after a change to the station"
+    with scenarios {
+  at_station(() => {
+    process = open_form()
+    press(process, three_entries, "pumping at 01:00")
+    meddle(:station_changed)
+    press(process, "", "station.json has changed")
+    main_host().edit_disk((edit disk) => disk.free_bytes = 0)
+    quit(process)
+  })
+}
+
 test "a day with no entries gets no draft, even if the station changes" with scenarios {
   at_station(() => {
     process = open_form()
