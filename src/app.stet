@@ -32,7 +32,7 @@ pub type App {
   folder: Folder,
   pub readonly day: Day,
   pub readonly form: Form,
-  // The draft, as it was last read or written. There's none if the day has never had one.
+  // The plan that the draft held when it was last read or written, or none if there never was one.
   drafted: Plan?,
   pub readonly draft_failure: Text? = none,
   // The declaration's file, as it was last read or written.
@@ -228,10 +228,13 @@ fn App.follow_station(edit self) {
     fail error.other("station.json has another time zone now, so open the form again")
   }
 
+  was_drafted = @drafted == @form.plan
   @form = @form.moved_to(station) catch gone {
     fail error.other("there are entries for {gone.name}, which has gone from station.json")
   }
 
+  // The draft's entries go by name too, so it still holds them.
+  if was_drafted { @drafted = @form.plan }
   @has_new_station = true
 }
 
