@@ -4,18 +4,21 @@
 None.
 
 ## Rules that must always hold
-1. A declaration is saved only if both lakes stay within their limits all day, whether the grid calls all of the standby power, some of it or none.
+1. A declaration is saved only if both lakes stay within their limits all day and the upper lake ends with its reserve, however much of the open standby and the day's own standby the grid calls.
 2. No machine pumps and generates in the same hour, even if its standby is called, and none is declared above its rating.
 3. The water that leaves one lake arrives in the other, to the cubic metre.
 4. A day that can be kept is never refused. One that can't is refused with its first broken promise. A promise that's named really adds to the breach, and the inflow alone is blamed only when withdrawing promises couldn't mend that hour's breach.
 5. I can trust the room beside a field: using all of it breaks nothing, and one more would.
 6. What's declared is what I entered, and my entries aren't lost without my being told.
 7. A day that has begun is never declared without my `y`.
+8. A day that's just been carried over starts with exactly the lowest and highest volumes with which the previous declaration ends, in both lakes.
 
 ## Other rules
 - Water is in whole m³, and power in whole MW. A volume is at most 999,999,999 m³, a power 9,999 MW, an inflow ±9,999,999 m³/h, and a machine moves 1 to 999,999 m³ per MWh.
 - The lakes' limits and the machines come from the station file, which the form neither changes nor locks.
-- A level is the lake's volume at the start of the day. Both have to be typed for each day, and be within the limits. The other fields start at 0.
+- A level is the lake's volume at the start of the day, if none of the open standby is called. Both have to be typed or carried over for each day, and be within the limits. The other fields start at 0.
+- The open standby is the water that the grid may still call down from the upper lake before the day starts. "All standby called" includes it everywhere, and "the schedule alone" leaves it out.
+- The reserve is the least that the upper lake must hold at the day's end, even with all standby called. It may be lower during the day. Every field's room, and `m`, respect it.
 - Inflow is one steady rate for each lake. It's net, so a lake that feeds a river may have a negative one.
 - A lake may stand exactly at a limit. Nothing spills, so inflow that would overfill a lake breaks the plan.
 - One machine may pump while another generates.
@@ -24,13 +27,18 @@ None.
 - Standby gives way before the schedule, and later machines in the station file before earlier ones.
 - Within an hour, a rating is reported first, then the schedule, and then standby, with the upper lake before the lower. Standby is only named if the schedule alone would respect that limit, and is then named before any generation. The machine that's named is the first that adds to the breach and would still pass the limit if the machines after it withdrew that service.
 - If no promise in the first broken hour adds to the breach, the earlier ones that move that lake toward that limit are imagined withdrawn, each whole: the latest hour first, an hour's standby before its generation, and later machines first. Standby is among them only if the schedule alone would respect the limit. The first that brings the lake back to its limit, at the end of the broken hour, is named with its own hour, and `b` and a refused `s` select it. The explanation gives the broken hour, which keeps the `!`. If they all aren't enough, the inflow is blamed.
+- If calling the open standby passes a limit at the day's start, that's reported after any fault in the levels, upper lake first. It's never imagined withdrawn. Where an hour breaks only with standby called and no promise is named, the plan "doesn't offset the open standby". In both cases `b` and a refused `s` select it.
+- The reserve is reported only when every other limit holds. Its shortfall and promise are found as for the upper lake's minimum in the last hour, which gets the `!`. If no promise is named, the plan "doesn't pump enough", and `b` and a refused `s` select the reserve.
 - While a day can't be kept, a field's room covers only the limits that the field bears on, so it may not mend the whole day. Using it takes no lake or machine further past a limit, and one more would. A rise is offered even if it's too small to mend those limits, but a cut only if it mends them all: otherwise a power shows `none`, or `+0` if it's at 0, and `m` is refused.
 - A volume that's so far out that its digits don't fit the screen shows as `!too high` or `!too low`.
 - A number may have a sign, and commas between its thousands. One with anything else in it, such as 12.5 or 12,5, is refused. It's always the field's new value, so `+40` enters 40 and doesn't add it.
 - Ctrl-H is Backspace, and Ctrl-J is Enter unless it comes straight after one, as in CR LF. Alt with a letter counts as Esc and then that letter.
 - `s` and `q` first enter a number that's being typed, and do nothing more if it's refused. Ctrl-C and signals drop it.
 - The next day and its hours go by the station's time zone, so a day may have 23 or 25 hours. The date is fixed when the form opens, and `--date` may name a past one.
-- The declaration is JSON.
+- `c` fills the whole form from the previous day's declaration, as read at that key press. The levels are its final volumes with no standby called, the open standby is the gap between its upper lake's final highest and lowest, and the inflows and the reserve are copied. Nothing is cut to fit.
+- Powers are carried by machine name and clock hour. A machine or an hour that the declaration lacks gets 0. An hour that it has twice gives its first, and one that the new day has twice is filled twice. A machine that has gone is left out, and named if it had any power.
+- If the form has entries, `c` asks for a `y` first. One `u` undoes it all. If the declaration is missing, unreadable or damaged, the form says so, asks nothing and changes nothing. While a number is being typed, `c` is a slip, like `m`.
+- The declaration is JSON. It has `open_standby_m3` and `reserve_m3` only when they aren't 0, and a draft or a declaration without them reads as 0.
 - Replacing a different declaration takes a `y`. So does declaring a day that has begun, which is from the start of its first hour in the station's time zone, by the clock at the key press. If both apply, one question says both. A day that can't be kept is refused with no question.
 - Everything is checked again at the `y`, which only agrees to what was asked. If the day has begun since the question, or a different declaration has appeared that it didn't mention, the form asks again.
 - The form never withdraws a saved declaration, since it may have been sent. Later edits, or a change to the station, leave it in place. It's marked as out of date unless `s` would save the same text now.
