@@ -2,7 +2,7 @@
 import ./plan { Duty, Plan }
 import ./station { Lake, Machine }
 
-// The two extremes of what the grid can do with the standby power.
+// The two extremes of what the grid can do with the standby, which includes the open standby.
 pub type Call = unused | full
 
 // The water that a machine moves uphill in an hour, less what it lets down.
@@ -22,10 +22,16 @@ pub spec fn lifted(machines: [Machine], duties: [Duty], call: Call) -> Int {
     + lifted_by(machine, duty, called_mw(duty, call))
 }
 
+// What a lake holds as the day begins, if this much of the open standby has been called.
+pub spec fn start_volume(plan: Plan, lake: Lake, called_m3: Int) -> Int {
+  (plan.readings.at(lake).level else 0) + if lake is :upper { -called_m3 } else { called_m3 }
+}
+
 // What a lake holds once this many hours have passed.
 pub spec fn volume(plan: Plan, lake: Lake, call: Call, elapsed: Int) -> Int {
   reading = plan.readings.at(lake)
-  duties = plan.hours.get(elapsed - 1) else return reading.level else 0
+  called_m3 = if call is :full { plan.open_standby } else { 0 }
+  duties = plan.hours.get(elapsed - 1) else return start_volume(plan, lake, called_m3)
   uphill = lifted(plan.station.machines, duties, call)
   volume(plan, lake, call, elapsed - 1)
     + reading.inflow

@@ -119,6 +119,7 @@ spec fn past_limit(plan: Plan, call: Call, overrun: Overrun, elapsed: Int) -> In
 spec fn promises_no_more(cut: Plan, plan: Plan) -> Bool {
   cut.station == plan.station
     and cut.readings == plan.readings
+    and cut.open_standby == plan.open_standby
     and cut.hours.size == plan.hours.size
     and every hour, duties in cut.hours {
       every index, duty in duties {

@@ -13,17 +13,17 @@ pub type Bound = minimum | maximum
 pub data Overrun { lake: Lake, bound: Bound, m3: Int }
 
 pub type Cause = over_rating(machine: Size) | water(Call, Overrun)
-pub type Breach = no_level(Lake) | at_start(Overrun) | in_hour(Size, Cause)
+pub type Breach = no_level(Lake) | at_start(Call, Overrun) | in_hour(Size, Cause)
 
 pub fn first_breach(plan: Plan) -> Breach? {
   claim (result is none) == balance.can_be_kept(plan)
   claim if result is some(breach) { is_first_breach(breach, plan) }
 
-  upper = plan.readings.upper.level else return :no_level(:upper)
-  lower = plan.readings.lower.level else return :no_level(:lower)
-  if first_overrun(plan.station.lakes, PerLake { upper, lower }) is some(overrun) {
-    return :at_start(overrun)
-  }
+  if plan.readings.upper.level is none { return :no_level(:upper) }
+  start = forecast.at_start(plan) else return :no_level(:lower)
+  lakes = plan.station.lakes
+  if first_overrun(lakes, start.unused) is some(overrun) { return :at_start(:unused, overrun) }
+  if first_overrun(lakes, start.full) is some(overrun) { return :at_start(:full, overrun) }
 
   outlooks = forecast.forecast(plan) else panic("both levels are in")
   for hour, outlook in outlooks {
@@ -82,7 +82,7 @@ fn overrun_of(lake: Lake, limits: Limits, volume: Int) -> Overrun? {
 }
 
 // Returns the hour's first promise that this cause breaks, or an earlier one if none in the hour
-// adds to it. There's none if the inflow would take the lake over its limit without any of them.
+// adds to it. There's none if the lake would pass its limit without any of them.
 pub fn slot_to_blame(plan: Plan, hour: Size, cause: Cause) -> Slot? {
   claim if is_cause(cause, plan, hour) { is_blame_for(result, cause, plan, hour) }
 

@@ -11,9 +11,18 @@ test "the day has to start from levels that are entered, and within the limits" 
   plan.set(:level(:upper), 99)
   expect first_breach(plan) == :no_level(:lower)
   plan.set(:level(:lower), 1200)
-  expect first_breach(plan) == :at_start(Overrun { lake: :upper, bound: :minimum, m3: 1 })
+  expect first_breach(plan) == :at_start(:unused, Overrun { lake: :upper, bound: :minimum, m3: 1 })
   plan.set(:level(:upper), 100)
   expect first_breach(plan) is none
+}
+
+test "the open standby comes after both levels, and its upper lake before its lower" {
+  var plan = plan_with([(:level(:lower), 1201), (:open_standby, 402)])
+  expect first_breach(plan) == :at_start(:unused, Overrun { lake: :lower, bound: :maximum, m3: 1 })
+  plan.set(:level(:lower), 1200)
+  expect first_breach(plan) == :at_start(:full, Overrun { lake: :upper, bound: :minimum, m3: 2 })
+  plan.set(:open_standby, 400)
+  expect first_breach(plan) == :at_start(:full, Overrun { lake: :lower, bound: :maximum, m3: 400 })
 }
 
 test "a lake may reach its limit, but not pass it by one cubic metre" {
@@ -57,7 +66,7 @@ test "generation and standby share the turbine's rating, and the pump has its ow
 fn as_check(plan: Plan, breach: Breach) -> Check {
   match breach {
     :no_level(_) => panic("both levels are in")
-    :at_start(overrun) => overrun_as_check(0, :unused, overrun)
+    :at_start(call, overrun) => overrun_as_check(0, call, overrun)
     :in_hour(hour, :water(call, overrun)) => overrun_as_check(hour + 1, call, overrun)
     :in_hour(hour, :over_rating(index)) => {
       spare = Service.all.map(service => {

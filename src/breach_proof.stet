@@ -6,12 +6,12 @@ spec fn is_first_breach(breach: Breach, plan: Plan) -> Bool {
   match breach {
     :no_level(lake) => plan.readings.at(lake).level is none
       and (lake is :upper or plan.readings.upper.level is not none)
-    :at_start(overrun) => plan.has_levels() and is_overrun(overrun, plan, :unused, 0)
+    :at_start(call, overrun) => plan.has_levels() and is_overrun(overrun, plan, call, 0)
     :in_hour(hour, cause) => balance.is_kept_for(plan, hour) and is_cause(cause, plan, hour)
   }
 }
 
-// The ratings come first, in the machines' order, then the schedule, and then standby.
+// The ratings come first, in the machines' order, and then the lakes.
 spec fn is_cause(cause: Cause, plan: Plan, hour: Int) -> Bool {
   duties = plan.hours.get(hour) else return false
   match cause {
@@ -20,14 +20,12 @@ spec fn is_cause(cause: Cause, plan: Plan, hour: Int) -> Bool {
       and every other in 0..index {
         balance.is_within_rating(plan.station.machines[other], duties[other])
       }
-    :water(call, overrun) => balance.machines_hold(plan, hour)
-      and is_overrun(overrun, plan, call, hour + 1)
-      and (call is :unused
-        or every lake: Lake { balance.is_within_limits(plan, lake, :unused, hour + 1) })
+    :water(call, overrun) =>
+      balance.machines_hold(plan, hour) and is_overrun(overrun, plan, call, hour + 1)
   }
 }
 
-// The upper lake comes before the lower.
+// The schedule comes before standby, and the upper lake before the lower.
 spec fn is_overrun(overrun: Overrun, plan: Plan, call: Call, elapsed: Int) -> Bool {
   limits = plan.station.lakes.at(overrun.lake)
   volume = balance.volume(plan, overrun.lake, call, elapsed)
@@ -39,17 +37,26 @@ spec fn is_overrun(overrun: Overrun, plan: Plan, call: Call, elapsed: Int) -> Bo
   overrun.m3 > 0
     and is_exact
     and (overrun.lake is :upper or balance.is_within_limits(plan, :upper, call, elapsed))
+    and (call is :unused
+      or every lake: Lake { balance.is_within_limits(plan, lake, :unused, elapsed) })
 }
 
-// It's the level that's wrong, or the promise that's to blame, or else any field in the broken
-// hour.
+// It's the level or the open standby that the day can't start with, or the promise that's to blame.
 pub spec fn is_field_to_mend(field: Field, breach: Breach, plan: Plan) -> Bool {
   match breach {
     :no_level(lake) => field == :level(lake)
-    :at_start(overrun) => field == :level(overrun.lake)
-    :in_hour(hour, cause) => field is :power(slot)
-      and (is_blame_for(slot, cause, plan, hour)
-        or (slot.hour == hour and is_blame_for(none, cause, plan, hour)))
+    :at_start(:unused, overrun) => field == :level(overrun.lake)
+    :at_start(:full, _) => field is :open_standby
+    :in_hour(hour, cause) => (field is :power(slot) and is_blame_for(slot, cause, plan, hour))
+      or (is_blame_for(none, cause, plan, hour) and is_fallback(field, cause, hour))
+  }
+}
+
+// The field to select when no promise is to blame.
+spec fn is_fallback(field: Field, cause: Cause, hour: Int) -> Bool {
+  match cause {
+    :water(:full, _) => field is :open_standby
+    else => field is :power(slot) and slot.hour == hour
   }
 }
 

@@ -28,6 +28,19 @@ pub spec fn is_outlook_after(outlook: Outlook, plan: Plan, elapsed: Int) -> Bool
   }
 }
 
+// Returns the outlook as the day begins, or none until both levels are entered.
+pub fn at_start(plan: Plan) -> Outlook? {
+  claim (result is not none) == plan.has_levels()
+  claim if result is some(start) { is_outlook_after(start, plan, 0) }
+
+  upper: Int = try plan.readings.upper.level
+  lower: Int = try plan.readings.lower.level
+  Outlook {
+    unused: PerLake { upper, lower },
+    full: PerLake { upper: upper - plan.open_standby, lower: lower + plan.open_standby },
+  }
+}
+
 // Returns the outlook at the end of each hour, or none until both levels are entered.
 pub fn forecast(plan: Plan) -> List<Outlook>? {
   claim (result is not none) == plan.has_levels()
@@ -42,12 +55,7 @@ pub fn forecast(plan: Plan) -> List<Outlook>? {
     }
   }
 
-  start = PerLake<Int> {
-    upper: try plan.readings.upper.level,
-    lower: try plan.readings.lower.level,
-  }
-
-  var outlook = Outlook { unused: start, full: start }, outlooks = List<Outlook>()
+  var outlook = try at_start(plan), outlooks = List<Outlook>()
   for hour, duties in plan.hours {
     invariant outlooks.size == hour and is_outlook_after(outlook, plan, hour)
     invariant every past, each in outlooks { is_outlook_after(each, plan, past + 1) }

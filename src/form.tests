@@ -126,6 +126,9 @@ test "the cursor goes to the promise that the model names, or else to its hour o
     match (model.first_failed(plan), model.promise_to_name(plan)) {
       (none, _) => expect form.complaint == "No promise is broken."
       (_, some(slot)) => expect form.cursor.field == :power(slot)
+      (some(Check { limit: :minimum(_, true) | :maximum(_, true), .. }), _) => {
+        expect form.cursor.field == :open_standby
+      }
       (some(Check { elapsed: 0, limit: :minimum(lake, _) | :maximum(lake, _), .. }), _) => {
         expect form.cursor.field == :level(lake)
       }

@@ -26,6 +26,7 @@ fn drawn_plan(edit rng: random.Rng) -> Plan {
     plan.set(:inflow(lake), rng.between(-3, 3))
   }
 
+  if rng.below(2) == 0 { plan.set(:open_standby, rng.below(8)) }
   for slot in slots(plan) {
     if rng.below(3) == 0 {
       plan.set(:power(slot), rng.below(5)) catch :both_directions {}
@@ -96,6 +97,11 @@ pub fn with_entry(plan: Plan, field: Field, value: Int) -> Plan? {
 // What a lake holds once this many hours have passed.
 pub fn volume(plan: Plan, lake: Lake, is_called: Bool, elapsed: Int) -> Int {
   var upper = plan.readings.upper.level else 0, lower = plan.readings.lower.level else 0
+  if is_called {
+    upper -= plan.open_standby
+    lower += plan.open_standby
+  }
+
   for duties in plan.hours[..elapsed] {
     upper += plan.readings.upper.inflow
     lower += plan.readings.lower.inflow
@@ -170,7 +176,8 @@ pub fn promise_to_name(plan: Plan) -> Slot? {
       and checks(without(plan, later))[at].excess > 0
   })
 
-  schedule = without(plan, slots(plan).filter(slot => slot.service is :standby))
+  var schedule = without(plan, slots(plan).filter(slot => slot.service is :standby))
+  schedule.set(:open_standby, 0) catch _ { panic("0 is always taken") }
   scheduled = unkept.filter(slot => slot.service is not :standby)
   if checks(schedule)[at].excess > 0 {
     return scheduled.first() else earlier_to_name(plan, at, false)

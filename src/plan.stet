@@ -7,7 +7,8 @@ const max_inflow = 9_999_999
 // In m³ an hour. It's negative for a lake that loses more than it gains.
 pub type Inflow = Int where -max_inflow <= it <= max_inflow
 
-// `level` is the lake's volume as the day begins. There's no safe default for it.
+// `level` is the lake's volume as the day begins, if none of the open standby is called. There's no
+// safe default for it.
 pub data Reading { level: Volume? = none, inflow: Inflow = 0 }
 
 pub type Service = pump | generate | standby
@@ -33,12 +34,12 @@ pub fn Duty.opposes(self, service: Service) -> Bool {
 }
 
 pub data Slot { hour: Size, machine: Size, service: Service }
-pub type Field = level(Lake) | inflow(Lake) | power(Slot)
+pub type Field = level(Lake) | inflow(Lake) | open_standby | power(Slot)
 
 // The least and the most that can be entered.
 pub fn Field.range(self) -> (Int, Int) {
   match self {
-    :level(_) => (0, max_volume)
+    :level(_) | :open_standby => (0, max_volume)
     :inflow(_) => (-max_inflow, max_inflow)
     :power(_) => (0, max_power)
   }
@@ -47,6 +48,8 @@ pub fn Field.range(self) -> (Int, Int) {
 pub type Plan {
   pub readonly station: Station,
   pub readonly readings: PerLake<Reading>,
+  // The water that the grid may still call down from the upper lake before the day begins.
+  pub readonly open_standby: Volume,
   pub readonly hours: List<List<Duty>>,
 }
   // Each hour has a duty for each of the station's machines.
@@ -61,6 +64,7 @@ pub fn Plan.blank(take station: Station, hour_count: Size) -> Plan {
   Plan {
     station,
     readings: PerLake { upper: Reading {}, lower: Reading {} },
+    open_standby: 0,
     hours: List.filled(hour_count, idle),
   }
 }
@@ -83,6 +87,7 @@ pub fn Plan.get(self, field: Field) -> Int? {
   match field {
     :level(lake) => try @readings.at(lake).level
     :inflow(lake) => @readings.at(lake).inflow
+    :open_standby => @open_standby
     :power(slot) => @hours[slot.hour][slot.machine].power(slot.service)
   }
 }
@@ -106,6 +111,7 @@ pub fn Plan.set(edit self, field: Field, value: Int) {
   match field {
     :level(lake) => @readings.at(lake).level = value
     :inflow(lake) => @readings.at(lake).inflow = value
+    :open_standby => @open_standby = value
     :power(slot) => {
       edit duty = @hours[slot.hour][slot.machine]
       if value > 0 and duty.opposes(slot.service) { fail Refusal.both_directions }
@@ -151,7 +157,7 @@ pub fn Plan.moved_to(self, station: Station) -> Plan {
     Duty {}
   }))
 
-  Plan { station, readings: @readings, hours }
+  Plan { station, readings: @readings, open_standby: @open_standby, hours }
 }
 
 spec fn is_in_use(plan: Plan, machine: Int) -> Bool {
@@ -168,6 +174,7 @@ pub spec fn has_same_entries(moved: Plan, plan: Plan) -> Bool {
 
   drops_none
     and moved.readings == plan.readings
+    and moved.open_standby == plan.open_standby
     and moved.hours.size == plan.hours.size
     and every hour, duties in moved.hours {
       every index, duty in duties {

@@ -36,15 +36,13 @@ pub fn room_for(plan: Plan, field: Field) -> Room? {
 
   outlooks = try forecast.forecast(plan)
   var room = own_room(plan, field, try plan.get(field))
+  room = room.within_lakes(plan, field, try forecast.at_start(plan), 0)
   for hour, outlook in outlooks {
     invariant every change: Int, end: End {
       room.reaches(change, end) == fits_for(plan, field, change, end, hour)
     }
 
-    room = room.narrowed(plan, field, outlook, :upper, :unused, hour + 1)
-    room = room.narrowed(plan, field, outlook, :upper, :full, hour + 1)
-    room = room.narrowed(plan, field, outlook, :lower, :unused, hour + 1)
-    room = room.narrowed(plan, field, outlook, :lower, :full, hour + 1)
+    room = room.within_lakes(plan, field, outlook, hour + 1)
   }
 
   room
@@ -71,20 +69,30 @@ pub fn headroom(plan: Plan, slot: Slot) -> Int? {
   if room.most < 0 and room.is_empty() { none } else { room.most }
 }
 
-// The limits on the field's own value, before any water has moved.
+// The limits on the field's own value, whatever the lakes hold.
 fn own_room(plan: Plan, field: Field, value: Int) -> Room {
   match field {
-    :level(lake) => {
-      limits = plan.station.lakes.at(lake)
-      Room { least: limits.min_m3 - value, most: limits.max_m3 - value }
+    :level(_) | :inflow(_) | :open_standby => Room {
+      least: field.range().0 - value,
+      most: field.range().1 - value,
     }
-    :inflow(_) => Room { least: field.range().0 - value, most: field.range().1 - value }
     :power(slot) => {
       duty = plan.hours[slot.hour][slot.machine]
       spare = breach.spare_mw(plan.station.machines[slot.machine], duty, slot.service)
       Room { least: -value, most: if duty.opposes(slot.service) { 0 } else { spare } }
     }
   }
+}
+
+// Leaves out the changes that would put either lake outside its limits at this time.
+fn Room.within_lakes(self, plan: Plan, field: Field, outlook: Outlook, elapsed: Size) -> Room {
+  require plan.has(field)
+  proved require forecast.is_outlook_after(outlook, plan, elapsed)
+
+  @narrowed(plan, field, outlook, :upper, :unused, elapsed)
+    .narrowed(plan, field, outlook, :upper, :full, elapsed)
+    .narrowed(plan, field, outlook, :lower, :unused, elapsed)
+    .narrowed(plan, field, outlook, :lower, :full, elapsed)
 }
 
 // Leaves out the changes that would put this one volume outside its lake's limits.
@@ -131,6 +139,8 @@ fn gain_per_unit(plan: Plan, field: Field, lake: Lake, call: Call, elapsed: Int)
   match field {
     :level(own) => if own == lake { 1 } else { 0 }
     :inflow(own) => if own == lake { elapsed } else { 0 }
+    :open_standby if call is :unused => 0
+    :open_standby => if lake is :upper { -1 } else { 1 }
     :power(slot) => {
       if elapsed <= slot.hour { return 0 }
       uphill = uphill_per_mw(plan.station.machines[slot.machine], slot.service, call)

@@ -127,6 +127,26 @@ test "either end of the room beside a reading makes nothing worse, and one more 
   }
 }
 
+test "the room beside the open standby makes nothing worse, and one more would" (seed: u64) {
+  for plan in model.drawn_plans(seed, 10) {
+    field = Field.open_standby
+    value = plan.get(field) else panic("it always has a value")
+    shown = reading_room(plan, field, 0).text.trim()
+    if shown.words().filter_map(number_in) is [least, most] {
+      for (end, step) in [(value + least, -1), (value + most, 1)] {
+        used = model.with_entry(plan, field, end) else panic("it can't be entered")
+        expect not model.is_worse(used, plan)
+        match model.with_entry(plan, field, end + step) {
+          some(more) => expect model.is_worse(more, used)
+          none => expect end + step == -1
+        }
+      }
+    } else {
+      expect shown == "none" and model.first_failed(plan) is not none
+    }
+  }
+}
+
 test "the widest rooms beside the readings fit in 80 columns, so that no digit is cut off" {
   limits = Limits { min_m3: 0, max_m3: station.max_volume }
   var plan =

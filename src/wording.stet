@@ -18,15 +18,19 @@ pub fn verdict(plan: Plan, day: Day, found: Breach?) -> Verdict {
       headline: "The {lake.name} lake's level is missing.",
       reason: "Enter what it will hold when the day begins.",
     }
-    some(:at_start(overrun)) => Verdict {
+    some(:at_start(:unused, overrun)) => Verdict {
       headline: "The day can't start from these levels.",
       reason: "The {overrun.lake.name} lake is {excess(overrun)}.",
+    }
+    some(:at_start(:full, overrun)) => Verdict {
+      headline: "Can't keep the open standby.",
+      reason: "With all standby called, the {overrun.lake.name} lake would be {excess(overrun)}.",
     }
     some(:in_hour(hour, cause)) => {
       blamed = breach.slot_to_blame(plan, hour, cause)
       named_hour = blamed?.hour else hour
       Verdict {
-        headline: "Can't keep {day.hours[named_hour].label}: {promise(plan, blamed)}.",
+        headline: "Can't keep {day.hours[named_hour].label}: {promise(plan, blamed, cause)}.",
         reason: match cause {
           :water(call, overrun) if named_hour < hour => later_reason(day.hours[hour], call, overrun)
           else => reason(plan, hour, cause)
@@ -36,8 +40,9 @@ pub fn verdict(plan: Plan, day: Day, found: Breach?) -> Verdict {
   }
 }
 
-fn promise(plan: Plan, blamed: Slot?) -> Text {
-  slot = blamed else return "the plan doesn't offset the inflow"
+fn promise(plan: Plan, blamed: Slot?, cause: Cause) -> Text {
+  unmet = if cause is :water(:full, _) { "open standby" } else { "inflow" }
+  slot = blamed else return "the plan doesn't offset the {unmet}"
   mw = plan.hours[slot.hour][slot.machine].power(slot.service)
   "{mw} MW of {service_name(slot.service)} on {plan.station.machines[slot.machine].name}"
 }
@@ -81,6 +86,7 @@ pub fn field_name(plan: Plan, day: Day, field: Field) -> Text {
   match field {
     :level(lake) => "Level of the {lake.name} lake"
     :inflow(lake) => "Inflow to the {lake.name} lake"
+    :open_standby => "Open standby"
     :power(Slot { hour, machine, service }) => {
       "{plan.station.machines[machine].name}, {service_name(service)} at {day.hours[hour].label}"
     }
@@ -88,9 +94,10 @@ pub fn field_name(plan: Plan, day: Day, field: Field) -> Text {
 }
 
 pub table unit(field: Field) -> Str {
-  :level(_)  => "m³"
-  :inflow(_) => "m³/h"
-  :power(_)  => "MW"
+  :level(_)     => "m³"
+  :inflow(_)    => "m³/h"
+  :open_standby => "m³"
+  :power(_)     => "MW"
 }
 
 // Says what the field can hold.

@@ -45,8 +45,11 @@ test "the verdict names the model's hour, promise, lake and shortfall" (seed: u6
 
     broken_hour = "0{broken.elapsed - 1}:00"
     named = model.promise_to_name(plan)
+    needs_standby = broken.limit is :minimum(_, true) | :maximum(_, true)
     expect headline == match named {
+      _ if broken.elapsed == 0 and needs_standby => "Can't keep the open standby."
       _ if broken.elapsed == 0 => "The day can't start from these levels."
+      none if needs_standby => "Can't keep {broken_hour}: the plan doesn't offset the open standby."
       none => "Can't keep {broken_hour}: the plan doesn't offset the inflow."
       some(Slot { hour, machine, service }) => {
         mw = plan.hours[hour][machine].power(service)
