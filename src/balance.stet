@@ -56,14 +56,21 @@ pub spec fn machines_hold(plan: Plan, hour: Int) -> Bool {
   every index, duty in duties { is_within_rating(plan.station.machines[index], duty) }
 }
 
-// Every promise in the first `hour_count` hours can be kept.
+// Every promise in the first `hour_count` hours can be kept, leaving the reserve aside.
 pub spec fn is_kept_for(plan: Plan, hour_count: Int) -> Bool {
   plan.has_levels()
     and lakes_hold(plan, 0)
     and every hour in 0..hour_count { machines_hold(plan, hour) and lakes_hold(plan, hour + 1) }
 }
 
-pub spec fn can_be_kept(plan: Plan) -> Bool { is_kept_for(plan, plan.hours.size) }
+// How far the upper lake ends the day under its reserve. It's 0 if the reserve holds.
+pub spec fn reserve_shortfall(plan: Plan, call: Call) -> Int {
+  max(plan.reserve - volume(plan, :upper, call, plan.hours.size), 0)
+}
+
+pub spec fn can_be_kept(plan: Plan) -> Bool {
+  is_kept_for(plan, plan.hours.size) and reserve_shortfall(plan, :full) == 0
+}
 
 // How far a lake is under its minimum, or over its maximum. It's 0 if that limit holds.
 pub spec fn shortfall(plan: Plan, lake: Lake, call: Call, elapsed: Int) -> Int {
@@ -106,4 +113,5 @@ pub spec fn is_no_worse_for(edited: Plan, plan: Plan, hour_count: Int) -> Bool {
 // Every limit that holds in `plan` still does in `edited`, and none is passed by more than it was.
 pub spec fn is_no_worse(edited: Plan, plan: Plan) -> Bool {
   is_no_worse_for(edited, plan, plan.hours.size)
+    and reserve_shortfall(edited, :full) <= reserve_shortfall(plan, :full)
 }

@@ -113,6 +113,7 @@ spec fn past_limit(plan: Plan, call: Call, overrun: Overrun, elapsed: Int) -> In
   match overrun.bound {
     :minimum => balance.shortfall(plan, overrun.lake, call, elapsed)
     :maximum => balance.surplus(plan, overrun.lake, call, elapsed)
+    :reserve => balance.reserve_shortfall(plan, call)
   }
 }
 
@@ -120,6 +121,7 @@ spec fn promises_no_more(cut: Plan, plan: Plan) -> Bool {
   cut.station == plan.station
     and cut.readings == plan.readings
     and cut.open_standby == plan.open_standby
+    and cut.reserve == plan.reserve
     and cut.hours.size == plan.hours.size
     and every hour, duties in cut.hours {
       every index, duty in duties {
@@ -130,13 +132,14 @@ spec fn promises_no_more(cut: Plan, plan: Plan) -> Bool {
     }
 }
 
-// The form says that the inflow is at fault when it blames no promise, and that's always true.
+// When no promise is blamed for a lake's minimum or maximum, the inflow does run toward that limit.
 pub proof fn inflow_is_at_fault(plan: Plan, hour: Size, cause: Cause) {
   require is_first_breach(:in_hour(hour, cause), plan) and is_blame_for(none, cause, plan, hour)
 
   claim cause is :water(_, overrun) and match overrun.bound {
     :minimum => plan.readings.at(overrun.lake).inflow < 0
     :maximum => plan.readings.at(overrun.lake).inflow > 0
+    :reserve => true
   }
 
   if cause is :water(call, overrun) {

@@ -7,13 +7,16 @@ import ./station { Lake, Limits, Machine, PerLake }
 
 part breach_proof, blame_proof
 
-pub type Bound = minimum | maximum
+// The reserve is a second minimum, which only the upper lake has, and only in the last hour.
+pub type Bound = minimum | maximum | reserve
 
 // A lake is past one of its limits, by `m3`.
 pub data Overrun { lake: Lake, bound: Bound, m3: Int }
 
 pub type Cause = over_rating(machine: Size) | water(Call, Overrun)
 pub type Breach = no_level(Lake) | at_start(Call, Overrun) | in_hour(Size, Cause)
+
+pub fn Cause.is_reserve(self) -> Bool { self is :water(_, overrun) and overrun.bound is :reserve }
 
 pub fn first_breach(plan: Plan) -> Breach? {
   claim (result is none) == balance.can_be_kept(plan)
@@ -33,7 +36,14 @@ pub fn first_breach(plan: Plan) -> Breach? {
     if cause_in_hour(plan, hour, outlook) is some(cause) { return :in_hour(hour, cause) }
   }
 
-  none
+  cause = try cause_at_end(plan, outlooks.last() else start)
+  :in_hour(outlooks.size - 1, cause)
+}
+
+fn cause_at_end(plan: Plan, end: Outlook) -> Cause? {
+  call: Call = if end.unused.upper < plan.reserve { :unused } else { :full }
+  m3 = plan.reserve - end.volume(:upper, call)
+  if m3 > 0 { :water(call, Overrun { lake: :upper, bound: :reserve, m3 }) } else { none }
 }
 
 // Standby is blamed last, so that it's only named if the schedule alone would hold.

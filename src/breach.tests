@@ -63,6 +63,16 @@ test "generation and standby share the turbine's rating, and the pump has its ow
   expect first_breach(plan_with([(anna(9, :pump), 41)])) == :in_hour(9, :over_rating(0))
 }
 
+test "the reserve only counts at the day's end, and after every other limit" {
+  var plan = plan_with([(:reserve, 500), (anna(0, :generate), 30), (anna(23, :pump), 40)])
+  expect first_breach(plan) is none
+  plan.set(:reserve, 501)
+  expect first_breach(plan) == water(23, :unused, :upper, :reserve, 1)
+  plan.set(:level(:lower), 1000)
+  plan.set(berta(23, :standby), 30)
+  expect first_breach(plan) == water(23, :full, :lower, :maximum, 10)
+}
+
 fn as_check(plan: Plan, breach: Breach) -> Check {
   match breach {
     :no_level(_) => panic("both levels are in")
@@ -82,13 +92,14 @@ fn overrun_as_check(elapsed: Int, call: Call, overrun: Overrun) -> Check {
   limit: model.Limit = match overrun.bound {
     :minimum => :minimum(overrun.lake, call is :full)
     :maximum => :maximum(overrun.lake, call is :full)
+    :reserve => :reserve(call is :full)
   }
 
   Check { elapsed, limit, excess: overrun.m3 }
 }
 
 test "the breach is the first limit that the model finds broken" (seed: u64) {
-  for plan in model.drawn_plans(seed) {
+  for plan in model.drawn_plans(seed) + model.drawn_tight_reserves(seed) {
     expect first_breach(plan).map(breach => as_check(plan, breach)) == model.first_failed(plan)
   }
 }

@@ -32,6 +32,7 @@ spec fn is_overrun(overrun: Overrun, plan: Plan, call: Call, elapsed: Int) -> Bo
   is_exact = match overrun.bound {
     :minimum => volume == limits.min_m3 - overrun.m3
     :maximum => volume == limits.max_m3 + overrun.m3
+    :reserve => return elapsed == plan.hours.size and is_under_reserve(overrun, plan, call)
   }
 
   overrun.m3 > 0
@@ -39,6 +40,15 @@ spec fn is_overrun(overrun: Overrun, plan: Plan, call: Call, elapsed: Int) -> Bo
     and (overrun.lake is :upper or balance.is_within_limits(plan, :upper, call, elapsed))
     and (call is :unused
       or every lake: Lake { balance.is_within_limits(plan, lake, :unused, elapsed) })
+}
+
+// The reserve comes after every other limit of the day.
+spec fn is_under_reserve(overrun: Overrun, plan: Plan, call: Call) -> Bool {
+  balance.is_kept_for(plan, plan.hours.size)
+    and overrun.lake is :upper
+    and overrun.m3 > 0
+    and overrun.m3 == balance.reserve_shortfall(plan, call)
+    and (call is :unused or balance.reserve_shortfall(plan, :unused) == 0)
 }
 
 // It's the level or the open standby that the day can't start with, or the promise that's to blame.
@@ -55,6 +65,7 @@ pub spec fn is_field_to_mend(field: Field, breach: Breach, plan: Plan) -> Bool {
 // The field to select when no promise is to blame.
 spec fn is_fallback(field: Field, cause: Cause, hour: Int) -> Bool {
   match cause {
+    :water(_, Overrun { bound: :reserve, .. }) => field is :reserve
     :water(:full, _) => field is :open_standby
     else => field is :power(slot) and slot.hour == hour
   }

@@ -198,6 +198,7 @@ fn Form.go_to_breach(edit self) {
     :at_start(:full, _) => :open_standby
     :in_hour(hour, cause) => match breach.slot_to_blame(@plan, hour, cause) {
       some(slot) => :power(slot)
+      none if cause.is_reserve() => :reserve
       none if cause is :water(:full, _) => :open_standby
       none => @cursor.in_hour(hour)
     }

@@ -81,7 +81,7 @@ test "using all the room cuts back a promise that's too large, if that's enough"
 }
 
 test "using all the room makes nothing worse, and mends the day if this field can" (seed: u64) {
-  for plan in model.drawn_plans(seed, 3) {
+  for plan in model.drawn_plans(seed, 3) + model.drawn_tight_reserves(seed, 1) {
     for slot in model.slots(plan) {
       var form = Form.new(plan)
       form.cursor.select(:power(slot))
@@ -116,16 +116,18 @@ test "the cursor can go to the promise that breaks" {
   expect form.cursor.field == blamed
 }
 
-test "the cursor goes to the promise that the model names, or else to its hour or level" (
+test "the cursor goes to the promise that the model names, or else to the field at fault" (
   seed: u64,
 ) {
-  for plan in model.drawn_plans(seed) + model.drawn_late_breaches(seed) {
+  near_the_end = model.drawn_late_breaches(seed) + model.drawn_tight_reserves(seed)
+  for plan in model.drawn_plans(seed) + near_the_end {
     var form = Form.new(plan)
     form.apply(:go_to_breach)
     expect form.plan == plan
     match (model.first_failed(plan), model.promise_to_name(plan)) {
       (none, _) => expect form.complaint == "No promise is broken."
       (_, some(slot)) => expect form.cursor.field == :power(slot)
+      (some(Check { limit: :reserve(_), .. }), _) => expect form.cursor.field == :reserve
       (some(Check { limit: :minimum(_, true) | :maximum(_, true), .. }), _) => {
         expect form.cursor.field == :open_standby
       }

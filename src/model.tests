@@ -33,6 +33,7 @@ fn drawn_plan(edit rng: random.Rng) -> Plan {
     }
   }
 
+  if rng.below(3) == 0 { plan.set(:reserve, rng.below(lakes.upper.max_m3 + 2)) }
   plan
 }
 
@@ -43,14 +44,22 @@ pub fn drawn_late_breaches(seed: u64, count: Size = 10) -> List<Plan> {
   List.filled_by(count, _ => drawn_late_breach(edit rng))
 }
 
-fn drawn_late_breach(edit rng: random.Rng) -> Plan {
-  wide = Limits { min_m3: 0, max_m3: 2000 }
+const wide = Limits { min_m3: 0, max_m3: 2000 }
+
+// A drawn day at a station that's large enough to keep it.
+fn drawn_roomy_plan(edit rng: random.Rng) -> Plan {
   busy = drawn_plan(edit rng)
   var station = Station { ..busy.station, lakes: PerLake { upper: wide, lower: wide } }
   for edit machine in station.machines { (machine.pump.max_mw, machine.turbine.max_mw) = (8, 8) }
 
-  var plan = lengthened(busy.moved_to(station), busy.hours.size + 1, repeats: false)
+  var plan = busy.moved_to(station)
   for lake in Lake.all { plan.set(:level(lake), 1000) }
+  plan
+}
+
+fn drawn_late_breach(edit rng: random.Rng) -> Plan {
+  busy = drawn_roomy_plan(edit rng)
+  var plan = lengthened(busy, busy.hours.size + 1, repeats: false), station = copy busy.station
   lake = Lake.all[rng.below(2)]
   inflow = rng.between(1, 30)
   is_filling = rng.below(2) == 0
@@ -65,6 +74,16 @@ fn drawn_late_breach(edit rng: random.Rng) -> Plan {
   }
 
   plan.moved_to(station)
+}
+
+// Days that keep every other limit, and end a little above or below their reserve.
+pub fn drawn_tight_reserves(seed: u64, count: Size = 10) -> List<Plan> {
+  var rng = random.new(seed)
+  List.filled_by(count, _ => {
+    var plan = drawn_roomy_plan(edit rng)
+    plan.set(:reserve, volume(plan, :upper, true, plan.hours.size) + rng.between(-5, 15))
+    plan
+  })
 }
 
 fn drawn_limits(edit rng: random.Rng) -> Limits {
@@ -121,6 +140,7 @@ pub type Limit =
   | rating(machine: Size)
   | minimum(Lake, is_called: Bool)
   | maximum(Lake, is_called: Bool)
+  | reserve(is_called: Bool)
 
 // A limit after `elapsed` hours, and how far past it the plan is, which is 0 if it holds.
 pub data Check { elapsed: Int, limit: Limit, excess: Int }
@@ -146,6 +166,12 @@ pub fn checks(plan: Plan) -> List<Check> {
         all.push(Check { elapsed, limit: :maximum(lake, is_called), excess: max(held - max_m3, 0) })
       }
     }
+  }
+
+  for is_called in [false, true] {
+    elapsed = plan.hours.size
+    excess = max(plan.reserve - volume(plan, :upper, is_called, elapsed), 0)
+    all.push(Check { elapsed, limit: :reserve(is_called), excess })
   }
 
   all

@@ -34,12 +34,12 @@ pub fn Duty.opposes(self, service: Service) -> Bool {
 }
 
 pub data Slot { hour: Size, machine: Size, service: Service }
-pub type Field = level(Lake) | inflow(Lake) | open_standby | power(Slot)
+pub type Field = level(Lake) | inflow(Lake) | open_standby | reserve | power(Slot)
 
 // The least and the most that can be entered.
 pub fn Field.range(self) -> (Int, Int) {
   match self {
-    :level(_) | :open_standby => (0, max_volume)
+    :level(_) | :open_standby | :reserve => (0, max_volume)
     :inflow(_) => (-max_inflow, max_inflow)
     :power(_) => (0, max_power)
   }
@@ -50,6 +50,8 @@ pub type Plan {
   pub readonly readings: PerLake<Reading>,
   // The water that the grid may still call down from the upper lake before the day begins.
   pub readonly open_standby: Volume,
+  // The least that the upper lake must hold at the day's end.
+  pub readonly reserve: Volume,
   pub readonly hours: List<List<Duty>>,
 }
   // Each hour has a duty for each of the station's machines.
@@ -65,6 +67,7 @@ pub fn Plan.blank(take station: Station, hour_count: Size) -> Plan {
     station,
     readings: PerLake { upper: Reading {}, lower: Reading {} },
     open_standby: 0,
+    reserve: 0,
     hours: List.filled(hour_count, idle),
   }
 }
@@ -88,6 +91,7 @@ pub fn Plan.get(self, field: Field) -> Int? {
     :level(lake) => try @readings.at(lake).level
     :inflow(lake) => @readings.at(lake).inflow
     :open_standby => @open_standby
+    :reserve => @reserve
     :power(slot) => @hours[slot.hour][slot.machine].power(slot.service)
   }
 }
@@ -112,6 +116,7 @@ pub fn Plan.set(edit self, field: Field, value: Int) {
     :level(lake) => @readings.at(lake).level = value
     :inflow(lake) => @readings.at(lake).inflow = value
     :open_standby => @open_standby = value
+    :reserve => @reserve = value
     :power(slot) => {
       edit duty = @hours[slot.hour][slot.machine]
       if value > 0 and duty.opposes(slot.service) { fail Refusal.both_directions }
@@ -157,7 +162,7 @@ pub fn Plan.moved_to(self, station: Station) -> Plan {
     Duty {}
   }))
 
-  Plan { station, readings: @readings, open_standby: @open_standby, hours }
+  Plan { station, readings: @readings, open_standby: @open_standby, reserve: @reserve, hours }
 }
 
 spec fn is_in_use(plan: Plan, machine: Int) -> Bool {
@@ -175,6 +180,7 @@ pub spec fn has_same_entries(moved: Plan, plan: Plan) -> Bool {
   drops_none
     and moved.readings == plan.readings
     and moved.open_standby == plan.open_standby
+    and moved.reserve == plan.reserve
     and moved.hours.size == plan.hours.size
     and every hour, duties in moved.hours {
       every index, duty in duties {

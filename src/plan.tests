@@ -26,14 +26,12 @@ test "a number outside its field's range is refused" {
   var plan = plan_with([(:inflow(:lower), -9_999_999), (anna(0, :pump), 9_999)])
   expect plan.set(:inflow(:lower), -10_000_000) fails :out_of_range
   expect plan.set(anna(0, :pump), each(-1, 10_000)) fails :out_of_range
-  expect plan.set(
-    each(Field.level(:upper), Field.open_standby),
-    each(-1, 1_000_000_000),
-  ) fails :out_of_range
+  volume = each(Field.level(:upper), Field.open_standby, Field.reserve)
+  expect plan.set(volume, each(-1, 1_000_000_000)) fails :out_of_range
 }
 
 test "entries stay with their machine when the station changes" {
-  plan = plan_with([(:inflow(:lower), 3), (:open_standby, 7), (berta(5, :pump), 9)])
+  plan = plan_with([(:inflow(:lower), 3), (:open_standby, 7), (:reserve, 8), (berta(5, :pump), 9)])
   var changed = small_station()
   changed.machines.reverse()
   changed.machines[1].name = "Clara"

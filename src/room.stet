@@ -34,9 +34,10 @@ pub fn room_for(plan: Plan, field: Field) -> Room? {
   claim (result is not none) == plan.has_levels()
   claim if result is some(found) { is_room_for(found, plan, field) }
 
+  start = try forecast.at_start(plan)
   outlooks = try forecast.forecast(plan)
   var room = own_room(plan, field, try plan.get(field))
-  room = room.within_lakes(plan, field, try forecast.at_start(plan), 0)
+  room = room.within_lakes(plan, field, start, 0)
   for hour, outlook in outlooks {
     invariant every change: Int, end: End {
       room.reaches(change, end) == fits_for(plan, field, change, end, hour)
@@ -45,7 +46,7 @@ pub fn room_for(plan: Plan, field: Field) -> Room? {
     room = room.within_lakes(plan, field, outlook, hour + 1)
   }
 
-  room
+  room.within_reserve(plan, field, outlooks.last() else start)
 }
 
 // The change to a power that's shown beside it, and that `m` makes. Returns none until both levels
@@ -72,7 +73,7 @@ pub fn headroom(plan: Plan, slot: Slot) -> Int? {
 // The limits on the field's own value, whatever the lakes hold.
 fn own_room(plan: Plan, field: Field, value: Int) -> Room {
   match field {
-    :level(_) | :inflow(_) | :open_standby => Room {
+    :level(_) | :inflow(_) | :open_standby | :reserve => Room {
       least: field.range().0 - value,
       most: field.range().1 - value,
     }
@@ -93,6 +94,30 @@ fn Room.within_lakes(self, plan: Plan, field: Field, outlook: Outlook, elapsed: 
     .narrowed(plan, field, outlook, :upper, :full, elapsed)
     .narrowed(plan, field, outlook, :lower, :unused, elapsed)
     .narrowed(plan, field, outlook, :lower, :full, elapsed)
+}
+
+// Leaves out the changes that would end the day under the reserve, with all standby called.
+fn Room.within_reserve(self, plan: Plan, field: Field, at_end: Outlook) -> Room {
+  require plan.has(field)
+
+  water_left = at_end.full.upper - plan.reserve
+  gain = gain_over_reserve(plan, field)
+  if gain > 0 {
+    return Room { ..self, least: max(@least, -water_left.floor_div(gain)) }
+  }
+
+  if gain < 0 {
+    return Room { ..self, most: min(@most, water_left.floor_div(-gain)) }
+  }
+
+  self
+}
+
+// How much further above its reserve the day ends, for each unit that's added to the field.
+fn gain_over_reserve(plan: Plan, field: Field) -> Int {
+  require plan.has(field)
+
+  if field is :reserve { -1 } else { gain_per_unit(plan, field, :upper, :full, plan.hours.size) }
 }
 
 // Leaves out the changes that would put this one volume outside its lake's limits.
@@ -141,6 +166,7 @@ fn gain_per_unit(plan: Plan, field: Field, lake: Lake, call: Call, elapsed: Int)
     :inflow(own) => if own == lake { elapsed } else { 0 }
     :open_standby if call is :unused => 0
     :open_standby => if lake is :upper { -1 } else { 1 }
+    :reserve => 0
     :power(slot) => {
       if elapsed <= slot.hour { return 0 }
       uphill = uphill_per_mw(plan.station.machines[slot.machine], slot.service, call)

@@ -28,6 +28,16 @@ test "in a plan that's short of water, the room says what would mend it" {
   expect room_for(plan, anna(2, :generate))?.is_empty() == true
 }
 
+test "the reserve takes room from each field that draws on the upper lake" {
+  // With all standby called, the day ends 30 m³ above its reserve.
+  plan = plan_with([(:open_standby, 10), (:reserve, 420), (anna(23, :standby), 10)])
+  expect room_for(plan, :reserve) == Room { least: -420, most: 30 }
+  expect room_for(plan, :open_standby) == Room { least: -10, most: 30 }
+  expect room_for(plan, :level(:upper)) == Room { least: -30, most: 500 }
+  expect room_for(plan, :inflow(:upper)) == Room { least: -1, most: 20 }
+  expect room_for(plan, berta(0, :standby)) == Room { least: 0, most: 4 }
+}
+
 type Hour = Int where 0 <= it < 4
 type Megawatts = Int where 0 <= it <= 55
 data Entry { hour: Hour, is_anna: Bool, service: Service, mw: Megawatts }

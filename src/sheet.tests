@@ -86,7 +86,7 @@ test "the hours fit any screen of 80 columns or more, whatever is entered" (
 fn number_in(text: Str) -> Int? { text.trim().replace(",", "").to_int() }
 
 test "the room beside a power makes nothing worse, and one more would" (seed: u64) {
-  for plan in model.drawn_plans(seed, 5) {
+  for plan in model.drawn_plans(seed, 5) + model.drawn_tight_reserves(seed, 2) {
     for slot in model.slots(plan) {
       field = Field.power(slot)
       value = plan.hours[slot.hour][slot.machine].power(slot.service)
@@ -127,9 +127,12 @@ test "either end of the room beside a reading makes nothing worse, and one more 
   }
 }
 
-test "the room beside the open standby makes nothing worse, and one more would" (seed: u64) {
-  for plan in model.drawn_plans(seed, 10) {
-    field = Field.open_standby
+test "the room of the open standby or the reserve makes nothing worse, and one more would" (
+  seed: u64,
+  is_reserve: Bool,
+) {
+  field: Field = if is_reserve { :reserve } else { :open_standby }
+  for plan in model.drawn_plans(seed, 10) + model.drawn_tight_reserves(seed, 5) {
     value = plan.get(field) else panic("it always has a value")
     shown = reading_room(plan, field, 0).text.trim()
     if shown.words().filter_map(number_in) is [least, most] {

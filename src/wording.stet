@@ -28,11 +28,15 @@ pub fn verdict(plan: Plan, day: Day, found: Breach?) -> Verdict {
     }
     some(:in_hour(hour, cause)) => {
       blamed = breach.slot_to_blame(plan, hour, cause)
-      named_hour = blamed?.hour else hour
+      is_earlier = blamed is some(slot) and slot.hour < hour
       Verdict {
-        headline: "Can't keep {day.hours[named_hour].label}: {promise(plan, blamed, cause)}.",
+        headline: match blamed {
+          some(slot) => "Can't keep {day.hours[slot.hour].label}: {promise(plan, slot)}."
+          none => headline_without_promise(day.hours[hour], cause)
+        },
         reason: match cause {
-          :water(call, overrun) if named_hour < hour => later_reason(day.hours[hour], call, overrun)
+          :water(call, overrun) if cause.is_reserve() => reserve_reason(call, overrun)
+          :water(call, overrun) if is_earlier => later_reason(day.hours[hour], call, overrun)
           else => reason(plan, hour, cause)
         },
       }
@@ -40,9 +44,15 @@ pub fn verdict(plan: Plan, day: Day, found: Breach?) -> Verdict {
   }
 }
 
-fn promise(plan: Plan, blamed: Slot?, cause: Cause) -> Text {
-  unmet = if cause is :water(:full, _) { "open standby" } else { "inflow" }
-  slot = blamed else return "the plan doesn't offset the {unmet}"
+fn headline_without_promise(hour: Hour, cause: Cause) -> Text {
+  match cause {
+    _ if cause.is_reserve() => "Can't keep the reserve: the plan doesn't pump enough."
+    :water(:full, _) => "Can't keep {hour.label}: the plan doesn't offset the open standby."
+    else => "Can't keep {hour.label}: the plan doesn't offset the inflow."
+  }
+}
+
+fn promise(plan: Plan, slot: Slot) -> Text {
   mw = plan.hours[slot.hour][slot.machine].power(slot.service)
   "{mw} MW of {service_name(slot.service)} on {plan.station.machines[slot.machine].name}"
 }
@@ -71,8 +81,15 @@ fn later_reason(hour: Hour, call: Call, overrun: Overrun) -> Text {
   }
 }
 
+fn reserve_reason(call: Call, overrun: Overrun) -> Text {
+  match call {
+    :unused => "The upper lake would end the day {excess(overrun)}."
+    :full => "With all standby called, the upper lake would end the day {excess(overrun)}."
+  }
+}
+
 fn excess(overrun: Overrun) -> Text {
-  side = if overrun.bound is :minimum { "below" } else { "above" }
+  side = if overrun.bound is :maximum { "above" } else { "below" }
   "{overrun.m3.with_commas()} m³ {side} its {overrun.bound.name}"
 }
 
@@ -87,6 +104,7 @@ pub fn field_name(plan: Plan, day: Day, field: Field) -> Text {
     :level(lake) => "Level of the {lake.name} lake"
     :inflow(lake) => "Inflow to the {lake.name} lake"
     :open_standby => "Open standby"
+    :reserve => "Reserve"
     :power(Slot { hour, machine, service }) => {
       "{plan.station.machines[machine].name}, {service_name(service)} at {day.hours[hour].label}"
     }
@@ -97,6 +115,7 @@ pub table unit(field: Field) -> Str {
   :level(_)     => "m³"
   :inflow(_)    => "m³/h"
   :open_standby => "m³"
+  :reserve      => "m³"
   :power(_)     => "MW"
 }
 

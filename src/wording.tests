@@ -38,7 +38,8 @@ test "a machine's rating is quoted when it's exceeded" {
 }
 
 test "the verdict names the model's hour, promise, lake and shortfall" (seed: u64) {
-  for plan in model.drawn_plans(seed, 10) + model.drawn_late_breaches(seed) {
+  near_the_end = model.drawn_late_breaches(seed) + model.drawn_tight_reserves(seed)
+  for plan in model.drawn_plans(seed, 10) + near_the_end {
     Verdict { headline, reason: why } = verdict(plan, winter_day(), breach.first_breach(plan))
     expect (headline == "Every promise can be kept.") == (model.first_failed(plan) is none)
     broken = model.first_failed(plan) else continue
@@ -49,6 +50,7 @@ test "the verdict names the model's hour, promise, lake and shortfall" (seed: u6
     expect headline == match named {
       _ if broken.elapsed == 0 and needs_standby => "Can't keep the open standby."
       _ if broken.elapsed == 0 => "The day can't start from these levels."
+      none if broken.limit is :reserve(_) => "Can't keep the reserve: the plan doesn't pump enough."
       none if needs_standby => "Can't keep {broken_hour}: the plan doesn't offset the open standby."
       none => "Can't keep {broken_hour}: the plan doesn't offset the inflow."
       some(Slot { hour, machine, service }) => {
@@ -60,6 +62,11 @@ test "the verdict names the model's hour, promise, lake and shortfall" (seed: u6
 
     (lake, is_called, side) = match broken.limit {
       :rating(_) => continue
+      :reserve(is_called) => {
+        opening = if is_called { "With all standby called, the" } else { "The" }
+        expect why == "{opening} upper lake would end the day {broken.excess} m³ below its reserve."
+        continue
+      }
       :minimum(lake, is_called) => (lake, is_called, "below its minimum")
       :maximum(lake, is_called) => (lake, is_called, "above its maximum")
     }
