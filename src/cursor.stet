@@ -1,5 +1,5 @@
-// Which field is selected, and where each move leads. The lakes' readings lie above a grid that has
-// a row for each hour, and three columns for each machine.
+// Which field is selected, and where each move leads. The lakes' readings, the open standby and the
+// reserve lie above a grid that has a row for each hour, and three columns for each machine.
 import ./plan { Field, Plan, Service, Slot }
 
 const hours_per_page = 6
@@ -51,6 +51,9 @@ fn Cursor.from_readings(self, move: Move) -> Field {
     (:inflow(_), :up) => :inflow(:upper)
     (:level(:upper), :down) | (:inflow(:upper), :onward | :next_machine) => :level(:lower)
     (:inflow(:upper), :down) => :inflow(:lower)
+    (:level(:lower) | :inflow(:lower), :down) | (:reserve, :up) => :open_standby
+    (:open_standby, :up) => :level(:lower)
+    (:open_standby, :down | :onward | :next_machine) => :reserve
     (_, :down | :onward | :next_machine | :page_down) => @in_hour(0)
     else => @field
   }
@@ -61,7 +64,7 @@ fn Cursor.within_grid(self, move: Move, plan: Plan) -> Field {
   machine_count = plan.station.machines.size
   column = @slot.machine * Service.all.size + Int(@slot.service)
   match move {
-    :up => if @slot.hour == 0 { :level(:lower) } else { @in_hour(@slot.hour - 1) }
+    :up => if @slot.hour == 0 { :reserve } else { @in_hour(@slot.hour - 1) }
     :down | :onward => @in_hour(min(@slot.hour + 1, last_hour))
     :page_up => @in_hour(max(@slot.hour - hours_per_page, 0))
     :page_down => @in_hour(min(@slot.hour + hours_per_page, last_hour))

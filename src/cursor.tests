@@ -19,8 +19,17 @@ test "left and right cross from one machine to the next" {
 }
 
 test "the column is kept during a visit to the readings" {
-  expect field_after([:page_down, :next_machine, :up]) == :level(:lower)
+  expect field_after([:page_down, :next_machine, :up, :up, :up]) == :level(:lower)
   expect field_after([:page_down, :next_machine, :up, :down]) == berta(0, :pump)
+}
+
+test "the arrows pass through the open standby and the reserve" {
+  column = each(Move.left, Move.right)
+  expect field_after([column, :down, :down]) == :open_standby
+  expect field_after([column, :down, :down, :down]) == :reserve
+  expect field_after([column, :down, :down, :down, :down]) == anna(0, :pump)
+  expect field_after([:page_down, :up]) == :reserve
+  expect field_after([:page_down, :up, :up]) == :open_standby
 }
 
 test "no moves lead off the form" (moves: List<Move>) {

@@ -11,6 +11,8 @@ data Declaration {
   station: Text,
   date: Date,
   lakes: PerLake<DeclaredLake>,
+  open_standby_m3: Volume = 0,
+  reserve_m3: Volume = 0,
   hours: List<DeclaredHour>,
 }
 
@@ -19,7 +21,7 @@ data DeclaredHour { start: Text, machines: List<DeclaredDuty>, lakes_at_end: Per
 data DeclaredDuty { name: Text, pump_mw: Power, generate_mw: Power, standby_mw: Power }
 data Spread { lowest_m3: Int, highest_m3: Int }
 
-Declaration is Json
+Declaration is Json { omits_defaults = true }
 
 pub fn encode(plan: Plan, day: Day) -> Text {
   claim is_document_for(result.bytes, plan, day)
@@ -45,7 +47,14 @@ fn declare(plan: Plan, day: Day) -> Declaration {
   }
 
   lakes = PerLake { upper: declare_lake(plan, :upper), lower: declare_lake(plan, :lower) }
-  Declaration { station: plan.station.name, date: day.date, lakes, hours }
+  Declaration {
+    station: plan.station.name,
+    date: day.date,
+    lakes,
+    open_standby_m3: plan.open_standby,
+    reserve_m3: plan.reserve,
+    hours,
+  }
 }
 
 fn declare_lake(plan: Plan, lake: Lake) -> DeclaredLake {
@@ -90,7 +99,12 @@ spec fn declares_day(declared: Declaration, plan: Plan, day: Day) -> Bool {
       entry.start == day.hours[hour].start and declares_hour(entry, plan, hour)
     }
 
-  declared.station == plan.station.name and declared.date == day.date and has_lakes and has_hours
+  declared.station == plan.station.name
+    and declared.date == day.date
+    and declared.open_standby_m3 == plan.open_standby
+    and declared.reserve_m3 == plan.reserve
+    and has_lakes
+    and has_hours
 }
 
 spec fn declares_lake(declared: DeclaredLake, plan: Plan, lake: Lake) -> Bool {

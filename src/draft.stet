@@ -2,9 +2,14 @@
 // stay with their machine when the station file changes.
 import json { Json }
 import ./plan { Duty, Plan, Reading, Service, Slot }
-import ./station { Lake, PerLake, Station }
+import ./station { Lake, PerLake, Station, Volume }
 
-data Draft { lakes: PerLake<Reading>, machines: Map<Text, List<Duty>> }
+data Draft {
+  lakes: PerLake<Reading>,
+  open_standby: Volume = 0,
+  reserve: Volume = 0,
+  machines: Map<Text, List<Duty>>,
+}
 
 Draft is Json { is_saved = true }
 
@@ -14,7 +19,14 @@ pub fn encode(plan: Plan) -> Text {
     machines[machine.name] = plan.hours.map(duties => duties[index])
   }
 
-  json.encode(Draft { lakes: plan.readings, machines }) + "\n"
+  saved = Draft {
+    lakes: plan.readings,
+    open_standby: plan.open_standby,
+    reserve: plan.reserve,
+    machines,
+  }
+
+  json.encode(saved) + "\n"
 }
 
 pub type Misfit = unknown_machine(Text) | wrong_hour_count(Text) | both_directions(Text)
@@ -32,7 +44,7 @@ Misfit is Shown {
 pub fn decode(source: [u8], station: Station, hour_count: Size) -> Plan {
   saved = json.decode_saved<Draft>(source)
   var plan = Plan.blank(station, hour_count)
-  for lake in Lake.all { restore_reading(edit plan, lake, saved.lakes.at(lake)) }
+  restore_water(edit plan, saved)
   for name, duties in saved.machines {
     // Nothing is lost if an idle machine has left the station.
     if duties.any(duty => duty != Duty {}) { restore_machine(edit plan, name, duties) }
@@ -41,12 +53,18 @@ pub fn decode(source: [u8], station: Station, hour_count: Size) -> Plan {
   plan
 }
 
-fn restore_reading(edit plan: Plan, lake: Lake, reading: Reading) {
+fn restore_water(edit plan: Plan, saved: Draft) {
   {
-    if reading.level is some(level) { plan.set(:level(lake), level) }
-    plan.set(:inflow(lake), reading.inflow)
+    for lake in Lake.all {
+      reading = saved.lakes.at(lake)
+      if reading.level is some(level) { plan.set(:level(lake), level) }
+      plan.set(:inflow(lake), reading.inflow)
+    }
+
+    plan.set(:open_standby, saved.open_standby)
+    plan.set(:reserve, saved.reserve)
   } catch _ {
-    panic("a reading's types have the same ranges as its fields")
+    panic("a draft's types have the same ranges as the fields")
   }
 }
 

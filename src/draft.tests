@@ -5,6 +5,8 @@ type Hour = Int where 0 <= it < 3
 test "a draft reads back as it was" (
   upper: Reading,
   lower: Reading,
+  open_standby: Volume,
+  reserve: Volume,
   entries: List<(Hour, Bool, Service, station.Power)>,
 ) {
   var plan = Plan.blank(small_station(), 3)
@@ -13,12 +15,20 @@ test "a draft reads back as it was" (
     plan.set(:inflow(lake), reading.inflow)
   }
 
+  plan.set(:open_standby, open_standby)
+  plan.set(:reserve, reserve)
   for (hour, is_anna, service, mw) in entries {
     field = if is_anna { anna(hour, service) } else { berta(hour, service) }
     plan.set(field, mw) catch :both_directions {}
   }
 
   expect decode(encode(plan), small_station(), 3) == plan
+}
+
+test "an old draft has no open standby and no reserve" {
+  lake = `{"level":500,"inflow":0}`
+  saved = `{"lakes":{"upper":LAKE,"lower":LAKE},"machines":{}}`.replace("LAKE", lake)
+  expect decode(saved, small_station(), 24) == plan_with([])
 }
 
 test "entries stay with their machine when the station's list changes" {

@@ -167,7 +167,12 @@ fn Form.use_all_room(edit self) {
     room.is_edit(old @plan, @plan, :power(slot), change)
   }
 
-  :power(slot) = @cursor.field else fail Complaint { text: "A level or an inflow has to be typed." }
+  slot = match @cursor.field {
+    :level(_) | :inflow(_) => fail Complaint { text: "A level or an inflow has to be typed." }
+    :open_standby | :reserve => fail Complaint { text: "This field has to be typed." }
+    :power(selected) => selected
+  }
+
   if not @plan.has_levels() { fail Complaint { text: "Enter both levels first." } }
   change = room.headroom(@plan, slot)
     else fail Complaint { text: "Nothing fits here until another field changes." }

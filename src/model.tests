@@ -248,6 +248,8 @@ pub fn lengthened(plan: Plan, hour_count: Size, repeats: Bool) -> Plan {
     longer.set(:inflow(lake), plan.readings.at(lake).inflow)
   }
 
+  longer.set(:open_standby, plan.open_standby)
+  longer.set(:reserve, plan.reserve)
   for slot in slots(longer) {
     if slot.hour >= plan.hours.size and not repeats { break }
     duty = plan.hours[slot.hour % plan.hours.size][slot.machine]
@@ -289,12 +291,15 @@ pub fn declaration(plan: Plan, date: Str, times: [Text]) -> Text {
     ("start_m3", "{volume(plan, lake, false, 0)}"),
     ("inflow_m3_per_hour", "{plan.readings.at(lake).inflow}"),
   ]))
-  object([
+  var members: List<(Text, Text)> = [
     ("station", "\"{plan.station.name}\""),
     ("date", "\"{date}\""),
     ("lakes", lakes),
-    ("hours", "[{hours.join(",")}]"),
-  ])
+  ]
+  if plan.open_standby != 0 { members.push(("open_standby_m3", "{plan.open_standby}")) }
+  if plan.reserve != 0 { members.push(("reserve_m3", "{plan.reserve}")) }
+  members.push(("hours", "[{hours.join(",")}]"))
+  object(members)
 }
 
 // The times from one whole hour up to another, at this many hours ahead of UTC.

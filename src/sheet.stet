@@ -44,7 +44,17 @@ pub fn readings(form: Form) -> List<Line> {
     ])
   }
 
+  lines.push(volume_line(form, "Open standby", :open_standby))
+  lines.push(volume_line(form, "Reserve", :reserve))
   lines
+}
+
+fn volume_line(form: Form, title: Str, field: Field) -> Line {
+  [
+    Run { text: unicode.pad_end(" {title}, m³", lake_width + reading_width) },
+    entry(form, field, reading_width),
+    reading_room(form.plan, field, 0),
+  ]
 }
 
 table lake_title(lake: Lake) -> Str {

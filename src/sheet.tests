@@ -9,6 +9,8 @@ test "each reading has its room beside it" {
     " Lake    Level, m³ room                     Inflow, m³/h room",
     " Upper         500 -400 +260                          10 -26 +10",
     " Lower         500 -450 +700                           0 -18 +29",
+    " Open standby, m³            0 0 +400",
+    " Reserve, m³                 0 0 +740",
   ]
 }
 
@@ -157,6 +159,7 @@ test "the widest rooms beside the readings fit in 80 columns, so that no digit i
   plan.set(:level(:upper), each(0, 500_000_000, station.max_volume))
   plan.set(:level(:lower), 500_000_000)
   plan.set(:inflow(:upper), each(-9_999_999, 0, 9_999_999))
+  plan.set(each(Field.open_standby, Field.reserve), each(0, station.max_volume))
   plan.set(anna(0, each(Service.pump, Service.generate)), 1)
   expect texts(readings(Form.new(plan))).all(line => unicode.display_width(line) <= 80)
 }

@@ -12,6 +12,7 @@ import ./station { Lake, Station }
 
 const example_station: Str = embed "../example/station.json"
 const right = "\x1b[C"
+const up = "\x1b[A"
 const levels = "500\r\r500\r\r"
 
 fn disk_with_station() -> FakeDisk {
@@ -175,7 +176,7 @@ test "the night's pumping is named when the inflow overfills the lake later, and
     "Can't keep 04:00: 140 MW of pumping on Unit 1.",
     "The upper lake would end the 15:00 hour 6,000 m³ above its maximum.",
   )
-  screen = desk.press("\x1b[6~\x1b[A")
+  screen = desk.press("\x1b[6~")
   expect screen.contains("!15:00 ") and not desk.press("b").contains("!04:00 ")
   expect desk.press("").contains("Unit 1, pumping at 04:00: 0 to 10 MW fits.")
   expect desk.press("ms").contains("Saved as") and declared_pumping(4) == 10
@@ -214,6 +215,103 @@ test "the inflow is blamed if withdrawing every earlier promise isn't enough" {
     "Can't keep 12:00: the plan doesn't offset the inflow.",
     "The upper lake would end the hour 4,540 m³ above its maximum.",
   )
+}
+
+// Types these into a blank form, and goes on to the first hour.
+fn water(upper: Int, lower: Int, open_standby: Int = 0, reserve: Int = 0) -> Text {
+  "{upper}\r\r{lower}\r\r{up}{up}{open_standby}\r{reserve}\r"
+}
+
+fn declared_volume(name: Str) -> Int? { json.parse(Fs.files[declaration_file]).at(name).opt_int() }
+
+test "the open standby counts in the columns, the verdict, the room and the declaration" {
+  var desk = at_example("{water(700_000, 1_400_000, open_standby: 102_000)}{right}150\rr")
+  expect desk.press("").lines().any(line => {
+    line.starts_with(" 00:00") and line.contains(" 496,000   598,000 1,502,000 1,604,000")
+  })
+
+  desk.expect_verdict(
+    "Can't keep 01:00: 150 MW of generation on Unit 1.",
+    "With all standby called, the upper lake would be 6,000 m³ below its minimum.",
+  )
+  expect desk.press("bms").contains("Saved as") and desk.app.form.plan.hours[1][0].generate == 141
+  expect declared_volume("open_standby_m3") == 102_000 and declared_volume("reserve_m3") is none
+}
+
+test "the open standby may take the upper lake to its minimum" {
+  var desk = at_example(water(700_000, 1_400_000))
+  expect desk.press("").contains(" Open standby, m³            0 0 +300,000")
+  expect desk.press("{up}{up}300000\r").contains("Every promise can be kept.")
+}
+
+test "open standby that passes a limit at the start isn't mended by pumping, and is selected" {
+  (keys, reason) = each(
+    (
+      water(700_000, 1_400_000, open_standby: 300_001),
+      "upper lake would be 1 m³ below its minimum",
+    ),
+    (
+      water(700_000, 2_500_000, open_standby: 100_001),
+      "lower lake would be 1 m³ above its maximum",
+    ),
+  )
+  var desk = at_example("{keys}{each(0, 140)}\r{each("b", "s")}")
+  desk.expect_verdict("Can't keep the open standby.", "With all standby called, the {reason}.")
+  expect desk.app.form.cursor.field == :open_standby and not Fs.files.has(declaration_file)
+}
+
+test "the open standby is selected when it and the inflow break an hour" {
+  var desk = at_example("700000\r-10000\r1400000\r\r{up}{up}102000\r\r")
+  desk.expect_verdict(
+    "Can't keep 19:00: the plan doesn't offset the open standby.",
+    "With all standby called, the upper lake would be 2,000 m³ below its minimum.",
+  )
+  expect desk.press("s").contains("Nothing was declared") and not Fs.files.has(declaration_file)
+  expect desk.app.form.cursor.field == :open_standby
+}
+
+// Unit 1 generates 150 MW at 18:00, and has 100 MW of standby at 19:00.
+fn evening_with_reserve(reserve: Int) -> Desk {
+  at_example("{water(1_000_000, 1_400_000, 0, reserve)}{"\r".repeat(18)}{right}150\r{right}100\r")
+}
+
+test "standby that would use the reserve is named, and can be cut back" {
+  var desk = evening_with_reserve(850_000)
+  desk.expect_verdict(
+    "Can't keep 19:00: 100 MW of standby on Unit 1.",
+    "With all standby called, the upper lake would end the day 20,000 m³ below its reserve.",
+  )
+  expect desk.press("").contains("!23:00 ")
+  expect desk.press("bms").contains("Saved as") and desk.app.form.plan.hours[19][0].standby == 70
+  expect declared_volume("reserve_m3") == 850_000 and declared_volume("open_standby_m3") is none
+}
+
+test "generation is named if the schedule alone would use the reserve" {
+  var desk = evening_with_reserve(900_000)
+  desk.expect_verdict(
+    "Can't keep 18:00: 150 MW of generation on Unit 1.",
+    "The upper lake would end the day 2,000 m³ below its reserve.",
+  )
+}
+
+test "the reserve is selected if withdrawing every promise isn't enough" {
+  var desk = evening_with_reserve(1_100_000)
+  desk.expect_verdict(
+    "Can't keep the reserve: the plan doesn't pump enough.",
+    "The upper lake would end the day 202,000 m³ below its reserve.",
+  )
+  _ = desk.press(each("b", "s"))
+  expect desk.app.form.cursor.field == :reserve and not Fs.files.has(declaration_file)
+  expect desk.press("\r").contains(" 00:00     0 +140 ")
+}
+
+test "the open standby and the reserve are drafted and undone, and have to be typed" {
+  var desk = Desk.new()
+  _ = desk.press(water(500, 500, 7, 8))
+  expect Desk.new().app.form.plan == plan_with([(:open_standby, 7), (:reserve, 8)])
+  expect desk.press("u").contains("Reserve: 0 to 493 m³ fits.")
+  expect desk.press("u").contains("Open standby: 0 to 400 m³ fits.")
+  expect desk.press("m").contains("has to be typed") and Desk.new().app.form.plan == plan_with([])
 }
 
 test "a number that's still being typed is declared too, or else nothing is" {
@@ -494,6 +592,7 @@ fn keys_for(plan: Plan) -> Text {
     keys.add("{reading.level else panic("both levels are in")}\r{reading.inflow}\r")
   }
 
+  keys.add("{up}{up}{plan.open_standby}\r{plan.reserve}\r")
   for machine in 0..plan.station.machines.size {
     for service in Service.all {
       for duties in plan.hours { keys.add("{duties[machine].power(service)}\r") }
