@@ -7,7 +7,7 @@ import ./forecast { Outlook }
 import ./plan { Inflow, Plan }
 import ./station { Lake, PerLake, Power, Volume }
 
-data Declaration {
+pub data Declaration {
   station: Text,
   date: Date,
   lakes: PerLake<DeclaredLake>,
@@ -16,18 +16,29 @@ data Declaration {
   hours: List<DeclaredHour>,
 }
 
-data DeclaredLake { min_m3: Volume, max_m3: Volume, start_m3: Volume, inflow_m3_per_hour: Inflow }
-data DeclaredHour { start: Text, machines: List<DeclaredDuty>, lakes_at_end: PerLake<Spread> }
-data DeclaredDuty { name: Text, pump_mw: Power, generate_mw: Power, standby_mw: Power }
-data Spread { lowest_m3: Int, highest_m3: Int }
+pub data DeclaredLake {
+  min_m3: Volume,
+  max_m3: Volume,
+  start_m3: Volume,
+  inflow_m3_per_hour: Inflow,
+}
 
-Declaration is Json { omits_defaults = true }
+pub data DeclaredHour { start: Text, machines: List<DeclaredDuty>, lakes_at_end: PerLake<Spread> }
+pub data DeclaredDuty { name: Text, pump_mw: Power, generate_mw: Power, standby_mw: Power }
+pub data Spread { lowest_m3: Int, highest_m3: Int }
+
+Declaration is Json {
+  omits_defaults = true
+  is_saved = true
+}
 
 pub fn encode(plan: Plan, day: Day) -> Text {
   claim is_document_for(result.bytes, plan, day)
 
   json.pretty(json.encode(declare(plan, day))) + "\n"
 }
+
+pub fn decode(source: [u8]) -> Declaration { json.decode_saved<Declaration>(source) }
 
 fn declare(plan: Plan, day: Day) -> Declaration {
   require plan.has_levels() and day.hours.size == plan.hours.size

@@ -61,6 +61,21 @@ pub type Plan {
     every duty in duties { duty.pump == 0 or duty.generate + duty.standby == 0 }
   }
 
+pub fn Plan.new(
+  take station: Station,
+  readings: PerLake<Reading>,
+  open_standby: Volume,
+  reserve: Volume,
+  take hours: List<List<Duty>>,
+) -> Plan {
+  require every duties in hours { duties.size == station.machines.size }
+  require every duties in hours {
+    every duty in duties { duty.pump == 0 or not duty.opposes(:pump) }
+  }
+
+  Plan { station, readings, open_standby, reserve, hours }
+}
+
 pub fn Plan.blank(take station: Station, hour_count: Size) -> Plan {
   idle = List.filled(station.machines.size, Duty {})
   Plan {

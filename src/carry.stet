@@ -1,0 +1,94 @@
+// Makes a day's plan from the declaration of the day before.
+import time
+import ./day { Day }
+import ./declaration { Declaration, DeclaredHour }
+import ./plan { Duty, Plan, Reading }
+import ./station { PerLake, Station, Volume }
+
+// The ways in which a declaration that reads as JSON can still be of no use.
+pub table Damage     | reason: LogLine {
+  wrong_date         | "it's for another date"
+  wrong_hours        | "its hours don't run in order to the end of that day"
+  repeated_machine   | "it has a machine twice in the same hour"
+  both_directions    | "it has a machine pumping and generating in the same hour"
+  impossible_volumes | "its final volumes don't add up"
+}
+
+Damage is Shown {
+  fn text(self) -> LogLine { @reason }
+}
+
+// `left_out` names the machines that had power, and have gone from the station.
+pub data Carried { plan: Plan, left_out: List<Text> }
+
+pub fn carry_over(previous: Declaration, station: Station, day: Day) -> Carried {
+  check_times(previous, day)
+  for hour in previous.hours { check_duties(hour) }
+
+  end = previous.hours.last() else fail Damage.wrong_hours
+  PerLake { upper, lower } = end.lakes_at_end
+  volumes = [upper.lowest_m3, upper.highest_m3, lower.lowest_m3, lower.highest_m3]
+  if volumes.any(m3 => Volume.of(m3) is none) { fail Damage.impossible_volumes }
+
+  // Standby only moves water down, so it opens the same gap in both lakes.
+  gap = upper.highest_m3 - upper.lowest_m3
+  if gap < 0 or gap != lower.highest_m3 - lower.lowest_m3 { fail Damage.impossible_volumes }
+
+  readings = PerLake {
+    upper: Reading { level: upper.highest_m3, inflow: previous.lakes.upper.inflow_m3_per_hour },
+    lower: Reading { level: lower.lowest_m3, inflow: previous.lakes.lower.inflow_m3_per_hour },
+  }
+
+  hours = day.hours.map(hour => duties_at(clock_hour(hour.start), previous, station))
+  plan = Plan.new(station, readings, gap, previous.reserve_m3, hours)
+  Carried { plan, left_out: machines_left_out(previous, station) }
+}
+
+// The "17" of 2027-01-09T17:00:00+01:00.
+fn clock_hour(start: Str) -> Str { start.first_bytes(13).last_bytes(2) }
+
+fn check_times(previous: Declaration, day: Day) {
+  if previous.date.plus_days(1) != day.date { fail Damage.wrong_date }
+
+  var starts = List<Moment>()
+  for hour in previous.hours {
+    if not hour.start.starts_with("{previous.date}T") { fail Damage.wrong_hours }
+    starts.push(time.parse(hour.start) else fail Damage.wrong_hours)
+  }
+
+  // The clocks may skip 23:00, and the two days don't meet if the station's time zone has changed.
+  reaches_midnight = starts.last() == day.start - 1h
+    or (previous.hours.last() is some(end) and clock_hour(end.start) == "23")
+  if not (starts.is_sorted() and reaches_midnight) { fail Damage.wrong_hours }
+}
+
+fn check_duties(hour: DeclaredHour) {
+  names = Set.of(hour.machines.map(duty => duty.name))
+  if names.size != hour.machines.size { fail Damage.repeated_machine }
+  for duty in hour.machines {
+    if duty.pump_mw > 0 and duty.generate_mw + duty.standby_mw > 0 { fail Damage.both_directions }
+  }
+}
+
+fn duties_at(clock: Str, previous: Declaration, station: Station) -> List<Duty> {
+  source = previous.hours.first_where(hour => clock_hour(hour.start) == clock)
+    else return List.filled(station.machines.size, Duty {})
+
+  station.machines.map(machine => duty_of(machine.name, source))
+}
+
+fn duty_of(name: Str, source: DeclaredHour) -> Duty {
+  found = source.machines.first_where(duty => duty.name == name) else return Duty {}
+  Duty { pump: found.pump_mw, generate: found.generate_mw, standby: found.standby_mw }
+}
+
+fn machines_left_out(previous: Declaration, station: Station) -> List<Text> {
+  var in_use = Set<Text>()
+  for hour in previous.hours {
+    for duty in hour.machines {
+      if duty.pump_mw + duty.generate_mw + duty.standby_mw > 0 { in_use.add(duty.name) }
+    }
+  }
+
+  in_use.keys().filter(name => station.find_machine(name) is none)
+}
