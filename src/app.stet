@@ -1,9 +1,11 @@
 // One day's form, together with what the station's folder holds for that day.
 import error
+import system
 import time { Date }
 import tzdata
 import ./balance
 import ./breach
+import ./carry { Carried }
 import ./day { Day }
 import ./declaration
 import ./folder { Folder }
@@ -25,8 +27,15 @@ fn Concerns.are_within(self, agreed: Concerns) -> Bool {
   (agreed.has_begun or not @has_begun) and (agreed.would_replace or not @would_replace)
 }
 
-// What came of asking to declare. It's shown until the next key.
-pub type Notice = saved | refused | question(Concerns) | failed(Text)
+// What came of asking to declare, or to carry a day over. It's shown until the next key.
+pub type Notice =
+  | saved
+  | refused
+  | question(Concerns)
+  | failed(Text)
+  | carried(from: Date, left_out: List<Text>)
+  | carry_question(from: Date)
+  | carry_failed(Text)
 
 pub type App {
   folder: Folder,
@@ -204,6 +213,38 @@ pub fn App.declare(edit self, agreed: Concerns = Concerns {}) {
   @declared = declaration.encode(plan, @day).into_bytes()
   @has_failed_to_declare = false
   @notice = :saved
+}
+
+// Fills the form from the previous day's declaration. If that would replace entries, it asks first,
+// and takes a second call that `may_replace` them.
+pub fn App.carry_over(edit self, may_replace: Bool = false) {
+  @dismiss()
+  @refresh()
+  (from, carried) = @read_previous_day() catch e {
+    @notice = :carry_failed("{e}")
+    return
+  }
+
+  if not may_replace and not @form.plan.is_blank() {
+    @notice = :carry_question(from)
+    return
+  }
+
+  @form.fill(carried.plan)
+  @save_draft()
+  @notice = :carried(from, carried.left_out)
+}
+
+fn App.read_previous_day(self) -> (Date, Carried) {
+  date = @day.date.plus_days(-1) else fail error.other("the calendar has no earlier day")
+  source = @folder.read_declaration(date)
+    else fail error.other("there's no declaration for {system.unquoted_line(day.date_title(date))}")
+
+  carried = carry.carry_over(declaration.decode(source), @form.plan.station, @day) catch e {
+    fail error.other("declarations/{date}.json is damaged: {e}")
+  }
+
+  (date, carried)
 }
 
 // Reads the declaration and the station again, since others may change them while the form is open.

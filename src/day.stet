@@ -40,4 +40,5 @@ fn hour_from(start: Moment, time_zone: Zone) -> Hour {
   }
 }
 
-pub fn Day.title(self) -> Text { zone.format("%a %-d %b %Y", @date.start_of_day()) }
+pub fn Day.title(self) -> Text { date_title(@date) }
+pub fn date_title(date: Date) -> Text { zone.format("%a %-d %b %Y", date.start_of_day()) }

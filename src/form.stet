@@ -20,7 +20,7 @@ pub type Action =
   | undo
   | go_to_breach
 
-// The plan as it was before `field` was changed.
+// The plan as it was before a change, and the field that was selected then.
 type Change { before: Frozen<Plan>, field: Field }
 
 pub type Form {
@@ -62,6 +62,15 @@ pub fn Form.finish_typing(edit self) -> Bool {
   @complaint = none
   @enter_typed() catch refused { @complaint = refused.text }
   @complaint is none
+}
+
+// Replaces every entry, as one change.
+pub fn Form.fill(edit self, take plan: Plan) {
+  require plan.station == @plan.station and plan.hours.size == @plan.hours.size
+
+  @history.push(Change { before: Frozen.of(@plan), field: @cursor.field })
+  @plan = plan
+  @complaint = none
 }
 
 // Returns this form at a station that has changed. It has no history, or undo would bring back the

@@ -1,8 +1,10 @@
 // What the screen shows, and what each key does.
+import time { Date }
 import extra/term_ui as ui
 import extra/tui { Style }
 import ./app { App, Concerns }
 import ./breach { Breach }
+import ./day { date_title }
 import ./form { Action }
 import ./sheet { Line }
 import ./wording
@@ -44,6 +46,7 @@ pub fn show(edit app: App) {
 
   handle_keys(edit app)
   if app.notice is some(:question(concerns)) { confirm(edit app, concerns) }
+  if app.notice is some(:carry_question(from)) { confirm_carry(edit app, from) }
 }
 
 fn show_title(app: App) {
@@ -80,6 +83,15 @@ fn confirm(edit app: App, concerns: Concerns) {
   })
 }
 
+fn confirm_carry(edit app: App, from: Date) {
+  ui.dialog("carry", "Replace the entries?", gap: 1, () => {
+    ui.text("Carrying over {date_title(from)} replaces every entry on this form.")
+    if ui.is_pressed(:char('y'), help: "replace") { app.carry_over(may_replace: true) }
+    if ui.is_pressed(:char('n'), help: "keep") or ui.is_pressed(:escape) { app.dismiss() }
+    ui.key_help()
+  })
+}
+
 fn show_lines(take lines: List<Line>) {
   for line in take lines { ui.styled_text(line, wraps: false) }
 }
@@ -101,7 +113,16 @@ fn show_status(app: App) {
     some(:saved) => ui.text("Saved as declarations/{app.day.date}.json.", style: success)
     some(:refused) => ui.text("Nothing was declared. Mend this first.", style: sheet.alarm)
     some(:failed(why)) => ui.text("Can't save the declaration: {why}", style: sheet.alarm)
-    some(:question(_)) | none => show_selected_field(app)
+    some(:carried(from, left_out)) => show_carried(from, left_out)
+    some(:carry_failed(why)) => ui.text("Can't carry over: {why}", style: sheet.alarm)
+    some(:question(_) | :carry_question(_)) | none => show_selected_field(app)
+  }
+}
+
+fn show_carried(from: Date, left_out: [Text]) {
+  ui.text("Carried over from {date_title(from)}.", style: success)
+  if not left_out.is_empty() {
+    ui.text("Gone from the station, so left out: {left_out.join(", ")}.", style: caution)
   }
 }
 
@@ -140,7 +161,8 @@ fn handle_keys(edit app: App) {
     if ui.is_pressed(:char('r'), help: "repeat") { app.apply(:repeat_previous_hour) }
     if ui.is_pressed(:char('m'), help: "max") { app.apply(:use_all_room) }
     if ui.is_pressed(:char('u'), help: "undo") { app.apply(:undo) }
-    if ui.is_pressed(:char('b'), help: "broken promise") { app.apply(:go_to_breach) }
+    if ui.is_pressed(:char('b'), help: "broken") { app.apply(:go_to_breach) }
+    if ui.is_pressed(:char('c'), help: "carry") { app.carry_over() }
   }
 
   if ui.is_pressed(:char('s'), help: "declare") { app.declare() }

@@ -3,11 +3,11 @@ import clock { FakeClock }
 import json
 import random
 import system { FakeDisk }
-import time
+import ./declaration
 import ./folder { Folder }
 import ./model
 import ./plan { Plan, Service, Slot }
-import ./samples { anna, berta, plan_with, small_station }
+import ./samples { alpine_day, anna, berta, plan_with, small_station }
 import ./station { Lake, Station }
 
 const example_station: Str = embed "../example/station.json"
@@ -79,7 +79,7 @@ test "no cut is offered that would break the hours before the broken one" {
 
 test "a slip inside a number is refused, and neither dropped nor obeyed" {
   var desk = Desk.new()
-  typed = each("1.5", "2m", "\x1b[200~1\r2\x1b[201~")
+  typed = each("1.5", "2m", "2c", "\x1b[200~1\r2\x1b[201~")
   expect desk.press("{levels}{typed}\r").contains("isn't a whole number")
   expect not desk.press("\x1b").contains("isn't a whole number")
   expect desk.app.form.plan == plan_with([])
@@ -114,11 +114,13 @@ test "q doesn't drop a number that's refused" {
 }
 
 const all_keys: List<Text> = [
-  "0", "7", "9999", "-", "r", "m", "u", "b", "s", "y", "\r", "\t", "\x1b", "\x7f", "\x1b[3~",
+  "0", "7", "9999", "-", "r", "m", "u", "b", "c", "s", "y", "\r", "\t", "\x1b", "\x7f", "\x1b[3~",
   "\x1b[A", "\x1b[B", "\x1b[C", "\x1b[D", "\x1b[H", "\x1b[F", "\x1b[5~", "\x1b[6~",
 ]
 
 test "any keys work on a screen of any size" (columns: u8, rows: u8, choices: [u8; 12]) {
+  Fs.files["toy/declarations/2027-01-08.json"] =
+    declaration.encode(plan_with([]), alpine_day("2027-01-08")).into_bytes()
   var desk = Desk.new((Int(columns), Int(rows)))
   _ = desk.press(levels)
   for choice in choices { _ = desk.press(all_keys[choice % all_keys.size]) }
@@ -625,4 +627,130 @@ test "a typed day is declared as it was typed, exactly if the model can keep it"
   } else {
     expect screen.contains("Nothing was declared") and not Fs.files.has(declaration_file)
   }
+}
+
+fn Desk.on(date: Str) -> Desk {
+  requested = Date.parse(date) else panic("that's a date")
+  app = App.open(Folder { path: "toy" }, requested, Clock.now())
+  Desk { app, session: ui.Session.new((80, 24)) }
+}
+
+// Declares 9 January at the example station, and returns what that carries into the 10th.
+fn declare_busy_day() -> Plan {
+  var desk = at_example("1000000\r1000\r1400000\r-500\r{up}{up}20000\r900000\r")
+  _ = desk.press("\r\r100{"\r".repeat(16)}{right}150\r{right}\t50")
+  expect desk.press("s").contains("Saved as")
+
+  var next = copy desk.app.form.plan
+  next.set(:level(:upper), 976_000)
+  next.set(:level(:lower), 1_436_000)
+  next.set(:open_standby, 55_000)
+  next
+}
+
+const carried = "Carried over from Sat 9 Jan 2027."
+const replacing_entries = "Replace the entries?"
+
+test "c fills a blank form from the previous day's declaration, and drafts it" {
+  expected = declare_busy_day()
+  var desk = Desk.on("2027-01-10")
+  screen = desk.press("c")
+  expect screen.contains(carried) and screen.contains("c carry  s declare  q quit")
+  desk.expect_verdict(
+    "Can't keep 18:00: 150 MW of generation on Unit 1.",
+    "With all standby called, the upper lake would end the day 38,000 m³ below its reserve.",
+  )
+  expect desk.app.form.plan == expected and Desk.on("2027-01-10").app.form.plan == expected
+}
+
+test "c only replaces entries after a y, and one u brings them back" {
+  expected = declare_busy_day()
+  var desk = Desk.on("2027-01-10")
+  _ = desk.press(each("800000\r", "\x1b[6~{up}1\r", "\x1b[F\t1\r"))
+  before = copy desk.app.form.plan
+  expect desk.press("c").contains(replacing_entries)
+  expect not desk.press(each("n", "\x1b")).contains(replacing_entries)
+  expect desk.app.form.plan == before
+  expect desk.press("cy").contains(carried) and desk.app.form.plan == expected
+  _ = desk.press("u")
+  expect desk.app.form.plan == before and Desk.on("2027-01-10").app.form.plan == before
+}
+
+test "c says if the declaration is missing, unreadable or damaged, and changes nothing" {
+  _ = declare_busy_day()
+  saved = Fs.files.swap_remove(declaration_file)?.utf8_lossy() else panic("it was declared")
+  (path, text, reason) = each(
+    ("toy/elsewhere", saved, "there's no declaration for Sat 9 Jan 2027"),
+    ("{declaration_file}/in_a_folder", saved, "folder"),
+    ("{declaration_file}", "{saved.first_bytes(999)}", "declarations/2027-01-09.json is damaged"),
+    ("{declaration_file}", saved.replace("reserve_m3", "reserv_m3"), "is damaged"),
+    ("{declaration_file}", saved.replace("01-09", "01-08"), "is damaged: it's for another date"),
+  )
+  Fs.files[path] = copy text.bytes
+
+  var desk = Desk.on("2027-01-10")
+  _ = desk.press(each("", "800000\r"))
+  (before, files) = (copy desk.app.form.plan, copy Fs.files)
+  screen = desk.press("c").words().list().join(" ")
+  expect screen.contains("Can't carry over: ") and screen.contains(reason)
+  expect not screen.contains(replacing_entries)
+    and desk.app.form.plan == before
+    and Fs.files == files
+}
+
+test "c goes by the declaration as it is at the y" {
+  _ = declare_busy_day()
+  var desk = Desk.on("2027-01-10"), earlier = Desk.new()
+  expect desk.press("800000\rc").contains(replacing_entries)
+  expect earlier.press("1000001sy").contains("Saved as")
+  expect desk.press("y").contains("Upper     976,001")
+
+  _ = desk.press("uc")
+  _ = Fs.files.swap_remove(declaration_file)
+  screen = desk.press("y")
+  expect screen.contains("there's no declaration") and screen.contains("Upper     800,000")
+}
+
+test "c goes by the station as it is at that key, and names a machine that has gone" {
+  _ = declare_busy_day()
+  var desk = Desk.on("2027-01-10")
+  Fs.files["toy/station.json"] = example_station.replace("Unit 2", "Unit 3").into_bytes()
+  screen = desk.press("c")
+  expect screen.contains(carried) and screen.contains("Gone from the station, so left out: Unit 2.")
+  expect desk.app.form.plan.hours[19][1].standby == 0 and desk.app.form.plan.open_standby == 55_000
+  _ = desk.press("u")
+  expect desk.app.form.plan.is_blank()
+}
+
+test "the calendar's first day has none to carry over" {
+  var desk = Desk.on("0000-01-01")
+  expect desk.press("c").contains("the calendar has no earlier day")
+}
+
+// Carries a day over, and checks the first machine's pumping from 00:00 on.
+fn carried_into(date: Str, pumping: [Int]) -> Desk {
+  var desk = Desk.on(date)
+  _ = desk.press("c")
+  expect desk.app.form.plan.hours[..pumping.size].map(duties => Int(duties[0].pump)) == pumping
+  desk
+}
+
+const rising_night = "1000000\r\r1400000\r\r\r10\r20\r30\r"
+
+test "an hour that comes twice is filled twice, and its first is carried on" {
+  _ = at_example("")
+  var first = Desk.on("2027-10-30")
+  _ = first.press("{rising_night}s")
+  var second = carried_into("2027-10-31", [0, 10, 20, 20, 30, 0])
+  expect second.press("\x1b[6~\r\r\r25s").contains(" 02:00b   25 ")
+  _ = carried_into("2027-11-01", [0, 10, 20, 30, 0])
+}
+
+test "an hour that's skipped is dropped, and is 0 on the day after" {
+  _ = at_example("")
+  var first = Desk.on("2027-03-27")
+  _ = first.press("{rising_night}s")
+  var second = carried_into("2027-03-28", [0, 10, 30, 0])
+  _ = second.press("s")
+  _ = carried_into("2027-03-29", [0, 10, 0, 30, 0])
 }
