@@ -19,6 +19,7 @@ pub proof fn named_promise_adds(
 
   if plan.get(:power(slot)) is some(mw) and cut.get(:power(slot)) == 0 {
     room.volumes_shift(plan, cut, :power(slot), -mw, hour + 1)
+    room.readings_change(plan, cut, :power(slot), -mw)
   }
 }
 
@@ -33,9 +34,21 @@ pub proof fn no_cut_would_mend(plan: Plan, cut: Plan, hour: Size, call: Call, ov
 
   if slot_to_blame(plan, hour, :water(call, overrun)) returns none {
     hour_adds_nothing(plan, hour, call, overrun, 0)
-    cuts_gain_at_most(plan, cut, call, overrun, hour, hour + 1)
-    cuts_gain_at_most(plan, cut, call, overrun, 0, hour)
+    cuts_gain_at_most(plan, cut, call, call, overrun, hour, hour + 1)
+    cuts_gain_at_most(plan, cut, call, call, overrun, 0, hour)
   }
+}
+
+// If only standby breaks the limit and no promise is named, there really is some open standby.
+pub proof fn open_standby_is_at_fault(plan: Plan, hour: Size, overrun: Overrun) {
+  require is_cause(:water(:full, overrun), plan, hour)
+  require is_blame_for(none, :water(:full, overrun), plan, hour)
+
+  claim plan.open_standby > 0
+
+  hour_adds_nothing(plan, hour, :full, overrun, 0)
+  cuts_gain_at_most(plan, plan, :full, :unused, overrun, hour, hour + 1)
+  cuts_gain_at_most(plan, plan, :full, :unused, overrun, 0, hour)
 }
 
 proof fn hour_adds_nothing(plan: Plan, hour: Size, call: Call, overrun: Overrun, first: Size) {
@@ -54,10 +67,18 @@ proof fn hour_adds_nothing(plan: Plan, hour: Size, call: Call, overrun: Overrun,
   }
 }
 
-// How much further from its limit the cuts leave the lake, once this many hours have passed.
-spec fn relief(plan: Plan, cut: Plan, call: Call, overrun: Overrun, elapsed: Int) -> Int {
+// How much further from its limit the cuts leave the lake, once this many hours have passed. The
+// cut plan may also have less called.
+spec fn relief(
+  plan: Plan,
+  cut: Plan,
+  call: Call,
+  cut_call: Call,
+  overrun: Overrun,
+  elapsed: Int,
+) -> Int {
   fall = balance.volume(plan, overrun.lake, call, elapsed)
-    - balance.volume(cut, overrun.lake, call, elapsed)
+    - balance.volume(cut, overrun.lake, cut_call, elapsed)
   if overrun.bound is :maximum { fall } else { -fall }
 }
 
@@ -66,19 +87,22 @@ proof fn cuts_gain_at_most(
   plan: Plan,
   cut: Plan,
   call: Call,
+  cut_call: Call,
   overrun: Overrun,
   from: Int,
   until: Int,
 ) {
   require promises_no_more(cut, plan) and 0 <= from <= until <= plan.hours.size
+  require cut_call == call or cut_call is :unused
   decreases until - from
 
-  claim relief(plan, cut, call, overrun, until) - relief(plan, cut, call, overrun, from)
+  claim relief(plan, cut, call, cut_call, overrun, until)
+      - relief(plan, cut, call, cut_call, overrun, from)
     <= added_between(from, until, plan, call, overrun)
 
   if from < until {
-    cuts_gain_at_most(plan, cut, call, overrun, from + 1, until)
-    machines_gain_at_most(plan, cut, call, overrun, from, plan.station.machines.size)
+    cuts_gain_at_most(plan, cut, call, cut_call, overrun, from + 1, until)
+    machines_gain_at_most(plan, cut, call, cut_call, overrun, from, plan.station.machines.size)
   }
 }
 
@@ -87,21 +111,22 @@ proof fn machines_gain_at_most(
   plan: Plan,
   cut: Plan,
   call: Call,
+  cut_call: Call,
   overrun: Overrun,
   hour: Int,
   count: Int,
 ) {
-  require promises_no_more(cut, plan)
+  require promises_no_more(cut, plan) and (cut_call == call or cut_call is :unused)
   require 0 <= hour < plan.hours.size and 0 <= count <= plan.station.machines.size
 
   spec machines = plan.station.machines
   spec uphill = balance.lifted(machines, plan.hours[hour][..count], call)
-    - balance.lifted(machines, cut.hours[hour][..count], call)
+    - balance.lifted(machines, cut.hours[hour][..count], cut_call)
   claim toward(overrun, uphill)
     <= added_in_hour(0, plan, hour, call, overrun) - added_in_hour(count, plan, hour, call, overrun)
 
   if count > 0 {
-    machines_gain_at_most(plan, cut, call, overrun, hour, count - 1)
+    machines_gain_at_most(plan, cut, call, cut_call, overrun, hour, count - 1)
     (was, now) = (plan.hours[hour][count - 1], cut.hours[hour][count - 1])
     prove now.power(:pump) <= was.power(:pump)
     prove now.power(:generate) <= was.power(:generate)

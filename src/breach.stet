@@ -11,7 +11,7 @@ part breach_proof, blame_proof
 pub type Bound = minimum | maximum | reserve
 
 // A lake is past one of its limits, by `m3`.
-pub data Overrun { lake: Lake, bound: Bound, m3: Int }
+pub data Overrun { lake: Lake, bound: Bound, m3: Int } where bound is not :reserve or lake is :upper
 
 pub type Cause = over_rating(machine: Size) | water(Call, Overrun)
 pub type Breach = no_level(Lake) | at_start(Call, Overrun) | in_hour(Size, Cause)
@@ -41,6 +41,9 @@ pub fn first_breach(plan: Plan) -> Breach? {
 }
 
 fn cause_at_end(plan: Plan, end: Outlook) -> Cause? {
+  proved require forecast.is_outlook_after(end, plan, plan.hours.size)
+
+  proof balance.standby_only_lowers(plan, plan.hours.size)
   call: Call = if end.unused.upper < plan.reserve { :unused } else { :full }
   m3 = plan.reserve - end.volume(:upper, call)
   if m3 > 0 { :water(call, Overrun { lake: :upper, bound: :reserve, m3 }) } else { none }

@@ -45,7 +45,6 @@ spec fn is_overrun(overrun: Overrun, plan: Plan, call: Call, elapsed: Int) -> Bo
 // The reserve comes after every other limit of the day.
 spec fn is_under_reserve(overrun: Overrun, plan: Plan, call: Call) -> Bool {
   balance.is_kept_for(plan, plan.hours.size)
-    and overrun.lake is :upper
     and overrun.m3 > 0
     and overrun.m3 == balance.reserve_shortfall(plan, call)
     and (call is :unused or balance.reserve_shortfall(plan, :unused) == 0)

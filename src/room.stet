@@ -99,6 +99,12 @@ fn Room.within_lakes(self, plan: Plan, field: Field, outlook: Outlook, elapsed: 
 // Leaves out the changes that would end the day under the reserve, with all standby called.
 fn Room.within_reserve(self, plan: Plan, field: Field, at_end: Outlook) -> Room {
   require plan.has(field)
+  proved require forecast.is_outlook_after(at_end, plan, plan.hours.size)
+
+  claim every change: Int, end: End {
+    result.reaches(change, end)
+      == (@reaches(change, end) and fits_reserve(plan, field, change, end))
+  }
 
   water_left = at_end.full.upper - plan.reserve
   gain = gain_over_reserve(plan, field)

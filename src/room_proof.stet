@@ -22,6 +22,7 @@ pub proof fn room_is_exact(plan: Plan, edited: Plan, field: Field, change: Int) 
       fits_if_kept(plan, edited, field, change, :most, plan.hours.size)
     }
 
+    reserve_shifts(plan, edited, field, change)
     compare_edits(plan, plan, edited, field, 0, change)
     readings_change(plan, edited, field, change)
     if balance.can_be_kept(plan) and balance.is_no_worse(edited, plan) {
@@ -73,17 +74,33 @@ pub spec fn is_edit(plan: Plan, edited: Plan, field: Field, change: Int) -> Bool
 
 spec fn is_room_for(room: Room, plan: Plan, field: Field) -> Bool {
   every change: Int, end: End {
-    room.reaches(change, end) == fits_for(plan, field, change, end, plan.hours.size)
+    room.reaches(change, end) == fits_day(plan, field, change, end)
   }
+}
+
+spec fn fits_day(plan: Plan, field: Field, change: Int, end: End) -> Bool {
+  plan.has(field)
+    and fits_for(plan, field, change, end, plan.hours.size)
+    and fits_reserve(plan, field, change, end)
+}
+
+// The day ends with its reserve, unless going toward this end takes no water from it.
+spec fn fits_reserve(plan: Plan, field: Field, change: Int, end: End) -> Bool {
+  gain = gain_over_reserve(plan, field)
+  gain == 0
+    or (gain > 0) == (end is :most)
+    or balance.volume(plan, :upper, :full, plan.hours.size) + change * gain >= plan.reserve
 }
 
 spec fn fits_for(plan: Plan, field: Field, change: Int, end: End, elapsed: Int) -> Bool {
   if not plan.has(field) or elapsed > plan.hours.size { return false }
-  if elapsed <= 0 {
-    return plan.get(field) is some(value) and own_room(plan, field, value).reaches(change, end)
+  fits_so_far = if elapsed <= 0 {
+    plan.get(field) is some(value) and own_room(plan, field, value).reaches(change, end)
+  } else {
+    fits_for(plan, field, change, end, elapsed - 1)
   }
 
-  fits_for(plan, field, change, end, elapsed - 1)
+  fits_so_far
     and every lake: Lake, call: Call { fits_lake(plan, field, change, end, lake, call, elapsed) }
 }
 
@@ -148,9 +165,33 @@ spec fn end_ahead(from: Int, to: Int) -> End {
 proof fn compare_edits(plan: Plan, first: Plan, second: Plan, field: Field, from: Int, to: Int) {
   require is_edit(plan, first, field, from) and is_edit(plan, second, field, to)
 
-  claim balance.is_no_worse(second, first) != goes_too_far(plan, field, from, to, plan.hours.size)
+  claim balance.is_no_worse(second, first)
+    == (from == to or fits_day(plan, field, to, end_ahead(from, to)))
 
   compare_until(plan, first, second, field, from, to, plan.hours.size)
+  compare_reserves(plan, first, second, field, from, to)
+}
+
+proof fn compare_reserves(plan: Plan, first: Plan, second: Plan, field: Field, from: Int, to: Int) {
+  require is_edit(plan, first, field, from) and is_edit(plan, second, field, to)
+
+  claim (balance.reserve_shortfall(second, :full) <= balance.reserve_shortfall(first, :full))
+    == (from == to or fits_reserve(plan, field, to, end_ahead(from, to)))
+
+  reserve_shifts(plan, first, field, from)
+  reserve_shifts(plan, second, field, to)
+}
+
+proof fn reserve_shifts(plan: Plan, edited: Plan, field: Field, change: Int) {
+  require is_edit(plan, edited, field, change)
+
+  claim balance.volume(edited, :upper, :full, plan.hours.size) - edited.reserve
+    == balance.volume(plan, :upper, :full, plan.hours.size)
+      - plan.reserve
+      + change * gain_over_reserve(plan, field)
+
+  volumes_shift(plan, edited, field, change, plan.hours.size)
+  readings_change(plan, edited, field, change)
 }
 
 proof fn compare_until(
@@ -272,7 +313,7 @@ proof fn duty_changes(
     == was.standby + change_at(:power(Slot { hour, machine, service: :standby }), field, change)
 }
 
-proof fn readings_change(plan: Plan, edited: Plan, field: Field, change: Int) {
+pub proof fn readings_change(plan: Plan, edited: Plan, field: Field, change: Int) {
   require is_edit(plan, edited, field, change)
 
   claim every lake: Lake {
@@ -281,6 +322,11 @@ proof fn readings_change(plan: Plan, edited: Plan, field: Field, change: Int) {
       and (field == :level(lake) or edited.readings.at(lake).level == plan.readings.at(lake).level)
   }
 
+  claim edited.open_standby == plan.open_standby + change_at(:open_standby, field, change)
+  claim edited.reserve == plan.reserve + change_at(:reserve, field, change)
+
+  keeps(plan, edited, field, :open_standby)
+  keeps(plan, edited, field, :reserve)
   keeps(plan, edited, field, :level(:upper))
   keeps(plan, edited, field, :level(:lower))
   keeps(plan, edited, field, :inflow(:upper))
