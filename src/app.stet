@@ -1,5 +1,6 @@
 // One day's form, together with what the station's folder holds for that day.
 import error
+import json
 import system
 import time { Date }
 import tzdata
@@ -218,6 +219,25 @@ pub fn App.declare(edit self, agreed: Concerns = Concerns {}) {
 // Fills the form from the previous day's declaration. If that would replace entries, it asks first,
 // and takes a second call that `may_replace` them.
 pub fn App.carry_over(edit self, may_replace: Bool = false) {
+  // A day that's reported as carried over follows the declaration that was read in this call.
+  claim if @notice is some(:carried(from, _)) {
+    last Folder.read_declaration(_, date) returned found
+      and date == from
+      and found is some(text)
+      and any previous: declaration.Declaration {
+        json.means_as_saved(json.unmarked(text), previous)
+          and carry.follows(@form.plan, previous, @day)
+      }
+  }
+
+  claim if @notice is some(:carried(_, _)) { @is_drafted_or_flagged() }
+
+  // Otherwise no entry changes, and without consent it only fills a form that's blank.
+  claim @notice is some(:carried(_, _))
+    or @form.plan == old @form.plan
+    or has_same_entries(@form.plan, old @form.plan)
+  claim before Form.fill(form, _) { may_replace or form.plan.is_blank() }
+
   @dismiss()
   @refresh()
   (from, carried) = @read_previous_day() catch e {

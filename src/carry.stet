@@ -1,9 +1,12 @@
 // Makes a day's plan from the declaration of the day before.
 import time
+import ./balance
 import ./day { Day }
 import ./declaration { Declaration, DeclaredHour }
 import ./plan { Duty, Plan, Reading }
-import ./station { PerLake, Station, Volume }
+import ./station { Lake, PerLake, Station, Volume }
+
+part carry_proof
 
 // The ways in which a declaration that reads as JSON can still be of no use.
 pub table Damage     | reason: LogLine {
@@ -22,6 +25,10 @@ Damage is Shown {
 pub data Carried { plan: Plan, left_out: List<Text> }
 
 pub fn carry_over(previous: Declaration, station: Station, day: Day) -> Carried {
+  claim if succeeds {
+    result.plan.station == station and follows(result.plan, previous, day)
+  }
+
   check_times(previous, day)
   for hour in previous.hours { check_duties(hour) }
 
@@ -71,6 +78,8 @@ fn check_duties(hour: DeclaredHour) {
 }
 
 fn duties_at(clock: Str, previous: Declaration, station: Station) -> List<Duty> {
+  claim are_duties_at(clock, result, previous, station)
+
   source = previous.hours.first_where(hour => clock_hour(hour.start) == clock)
     else return List.filled(station.machines.size, Duty {})
 

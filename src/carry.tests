@@ -2,7 +2,6 @@ import tzdata
 import ./declaration { Spread }
 import ./model
 import ./samples { alpine_day, anna, berta, plan_with, small_station, winter_day }
-import ./station { Lake }
 
 fn declared(plan: Plan, day: Day) -> Declaration {
   declaration.decode(declaration.encode(plan, day))
