@@ -12,6 +12,7 @@ import ./declaration
 import ./folder { Folder }
 import ./form { Action, Form }
 import ./plan { Plan, has_same_entries }
+import ./station { Station }
 
 // How the saved declaration compares with what's on the form.
 pub table Standing | title: Str {
@@ -260,11 +261,18 @@ fn App.read_previous_day(self) -> (Date, Carried) {
   source = @folder.read_declaration(date)
     else fail error.other("there's no declaration for {system.unquoted_line(day.date_title(date))}")
 
-  carried = carry.carry_over(declaration.decode(source), @form.plan.station, @day) catch e {
+  carried = carry.carry_over(declaration.decode(source), @present_station(), @day) catch e {
     fail error.other("declarations/{date}.json is damaged: {e}")
   }
 
   (date, carried)
+}
+
+// The form stays at an old station while it has entries for a machine that has gone, but carrying
+// over replaces those. If the file is of no use, the form is already warning of that.
+fn App.present_station(self) -> Station {
+  station = @folder.read_station() catch _ { return @form.plan.station }
+  if station.time_zone == @form.plan.station.time_zone { station } else { @form.plan.station }
 }
 
 // Reads the declaration and the station again, since others may change them while the form is open.

@@ -64,13 +64,20 @@ pub fn Form.finish_typing(edit self) -> Bool {
   @complaint is none
 }
 
-// Replaces every entry, as one change.
+// Replaces every entry, as one change. The plan may be at a station that the old entries don't fit.
 pub fn Form.fill(edit self, take plan: Plan) {
-  require plan.station == @plan.station and plan.hours.size == @plan.hours.size
+  require plan.hours.size == @plan.hours.size
 
   @history.push(Change { before: Frozen.of(@plan), field: @cursor.field })
-  @plan = plan
+  @switch_to(plan)
   @complaint = none
+}
+
+// The selection stays with its machine's name, or else goes to the first.
+fn Form.switch_to(edit self, take plan: Plan) {
+  name = @plan.station.machines[@cursor.slot.machine].name
+  @cursor = @cursor.on_machine(plan.station.find_machine(name) else 0)
+  @plan = plan
 }
 
 // Returns this form at a station that has changed. It has no history, or undo would bring back the
@@ -192,7 +199,7 @@ fn Form.use_all_room(edit self) {
 fn Form.undo(edit self) {
   change = @history.pop() else fail Complaint { text: "There's nothing to undo." }
   @typed.clear()
-  @plan = change.before
+  @switch_to(change.before)
   @cursor.select(change.field)
 }
 

@@ -722,6 +722,30 @@ test "c goes by the station as it is at that key, and names a machine that has g
   expect desk.app.form.plan.is_blank()
 }
 
+test "c leaves out a machine that has gone even if the form has entries for it, and can be undone" {
+  _ = declare_busy_day()
+  var desk = Desk.on("2027-01-10"), smaller = Station.from_json(example_station)
+  _ = desk.press("\x1b[6~\t5\r")
+  before = copy desk.app.form.plan
+  smaller.machines.truncate(1)
+  Fs.files["toy/station.json"] = json.encode(smaller).into_bytes()
+  expect desk.press("cy").contains("left out: Unit 2.")
+  expect not desk.wait().contains("out of date") and desk.app.form.plan.station == smaller
+  expect Desk.on("2027-01-10").app.form.plan == desk.app.form.plan
+
+  expect desk.press("us").contains(`there are entries for "Unit 2"`)
+    and desk.app.form.plan == before
+}
+
+test "c goes by the form's station, with a warning, while the file is of no use" {
+  expected = declare_busy_day()
+  var desk = Desk.on("2027-01-10")
+  source =
+    each(example_station.replace("lakes", "seas"), example_station.replace("Zurich", "London"))
+  Fs.files["toy/station.json"] = source.into_bytes()
+  expect desk.press("c").contains("This form may be out of date") and desk.app.form.plan == expected
+}
+
 test "the calendar's first day has none to carry over" {
   var desk = Desk.on("0000-01-01")
   expect desk.press("c").contains("the calendar has no earlier day")
