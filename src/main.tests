@@ -343,6 +343,22 @@ test "the last line says whether the day was declared" with scenarios {
   })
 }
 
+test "a day that's carried over opens with the same entries after q" with scenarios {
+  at_station(() => {
+    first = open_form()
+    press(first, "{three_entries}{right}{right}50s", "Saved as")
+    quit(first)
+
+    for keys in ["c", ""] {
+      next = open_form("pass --date 2027-01-10")
+      press(next, keys, "Upper     754,000")
+      expect screen(next).contains("Open standby, m³       34,000")
+        and screen(next).contains(" 00:00   100 ")
+      quit(next)
+    }
+  })
+}
+
 test "a form that's left open past midnight asks before it declares" with scenarios {
   at_station(() => {
     process = open_form("pass")

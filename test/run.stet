@@ -5,6 +5,7 @@ import json
 import net
 import settings
 import tasks
+import time
 import extra/tui
 
 const example_station: Str = embed "../example/station.json"
@@ -17,12 +18,25 @@ fn wait_for(terminal: net.Conn, edit screen: tui.Pane, text: Str) {
   }
 }
 
-// Types each step's keys and waits for its text, and then quits. Returns the saved declaration.
-fn plan_a_day(station: Str, steps: [(Str, Str)]) -> List<u8> {
+fn set_up(station: Str) {
   io.remove_tree("station")
   io.make_folders("station")
   io.save("station/station.json", station)
+}
 
+// Moves a declaration back by a day, which leaves its own day blank.
+fn backdate(declaration: [u8]) {
+  date = time.Date.parse(json.parse(declaration).at("date").text()) else panic("it has no date")
+  earlier = date.plus_days(-1) else panic("it's the calendar's first day")
+  text = declaration.utf8_lossy().replace("{date}", "{earlier}")
+  io.save("station/declarations/{earlier}.json", text)
+  io.remove("station/declarations/{date}.json")
+  io.remove_tree("station/drafts")
+}
+
+// Types each step's keys and waits for its text, and then quits. Returns the saved declaration.
+fn plan_a_day(steps: [(Str, Str)]) -> List<u8> {
+  before = io.list_names("station/declarations") catch io.Error { reason: :missing, .. } { [] }
   program = settings.program("PROGRAM") else panic("PROGRAM isn't set")
   options = exec.Start {
     input: :terminal,
@@ -47,7 +61,8 @@ fn plan_a_day(station: Str, steps: [(Str, Str)]) -> List<u8> {
   while tasks.limit_waits(10s, () => terminal.next()) is not none {}
   if not exec.wait_for_end(child) is :exited(0) { panic("it didn't end cleanly") }
 
-  [name] = io.list_names("station/declarations") else panic("it didn't save one declaration")
+  added = io.list_names("station/declarations").filter(found => not before.has(found))
+  [name] = added else panic("it didn't save one declaration")
   io.read("station/declarations/{name}")
 }
 
@@ -62,7 +77,8 @@ fn check_lowest_at_midnight(declaration: [u8], expected: Int) {
 }
 
 fn follow_the_readme() {
-  declaration = plan_a_day(example_station, [
+  set_up(example_station)
+  declaration = plan_a_day([
     ("700000\r\r1400000\r\r", "Every promise can be kept"),
     ("\x1b[C150\rr\x1b[C150\r", "Can't keep 02:00: 150 MW of standby on Unit 1"),
     ("bm", "Every promise can be kept"),
@@ -80,7 +96,8 @@ fn plan_the_largest_numbers() {
     `{"name":"Huge","time_zone":"UTC","lakes":{"upper":LIMITS,"lower":LIMITS},"machines":[ALL]}`
       .replace("LIMITS", limits)
       .replace("ALL", machines.join(","))
-  declaration = plan_a_day(station, [
+  set_up(station)
+  declaration = plan_a_day([
     ("999999999\r-9999999\r0\r9999999\r", "Every promise can be kept"),
     ("\x1b[C9999\r{"r".repeat(23)}", "Can't keep 00:00: 9999 MW of generation on M0"),
 
@@ -89,6 +106,17 @@ fn plan_the_largest_numbers() {
     ("bms", "Saved as"),
   ])
   check_lowest_at_midnight(declaration, 999_999_999 - 24 * 9_999_999 - 760 * 999_999)
+
+  // From the same levels, the open standby takes the last 783 m³, so any reserve costs one more MW.
+  backdate(declaration)
+  next = plan_a_day([
+    ("c", "Carried over from"),
+    ("999999999\r\r0\x1b[B783\r", "Every promise can be kept"),
+    ("999999999\r", "Can't keep the reserve"),
+    ("b1\r", "Can't keep 00:00: 760 MW of generation on M0"),
+    ("bms", "Saved as"),
+  ])
+  check_lowest_at_midnight(next, 999_999)
 }
 
 fn main() {
