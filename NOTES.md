@@ -1,7 +1,7 @@
 # Notes
 
 ## Open questions
-None.
+- If the previous declaration changes while `c` waits for its `y`, which one is carried? For now it's read again at the `y`, so that rule 8 holds for the one that's saved.
 
 ## Rules that must always hold
 1. A declaration is saved only if both lakes stay within their limits all day and the upper lake ends with its reserve, however much of the open standby and the day's own standby the grid calls.
@@ -38,6 +38,10 @@ None.
 - `c` fills the whole form from the previous day's declaration, as read at that key press. The levels are its final volumes with no standby called, the open standby is the gap between its upper lake's final highest and lowest, and the inflows and the reserve are copied. Nothing is cut to fit.
 - Powers are carried by machine name and clock hour. A machine or an hour that the declaration lacks gets 0. An hour that it has twice gives its first, and one that the new day has twice is filled twice. A machine that has gone is left out, and named if it had any power.
 - If the form has entries, `c` asks for a `y` first. One `u` undoes it all. If the declaration is missing, unreadable or damaged, the form says so, asks nothing and changes nothing. While a number is being typed, `c` is a slip, like `m`.
+- For that question, a form whose entries have all been undone has none.
+- A declaration is damaged if it isn't JSON with just a declaration's fields, is for another date, or has hours that don't run in order to that day's end. So is one with a machine twice or both ways in an hour, or with final volumes that are out of range, reversed, or a different distance apart in the two lakes. Its station's name and limits needn't be the present ones.
+- `c` goes by the machines in the station file at that key press. If the file can't be read or has another time zone, it goes by those on the form.
+- The open standby and the reserve lie between the lower lake and the first hour. Enter from the lower inflow skips them, and `m` is refused in them, as in a level.
 - The declaration is JSON. It has `open_standby_m3` and `reserve_m3` only when they aren't 0, and a draft or a declaration without them reads as 0.
 - Replacing a different declaration takes a `y`. So does declaring a day that has begun, which is from the start of its first hour in the station's time zone, by the clock at the key press. If both apply, one question says both. A day that can't be kept is refused with no question.
 - Everything is checked again at the `y`, which only agrees to what was asked. If the day has begun since the question, or a different declaration has appeared that it didn't mention, the form asks again.
