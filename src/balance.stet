@@ -42,16 +42,7 @@ pub spec fn volume(plan: Plan, lake: Lake, call: Call, elapsed: Int) -> Int {
 pub proof fn standby_only_lowers(plan: Plan, elapsed: Int) {
   claim volume(plan, :upper, :full, elapsed) <= volume(plan, :upper, :unused, elapsed)
 
-  if plan.hours.get(elapsed - 1) is some(duties) {
-    standby_only_lowers(plan, elapsed - 1)
-    standby_lifts_nothing(plan.station.machines, duties)
-  }
-}
-
-proof fn standby_lifts_nothing(machines: [Machine], duties: [Duty]) {
-  claim lifted(machines, duties, :full) <= lifted(machines, duties, :unused)
-
-  if duties.size > 0 { standby_lifts_nothing(machines, duties[..duties.size - 1]) }
+  if 0 < elapsed <= plan.hours.size { standby_only_lowers(plan, elapsed - 1) }
 }
 
 pub spec fn is_within_limits(plan: Plan, lake: Lake, call: Call, elapsed: Int) -> Bool {

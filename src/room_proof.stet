@@ -179,7 +179,7 @@ proof fn compare_reserves(plan: Plan, first: Plan, second: Plan, field: Field, f
     == (from == to or fits_reserve(plan, field, to, end_ahead(from, to)))
 
   reserve_shifts(plan, first, field, from)
-  reserve_shifts(plan, second, field, to)
+  reserve_shifts(plan, second, field, to)  // Both shift at the same rate.
 }
 
 proof fn reserve_shifts(plan: Plan, edited: Plan, field: Field, change: Int) {
