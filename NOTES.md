@@ -1,7 +1,7 @@
 # Notes
 
 ## Open questions
-- If the previous declaration changes while `c` waits for its `y`, which one is carried? For now it's read again at the `y`, so that rule 8 holds for the one that's saved.
+- What should `f` do if the machine is promised the other way in a later hour? Rule 2 forbids filling that hour, and rule 9 forbids clearing the other service. For now `f` fills no hour and names the first that's in the way, so that it never leaves a block with a gap. It could instead skip those hours, or stop at the first.
 
 ## Rules that must always hold
 1. A declaration is saved only if both lakes stay within their limits all day and the upper lake ends with its reserve, however much of the open standby and the day's own standby the grid calls.
@@ -12,6 +12,8 @@
 6. What's declared is what I entered, and my entries aren't lost without my being told.
 7. A day that has begun is never declared without my `y`.
 8. A day that's just been carried over starts with exactly the lowest and highest volumes with which the previous declaration ends, in both lakes.
+9. `f` changes no earlier hour, no other machine and no other service.
+10. One `u` undoes all that one `f` changed, including a number that it entered.
 
 ## Other rules
 - Water is in whole m³, and power in whole MW. A volume is at most 999,999,999 m³, a power 9,999 MW, an inflow ±9,999,999 m³/h, and a machine moves 1 to 999,999 m³ per MWh.
@@ -34,10 +36,14 @@
 - A number may have a sign, and commas between its thousands. One with anything else in it, such as 12.5 or 12,5, is refused. It's always the field's new value, so `+40` enters 40 and doesn't add it.
 - Ctrl-H is Backspace, and Ctrl-J is Enter unless it comes straight after one, as in CR LF. Alt with a letter counts as Esc and then that letter.
 - `s` and `q` first enter a number that's being typed, and do nothing more if it's refused. Ctrl-C and signals drop it.
+- `f` copies the selected power, even a 0, over the same machine's and service's in every later hour, and says how many of those it changed. Nothing is cut to fit, the levels needn't be in, and the selection stays. An `f` that changes nothing leaves nothing to undo.
+- In a power, `f` first enters a number that's being typed, and does nothing more if it's refused. Above the hours it's refused, or is a slip, like `m`, while a number is being typed.
+- If filling would run the machine both ways in a later hour, `f` fills none and names the first such hour. A number that it has entered stays. A 0 can always be filled.
+- The key help takes one line at 80 columns.
 - The next day and its hours go by the station's time zone, so a day may have 23 or 25 hours. The date is fixed when the form opens, and `--date` may name a past one.
 - `c` fills the whole form from the previous day's declaration, as read at that key press. The levels are its final volumes with no standby called, the open standby is the gap between its upper lake's final highest and lowest, and the inflows and the reserve are copied. Nothing is cut to fit.
 - Powers are carried by machine name and clock hour. A machine or an hour that the declaration lacks gets 0. An hour that it has twice gives its first, and one that the new day has twice is filled twice. A machine that has gone is left out, and named if it had any power.
-- If the form has entries, `c` asks for a `y` first. One `u` undoes it all. If the declaration is missing, unreadable or damaged, the form says so, asks nothing and changes nothing. While a number is being typed, `c` is a slip, like `m`.
+- If the form has entries, `c` asks for a `y` first, and reads the declaration again at the `y`. One `u` undoes it all. If the declaration is missing, unreadable or damaged, the form says so, asks nothing and changes nothing. While a number is being typed, `c` is a slip, like `m`.
 - For that question, a form whose entries have all been undone has none.
 - A declaration is damaged if it isn't JSON with just a declaration's fields, is for another date, or has hours that don't run in order to that day's end. So is one with a machine twice or both ways in an hour, or with final volumes that are out of range, reversed, or a different distance apart in the two lakes. Its station's name and limits needn't be the present ones.
 - `c` goes by the machines in the station file at that key press. If the file can't be read or has another time zone, it goes by those on the form.
