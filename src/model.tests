@@ -113,6 +113,21 @@ pub fn with_entry(plan: Plan, field: Field, value: Int) -> Plan? {
   edited
 }
 
+// Enters a power in each later hour by hand. Returns the plan and the number of entries that this
+// changed, or fails with the first slot that refuses it.
+pub fn filled_down(plan: Plan, from: Slot) -> (Plan, Int) {
+  mw = plan.get(:power(from)) else panic("a power always has a value")
+  var filled = copy plan, changes = 0
+  for slot in slots(plan) {
+    if slot.machine == from.machine and slot.service == from.service and slot.hour > from.hour {
+      if plan.get(:power(slot)) != mw { changes += 1 }
+      filled = with_entry(filled, :power(slot), mw) else fail slot
+    }
+  }
+
+  (filled, changes)
+}
+
 // What a lake holds once this many hours have passed.
 pub fn volume(plan: Plan, lake: Lake, is_called: Bool, elapsed: Int) -> Int {
   var upper = plan.readings.upper.level else 0, lower = plan.readings.lower.level else 0

@@ -152,6 +152,29 @@ pub spec fn differ_only_at(a: Plan, b: Plan, field: Field) -> Bool {
   }
 }
 
+// What came of filling a power down: how many hours changed, or else the first in which the machine
+// is promised the other way.
+pub type Filling = changed(hour_count: Size) | opposed(hour: Size)
+
+// Copies a power into all of the day's later hours, or into none if one of them can't take it.
+pub fn Plan.fill_down(edit self, from: Slot) -> Filling {
+  require @has(:power(from))
+
+  mw = @hours[from.hour][from.machine].power(from.service)
+  for hour in from.hour + 1..@hours.size {
+    if mw > 0 and @hours[hour][from.machine].opposes(from.service) { return :opposed(hour) }
+  }
+
+  var hour_count = 0
+  for hour in from.hour + 1..@hours.size {
+    edit power = @hours[hour][from.machine].power(from.service)
+    if power != mw { hour_count += 1 }
+    power = mw
+  }
+
+  :changed(hour_count)
+}
+
 // The station has no machine of this name, though the plan has entries for one.
 pub data MachineGone { name: Text }
 

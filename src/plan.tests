@@ -1,3 +1,4 @@
+import ./model
 import ./samples { anna, berta, plan_with, small_station }
 
 test "a blank plan is idle, and has no levels" {
@@ -28,6 +29,31 @@ test "a number outside its field's range is refused" {
   expect plan.set(anna(0, :pump), each(-1, 10_000)) fails :out_of_range
   volume = each(Field.level(:upper), Field.open_standby, Field.reserve)
   expect plan.set(volume, each(-1, 1_000_000_000)) fails :out_of_range
+}
+
+test "a power isn't filled down past an hour that's promised the other way, but a 0 is" {
+  output = each(Service.generate, Service.standby)
+  (service, other) = each((Service.pump, output), (output, Service.pump))
+  before = plan_with([(anna(3, service), 10), (anna(7, other), 1), (anna(9, other), 1)])
+  var plan = copy before
+  expect plan.fill_down(Slot { hour: 3, machine: 0, service }) == :opposed(7) and plan == before
+  expect plan.fill_down(Slot { hour: 2, machine: 0, service }) == :changed(1)
+  expect plan == plan_with([(anna(7, other), 1), (anna(9, other), 1)])
+}
+
+test "filling down is the same as entering each later hour, unless one is refused" (seed: u64) {
+  for before in model.drawn_plans(seed, 3) {
+    for from in model.slots(before) {
+      var plan = copy before
+      filling = plan.fill_down(from)
+      (expected, changes) = model.filled_down(before, from) catch refused {
+        expect filling == :opposed(refused.hour) and plan == before
+        continue
+      }
+
+      expect filling == :changed(changes) and plan == expected
+    }
+  }
 }
 
 test "entries stay with their machine when the station changes" {
