@@ -3,7 +3,7 @@
 import ./balance
 import ./breach
 import ./cursor { Cursor, Move }
-import ./plan { Field, MachineGone, Plan, Refusal, Slot, differ_only_at }
+import ./plan { Field, Filling, MachineGone, Plan, Refusal, Slot, differ_only_at }
 import ./room
 import ./station { Station }
 
@@ -62,6 +62,27 @@ pub fn Form.finish_typing(edit self) -> Bool {
   @complaint = none
   @enter_typed() catch refused { @complaint = refused.text }
   @complaint is none
+}
+
+// Enters whatever has been typed in the selected power, and copies that power into the later hours,
+// as one change. Returns none, with a complaint, if the field or what's typed in it is refused.
+pub fn Form.fill_down(edit self) -> Filling? {
+  :power(slot) = @cursor.field else {
+    @complaint = "Only a power can be filled down."
+    return none
+  }
+
+  before = Frozen.of(@plan)
+  change_count = @history.size
+  if not @finish_typing() { return none }
+  filling = @plan.fill_down(slot)
+
+  // If entering the number was a change, undoing that already takes back the later hours too.
+  if @history.size == change_count and filling is :changed(hour_count) and hour_count > 0 {
+    @history.push(Change { before, field: @cursor.field })
+  }
+
+  filling
 }
 
 // Replaces every entry, as one change. The plan may be at a station that the old entries don't fit.

@@ -139,7 +139,43 @@ test "the cursor goes to the promise that the model names, or else to the field 
   }
 }
 
-type Step = act(Action) | number(u8)
+test "a fill enters what's typed and keeps the selection, and is one change or none" (seed: u64) {
+  for start in model.drawn_plans(seed, 2) {
+    for slot in model.slots(start) {
+      for typed in ["", "0", "3", "-1", "1.5"] { check_fill(start, slot, typed) }
+    }
+  }
+}
+
+fn check_fill(start: Plan, slot: Slot, typed: Str) {
+  var form = Form.new(start)
+  form.cursor.select(:power(slot))
+  form.apply(:type_text(typed))
+  filling = form.fill_down()
+  expect form.cursor.field == :power(slot)
+
+  mw = if typed == "" { start.get(:power(slot)) } else { typed.to_int() }
+  if mw is some(number) and model.with_entry(start, :power(slot), number) is some(entered) {
+    (expected, _) = model.filled_down(entered, slot) catch _ { (entered, 0) }
+    expect form.plan == expected and filling is not none and not form.is_typing()
+  } else {
+    expect form.plan == start and filling is none and form.complaint is not none
+    expect form.typed == typed
+  }
+
+  if form.plan != start { form.apply(:undo) }
+  expect form.plan == start
+  form.apply(:undo)
+  expect form.complaint == "There's nothing to undo."
+}
+
+test "only a power can be filled down" {
+  var form = form_at(each(Field.level(:upper), :inflow(:lower), :open_standby, :reserve))
+  expect form.fill_down() is none and form.complaint == "Only a power can be filled down."
+  expect form.plan == plan_with([])
+}
+
+type Step = act(Action) | number(u8) | fill_down
 
 test "whatever is done can be undone" (steps: List<Step>, has_levels: Bool) {
   start = if has_levels { plan_with([], 3) } else { Plan.blank(small_station(), 3) }
@@ -148,6 +184,7 @@ test "whatever is done can be undone" (steps: List<Step>, has_levels: Bool) {
     match step {
       :act(action) => form.apply(action)
       :number(number) => form.submit("{number}")
+      :fill_down => _ = form.fill_down()
     }
   }
 
