@@ -11,7 +11,7 @@ import ./day { Day }
 import ./declaration
 import ./folder { Folder }
 import ./form { Action, Form }
-import ./plan { Plan, has_same_entries }
+import ./plan { Filling, Plan, has_same_entries }
 import ./station { Station }
 
 // How the saved declaration compares with what's on the form.
@@ -29,7 +29,7 @@ fn Concerns.are_within(self, agreed: Concerns) -> Bool {
   (agreed.has_begun or not @has_begun) and (agreed.would_replace or not @would_replace)
 }
 
-// What came of asking to declare, or to carry a day over. It's shown until the next key.
+// What came of asking to declare, carry a day over or fill down. It's shown until the next key.
 pub type Notice =
   | saved
   | refused
@@ -38,6 +38,7 @@ pub type Notice =
   | carried(from: Date, left_out: List<Text>)
   | carry_question(from: Date)
   | carry_failed(Text)
+  | filling(Filling)
 
 pub type App {
   folder: Folder,
@@ -86,6 +87,14 @@ pub fn App.finish_typing(edit self) -> Bool {
   is_entered = @form.finish_typing()
   @save_draft()
   is_entered
+}
+
+pub fn App.fill_down(edit self) {
+  claim @is_drafted_or_flagged()
+
+  @dismiss()
+  if @form.fill_down() is some(filling) { @notice = :filling(filling) }
+  @save_draft()
 }
 
 spec fn App.is_drafted_or_flagged(self) -> Bool {

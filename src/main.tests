@@ -359,6 +359,20 @@ test "a day that's carried over opens with the same entries after q" with scenar
   })
 }
 
+test "a power that's filled down opens with the same entries after q" with scenarios {
+  at_station(() => {
+    first = open_form("pass --date 2027-10-31")
+    press(first, "1000000\r\r1400000\r\r\t\r10f", "Filled 23 hours.")
+    quit(first)
+
+    second = open_form("pass --date 2027-10-31")
+    press(second, "\x1b[6~\t", " 02:00b   10 ")
+    expect screen(second).contains(" 02:00a   10 ") and screen(second).contains(" 00:00     0 ")
+    press(second, "\x1b[F", " 1,126,000 1,126,000 ")
+    quit(second)
+  })
+}
+
 test "a form that's left open past midnight asks before it declares" with scenarios {
   at_station(() => {
     process = open_form("pass")

@@ -4,8 +4,9 @@ import extra/term_ui as ui
 import extra/tui { Style }
 import ./app { App, Concerns }
 import ./breach { Breach }
-import ./day { date_title }
+import ./day { Day, date_title }
 import ./form { Action }
+import ./plan { Filling }
 import ./sheet { Line }
 import ./wording
 
@@ -115,6 +116,7 @@ fn show_status(app: App) {
     some(:failed(why)) => ui.text("Can't save the declaration: {why}", style: sheet.alarm)
     some(:carried(from, left_out)) => show_carried(from, left_out)
     some(:carry_failed(why)) => ui.text("Can't carry over: {why}", style: sheet.alarm)
+    some(:filling(filling)) => show_filling(filling, app.day)
     some(:question(_) | :carry_question(_)) | none => show_selected_field(app)
   }
 }
@@ -123,6 +125,17 @@ fn show_carried(from: Date, left_out: [Text]) {
   ui.text("Carried over from {date_title(from)}.", style: success)
   if not left_out.is_empty() {
     ui.text("Gone from the station, so left out: {left_out.join(", ")}.", style: caution)
+  }
+}
+
+fn show_filling(filling: Filling, day: Day) {
+  match filling {
+    :changed(0) => ui.text("Nothing to fill.", style: caution)
+    :changed(count) => ui.text("Filled {count.with_noun("hour", "hours")}.", style: success)
+    :opposed(hour) => ui.text(
+      "Nothing was filled: the machine is promised the other way at {day.hours[hour].label}.",
+      style: sheet.alarm,
+    )
   }
 }
 
@@ -152,13 +165,17 @@ fn write_flag(flag: Bool, edit state: List<u8>) {
 }
 
 fn handle_keys(edit app: App) {
-  // In the middle of a number, a letter is a slip such as 2m, and mustn't act as a command.
+  // In the middle of a number, a letter is a slip such as 2m, and mustn't act as a command. The
+  // exceptions are those that enter the number first.
   if app.form.is_typing() {
     if ui.is_pressed(:enter, help: "enter it") { app.apply(:move(:onward)) }
     if ui.is_pressed(:escape, help: "cancel") { app.apply(:cancel) }
+    is_in_power = app.form.cursor.field is :power(_)
+    if is_in_power and ui.is_pressed(:char('f'), help: "fill") { app.fill_down() }
   } else {
-    if ui.is_pressed(:tab, help: "machine") { app.apply(:move(:next_machine)) }
-    if ui.is_pressed(:char('r'), help: "repeat") { app.apply(:repeat_previous_hour) }
+    if ui.is_pressed(:tab, help: "unit") { app.apply(:move(:next_machine)) }
+    if ui.is_pressed(:char('r'), help: "ditto") { app.apply(:repeat_previous_hour) }
+    if ui.is_pressed(:char('f'), help: "fill") { app.fill_down() }
     if ui.is_pressed(:char('m'), help: "max") { app.apply(:use_all_room) }
     if ui.is_pressed(:char('u'), help: "undo") { app.apply(:undo) }
     if ui.is_pressed(:char('b'), help: "broken") { app.apply(:go_to_breach) }

@@ -114,8 +114,8 @@ test "q doesn't drop a number that's refused" {
 }
 
 const all_keys: List<Text> = [
-  "0", "7", "9999", "-", "r", "m", "u", "b", "c", "s", "y", "\r", "\t", "\x1b", "\x7f", "\x1b[3~",
-  "\x1b[A", "\x1b[B", "\x1b[C", "\x1b[D", "\x1b[H", "\x1b[F", "\x1b[5~", "\x1b[6~",
+  "0", "7", "9999", "-", "r", "f", "m", "u", "b", "c", "s", "y", "\r", "\t", "\x1b", "\x7f",
+  "\x1b[3~", "\x1b[A", "\x1b[B", "\x1b[C", "\x1b[D", "\x1b[H", "\x1b[F", "\x1b[5~", "\x1b[6~",
 ]
 
 test "any keys work on a screen of any size" (columns: u8, rows: u8, choices: [u8; 12]) {
@@ -777,4 +777,160 @@ test "an hour that's skipped is dropped, and is 0 on the day after" {
   var second = carried_into("2027-03-28", [0, 10, 30, 0])
   _ = second.press("s")
   _ = carried_into("2027-03-29", [0, 10, 0, 30, 0])
+}
+
+const usual_levels = "1000000\r\r1400000\r\r"
+const page_down = "\x1b[6~"
+
+// From Unit 1's pumping at 00:00 to its standby at 06:00.
+const to_morning_standby = "{right}{right}{page_down}"
+const standby_block = "{usual_levels}{to_morning_standby}30f"
+
+// The example station at the usual levels, with each power entered from one hour up to another.
+fn example_plan(blocks: [(Size, Service, Int, Size, Size)] = []) -> Plan {
+  var made = Plan.blank(Station.from_json(example_station), 24)
+  made.set(:level(:upper), 1_000_000)
+  made.set(:level(:lower), 1_400_000)
+  for (machine, service, mw, from, until) in blocks {
+    for hour in from..until { made.set(:power(Slot { hour, machine, service }), mw) }
+  }
+
+  made
+}
+
+// Checks the entries on the form, and those in its draft.
+fn Desk.expect_plan(self, expected: Plan) {
+  expect @app.form.plan == expected and Desk.new().app.form.plan == expected
+}
+
+// Goes to the last hour, and returns its row with single spaces.
+fn Desk.last_row(edit self) -> Text {
+  row = @press("\x1b[F").lines().first_where(line => line.first_bytes(6).ends_with("23:00"))
+  (row else panic("the selected hour is shown")).words().list().join(" ")
+}
+
+test "f fills the typed power down to the day's end, and that's drafted and declared" {
+  var desk = at_example(standby_block)
+  block = example_plan([(0, :standby, 30, 6, 24)])
+  expect desk.press("").contains(" Filled 17 hours.")
+  expect desk.app.form.cursor.field == anna(6, :standby)
+  desk.expect_plan(block)
+  expect desk.last_row().ends_with(" 632,800 1,000,000 1,400,000 1,767,200")
+  expect not desk.press("").contains("Filled") and desk.press("s").contains("Saved as")
+  expect Fs.files[declaration_file].utf8_lossy().words().list().join("")
+    == model.declaration(block, "2027-01-09", model.clock_times(0, 24, 1)).replace(" ", "")
+}
+
+test "filling 0 ends a block, and each fill takes one u" {
+  var desk = at_example(standby_block)
+  expect desk.press("{"\r".repeat(14)}0f").contains(" Filled 3 hours.")
+  desk.expect_plan(example_plan([(0, :standby, 30, 6, 20)]))
+  expect desk.last_row().contains(" 714,400 1,000,000 ")
+  _ = desk.press("u")
+  desk.expect_plan(example_plan([(0, :standby, 30, 6, 24)]))
+  _ = desk.press("u")
+  desk.expect_plan(example_plan())
+}
+
+test "f cuts nothing to fit the water" {
+  var desk = at_example("700000\r\r1400000\r\r{right}{page_down.repeat(3)}100f")
+  var expected = example_plan([(0, :generate, 100, 18, 24)])
+  expected.set(:level(:upper), 700_000)
+  desk.expect_plan(expected)
+  expect desk.press("").contains(" Filled 5 hours.")
+  desk.expect_verdict(
+    "Can't keep 22:00: 100 MW of generation on Unit 1.",
+    "The upper lake would end the hour 40,000 m³ below its minimum.",
+  )
+}
+
+test "f counts the hours that it changes, and leaves the other services and machines alone" {
+  var desk = at_example("{usual_levels}{right}{"\r".repeat(21)}50{up}\t40\r10\r40\r{right}60")
+  _ = desk.press("\x1b[D{up}{up}{up}")
+  before = copy desk.app.form.plan
+  expect desk.press("f").contains(" Filled 2 hours.")
+  desk.expect_plan(example_plan([
+    (1, :generate, 40, 20, 24),
+    (1, :standby, 60, 23, 24),
+    (0, :generate, 50, 21, 22),
+  ]))
+  desk.expect_verdict(
+    "Can't keep 23:00: 60 MW of standby on Unit 2.",
+    "Generation and standby come to 100 MW, and its turbine is rated for 90 MW.",
+  )
+  expect desk.last_row().starts_with("!23:00")
+  _ = desk.press("u")
+  desk.expect_plan(before)
+  expect before.hours[21][1].generate == 10 and before.hours[23][1].generate == 0
+}
+
+test "f fills every later hour of a day on which the clocks change" {
+  (date, count, volume) = each(("2027-10-31", 23, "1,126,000"), ("2027-03-28", 21, "1,115,500"))
+  _ = at_example("")
+  var desk = Desk.on(date)
+  expect desk.press("{usual_levels}\t\r10f").contains(" Filled {count} hours.")
+  expect desk.app.form.plan.hours.map(duties => Int(duties[1].pump))
+    == [0] + List.filled(count + 1, 10)
+  expect desk.last_row().contains(" {volume} {volume} ")
+}
+
+test "an f that changes nothing leaves nothing to undo" {
+  var desk = at_example(standby_block)
+  expect desk.press(each("f", "30f")).contains(" Nothing to fill.")
+  _ = desk.press("u")
+  desk.expect_plan(example_plan())
+}
+
+test "f enters a number in the last hours, and one u takes it back" {
+  (hour, notice) = each((23, " Nothing to fill."), (22, " Filled 1 hour."))
+  var desk = at_example("{usual_levels}{right}{right}{"\r".repeat(hour)}20f")
+  expect desk.press("").contains(notice)
+  desk.expect_plan(example_plan([(0, :standby, 20, hour, 24)]))
+  _ = desk.press("u")
+  desk.expect_plan(example_plan())
+}
+
+test "f does nothing more if the number is refused" {
+  var desk = at_example("{usual_levels}5\r{up}")
+  expect desk.press("12.5f").contains(`"12.5" isn't a whole number.`)
+  desk.expect_plan(example_plan([(0, :pump, 5, 0, 1)]))
+}
+
+test "above the hours f is refused, and in a number there it's a slip" {
+  var desk = at_example("{usual_levels}{each(up, "{up}{up}", "\x1b[H", "\x1b[H{right}")}")
+  expect desk.press("f").contains("Only a power can be filled down.")
+  expect desk.press("2f\r").contains(`"2f" isn't a whole number.`)
+  desk.expect_plan(example_plan())
+}
+
+test "f works before the levels are in" {
+  var desk = at_example("{page_down}{to_morning_standby}30f")
+  expect desk.app.form.plan.hours == example_plan([(0, :standby, 30, 6, 24)]).hours
+  expect desk.press("").contains("upper lake's level is missing")
+  expect Desk.new().app.form.plan == desk.app.form.plan
+}
+
+test "f fills no hour if the machine is promised the other way in one, and names the first" {
+  var desk = at_example("{usual_levels}{"\r".repeat(22)}90f{up.repeat(22)}{to_morning_standby}")
+  expect desk.press("30f")
+    .contains(" Nothing was filled: the machine is promised the other way at 22:00.")
+  desk.expect_plan(example_plan([(0, :pump, 90, 22, 24), (0, :standby, 30, 6, 7)]))
+  _ = desk.press("fu")
+  desk.expect_plan(example_plan([(0, :pump, 90, 22, 24)]))
+}
+
+test "f does nothing while a question waits for its answer" {
+  var desk = at_example("{usual_levels}12s13s")
+  expect desk.press("f").contains(replacing)
+  desk.expect_plan(example_plan([(0, :pump, 13, 0, 1)]))
+}
+
+test "the key help lists f, on one line, wherever it works" {
+  (keys, help) = each(
+    ("", "tab unit  r ditto  f fill  m max  u undo  b broken  c carry  s declare  q quit"),
+    ("{usual_levels}3", "enter enter it  escape cancel  f fill  s declare  q quit"),
+    ("3", "enter enter it  escape cancel  s declare  q quit"),
+  )
+  var desk = at_example(keys)
+  expect desk.press("").lines()[23].trim() == help
 }
