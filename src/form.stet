@@ -3,7 +3,9 @@
 import ./balance
 import ./breach
 import ./cursor { Cursor, Move }
-import ./plan { Field, Filling, MachineGone, Plan, Refusal, Slot, differ_only_at }
+import ./plan {
+  Field, Filling, MachineGone, Plan, Refusal, Slot, differ_only_at, differ_only_below, is_filling,
+}
 import ./room
 import ./station { Station }
 
@@ -67,6 +69,28 @@ pub fn Form.finish_typing(edit self) -> Bool {
 // Enters whatever has been typed in the selected power, and copies that power into the later hours,
 // as one change. Returns none, with a complaint, if the field or what's typed in it is refused.
 pub fn Form.fill_down(edit self) -> Filling? {
+  // No earlier hour changes, and no other machine or service.
+  claim match old @cursor.field {
+    :power(from) => differ_only_below(old @plan, @plan, from)
+    else => result is none
+  }
+
+  claim @cursor == old @cursor
+  claim if result is none { @plan == old @plan }
+  claim if old @cursor.field is :power(from) and old @typed == "" {
+    result is some(filling) and is_filling(old @plan, @plan, from, filling)
+  }
+
+  claim if old @cursor.field is :power(from) and old @typed != "" and result is some(filling) {
+    any entered: Plan {
+      differ_only_at(old @plan, entered, :power(from))
+        and entered.get(:power(from)) == whole_number(old @typed)
+        and is_filling(entered, @plan, from, filling)
+    }
+  }
+
+  claim if @plan == old @plan { @history == old @history }
+
   :power(slot) = @cursor.field else {
     @complaint = "Only a power can be filled down."
     return none
@@ -83,6 +107,17 @@ pub fn Form.fill_down(edit self) -> Filling? {
   }
 
   filling
+}
+
+// Nothing calls this. It's here to prove that one undo takes back all that a fill changed,
+// including a number that it entered, and leaves the earlier changes to be undone as before.
+pub fn one_undo_reverses_a_fill(form: Form) -> Bool {
+  claim result
+
+  var edited = copy form
+  _ = edited.fill_down()
+  if edited.plan != form.plan { edited.apply(:undo) }
+  edited.plan == form.plan and edited.history == form.history
 }
 
 // Replaces every entry, as one change. The plan may be at a station that the old entries don't fit.

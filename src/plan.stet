@@ -160,6 +160,9 @@ pub type Filling = changed(hour_count: Size) | opposed(hour: Size)
 pub fn Plan.fill_down(edit self, from: Slot) -> Filling {
   require @has(:power(from))
 
+  claim is_filling(old self, self, from, result)
+  claim (result is :changed(count) and count > 0) == (self != old self)
+
   mw = @hours[from.hour][from.machine].power(from.service)
   for hour in from.hour + 1..@hours.size {
     if mw > 0 and @hours[hour][from.machine].opposes(from.service) { return :opposed(hour) }
@@ -173,6 +176,41 @@ pub fn Plan.fill_down(edit self, from: Slot) -> Filling {
   }
 
   :changed(hour_count)
+}
+
+// Either every later hour took the power, and those that changed were counted, or nothing changed
+// and the first hour that would have run the machine both ways was named.
+pub spec fn is_filling(plan: Plan, filled: Plan, from: Slot, filling: Filling) -> Bool {
+  mw = power_in(plan, from, from.hour)
+  match filling {
+    :changed(hour_count) => differ_only_below(plan, filled, from)
+      and (every hour in from.hour..plan.hours.size { power_in(filled, from, hour) == mw })
+      and hour_count == range_list(from.hour + 1, plan.hours.size)
+        .count(hour => power_in(plan, from, hour) != mw)
+    :opposed(first) => filled == plan
+      and from.hour < first < plan.hours.size
+      and every hour in from.hour + 1..=first {
+        runs_both_ways(plan, :power(Slot { ..from, hour }), mw) == (hour == first)
+      }
+  }
+}
+
+// The power of this slot's machine and service in any hour.
+spec fn power_in(plan: Plan, column: Slot, hour: Int) -> Int {
+  duties = plan.hours.get(hour) else return 0
+  duty = duties.get(column.machine) else return 0
+  duty.power(column.service)
+}
+
+// They may differ at this slot, and for its machine and service in later hours.
+pub spec fn differ_only_below(a: Plan, b: Plan, from: Slot) -> Bool {
+  a.station == b.station and a.hours.size == b.hours.size and every field: Field {
+    is_below = field is :power(slot)
+      and slot.hour >= from.hour
+      and slot.machine == from.machine
+      and slot.service == from.service
+    if a.has(field) and not is_below { a.get(field) == b.get(field) }
+  }
 }
 
 // The station has no machine of this name, though the plan has entries for one.
