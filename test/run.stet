@@ -101,6 +101,11 @@ fn plan_the_largest_numbers() {
     ("999999999\r-9999999\r0\r9999999\r", "Every promise can be kept"),
     ("\x1b[C9999\r{"r".repeat(23)}", "Can't keep 00:00: 9999 MW of generation on M0"),
 
+    // Each fill is one change to undo.
+    ("\x1b[5~\x1b[5~\x1b[5~\x1b[5~\r0f", "Filled 22 hours."),
+    ("\x1b[A9998f", "Can't keep 00:00: 9998 MW of generation on M0"),
+    ("uu", "Can't keep 00:00: 9999 MW of generation on M0"),
+
     // The inflow breaks a late hour, and the search goes back through every machine's fields.
     ("{"u".repeat(24)}780\r", "Can't keep 00:00: 780 MW of generation on M0"),
     ("bms", "Saved as"),
