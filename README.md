@@ -33,7 +33,7 @@ To try it, type `700000` Enter Enter `1400000` Enter Enter, and then → `150` E
      Can't keep 02:00: 150 MW of standby on Unit 1.
      With all standby called, the upper lake would be 6,000 m³ below its minimum.
      Unit 1, standby at 02:00: 0 to 141 MW fits.
-     tab machine  r repeat  m max  u undo  b broken  c carry  s declare  q quit
+     tab unit  r ditto  f fill  m max  u undo  b broken  c carry  s declare  q quit
 
 Now `m` cuts the standby to 141 MW, and `s` declares the day.
 
@@ -49,8 +49,9 @@ The lakes' columns are for the end of each hour, and `!` marks what's out of lim
 | Tab | Goes to the next machine |
 | Delete | Sets the field to 0 |
 | `r` | Repeats the hour above |
+| `f` | Copies the selected power, or the number being typed in it, into all of the day's later hours. Fill a 0 to end a block. If the machine is promised the other way in one of those hours, it names the first and fills none |
 | `m` | Enters the most that fits |
-| `u` | Undoes an entry, or all of a `c` |
+| `u` | Undoes an entry, or all of an `f` or a `c` |
 | `b` | Goes to the first broken promise |
 | `c` | Fills the whole form from the previous day's declaration, starting where that ends. It asks for a `y` first if the form has entries. Correct the levels and the open standby from the gauges afterwards |
 | `s` | Saves the declaration. It asks for a `y` first if the day has begun, or a different one would be replaced |
@@ -68,8 +69,10 @@ The proofs are against the water balance in [src/balance.stet](src/balance.stet)
 - Withdrawing just the promise that's blamed for a lake leaves it less far past its limit or reserve in that hour. If none is blamed, no cuts to the promises would mend that breach. Then, unless it's the reserve, the inflow does run toward that limit, and the open standby is only blamed if there is some.
 - In any day, even one that can't be kept, a change within a field's room takes no lake or machine further past a limit, counting the reserve with all standby called, and going on past either end would. A change outside the room never gives a day that can be kept.
 - The number beside a power is the change that `m` makes. It makes nothing worse, and one more would. Where `m` finds that nothing fits, no value of that field gives a day that can be kept, and the only number shown is `+0`, beside a field that's at 0.
-- Setting a field changes no other, and only undo and `c` change a field that isn't selected. After each edit, the plan has gone to be saved as the draft, or the failure is recorded, unless the day is blank and has never had a draft.
+- Setting a field changes no other, and only undo, `f` and `c` change a field that isn't selected. After each edit, the plan has gone to be saved as the draft, or the failure is recorded, unless the day is blank and has never had a draft.
 - With that same exception, the last check of the draft either reads the form's entries back, saves them, or records the failure.
+- Filling down changes no earlier hour, no other machine or service, and no field above the hours, and keeps the selection. In a power, unless a typed number is refused, it gives every later hour that power and counts those that changed, or else fills none and finds the first that would run the machine both ways.
+- One undo takes back all that a fill changed, including a number that it entered. A fill that changes nothing adds nothing to undo.
 - With no number being typed, declaring adjusts no entry. Unless it's told that it may replace, it only saves if its last read found no declaration, or this same one.
 - Unless it's told that the planner agrees, it only saves if the clock, as it read it on that key press, is before the day's start. It only asks about a day that can be kept, and its question counts the day as begun exactly if it has.
 - The text that's saved reads as JSON with the form's station name, date, limits, levels, inflows, open standby and reserve, and each hour's start, powers and volumes. Asking to declare ends with the "saved" notice exactly if that save succeeded.
@@ -79,7 +82,8 @@ The proofs are against the water balance in [src/balance.stet](src/balance.stet)
 The proofs cover calls that return. Indexes and arithmetic overflow are checked at run time.
 
 ## What's only tested
-- The keys, reading typed numbers and undo, that only `y` allows replacing or declaring a day that has begun, and that `s` does save a day that can be kept.
+- The keys, reading typed numbers, undoing an entry, that only `y` allows replacing or declaring a day that has begun, and that `s` does save a day that can be kept.
+- That `f` does take a sound number that's being typed, and is a slip in one above the hours.
 - That `c` does carry a sound declaration and refuses a damaged one, which machines it names as left out, and that one `u` undoes it.
 - That old drafts and declarations read as before, and that a declaration leaves out an open standby or a reserve of 0.
 - Putting the proved answers on the screen: the wording, the notices, which cell a number goes in, the digits of the room for the fields above the hours, and whether the day shows as declared.
@@ -88,4 +92,4 @@ The proofs cover calls that return. Indexes and arithmetic overflow are checked 
 - The calendar, which gives the date and the start of the day and of each hour.
 - Reading the station file, the declaration's JSON field names, the draft's contents, and which file each is saved in, including on a full disk and after a power cut.
 
-The verdict, the room, the table of hours and the whole declaration are also compared with a separate, plain model of the rules, [src/model.tests](src/model.tests), on drawn stations and days.
+The verdict, the room, the table of hours, filling down and the whole declaration are also compared with a separate, plain model of the rules, [src/model.tests](src/model.tests), on drawn stations and days.
