@@ -51,45 +51,63 @@ The lakes' columns are for the end of each hour, and `!` marks what's out of lim
 | `r` | Repeats the hour above |
 | `f` | Copies the selected power, or the number being typed in it, into all of the day's later hours. Fill a 0 to end a block. If the machine is promised the other way in one of those hours, it names the first and fills none |
 | `m` | Enters the most that fits |
-| `u` | Undoes an entry, or all of an `f` or a `c` |
+| `u` | Undoes an entry, or all of an `f` or a `c`. It can't go back past a change to the station file |
 | `b` | Goes to the first broken promise |
 | `c` | Fills the whole form from the previous day's declaration, starting where that ends. It asks for a `y` first if the form has entries. Correct the levels and the open standby from the gauges afterwards |
 | `s` | Saves the declaration. It asks for a `y` first if the day has begun, or a different one would be replaced |
 | `q` | Quits |
 
 ## What's proved
-The proofs are against the water balance in [src/balance.stet](src/balance.stet), which takes the inflow to be steady and as expected, and each machine to move a fixed volume per MWh.
+The proofs are against the water balance in [src/balance.stet](src/balance.stet). It takes the inflow to be steady and as expected, the schedule to run evenly through each hour, and each machine to move a fixed volume per MWh. They cover calls that return: indexes and arithmetic overflow are checked at run time.
 
-- A declaration is only saved if every machine is within its rating, both lakes are within their limits with all of the standby called and with none, and the day ends with its reserve. For any partial call of the open standby and the day's own, the lakes then also hold at every second, and the reserve at the end.
-- Those ratings and limits are the ones that were read on the key press that saves it. If the station has changed, each entry stays with its machine's name. The file isn't locked, so an edit in the instant between that read and the save is only noticed at the next read.
+### The water and the verdict
 - No machine pumps in an hour when it generates or is on standby.
 - Only inflow changes the two lakes' total, to the cubic metre.
-- The check passes every day that can be kept. Otherwise it finds the first broken limit in the order that NOTES.md gives, from the levels and the open standby through the hours to the reserve, and a lake's exact shortfall or excess.
-- If a promise in that hour adds to the breach, the one that's blamed and selected is the first that does and would still pass the limit if later machines withdrew that service. Otherwise it's the earlier promise whose withdrawal first makes up the shortfall or excess, in the order that NOTES.md gives.
-- Withdrawing just the promise that's blamed for a lake leaves it less far past its limit or reserve in that hour. If none is blamed, no cuts to the promises would mend that breach. Then, unless it's the reserve, the inflow does run toward that limit, and the open standby is only blamed if there is some.
-- In any day, even one that can't be kept, a change within a field's room takes no lake or machine further past a limit, counting the reserve with all standby called, and going on past either end would. A change outside the room never gives a day that can be kept.
-- The number beside a power is the change that `m` makes. It makes nothing worse, and one more would. Where `m` finds that nothing fits, no value of that field gives a day that can be kept, and the only number shown is `+0`, beside a field that's at 0.
-- Setting a field changes no other, and only undo, `f` and `c` change a field that isn't selected. After each edit, the plan has gone to be saved as the draft, or the failure is recorded, unless the day is blank and has never had a draft.
-- With that same exception, the last check of the draft either reads the form's entries back, saves them, or records the failure.
-- Filling down changes no earlier hour, no other machine or service, and no field above the hours, and keeps the selection. In a power, unless a typed number is refused, it gives every later hour that power and counts those that changed, or else fills none and finds the first that would run the machine both ways.
-- One undo takes back all that a fill changed, including a number that it entered. A fill that changes nothing adds nothing to undo.
-- With no number being typed, declaring adjusts no entry. Unless it's told that it may replace, it only saves if its last read found no declaration, or this same one.
-- Unless it's told that the planner agrees, it only saves if the clock, as it read it on that key press, is before the day's start. It only asks about a day that can be kept, and its question counts the day as begun exactly if it has.
-- The text that's saved reads as JSON with the form's station name, date, limits, levels, inflows, open standby and reserve, and each hour's start, powers and volumes. Asking to declare ends with the "saved" notice exactly if that save succeeded.
-- A day that's reported as carried over starts with exactly the lowest and highest volumes, in both lakes, of the last hour in the declaration that was read on that key press, which is dated the day before. It has that declaration's inflows and reserve, and its powers by machine name and first matching clock hour, or else 0. Reading the clock hour from a time is only tested.
-- Otherwise carrying over changes no entry. Unless it's told that it may replace, it only fills a blank form.
+- The check passes a day exactly if it can be kept. That means that every machine is within its rating, both lakes are within their limits with all of the standby called and with none, and the day ends with its reserve.
+- In such a day, whatever part of the standby or the open standby is called, the lakes hold at every second, and the reserve holds at the end.
+- In any other day, the check finds the first broken limit, and exactly how far a lake is past it. NOTES.md gives the order.
+- The promise that's blamed, and that `b` selects, is the one that the rules in NOTES.md pick. It's in the broken hour if any there adds to the breach, and otherwise in an earlier one.
+- If a promise is blamed for a lake, withdrawing it brings the lake closer to its limit or reserve in the broken hour, though that may not be enough.
+- If no promise is blamed, no cuts to the promises would mend that breach. If an hour passes a lake's minimum or maximum that way, the inflow does run toward that limit. The open standby is only blamed if there is some.
 
-The proofs cover calls that return. Indexes and arithmetic overflow are checked at run time.
+### The room
+These hold even in a day that can't be kept.
+- A change within a field's room takes no lake or machine further past a limit, or further below the reserve. Going on past either end of the room would.
+- A change outside the room never gives a day that can be kept.
+- The number beside a power is the change that `m` makes. It makes nothing worse, and one more would.
+- Where `m` finds that nothing fits, no value of that field gives a day that can be kept. No number is shown there, except `+0` beside a field that's at 0.
+
+### Editing
+- Only `u`, `f` and `c` change a field that isn't selected. If the station changes, each entry stays with its machine's name.
+- Filling down changes no earlier hour, no other machine or service, and no field above the hours, and it keeps the selection.
+- Unless a typed number is refused, a fill gives every later hour the selected power, and counts those that changed. If that would run the machine both ways, it fills none, and finds the first such hour.
+- One undo takes back all that a fill changed, including a number that it entered, as long as the form hasn't taken up a changed station in between. A fill that changes nothing adds nothing to undo.
+- After each edit, the draft is saved or the failure is recorded. The last check of the draft reads the form's entries back, or else does the same. Both leave out a blank day that has never had a draft.
+
+### Declaring
+- A declaration is only saved for a day that can be kept, by the station file as it was read on that key press. It stays in place if the entries or the station change afterwards.
+- Without your consent, a declaration is only saved if the day hasn't begun, and no different one was found. Neither that file nor the station's is locked, so a change in the instant between reading and saving is missed.
+- The form only asks for consent about a day that can be kept, and counts the day as begun exactly if it has, by the clock at that key press.
+- With no number being typed, declaring changes no entry.
+- The saved text is JSON with the form's station name, date, limits, levels, inflows, open standby and reserve, and each hour's start, powers and volumes.
+- The form reports a declaration as saved exactly if the save succeeded.
+
+### Carrying over
+- A day that's reported as carried over starts with exactly the lowest and highest volumes, in both lakes, with which the previous day's declaration ends. It has that declaration's inflows and reserve too.
+- Each power is the declaration's for the same machine name and clock hour, or 0 if it has none. An hour that it has twice gives its first.
+- Both of those go by the declaration as it was read on that key press, and take it on trust. Nothing checks that it's up to date, that it's for this station, or that its volumes follow from its powers.
+- If a day isn't reported as carried over, no entry has changed. Without your consent, only a blank form is filled.
 
 ## What's only tested
-- The keys, reading typed numbers, undoing an entry, that only `y` allows replacing or declaring a day that has begun, and that `s` does save a day that can be kept.
+- The keys, reading typed numbers, undoing an entry, and that `s` does save a day that can be kept.
+- That only a `y` gives your consent, and telling whether a form is blank.
 - That `f` does take a sound number that's being typed, and is a slip in one above the hours.
 - That `c` does carry a sound declaration and refuses a damaged one, which machines it names as left out, and that one `u` undoes it.
 - That old drafts and declarations read as before, and that a declaration leaves out an open standby or a reserve of 0.
 - Putting the proved answers on the screen: the wording, the notices, which cell a number goes in, the digits of the room for the fields above the hours, and whether the day shows as declared.
 - Noticing, between key presses, that the station or the declaration has changed.
 - That the last check of the draft is made however the form ends, that a failure prints the draft and exits with 1, and that a day with no entries gets no draft.
-- The calendar, which gives the date and the start of the day and of each hour.
+- The calendar, which gives the date and the start of the day and of each hour, and reading the clock hour from a time.
 - Reading the station file, the declaration's JSON field names, the draft's contents, and which file each is saved in, including on a full disk and after a power cut.
 
 The verdict, the room, the table of hours, filling down and the whole declaration are also compared with a separate, plain model of the rules, [src/model.tests](src/model.tests), on drawn stations and days.
