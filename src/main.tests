@@ -111,10 +111,36 @@ test "a column holds what was typed, however fast the keys come and however they
   })
 }
 
-test "Ctrl-C isn't a success" with scenarios {
+test "Ctrl-L, Ctrl-Z and resizing leave a number alone" with scenarios {
+  key = each("\x0c", "\x1a", "")
   at_station(() => {
     process = open_form()
-    process.type_text("\x03")
+    press(process, "700000\r\r1400000\r\r3", " = 3:")
+    if key == "" { process.resize(100, 30) } else { process.type_text(key) }
+    scenarios.wait(1s)
+    if key == "\x1a" { process.signal(:cont) }
+    process.type_text("4\r")
+    quit(process)
+    expect read_file(draft_file) == draft.encode(plan_that_pumps(34))
+  })
+}
+
+test "the terminal is never asked to report the mouse" with scenarios {
+  at_station(() => {
+    process = open_form()
+    press(process, "{readings}\x0c", "Every promise can be kept")
+    quit(process)
+    for mode in [9, 1000, 1002, 1003, 1006] {
+      expect not process.terminal_output().contains("\x1b[?{mode}h")
+    }
+  })
+}
+
+test "Ctrl-C isn't a success" with scenarios {
+  typed = each("", "3")
+  at_station(() => {
+    process = open_form()
+    process.type_text("{typed}\x03")
     expect process.wait_for_exit(5s) == 130
   })
 }

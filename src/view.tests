@@ -934,3 +934,26 @@ test "the key help lists f, on one line, wherever it works" {
   var desk = at_example(keys)
   expect desk.press("").lines()[23].trim() == help
 }
+
+const shift_tab = "\x1b[Z"
+const f2 = "\x1bOQ"
+
+test "Shift-Tab enters the number and goes to the previous machine, or round to the last" {
+  var desk = at_example("{usual_levels}{each("\t", shift_tab)}1{shift_tab}2\r")
+  desk.expect_plan(example_plan([(1, :pump, 1, 0, 1), (0, :pump, 2, 0, 1)]))
+}
+
+test "a key that the form doesn't use is a slip that shows, until it's removed" {
+  var desk = at_example(usual_levels)
+  expect desk.press("3{each("\x15", f2)}4").contains("pumping at 00:00 = 3?4:")
+  expect desk.press("\r").contains(`"3?4" isn't a whole number.`)
+  desk.expect_plan(example_plan())
+  _ = desk.press("\x7f\x7f4\r")
+  desk.expect_plan(example_plan([(0, :pump, 34, 0, 1)]))
+}
+
+test "with no number being typed, a key that the form doesn't use does nothing" {
+  var desk = at_example(standby_block)
+  before = desk.press("")
+  expect desk.press(f2) == before
+}
