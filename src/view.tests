@@ -957,3 +957,28 @@ test "with no number being typed, a key that the form doesn't use does nothing" 
   before = desk.press("")
   expect desk.press(f2) == before
 }
+
+// What a terminal can send for a key that isn't text, whether or not the key has a name.
+fn special_keys(modifiers: Int) -> List<Text> {
+  var keys = List.filled_by(32, code => "{Char(u8(code))}")
+  for number in 1..=34 { keys.push("\x1b[{number};{modifiers}~") }
+  for letter in "ABCDEFGHPQRSZ".chars {
+    keys.extend(["\x1b[{letter}", "\x1bO{letter}", "\x1b[1;{modifiers}{letter}"])
+  }
+
+  keys
+}
+
+test "any key but Ctrl-C, Ctrl-L and Ctrl-Z ends a number, or is a slip that Backspace removes" {
+  var desk = at_example(each("", "{page_down}"))
+  for key in special_keys(each(1, 2, 5, 8)) {
+    if key is "\x03" | "\x0c" | "\x1a" { continue }
+    screen = desk.press("3{key}")
+    if desk.app.form.is_typing() {
+      expect screen.contains(" = 3?:")
+      expect desk.press("\x7f").contains(" = 3:")
+    }
+
+    _ = desk.press("\x7fu")
+  }
+}
