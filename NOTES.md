@@ -14,6 +14,7 @@
 8. A day that's just been carried over starts with exactly the lowest and highest volumes with which the previous declaration ends, in both lakes.
 9. `f` changes no earlier hour, no other machine and no other service.
 10. One `u` undoes all that one `f` changed, including a number that it entered.
+11. Digits on either side of a key that the form doesn't use never become one number unless I remove the slip.
 
 ## Other rules
 - Water is in whole m³, and power in whole MW. A volume is at most 999,999,999 m³, a power 9,999 MW, an inflow ±9,999,999 m³/h, and a machine moves 1 to 999,999 m³ per MWh.
@@ -35,6 +36,8 @@
 - A volume that's so far out that its digits don't fit the screen shows as `!too high` or `!too low`.
 - A number may have a sign, and commas between its thousands. One with anything else in it, such as 12.5 or 12,5, is refused. It's always the field's new value, so `+40` enters 40 and doesn't add it.
 - Ctrl-H is Backspace, and Ctrl-J is Enter unless it comes straight after one, as in CR LF. Alt with a letter counts as Esc and then that letter.
+- A key that the form doesn't use puts a `?` in a number that's being typed, and otherwise does nothing. Ctrl-L, Ctrl-Z and resizing leave the number alone. The mouse is left to the terminal.
+- Tab and Shift-Tab go round the machines. Above the hours, they go forward and back through the fields.
 - `s` and `q` first enter a number that's being typed, and do nothing more if it's refused. Ctrl-C and signals drop it.
 - `f` copies the selected power, even a 0, over the same machine's and service's in every later hour, and says how many of those it changed. Nothing is cut to fit, the levels needn't be in, and the selection stays. An `f` that changes nothing leaves nothing to undo.
 - In a power, `f` first enters a number that's being typed, and does nothing more if it's refused. Above the hours it's refused, or is a slip, like `m`, while a number is being typed.

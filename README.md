@@ -44,9 +44,9 @@ The lakes' columns are for the end of each hour, and `!` marks what's out of lim
 
 | Key | What it does |
 |-|-|
-| A number, then Enter or any move | Fills the field. Backspace corrects it, and Esc cancels |
+| A number, then Enter or any move | Fills the field. Backspace corrects it, and Esc cancels. A key that the form doesn't use leaves a `?` in it, which has to be removed |
 | Arrows, Page Up, Page Down, Home, End | Move |
-| Tab | Goes to the next machine |
+| Tab, Shift-Tab | Go to the next machine, or the previous one |
 | Delete | Sets the field to 0 |
 | `r` | Repeats the hour above |
 | `f` | Copies the selected power, or the number being typed in it, into all of the day's later hours. Fill a 0 to end a block. If the machine is promised the other way in one of those hours, it names the first and fills none |
@@ -99,7 +99,7 @@ These hold even in a day that can't be kept.
 - If a day isn't reported as carried over, no entry has changed. Without your consent, only a blank form is filled.
 
 ## What's only tested
-- The keys, reading typed numbers, undoing an entry, and that `s` does save a day that can be kept.
+- The keys, including that an unused one is a slip, reading typed numbers, undoing an entry, and that `s` does save a day that can be kept.
 - That only a `y` gives your consent, and telling whether a form is blank.
 - That `f` does take a sound number that's being typed, and is a slip in one above the hours.
 - That `c` does carry a sound declaration and refuses a damaged one, which machines it names as left out, and that one `u` undoes it.

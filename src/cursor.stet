@@ -11,6 +11,7 @@ pub type Move =
   | right
   | onward
   | next_machine
+  | previous_machine
   | page_up
   | page_down
   | top
@@ -46,12 +47,12 @@ pub fn Cursor.on_machine(self, machine: Size) -> Cursor {
 fn Cursor.from_readings(self, move: Move) -> Field {
   match (@field, move) {
     (:level(lake), :right | :onward | :next_machine) => :inflow(lake)
-    (:inflow(lake), :left) => :level(lake)
+    (:inflow(lake), :left | :previous_machine) => :level(lake)
     (:level(_), :up) => :level(:upper)
-    (:inflow(_), :up) => :inflow(:upper)
+    (:inflow(_), :up) | (:level(:lower), :previous_machine) => :inflow(:upper)
     (:level(:upper), :down) | (:inflow(:upper), :onward | :next_machine) => :level(:lower)
-    (:inflow(:upper), :down) => :inflow(:lower)
-    (:level(:lower) | :inflow(:lower), :down) | (:reserve, :up) => :open_standby
+    (:inflow(:upper), :down) | (:open_standby, :previous_machine) => :inflow(:lower)
+    (:level(:lower) | :inflow(:lower), :down) | (:reserve, :up | :previous_machine) => :open_standby
     (:open_standby, :up) => :level(:lower)
     (:open_standby, :down | :onward | :next_machine) => :reserve
     (_, :down | :onward | :next_machine | :page_down) => @in_hour(0)
@@ -71,6 +72,8 @@ fn Cursor.within_grid(self, move: Move, plan: Plan) -> Field {
     :left => @in_column(max(column - 1, 0))
     :right => @in_column(min(column + 1, machine_count * Service.all.size - 1))
     :next_machine => :power(Slot { ..@slot, machine: (@slot.machine + 1) % machine_count })
+    :previous_machine =>
+      :power(Slot { ..@slot, machine: (@slot.machine - 1).floor_mod(machine_count) })
     :top | :bottom => @field
   }
 }

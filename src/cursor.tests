@@ -1,4 +1,5 @@
 import ./samples { anna, berta, plan_with }
+import ./station { Machine }
 
 fn field_after(moves: [Move]) -> Field {
   plan = plan_with([])
@@ -16,6 +17,25 @@ test "left and right cross from one machine to the next" {
   expect field_after([:bottom, :right, :right, :right]) == berta(23, :pump)
   expect field_after([:bottom, :next_machine, :left, :page_up]) == anna(17, :standby)
   expect field_after([:bottom, :right, :next_machine, :next_machine]) == anna(23, :generate)
+}
+
+test "going to the previous machine retraces going to the next" {
+  var station = samples.small_station()
+  station.machines.push(Machine { ..station.machines[0], name: "Clara" })
+  plan = Plan.blank(station, 24)
+  start = each(
+    Field.level(:upper),
+    :inflow(:upper),
+    :level(:lower),
+    :open_standby,
+    anna(5, :standby),
+    :power(Slot { hour: 0, machine: 2, service: :pump }),
+  )
+  var cursor = Cursor {}
+  cursor.select(start)
+  cursor.move(:next_machine, plan)
+  cursor.move(:previous_machine, plan)
+  expect cursor.field == start
 }
 
 test "the column is kept during a visit to the readings" {

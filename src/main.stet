@@ -36,8 +36,8 @@ const time_to_stop = 5s
 // Takes over the terminal, runs the view until it ends, makes sure of the draft, and then puts the
 // terminal back. Also returns the signal that stopped it, if one did.
 fn run_on_screen(edit app: App) -> (ui.Ending, unix.SignalKind?) {
-  // Otherwise an Esc that arrives together with the next key would be read as Alt, and not cancel.
-  options = ui.Options { uses_alt: false }
+  // With Alt, an Esc that arrives together with the next key would be read as that, and not cancel.
+  options = ui.Options { uses_mouse: false, uses_alt: false }
   terminal.full_screen(time_to_stop, screen => with ScreenIo = screen.io() {
     ending = ui.run(edit app, options, (edit draft, edit provider) => with ui.View = edit provider {
       view.show(edit draft)

@@ -13,6 +13,9 @@ import ./wording
 const success = Style { color: :green, bold: true }
 const caution = Style { color: :yellow, bold: true }
 
+// What a key that the form doesn't use leaves in a number.
+const slip = "?"
+
 pub fn show(edit app: App) {
   skip_lf_after_cr()
   if ui.every("refresh", 1s) { app.refresh() }
@@ -186,12 +189,12 @@ fn handle_keys(edit app: App) {
   if ui.is_pressed(:char('q'), help: "quit") and app.finish_typing() { ui.quit() }
 
   ui.on_event(event => {
-    app.apply(editing_action(event) else return false)
+    app.apply(editing_action(event, app.form.is_typing()) else return false)
     true
   })
 }
 
-fn editing_action(event: tui.Event) -> Action? {
+fn editing_action(event: tui.Event, is_typing: Bool) -> Action? {
   match event {
     :key(:char(char), :plain) => :type_text("{char}")
     :paste(text) => :type_text(text.trim())
@@ -201,6 +204,7 @@ fn editing_action(event: tui.Event) -> Action? {
     :key(:delete, _) => :clear
     :key(:escape, _) => :cancel
     :key(:tab, :plain) => :move(:next_machine)
+    :key(:tab, :shift) => :move(:previous_machine)
     :key(:up, _) => :move(:up)
     :key(:down, _) => :move(:down)
     :key(:left, _) => :move(:left)
@@ -209,6 +213,11 @@ fn editing_action(event: tui.Event) -> Action? {
     :key(:page_down, _) => :move(:page_down)
     :key(:home, _) => :move(:top)
     :key(:end, _) => :move(:bottom)
-    else => none
+    // These are left to term_ui, which quits, redraws or suspends.
+    :key(:char('c' | 'l' | 'z'), :ctrl) => none
+    // A key that has no name, or that reads as a terminal's answer, mustn't join two numbers
+    // either.
+    :key(_, _) | :unknown(_) | :answer(_, _) => if is_typing { :type_text(slip) } else { none }
+    :mouse(_) | :focus_gained | :focus_lost => none
   }
 }
