@@ -982,3 +982,47 @@ test "any key but Ctrl-C, Ctrl-L and Ctrl-Z ends a number, or is a slip that Bac
     _ = desk.press("\x7fu")
   }
 }
+
+const first_of_february = "toy/declarations/2027-02-01.json"
+
+// Opens this day at the example station, and types these keys.
+fn example_on(date: Str, keys: Str) -> Desk {
+  Fs.files["toy/station.json"] = copy example_station.bytes
+  var desk = Desk.on(date)
+  _ = desk.press(keys)
+  desk
+}
+
+test "c refuses a declaration that has lost an hour, or has one twice" {
+  _ = example_on("2027-02-01", "{usual_levels}{right}{right}10fs")
+  var saved = declaration.decode(Fs.files[first_of_february])
+  match each(0..4) {
+    0 => saved.hours.remove_range(10, 14)
+    1 => saved.hours.remove_range(0, 1)
+    2 => saved.hours.remove_range(0, 23)
+    else => saved.hours.insert(10, saved.hours[10])
+  }
+
+  Fs.files[first_of_february] = json.encode(saved).into_bytes()
+  var desk = example_on("2027-02-02", each("", "800000\r"))
+  (before, files) = (copy desk.app.form.plan, copy Fs.files)
+  screen = desk.press("c")
+  expect screen.contains("Can't carry over: declarations/2027-02-01.json is damaged")
+  expect not screen.contains(replacing_entries)
+    and desk.app.form.plan == before
+    and Fs.files == files
+}
+
+test "c names the hour that the day before skipped" {
+  _ = example_on("2027-03-27", "{usual_levels}s")
+  var short = example_on("2027-03-28", "c")
+  expect short.press("").contains("Carried over") and not short.press("").contains("It had no")
+  _ = short.press("{page_down}{right}{right}5fs")
+
+  var next = example_on("2027-03-29", "c")
+  expect next.press("").contains(" Carried over from Sun 28 Mar 2027.")
+  expect next.press("").contains(" It had no 02:00, so that hour is 0.")
+  expect next.app.form.plan.open_standby == 78_200
+  expect next.app.form.plan.hours.map(duties => Int(duties[0].standby))
+    == [5, 5, 0] + List.filled(21, 5)
+}
