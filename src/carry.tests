@@ -93,6 +93,32 @@ test "a declaration that isn't for the whole of the day before is damaged" {
   expect damage_after((edit saved) => saved.hours[0].start = start) == :wrong_hours
 }
 
+test "whatever the clocks do, a declaration is damaged if any hours are lost or repeated" {
+  (declared_in, date, carried_in) = each(
+    ("Europe/Zurich", "2027-02-01", "Europe/Zurich"),
+    ("Europe/Zurich", "2027-03-28", "Europe/Zurich"),
+    ("Europe/Zurich", "2027-10-31", "Europe/Zurich"),
+    ("Europe/Zurich", "2027-03-28", "Africa/Lagos"),
+    ("Europe/Zurich", "2027-10-31", "Asia/Kathmandu"),
+    ("America/Santiago", "2027-04-03", "America/Santiago"),
+    ("America/Santiago", "2027-09-05", "America/Santiago"),
+    ("America/Nuuk", "2027-03-27", "America/Nuuk"),
+    ("Atlantic/Azores", "2027-10-31", "Atlantic/Azores"),  // This has 00:00 twice.
+  )
+  (before, day) = (day_in(declared_in, date), day_in(carried_in, date, 1))
+  sound = declared(plan_with([], before.hours.size), before)
+  _ = carry_over(sound, small_station(), day)
+
+  // The hours run up to `stop`, and go on from `resume`.
+  for stop in 0..=sound.hours.size {
+    for resume in 0..=sound.hours.size {
+      if resume == stop { continue }
+      spliced = Declaration { ..sound, hours: sound.hours[..stop] + sound.hours[resume..] }
+      expect carry_over(spliced, small_station(), day) fails Damage.wrong_hours
+    }
+  }
+}
+
 test "a declaration that no machine could follow is damaged" {
   expect damage_after((edit saved) => saved.hours[3].machines[0].pump_mw = 1) == :both_directions
   expect damage_after((edit saved) => saved.hours[3].machines[1].name = "Anna") == :repeated_machine
