@@ -45,10 +45,10 @@
 - The key help takes one line at 80 columns.
 - The next day and its hours go by the station's time zone, so a day may have 23 or 25 hours. The date is fixed when the form opens, and `--date` may name a past one.
 - `c` fills the whole form from the previous day's declaration, as read at that key press. The levels are its final volumes with no standby called, the open standby is the gap between its upper lake's final highest and lowest, and the inflows and the reserve are copied. Nothing is cut to fit.
-- Powers are carried by machine name and clock hour. A machine or an hour that the declaration lacks gets 0. An hour that it has twice gives its first, and one that the new day has twice is filled twice. A machine that has gone is left out, and named if it had any power.
+- Powers are carried by machine name and clock hour. A machine that the declaration lacks gets 0. So does an hour that its day didn't have, which is named, even if no power was carried. An hour that its day had twice gives its first, and one that the new day has twice is filled twice. A machine that has gone is left out, and named if it had any power.
 - If the form has entries, `c` asks for a `y` first, and reads the declaration again at the `y`. One `u` undoes it all. If the declaration is missing, unreadable or damaged, the form says so, asks nothing and changes nothing. While a number is being typed, `c` is a slip, like `m`.
 - For that question, a form whose entries have all been undone has none.
-- A declaration is damaged if it isn't JSON with just a declaration's fields, is for another date, or has hours that don't run in order to that day's end. So is one with a machine twice or both ways in an hour, or with final volumes that are out of range, reversed, or a different distance apart in the two lakes. Its station's name and limits needn't be the present ones.
+- A declaration is damaged if it isn't JSON with just a declaration's fields, is for another date, or doesn't have each of that day's hours exactly once, in order. If it's from before a change of the station's time zone, they have to run from 00:00 to 23:00, an hour apart. It's also damaged with a machine twice or both ways in an hour, or with final volumes that are out of range, reversed, or a different distance apart in the two lakes. Its station's name and limits needn't be the present ones.
 - `c` goes by the machines in the station file at that key press. If the file can't be read or has another time zone, it goes by those on the form.
 - The open standby and the reserve lie between the lower lake and the first hour. Enter from the lower inflow skips them, and `m` is refused in them, as in a level.
 - The declaration is JSON. It has `open_standby_m3` and `reserve_m3` only when they aren't 0, and a draft or a declaration without them reads as 0.

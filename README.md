@@ -94,7 +94,7 @@ These hold even in a day that can't be kept.
 
 ### Carrying over
 - A day that's reported as carried over starts with exactly the lowest and highest volumes, in both lakes, with which the previous day's declaration ends. It has that declaration's inflows and reserve too.
-- Each power is the declaration's for the same machine name and clock hour, or 0 if it has none. An hour that it has twice gives its first.
+- Each power is the declaration's for the same machine name and clock hour, or 0 if it has none. An hour that it has twice gives its first, and one that it lacks is listed for the form to name.
 - Both of those go by the declaration as it was read on that key press, and take it on trust. Nothing checks that it's up to date, that it's for this station, or that its volumes follow from its powers.
 - If a day isn't reported as carried over, no entry has changed. Without your consent, only a blank form is filled.
 

@@ -6,7 +6,7 @@ import time { Date }
 import tzdata
 import ./balance
 import ./breach
-import ./carry { Carried }
+import ./carry { Carried, Gaps }
 import ./day { Day }
 import ./declaration
 import ./folder { Folder }
@@ -35,7 +35,7 @@ pub type Notice =
   | refused
   | question(Concerns)
   | failed(Text)
-  | carried(from: Date, left_out: List<Text>)
+  | carried(from: Date, gaps: Gaps)
   | carry_question(from: Date)
   | carry_failed(Text)
   | filling(Filling)
@@ -262,7 +262,7 @@ pub fn App.carry_over(edit self, may_replace: Bool = false) {
 
   @form.fill(carried.plan)
   @save_draft()
-  @notice = :carried(from, carried.left_out)
+  @notice = :carried(from, carried.gaps)
 }
 
 fn App.read_previous_day(self) -> (Date, Carried) {

@@ -11,7 +11,7 @@ part carry_proof
 // The ways in which a declaration that reads as JSON can still be of no use.
 pub table Damage     | reason: LogLine {
   wrong_date         | "it's for another date"
-  wrong_hours        | "its hours don't run in order to the end of that day"
+  wrong_hours        | "it doesn't have each of that day's hours once, in order"
   repeated_machine   | "it has a machine twice in the same hour"
   both_directions    | "it has a machine pumping and generating in the same hour"
   impossible_volumes | "its final volumes don't add up"
@@ -21,12 +21,27 @@ Damage is Shown {
   fn text(self) -> LogLine { @reason }
 }
 
-// `left_out` names the machines that had power, and have gone from the station.
-pub data Carried { plan: Plan, left_out: List<Text> }
+pub data Carried { plan: Plan, gaps: Gaps }
+
+// What couldn't be carried over, which the planner has to be told.
+pub data Gaps {
+  // The machines that had power, and have gone from the station.
+  machines: List<Text>,
+  // The labels of the hours that the day before didn't have.
+  hours: List<Text>,
+}
 
 pub fn carry_over(previous: Declaration, station: Station, day: Day) -> Carried {
   claim if succeeds {
     result.plan.station == station and follows(result.plan, previous, day)
+  }
+
+  // Each hour either has one to take its powers from, or is named.
+  claim if succeeds {
+    every hour in day.hours {
+      result.gaps.hours.has(hour.label)
+        or any source in previous.hours { clock_hour(source.start) == clock_hour(hour.start) }
+    }
   }
 
   check_times(previous, day)
@@ -48,7 +63,8 @@ pub fn carry_over(previous: Declaration, station: Station, day: Day) -> Carried 
 
   hours = day.hours.map(hour => duties_at(clock_hour(hour.start), previous, station))
   plan = Plan.new(station, readings, gap, previous.reserve_m3, hours)
-  Carried { plan, left_out: machines_left_out(previous, station) }
+  gaps = Gaps { machines: machines_left_out(previous, station), hours: new_hours(previous, day) }
+  Carried { plan, gaps }
 }
 
 // The "17" of 2027-01-09T17:00:00+01:00.
@@ -57,16 +73,27 @@ fn clock_hour(start: Str) -> Str { start.first_bytes(13).last_bytes(2) }
 fn check_times(previous: Declaration, day: Day) {
   if previous.date.plus_days(1) != day.date { fail Damage.wrong_date }
 
-  var starts = List<Moment>()
-  for hour in previous.hours {
-    if not hour.start.starts_with("{previous.date}T") { fail Damage.wrong_hours }
-    starts.push(time.parse(hour.start) else fail Damage.wrong_hours)
+  starts = previous.hours.map(hour => hour.start)
+  (some(first), some(last)) = (starts.first(), starts.last()) else fail Damage.wrong_hours
+
+  // Only the time zone can tell whether the clocks skipped or repeated the first or the last hour.
+  expected = (day.previous_hours else []).map(hour => hour.start)
+  is_in_same_zone = expected.has(first) and expected.has(last)
+  is_whole = if is_in_same_zone { starts == expected } else { runs_all_day(starts, previous.date) }
+  if not is_whole { fail Damage.wrong_hours }
+}
+
+// Returns whether these run from 00:00 to 23:00, an hour apart, in whichever time zone.
+fn runs_all_day(starts: [Text], date: time.Date) -> Bool {
+  var due: Moment? = none
+  for start in starts {
+    moment = time.parse(start) else return false
+    if not start.starts_with("{date}T") or (due is not none and due != moment) { return false }
+    due = moment + 1h
   }
 
-  // The clocks may skip 23:00, and the two days don't meet if the station's time zone has changed.
-  reaches_midnight = starts.last() == day.start - 1h
-    or (previous.hours.last() is some(end) and clock_hour(end.start) == "23")
-  if not (starts.is_sorted() and reaches_midnight) { fail Damage.wrong_hours }
+  clock_hours = starts.map(start => clock_hour(start))
+  clock_hours.first() == "00" and clock_hours.last() == "23"
 }
 
 fn check_duties(hour: DeclaredHour) {
@@ -100,4 +127,12 @@ fn machines_left_out(previous: Declaration, station: Station) -> List<Text> {
   }
 
   in_use.keys().filter(name => station.find_machine(name) is none)
+}
+
+fn new_hours(previous: Declaration, day: Day) -> List<Text> {
+  day.hours
+    .filter(
+      hour => previous.hours.all(source => clock_hour(source.start) != clock_hour(hour.start))
+    )
+    .map(hour => hour.label)
 }

@@ -13,7 +13,7 @@ test "a day starts as the one before it ends, with the same inflows, reserve and
   seed: u64,
 ) {
   before = model.lengthened(model.drawn_tight_reserves(seed, 1)[0], 24, repeats: false)
-  Carried { plan, left_out } = carry_over(declared(before, eve()), before.station, winter_day())
+  Carried { plan, gaps } = carry_over(declared(before, eve()), before.station, winter_day())
   for lake in Lake.all {
     for is_called in [false, true] {
       expect model.volume(plan, lake, is_called, 0) == model.volume(before, lake, is_called, 24)
@@ -22,7 +22,8 @@ test "a day starts as the one before it ends, with the same inflows, reserve and
     expect plan.readings.at(lake).inflow == before.readings.at(lake).inflow
   }
 
-  expect plan.reserve == before.reserve and plan.hours == before.hours and left_out.is_empty()
+  expect plan.reserve == before.reserve and plan.hours == before.hours
+  expect gaps.machines.is_empty() and gaps.hours.is_empty()
 }
 
 test "powers go by name and aren't cut, and a machine that has gone is named if it had any" {
@@ -35,7 +36,7 @@ test "powers go by name and aren't cut, and a machine that has gone is named if 
 
   carried = carry_over(declared(before, eve()), changed, winter_day())
   expect carried.plan.hours == plan_with([(berta(5, :pump), 9)]).moved_to(changed).hours
-  expect carried.left_out == List<Text>.filled(mw, "Anna")
+  expect carried.gaps.machines == List<Text>.filled(mw, "Anna")
 }
 
 // Each hour pumps one more MW than the last, so that a carried power shows where it came from.

@@ -9,7 +9,13 @@ pub data Hour {
   start: Text,
 }
 
-pub data Day { date: Date, start: Moment, hours: List<Hour> }
+pub data Day {
+  date: Date,
+  start: Moment,
+  hours: List<Hour>,
+  // Those of the day before, if that can be divided into hours.
+  previous_hours: List<Hour>?,
+}
 
 pub fn tomorrow(now: Moment, time_zone: Zone) -> Date {
   time_zone.to_local(now).date.plus_days(1) else panic("the clock is past the end of the calendar")
@@ -17,15 +23,20 @@ pub fn tomorrow(now: Moment, time_zone: Zone) -> Date {
 
 // Returns none if the day doesn't divide into whole hours, or is the calendar's last.
 pub fn Day.of(date: Date, time_zone: Zone) -> Day? {
+  hours = try hours_of(date, time_zone)
+  previous_hours = if date.plus_days(-1) is some(eve) { hours_of(eve, time_zone) } else { none }
+  Day { date, start: time_zone.start_of_day(date), hours, previous_hours }
+}
+
+fn hours_of(date: Date, time_zone: Zone) -> List<Hour>? {
   end = time_zone.start_of_day(try date.plus_days(1))
-  start = time_zone.start_of_day(date)
-  var next = start, hours = List<Hour>()
+  var next = time_zone.start_of_day(date), hours = List<Hour>()
   while next < end {
     hours.push(hour_from(next, time_zone))
     next += 1h
   }
 
-  if next == end and not hours.is_empty() { Day { date, start, hours } } else { none }
+  if next == end and not hours.is_empty() { hours } else { none }
 }
 
 fn hour_from(start: Moment, time_zone: Zone) -> Hour {

@@ -4,6 +4,7 @@ import extra/term_ui as ui
 import extra/tui { Style }
 import ./app { App, Concerns }
 import ./breach { Breach }
+import ./carry { Gaps }
 import ./day { Day, date_title }
 import ./form { Action }
 import ./plan { Filling }
@@ -117,17 +118,22 @@ fn show_status(app: App) {
     some(:saved) => ui.text("Saved as declarations/{app.day.date}.json.", style: success)
     some(:refused) => ui.text("Nothing was declared. Mend this first.", style: sheet.alarm)
     some(:failed(why)) => ui.text("Can't save the declaration: {why}", style: sheet.alarm)
-    some(:carried(from, left_out)) => show_carried(from, left_out)
+    some(:carried(from, gaps)) => show_carried(from, gaps)
     some(:carry_failed(why)) => ui.text("Can't carry over: {why}", style: sheet.alarm)
     some(:filling(filling)) => show_filling(filling, app.day)
     some(:question(_) | :carry_question(_)) | none => show_selected_field(app)
   }
 }
 
-fn show_carried(from: Date, left_out: [Text]) {
+fn show_carried(from: Date, gaps: Gaps) {
   ui.text("Carried over from {date_title(from)}.", style: success)
-  if not left_out.is_empty() {
-    ui.text("Gone from the station, so left out: {left_out.join(", ")}.", style: caution)
+  if not gaps.machines.is_empty() {
+    ui.text("Gone from the station, so left out: {gaps.machines.join(", ")}.", style: caution)
+  }
+
+  if not gaps.hours.is_empty() {
+    subject = if gaps.hours.size == 1 { "that hour is" } else { "those hours are" }
+    ui.text("It had no {gaps.hours.join(" or ")}, so {subject} 0.", style: caution)
   }
 }
 
