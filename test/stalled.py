@@ -47,6 +47,24 @@ def flood(terminal):
         time.sleep(0.02)
 
 
+def stop(terminal, keys=b""):
+    termios.tcflow(terminal.theirs, termios.TCOOFF)
+    terminal.type(keys)
+    time.sleep(1)
+
+
+# The form is caught at each thing that it writes for.
+STALLS = {
+    "within a redraw": flood,
+    "while idle": stop,
+    "before a redraw": lambda terminal: stop(terminal, b"\x0c"),
+    "before a move": lambda terminal: stop(terminal, b"\r"),
+    "before q": lambda terminal: stop(terminal, b"q"),
+    "before Ctrl-C": lambda terminal: stop(terminal, b"\x03"),
+    "before Ctrl-Z": lambda terminal: stop(terminal, b"\x1a"),
+}
+
+
 def check(stall, goes_first, ending):
     folder = Path(tempfile.mkdtemp(dir="."))
     (folder / "station.json").write_text(json.dumps(STATION))
@@ -68,12 +86,12 @@ def check(stall, goes_first, ending):
 
         if goes_first:
             draft.unlink()
-        stall(terminal)
+        STALLS[stall](terminal)
         if not goes_first:
             draft.unlink()
 
         form.send_signal(ending)
-        case = f"{stall.__name__}, {goes_first=}, {ending.name}"
+        case = f"{stall}, {goes_first=}, {ending.name}"
         assert form.wait(40) == -ending, f"it didn't end by the signal: {case}"
         assert draft.exists() and draft.read_text() == entries, f"the entries were lost: {case}"
     finally:
@@ -81,7 +99,7 @@ def check(stall, goes_first, ending):
 
 
 # Each case takes several seconds to give up on its terminal, so they run side by side.
-cases = list(product([flood], [True, False], [signal.SIGTERM, signal.SIGHUP]))
+cases = list(product(STALLS, [True, False], [signal.SIGTERM, signal.SIGHUP]))
 with ThreadPoolExecutor(len(cases)) as pool:
     failures = [run.exception() for run in [pool.submit(check, *case) for case in cases]]
 assert not any(failures), "".join(f"\n{failure!r}" for failure in failures if failure)
