@@ -60,6 +60,6 @@
 - Only one form can be open on a station's folder.
 - A draft that's damaged, or has entries for a machine that's gone, stops the form from opening and is left alone. A power that someone removes from a draft by hand may read as 0.
 - If the draft can't be saved, the form says so and tries again at each edit or move. If it still can't at the end, it prints the draft and exits with 1, even after a signal.
-- When the form ends by `q`, Ctrl-C or a signal, a draft that has gone, can't be read or no longer holds the form's entries is written again. After a signal there are 5 seconds for that.
+- When the form ends by `q`, Ctrl-C or a signal, a draft that has gone, can't be read or no longer holds the form's entries is written again. After a signal there are 5 seconds for that, even if the terminal takes no output.
 - A day in which nothing was ever entered gets no draft, and its form leaves alone one that someone else puts there. An entry that was undone counts as entered.
 - `q` exits with 0 whether or not the day was declared, and the last line says which. If the last try at writing the declaration failed, it says that instead.

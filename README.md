@@ -106,7 +106,7 @@ These hold even in a day that can't be kept.
 - That old drafts and declarations read as before, and that a declaration leaves out an open standby or a reserve of 0.
 - Putting the proved answers on the screen: the wording, the notices, which cell a number goes in, the digits of the room for the fields above the hours, and whether the day shows as declared.
 - Noticing, between key presses, that the station or the declaration has changed.
-- That the last check of the draft is made however the form ends, that a failure prints the draft and exits with 1, and that a day with no entries gets no draft.
+- That the last check of the draft is made however the form ends, even on a terminal that has hung, that a failure prints the draft and exits with 1, and that a day with no entries gets no draft.
 - The calendar, which gives the date and the start of the day and of each hour, and reading the clock hour from a time.
 - Reading the station file, the declaration's JSON field names, the draft's contents, and which file each is saved in, including on a full disk and after a power cut.
 

@@ -3,7 +3,6 @@
 // Opens the planning form for the pumped-storage station in FOLDER.
 import cli
 import io
-import screen_io { ScreenIo }
 import system
 import terminal
 import time
@@ -11,8 +10,8 @@ import unix
 import extra/term_ui as ui
 import ./app { App }
 import ./draft
+import ./event_loop
 import ./folder { Folder }
-import ./view
 
 // Plans a day for the station that FOLDER/station.json describes, and saves its declaration there.
 data Options {
@@ -36,12 +35,8 @@ const time_to_stop = 5s
 // Takes over the terminal, runs the view until it ends, makes sure of the draft, and then puts the
 // terminal back. Also returns the signal that stopped it, if one did.
 fn run_on_screen(edit app: App) -> (ui.Ending, unix.SignalKind?) {
-  // With Alt, an Esc that arrives together with the next key would be read as that, and not cancel.
-  options = ui.Options { uses_mouse: false, uses_alt: false }
-  terminal.full_screen(time_to_stop, screen => with ScreenIo = screen.io() {
-    ending = ui.run(edit app, options, (edit draft, edit provider) => with ui.View = edit provider {
-      view.show(edit draft)
-    })
+  terminal.full_screen(time_to_stop, screen => {
+    ending = event_loop.run(edit app, screen)
 
     // Signals are still caught here, so one that comes now leaves time for the save.
     as_cleanup(() => app.secure_draft())

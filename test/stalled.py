@@ -64,8 +64,11 @@ STALLS = {
     "before Ctrl-Z": lambda terminal: stop(terminal, b"\x1a"),
 }
 
+# A service manager sends SIGCONT as well, at which the form takes the screen again.
+SIGNALS = [[signal.SIGTERM], [signal.SIGHUP], [signal.SIGTERM, signal.SIGCONT]]
 
-def check(stall, goes_first, ending):
+
+def check(stall, goes_first, signals):
     folder = Path(tempfile.mkdtemp(dir="."))
     (folder / "station.json").write_text(json.dumps(STATION))
     draft = folder / "drafts" / "2027-02-01.json"
@@ -90,16 +93,17 @@ def check(stall, goes_first, ending):
         if not goes_first:
             draft.unlink()
 
-        form.send_signal(ending)
-        case = f"{stall}, {goes_first=}, {ending.name}"
-        assert form.wait(40) == -ending, f"it didn't end by the signal: {case}"
+        for sent in signals:
+            form.send_signal(sent)
+        case = f"{stall}, {goes_first=}, {signals}"
+        assert form.wait(40) == -signals[0], f"it didn't end by the signal: {case}"
         assert draft.exists() and draft.read_text() == entries, f"the entries were lost: {case}"
     finally:
         form.kill()
 
 
 # Each case takes several seconds to give up on its terminal, so they run side by side.
-cases = list(product(STALLS, [True, False], [signal.SIGTERM, signal.SIGHUP]))
+cases = list(product(STALLS, [True, False], SIGNALS))
 with ThreadPoolExecutor(len(cases)) as pool:
     failures = [run.exception() for run in [pool.submit(check, *case) for case in cases]]
 assert not any(failures), "".join(f"\n{failure!r}" for failure in failures if failure)
