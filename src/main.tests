@@ -353,6 +353,56 @@ test "however the form ends, its entries are in the draft, or else it prints the
   })
 }
 
+// Returns what's in the files that the text names as kept.
+fn kept_drafts(text: Str) -> List<Text> {
+  text.words().filter(word => word.starts_with("drafts/")).map(word => {
+    read_file("pass/{word.trim_suffix(".")}") else panic("{word} isn't there")
+  })
+}
+
+test "a backup that's restored while the form is open is kept, and named before the last line"
+    with scenarios {
+  at_station(() => {
+    var backups = List<Text>(), printed = ""
+    for mw in [40, 50] {
+      process = open_form()
+      press(process, "700000\r\r1400000\r\r{mw}f", " 00:00    {mw} ")
+      backup = read_file(draft_file) else panic("there are entries")
+      press(process, "0f", " 00:00     0 ")
+      write_file(draft_file, backup)
+      quit(process)
+
+      backups.push(backup)
+      printed += screen(process)
+      expect kept_drafts(printed) == backups
+      expect printed.trim().lines().last() == "Sat 9 Jan 2027: Not declared"
+      expect read_file(draft_file) == draft.encode(plan_that_pumps(0))
+    }
+  })
+}
+
+// As restoring a backup would. The lock stays with the old folder.
+fn replace_folder() {
+  drafted = read_file(draft_file) else panic("there are entries")
+  main_host().run_function(() => io.rename("pass", "pass.old") catch e { panic("{e}") })
+  write_file("pass/station.json", example_station)
+  write_file(draft_file, drafted)
+}
+
+test "a second form's entries are kept after the folder is replaced" with scenarios {
+  at_station(() => {
+    first = open_form()
+    press(first, three_entries, "pumping at 01:00")
+    replace_folder()
+    second = open_form()
+    press(second, "\x1b[6~7f", "Filled 23 hours.")
+    quit(second)
+    theirs = read_file(draft_file) else panic("there are entries")
+    quit(first)
+    expect kept_drafts(screen(first)) == [theirs]
+  })
+}
+
 test "the last line says whether the day was declared" with scenarios {
   at_station(() => {
     first = open_form()
