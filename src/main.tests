@@ -347,8 +347,10 @@ test "however the form ends, its entries are in the draft, or else it prints the
       expect code == exit.code and read_file(draft_file) == left
     } else if is_disk_full {
       expect code == 1 and process.terminal_output().contains(draft.encode(plan).trim())
+      expect read_file(draft_file) == left
     } else {
       expect code == exit.code and read_file(draft_file) == draft.encode(plan)
+      expect kept_drafts(screen(process)) == if left is some(text) { [text] } else { [] }
     }
   })
 }
@@ -400,6 +402,27 @@ test "a second form's entries are kept after the folder is replaced" with scenar
     theirs = read_file(draft_file) else panic("there are entries")
     quit(first)
     expect kept_drafts(screen(first)) == [theirs]
+  })
+}
+
+test "two forms that end at the same time lose neither's entries" with scenarios {
+  delay = each(0ms, 5ms, 15ms, 25ms, 45ms)
+  at_station(() => {
+    first = open_form()
+    press(first, three_entries, "pumping at 01:00")
+    replace_folder()
+    second = open_form()
+    press(second, "\x1b[6~7\r", "pumping at 01:00")
+    meddle(:deleted)
+    scenarios.set_disk_fault(:slow(10ms))
+    for process in [first, second] {
+      process.type_text("q")
+      scenarios.wait(delay)
+    }
+
+    expect first.wait_for_exit(5s) == 0 and second.wait_for_exit(5s) == 0
+    drafts = kept_drafts(screen(first) + screen(second)) + [read_file(draft_file) else ""]
+    expect drafts.sorted() == [100, 7].map(mw => draft.encode(plan_that_pumps(mw)))
   })
 }
 

@@ -1,9 +1,11 @@
 // A Session runs the view with no terminal.
 import clock { FakeClock }
+import io
 import json
 import random
 import system { FakeDisk }
 import ./declaration
+import ./draft
 import ./folder { Folder }
 import ./model
 import ./plan { Plan, Service, Slot }
@@ -1025,4 +1027,76 @@ test "c names the hour that the day before skipped" {
   expect next.app.form.plan.open_standby == 78_200
   expect next.app.form.plan.hours.map(duties => Int(duties[0].standby))
     == [5, 5, 0] + List.filled(21, 5)
+}
+
+const draft_file = "toy/drafts/2027-01-09.json"
+
+// The name and the contents of each file beside the draft, leaving out a save's hidden ones.
+fn kept_drafts() -> List<(Text, List<u8>)> {
+  Fs.files.filter_map((path, text) => {
+    is_kept = path.starts_with("toy/drafts/") and path != draft_file and not path.contains("/.")
+    if is_kept { some(("{path.trim_prefix("toy/")}", copy text)) } else { none }
+  })
+}
+
+test "a key keeps and names the draft that it replaces, exactly if someone else wrote that" (
+  seed: u64,
+) {
+  Fs.files["toy/declarations/2027-01-08.json"] =
+    declaration.encode(plan_with([]), alpine_day("2027-01-08")).into_bytes()
+  var rng = random.new(seed), desk = Desk.new(), theirs: List<u8>? = none
+  for step in 0..30 {
+    match rng.below(8) {
+      0 => {
+        Fs.files[draft_file] = draft.encode(plan_with([(:reserve, 100 + step)])).into_bytes()
+        theirs = Fs.files[draft_file]
+      }
+      1 => {
+        _ = Fs.files.swap_remove(draft_file)
+        theirs = none
+      }
+      2 => (desk, theirs) = (Desk.new(), none)
+      3 => Fs.free_bytes = [0, 1_000_000, 1_000_000][rng.below(3)]
+      else => {
+        before = kept_drafts()
+        screen = desk.press(
+          ["{step}\r", "{page_down}{step}f", "u", "cy", "{step}s", "\r"][rng.below(6)] + "\x1b"
+        )
+        added = kept_drafts().filter(file => not before.has(file))
+        expect kept_drafts().size == before.size + added.size
+        if theirs is some(text) and Fs.files[draft_file] != text {
+          expect added is [(name, kept)] and kept == text and screen.contains(name)
+          theirs = none
+        } else {
+          expect added.is_empty()
+        }
+      }
+    }
+  }
+}
+
+test "another draft survives a failure or a power cut at any point in a save" {
+  var desk = Desk.new()
+  _ = desk.press(levels)
+  io.save("toy/drafts/2027-01-09.json", "theirs")
+  (change, is_power_cut) = (each(0..24), each(false, true))
+  if is_power_cut { Disk.power_loss_after = change } else { Disk.failing_changes = [change] }
+  screen = desk.press("5\r")
+  if is_power_cut { Disk.restart(each(0..3)) }
+
+  if Fs.files[draft_file] == "theirs".bytes {
+    expect screen.contains("The draft isn't saved")
+  } else {
+    expect kept_drafts() is [(name, kept)] and kept == "theirs".bytes and screen.contains(name)
+  }
+}
+
+test "another draft is kept once, however often the save is tried" {
+  var desk = Desk.new()
+  _ = desk.press(levels)
+  Fs.files[draft_file] = copy "theirs".bytes
+  Fs.free_bytes = 100
+  expect desk.press("5\r6\r").contains("The draft isn't saved")
+  Fs.free_bytes = 1_000_000
+  expect not desk.press("\r").contains("The draft isn't saved") and kept_drafts().size == 1
 }
