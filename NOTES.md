@@ -9,7 +9,7 @@
 3. The water that leaves one lake arrives in the other, to the cubic metre.
 4. A day that can be kept is never refused. One that can't is refused with its first broken promise. A promise that's named really adds to the breach, and the inflow alone is blamed only when withdrawing promises couldn't mend that hour's breach.
 5. I can trust the room beside a field: using all of it breaks nothing, and one more would.
-6. What's declared is what I entered, and my entries aren't lost without my being told.
+6. What's declared is what I entered. No entries are lost without my being told, even those in a draft that this form didn't write.
 7. A day that has begun is never declared without my `y`.
 8. A day that's just been carried over starts with exactly the lowest and highest volumes with which the previous declaration ends, in both lakes.
 9. `f` changes no earlier hour, no other machine and no other service.
@@ -57,9 +57,10 @@
 - The form never withdraws a saved declaration, since it may have been sent. Later edits, or a change to the station, leave it in place. It's marked as out of date unless `s` would save the same text now.
 - The station file and the declaration are read again every second, at each `s` and `y`, and for the last line. Rules 1 and 2 go by what's read at the key press. If the station has changed, the form says so, entries and the selection stay with their machine's name, and earlier entries can no longer be undone. If the selected machine has gone, the first is selected.
 - The form shows a warning, and nothing is declared, while either file can't be read, or the station has another time zone or lacks a machine that has entries. A number that's being typed counts as an entry.
-- Only one form can be open on a station's folder.
+- Before replacing a draft whose bytes differ both from what it last loaded or saved and from what it's saving, the form copies it to the first unused `drafts/DATE.kept-N.json`, even if it's damaged. If it can't be read or copied, it's left alone and the save has failed. Trying a failed save again makes no second copy.
+- The screen names the latest kept draft until the form ends. All that the form kept are then named, before its last line or a printed draft.
 - A draft that's damaged, or has entries for a machine that's gone, stops the form from opening and is left alone. A power that someone removes from a draft by hand may read as 0.
 - If the draft can't be saved, the form says so and tries again at each edit or move. If it still can't at the end, it prints the draft and exits with 1, even after a signal.
-- When the form ends by `q`, Ctrl-C or a signal, a draft that has gone, can't be read or no longer holds the form's entries is written again. After a signal there are 5 seconds for that, even if the terminal takes no output.
+- When the form ends by `q`, Ctrl-C or a signal, a draft that has gone, is damaged or no longer holds the form's entries is written again. After a signal there are 5 seconds for that, even if the terminal takes no output.
 - A day in which nothing was ever entered gets no draft, and its form leaves alone one that someone else puts there. An entry that was undone counts as entered.
 - `q` exits with 0 whether or not the day was declared, and the last line says which. If the last try at writing the declaration failed, it says that instead.

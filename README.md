@@ -8,6 +8,8 @@ A terminal form for planning a pumped-storage station's next day. Enter the lake
 
 The folder's `station.json` gives the lakes' limits, the machines and the time zone: start from [the example](example/station.json). Each entry is saved at once in the folder's `drafts/`, and the declaration goes to `declarations/DATE.json`. The station file and the declaration are read again every second, and when you declare. The draft is read back when the form ends, and written again if it doesn't hold the entries. Add `--date 2027-10-31` to plan another day. The screen needs 80 columns and 24 rows.
 
+If someone else has put another draft there, as by restoring a backup, the form keeps that as `drafts/DATE.kept-N.json` before it saves, and names the file. To use it, quit and rename it to `DATE.json`. Only one form can be open on a folder, but replacing the whole folder while one is open can let a second in. Each then keeps the other's draft in the same way.
+
 To try it, type `700000` Enter Enter `1400000` Enter Enter, and then → `150` Enter `r` → `150` Enter `b`:
 
      Sat 9 Jan 2027, Steinbock Pass                                    Not declared
@@ -83,6 +85,7 @@ These hold even in a day that can't be kept.
 - Unless a typed number is refused, a fill gives every later hour the selected power, and counts those that changed. If that would run the machine both ways, it fills none, and finds the first such hour.
 - One undo takes back all that a fill changed, including a number that it entered, as long as the form hasn't taken up a changed station in between. A fill that changes nothing adds nothing to undo.
 - After each edit, the draft is saved or the failure is recorded. The last check of the draft reads the form's entries back, or else does the same. Both leave out a blank day that has never had a draft.
+- A save only replaces a draft that it finds to be what the form last loaded or saved, what it's saving, or what's in a file that it lists as kept. A file that another program puts there in the instant before the new one takes its place is missed.
 
 ### Declaring
 - A declaration is only saved for a day that can be kept, by the station file as it was read on that key press. It stays in place if the entries or the station change afterwards.
@@ -107,6 +110,7 @@ These hold even in a day that can't be kept.
 - Putting the proved answers on the screen: the wording, the notices, which cell a number goes in, the digits of the room for the fields above the hours, and whether the day shows as declared.
 - Noticing, between key presses, that the station or the declaration has changed.
 - That the last check of the draft is made however the form ends, even on a terminal that has hung, that a failure prints the draft and exits with 1, and that a day with no entries gets no draft.
+- That a kept draft is named on the screen and at the end, and that the form's own drafts aren't kept.
 - The calendar, which gives the date and the start of the day and of each hour, and reading the clock hour from a time.
 - Reading the station file, the declaration's JSON field names, the draft's contents, and which file each is saved in, including on a full disk and after a power cut.
 

@@ -9,7 +9,8 @@ import ./breach
 import ./carry { Carried, Gaps }
 import ./day { Day }
 import ./declaration
-import ./folder { Folder }
+import ./draft
+import ./folder { Folder, OtherDraft }
 import ./form { Action, Form }
 import ./plan { Filling, Plan, has_same_entries }
 import ./station { Station }
@@ -46,6 +47,10 @@ pub type App {
   pub readonly form: Form,
   // The plan that the draft held when it was last read or written, or none if there never was one.
   drafted: Plan?,
+  // The draft's file at that time.
+  draft_source: List<u8>?,
+  // The files in drafts/ where this form has kept the drafts that someone else wrote.
+  pub readonly kept_drafts: List<Text> = [],
   pub readonly draft_failure: Text? = none,
   // The declaration's file, as it was last read or written.
   declared: List<u8>?,
@@ -66,10 +71,11 @@ pub fn App.open(folder: Folder, requested: Date?, now: Moment) -> App {
 
   date = requested else day.tomorrow(now, time_zone)
   planned = Day.of(date, time_zone) else fail error.other("{date} can't be divided into hours")
-  drafted = folder.read_draft(station, planned)
+  file = folder.read_draft(station, planned)
+  drafted = file?.plan
   plan = drafted else Plan.blank(station, planned.hours.size)
   declared = folder.read_declaration(date)
-  App { folder, day: planned, form: Form.new(plan), drafted, declared }
+  App { folder, day: planned, form: Form.new(plan), drafted, draft_source: file?.source, declared }
 }
 
 pub fn App.apply(edit self, action: Action) {
@@ -124,7 +130,7 @@ pub fn App.secure_draft(edit self) {
   claim if @draft_failure is none and not (old self).is_untouched() {
     (last Folder.read_draft(_, _, read_day) returned found
         and read_day == @day
-        and found == @form.plan)
+        and found?.plan == @form.plan)
       or (last Folder.save_draft(_, saved, date) returned _
         and saved == @form.plan
         and date == @day.date)
@@ -139,17 +145,48 @@ pub fn App.secure_draft(edit self) {
 // A draft that can't be read is no more use than one that has gone.
 fn App.is_in_draft(self) -> Bool {
   found = @folder.read_draft(@form.plan.station, @day) catch _ { return false }
-  found == @form.plan
+  found?.plan == @form.plan
 }
 
 fn App.write_draft(edit self) {
-  @folder.save_draft(@form.plan, @day.date) catch e {
+  @replace_draft() catch e {
     @draft_failure = "{e}"
     return
   }
 
   @drafted = @form.plan
+  @draft_source = draft.encode(@form.plan).into_bytes()
   @draft_failure = none
+}
+
+fn App.replace_draft(edit self) {
+  // It only replaces what this form last loaded or saved, or what's in a file that it lists as
+  // kept.
+  claim before Folder.save_draft(_, _, _, replaceable) {
+    replaceable == old @draft_source
+      or (last App.keep_draft(_, kept) returned _ and replaceable == kept)
+  }
+
+  @folder.save_draft(@form.plan, @day.date, @draft_source) catch OtherDraft(other) {
+    @keep_draft(other.source)
+    @folder.save_draft(@form.plan, @day.date, other.source)
+  }
+}
+
+fn App.keep_draft(edit self, source: [u8]) {
+  claim if succeeds {
+    (last Folder.keep_draft(_, kept, _) returned name
+        and kept == source
+        and @kept_drafts == old @kept_drafts + [name])
+      or (last Folder.has_kept(_, kept, name) returned true
+        and kept == source
+        and @kept_drafts.has(name))
+  }
+
+  // A save that's being tried again may have got this far already.
+  is_retry = @draft_failure is not none
+  if is_retry and @kept_drafts.last() is some(name) and @folder.has_kept(source, name) { return }
+  @kept_drafts.push(@folder.keep_draft(source, @day.date))
 }
 
 // Saves the declaration, or else selects the first promise that can't be kept. If the day has

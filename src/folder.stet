@@ -10,6 +10,9 @@ import ./draft
 import ./plan { Plan }
 import ./station { Station }
 
+// How long a save waits for another form's, which it can meet once the folder has been replaced.
+const time_for_other_form = 2s
+
 pub data Folder { path: Path }
 
 // Keeps a second form from overwriting this one's entries, until the result is dropped.
@@ -25,19 +28,65 @@ pub fn Folder.read_station(self) -> Station {
   }
 }
 
-pub fn Folder.read_draft(self, station: Station, day: Day) -> Plan? {
+pub data DraftFile { source: List<u8>, plan: Plan }
+
+pub fn Folder.read_draft(self, station: Station, day: Day) -> DraftFile? {
   source = io.read("{@path}/drafts/{day.date}.json") catch io.Error { reason: :missing, .. } {
     return none
   }
 
-  draft.decode(source, station, day.hours.size) catch e {
+  plan = draft.decode(source, station, day.hours.size) catch e {
     fail error.other("drafts/{day.date}.json: {e}")
+  }
+
+  DraftFile { source, plan }
+}
+
+pub data OtherDraft { source: List<u8> }
+
+OtherDraft is Shown {
+  fn text(self) -> LogLine { "someone else is changing it" }
+}
+
+// Fails with OtherDraft if the file holds anything but this plan's draft, or what's `replaceable`.
+pub fn Folder.save_draft(self, plan: Plan, date: Date, replaceable: [u8]?) {
+  text = draft.encode(plan).into_bytes()
+  io.make_folders("{@path}/drafts")
+  io.update("{@path}/drafts/{date}.json", wait: time_for_other_form, found => {
+    claim succeeds == (found is none or found == replaceable or found == text)
+
+    if found is some(source) and source != replaceable and source != text {
+      fail OtherDraft { source }
+    }
+
+    text
+  })
+}
+
+// Saves this beside the day's draft, and returns the unused name that it was given.
+pub fn Folder.keep_draft(self, source: [u8], date: Date) -> Text {
+  claim if succeeds { last io.save_new(_, saved, _) returned _ and saved == source }
+  claim never uses files except [io.save_new]
+
+  var number = 0
+  loop {
+    number += 1
+    name = "{date}.kept-{number}.json"
+    io.save_new(
+      "{@path}/drafts/{name}",
+      source,
+      time_for_other_form,
+    ) catch io.Error { reason: :exists, .. } {
+      continue
+    }
+
+    return name
   }
 }
 
-pub fn Folder.save_draft(self, plan: Plan, date: Date) {
-  io.make_folders("{@path}/drafts")
-  io.save("{@path}/drafts/{date}.json", draft.encode(plan))
+pub fn Folder.has_kept(self, source: [u8], name: Str) -> Bool {
+  kept = io.read("{@path}/drafts/{name}") catch io.Error { reason: :missing, .. } { return false }
+  kept == source
 }
 
 fn Folder.declaration_path(self, date: Date) -> Path { "{@path}/declarations/{date}.json" }

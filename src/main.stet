@@ -12,6 +12,7 @@ import ./app { App }
 import ./draft
 import ./event_loop
 import ./folder { Folder }
+import ./wording
 
 // Plans a day for the station that FOLDER/station.json describes, and saves its declaration there.
 data Options {
@@ -22,9 +23,18 @@ data Options {
 Options is cli.Cli { folder as "FOLDER", date as "--date DATE" }
 
 // Nothing else writes, so the rule on `save_declaration` covers every declaration that's written.
-claim never uses files except [files.read, Folder.lock, Folder.save_draft, Folder.save_declaration]
+claim never uses files except [
+  files.read,
+  Folder.lock,
+  Folder.save_draft,
+  Folder.keep_draft,
+  Folder.save_declaration,
+]
 
-// That rule is met at the station as its file is when the planner asks, and not an earlier one.
+// Likewise, the rule on `replace_draft` covers every draft that's replaced.
+claim never uses Folder.save_draft except [App.replace_draft]
+
+// A declaration goes by the station as its file is when the planner asks, and not an earlier one.
 claim before Folder.save_declaration(folder, plan, _) inside App.declare {
   last Folder.read_station(source) returned station and source == folder and station == plan.station
 }
@@ -44,6 +54,11 @@ fn run_on_screen(edit app: App) -> (ui.Ending, unix.SignalKind?) {
   })
 }
 
+// Any that the screen has named are included, since it may only have shown for an instant.
+fn name_kept_drafts(app: App) {
+  for name in app.kept_drafts { Console.print(wording.kept_draft(name)) }
+}
+
 fn main() -> u8 {
   options = cli.read<Options>("day-declaration") catch e { return cli.report(e) }
   folder = Folder { path: options.folder.path() }
@@ -53,9 +68,11 @@ fn main() -> u8 {
   }
 
   (ending, received) = run_on_screen(edit app) catch e {
+    name_kept_drafts(app)
     return io.report(1, "day-declaration: can't use the terminal: {e}")
   }
 
+  name_kept_drafts(app)
   if app.draft_failure is some(why) {
     Console.print(draft.encode(app.form.plan))
     return io.report(

@@ -357,9 +357,9 @@ test "however the form ends, its entries are in the draft, or else it prints the
 
 // Returns what's in the files that the text names as kept.
 fn kept_drafts(text: Str) -> List<Text> {
-  text.words().filter(word => word.starts_with("drafts/")).map(word => {
-    read_file("pass/{word.trim_suffix(".")}") else panic("{word} isn't there")
-  })
+  text.words()
+    .filter(word => word.starts_with("drafts/"))
+    .map(word => { read_file("pass/{word}") else panic("{word} isn't there") })
 }
 
 test "a backup that's restored while the form is open is kept, and named before the last line"

@@ -131,3 +131,5 @@ pub fn advice(plan: Plan, field: Field) -> Text {
   if found.is_empty() { return "this field alone can't mend the plan" }
   "{(value + found.least).with_commas()} to {(value + found.most).with_commas()} {unit(field)} fits"
 }
+
+pub fn kept_draft(name: Str) -> Text { "Another draft was found, and is kept as drafts/{name}" }
