@@ -1100,3 +1100,59 @@ test "another draft is kept once, however often the save is tried" {
   Fs.free_bytes = 1_000_000
   expect not desk.press("\r").contains("The draft isn't saved") and kept_drafts().size == 1
 }
+
+const has_changed = "Mon 1 Feb 2027 has changed since it was carried over."
+const check_next_day = "Check Tue 2 Feb 2027, which is already planned."
+const second_of_february = "toy/declarations/2027-02-02.json"
+
+// Returns the screen after these keys, on a form that's opened afresh.
+fn screen_on(date: Str, keys: Str = "") -> Text {
+  var desk = example_on(date, keys)
+  desk.press("")
+}
+
+// Opens 2 February, which is declared, after the day that it was carried from has been changed.
+fn day_promised_twice() -> Desk {
+  _ = example_on("2027-02-01", "{usual_levels}s")
+  _ = example_on("2027-02-02", "c{page_down}{right}30fs")
+  screen = screen_on("2027-02-01", "{page_down}{right}{right}30fsy")
+  expect screen.contains("Saved as") and screen.contains(check_next_day)
+  example_on("2027-02-02", "")
+}
+
+test "a carried day warns that the day before has changed, until it starts from the new volumes" {
+  var desk = day_promised_twice()
+  screen = desk.press("")
+  expect screen.contains(has_changed)
+  expect screen.contains("c would give levels 1,000,000 and 1,400,000, open standby 489,600 m³.")
+  expect screen.contains("Declared") and screen.contains("Every promise can be kept.")
+  expect desk.app.form.plan == example_plan([(0, :generate, 30, 0, 24)])
+
+  expect not desk.press("{page_down}{up}{up}489600\r").contains(has_changed)
+  desk.expect_verdict(
+    "Can't keep 05:00: 30 MW of generation on Unit 1.",
+    "With all standby called, the upper lake would be 12,000 m³ below its minimum.",
+  )
+  expect desk.press("u").contains(has_changed)
+}
+
+test "c accepts the new volumes until it's undone, and s accepts them for good" {
+  var desk = day_promised_twice()
+  declared = copy Fs.files[second_of_february]
+  expect not desk.press("cy").contains(has_changed)
+  expect desk.press("u").contains(has_changed) and screen_on("2027-02-02").contains(has_changed)
+  for screen in [desk.press("s"), screen_on("2027-02-02")] {
+    expect screen.contains("Declared") and not screen.contains(has_changed)
+  }
+
+  expect Fs.files[second_of_february] == declared
+}
+
+test "neither a corrected level nor a change that ends with the same volumes gives a warning" {
+  at_eight = "{right}{"\r".repeat(8)}"
+  _ = example_on("2027-02-01", "{usual_levels}{at_eight}10s")
+  expect not screen_on("2027-02-02", "c990000\r").contains(has_changed)
+  screen = screen_on("2027-02-01", "{page_down}{at_eight}0\r10sy")
+  expect screen.contains("Saved as") and not screen.contains(check_next_day)
+  expect not screen_on("2027-02-02").contains(has_changed)
+}
