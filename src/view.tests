@@ -121,8 +121,7 @@ const all_keys: List<Text> = [
 ]
 
 test "any keys work on a screen of any size" (columns: u8, rows: u8, choices: [u8; 12]) {
-  Fs.files["toy/declarations/2027-01-08.json"] =
-    declaration.encode(plan_with([]), alpine_day("2027-01-08")).into_bytes()
+  Fs.files[eve_file] = declaration.encode(plan_with([]), alpine_day("2027-01-08")).into_bytes()
   var desk = Desk.new((Int(columns), Int(rows)))
   _ = desk.press(levels)
   for choice in choices { _ = desk.press(all_keys[choice % all_keys.size]) }
@@ -139,6 +138,7 @@ test "the draft catches up once the disk has room again" {
 }
 
 const declaration_file = "toy/declarations/2027-01-09.json"
+const eve_file = "toy/declarations/2027-01-08.json"
 
 fn declared_pumping(hour: Int) -> Int {
   json.parse(Fs.files[declaration_file])
@@ -1042,8 +1042,7 @@ fn kept_drafts() -> List<(Text, List<u8>)> {
 test "a key keeps and names the draft that it replaces, exactly if someone else wrote that" (
   seed: u64,
 ) {
-  Fs.files["toy/declarations/2027-01-08.json"] =
-    declaration.encode(plan_with([]), alpine_day("2027-01-08")).into_bytes()
+  Fs.files[eve_file] = declaration.encode(plan_with([]), alpine_day("2027-01-08")).into_bytes()
   var rng = random.new(seed), desk = Desk.new(), theirs: List<u8>? = none
   for step in 0..30 {
     match rng.below(8) {
@@ -1155,4 +1154,74 @@ test "neither a corrected level nor a change that ends with the same volumes giv
   screen = screen_on("2027-02-01", "{page_down}{at_eight}0\r10sy")
   expect screen.contains("Saved as") and not screen.contains(check_next_day)
   expect not screen_on("2027-02-02").contains(has_changed)
+}
+
+// The upper level, the lower level and the open standby.
+type Water = (Int, Int, Int)
+
+test "a day warns exactly if the one before ends with volumes that it neither starts from nor accepted" (
+  seed: u64,
+) {
+  var rng = random.new(seed), desk = Desk.new()
+  var ending: Water? = none, accepted: Water? = none
+
+  // For each change that can be undone, whether it was a c, and what was accepted before it.
+  var changes = List<(Bool, Water?)>()
+  for _ in 0..30 {
+    before = copy desk.app.form.plan
+    match rng.below(9) {
+      0 | 1 => {
+        (upper, lower, open) = (500 + rng.below(2), 500 + rng.below(2), rng.below(2))
+        eve = plan_with([(:level(:upper), upper), (:level(:lower), lower), (:open_standby, open)])
+        Fs.files[eve_file] = declaration.encode(eve, alpine_day("2027-01-08")).into_bytes()
+        ending = (upper, lower, open)
+      }
+      2 => {
+        if Fs.files.swap_remove(eve_file) is some(text) and rng.below(2) == 0 {
+          Fs.files[eve_file] = text.replace("T10:", "T11:")
+        }
+
+        ending = none
+      }
+      3 | 4 => {
+        _ = desk.press("cy\x1b")
+        if ending is not none { changes.push((true, replace(edit accepted, ending))) }
+      }
+      5 => {
+        _ = desk.press(
+          "\x1b[H{["500", "501", "\r\r500", "\r\r501", "\r\r\x1b[B0", "\r\r\x1b[B1"][rng.below(6)]}\r"
+        )
+        if desk.app.form.plan != before { changes.push((false, accepted)) }
+      }
+      6 => {
+        _ = desk.press("u")
+        if changes.pop() is some((true, earlier)) { accepted = earlier }
+      }
+      7 => {
+        _ = desk.press("sy\x1b")
+        if accepted is not none and ending is not none { accepted = ending }
+      }
+      else => (desk, changes) = (Desk.new(), [])
+    }
+
+    _ = desk.press("")
+    now = copy desk.app.form.plan
+    is_stale = accepted is not none
+      and ending != accepted
+      and ending is some((upper, lower, open))
+      and (now.get(:level(:upper)) != upper
+        or now.get(:level(:lower)) != lower
+        or now.open_standby != open)
+    expect desk.wait().contains("has changed since it was carried over") == is_stale
+  }
+}
+
+test "the next day is pointed out exactly if it's planned, and other final volumes are replaced" {
+  (replaced, next) =
+    (each("", "{usual_levels}s", "{usual_levels}1s"), each("drafts", "declarations", "elsewhere"))
+  _ = example_on("2027-02-01", replaced)
+  Fs.files["toy/{next}/2027-02-02.json"] = []
+  screen = screen_on("2027-02-01", "{usual_levels}0\r1s{if replaced == "" { "" } else { "y" }}")
+  expect screen.contains("Saved as")
+  expect screen.contains(check_next_day) == (replaced == "{usual_levels}s" and next != "elsewhere")
 }
