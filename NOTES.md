@@ -15,6 +15,7 @@
 9. `f` changes no earlier hour, no other machine and no other service.
 10. One `u` undoes all that one `f` changed, including a number that it entered.
 11. Digits on either side of a key that the form doesn't use never become one number unless I remove the slip.
+12. A day that was carried over warns whenever the previous declaration ends with volumes that the day neither starts from nor has accepted.
 
 ## Other rules
 - Water is in whole m³, and power in whole MW. A volume is at most 999,999,999 m³, a power 9,999 MW, an inflow ±9,999,999 m³/h, and a machine moves 1 to 999,999 m³ per MWh.
@@ -50,12 +51,16 @@
 - For that question, a form whose entries have all been undone has none.
 - A declaration is damaged if it isn't JSON with just a declaration's fields, is for another date, or doesn't have each of that day's hours exactly once, in order. If it's from before a change of the station's time zone, they have to run from 00:00 to 23:00, an hour apart. It's also damaged with a machine twice or both ways in an hour, or with final volumes that are out of range, reversed, or a different distance apart in the two lakes. Its station's name and limits needn't be the present ones.
 - `c` goes by the machines in the station file at that key press. If the file can't be read or has another time zone, it goes by those on the form.
+- A carried day's draft remembers the final volumes that it last accepted, and its declaration doesn't. The warning of rule 12 gives the levels and the open standby that `c` would, and changes no entry or verdict. There's none if the draft remembers no volumes, or the previous declaration is missing, unreadable or damaged.
+- `c` accepts the volumes that it carries. Undoing it goes back to those that were accepted before it, even if the day was declared in between. Undoing any other change leaves them alone.
+- An `s` that saves accepts the previous day's volumes, unless they were first read at that key press. The form then warns of them, and another `s` accepts them.
+- When a declaration replaces one with other final volumes, or with none that can be read, the form says to check the next day if that has a draft or a declaration, or if it can't tell.
 - The open standby and the reserve lie between the lower lake and the first hour. Enter from the lower inflow skips them, and `m` is refused in them, as in a level.
 - The declaration is JSON. It has `open_standby_m3` and `reserve_m3` only when they aren't 0, and a draft or a declaration without them reads as 0.
 - Replacing a different declaration takes a `y`. So does declaring a day that has begun, which is from the start of its first hour in the station's time zone, by the clock at the key press. If both apply, one question says both. A day that can't be kept is refused with no question.
 - Everything is checked again at the `y`, which only agrees to what was asked. If the day has begun since the question, or a different declaration has appeared that it didn't mention, the form asks again.
 - The form never withdraws a saved declaration, since it may have been sent. Later edits, or a change to the station, leave it in place. It's marked as out of date unless `s` would save the same text now.
-- The station file and the declaration are read again every second, at each `s` and `y`, and for the last line. Rules 1 and 2 go by what's read at the key press. If the station has changed, the form says so, entries and the selection stay with their machine's name, and earlier entries can no longer be undone. If the selected machine has gone, the first is selected.
+- The station file, the declaration and, for a carried day, the previous day's are read again every second, at each `s` and `y`, and for the last line. Rules 1 and 2 go by what's read at the key press. If the station has changed, the form says so, entries and the selection stay with their machine's name, and earlier entries can no longer be undone. If the selected machine has gone, the first is selected.
 - The form shows a warning, and nothing is declared, while either file can't be read, or the station has another time zone or lacks a machine that has entries. A number that's being typed counts as an entry.
 - Before replacing a draft whose bytes differ both from what it last loaded or saved and from what it's saving, the form copies it to the first unused `drafts/DATE.kept-N.json`, even if it's damaged. If it can't be read or copied, it's left alone and the save has failed. Trying a failed save again makes no second copy.
 - The screen names the latest kept draft until the form ends. All that the form kept are then named, before its last line or a printed draft.

@@ -59,6 +59,8 @@ The lakes' columns are for the end of each hour, and `!` marks what's out of lim
 | `s` | Saves the declaration. It asks for a `y` first if the day has begun, or a different one would be replaced |
 | `q` | Quits |
 
+If the previous day is declared again with other final volumes, a day that was carried from it warns, and gives the levels and the open standby that `c` now would. Enter those or press `c` to start from them. If the gauges say that your entries are right, `s` declares them and ends the warning.
+
 ## What's proved
 The proofs are against the water balance in [src/balance.stet](src/balance.stet). It takes the inflow to be steady and as expected, the schedule to run evenly through each hour, and each machine to move a fixed volume per MWh. They cover calls that return: indexes and arithmetic overflow are checked at run time.
 
@@ -100,12 +102,14 @@ These hold even in a day that can't be kept.
 - Each power is the declaration's for the same machine name and clock hour, or 0 if it has none. An hour that it has twice gives its first, and one that it lacks is listed for the form to name.
 - Both of those go by the declaration as it was read on that key press, and take it on trust. Nothing checks that it's up to date, that it's for this station, or that its volumes follow from its powers.
 - If a day isn't reported as carried over, no entry has changed. Without your consent, only a blank form is filled.
+- A day that's reported as carried over remembers the volumes that it starts from. Declaring only changes those if it saves, and only to volumes that the form had read before that key press.
 
 ## What's only tested
 - The keys, including that an unused one is a slip, reading typed numbers, undoing an entry, and that `s` does save a day that can be kept.
 - That only a `y` gives your consent, and telling whether a form is blank.
 - That `f` does take a sound number that's being typed, and is a slip in one above the hours.
 - That `c` does carry a sound declaration and refuses a damaged one, which machines it names as left out, and that one `u` undoes it.
+- When a carried day warns that the previous one has changed, that `s` ends that and undoing a `c` brings it back, and when the form says to check the next day.
 - That old drafts and declarations read as before, and that a declaration leaves out an open standby or a reserve of 0.
 - Putting the proved answers on the screen: the wording, the notices, which cell a number goes in, the digits of the room for the fields above the hours, and whether the day shows as declared.
 - Noticing, between key presses, that the station or the declaration has changed.

@@ -9,10 +9,10 @@ import ./breach
 import ./carry { Carried, Gaps }
 import ./day { Day }
 import ./declaration
-import ./draft
+import ./draft { Contents }
 import ./folder { Folder, OtherDraft }
 import ./form { Action, Form }
-import ./plan { Filling, Plan, has_same_entries }
+import ./plan { Filling, Plan, Start, has_same_entries }
 import ./station { Station }
 
 // How the saved declaration compares with what's on the form.
@@ -32,7 +32,7 @@ fn Concerns.are_within(self, agreed: Concerns) -> Bool {
 
 // What came of asking to declare, carry a day over or fill down. It's shown until the next key.
 pub type Notice =
-  | saved
+  | saved(day_to_check: Date?)
   | refused
   | question(Concerns)
   | failed(Text)
@@ -45,8 +45,8 @@ pub type App {
   folder: Folder,
   pub readonly day: Day,
   pub readonly form: Form,
-  // The plan that the draft held when it was last read or written, or none if there never was one.
-  drafted: Plan?,
+  // What the draft held when it was last read or written, or none if there never was one.
+  drafted: Contents?,
   // The draft's file at that time.
   draft_source: List<u8>?,
   // The files in drafts/ where this form has kept the drafts that someone else wrote.
@@ -54,6 +54,8 @@ pub type App {
   pub readonly draft_failure: Text? = none,
   // The declaration's file, as it was last read or written.
   declared: List<u8>?,
+  // Where the previous day's declaration ended when it was last read, if it was sound.
+  previous_end: Start? = none,
   // After a save that failed, even a file that reads right may not survive a power cut.
   has_failed_to_declare: Bool = false,
   pub readonly notice: Notice? = none,
@@ -72,10 +74,20 @@ pub fn App.open(folder: Folder, requested: Date?, now: Moment) -> App {
   date = requested else day.tomorrow(now, time_zone)
   planned = Day.of(date, time_zone) else fail error.other("{date} can't be divided into hours")
   file = folder.read_draft(station, planned)
-  drafted = file?.plan
-  plan = drafted else Plan.blank(station, planned.hours.size)
+  drafted = file?.contents
+  contents = drafted else Contents { plan: Plan.blank(station, planned.hours.size) }
   declared = folder.read_declaration(date)
-  App { folder, day: planned, form: Form.new(plan), drafted, draft_source: file?.source, declared }
+  var app = App {
+    folder,
+    day: planned,
+    form: Form.new(contents.plan, contents.carried_from),
+    drafted,
+    draft_source: file?.source,
+    declared,
+  }
+
+  app.follow_previous_day()
+  app
 }
 
 pub fn App.apply(edit self, action: Action) {
@@ -104,7 +116,7 @@ pub fn App.fill_down(edit self) {
 }
 
 spec fn App.is_drafted_or_flagged(self) -> Bool {
-  @drafted == @form.plan or @draft_failure is not none or @is_untouched()
+  @drafted == @form.contents() or @draft_failure is not none or @is_untouched()
 }
 
 // A day gets no draft until something is entered in it.
@@ -115,12 +127,14 @@ fn App.save_draft(edit self) {
   // It only counts as drafted once it has been saved, and a failure is only cleared by a save.
   claim if @draft_failure is none
       and (old @draft_failure is not none
-        or (old @drafted != @form.plan and not (old self).is_untouched())) {
-    last Folder.save_draft(_, saved, date) returned _ and saved == @form.plan and date == @day.date
+        or (old @drafted != @form.contents() and not (old self).is_untouched())) {
+    last Folder.save_draft(_, saved, date) returned _
+      and saved == @form.contents()
+      and date == @day.date
   }
 
   // A save that failed may still have replaced the file.
-  if @draft_failure is none and (@drafted == @form.plan or @is_untouched()) { return }
+  if @draft_failure is none and (@drafted == @form.contents() or @is_untouched()) { return }
   @write_draft()
 }
 
@@ -130,9 +144,9 @@ pub fn App.secure_draft(edit self) {
   claim if @draft_failure is none and not (old self).is_untouched() {
     (last Folder.read_draft(_, _, read_day) returned found
         and read_day == @day
-        and found?.plan == @form.plan)
+        and found?.contents == @form.contents())
       or (last Folder.save_draft(_, saved, date) returned _
-        and saved == @form.plan
+        and saved == @form.contents()
         and date == @day.date)
   }
 
@@ -145,7 +159,7 @@ pub fn App.secure_draft(edit self) {
 // A draft that can't be read is no more use than one that has gone.
 fn App.is_in_draft(self) -> Bool {
   found = @folder.read_draft(@form.plan.station, @day) catch _ { return false }
-  found?.plan == @form.plan
+  found?.contents == @form.contents()
 }
 
 fn App.write_draft(edit self) {
@@ -154,8 +168,8 @@ fn App.write_draft(edit self) {
     return
   }
 
-  @drafted = @form.plan
-  @draft_source = draft.encode(@form.plan).into_bytes()
+  @drafted = @form.contents()
+  @draft_source = draft.encode(@form.plan, @form.carried_from).into_bytes()
   @draft_failure = none
 }
 
@@ -167,9 +181,9 @@ fn App.replace_draft(edit self) {
       or (last App.keep_draft(_, kept) returned _ and replaceable == kept)
   }
 
-  @folder.save_draft(@form.plan, @day.date, @draft_source) catch OtherDraft(other) {
+  @folder.save_draft(@form.contents(), @day.date, @draft_source) catch OtherDraft(other) {
     @keep_draft(other.source)
-    @folder.save_draft(@form.plan, @day.date, other.source)
+    @folder.save_draft(@form.contents(), @day.date, other.source)
   }
 }
 
@@ -198,8 +212,12 @@ pub fn App.declare(edit self, agreed: Concerns = Concerns {}) {
     saved == @form.plan and saved_day == @day
   }
 
-  claim (@notice is some(:saved)) == (Folder.save_declaration returned _)
+  claim (@notice is some(:saved(_))) == (Folder.save_declaration returned _)
   claim if @notice is some(:refused) { not balance.can_be_kept(@form.plan) }
+
+  // Only a save accepts the previous day's volumes, and only those that the form already knew of.
+  claim @form.carried_from == old @form.carried_from
+    or (@notice is some(:saved(_)) and @form.carried_from == old @previous_end)
 
   // Declaring never adjusts an entry to make the day fit.
   claim if old @form.typed == "" {
@@ -226,6 +244,7 @@ pub fn App.declare(edit self, agreed: Concerns = Concerns {}) {
   }
 
   now = Clock.now()
+  known_end = @previous_end
   @dismiss()
   if not @finish_typing() { return }
 
@@ -258,9 +277,26 @@ pub fn App.declare(edit self, agreed: Concerns = Concerns {}) {
     return
   }
 
-  @declared = declaration.encode(plan, @day).into_bytes()
+  saved = declaration.encode(plan, @day).into_bytes()
+  @notice = :saved(@day_to_check(saved))
+  @declared = saved
   @has_failed_to_declare = false
-  @notice = :saved
+
+  // The planner has had no warning of volumes that were first read at this key press.
+  if known_end is some(end) and end == @previous_end {
+    @form.accept(end)
+    @save_draft()
+  }
+}
+
+// Returns the next day, if it may have been planned from volumes that this declaration replaces.
+fn App.day_to_check(self, saved: [u8]) -> Date? {
+  if declaration.final_volumes(try @declared) == declaration.final_volumes(saved) { return none }
+  next = try @day.date.plus_days(1)
+
+  // If the folder can't say, it's safer to have the planner look.
+  may_be_planned = @folder.is_planned(next) catch _ { true }
+  if may_be_planned { next } else { none }
 }
 
 // Fills the form from the previous day's declaration. If that would replace entries, it asks first,
@@ -277,7 +313,9 @@ pub fn App.carry_over(edit self, may_replace: Bool = false) {
       }
   }
 
-  claim if @notice is some(:carried(_, _)) { @is_drafted_or_flagged() }
+  claim if @notice is some(:carried(_, _)) {
+    @form.carried_from == @form.plan.start() and @is_drafted_or_flagged()
+  }
 
   // Otherwise no entry changes, and without consent it only fills a form that's blank.
   claim @notice is some(:carried(_, _))
@@ -298,6 +336,7 @@ pub fn App.carry_over(edit self, may_replace: Bool = false) {
   }
 
   @form.fill(carried.plan)
+  @previous_end = @form.carried_from
   @save_draft()
   @notice = :carried(from, carried.gaps)
 }
@@ -321,8 +360,10 @@ fn App.present_station(self) -> Station {
   if station.time_zone == @form.plan.station.time_zone { station } else { @form.plan.station }
 }
 
-// Reads the declaration and the station again, since others may change them while the form is open.
+// Reads the declarations and the station again, since others may change them while the form is
+// open.
 pub fn App.refresh(edit self) {
+  @follow_previous_day()
   @refresh_failure = none
   {
     @declared = @folder.read_declaration(@day.date)
@@ -332,10 +373,39 @@ pub fn App.refresh(edit self) {
   }
 }
 
+fn App.follow_previous_day(edit self) {
+  claim if @previous_end is some(end) {
+    last Folder.read_declaration(_, date) returned found
+      and date == @day.date.plus_days(-1)
+      and found is some(text)
+      and any previous: declaration.Declaration {
+        json.means_as_saved(json.unmarked(text), previous) and carry.is_end_of(end, previous)
+      }
+  }
+
+  @previous_end = none
+  if @form.carried_from is none { return }
+  date = @day.date.plus_days(-1) else return
+
+  // One that's missing, unreadable or damaged has no volumes to warn of.
+  {
+    source = @folder.read_declaration(date) else return
+    @previous_end = carry.start_after(declaration.decode(source), @day)
+  } catch _ {}
+}
+
+// Returns where the previous day now ends, if this day was carried over, and neither starts there
+// nor has accepted that.
+pub fn App.unaccepted_start(self) -> Start? {
+  (accepted, end) = (try @form.carried_from, try @previous_end)
+  if end == accepted or end == @form.plan.start() { none } else { end }
+}
+
 fn App.follow_station(edit self) {
   claim if fails { @form.plan == old @form.plan }
   claim @form.plan == old @form.plan or has_same_entries(@form.plan, old @form.plan)
   claim @form == old @form or form.keeps_place(@form, old @form)
+  claim @form.carried_from == old @form.carried_from
 
   station = @folder.read_station()
   if station == @form.plan.station { return }
@@ -343,13 +413,13 @@ fn App.follow_station(edit self) {
     fail error.other("station.json has another time zone now, so open the form again")
   }
 
-  was_drafted = @drafted == @form.plan
+  was_drafted = @drafted == @form.contents()
   @form = @form.moved_to(station) catch gone {
     fail error.other("there are entries for {gone.name}, which has gone from station.json")
   }
 
   // The draft's entries go by name too, so it still holds them.
-  if was_drafted { @drafted = @form.plan }
+  if was_drafted { @drafted = @form.contents() }
   @has_new_station = true
 }
 

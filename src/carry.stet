@@ -3,7 +3,7 @@ import time
 import ./balance
 import ./day { Day }
 import ./declaration { Declaration, DeclaredHour }
-import ./plan { Duty, Plan, Reading }
+import ./plan { Duty, Plan, Reading, Start }
 import ./station { Lake, PerLake, Station, Volume }
 
 part carry_proof
@@ -44,6 +44,22 @@ pub fn carry_over(previous: Declaration, station: Station, day: Day) -> Carried 
     }
   }
 
+  Start { levels, open_standby } = start_after(previous, day)
+  readings = PerLake {
+    upper: Reading { level: levels.upper, inflow: previous.lakes.upper.inflow_m3_per_hour },
+    lower: Reading { level: levels.lower, inflow: previous.lakes.lower.inflow_m3_per_hour },
+  }
+
+  hours = day.hours.map(hour => duties_at(clock_hour(hour.start), previous, station))
+  plan = Plan.new(station, readings, open_standby, previous.reserve_m3, hours)
+  gaps = Gaps { machines: machines_left_out(previous, station), hours: new_hours(previous, day) }
+  Carried { plan, gaps }
+}
+
+// Returns where the declaration leaves this day to start, or fails if it's damaged.
+pub fn start_after(previous: Declaration, day: Day) -> Start {
+  claim if succeeds { is_end_of(result, previous) }
+
   check_times(previous, day)
   for hour in previous.hours { check_duties(hour) }
 
@@ -56,15 +72,7 @@ pub fn carry_over(previous: Declaration, station: Station, day: Day) -> Carried 
   gap = upper.highest_m3 - upper.lowest_m3
   if gap < 0 or gap != lower.highest_m3 - lower.lowest_m3 { fail Damage.impossible_volumes }
 
-  readings = PerLake {
-    upper: Reading { level: upper.highest_m3, inflow: previous.lakes.upper.inflow_m3_per_hour },
-    lower: Reading { level: lower.lowest_m3, inflow: previous.lakes.lower.inflow_m3_per_hour },
-  }
-
-  hours = day.hours.map(hour => duties_at(clock_hour(hour.start), previous, station))
-  plan = Plan.new(station, readings, gap, previous.reserve_m3, hours)
-  gaps = Gaps { machines: machines_left_out(previous, station), hours: new_hours(previous, day) }
-  Carried { plan, gaps }
+  Start { levels: PerLake { upper: upper.highest_m3, lower: lower.lowest_m3 }, open_standby: gap }
 }
 
 // The "17" of 2027-01-09T17:00:00+01:00.

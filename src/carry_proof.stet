@@ -28,6 +28,13 @@ spec fn starts_where_it_ends(plan: Plan, previous: Declaration) -> Bool {
   }
 }
 
+// These are the volumes of just those plans that start where the declaration ends.
+pub spec fn is_end_of(start: Start, previous: Declaration) -> Bool {
+  every plan: Plan {
+    (plan.start() == start) == starts_where_it_ends(plan, previous)
+  }
+}
+
 // Each machine has what was declared under its name the first time that the clock showed this hour.
 spec fn are_duties_at(clock: Str, duties: [Duty], previous: Declaration, station: Station) -> Bool {
   first = previous.hours.find_where(hour => clock_hour(hour.start) == clock)

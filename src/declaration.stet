@@ -40,6 +40,12 @@ pub fn encode(plan: Plan, day: Day) -> Text {
 
 pub fn decode(source: [u8]) -> Declaration { json.decode_saved<Declaration>(source) }
 
+// Returns none if the text doesn't read as a declaration that has hours.
+pub fn final_volumes(source: [u8]) -> PerLake<Spread>? {
+  declared = decode(source) catch _ { return none }
+  declared.hours.last()?.lakes_at_end
+}
+
 fn declare(plan: Plan, day: Day) -> Declaration {
   require plan.has_levels() and day.hours.size == plan.hours.size
 

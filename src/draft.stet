@@ -1,7 +1,7 @@
 // The saved form of a plan that's still being worked on. Its machines go by name, so that entries
 // stay with their machine when the station file changes.
 import json { Json }
-import ./plan { Duty, Plan, Reading, Service, Slot }
+import ./plan { Duty, Plan, Reading, Service, Slot, Start }
 import ./station { Lake, PerLake, Station, Volume }
 
 data Draft {
@@ -9,11 +9,15 @@ data Draft {
   open_standby: Volume = 0,
   reserve: Volume = 0,
   machines: Map<Text, List<Duty>>,
+  carried_from: Start? = none,
 }
 
 Draft is Json { is_saved = true }
 
-pub fn encode(plan: Plan) -> Text {
+// The part of a form that's drafted.
+pub data Contents { plan: Plan, carried_from: Start? = none }
+
+pub fn encode(plan: Plan, carried_from: Start? = none) -> Text {
   var machines = Map<Text, List<Duty>>()
   for index, machine in plan.station.machines {
     machines[machine.name] = plan.hours.map(duties => duties[index])
@@ -24,6 +28,7 @@ pub fn encode(plan: Plan) -> Text {
     open_standby: plan.open_standby,
     reserve: plan.reserve,
     machines,
+    carried_from,
   }
 
   json.encode(saved) + "\n"
@@ -41,7 +46,7 @@ Misfit is Shown {
   }
 }
 
-pub fn decode(source: [u8], station: Station, hour_count: Size) -> Plan {
+pub fn decode(source: [u8], station: Station, hour_count: Size) -> Contents {
   saved = json.decode_saved<Draft>(source)
   var plan = Plan.blank(station, hour_count)
   restore_water(edit plan, saved)
@@ -50,7 +55,7 @@ pub fn decode(source: [u8], station: Station, hour_count: Size) -> Plan {
     if duties.any(duty => duty != Duty {}) { restore_machine(edit plan, name, duties) }
   }
 
-  plan
+  Contents { plan, carried_from: saved.carried_from }
 }
 
 fn restore_water(edit plan: Plan, saved: Draft) {

@@ -7,6 +7,7 @@ test "a draft reads back as it was" (
   lower: Reading,
   open_standby: Volume,
   reserve: Volume,
+  carried_from: Start?,
   entries: List<(Hour, Bool, Service, station.Power)>,
 ) {
   var plan = Plan.blank(small_station(), 3)
@@ -22,20 +23,20 @@ test "a draft reads back as it was" (
     plan.set(field, mw) catch :both_directions {}
   }
 
-  expect decode(encode(plan), small_station(), 3) == plan
+  expect decode(encode(plan, carried_from), small_station(), 3) == Contents { plan, carried_from }
 }
 
-test "an old draft has no open standby and no reserve" {
+test "an old draft has no open standby and no reserve, and wasn't carried over" {
   lake = `{"level":500,"inflow":0}`
   saved = `{"lakes":{"upper":LAKE,"lower":LAKE},"machines":{}}`.replace("LAKE", lake)
-  expect decode(saved, small_station(), 24) == plan_with([])
+  expect decode(saved, small_station(), 24) == Contents { plan: plan_with([]) }
 }
 
 test "entries stay with their machine when the station's list changes" {
   saved = encode(plan_with([(berta(5, :pump), 9)]))
   machines = small_station().machines
   changed = Station { ..small_station(), machines: each(machines.reversed(), copy machines[1..]) }
-  expect decode(saved, changed, 24).hours[5][0] == Duty { pump: 9 }
+  expect decode(saved, changed, 24).plan.hours[5][0] == Duty { pump: 9 }
 }
 
 test "a draft that doesn't fit is refused, and not trimmed to fit" {

@@ -6,7 +6,7 @@ import time { Date }
 import ./balance
 import ./day { Day }
 import ./declaration
-import ./draft
+import ./draft { Contents }
 import ./plan { Plan }
 import ./station { Station }
 
@@ -28,18 +28,18 @@ pub fn Folder.read_station(self) -> Station {
   }
 }
 
-pub data DraftFile { source: List<u8>, plan: Plan }
+fn Folder.draft_path(self, date: Date) -> Path { "{@path}/drafts/{date}.json" }
+
+pub data DraftFile { source: List<u8>, contents: Contents }
 
 pub fn Folder.read_draft(self, station: Station, day: Day) -> DraftFile? {
-  source = io.read("{@path}/drafts/{day.date}.json") catch io.Error { reason: :missing, .. } {
-    return none
-  }
+  source = io.read(@draft_path(day.date)) catch io.Error { reason: :missing, .. } { return none }
 
-  plan = draft.decode(source, station, day.hours.size) catch e {
+  contents = draft.decode(source, station, day.hours.size) catch e {
     fail error.other("drafts/{day.date}.json: {e}")
   }
 
-  DraftFile { source, plan }
+  DraftFile { source, contents }
 }
 
 pub data OtherDraft { source: List<u8> }
@@ -48,11 +48,11 @@ OtherDraft is Shown {
   fn text(self) -> LogLine { "someone else is changing it" }
 }
 
-// Fails with OtherDraft if the file holds anything but this plan's draft, or what's `replaceable`.
-pub fn Folder.save_draft(self, plan: Plan, date: Date, replaceable: [u8]?) {
-  text = draft.encode(plan).into_bytes()
+// Fails with OtherDraft if the file holds anything but this draft, or what's `replaceable`.
+pub fn Folder.save_draft(self, contents: Contents, date: Date, replaceable: [u8]?) {
+  text = draft.encode(contents.plan, contents.carried_from).into_bytes()
   io.make_folders("{@path}/drafts")
-  io.update("{@path}/drafts/{date}.json", wait: time_for_other_form, found => {
+  io.update(@draft_path(date), wait: time_for_other_form, found => {
     claim succeeds == (found is none or found == replaceable or found == text)
 
     if found is some(source) and source != replaceable and source != text {
@@ -93,6 +93,10 @@ fn Folder.declaration_path(self, date: Date) -> Path { "{@path}/declarations/{da
 
 pub fn Folder.read_declaration(self, date: Date) -> List<u8>? {
   io.read(@declaration_path(date)) catch io.Error { reason: :missing, .. } { return none }
+}
+
+pub fn Folder.is_planned(self, date: Date) -> Bool {
+  io.exists(@draft_path(date)) or io.exists(@declaration_path(date))
 }
 
 pub fn Folder.save_declaration(self, plan: Plan, day: Day) {

@@ -3,8 +3,10 @@
 import ./balance
 import ./breach
 import ./cursor { Cursor, Move }
+import ./draft { Contents }
 import ./plan {
-  Field, Filling, MachineGone, Plan, Refusal, Slot, differ_only_at, differ_only_below, is_filling,
+  Field, Filling, MachineGone, Plan, Refusal, Slot, Start, differ_only_at, differ_only_below,
+  is_filling,
 }
 import ./room
 import ./station { Station }
@@ -23,10 +25,15 @@ pub type Action =
   | go_to_breach
 
 // The plan as it was before a change, and the field that was selected then.
-type Change { before: Frozen<Plan>, field: Field }
+type Change { before: Frozen<Plan>, field: Field, kind: ChangeKind = :entry }
+
+// Undoing an entry mustn't take back what a declaration has accepted since.
+type ChangeKind = entry | carry(was_carried_from: Start?)
 
 pub type Form {
   pub readonly plan: Plan,
+  // The previous day's final volumes, as they were last carried over or accepted.
+  pub readonly carried_from: Start?,
   pub readonly cursor: Cursor = Cursor {},
   // What has been typed in the selected field, and isn't yet part of the plan.
   pub readonly typed: Text = "",
@@ -37,7 +44,11 @@ pub type Form {
 
 type Complaint { text: Text }
 
-pub fn Form.new(take plan: Plan) -> Form { Form { plan } }
+pub fn Form.new(take plan: Plan, carried_from: Start? = none) -> Form {
+  Form { plan, carried_from }
+}
+
+pub fn Form.contents(self) -> Contents { Contents { plan: @plan, carried_from: @carried_from } }
 
 pub fn Form.is_typing(self) -> Bool { not @typed.is_empty() }
 
@@ -51,6 +62,7 @@ pub fn Form.apply(edit self, action: Action) {
   // No action but undo changes any field other than the selected one.
   claim action is :undo or differ_only_at(old @plan, @plan, old @cursor.field)
   claim if action is :use_all_room { balance.is_no_worse(@plan, old @plan) }
+  claim action is :undo or @carried_from == old @carried_from
 
   @complaint = none
   @perform(action) catch refused { @complaint = refused.text }
@@ -60,6 +72,7 @@ pub fn Form.apply(edit self, action: Action) {
 pub fn Form.finish_typing(edit self) -> Bool {
   claim differ_only_at(old @plan, @plan, old @cursor.field)
   claim if old @typed == "" { result and @plan == old @plan }
+  claim @carried_from == old @carried_from
 
   @complaint = none
   @enter_typed() catch refused { @complaint = refused.text }
@@ -120,13 +133,25 @@ pub fn one_undo_reverses_a_fill(form: Form) -> Bool {
   edited.plan == form.plan and edited.history == form.history
 }
 
-// Replaces every entry, as one change. The plan may be at a station that the old entries don't fit.
+// Replaces every entry with a plan that's carried over, as one change. The plan may be at a station
+// that the old entries don't fit.
 pub fn Form.fill(edit self, take plan: Plan) {
   require plan.hours.size == @plan.hours.size
 
-  @history.push(Change { before: Frozen.of(@plan), field: @cursor.field })
+  @history.push(Change {
+    before: Frozen.of(@plan),
+    field: @cursor.field,
+    kind: :carry(@carried_from),
+  })
+
+  @carried_from = plan.start()
   @switch_to(plan)
   @complaint = none
+}
+
+// Has a day that was carried over count as carried from these volumes.
+pub fn Form.accept(edit self, previous_end: Start) {
+  if @carried_from is not none { @carried_from = previous_end }
 }
 
 // The selection stays with its machine's name, or else goes to the first.
@@ -255,6 +280,7 @@ fn Form.use_all_room(edit self) {
 fn Form.undo(edit self) {
   change = @history.pop() else fail Complaint { text: "There's nothing to undo." }
   @typed.clear()
+  if change.kind is :carry(earlier) { @carried_from = earlier }
   @switch_to(change.before)
   @cursor.select(change.field)
 }

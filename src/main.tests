@@ -106,7 +106,7 @@ test "a column holds what was typed, however fast the keys come and however they
     process.type_text(keys)
     quit(process)
     saved = read_file(draft_file) else panic("the readings were entered")
-    plan = draft.decode(saved, Station.from_json(example_station), 24)
+    plan = draft.decode(saved, Station.from_json(example_station), 24).plan
     expect plan.hours.map(duties => Int(duties[0].pump)) == column
   })
 }

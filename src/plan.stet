@@ -11,6 +11,9 @@ pub type Inflow = Int where -max_inflow <= it <= max_inflow
 // safe default for it.
 pub data Reading { level: Volume? = none, inflow: Inflow = 0 }
 
+// The water that a day starts from, which is also a way to give what the day before ends with.
+pub data Start { levels: PerLake<Volume>, open_standby: Volume }
+
 pub type Service = pump | generate | standby
 
 // What one machine does for one hour. Standby is generation that the grid may call on, on top of
@@ -94,6 +97,11 @@ pub fn Plan.has(self, field: Field) -> Bool {
 
 pub fn Plan.has_levels(self) -> Bool {
   @readings.upper.level is not none and @readings.lower.level is not none
+}
+
+pub fn Plan.start(self) -> Start? {
+  levels = PerLake { upper: try @readings.upper.level, lower: try @readings.lower.level }
+  Start { levels, open_standby: @open_standby }
 }
 
 pub fn Plan.is_blank(self) -> Bool { self == Plan.blank(@station, @hours.size) }

@@ -7,7 +7,7 @@ import ./breach { Breach }
 import ./carry { Gaps }
 import ./day { Day, date_title }
 import ./form { Action }
-import ./plan { Filling }
+import ./plan { Filling, Start }
 import ./sheet { Line }
 import ./wording
 
@@ -33,6 +33,7 @@ pub fn show(edit app: App) {
   ui.separator()
   ui.column(padding: (1, 0), () => {
     show_verdict(app, found)
+    if app.unaccepted_start() is some(start) { show_new_start(start, app.day) }
     if app.has_new_station {
       ui.text("station.json has changed, so the day was checked again.", style: caution)
     }
@@ -114,15 +115,32 @@ fn show_verdict(app: App, found: Breach?) {
   ui.text(verdict.reason)
 }
 
+fn show_new_start(start: Start, day: Day) {
+  previous = day.date.plus_days(-1) else panic("that day has a declaration")
+  levels = "{start.levels.upper.with_commas()} and {start.levels.lower.with_commas()}"
+  ui.text("{date_title(previous)} has changed since it was carried over.", style: caution)
+  ui.text(
+    "c would give levels {levels}, open standby {start.open_standby.with_commas()} m³.",
+    style: caution,
+  )
+}
+
 fn show_status(app: App) {
   match app.notice {
-    some(:saved) => ui.text("Saved as declarations/{app.day.date}.json.", style: success)
+    some(:saved(day_to_check)) => show_saved(app.day.date, day_to_check)
     some(:refused) => ui.text("Nothing was declared. Mend this first.", style: sheet.alarm)
     some(:failed(why)) => ui.text("Can't save the declaration: {why}", style: sheet.alarm)
     some(:carried(from, gaps)) => show_carried(from, gaps)
     some(:carry_failed(why)) => ui.text("Can't carry over: {why}", style: sheet.alarm)
     some(:filling(filling)) => show_filling(filling, app.day)
     some(:question(_) | :carry_question(_)) | none => show_selected_field(app)
+  }
+}
+
+fn show_saved(date: Date, day_to_check: Date?) {
+  ui.text("Saved as declarations/{date}.json.", style: success)
+  if day_to_check is some(next) {
+    ui.text("Check {date_title(next)}, which is already planned.", style: caution)
   }
 }
 

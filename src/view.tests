@@ -1225,3 +1225,44 @@ test "the next day is pointed out exactly if it's planned, and other final volum
   expect screen.contains("Saved as")
   expect screen.contains(check_next_day) == (replaced == "{usual_levels}s" and next != "elsewhere")
 }
+
+test "s doesn't accept volumes that the form has had no time to warn of" {
+  var desk = day_promised_twice()
+  _ = example_on("2027-02-01", "1000001sy")
+  screen = desk.press("s")
+  expect screen.contains("Saved as") and screen.contains("c would give levels 1,000,001 and")
+  expect not desk.press("s").contains(has_changed)
+}
+
+test "an s that's refused, declined or fails accepts nothing" {
+  var desk = day_promised_twice()
+  keys = each("1s", "999999sn", "s")
+  if keys == "s" { Fs.free_bytes = 0 }
+  expect desk.press(keys).contains(has_changed)
+}
+
+test "the selected field stays in view under several warnings at once" {
+  var desk = day_promised_twice()
+  Fs.files["toy/drafts/2027-02-02.json"] = copy "theirs".bytes
+  _ = desk.press("\x1b[H900000\r-10000\r\x1b[F")
+  Fs.free_bytes = 0
+  _ = desk.press("{right}{right}7f")
+  Fs.files["toy/station.json"] = example_station.replace("140", "139").into_bytes()
+  _ = desk.wait()
+  Fs.files["toy/station.json"] = example_station.replace("Unit 1", "Unit 3").into_bytes()
+  screen = desk.wait()
+  for text in [
+    " 23:00 ",
+    "Can't keep",
+    has_changed,
+    "489,600 m³.",
+    "checked again",
+    "may be out of date",
+    "Nothing to fill",
+    "kept-1.json",
+    "The draft isn't saved",
+    "q quit",
+  ] {
+    expect screen.contains(text)
+  }
+}
