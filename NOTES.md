@@ -1,7 +1,7 @@
 # Notes
 
 ## Open questions
-- What should `f` do if the machine is promised the other way in a later hour? Rule 2 forbids filling that hour, and rule 9 forbids clearing the other service. For now `f` fills no hour and names the first that's in the way, so that it never leaves a block with a gap. It could instead skip those hours, or stop at the first.
+- Should `c` also refuse a declaration that has all of its hours, but has lost a machine from some of them? For now that machine gets 0 there, and the form doesn't say so.
 
 ## Rules that must always hold
 1. A declaration is saved only if both lakes stay within their limits all day and the upper lake ends with its reserve, however much of the open standby and the day's own standby the grid calls.
@@ -13,7 +13,7 @@
 7. A day that has begun is never declared without my `y`.
 8. A day that's just been carried over starts with exactly the lowest and highest volumes with which the previous declaration ends, in both lakes.
 9. `f` changes no earlier hour, no other machine and no other service.
-10. One `u` undoes all that one `f` changed, including a number that it entered.
+10. One `u` undoes all that one `f` changed, including a number that it entered, until the form closes or takes up a changed station.
 11. Digits on either side of a key that the form doesn't use never become one number unless I remove the slip.
 12. A day that was carried over warns whenever the previous declaration ends with volumes that the day neither starts from nor has accepted.
 
@@ -43,9 +43,10 @@
 - `f` copies the selected power, even a 0, over the same machine's and service's in every later hour, and says how many of those it changed. Nothing is cut to fit, the levels needn't be in, and the selection stays. An `f` that changes nothing leaves nothing to undo.
 - In a power, `f` first enters a number that's being typed, and does nothing more if it's refused. Above the hours it's refused, or is a slip, like `m`, while a number is being typed.
 - If filling would run the machine both ways in a later hour, `f` fills none and names the first such hour. A number that it has entered stays. A 0 can always be filled.
+- Undo, even of an `f`, ends when the form closes or takes up a changed station.
 - The key help takes one line at 80 columns.
 - The next day and its hours go by the station's time zone, so a day may have 23 or 25 hours. The date is fixed when the form opens, and `--date` may name a past one.
-- `c` fills the whole form from the previous day's declaration, as read at that key press. The levels are its final volumes with no standby called, the open standby is the gap between its upper lake's final highest and lowest, and the inflows and the reserve are copied. Nothing is cut to fit.
+- `c` fills the whole form from the previous day's declaration, as read at that key press, even if that day's draft has changed since. The levels are its final volumes with no standby called, the open standby is the gap between its upper lake's final highest and lowest, and the inflows and the reserve are copied. Nothing is cut to fit.
 - Powers are carried by machine name and clock hour. A machine that the declaration lacks gets 0. So does an hour that its day didn't have, which is named, even if no power was carried. An hour that its day had twice gives its first, and one that the new day has twice is filled twice. A machine that has gone is left out, and named if it had any power.
 - If the form has entries, `c` asks for a `y` first, and reads the declaration again at the `y`. One `u` undoes it all. If the declaration is missing, unreadable or damaged, the form says so, asks nothing and changes nothing. While a number is being typed, `c` is a slip, like `m`.
 - For that question, a form whose entries have all been undone has none.
@@ -60,7 +61,7 @@
 - Replacing a different declaration takes a `y`. So does declaring a day that has begun, which is from the start of its first hour in the station's time zone, by the clock at the key press. If both apply, one question says both. A day that can't be kept is refused with no question.
 - Everything is checked again at the `y`, which only agrees to what was asked. If the day has begun since the question, or a different declaration has appeared that it didn't mention, the form asks again.
 - The form never withdraws a saved declaration, since it may have been sent. Later edits, or a change to the station, leave it in place. It's marked as out of date unless `s` would save the same text now.
-- The station file, the declaration and, for a carried day, the previous day's are read again every second, at each `s` and `y`, and for the last line. Rules 1 and 2 go by what's read at the key press. If the station has changed, the form says so, entries and the selection stay with their machine's name, and earlier entries can no longer be undone. If the selected machine has gone, the first is selected.
+- The station file, the declaration and, for a carried day, the previous day's are read again every second, at each `s` and `y`, and for the last line. Rules 1 and 2 go by what's read at the key press. If the station has changed, the form says so, and entries and the selection stay with their machine's name. If the selected machine has gone, the first is selected.
 - The form shows a warning, and nothing is declared, while either file can't be read, or the station has another time zone or lacks a machine that has entries. A number that's being typed counts as an entry.
 - Before replacing a draft whose bytes differ both from what it last loaded or saved and from what it's saving, the form copies it to the first unused `drafts/DATE.kept-N.json`, even if it's damaged. If it can't be read or copied, it's left alone and the save has failed. Trying a failed save again makes no second copy.
 - The screen names the latest kept draft until the form ends. All that the form kept are then named, before its last line or a printed draft.

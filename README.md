@@ -53,7 +53,7 @@ The lakes' columns are for the end of each hour, and `!` marks what's out of lim
 | `r` | Repeats the hour above |
 | `f` | Copies the selected power, or the number being typed in it, into all of the day's later hours. Fill a 0 to end a block. If the machine is promised the other way in one of those hours, it names the first and fills none |
 | `m` | Enters the most that fits |
-| `u` | Undoes an entry, or all of an `f` or a `c`. It can't go back past a change to the station file |
+| `u` | Undoes an entry, or all of an `f` or a `c`. It can't go back past the form's opening, or a change to the station file |
 | `b` | Goes to the first broken promise |
 | `c` | Fills the whole form from the previous day's declaration, starting where that ends. It asks for a `y` first if the form has entries. Correct the levels and the open standby from the gauges afterwards |
 | `s` | Saves the declaration. It asks for a `y` first if the day has begun, or a different one would be replaced |
