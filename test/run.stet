@@ -24,14 +24,13 @@ fn set_up(station: Str) {
   io.save("station/station.json", station)
 }
 
-// Moves a declaration back by a day, which leaves its own day blank.
+// Moves a declaration back by a day, which leaves its own day undeclared.
 fn backdate(declaration: [u8]) {
   date = time.Date.parse(json.parse(declaration).at("date").text()) else panic("it has no date")
   earlier = date.plus_days(-1) else panic("it's the calendar's first day")
   text = declaration.utf8_lossy().replace("{date}", "{earlier}")
   io.save("station/declarations/{earlier}.json", text)
   io.remove("station/declarations/{date}.json")
-  io.remove_tree("station/drafts")
 }
 
 // Types each step's keys and waits for its text, and then quits. Returns the saved declaration.
@@ -49,7 +48,7 @@ fn plan_a_day(steps: [(Str, Str)]) -> List<u8> {
   :started(child) = exec.start("{program} station", options) else panic("it didn't start")
   terminal = Exec.stream(child, :input) else panic("it has no terminal")
   var screen = tui.Pane.new(80, 24, 0)
-  wait_for(terminal, edit screen, "level is missing")
+  wait_for(terminal, edit screen, "q quit")
   for (keys, expected) in steps {
     terminal.add(keys.bytes)
     wait_for(terminal, edit screen, expected)
@@ -114,6 +113,7 @@ fn plan_the_largest_numbers() {
 
   // From the same levels, the open standby takes the last 783 m³, so any reserve costs one more MW.
   backdate(declaration)
+  io.remove_tree("station/drafts")
   next = plan_a_day([
     ("c", "Carried over from"),
     ("999999999\r\r0\x1b[B783\r", "Every promise can be kept"),
@@ -122,6 +122,11 @@ fn plan_the_largest_numbers() {
     ("bms", "Saved as"),
   ])
   check_lowest_at_midnight(next, 999_999)
+
+  // The day before now ends with other volumes than those that the draft was carried from.
+  backdate(next)
+  accepted = plan_a_day([("", "open standby 783 m³."), ("s", "Saved as")])
+  if accepted != next { panic("accepting the new volumes changed the declaration") }
 }
 
 fn main() {
