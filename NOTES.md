@@ -62,7 +62,7 @@
 - Everything is checked again at the `y`, which only agrees to what was asked. If the day has begun since the question, or a different declaration has appeared that it didn't mention, the form asks again.
 - The form never withdraws a saved declaration, since it may have been sent. Later edits, or a change to the station, leave it in place. It's marked as out of date unless `s` would save the same text now.
 - The station file, the declaration and, for a carried day, the previous day's are read again every second, at each `s` and `y`, and for the last line. Rules 1 and 2 go by what's read at the key press. If the station has changed, the form says so, and entries and the selection stay with their machine's name. If the selected machine has gone, the first is selected.
-- The form shows a warning, and nothing is declared, while either file can't be read, or the station has another time zone or lacks a machine that has entries. A number that's being typed counts as an entry.
+- The form shows a warning, and nothing is declared, while the station file or the day's own declaration can't be read, or the station has another time zone or lacks a machine that has entries. A number that's being typed counts as an entry.
 - Before replacing a draft whose bytes differ both from what it last loaded or saved and from what it's saving, the form copies it to the first unused `drafts/DATE.kept-N.json`, even if it's damaged. If it can't be read or copied, it's left alone and the save has failed. Trying a failed save again makes no second copy.
 - The screen names the latest kept draft until the form ends. All that the form kept are then named, before its last line or a printed draft.
 - A draft that's damaged, or has entries for a machine that's gone, stops the form from opening and is left alone. A power that someone removes from a draft by hand may read as 0.

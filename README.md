@@ -8,7 +8,7 @@ A terminal form for planning a pumped-storage station's next day. Enter the lake
 
 The folder's `station.json` gives the lakes' limits, the machines and the time zone: start from [the example](example/station.json). Each entry is saved at once in the folder's `drafts/`, and the declaration goes to `declarations/DATE.json`. The station file and the declaration are read again every second, and when you declare. The draft is read back when the form ends, and written again if it doesn't hold the entries. Add `--date 2027-10-31` to plan another day. The screen needs 80 columns and 24 rows.
 
-If someone else has put another draft there, as by restoring a backup, the form keeps that as `drafts/DATE.kept-N.json` before it saves, and names the file. To use it, quit and rename it to `DATE.json`. Only one form can be open on a folder, but replacing the whole folder while one is open can let a second in. Each then keeps the other's draft in the same way.
+If another draft takes the day's place while its form is open, as when a backup is restored, the form keeps that as `drafts/DATE.kept-N.json` before it saves, and names the file. To use it, quit and rename it to `DATE.json`. Only one form can be open on a folder, but replacing the whole folder while one is open can let a second in. Each then keeps the other's draft in the same way.
 
 To try it, type `700000` Enter Enter `1400000` Enter Enter, and then → `150` Enter `r` → `150` Enter `b`:
 
@@ -109,7 +109,7 @@ These hold even in a day that can't be kept.
 - That only a `y` gives your consent, and telling whether a form is blank.
 - That `f` does take a sound number that's being typed, and is a slip in one above the hours.
 - That `c` does carry a sound declaration and refuses a damaged one, which machines it names as left out, and that one `u` undoes it.
-- When a carried day warns that the previous one has changed, that `s` ends that and undoing a `c` brings it back, and when the form says to check the next day.
+- Just when a carried day warns that the previous one has changed, that `s` ends that and undoing a `c` brings it back, and when the form says to check the next day.
 - That old drafts and declarations read as before, and that a declaration leaves out an open standby or a reserve of 0.
 - Putting the proved answers on the screen: the wording, the notices, which cell a number goes in, the digits of the room for the fields above the hours, and whether the day shows as declared.
 - Noticing, between key presses, that the station or the declaration has changed.

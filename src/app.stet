@@ -174,8 +174,7 @@ fn App.write_draft(edit self) {
 }
 
 fn App.replace_draft(edit self) {
-  // It only replaces what this form last loaded or saved, or what's in a file that it lists as
-  // kept.
+  // It only replaces what this form last loaded or saved, or what it has kept.
   claim before Folder.save_draft(_, _, _, replaceable) {
     replaceable == old @draft_source
       or (last App.keep_draft(_, kept) returned _ and replaceable == kept)
@@ -360,8 +359,7 @@ fn App.present_station(self) -> Station {
   if station.time_zone == @form.plan.station.time_zone { station } else { @form.plan.station }
 }
 
-// Reads the declarations and the station again, since others may change them while the form is
-// open.
+// Reads the declarations and the station again, since others may change them at any time.
 pub fn App.refresh(edit self) {
   @follow_previous_day()
   @refresh_failure = none
