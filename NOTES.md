@@ -1,8 +1,5 @@
 # Notes
 
-## Open questions
-- Should `c` also refuse a declaration that has all of its hours, but has lost a machine from some of them? For now that machine gets 0 there, and the form doesn't say so.
-
 ## Rules that must always hold
 1. A declaration is saved only if both lakes stay within their limits all day and the upper lake ends with its reserve, however much of the open standby and the day's own standby the grid calls.
 2. No machine pumps and generates in the same hour, even if its standby is called, and none is declared above its rating.
@@ -50,7 +47,8 @@
 - Powers are carried by machine name and clock hour. A machine that the declaration lacks gets 0. So does an hour that its day didn't have, which is named, even if no power was carried. An hour that its day had twice gives its first, and one that the new day has twice is filled twice. A machine that has gone is left out, and named if it had any power.
 - If the form has entries, `c` asks for a `y` first, and reads the declaration again at the `y`. One `u` undoes it all. If the declaration is missing, unreadable or damaged, the form says so, asks nothing and changes nothing. While a number is being typed, `c` is a slip, like `m`.
 - For that question, a form whose entries have all been undone has none.
-- A declaration is damaged if it isn't JSON with just a declaration's fields, is for another date, or doesn't have each of that day's hours exactly once, in order. If it's from before a change of the station's time zone, they have to run from 00:00 to 23:00, an hour apart. It's also damaged with a machine twice or both ways in an hour, or with final volumes that are out of range, reversed, or a different distance apart in the two lakes. Its station's name and limits needn't be the present ones.
+- A declaration is damaged if it isn't JSON with just a declaration's fields, is for another date, or doesn't have each of that day's hours exactly once, in order. If it's from before a change of the station's time zone, they have to run from 00:00 to 23:00, an hour apart. It's also damaged with a machine twice or both ways in an hour, or with final volumes that are out of range, reversed, or a different distance apart in the two lakes.
+- `c` trusts a declaration's station name, volumes and machines. A machine that's missing from some hours gets 0 there, without a word.
 - `c` goes by the machines in the station file at that key press. If the file can't be read or has another time zone, it goes by those on the form.
 - A carried day's draft remembers the final volumes that it last accepted, and its declaration doesn't. The warning of rule 12 gives the levels and the open standby that `c` would, and changes no entry or verdict. There's none if the draft remembers no volumes, or the previous declaration is missing, unreadable or damaged.
 - `c` accepts the volumes that it carries. Undoing it goes back to those that were accepted before it, even if the day was declared in between. Undoing any other change leaves them alone.
