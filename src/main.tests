@@ -7,14 +7,17 @@ import extra/tui
 import server/scenarios {
   HostProcess, becomes_true, main_host, read_file, run_command, start_command, write_file,
 }
+import ./keys {
+  application_down, backspace, ctrl_c, ctrl_h, ctrl_l, ctrl_z, down, end, enter, escape,
+  keypad_enter, line_feed, page_down, right, tab, water,
+}
 import ./plan { Plan, Slot }
 import ./station { Station }
 
 const example_station: Str = embed "../example/station.json"
 const arguments = "pass --date 2027-01-09"
-const readings = "1500000\r9000\r1400000\r-2000\r"
+const flowing_water = water(1_500_000, inflows: (9000, -2000))
 const draft_file = "pass/drafts/2027-01-09.json"
-const right = "\x1b[C"
 
 // The scene begins a minute before the day that's planned.
 fn at_station(scene: fn()) {
@@ -58,17 +61,21 @@ fn refusal() -> Text {
 test "the form checks each entry as it's made" with scenarios {
   at_station(() => {
     process = open_form()
-    press(process, readings, "Every promise can be kept")
-    press(process, "{right}151\r", "Can't keep 00:00: 151 MW of generation on Unit 1")
+    press(process, flowing_water, "Every promise can be kept")
+    press(process, "{right}151{enter}", "Can't keep 00:00: 151 MW of generation on Unit 1")
     quit(process)
   })
 }
 
 test "digits don't run together across Esc, Backspace or Enter" with scenarios {
-  (keys, mw) = each(("1\x1b200\r", 200), ("19\x0850\r", 150), ("141\n5\r", 141))
+  (keys, mw) = each(
+    ("1{escape}200{enter}", 200),
+    ("19{ctrl_h}50{enter}", 150),
+    ("141{line_feed}5{enter}", 141),
+  )
   at_station(() => {
     process = open_form()
-    press(process, "{readings}{keys}", "Can't keep 00:00: {mw} MW of pumping")
+    press(process, "{flowing_water}{keys}", "Can't keep 00:00: {mw} MW of pumping")
     quit(process)
   })
 }
@@ -76,7 +83,11 @@ test "digits don't run together across Esc, Backspace or Enter" with scenarios {
 test "an Enter that's sent as CR LF moves on by one field" with scenarios {
   at_station(() => {
     process = open_form()
-    press(process, "{readings}5\r\n141\r\n", "Can't keep 01:00: 141 MW")
+    press(
+      process,
+      "{flowing_water}5{enter}{line_feed}141{enter}{line_feed}",
+      "Can't keep 01:00: 141 MW",
+    )
     quit(process)
   })
 }
@@ -84,20 +95,27 @@ test "an Enter that's sent as CR LF moves on by one field" with scenarios {
 test "a column holds what was typed, however fast the keys come and however they're sent" (
   seed: u64,
 ) with scenarios {
-  var rng = random.new(seed), keys: Text = readings, column = List<Int>()
+  var rng = random.new(seed), keys: Text = flowing_water, column = List<Int>()
   for _ in 0..24 {
     var digits = ""
     for _ in 0..4 {
-      key = ["0", "1", "5", "9", "\x7f", "\x08", "\x1b"][rng.below(7)]
+      key = ["0", "1", "5", "9", backspace, ctrl_h, escape][rng.below(7)]
       keys += key
       match key {
-        "\x7f" | "\x08" => _ = digits.pop()
-        "\x1b" => digits.clear()
+        _ if key == backspace or key == ctrl_h => _ = digits.pop()
+        _ if key == escape => digits.clear()
         else => digits += key
       }
     }
 
-    keys += ["\r", "\n", "\r\n", "\x1bOM", "\x1b[B", "\x1bOB"][rng.below(6)]
+    keys += [
+      enter,
+      line_feed,
+      "{enter}{line_feed}",
+      keypad_enter,
+      down,
+      application_down,
+    ][rng.below(6)]
     column.push(digits.to_int() else 0)
   }
 
@@ -112,14 +130,14 @@ test "a column holds what was typed, however fast the keys come and however they
 }
 
 test "Ctrl-L, Ctrl-Z and resizing leave a number alone" with scenarios {
-  key = each("\x0c", "\x1a", "")
+  key = each(ctrl_l, ctrl_z, "")
   at_station(() => {
     process = open_form()
-    press(process, "700000\r\r1400000\r\r3", " = 3:")
+    press(process, "{water(700_000)}3", " = 3:")
     if key == "" { process.resize(100, 30) } else { process.type_text(key) }
     scenarios.wait(1s)
-    if key == "\x1a" { process.signal(:cont) }
-    process.type_text("4\r")
+    if key == ctrl_z { process.signal(:cont) }
+    process.type_text("4{enter}")
     quit(process)
     expect read_file(draft_file) == draft.encode(plan_that_pumps(34))
   })
@@ -128,7 +146,7 @@ test "Ctrl-L, Ctrl-Z and resizing leave a number alone" with scenarios {
 test "the terminal is never asked to report the mouse" with scenarios {
   at_station(() => {
     process = open_form()
-    press(process, "{readings}\x0c", "Every promise can be kept")
+    press(process, "{flowing_water}{ctrl_l}", "Every promise can be kept")
     quit(process)
     for mode in [9, 1000, 1002, 1003, 1006] {
       expect not process.terminal_output().contains("\x1b[?{mode}h")
@@ -140,7 +158,7 @@ test "Ctrl-C isn't a success" with scenarios {
   typed = each("", "3")
   at_station(() => {
     process = open_form()
-    process.type_text("{typed}\x03")
+    process.type_text("{typed}{ctrl_c}")
     expect process.wait_for_exit(5s) == 130
   })
 }
@@ -169,7 +187,7 @@ test "entries come back after a kill, and so does one that's typed just before q
     with scenarios {
   at_station(() => {
     first = open_form()
-    press(first, "{readings}{right}151\r", "Can't keep 00:00")
+    press(first, "{flowing_water}{right}151{enter}", "Can't keep 00:00")
     first.signal(:kill)
     _ = first.wait_for_exit(5s)
 
@@ -187,7 +205,7 @@ test "a second form for the station is kept out while the first is open" with sc
   at_station(() => {
     first = open_form()
     expect refusal() == "day-declaration: this station's form is already open somewhere else\n"
-    press(first, readings, "Every promise can be kept")
+    press(first, flowing_water, "Every promise can be kept")
     quit(first)
   })
 }
@@ -204,7 +222,7 @@ test "a draft that can't be saved is printed at the end" with scenarios {
   at_station(() => {
     process = open_form()
     main_host().edit_disk((edit disk) => disk.free_bytes = 0)
-    press(process, readings, "The draft isn't saved")
+    press(process, flowing_water, "The draft isn't saved")
     process.type_text("q")
     expect process.wait_for_exit(5s) == 1
     expect process.terminal_output().contains(`"level":1500000`)
@@ -215,7 +233,7 @@ fn remove(path: Path) {
   main_host().run_function(() => io.remove_tree(path) catch e { panic("{e}") })
 }
 
-const three_entries = "700000\r\r1400000\r\r100\r"
+const three_entries = "{water(700_000)}100{enter}"
 
 test "a draft that's deleted while the form is open is written again at q" with scenarios {
   has_folder_gone = each(false, true)
@@ -237,7 +255,7 @@ test "a draft that can't be saved makes the exit 1 after a signal too" with scen
   at_station(() => {
     process = open_form()
     main_host().edit_disk((edit disk) => disk.free_bytes = 0)
-    press(process, readings, "The draft isn't saved")
+    press(process, flowing_water, "The draft isn't saved")
     process.signal(:term)
     expect process.wait_for_exit(10s) == 1
   })
@@ -316,7 +334,7 @@ table Exit  | code: Int {
 fn end_form(process: HostProcess, exit: Exit) {
   match exit {
     :q => process.type_text("q")
-    :ctrl_c => process.type_text("\x03")
+    :ctrl_c => process.type_text(ctrl_c)
     :hangup => process.signal(:hup)
     :interrupt => process.signal(:int)
     :terminate => process.signal(:term)
@@ -338,19 +356,19 @@ test "however the form ends, its entries are in the draft, or else it prints the
 
     meddle(meddling)
     if meddling is :station_changed { press(process, "", "station.json has changed") }
-    left = read_file(draft_file)
+    found = read_file(draft_file)
     if is_disk_full { main_host().edit_disk((edit disk) => disk.free_bytes = 0) }
     end_form(process, exit)
     code = process.wait_for_exit(10s)
 
     if entries is :never_made or meddling is :reformatted | :station_changed {
-      expect code == exit.code and read_file(draft_file) == left
+      expect code == exit.code and read_file(draft_file) == found
     } else if is_disk_full {
       expect code == 1 and process.terminal_output().contains(draft.encode(plan).trim())
-      expect read_file(draft_file) == left
+      expect read_file(draft_file) == found
     } else {
       expect code == exit.code and read_file(draft_file) == draft.encode(plan)
-      expect kept_drafts(screen(process)) == if left is some(text) { [text] } else { [] }
+      expect kept_drafts(screen(process)) == if found is some(text) { [text] } else { [] }
     }
   })
 }
@@ -368,7 +386,7 @@ test "a backup that's restored while the form is open is kept, and named before 
     var backups = List<Text>(), printed = ""
     for mw in [40, 50] {
       process = open_form()
-      press(process, "700000\r\r1400000\r\r{mw}f", " 00:00    {mw} ")
+      press(process, "{water(700_000)}{mw}f", " 00:00    {mw} ")
       backup = read_file(draft_file) else panic("there are entries")
       press(process, "0f", " 00:00     0 ")
       write_file(draft_file, backup)
@@ -397,7 +415,7 @@ test "a second form's entries are kept after the folder is replaced" with scenar
     press(first, three_entries, "pumping at 01:00")
     replace_folder()
     second = open_form()
-    press(second, "\x1b[6~7f", "Filled 23 hours.")
+    press(second, "{page_down}7f", "Filled 23 hours.")
     quit(second)
     theirs = read_file(draft_file) else panic("there are entries")
     quit(first)
@@ -412,7 +430,7 @@ test "two forms that end at the same time lose neither's entries" with scenarios
     press(first, three_entries, "pumping at 01:00")
     replace_folder()
     second = open_form()
-    press(second, "\x1b[6~7\r", "pumping at 01:00")
+    press(second, "{page_down}7{enter}", "pumping at 01:00")
     meddle(:deleted)
     scenarios.set_disk_fault(:slow(10ms))
     for process in [first, second] {
@@ -429,7 +447,7 @@ test "two forms that end at the same time lose neither's entries" with scenarios
 test "the last line says whether the day was declared" with scenarios {
   at_station(() => {
     first = open_form()
-    press(first, readings, "Every promise can be kept")
+    press(first, flowing_water, "Every promise can be kept")
     quit(first)
     expect screen(first).trim() == "Sat 9 Jan 2027: Not declared"
     expect read_file("pass/declarations/2027-01-09.json") is none
@@ -461,13 +479,13 @@ test "a day that's carried over opens with the same entries after q" with scenar
 test "a power that's filled down opens with the same entries after q" with scenarios {
   at_station(() => {
     first = open_form("pass --date 2027-10-31")
-    press(first, "1000000\r\r1400000\r\r\t\r10f", "Filled 23 hours.")
+    press(first, "{water()}{tab}{enter}10f", "Filled 23 hours.")
     quit(first)
 
     second = open_form("pass --date 2027-10-31")
-    press(second, "\x1b[6~\t", " 02:00b   10 ")
+    press(second, "{page_down}{tab}", " 02:00b   10 ")
     expect screen(second).contains(" 02:00a   10 ") and screen(second).contains(" 00:00     0 ")
-    press(second, "\x1b[F", " 1,126,000 1,126,000 ")
+    press(second, end, " 1,126,000 1,126,000 ")
     quit(second)
   })
 }
@@ -487,7 +505,7 @@ test "a form that's left open past midnight asks before it declares" with scenar
 test "a pump that's taken out of service while the form is open can't be declared" with scenarios {
   at_station(() => {
     process = open_form()
-    press(process, readings, "Every promise can be kept")
+    press(process, flowing_water, "Every promise can be kept")
     write_file("pass/station.json", example_station.replace(`"max_mw": 140`, `"max_mw": 0`))
     press(process, "100s", "Its pump is rated for 0 MW")
     quit(process)
@@ -505,7 +523,7 @@ test "the last line allows for a change to the station since the day was declare
   is_signaled = each(false, true)
   at_station(() => {
     process = open_form()
-    press(process, "{readings}100s", "Saved as")
+    press(process, "{flowing_water}100s", "Saved as")
     write_file("pass/station.json", station)
     if is_signaled { process.signal(:term) } else { process.type_text("q") }
     expect process.wait_for_exit(10s) == if is_signaled { 143 } else { 0 }
@@ -516,7 +534,7 @@ test "the last line allows for a change to the station since the day was declare
 test "an open form stops saying Declared once its pump is derated" with scenarios {
   at_station(() => {
     process = open_form()
-    press(process, "{readings}100s", "Saved as")
+    press(process, "{flowing_water}100s", "Saved as")
     write_file("pass/station.json", example_station.replace(`"max_mw": 140`, `"max_mw": 50`))
     press(process, "", "Declaration is out of date")
     expect screen(process).contains("!00:00   100 -50 ")
@@ -527,7 +545,7 @@ test "an open form stops saying Declared once its pump is derated" with scenario
 test "the last line doesn't say Declared if the declaration has been overwritten" with scenarios {
   at_station(() => {
     process = open_form()
-    press(process, "{readings}100s", "Saved as")
+    press(process, "{flowing_water}100s", "Saved as")
     write_file("pass/declarations/2027-01-09.json", "another plan")
     quit(process)
     expect screen(process).trim() == "Sat 9 Jan 2027: Declaration is out of date"
@@ -538,7 +556,7 @@ test "the last line says Declared, even if s was pressed while the station was h
     with scenarios {
   at_station(() => {
     process = open_form()
-    press(process, "{readings}100s", "Saved as")
+    press(process, "{flowing_water}100s", "Saved as")
     write_file("pass/station.json", "torn")
     press(process, "s", "Can't save the declaration")
     write_file("pass/station.json", example_station)

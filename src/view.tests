@@ -7,15 +7,16 @@ import system { FakeDisk }
 import ./declaration
 import ./draft
 import ./folder { Folder }
+import ./keys {
+  backspace, ctrl_c, ctrl_l, ctrl_u, ctrl_z, delete, down, end, enter, escape, f2, home, left,
+  page_down, page_up, paste, right, shift_tab, special_keys, tab, up, water,
+}
 import ./model
 import ./plan { Plan, Service, Slot }
 import ./samples { alpine_day, anna, berta, plan_with, small_station }
 import ./station { Lake, Station }
 
 const example_station: Str = embed "../example/station.json"
-const right = "\x1b[C"
-const up = "\x1b[A"
-const levels = "500\r\r500\r\r"
 
 fn disk_with_station() -> FakeDisk {
   var disk = FakeDisk.new()
@@ -59,20 +60,21 @@ test "the form opens on the next day, and asks for the levels" {
 
 test "keys fill in the plan, find the promise that breaks, and cut it back" {
   var desk = Desk.new()
-  expect desk.press("{levels}{right}40\rr\t{right}20\r")
+  expect desk.press("{water(500, 500)}{right}40{enter}r{tab}{right}20{enter}")
     .contains("Can't keep 02:00: 20 MW of standby")
-  expect desk.press("\x1b[Hb").contains("Berta, standby at 02:00: 0 to 11 MW fits.")
+  expect desk.press("{home}b").contains("Berta, standby at 02:00: 0 to 11 MW fits.")
   expect desk.press("m").contains("Every promise can be kept")
   expect desk.app.form.plan
     == plan_with([(anna(0, :generate), 40), (anna(1, :generate), 40), (berta(2, :standby), 11)])
   expect desk.press("u").contains("Can't keep 02:00")
-  expect desk.press("\x1b[3~").contains("Every promise can be kept")
+  expect desk.press(delete).contains("Every promise can be kept")
 }
 
 test "no cut is offered that would break the hours before the broken one" {
   Fs.files["toy/station.json"] = copy example_station.bytes
   var desk = Desk.new()
-  screen = desk.press("3000000\r10000\r2380000\r\r{right}100\r\r\r\r150\r150\r\x1b[5~")
+  _ = desk.press(water(3_000_000, 2_380_000, inflows: (10_000, 0)))
+  screen = desk.press("{right}100{enter.repeat(4)}150{enter}150{enter}{page_up}")
   expect screen.contains("Can't keep 05:00") and screen.contains(" 00:00     0 ×      100 none ")
 
   before = copy desk.app.form.plan
@@ -81,15 +83,15 @@ test "no cut is offered that would break the hours before the broken one" {
 
 test "a slip inside a number is refused, and neither dropped nor obeyed" {
   var desk = Desk.new()
-  typed = each("1.5", "2m", "2c", "\x1b[200~1\r2\x1b[201~")
-  expect desk.press("{levels}{typed}\r").contains("isn't a whole number")
-  expect not desk.press("\x1b").contains("isn't a whole number")
+  typed = each("1.5", "2m", "2c", paste("1{enter}2"))
+  expect desk.press("{water(500, 500)}{typed}{enter}").contains("isn't a whole number")
+  expect not desk.press(escape).contains("isn't a whole number")
   expect desk.app.form.plan == plan_with([])
 }
 
 test "pasting a whole column doesn't hide the form, or why it's refused" {
   var desk = Desk.new()
-  screen = desk.press("{levels}\x1b[200~{"10\n".repeat(24)}\x1b[201~\r")
+  screen = desk.press("{water(500, 500)}{paste("10\n".repeat(24))}{enter}")
   expect screen.contains("isn't a whole number") and screen.contains(" 05:00 ")
 }
 
@@ -100,30 +102,54 @@ test "nothing that's pasted hides the hours or a warning" (
 ) {
   var desk = Desk.new()
   Fs.free_bytes = 0
-  _ = desk.press(levels)
+  _ = desk.press(water(500, 500))
   desk.session.send_event(:paste("{piece}{if has_lines { "\n" } else { "" }}".repeat(count)))
-  for screen in [desk.press(""), desk.press("\r")] {
+  for screen in [desk.press(""), desk.press(enter)] {
     expect screen.contains(" 05:00 ") and screen.contains("The draft isn't saved")
   }
 }
 
 test "q doesn't drop a number that's refused" {
   var desk = Desk.new()
-  expect desk.press("{levels}1.5q").contains("isn't a whole number") and not desk.session.has_quit()
-  _ = desk.press("\x1b")
+  expect desk.press("{water(500, 500)}1.5q").contains("isn't a whole number")
+    and not desk.session.has_quit()
+  _ = desk.press(escape)
   _ = desk.press("q")
   expect desk.session.has_quit()
 }
 
 const all_keys: List<Text> = [
-  "0", "7", "9999", "-", "r", "f", "m", "u", "b", "c", "s", "y", "\r", "\t", "\x1b", "\x7f",
-  "\x1b[3~", "\x1b[A", "\x1b[B", "\x1b[C", "\x1b[D", "\x1b[H", "\x1b[F", "\x1b[5~", "\x1b[6~",
+  "0",
+  "7",
+  "9999",
+  "-",
+  "r",
+  "f",
+  "m",
+  "u",
+  "b",
+  "c",
+  "s",
+  "y",
+  enter,
+  tab,
+  escape,
+  backspace,
+  delete,
+  up,
+  down,
+  right,
+  left,
+  home,
+  end,
+  page_up,
+  page_down,
 ]
 
 test "any keys work on a screen of any size" (columns: u8, rows: u8, choices: [u8; 12]) {
   Fs.files[eve_file] = declaration.encode(plan_with([]), alpine_day("2027-01-08")).into_bytes()
   var desk = Desk.new((Int(columns), Int(rows)))
-  _ = desk.press(levels)
+  _ = desk.press(water(500, 500))
   for choice in choices { _ = desk.press(all_keys[choice % all_keys.size]) }
   expect not desk.session.has_quit()
 }
@@ -131,7 +157,7 @@ test "any keys work on a screen of any size" (columns: u8, rows: u8, choices: [u
 test "the draft catches up once the disk has room again" {
   var desk = Desk.new()
   Fs.free_bytes = 0
-  expect desk.press(levels).contains("The draft isn't saved")
+  expect desk.press(water(500, 500)).contains("The draft isn't saved")
   Fs.free_bytes = 1_000_000
   expect not desk.press(right).contains("The draft isn't saved")
   expect Desk.new().app.form.plan == plan_with([])
@@ -153,7 +179,7 @@ fn declared_pumping(hour: Int) -> Int {
 test "a day that can't be kept isn't declared, and its first broken promise is selected" {
   var desk = Desk.new()
   expect desk.press("s").contains("Nothing was declared")
-  screen = desk.press("{levels}{right}50\rrrr\x1b[Hs")
+  screen = desk.press("{water(500, 500)}{right}50{enter}rrr{home}s")
   expect screen.contains("Can't keep 02:00") and screen.contains("Not declared")
   expect desk.app.form.cursor.field == anna(2, :generate) and not Fs.files.has(declaration_file)
 }
@@ -171,16 +197,15 @@ fn Desk.expect_verdict(edit self, headline: Str, reason: Str) {
   expect @press("").words().list().join(" ").contains("{headline} {reason}")
 }
 
-const snowmelt = "2500000\r8000\r1400000\r\r"
-const night_of_pumping = "140\rrrrr"
+const night_of_pumping = "140{enter}rrrr"
 
 test "the night's pumping is named when the inflow overfills the lake later, and can be cut back" {
-  var desk = at_example("{snowmelt}{night_of_pumping}")
+  var desk = at_example("{water(2_500_000, inflows: (8000, 0))}{night_of_pumping}")
   desk.expect_verdict(
     "Can't keep 04:00: 140 MW of pumping on Unit 1.",
     "The upper lake would end the 15:00 hour 6,000 m³ above its maximum.",
   )
-  screen = desk.press("\x1b[6~")
+  screen = desk.press(page_down)
   expect screen.contains("!15:00 ") and not desk.press("b").contains("!04:00 ")
   expect desk.press("").contains("Unit 1, pumping at 04:00: 0 to 10 MW fits.")
   expect desk.press("ms").contains("Saved as") and declared_pumping(4) == 10
@@ -191,12 +216,12 @@ test "a later promise is only named if withdrawing it is enough" {
     (1, "Can't keep 04:00: 140 MW of pumping on Unit 1.", "15:00 hour 6,525"),
     (5, "Can't keep 05:00: 5 MW of pumping on Unit 2.", "14:00 hour 625"),
   )
-  var desk = at_example("{snowmelt}{night_of_pumping}\t{mw}\r")
+  var desk = at_example("{water(2_500_000, inflows: (8000, 0))}{night_of_pumping}{tab}{mw}{enter}")
   desk.expect_verdict(headline, "The upper lake would end the {excess} m³ above its maximum.")
 }
 
 test "the night's pumping is named when the lower lake drains later" {
-  var desk = at_example("1000000\r\r800000\r-8000\r{night_of_pumping}")
+  var desk = at_example("{water(1_000_000, 800_000, inflows: (0, -8000))}{night_of_pumping}")
   desk.expect_verdict(
     "Can't keep 04:00: 140 MW of pumping on Unit 1.",
     "The lower lake would end the 15:00 hour 6,000 m³ below its minimum.",
@@ -204,7 +229,7 @@ test "the night's pumping is named when the lower lake drains later" {
 }
 
 test "earlier standby is named before its hour's generation, and a refused s selects it" {
-  var desk = at_example("700000\r-10000\r1400000\r\r\r{right}50{right}100\x1b[H")
+  var desk = at_example("{water(700_000, inflows: (-10_000, 0))}{enter}{right}50{right}100{home}")
   desk.expect_verdict(
     "Can't keep 01:00: 100 MW of standby on Unit 1.",
     "With all standby called, the upper lake would be 2,000 m³ below its minimum in the 19:00 hour.",
@@ -214,22 +239,17 @@ test "earlier standby is named before its hour's generation, and a refused s sel
 }
 
 test "the inflow is blamed if withdrawing every earlier promise isn't enough" {
-  var desk = at_example("2900000\r8000\r1400000\r\r1\r")
+  var desk = at_example("{water(2_900_000, inflows: (8000, 0))}1{enter}")
   desk.expect_verdict(
     "Can't keep 12:00: the plan doesn't offset the inflow.",
     "The upper lake would end the hour 4,540 m³ above its maximum.",
   )
 }
 
-// Types these into a blank form, and goes on to the first hour.
-fn water(upper: Int, lower: Int, open_standby: Int = 0, reserve: Int = 0) -> Text {
-  "{upper}\r\r{lower}\r\r{up}{up}{open_standby}\r{reserve}\r"
-}
-
 fn declared_volume(name: Str) -> Int? { json.parse(Fs.files[declaration_file]).at(name).opt_int() }
 
 test "the open standby counts in the columns, the verdict, the room and the declaration" {
-  var desk = at_example("{water(700_000, 1_400_000, open_standby: 102_000)}{right}150\rr")
+  var desk = at_example("{water(700_000, open_standby: 102_000)}{right}150{enter}r")
   expect desk.press("").lines().any(line => {
     line.starts_with(" 00:00") and line.contains(" 496,000   598,000 1,502,000 1,604,000")
   })
@@ -243,29 +263,26 @@ test "the open standby counts in the columns, the verdict, the room and the decl
 }
 
 test "the open standby may take the upper lake to its minimum" {
-  var desk = at_example(water(700_000, 1_400_000))
+  var desk = at_example(water(700_000))
   expect desk.press("").contains(" Open standby, m³            0 0 +300,000")
-  expect desk.press("{up}{up}300000\r").contains("Every promise can be kept.")
+  expect desk.press("{up}{up}300000{enter}").contains("Every promise can be kept.")
 }
 
 test "open standby that passes a limit at the start isn't mended by pumping, and is selected" {
   (keys, reason) = each(
-    (
-      water(700_000, 1_400_000, open_standby: 300_001),
-      "upper lake would be 1 m³ below its minimum",
-    ),
+    (water(700_000, open_standby: 300_001), "upper lake would be 1 m³ below its minimum"),
     (
       water(700_000, 2_500_000, open_standby: 100_001),
       "lower lake would be 1 m³ above its maximum",
     ),
   )
-  var desk = at_example("{keys}{each(0, 140)}\r{each("b", "s")}")
+  var desk = at_example("{keys}{each(0, 140)}{enter}{each("b", "s")}")
   desk.expect_verdict("Can't keep the open standby.", "With all standby called, the {reason}.")
   expect desk.app.form.cursor.field == :open_standby and not Fs.files.has(declaration_file)
 }
 
 test "the open standby is selected when it and the inflow break an hour" {
-  var desk = at_example("700000\r-10000\r1400000\r\r{up}{up}102000\r\r")
+  var desk = at_example(water(700_000, inflows: (-10_000, 0), open_standby: 102_000))
   desk.expect_verdict(
     "Can't keep 19:00: the plan doesn't offset the open standby.",
     "With all standby called, the upper lake would be 2,000 m³ below its minimum.",
@@ -276,7 +293,7 @@ test "the open standby is selected when it and the inflow break an hour" {
 
 // Unit 1 generates 150 MW at 18:00, and has 100 MW of standby at 19:00.
 fn evening_with_reserve(reserve: Int) -> Desk {
-  at_example("{water(1_000_000, 1_400_000, 0, reserve)}{"\r".repeat(18)}{right}150\r{right}100\r")
+  at_example("{water(reserve: reserve)}{enter.repeat(18)}{right}150{enter}{right}100{enter}")
 }
 
 test "standby that would use the reserve is named, and can be cut back" {
@@ -306,12 +323,12 @@ test "the reserve is selected if withdrawing every promise isn't enough" {
   )
   _ = desk.press(each("b", "s"))
   expect desk.app.form.cursor.field == :reserve and not Fs.files.has(declaration_file)
-  expect desk.press("\r").contains(" 00:00     0 +140 ")
+  expect desk.press(enter).contains(" 00:00     0 +140 ")
 }
 
 test "the open standby and the reserve are drafted and undone, and have to be typed" {
   var desk = Desk.new()
-  _ = desk.press(water(500, 500, 7, 8))
+  _ = desk.press(water(500, 500, open_standby: 7, reserve: 8))
   expect Desk.new().app.form.plan == plan_with([(:open_standby, 7), (:reserve, 8)])
   expect desk.press("u").contains("Reserve: 0 to 493 m³ fits.")
   expect desk.press("u").contains("Open standby: 0 to 400 m³ fits.")
@@ -320,17 +337,17 @@ test "the open standby and the reserve are drafted and undone, and have to be ty
 
 test "a number that's still being typed is declared too, or else nothing is" {
   var desk = Desk.new()
-  expect desk.press("{levels}12.s").contains("isn't a whole number")
+  expect desk.press("{water(500, 500)}12.s").contains("isn't a whole number")
     and not Fs.files.has(declaration_file)
-  expect desk.press("\x7fs").contains("Saved as declarations/2027-01-09.json")
+  expect desk.press("{backspace}s").contains("Saved as declarations/2027-01-09.json")
   expect declared_pumping(0) == 12 and Desk.new().app.standing() == :declared
 }
 
 test "a declaration is only replaced after y, and is out of date until then" {
   var desk = Desk.new()
-  expect desk.press("{levels}12s13\r").contains("Declaration is out of date")
+  expect desk.press("{water(500, 500)}12s13{enter}").contains("Declaration is out of date")
   expect Desk.new().app.standing() == :outdated
-  expect desk.press("s9\r").contains("Replace the declaration?")
+  expect desk.press("s9{enter}").contains("Replace the declaration?")
   expect desk.press("n").contains("Declaration is out of date") and declared_pumping(0) == 12
   expect desk.press("sy").contains("Declared")
   expect declared_pumping(0) == 13 and declared_pumping(1) == 0
@@ -338,7 +355,7 @@ test "a declaration is only replaced after y, and is out of date until then" {
 
 test "a declaration that appears while the form is open is only replaced after y too" {
   var desk = Desk.new()
-  _ = desk.press(levels)
+  _ = desk.press(water(500, 500))
   Fs.files[declaration_file] = copy "sent by hand".bytes
   expect desk.press("s").contains("Replace the declaration?")
   expect Fs.files[declaration_file] == "sent by hand".bytes
@@ -348,7 +365,7 @@ const last_second = "2027-01-08T23:59:59+01:00"
 const midnight = "2027-01-09T00:00:00+01:00"
 const begun = "The day has already begun."
 const replacing = "Replace the declaration?"
-const three_entries = "700000\r\r1400000\r\r100"
+const three_entries = "{water(700_000)}100"
 
 test "a day is declared at once in the last second before it begins" {
   var desk = at_example(three_entries)
@@ -361,9 +378,9 @@ test "a day that has begun takes a y, and one y also replaces its declaration" {
   Clock.ms = unix_ms(midnight)
   question = desk.press("s")
   expect question.contains(begun) and not question.contains(replacing)
-  expect not desk.press(each("n", "\x1b")).contains(begun) and not Fs.files.has(declaration_file)
+  expect not desk.press(each("n", escape)).contains(begun) and not Fs.files.has(declaration_file)
   expect desk.press("y").contains("Not declared") and not Fs.files.has(declaration_file)
-  expect desk.press("\x7fsy").contains("Saved as") and declared_pumping(0) == 100
+  expect desk.press("{backspace}sy").contains("Saved as") and declared_pumping(0) == 100
 
   both = desk.press("90s")
   expect both.contains(begun) and both.contains(replacing) and declared_pumping(0) == 100
@@ -402,7 +419,7 @@ test "once the day has begun, only a y to a screen that says so changes the decl
   seed: u64,
 ) {
   var rng = random.new(seed), desk = Desk.new()
-  _ = desk.press(levels)
+  _ = desk.press(water(500, 500))
   for _ in 0..20 {
     was_told = desk.press("").contains(begun)
     before = copy Fs.files.get(declaration_file)
@@ -410,7 +427,7 @@ test "once the day has begun, only a y to a screen that says so changes the decl
     // The clock may be set back as well as run on.
     offset_ms = [-1, 0, 1, -86_400_000, 86_400_000][rng.below(5)]
     Clock.ms = unix_ms(midnight) + offset_ms
-    key = ["s", "s", "y", "y", "n", "1\r", "\r", "\x1b"][rng.below(8)]
+    key = ["s", "s", "y", "y", "n", "1{enter}", enter, escape][rng.below(8)]
     _ = desk.press(key)
     if offset_ms >= 0 and Fs.files.get(declaration_file) != before {
       expect key == "y" and was_told
@@ -426,14 +443,14 @@ fn edit_station(change: fn(edit Station)) {
 
 test "derating a machine puts its declaration out of date" {
   var desk = Desk.new()
-  expect desk.press("{levels}40s").contains("Declared")
+  expect desk.press("{water(500, 500)}40s").contains("Declared")
   edit_station((edit station) => station.machines[0].pump.max_mw = 39)
   expect Desk.new().app.standing() == :outdated
 }
 
 test "a change to the station while the form is open counts, even after undo" {
   var desk = Desk.new()
-  _ = desk.press("{levels}40\r1\r")
+  _ = desk.press("{water(500, 500)}40{enter}1{enter}")
   change = each(0..3)
   edit_station((edit station) => match change {
     0 => station.machines[0].pump.max_mw = 39
@@ -452,16 +469,16 @@ test "a change to the station while the form is open counts, even after undo" {
 
 test "the next number goes where it would have, after a change to the station" {
   var desk = Desk.new()
-  _ = desk.press("{levels}\t11\r")
+  _ = desk.press("{water(500, 500)}{tab}11{enter}")
   edit_station((edit station) => station.machines.reverse())
-  _ = desk.press("s12\r")
+  _ = desk.press("s12{enter}")
   expect desk.app.form.plan.moved_to(small_station())
     == plan_with([(berta(0, :pump), 11), (berta(1, :pump), 12)])
 }
 
 test "a change to the station counts even while the form waits for y" {
   var desk = Desk.new()
-  expect desk.press("{levels}12s13s").contains("Replace the declaration?")
+  expect desk.press("{water(500, 500)}12s13s").contains("Replace the declaration?")
   edit_station((edit station) => station.machines[0].pump.max_mw = 12)
   expect desk.press("y").contains("Nothing was declared") and declared_pumping(0) == 12
 }
@@ -469,14 +486,14 @@ test "a change to the station counts even while the form waits for y" {
 test "a change to the station counts at the y for a day that has begun too" {
   var desk = Desk.new()
   Clock.ms = unix_ms(midnight)
-  expect desk.press("{levels}13s").contains(begun)
+  expect desk.press("{water(500, 500)}13s").contains(begun)
   edit_station((edit station) => station.machines[0].pump.max_mw = 12)
   expect desk.press("y").contains("Nothing was declared") and not Fs.files.has(declaration_file)
 }
 
 test "a day that only the changed station can keep is declared, with each machine's own entries" {
   var desk = Desk.new()
-  expect desk.press("{levels}\t21\r22").contains("Can't keep 00:00")
+  expect desk.press("{water(500, 500)}{tab}21{enter}22").contains("Can't keep 00:00")
   edit_station((edit station) => {
     station.machines.reverse()
     station.machines[0].pump.max_mw = 22
@@ -488,7 +505,7 @@ test "a day that only the changed station can keep is declared, with each machin
 
 test "nothing is declared or lost while the station's file doesn't fit the form" {
   var desk = Desk.new()
-  _ = desk.press(levels)
+  _ = desk.press(water(500, 500))
   original = json.encode(small_station())
   (source, reason) = each(
     ("torn", "station.json: "),
@@ -505,26 +522,26 @@ test "nothing is declared or lost while the station's file doesn't fit the form"
 
 test "a number that's being typed stays with its machine when the station changes" {
   var desk = Desk.new()
-  _ = desk.press("{levels}\t1")
+  _ = desk.press("{water(500, 500)}{tab}1")
   edit_station((edit station) => station.machines.reverse())
   expect desk.wait().contains("station.json has changed")
-  _ = desk.press("2\r")
+  _ = desk.press("2{enter}")
   expect desk.app.form.plan.moved_to(small_station()) == plan_with([(berta(0, :pump), 12)])
 }
 
 test "a number that's being typed for a machine that has gone isn't given to another" {
   var desk = Desk.new()
-  _ = desk.press("{levels}\t1")
+  _ = desk.press("{water(500, 500)}{tab}1")
   edit_station((edit station) => station.machines[1].name = "Clara")
   expect desk.wait().contains("there are entries for Berta")
-  _ = desk.press("\x1b")
+  _ = desk.press(escape)
   expect desk.wait().contains("station.json has changed")
   expect desk.app.form.plan.moved_to(small_station()) == plan_with([])
 }
 
 test "the form warns for as long as it can't read the station, and keeps its undo" {
   var desk = Desk.new()
-  _ = desk.press("{levels}12s")
+  _ = desk.press("{water(500, 500)}12s")
   Fs.files["toy/station.json"] = copy "torn".bytes
   expect desk.wait().contains("This form may be out of date: station.json: ")
   expect desk.press(right).contains("This form may be") and desk.app.standing() == :outdated
@@ -537,10 +554,10 @@ test "the form warns for as long as it can't read the station, and keeps its und
 
 test "within a second, an open form agrees with one that's opened afresh" (seed: u64) {
   var rng = random.new(seed), desk = Desk.new()
-  _ = desk.press(levels)
+  _ = desk.press(water(500, 500))
   for _ in 0..10 {
     match rng.below(7) {
-      0 => _ = desk.press("{rng.below(30)}\t")
+      0 => _ = desk.press("{rng.below(30)}{tab}")
       1 => _ = Fs.files.swap_remove(declaration_file)
       2 => Fs.files[declaration_file] = copy "sent by hand".bytes
       3 => edit_station((edit station) => {
@@ -555,7 +572,7 @@ test "within a second, an open form agrees with one that's opened afresh" (seed:
         _ = desk.press("s")
         Fs.files["toy/station.json"] = source
       }
-      else => _ = desk.press("sy\x1b")
+      else => _ = desk.press("sy{escape}")
     }
 
     _ = desk.wait()
@@ -566,7 +583,7 @@ test "within a second, an open form agrees with one that's opened afresh" (seed:
 
 test "a declaration that can't be saved isn't reported as saved, and can be tried again" {
   var desk = Desk.new()
-  _ = desk.press("{levels}12s13\r")
+  _ = desk.press("{water(500, 500)}12s13{enter}")
   Fs.free_bytes = 0
   expect desk.press("sy").contains("Can't save the declaration") and declared_pumping(0) == 12
   expect desk.press(right).contains("Saving the declaration failed")
@@ -576,7 +593,7 @@ test "a declaration that can't be saved isn't reported as saved, and can be trie
 
 test "a power cut leaves the old or the new files, and the new if they were reported as saved" {
   var desk = Desk.new()
-  _ = desk.press("{levels}12s13")
+  _ = desk.press("{water(500, 500)}12s13")
   Disk.power_loss_after = each(0..16)
   _ = desk.press("sy")
   Disk.restart(each(0..4))
@@ -593,14 +610,14 @@ test "a power cut leaves the old or the new files, and the new if they were repo
 fn keys_for(plan: Plan) -> Text {
   var keys = ""
   for reading in [plan.readings.upper, plan.readings.lower] {
-    keys.add("{reading.level else panic("both levels are in")}\r{reading.inflow}\r")
+    keys.add("{reading.level else panic("both levels are in")}{enter}{reading.inflow}{enter}")
   }
 
-  keys.add("{up}{up}{plan.open_standby}\r{plan.reserve}\r")
+  keys.add("{up}{up}{plan.open_standby}{enter}{plan.reserve}{enter}")
   for machine in 0..plan.station.machines.size {
     for service in Service.all {
-      for duties in plan.hours { keys.add("{duties[machine].power(service)}\r") }
-      keys.add("\x1b[5~{right}")
+      for duties in plan.hours { keys.add("{duties[machine].power(service)}{enter}") }
+      keys.add("{page_up}{right}")
     }
   }
 
@@ -639,8 +656,8 @@ fn Desk.on(date: Str) -> Desk {
 
 // Declares 9 January at the example station, and returns what that carries into the 10th.
 fn declare_busy_day() -> Plan {
-  var desk = at_example("1000000\r1000\r1400000\r-500\r{up}{up}20000\r900000\r")
-  _ = desk.press("\r\r100{"\r".repeat(16)}{right}150\r{right}\t50")
+  var desk = at_example(water(inflows: (1000, -500), open_standby: 20_000, reserve: 900_000))
+  _ = desk.press("{enter}{enter}100{enter.repeat(16)}{right}150{enter}{right}{tab}50")
   expect desk.press("s").contains("Saved as")
 
   var next = copy desk.app.form.plan
@@ -668,10 +685,10 @@ test "c fills a blank form from the previous day's declaration, and drafts it" {
 test "c only replaces entries after a y, and one u brings them back" {
   expected = declare_busy_day()
   var desk = Desk.on("2027-01-10")
-  _ = desk.press(each("800000\r", "\x1b[6~{up}1\r", "\x1b[F\t1\r"))
+  _ = desk.press(each("800000{enter}", "{page_down}{up}1{enter}", "{end}{tab}1{enter}"))
   before = copy desk.app.form.plan
   expect desk.press("c").contains(replacing_entries)
-  expect not desk.press(each("n", "\x1b")).contains(replacing_entries)
+  expect not desk.press(each("n", escape)).contains(replacing_entries)
   expect desk.app.form.plan == before
   expect desk.press("cy").contains(carried) and desk.app.form.plan == expected
   _ = desk.press("u")
@@ -691,7 +708,7 @@ test "c says if the declaration is missing, unreadable or damaged, and changes n
   Fs.files[path] = copy text.bytes
 
   var desk = Desk.on("2027-01-10")
-  _ = desk.press(each("", "800000\r"))
+  _ = desk.press(each("", "800000{enter}"))
   (before, files) = (copy desk.app.form.plan, copy Fs.files)
   screen = desk.press("c").words().list().join(" ")
   expect screen.contains("Can't carry over: ") and screen.contains(reason)
@@ -703,7 +720,7 @@ test "c says if the declaration is missing, unreadable or damaged, and changes n
 test "c goes by the declaration as it is at the y" {
   _ = declare_busy_day()
   var desk = Desk.on("2027-01-10"), earlier = Desk.new()
-  expect desk.press("800000\rc").contains(replacing_entries)
+  expect desk.press("800000{enter}c").contains(replacing_entries)
   expect earlier.press("1000001sy").contains("Saved as")
   expect desk.press("y").contains("Upper     976,001")
 
@@ -727,7 +744,7 @@ test "c goes by the station as it is at that key, and names a machine that has g
 test "c leaves out a machine that has gone even if the form has entries for it, and can be undone" {
   _ = declare_busy_day()
   var desk = Desk.on("2027-01-10"), smaller = Station.from_json(example_station)
-  _ = desk.press("\x1b[6~\t5\r")
+  _ = desk.press("{page_down}{tab}5{enter}")
   before = copy desk.app.form.plan
   smaller.machines.truncate(1)
   Fs.files["toy/station.json"] = json.encode(smaller).into_bytes()
@@ -761,14 +778,14 @@ fn carried_into(date: Str, pumping: [Int]) -> Desk {
   desk
 }
 
-const rising_night = "1000000\r\r1400000\r\r\r10\r20\r30\r"
+const rising_night = "{water()}{enter}10{enter}20{enter}30{enter}"
 
 test "an hour that comes twice is filled twice, and its first is carried on" {
   _ = at_example("")
   var first = Desk.on("2027-10-30")
   _ = first.press("{rising_night}s")
   var second = carried_into("2027-10-31", [0, 10, 20, 20, 30, 0])
-  expect second.press("\x1b[6~\r\r\r25s").contains(" 02:00b   25 ")
+  expect second.press("{page_down}{enter}{enter}{enter}25s").contains(" 02:00b   25 ")
   _ = carried_into("2027-11-01", [0, 10, 20, 30, 0])
 }
 
@@ -781,12 +798,9 @@ test "an hour that's skipped is dropped, and is 0 on the day after" {
   _ = carried_into("2027-03-29", [0, 10, 0, 30, 0])
 }
 
-const usual_levels = "1000000\r\r1400000\r\r"
-const page_down = "\x1b[6~"
-
 // From Unit 1's pumping at 00:00 to its standby at 06:00.
 const to_morning_standby = "{right}{right}{page_down}"
-const standby_block = "{usual_levels}{to_morning_standby}30f"
+const standby_block = "{water()}{to_morning_standby}30f"
 
 // The example station at the usual levels, with each power entered from one hour up to another.
 fn example_plan(blocks: [(Size, Service, Int, Size, Size)] = []) -> Plan {
@@ -807,7 +821,7 @@ fn Desk.expect_plan(self, expected: Plan) {
 
 // Goes to the last hour, and returns its row with single spaces.
 fn Desk.last_row(edit self) -> Text {
-  row = @press("\x1b[F").lines().first_where(line => line.first_bytes(6).ends_with("23:00"))
+  row = @press(end).lines().first_where(line => line.first_bytes(6).ends_with("23:00"))
   (row else panic("the selected hour is shown")).words().list().join(" ")
 }
 
@@ -825,7 +839,7 @@ test "f fills the typed power down to the day's end, and that's drafted and decl
 
 test "filling 0 ends a block, and each fill takes one u" {
   var desk = at_example(standby_block)
-  expect desk.press("{"\r".repeat(14)}0f").contains(" Filled 3 hours.")
+  expect desk.press("{enter.repeat(14)}0f").contains(" Filled 3 hours.")
   desk.expect_plan(example_plan([(0, :standby, 30, 6, 20)]))
   expect desk.last_row().contains(" 714,400 1,000,000 ")
   _ = desk.press("u")
@@ -835,7 +849,7 @@ test "filling 0 ends a block, and each fill takes one u" {
 }
 
 test "f cuts nothing to fit the water" {
-  var desk = at_example("700000\r\r1400000\r\r{right}{page_down.repeat(3)}100f")
+  var desk = at_example("{water(700_000)}{right}{page_down.repeat(3)}100f")
   var expected = example_plan([(0, :generate, 100, 18, 24)])
   expected.set(:level(:upper), 700_000)
   desk.expect_plan(expected)
@@ -847,8 +861,9 @@ test "f cuts nothing to fit the water" {
 }
 
 test "f counts the hours that it changes, and leaves the other services and machines alone" {
-  var desk = at_example("{usual_levels}{right}{"\r".repeat(21)}50{up}\t40\r10\r40\r{right}60")
-  _ = desk.press("\x1b[D{up}{up}{up}")
+  var desk =
+    at_example("{water()}{right}{enter.repeat(21)}50{up}{tab}40{enter}10{enter}40{enter}{right}60")
+  _ = desk.press("{left}{up}{up}{up}")
   before = copy desk.app.form.plan
   expect desk.press("f").contains(" Filled 2 hours.")
   desk.expect_plan(example_plan([
@@ -870,7 +885,7 @@ test "f fills every later hour of a day on which the clocks change" {
   (date, count, volume) = each(("2027-10-31", 23, "1,126,000"), ("2027-03-28", 21, "1,115,500"))
   _ = at_example("")
   var desk = Desk.on(date)
-  expect desk.press("{usual_levels}\t\r10f").contains(" Filled {count} hours.")
+  expect desk.press("{water()}{tab}{enter}10f").contains(" Filled {count} hours.")
   expect desk.app.form.plan.hours.map(duties => Int(duties[1].pump))
     == [0] + List.filled(count + 1, 10)
   expect desk.last_row().contains(" {volume} {volume} ")
@@ -885,7 +900,7 @@ test "an f that changes nothing leaves nothing to undo" {
 
 test "f enters a number in the last hours, and one u takes it back" {
   (hour, notice) = each((23, " Nothing to fill."), (22, " Filled 1 hour."))
-  var desk = at_example("{usual_levels}{right}{right}{"\r".repeat(hour)}20f")
+  var desk = at_example("{water()}{right}{right}{enter.repeat(hour)}20f")
   expect desk.press("").contains(notice)
   desk.expect_plan(example_plan([(0, :standby, 20, hour, 24)]))
   _ = desk.press("u")
@@ -893,15 +908,15 @@ test "f enters a number in the last hours, and one u takes it back" {
 }
 
 test "f does nothing more if the number is refused" {
-  var desk = at_example("{usual_levels}5\r{up}")
+  var desk = at_example("{water()}5{enter}{up}")
   expect desk.press("12.5f").contains(`"12.5" isn't a whole number.`)
   desk.expect_plan(example_plan([(0, :pump, 5, 0, 1)]))
 }
 
 test "above the hours f is refused, and in a number there it's a slip" {
-  var desk = at_example("{usual_levels}{each(up, "{up}{up}", "\x1b[H", "\x1b[H{right}")}")
+  var desk = at_example("{water()}{each(up, "{up}{up}", home, "{home}{right}")}")
   expect desk.press("f").contains("Only a power can be filled down.")
-  expect desk.press("2f\r").contains(`"2f" isn't a whole number.`)
+  expect desk.press("2f{enter}").contains(`"2f" isn't a whole number.`)
   desk.expect_plan(example_plan())
 }
 
@@ -913,7 +928,7 @@ test "f works before the levels are in" {
 }
 
 test "f fills no hour if the machine is promised the other way in one, and names the first" {
-  var desk = at_example("{usual_levels}{"\r".repeat(22)}90f{up.repeat(22)}{to_morning_standby}")
+  var desk = at_example("{water()}{enter.repeat(22)}90f{up.repeat(22)}{to_morning_standby}")
   expect desk.press("30f")
     .contains(" Nothing was filled: the machine is promised the other way at 22:00.")
   desk.expect_plan(example_plan([(0, :pump, 90, 22, 24), (0, :standby, 30, 6, 7)]))
@@ -922,7 +937,7 @@ test "f fills no hour if the machine is promised the other way in one, and names
 }
 
 test "f does nothing while a question waits for its answer" {
-  var desk = at_example("{usual_levels}12s13s")
+  var desk = at_example("{water()}12s13s")
   expect desk.press("f").contains(replacing)
   desk.expect_plan(example_plan([(0, :pump, 13, 0, 1)]))
 }
@@ -930,27 +945,24 @@ test "f does nothing while a question waits for its answer" {
 test "the key help lists f, on one line, wherever it works" {
   (keys, help) = each(
     ("", "tab unit  r ditto  f fill  m max  u undo  b broken  c carry  s declare  q quit"),
-    ("{usual_levels}3", "enter enter it  escape cancel  f fill  s declare  q quit"),
+    ("{water()}3", "enter enter it  escape cancel  f fill  s declare  q quit"),
     ("3", "enter enter it  escape cancel  s declare  q quit"),
   )
   var desk = at_example(keys)
   expect desk.press("").lines()[23].trim() == help
 }
 
-const shift_tab = "\x1b[Z"
-const f2 = "\x1bOQ"
-
 test "Shift-Tab enters the number and goes to the previous machine, or round to the last" {
-  var desk = at_example("{usual_levels}{each("\t", shift_tab)}1{shift_tab}2\r")
+  var desk = at_example("{water()}{each(tab, shift_tab)}1{shift_tab}2{enter}")
   desk.expect_plan(example_plan([(1, :pump, 1, 0, 1), (0, :pump, 2, 0, 1)]))
 }
 
 test "a key that the form doesn't use is a slip that shows, until it's removed" {
-  var desk = at_example(usual_levels)
-  expect desk.press("3{each("\x15", f2)}4").contains("pumping at 00:00 = 3?4:")
-  expect desk.press("\r").contains(`"3?4" isn't a whole number.`)
+  var desk = at_example(water())
+  expect desk.press("3{each(ctrl_u, f2)}4").contains("pumping at 00:00 = 3?4:")
+  expect desk.press(enter).contains(`"3?4" isn't a whole number.`)
   desk.expect_plan(example_plan())
-  _ = desk.press("\x7f\x7f4\r")
+  _ = desk.press("{backspace}{backspace}4{enter}")
   desk.expect_plan(example_plan([(0, :pump, 34, 0, 1)]))
 }
 
@@ -960,28 +972,17 @@ test "with no number being typed, a key that the form doesn't use does nothing" 
   expect desk.press(f2) == before
 }
 
-// What a terminal can send for a key that isn't text, whether or not the key has a name.
-fn special_keys(modifiers: Int) -> List<Text> {
-  var keys = List.filled_by(32, code => "{Char(u8(code))}")
-  for number in 1..=34 { keys.push("\x1b[{number};{modifiers}~") }
-  for letter in "ABCDEFGHPQRSZ".chars {
-    keys.extend(["\x1b[{letter}", "\x1bO{letter}", "\x1b[1;{modifiers}{letter}"])
-  }
-
-  keys
-}
-
 test "any key but Ctrl-C, Ctrl-L and Ctrl-Z ends a number, or is a slip that Backspace removes" {
-  var desk = at_example(each("", "{page_down}"))
+  var desk = at_example(each("", page_down))
   for key in special_keys(each(1, 2, 5, 8)) {
-    if key is "\x03" | "\x0c" | "\x1a" { continue }
+    if key == ctrl_c or key == ctrl_l or key == ctrl_z { continue }
     screen = desk.press("3{key}")
     if desk.app.form.is_typing() {
       expect screen.contains(" = 3?:")
-      expect desk.press("\x7f").contains(" = 3:")
+      expect desk.press(backspace).contains(" = 3:")
     }
 
-    _ = desk.press("\x7fu")
+    _ = desk.press("{backspace}u")
   }
 }
 
@@ -996,7 +997,7 @@ fn example_on(date: Str, keys: Str) -> Desk {
 }
 
 test "c refuses a declaration that has lost an hour, or has one twice" {
-  _ = example_on("2027-02-01", "{usual_levels}{right}{right}10fs")
+  _ = example_on("2027-02-01", "{water()}{right}{right}10fs")
   var saved = declaration.decode(Fs.files[first_of_february])
   match each(0..4) {
     0 => saved.hours.remove_range(10, 14)
@@ -1006,7 +1007,7 @@ test "c refuses a declaration that has lost an hour, or has one twice" {
   }
 
   Fs.files[first_of_february] = json.encode(saved).into_bytes()
-  var desk = example_on("2027-02-02", each("", "800000\r"))
+  var desk = example_on("2027-02-02", each("", "800000{enter}"))
   (before, files) = (copy desk.app.form.plan, copy Fs.files)
   screen = desk.press("c")
   expect screen.contains("Can't carry over: declarations/2027-02-01.json is damaged")
@@ -1016,7 +1017,7 @@ test "c refuses a declaration that has lost an hour, or has one twice" {
 }
 
 test "c names the hour that the day before skipped" {
-  _ = example_on("2027-03-27", "{usual_levels}s")
+  _ = example_on("2027-03-27", "{water()}s")
   var short = example_on("2027-03-28", "c")
   expect short.press("").contains("Carried over") and not short.press("").contains("It had no")
   _ = short.press("{page_down}{right}{right}5fs")
@@ -1059,7 +1060,8 @@ test "a key keeps and names the draft that it replaces, exactly if someone else 
       else => {
         before = kept_drafts()
         screen = desk.press(
-          ["{step}\r", "{page_down}{step}f", "u", "cy", "{step}s", "\r"][rng.below(6)] + "\x1b"
+          ["{step}{enter}", "{page_down}{step}f", "u", "cy", "{step}s", enter][rng.below(6)]
+            + escape
         )
         added = kept_drafts().filter(file => not before.has(file))
         expect kept_drafts().size == before.size + added.size
@@ -1076,11 +1078,11 @@ test "a key keeps and names the draft that it replaces, exactly if someone else 
 
 test "another draft survives a failure or a power cut at any point in a save" {
   var desk = Desk.new()
-  _ = desk.press(levels)
+  _ = desk.press(water(500, 500))
   io.save("toy/drafts/2027-01-09.json", "theirs")
   (change, is_power_cut) = (each(0..24), each(false, true))
   if is_power_cut { Disk.power_loss_after = change } else { Disk.failing_changes = [change] }
-  screen = desk.press("5\r")
+  screen = desk.press("5{enter}")
   if is_power_cut { Disk.restart(each(0..3)) }
 
   if Fs.files[draft_file] == "theirs".bytes {
@@ -1092,12 +1094,12 @@ test "another draft survives a failure or a power cut at any point in a save" {
 
 test "another draft is kept once, however often the save is tried" {
   var desk = Desk.new()
-  _ = desk.press(levels)
+  _ = desk.press(water(500, 500))
   Fs.files[draft_file] = copy "theirs".bytes
   Fs.free_bytes = 100
-  expect desk.press("5\r6\r").contains("The draft isn't saved")
+  expect desk.press("5{enter}6{enter}").contains("The draft isn't saved")
   Fs.free_bytes = 1_000_000
-  expect not desk.press("\r").contains("The draft isn't saved") and kept_drafts().size == 1
+  expect not desk.press(enter).contains("The draft isn't saved") and kept_drafts().size == 1
 }
 
 const has_changed = "Mon 1 Feb 2027 has changed since it was carried over."
@@ -1112,7 +1114,7 @@ fn screen_on(date: Str, keys: Str = "") -> Text {
 
 // Opens 2 February, which is declared, after the day that it was carried from has been changed.
 fn day_promised_twice() -> Desk {
-  _ = example_on("2027-02-01", "{usual_levels}s")
+  _ = example_on("2027-02-01", "{water()}s")
   _ = example_on("2027-02-02", "c{page_down}{right}30fs")
   screen = screen_on("2027-02-01", "{page_down}{right}{right}30fsy")
   expect screen.contains("Saved as") and screen.contains(check_next_day)
@@ -1127,7 +1129,7 @@ test "a carried day warns that the day before has changed, until it starts from 
   expect screen.contains("Declared") and screen.contains("Every promise can be kept.")
   expect desk.app.form.plan == example_plan([(0, :generate, 30, 0, 24)])
 
-  expect not desk.press("{page_down}{up}{up}489600\r").contains(has_changed)
+  expect not desk.press("{page_down}{up}{up}489600{enter}").contains(has_changed)
   desk.expect_verdict(
     "Can't keep 05:00: 30 MW of generation on Unit 1.",
     "With all standby called, the upper lake would be 12,000 m³ below its minimum.",
@@ -1148,10 +1150,10 @@ test "c accepts the new volumes until it's undone, and s accepts them for good" 
 }
 
 test "neither a corrected level nor a change that ends with the same volumes gives a warning" {
-  at_eight = "{right}{"\r".repeat(8)}"
-  _ = example_on("2027-02-01", "{usual_levels}{at_eight}10s")
-  expect not screen_on("2027-02-02", "c990000\r").contains(has_changed)
-  screen = screen_on("2027-02-01", "{page_down}{at_eight}0\r10sy")
+  at_eight = "{right}{enter.repeat(8)}"
+  _ = example_on("2027-02-01", "{water()}{at_eight}10s")
+  expect not screen_on("2027-02-02", "c990000{enter}").contains(has_changed)
+  screen = screen_on("2027-02-01", "{page_down}{at_eight}0{enter}10sy")
   expect screen.contains("Saved as") and not screen.contains(check_next_day)
   expect not screen_on("2027-02-02").contains(has_changed)
 }
@@ -1184,13 +1186,12 @@ test "a day warns exactly if the one before ends with volumes that it neither st
         ending = none
       }
       3 | 4 => {
-        _ = desk.press("cy\x1b")
+        _ = desk.press("cy{escape}")
         if ending is not none { changes.push((true, replace(edit accepted, ending))) }
       }
       5 => {
-        _ = desk.press(
-          "\x1b[H{["500", "501", "\r\r500", "\r\r501", "\r\r\x1b[B0", "\r\r\x1b[B1"][rng.below(6)]}\r"
-        )
+        (moves, least) = [("", 500), (down, 500), ("{down}{down}", 0)][rng.below(3)]
+        _ = desk.press("{home}{moves}{least + rng.below(2)}{enter}")
         if desk.app.form.plan != before { changes.push((false, accepted)) }
       }
       6 => {
@@ -1198,7 +1199,7 @@ test "a day warns exactly if the one before ends with volumes that it neither st
         if changes.pop() is some((true, earlier)) { accepted = earlier }
       }
       7 => {
-        _ = desk.press("sy\x1b")
+        _ = desk.press("sy{escape}")
         if accepted is not none and ending is not none { accepted = ending }
       }
       else => (desk, changes) = (Desk.new(), [])
@@ -1218,12 +1219,12 @@ test "a day warns exactly if the one before ends with volumes that it neither st
 
 test "the next day is pointed out exactly if it's planned, and other final volumes are replaced" {
   (replaced, next) =
-    (each("", "{usual_levels}s", "{usual_levels}1s"), each("drafts", "declarations", "elsewhere"))
+    (each("", "{water()}s", "{water()}1s"), each("drafts", "declarations", "elsewhere"))
   _ = example_on("2027-02-01", replaced)
   Fs.files["toy/{next}/2027-02-02.json"] = []
-  screen = screen_on("2027-02-01", "{usual_levels}0\r1s{if replaced == "" { "" } else { "y" }}")
+  screen = screen_on("2027-02-01", "{water()}0{enter}1s{if replaced == "" { "" } else { "y" }}")
   expect screen.contains("Saved as")
-  expect screen.contains(check_next_day) == (replaced == "{usual_levels}s" and next != "elsewhere")
+  expect screen.contains(check_next_day) == (replaced == "{water()}s" and next != "elsewhere")
 }
 
 test "s doesn't accept volumes that the form has had no time to warn of" {
@@ -1244,7 +1245,7 @@ test "an s that's refused, declined or fails accepts nothing" {
 test "the selected field stays in view under several warnings at once" {
   var desk = day_promised_twice()
   Fs.files["toy/drafts/2027-02-02.json"] = copy "theirs".bytes
-  _ = desk.press("\x1b[H900000\r-10000\r\x1b[F")
+  _ = desk.press("{home}900000{enter}-10000{enter}{end}")
   Fs.free_bytes = 0
   _ = desk.press("{right}{right}7f")
   Fs.files["toy/station.json"] = example_station.replace("140", "139").into_bytes()
