@@ -1,7 +1,6 @@
-import tzdata
 import ./declaration { Spread }
 import ./model
-import ./samples { alpine_day, anna, berta, plan_with, small_station, winter_day }
+import ./samples { alpine_day, anna, berta, day_in, plan_with, small_station, winter_day }
 
 fn declared(plan: Plan, day: Day) -> Declaration {
   declaration.decode(declaration.encode(plan, day))
@@ -45,12 +44,6 @@ fn sources_of_hours(before: Day, day: Day) -> List<Int> {
   for hour in 0..before.hours.size { plan.set(anna(hour, :pump), hour + 1) }
   carry_over(declared(plan, before), plan.station, day).plan.hours
     .map(duties => Int(duties[0].pump))
-}
-
-fn day_in(zone_name: Str, date: Str, days_later: Int = 0) -> Day {
-  time_zone = tzdata.load(zone_name) else panic("that's a zone")
-  wanted = time.Date.parse(date)?.plus_days(days_later) else panic("that's a date")
-  Day.of(wanted, time_zone) else panic("it has whole hours")
 }
 
 test "powers go by the clock into and out of a day on which it changes, even at midnight" {

@@ -2,7 +2,6 @@
 import io
 import json
 import random
-import time
 import extra/tui
 import server/scenarios {
   HostProcess, becomes_true, main_host, read_file, run_command, start_command, write_file,
@@ -11,19 +10,19 @@ import ./keys {
   application_down, backspace, ctrl_c, ctrl_h, ctrl_l, ctrl_z, down, end, enter, escape,
   keypad_enter, line_feed, page_down, right, tab, water,
 }
-import ./plan { Plan, Slot }
+import ./plan { Plan }
+import ./samples {
+  declaration_file, draft_file, example_plan, example_station, moment_of, station_file,
+}
 import ./station { Station }
 
-const example_station: Str = embed "../example/station.json"
 const arguments = "pass --date 2027-01-09"
 const flowing_water = water(1_500_000, inflows: (9000, -2000))
-const draft_file = "pass/drafts/2027-01-09.json"
 
 // The scene begins a minute before the day that's planned.
 fn at_station(scene: fn()) {
-  scenarios.run(main, autostart: false, files: [("pass/station.json", example_station)], () => {
-    eve = time.parse("2027-01-08T23:59:00+01:00") else panic("that's a time")
-    scenarios.move_clock(eve - Clock.now())
+  scenarios.run(main, autostart: false, files: [(station_file, example_station)], () => {
+    scenarios.move_clock(moment_of("2027-01-08T23:59:00+01:00") - Clock.now())
     scene()
   })
 }
@@ -123,7 +122,7 @@ test "a column holds what was typed, however fast the keys come and however they
     process = open_form()
     process.type_text(keys)
     quit(process)
-    saved = read_file(draft_file) else panic("the readings were entered")
+    saved = read_file(draft_file()) else panic("the readings were entered")
     plan = draft.decode(saved, Station.from_json(example_station), 24).plan
     expect plan.hours.map(duties => Int(duties[0].pump)) == column
   })
@@ -139,7 +138,7 @@ test "Ctrl-L, Ctrl-Z and resizing leave a number alone" with scenarios {
     if key == ctrl_z { process.signal(:cont) }
     process.type_text("4{enter}")
     quit(process)
-    expect read_file(draft_file) == draft.encode(plan_that_pumps(34))
+    expect read_file(draft_file()) == draft.encode(plan_that_pumps(34))
   })
 }
 
@@ -174,9 +173,9 @@ test "the screen is put back after SIGTERM" with scenarios {
 test "it says what keeps it from starting" with scenarios {
   at_station(() => {
     expect refusal().contains("can't use the terminal")
-    write_file("pass/station.json", example_station.replace("Zurich", "Zermatt"))
+    write_file(station_file, example_station.replace("Zurich", "Zermatt"))
     expect refusal().contains("there's no time zone")
-    write_file("pass/station.json", example_station.replace("540", "0"))
+    write_file(station_file, example_station.replace("540", "0"))
     expect refusal().contains("machines[0].pump.m3_per_mwh")
     expect run_command("nowhere").stderr.contains("no such file or folder")
     expect run_command("pass --date 2027-02-30").exit_code == 2
@@ -212,9 +211,9 @@ test "a second form for the station is kept out while the first is open" with sc
 
 test "a draft that can't be read is left alone" with scenarios {
   at_station(() => {
-    write_file(draft_file, "torn")
+    write_file(draft_file(), "torn")
     expect refusal().starts_with("day-declaration: drafts/2027-01-09.json: ")
-    expect read_file(draft_file) == "torn"
+    expect read_file(draft_file()) == "torn"
   })
 }
 
@@ -233,13 +232,14 @@ fn remove(path: Path) {
   main_host().run_function(() => io.remove_tree(path) catch e { panic("{e}") })
 }
 
-const three_entries = "{water(700_000)}100{enter}"
+// These enter `plan_that_pumps(100)`.
+const keys_to_pump = "{water(700_000)}100{enter}"
 
 test "a draft that's deleted while the form is open is written again at q" with scenarios {
   has_folder_gone = each(false, true)
   at_station(() => {
     first = open_form()
-    press(first, three_entries, "pumping at 01:00")
+    press(first, keys_to_pump, "pumping at 01:00")
     if has_folder_gone { remove("pass/drafts") } else { remove("pass/drafts/2027-01-09.json") }
     quit(first)
 
@@ -264,14 +264,14 @@ test "a draft that can't be saved makes the exit 1 after a signal too" with scen
 test "a signal that comes just after q doesn't cut short the draft's save" with scenarios {
   at_station(() => {
     process = open_form()
-    press(process, three_entries, "pumping at 01:00")
+    press(process, keys_to_pump, "pumping at 01:00")
     remove("pass/drafts")
     scenarios.set_disk_fault(:slow(500ms))
     process.type_text("q")
     scenarios.wait(100ms)
     process.signal(:hup)
     expect process.wait_for_exit(10s) == 129
-    expect read_file(draft_file) == draft.encode(plan_that_pumps(100))
+    expect read_file(draft_file()) == draft.encode(plan_that_pumps(100))
   })
 }
 
@@ -279,7 +279,7 @@ test "a draft that holds the entries needs no room on the disk after a change to
     with scenarios {
   at_station(() => {
     process = open_form()
-    press(process, three_entries, "pumping at 01:00")
+    press(process, keys_to_pump, "pumping at 01:00")
     meddle(:station_changed)
     press(process, "", "station.json has changed")
     main_host().edit_disk((edit disk) => disk.free_bytes = 0)
@@ -290,10 +290,10 @@ test "a draft that holds the entries needs no room on the disk after a change to
 test "a day with no entries gets no draft, even if the station changes" with scenarios {
   at_station(() => {
     process = open_form()
-    write_file("pass/station.json", example_station.replace("140", "139"))
+    write_file(station_file, example_station.replace("140", "139"))
     press(process, "", "station.json has changed")
     quit(process)
-    expect read_file(draft_file) is none
+    expect read_file(draft_file()) is none
   })
 }
 
@@ -302,24 +302,22 @@ type Meddling = reformatted | station_changed | deleted | folder_deleted | torn 
 
 fn meddle(meddling: Meddling) {
   match meddling {
-    :reformatted => if read_file(draft_file) is some(text) {
-      write_file(draft_file, json.pretty(text))
+    :reformatted => if read_file(draft_file()) is some(text) {
+      write_file(draft_file(), json.pretty(text))
     }
-    :station_changed => write_file("pass/station.json", example_station.replace("140", "139"))
+    :station_changed => write_file(station_file, example_station.replace("140", "139"))
     :deleted => remove("pass/drafts/2027-01-09.json")
     :folder_deleted => remove("pass/drafts")
-    :torn => write_file(draft_file, "torn")
-    :other_entries => write_file(draft_file, draft.encode(plan_that_pumps(99)))
+    :torn => write_file(draft_file(), "torn")
+    :other_entries => write_file(draft_file(), draft.encode(plan_that_pumps(99)))
   }
 }
 
 fn blank_plan() -> Plan { Plan.blank(Station.from_json(example_station), 24) }
 
 fn plan_that_pumps(mw: Int) -> Plan {
-  var plan = blank_plan()
+  var plan = example_plan([(0, :pump, mw, 0, 1)])
   plan.set(:level(:upper), 700_000)
-  plan.set(:level(:lower), 1_400_000)
-  plan.set(:power(Slot { hour: 0, machine: 0, service: :pump }), mw)
   plan
 }
 
@@ -349,32 +347,32 @@ test "however the form ends, its entries are in the draft, or else it prints the
 ) with scenarios {
   plan = if entries is :made_now | :made_earlier { plan_that_pumps(100) } else { blank_plan() }
   at_station(() => {
-    if entries is :made_earlier { write_file(draft_file, draft.encode(plan)) }
+    if entries is :made_earlier { write_file(draft_file(), draft.encode(plan)) }
     process = open_form()
-    if entries is :made_now | :undone { press(process, three_entries, "pumping at 01:00") }
+    if entries is :made_now | :undone { press(process, keys_to_pump, "pumping at 01:00") }
     if entries is :undone { press(process, "uuu", "upper lake's level is missing") }
 
     meddle(meddling)
     if meddling is :station_changed { press(process, "", "station.json has changed") }
-    found = read_file(draft_file)
+    found = read_file(draft_file())
     if is_disk_full { main_host().edit_disk((edit disk) => disk.free_bytes = 0) }
     end_form(process, exit)
     code = process.wait_for_exit(10s)
 
     if entries is :never_made or meddling is :reformatted | :station_changed {
-      expect code == exit.code and read_file(draft_file) == found
+      expect code == exit.code and read_file(draft_file()) == found
     } else if is_disk_full {
       expect code == 1 and process.terminal_output().contains(draft.encode(plan).trim())
-      expect read_file(draft_file) == found
+      expect read_file(draft_file()) == found
     } else {
-      expect code == exit.code and read_file(draft_file) == draft.encode(plan)
-      expect kept_drafts(screen(process)) == if found is some(text) { [text] } else { [] }
+      expect code == exit.code and read_file(draft_file()) == draft.encode(plan)
+      expect drafts_named_in(screen(process)) == if found is some(text) { [text] } else { [] }
     }
   })
 }
 
 // Returns what's in the files that the text names as kept.
-fn kept_drafts(text: Str) -> List<Text> {
+fn drafts_named_in(text: Str) -> List<Text> {
   text.words()
     .filter(word => word.starts_with("drafts/"))
     .map(word => { read_file("pass/{word}") else panic("{word} isn't there") })
@@ -387,39 +385,39 @@ test "a backup that's restored while the form is open is kept, and named before 
     for mw in [40, 50] {
       process = open_form()
       press(process, "{water(700_000)}{mw}f", " 00:00    {mw} ")
-      backup = read_file(draft_file) else panic("there are entries")
+      backup = read_file(draft_file()) else panic("there are entries")
       press(process, "0f", " 00:00     0 ")
-      write_file(draft_file, backup)
+      write_file(draft_file(), backup)
       quit(process)
 
       backups.push(backup)
       printed += screen(process)
-      expect kept_drafts(printed) == backups
+      expect drafts_named_in(printed) == backups
       expect printed.trim().lines().last() == "Sat 9 Jan 2027: Not declared"
-      expect read_file(draft_file) == draft.encode(plan_that_pumps(0))
+      expect read_file(draft_file()) == draft.encode(plan_that_pumps(0))
     }
   })
 }
 
 // As restoring a backup would. The lock stays with the old folder.
 fn replace_folder() {
-  drafted = read_file(draft_file) else panic("there are entries")
+  drafted = read_file(draft_file()) else panic("there are entries")
   main_host().run_function(() => io.rename("pass", "pass.old") catch e { panic("{e}") })
-  write_file("pass/station.json", example_station)
-  write_file(draft_file, drafted)
+  write_file(station_file, example_station)
+  write_file(draft_file(), drafted)
 }
 
 test "a second form's entries are kept after the folder is replaced" with scenarios {
   at_station(() => {
     first = open_form()
-    press(first, three_entries, "pumping at 01:00")
+    press(first, keys_to_pump, "pumping at 01:00")
     replace_folder()
     second = open_form()
     press(second, "{page_down}7f", "Filled 23 hours.")
     quit(second)
-    theirs = read_file(draft_file) else panic("there are entries")
+    theirs = read_file(draft_file()) else panic("there are entries")
     quit(first)
-    expect kept_drafts(screen(first)) == [theirs]
+    expect drafts_named_in(screen(first)) == [theirs]
   })
 }
 
@@ -427,7 +425,7 @@ test "two forms that end at the same time lose neither's entries" with scenarios
   delay = each(0ms, 5ms, 15ms, 25ms, 45ms)
   at_station(() => {
     first = open_form()
-    press(first, three_entries, "pumping at 01:00")
+    press(first, keys_to_pump, "pumping at 01:00")
     replace_folder()
     second = open_form()
     press(second, "{page_down}7{enter}", "pumping at 01:00")
@@ -439,7 +437,7 @@ test "two forms that end at the same time lose neither's entries" with scenarios
     }
 
     expect first.wait_for_exit(5s) == 0 and second.wait_for_exit(5s) == 0
-    drafts = kept_drafts(screen(first) + screen(second)) + [read_file(draft_file) else ""]
+    drafts = drafts_named_in(screen(first) + screen(second)) + [read_file(draft_file()) else ""]
     expect drafts.sorted() == [100, 7].map(mw => draft.encode(plan_that_pumps(mw)))
   })
 }
@@ -450,20 +448,20 @@ test "the last line says whether the day was declared" with scenarios {
     press(first, flowing_water, "Every promise can be kept")
     quit(first)
     expect screen(first).trim() == "Sat 9 Jan 2027: Not declared"
-    expect read_file("pass/declarations/2027-01-09.json") is none
+    expect read_file(declaration_file()) is none
 
     second = open_form()
     press(second, "s", "Saved as")
     quit(second)
     expect screen(second).trim() == "Sat 9 Jan 2027: Declared"
-    expect read_file("pass/declarations/2027-01-09.json")?.contains(`"start_m3": 1500000`) == true
+    expect read_file(declaration_file())?.contains(`"start_m3": 1500000`) == true
   })
 }
 
 test "a day that's carried over opens with the same entries after q" with scenarios {
   at_station(() => {
     first = open_form()
-    press(first, "{three_entries}{right}{right}50s", "Saved as")
+    press(first, "{keys_to_pump}{right}{right}50s", "Saved as")
     quit(first)
 
     for keys in ["c", ""] {
@@ -493,10 +491,10 @@ test "a power that's filled down opens with the same entries after q" with scena
 test "a form that's left open past midnight asks before it declares" with scenarios {
   at_station(() => {
     process = open_form("pass")
-    press(process, three_entries, "pumping at 01:00")
+    press(process, keys_to_pump, "pumping at 01:00")
     scenarios.wait(1m)
     press(process, "s", "The day has already begun")
-    expect read_file("pass/declarations/2027-01-09.json") is none
+    expect read_file(declaration_file()) is none
     press(process, "y", "Saved as declarations/2027-01-09.json")
     quit(process)
   })
@@ -506,11 +504,11 @@ test "a pump that's taken out of service while the form is open can't be declare
   at_station(() => {
     process = open_form()
     press(process, flowing_water, "Every promise can be kept")
-    write_file("pass/station.json", example_station.replace(`"max_mw": 140`, `"max_mw": 0`))
+    write_file(station_file, example_station.replace(`"max_mw": 140`, `"max_mw": 0`))
     press(process, "100s", "Its pump is rated for 0 MW")
     quit(process)
     expect screen(process).trim() == "Sat 9 Jan 2027: Not declared"
-    expect read_file("pass/declarations/2027-01-09.json") is none
+    expect read_file(declaration_file()) is none
   })
 }
 
@@ -524,7 +522,7 @@ test "the last line allows for a change to the station since the day was declare
   at_station(() => {
     process = open_form()
     press(process, "{flowing_water}100s", "Saved as")
-    write_file("pass/station.json", station)
+    write_file(station_file, station)
     if is_signaled { process.signal(:term) } else { process.type_text("q") }
     expect process.wait_for_exit(10s) == if is_signaled { 143 } else { 0 }
     expect screen(process).trim() == "Sat 9 Jan 2027: {standing}"
@@ -535,7 +533,7 @@ test "an open form stops saying Declared once its pump is derated" with scenario
   at_station(() => {
     process = open_form()
     press(process, "{flowing_water}100s", "Saved as")
-    write_file("pass/station.json", example_station.replace(`"max_mw": 140`, `"max_mw": 50`))
+    write_file(station_file, example_station.replace(`"max_mw": 140`, `"max_mw": 50`))
     press(process, "", "Declaration is out of date")
     expect screen(process).contains("!00:00   100 -50 ")
     quit(process)
@@ -546,7 +544,7 @@ test "the last line doesn't say Declared if the declaration has been overwritten
   at_station(() => {
     process = open_form()
     press(process, "{flowing_water}100s", "Saved as")
-    write_file("pass/declarations/2027-01-09.json", "another plan")
+    write_file(declaration_file(), "another plan")
     quit(process)
     expect screen(process).trim() == "Sat 9 Jan 2027: Declaration is out of date"
   })
@@ -557,9 +555,9 @@ test "the last line says Declared, even if s was pressed while the station was h
   at_station(() => {
     process = open_form()
     press(process, "{flowing_water}100s", "Saved as")
-    write_file("pass/station.json", "torn")
+    write_file(station_file, "torn")
     press(process, "s", "Can't save the declaration")
-    write_file("pass/station.json", example_station)
+    write_file(station_file, example_station)
     quit(process)
     expect screen(process).trim() == "Sat 9 Jan 2027: Declared"
   })

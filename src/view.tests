@@ -13,22 +13,21 @@ import ./keys {
 }
 import ./model
 import ./plan { Plan, Service, Slot }
-import ./samples { alpine_day, anna, berta, plan_with, small_station }
+import ./samples {
+  alpine_day, anna, berta, declaration_file, draft_file, example_plan, example_station, moment_of,
+  plan_with, small_station, station_file,
+}
 import ./station { Lake, Station }
-
-const example_station: Str = embed "../example/station.json"
 
 fn disk_with_station() -> FakeDisk {
   var disk = FakeDisk.new()
-  disk.files["toy/station.json"] = json.encode(small_station()).into_bytes()
+  disk.files[station_file] = json.encode(small_station()).into_bytes()
   disk
 }
 
-fn unix_ms(text: Str) -> Int { (time.parse(text) else panic("that's a time")).ms() }
-
 fn stopped_clock() -> FakeClock {
   var stopped = FakeClock.new()
-  (stopped.ms, stopped.frozen) = (unix_ms("2027-01-08T10:00:00Z"), true)
+  (stopped.ms, stopped.frozen) = (moment_of("2027-01-08T10:00:00Z").ms(), true)
   stopped
 }
 
@@ -37,7 +36,7 @@ with Fs, Disk, FileInfo, FileControl = disk_with_station(), Clock = stopped_cloc
 type Desk { app: App, session: ui.Session }
 
 fn Desk.new(size: (Int, Int) = (80, 24)) -> Desk {
-  Desk { app: App.open(Folder { path: "toy" }, none, Clock.now()), session: ui.Session.new(size) }
+  Desk { app: App.open(Folder { path: "pass" }, none, Clock.now()), session: ui.Session.new(size) }
 }
 
 // Returns the text on the screen after these keys are typed.
@@ -71,7 +70,7 @@ test "keys fill in the plan, find the promise that breaks, and cut it back" {
 }
 
 test "no cut is offered that would break the hours before the broken one" {
-  Fs.files["toy/station.json"] = copy example_station.bytes
+  Fs.files[station_file] = copy example_station.bytes
   var desk = Desk.new()
   _ = desk.press(water(3_000_000, 2_380_000, inflows: (10_000, 0)))
   screen = desk.press("{right}100{enter.repeat(4)}150{enter}150{enter}{page_up}")
@@ -147,7 +146,8 @@ const all_keys: List<Text> = [
 ]
 
 test "any keys work on a screen of any size" (columns: u8, rows: u8, choices: [u8; 12]) {
-  Fs.files[eve_file] = declaration.encode(plan_with([]), alpine_day("2027-01-08")).into_bytes()
+  Fs.files[declaration_file("2027-01-08")] =
+    declaration.encode(plan_with([]), alpine_day("2027-01-08")).into_bytes()
   var desk = Desk.new((Int(columns), Int(rows)))
   _ = desk.press(water(500, 500))
   for choice in choices { _ = desk.press(all_keys[choice % all_keys.size]) }
@@ -163,11 +163,8 @@ test "the draft catches up once the disk has room again" {
   expect Desk.new().app.form.plan == plan_with([])
 }
 
-const declaration_file = "toy/declarations/2027-01-09.json"
-const eve_file = "toy/declarations/2027-01-08.json"
-
 fn declared_pumping(hour: Int) -> Int {
-  json.parse(Fs.files[declaration_file])
+  json.parse(Fs.files[declaration_file()])
     .at("hours")
     .item(hour)
     .at("machines")
@@ -181,12 +178,12 @@ test "a day that can't be kept isn't declared, and its first broken promise is s
   expect desk.press("s").contains("Nothing was declared")
   screen = desk.press("{water(500, 500)}{right}50{enter}rrr{home}s")
   expect screen.contains("Can't keep 02:00") and screen.contains("Not declared")
-  expect desk.app.form.cursor.field == anna(2, :generate) and not Fs.files.has(declaration_file)
+  expect desk.app.form.cursor.field == anna(2, :generate) and not Fs.files.has(declaration_file())
 }
 
 // Opens a blank form at the example station, and types these keys.
 fn at_example(keys: Str) -> Desk {
-  Fs.files["toy/station.json"] = copy example_station.bytes
+  Fs.files[station_file] = copy example_station.bytes
   var desk = Desk.new()
   _ = desk.press(keys)
   desk
@@ -234,7 +231,7 @@ test "earlier standby is named before its hour's generation, and a refused s sel
     "Can't keep 01:00: 100 MW of standby on Unit 1.",
     "With all standby called, the upper lake would be 2,000 m³ below its minimum in the 19:00 hour.",
   )
-  expect desk.press("s").contains("Nothing was declared") and not Fs.files.has(declaration_file)
+  expect desk.press("s").contains("Nothing was declared") and not Fs.files.has(declaration_file())
   expect desk.app.form.cursor.field == :power(Slot { hour: 1, machine: 0, service: :standby })
 }
 
@@ -246,7 +243,9 @@ test "the inflow is blamed if withdrawing every earlier promise isn't enough" {
   )
 }
 
-fn declared_volume(name: Str) -> Int? { json.parse(Fs.files[declaration_file]).at(name).opt_int() }
+fn declared_volume(name: Str) -> Int? {
+  json.parse(Fs.files[declaration_file()]).at(name).opt_int()
+}
 
 test "the open standby counts in the columns, the verdict, the room and the declaration" {
   var desk = at_example("{water(700_000, open_standby: 102_000)}{right}150{enter}r")
@@ -278,7 +277,7 @@ test "open standby that passes a limit at the start isn't mended by pumping, and
   )
   var desk = at_example("{keys}{each(0, 140)}{enter}{each("b", "s")}")
   desk.expect_verdict("Can't keep the open standby.", "With all standby called, the {reason}.")
-  expect desk.app.form.cursor.field == :open_standby and not Fs.files.has(declaration_file)
+  expect desk.app.form.cursor.field == :open_standby and not Fs.files.has(declaration_file())
 }
 
 test "the open standby is selected when it and the inflow break an hour" {
@@ -287,7 +286,7 @@ test "the open standby is selected when it and the inflow break an hour" {
     "Can't keep 19:00: the plan doesn't offset the open standby.",
     "With all standby called, the upper lake would be 2,000 m³ below its minimum.",
   )
-  expect desk.press("s").contains("Nothing was declared") and not Fs.files.has(declaration_file)
+  expect desk.press("s").contains("Nothing was declared") and not Fs.files.has(declaration_file())
   expect desk.app.form.cursor.field == :open_standby
 }
 
@@ -322,7 +321,7 @@ test "the reserve is selected if withdrawing every promise isn't enough" {
     "The upper lake would end the day 202,000 m³ below its reserve.",
   )
   _ = desk.press(each("b", "s"))
-  expect desk.app.form.cursor.field == :reserve and not Fs.files.has(declaration_file)
+  expect desk.app.form.cursor.field == :reserve and not Fs.files.has(declaration_file())
   expect desk.press(enter).contains(" 00:00     0 +140 ")
 }
 
@@ -338,7 +337,7 @@ test "the open standby and the reserve are drafted and undone, and have to be ty
 test "a number that's still being typed is declared too, or else nothing is" {
   var desk = Desk.new()
   expect desk.press("{water(500, 500)}12.s").contains("isn't a whole number")
-    and not Fs.files.has(declaration_file)
+    and not Fs.files.has(declaration_file())
   expect desk.press("{backspace}s").contains("Saved as declarations/2027-01-09.json")
   expect declared_pumping(0) == 12 and Desk.new().app.standing() == :declared
 }
@@ -356,30 +355,29 @@ test "a declaration is only replaced after y, and is out of date until then" {
 test "a declaration that appears while the form is open is only replaced after y too" {
   var desk = Desk.new()
   _ = desk.press(water(500, 500))
-  Fs.files[declaration_file] = copy "sent by hand".bytes
+  Fs.files[declaration_file()] = copy "sent by hand".bytes
   expect desk.press("s").contains("Replace the declaration?")
-  expect Fs.files[declaration_file] == "sent by hand".bytes
+  expect Fs.files[declaration_file()] == "sent by hand".bytes
 }
 
 const last_second = "2027-01-08T23:59:59+01:00"
 const midnight = "2027-01-09T00:00:00+01:00"
 const begun = "The day has already begun."
 const replacing = "Replace the declaration?"
-const three_entries = "{water(700_000)}100"
 
 test "a day is declared at once in the last second before it begins" {
-  var desk = at_example(three_entries)
-  Clock.ms = unix_ms(last_second)
+  var desk = at_example("{water(700_000)}100")
+  Clock.ms = moment_of(last_second).ms()
   expect desk.press("s").contains("Saved as") and declared_pumping(0) == 100
 }
 
 test "a day that has begun takes a y, and one y also replaces its declaration" {
-  var desk = at_example(three_entries)
-  Clock.ms = unix_ms(midnight)
+  var desk = at_example("{water(700_000)}100")
+  Clock.ms = moment_of(midnight).ms()
   question = desk.press("s")
   expect question.contains(begun) and not question.contains(replacing)
-  expect not desk.press(each("n", escape)).contains(begun) and not Fs.files.has(declaration_file)
-  expect desk.press("y").contains("Not declared") and not Fs.files.has(declaration_file)
+  expect not desk.press(each("n", escape)).contains(begun) and not Fs.files.has(declaration_file())
+  expect desk.press("y").contains("Not declared") and not Fs.files.has(declaration_file())
   expect desk.press("{backspace}sy").contains("Saved as") and declared_pumping(0) == 100
 
   both = desk.press("90s")
@@ -388,30 +386,30 @@ test "a day that has begun takes a y, and one y also replaces its declaration" {
 }
 
 test "a day that has begun and can't be kept is refused with no question" {
-  var desk = at_example("{three_entries}0")
-  Clock.ms = unix_ms(midnight)
+  var desk = at_example("{water(700_000)}1000")
+  Clock.ms = moment_of(midnight).ms()
   screen = desk.press("s")
   expect screen.contains("Nothing was declared") and not screen.contains(begun)
 }
 
 test "a y to replacing doesn't declare a day that has begun since the question" {
-  var desk = at_example("{three_entries}s90")
-  Clock.ms = unix_ms(last_second)
+  var desk = at_example("{water(700_000)}100s90")
+  Clock.ms = moment_of(last_second).ms()
   expect not desk.press("s").contains(begun)
-  Clock.ms = unix_ms(midnight)
+  Clock.ms = moment_of(midnight).ms()
   both = desk.press("y")
   expect both.contains(begun) and both.contains(replacing) and declared_pumping(0) == 100
   expect desk.press("y").contains("Saved as") and declared_pumping(0) == 90
 }
 
 test "a y to a day that has begun doesn't replace a declaration that has appeared since" {
-  var desk = at_example(three_entries)
-  Clock.ms = unix_ms(midnight)
+  var desk = at_example("{water(700_000)}100")
+  Clock.ms = moment_of(midnight).ms()
   _ = desk.press("s")
-  Fs.files[declaration_file] = copy "sent by hand".bytes
+  Fs.files[declaration_file()] = copy "sent by hand".bytes
   both = desk.press("y")
   expect both.contains(begun) and both.contains(replacing)
-  expect Fs.files[declaration_file] == "sent by hand".bytes
+  expect Fs.files[declaration_file()] == "sent by hand".bytes
   expect desk.press("y").contains("Saved as") and declared_pumping(0) == 100
 }
 
@@ -422,14 +420,14 @@ test "once the day has begun, only a y to a screen that says so changes the decl
   _ = desk.press(water(500, 500))
   for _ in 0..20 {
     was_told = desk.press("").contains(begun)
-    before = copy Fs.files.get(declaration_file)
+    before = copy Fs.files.get(declaration_file())
 
     // The clock may be set back as well as run on.
     offset_ms = [-1, 0, 1, -86_400_000, 86_400_000][rng.below(5)]
-    Clock.ms = unix_ms(midnight) + offset_ms
+    Clock.ms = moment_of(midnight).ms() + offset_ms
     key = ["s", "s", "y", "y", "n", "1{enter}", enter, escape][rng.below(8)]
     _ = desk.press(key)
-    if offset_ms >= 0 and Fs.files.get(declaration_file) != before {
+    if offset_ms >= 0 and Fs.files.get(declaration_file()) != before {
       expect key == "y" and was_told
     }
   }
@@ -438,7 +436,7 @@ test "once the day has begun, only a y to a screen that says so changes the decl
 fn edit_station(change: fn(edit Station)) {
   var station = small_station()
   change(edit station)
-  Fs.files["toy/station.json"] = json.encode(station).into_bytes()
+  Fs.files[station_file] = json.encode(station).into_bytes()
 }
 
 test "derating a machine puts its declaration out of date" {
@@ -463,7 +461,7 @@ test "a change to the station while the form is open counts, even after undo" {
   expect screen.contains("station.json has changed")
     and desk.app.form.cursor.field == anna(0, :pump)
   screen_after_undo = desk.press("us")
-  expect screen_after_undo.contains("Nothing was declared") and not Fs.files.has(declaration_file)
+  expect screen_after_undo.contains("Nothing was declared") and not Fs.files.has(declaration_file())
   expect not screen_after_undo.contains("station.json has changed")
 }
 
@@ -485,10 +483,10 @@ test "a change to the station counts even while the form waits for y" {
 
 test "a change to the station counts at the y for a day that has begun too" {
   var desk = Desk.new()
-  Clock.ms = unix_ms(midnight)
+  Clock.ms = moment_of(midnight).ms()
   expect desk.press("{water(500, 500)}13s").contains(begun)
   edit_station((edit station) => station.machines[0].pump.max_mw = 12)
-  expect desk.press("y").contains("Nothing was declared") and not Fs.files.has(declaration_file)
+  expect desk.press("y").contains("Nothing was declared") and not Fs.files.has(declaration_file())
 }
 
 test "a day that only the changed station can keep is declared, with each machine's own entries" {
@@ -512,11 +510,11 @@ test "nothing is declared or lost while the station's file doesn't fit the form"
     (original.replace("Anna", "Clara"), "there are entries for Anna"),
     (original.replace("Zurich", "London"), "another time zone"),
   )
-  Fs.files["toy/station.json"] = copy source.bytes
-  expect desk.press("12s").contains(reason) and not Fs.files.has(declaration_file)
+  Fs.files[station_file] = copy source.bytes
+  expect desk.press("12s").contains(reason) and not Fs.files.has(declaration_file())
   expect desk.app.form.plan == plan_with([(anna(0, :pump), 12)])
 
-  Fs.files["toy/station.json"] = copy original.bytes
+  Fs.files[station_file] = copy original.bytes
   expect desk.press("s").contains("Saved as") and declared_pumping(0) == 12
 }
 
@@ -542,7 +540,7 @@ test "a number that's being typed for a machine that has gone isn't given to ano
 test "the form warns for as long as it can't read the station, and keeps its undo" {
   var desk = Desk.new()
   _ = desk.press("{water(500, 500)}12s")
-  Fs.files["toy/station.json"] = copy "torn".bytes
+  Fs.files[station_file] = copy "torn".bytes
   expect desk.wait().contains("This form may be out of date: station.json: ")
   expect desk.press(right).contains("This form may be") and desk.app.standing() == :outdated
 
@@ -558,19 +556,19 @@ test "within a second, an open form agrees with one that's opened afresh" (seed:
   for _ in 0..10 {
     match rng.below(7) {
       0 => _ = desk.press("{rng.below(30)}{tab}")
-      1 => _ = Fs.files.swap_remove(declaration_file)
-      2 => Fs.files[declaration_file] = copy "sent by hand".bytes
+      1 => _ = Fs.files.swap_remove(declaration_file())
+      2 => Fs.files[declaration_file()] = copy "sent by hand".bytes
       3 => edit_station((edit station) => {
         station.machines[rng.below(2)].pump.max_mw = rng.below(40)
         station.lakes.upper.max_m3 -= rng.below(2)
         if rng.below(2) == 0 { station.machines.reverse() }
       })
       4 => {
-        source = copy Fs.files["toy/station.json"]
+        source = copy Fs.files[station_file]
         misfits = [source.replace("lakes", "seas"), source.replace("Zurich", "Vienna")]
-        Fs.files["toy/station.json"] = misfits[rng.below(2)]
+        Fs.files[station_file] = misfits[rng.below(2)]
         _ = desk.press("s")
-        Fs.files["toy/station.json"] = source
+        Fs.files[station_file] = source
       }
       else => _ = desk.press("sy{escape}")
     }
@@ -634,23 +632,23 @@ test "a typed day is declared as it was typed, exactly if the model can keep it"
     for lake in Lake.all { typed.set(:inflow(lake), 0) }
   }
 
-  Fs.files["toy/station.json"] = json.encode(typed.station).into_bytes()
+  Fs.files[station_file] = json.encode(typed.station).into_bytes()
   var desk = Desk.new()
   screen = desk.press("{keys_for(typed)}s")
   whole_day = model.lengthened(typed, 24, repeats: false)
   expect Desk.new().app.form.plan == whole_day
   if model.first_failed(whole_day) is none {
     expect screen.contains("Saved as")
-    expect Fs.files[declaration_file].utf8_lossy().words().list().join("")
+    expect Fs.files[declaration_file()].utf8_lossy().words().list().join("")
       == model.declaration(whole_day, "2027-01-09", model.clock_times(0, 24, 1))
   } else {
-    expect screen.contains("Nothing was declared") and not Fs.files.has(declaration_file)
+    expect screen.contains("Nothing was declared") and not Fs.files.has(declaration_file())
   }
 }
 
 fn Desk.on(date: Str) -> Desk {
   requested = Date.parse(date) else panic("that's a date")
-  app = App.open(Folder { path: "toy" }, requested, Clock.now())
+  app = App.open(Folder { path: "pass" }, requested, Clock.now())
   Desk { app, session: ui.Session.new((80, 24)) }
 }
 
@@ -697,13 +695,13 @@ test "c only replaces entries after a y, and one u brings them back" {
 
 test "c says if the declaration is missing, unreadable or damaged, and changes nothing" {
   _ = declare_busy_day()
-  saved = Fs.files.swap_remove(declaration_file)?.utf8_lossy() else panic("it was declared")
+  saved = Fs.files.swap_remove(declaration_file())?.utf8_lossy() else panic("it was declared")
   (path, text, reason) = each(
-    ("toy/elsewhere", saved, "there's no declaration for Sat 9 Jan 2027"),
-    ("{declaration_file}/in_a_folder", saved, "folder"),
-    ("{declaration_file}", "{saved.first_bytes(999)}", "declarations/2027-01-09.json is damaged"),
-    ("{declaration_file}", saved.replace("reserve_m3", "reserv_m3"), "is damaged"),
-    ("{declaration_file}", saved.replace("01-09", "01-08"), "is damaged: it's for another date"),
+    ("pass/elsewhere", saved, "there's no declaration for Sat 9 Jan 2027"),
+    ("{declaration_file()}/in_a_folder", saved, "folder"),
+    (declaration_file(), "{saved.first_bytes(999)}", "declarations/2027-01-09.json is damaged"),
+    (declaration_file(), saved.replace("reserve_m3", "reserv_m3"), "is damaged"),
+    (declaration_file(), saved.replace("01-09", "01-08"), "is damaged: it's for another date"),
   )
   Fs.files[path] = copy text.bytes
 
@@ -725,7 +723,7 @@ test "c goes by the declaration as it is at the y" {
   expect desk.press("y").contains("Upper     976,001")
 
   _ = desk.press("uc")
-  _ = Fs.files.swap_remove(declaration_file)
+  _ = Fs.files.swap_remove(declaration_file())
   screen = desk.press("y")
   expect screen.contains("there's no declaration") and screen.contains("Upper     800,000")
 }
@@ -733,7 +731,7 @@ test "c goes by the declaration as it is at the y" {
 test "c goes by the station as it is at that key, and names a machine that has gone" {
   _ = declare_busy_day()
   var desk = Desk.on("2027-01-10")
-  Fs.files["toy/station.json"] = example_station.replace("Unit 2", "Unit 3").into_bytes()
+  Fs.files[station_file] = example_station.replace("Unit 2", "Unit 3").into_bytes()
   screen = desk.press("c")
   expect screen.contains(carried) and screen.contains("Gone from the station, so left out: Unit 2.")
   expect desk.app.form.plan.hours[19][1].standby == 0 and desk.app.form.plan.open_standby == 55_000
@@ -747,7 +745,7 @@ test "c leaves out a machine that has gone even if the form has entries for it, 
   _ = desk.press("{page_down}{tab}5{enter}")
   before = copy desk.app.form.plan
   smaller.machines.truncate(1)
-  Fs.files["toy/station.json"] = json.encode(smaller).into_bytes()
+  Fs.files[station_file] = json.encode(smaller).into_bytes()
   expect desk.press("cy").contains("left out: Unit 2.")
   expect not desk.wait().contains("out of date") and desk.app.form.plan.station == smaller
   expect Desk.on("2027-01-10").app.form.plan == desk.app.form.plan
@@ -761,7 +759,7 @@ test "c goes by the form's station, with a warning, while the file is of no use"
   var desk = Desk.on("2027-01-10")
   source =
     each(example_station.replace("lakes", "seas"), example_station.replace("Zurich", "London"))
-  Fs.files["toy/station.json"] = source.into_bytes()
+  Fs.files[station_file] = source.into_bytes()
   expect desk.press("c").contains("This form may be out of date") and desk.app.form.plan == expected
 }
 
@@ -802,18 +800,6 @@ test "an hour that's skipped is dropped, and is 0 on the day after" {
 const to_morning_standby = "{right}{right}{page_down}"
 const standby_block = "{water()}{to_morning_standby}30f"
 
-// The example station at the usual levels, with each power entered from one hour up to another.
-fn example_plan(blocks: [(Size, Service, Int, Size, Size)] = []) -> Plan {
-  var made = Plan.blank(Station.from_json(example_station), 24)
-  made.set(:level(:upper), 1_000_000)
-  made.set(:level(:lower), 1_400_000)
-  for (machine, service, mw, from, until) in blocks {
-    for hour in from..until { made.set(:power(Slot { hour, machine, service }), mw) }
-  }
-
-  made
-}
-
 // Checks the entries on the form, and those in its draft.
 fn Desk.expect_plan(self, expected: Plan) {
   expect @app.form.plan == expected and Desk.new().app.form.plan == expected
@@ -833,7 +819,7 @@ test "f fills the typed power down to the day's end, and that's drafted and decl
   desk.expect_plan(block)
   expect desk.last_row().ends_with(" 632,800 1,000,000 1,400,000 1,767,200")
   expect not desk.press("").contains("Filled") and desk.press("s").contains("Saved as")
-  expect Fs.files[declaration_file].utf8_lossy().words().list().join("")
+  expect Fs.files[declaration_file()].utf8_lossy().words().list().join("")
     == model.declaration(block, "2027-01-09", model.clock_times(0, 24, 1)).replace(" ", "")
 }
 
@@ -986,11 +972,9 @@ test "any key but Ctrl-C, Ctrl-L and Ctrl-Z ends a number, or is a slip that Bac
   }
 }
 
-const first_of_february = "toy/declarations/2027-02-01.json"
-
 // Opens this day at the example station, and types these keys.
 fn example_on(date: Str, keys: Str) -> Desk {
-  Fs.files["toy/station.json"] = copy example_station.bytes
+  Fs.files[station_file] = copy example_station.bytes
   var desk = Desk.on(date)
   _ = desk.press(keys)
   desk
@@ -998,7 +982,7 @@ fn example_on(date: Str, keys: Str) -> Desk {
 
 test "c refuses a declaration that has lost an hour, or has one twice" {
   _ = example_on("2027-02-01", "{water()}{right}{right}10fs")
-  var saved = declaration.decode(Fs.files[first_of_february])
+  var saved = declaration.decode(Fs.files[declaration_file("2027-02-01")])
   match each(0..4) {
     0 => saved.hours.remove_range(10, 14)
     1 => saved.hours.remove_range(0, 1)
@@ -1006,7 +990,7 @@ test "c refuses a declaration that has lost an hour, or has one twice" {
     else => saved.hours.insert(10, saved.hours[10])
   }
 
-  Fs.files[first_of_february] = json.encode(saved).into_bytes()
+  Fs.files[declaration_file("2027-02-01")] = json.encode(saved).into_bytes()
   var desk = example_on("2027-02-02", each("", "800000{enter}"))
   (before, files) = (copy desk.app.form.plan, copy Fs.files)
   screen = desk.press("c")
@@ -1030,42 +1014,41 @@ test "c names the hour that the day before skipped" {
     == [5, 5, 0] + List.filled(21, 5)
 }
 
-const draft_file = "toy/drafts/2027-01-09.json"
-
 // The name and the contents of each file beside the draft, leaving out a save's hidden ones.
-fn kept_drafts() -> List<(Text, List<u8>)> {
+fn files_beside_draft() -> List<(Text, List<u8>)> {
   Fs.files.filter_map((path, text) => {
-    is_kept = path.starts_with("toy/drafts/") and path != draft_file and not path.contains("/.")
-    if is_kept { some(("{path.trim_prefix("toy/")}", copy text)) } else { none }
+    is_kept = path.starts_with("pass/drafts/") and path != draft_file() and not path.contains("/.")
+    if is_kept { some(("{path.trim_prefix("pass/")}", copy text)) } else { none }
   })
 }
 
 test "a key keeps and names the draft that it replaces, exactly if someone else wrote that" (
   seed: u64,
 ) {
-  Fs.files[eve_file] = declaration.encode(plan_with([]), alpine_day("2027-01-08")).into_bytes()
+  Fs.files[declaration_file("2027-01-08")] =
+    declaration.encode(plan_with([]), alpine_day("2027-01-08")).into_bytes()
   var rng = random.new(seed), desk = Desk.new(), theirs: List<u8>? = none
   for step in 0..30 {
     match rng.below(8) {
       0 => {
-        Fs.files[draft_file] = draft.encode(plan_with([(:reserve, 100 + step)])).into_bytes()
-        theirs = Fs.files[draft_file]
+        Fs.files[draft_file()] = draft.encode(plan_with([(:reserve, 100 + step)])).into_bytes()
+        theirs = Fs.files[draft_file()]
       }
       1 => {
-        _ = Fs.files.swap_remove(draft_file)
+        _ = Fs.files.swap_remove(draft_file())
         theirs = none
       }
       2 => (desk, theirs) = (Desk.new(), none)
       3 => Fs.free_bytes = [0, 1_000_000, 1_000_000][rng.below(3)]
       else => {
-        before = kept_drafts()
+        before = files_beside_draft()
         screen = desk.press(
           ["{step}{enter}", "{page_down}{step}f", "u", "cy", "{step}s", enter][rng.below(6)]
             + escape
         )
-        added = kept_drafts().filter(file => not before.has(file))
-        expect kept_drafts().size == before.size + added.size
-        if theirs is some(text) and Fs.files[draft_file] != text {
+        added = files_beside_draft().filter(file => not before.has(file))
+        expect files_beside_draft().size == before.size + added.size
+        if theirs is some(text) and Fs.files[draft_file()] != text {
           expect added is [(name, kept)] and kept == text and screen.contains(name)
           theirs = none
         } else {
@@ -1079,32 +1062,33 @@ test "a key keeps and names the draft that it replaces, exactly if someone else 
 test "another draft survives a failure or a power cut at any point in a save" {
   var desk = Desk.new()
   _ = desk.press(water(500, 500))
-  io.save("toy/drafts/2027-01-09.json", "theirs")
+  io.save("pass/drafts/2027-01-09.json", "theirs")
   (change, is_power_cut) = (each(0..24), each(false, true))
   if is_power_cut { Disk.power_loss_after = change } else { Disk.failing_changes = [change] }
   screen = desk.press("5{enter}")
   if is_power_cut { Disk.restart(each(0..3)) }
 
-  if Fs.files[draft_file] == "theirs".bytes {
+  if Fs.files[draft_file()] == "theirs".bytes {
     expect screen.contains("The draft isn't saved")
   } else {
-    expect kept_drafts() is [(name, kept)] and kept == "theirs".bytes and screen.contains(name)
+    expect files_beside_draft() is [(name, kept)]
+      and kept == "theirs".bytes
+      and screen.contains(name)
   }
 }
 
 test "another draft is kept once, however often the save is tried" {
   var desk = Desk.new()
   _ = desk.press(water(500, 500))
-  Fs.files[draft_file] = copy "theirs".bytes
+  Fs.files[draft_file()] = copy "theirs".bytes
   Fs.free_bytes = 100
   expect desk.press("5{enter}6{enter}").contains("The draft isn't saved")
   Fs.free_bytes = 1_000_000
-  expect not desk.press(enter).contains("The draft isn't saved") and kept_drafts().size == 1
+  expect not desk.press(enter).contains("The draft isn't saved") and files_beside_draft().size == 1
 }
 
 const has_changed = "Mon 1 Feb 2027 has changed since it was carried over."
 const check_next_day = "Check Tue 2 Feb 2027, which is already planned."
-const second_of_february = "toy/declarations/2027-02-02.json"
 
 // Returns the screen after these keys, on a form that's opened afresh.
 fn screen_on(date: Str, keys: Str = "") -> Text {
@@ -1139,14 +1123,14 @@ test "a carried day warns that the day before has changed, until it starts from 
 
 test "c accepts the new volumes until it's undone, and s accepts them for good" {
   var desk = day_promised_twice()
-  declared = copy Fs.files[second_of_february]
+  declared = copy Fs.files[declaration_file("2027-02-02")]
   expect not desk.press("cy").contains(has_changed)
   expect desk.press("u").contains(has_changed) and screen_on("2027-02-02").contains(has_changed)
   for screen in [desk.press("s"), screen_on("2027-02-02")] {
     expect screen.contains("Declared") and not screen.contains(has_changed)
   }
 
-  expect Fs.files[second_of_february] == declared
+  expect Fs.files[declaration_file("2027-02-02")] == declared
 }
 
 test "neither a corrected level nor a change that ends with the same volumes gives a warning" {
@@ -1175,12 +1159,14 @@ test "a day warns exactly if the one before ends with volumes that it neither st
       0 | 1 => {
         (upper, lower, open) = (500 + rng.below(2), 500 + rng.below(2), rng.below(2))
         eve = plan_with([(:level(:upper), upper), (:level(:lower), lower), (:open_standby, open)])
-        Fs.files[eve_file] = declaration.encode(eve, alpine_day("2027-01-08")).into_bytes()
+        Fs.files[declaration_file("2027-01-08")] =
+          declaration.encode(eve, alpine_day("2027-01-08")).into_bytes()
         ending = (upper, lower, open)
       }
       2 => {
-        if Fs.files.swap_remove(eve_file) is some(text) and rng.below(2) == 0 {
-          Fs.files[eve_file] = text.replace("T10:", "T11:")
+        if Fs.files.swap_remove(declaration_file("2027-01-08")) is some(text)
+            and rng.below(2) == 0 {
+          Fs.files[declaration_file("2027-01-08")] = text.replace("T10:", "T11:")
         }
 
         ending = none
@@ -1221,7 +1207,7 @@ test "the next day is pointed out exactly if it's planned, and other final volum
   (replaced, next) =
     (each("", "{water()}s", "{water()}1s"), each("drafts", "declarations", "elsewhere"))
   _ = example_on("2027-02-01", replaced)
-  Fs.files["toy/{next}/2027-02-02.json"] = []
+  Fs.files["pass/{next}/2027-02-02.json"] = []
   screen = screen_on("2027-02-01", "{water()}0{enter}1s{if replaced == "" { "" } else { "y" }}")
   expect screen.contains("Saved as")
   expect screen.contains(check_next_day) == (replaced == "{water()}s" and next != "elsewhere")
@@ -1244,13 +1230,13 @@ test "an s that's refused, declined or fails accepts nothing" {
 
 test "the selected field stays in view under several warnings at once" {
   var desk = day_promised_twice()
-  Fs.files["toy/drafts/2027-02-02.json"] = copy "theirs".bytes
+  Fs.files[draft_file("2027-02-02")] = copy "theirs".bytes
   _ = desk.press("{home}900000{enter}-10000{enter}{end}")
   Fs.free_bytes = 0
   _ = desk.press("{right}{right}7f")
-  Fs.files["toy/station.json"] = example_station.replace("140", "139").into_bytes()
+  Fs.files[station_file] = example_station.replace("140", "139").into_bytes()
   _ = desk.wait()
-  Fs.files["toy/station.json"] = example_station.replace("Unit 1", "Unit 3").into_bytes()
+  Fs.files[station_file] = example_station.replace("Unit 1", "Unit 3").into_bytes()
   screen = desk.wait()
   for text in [
     " 23:00 ",
