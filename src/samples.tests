@@ -1,4 +1,5 @@
 // The stations, plans and days that the tests share.
+import json
 import time { Date }
 import tzdata
 import zone { Zone }
@@ -29,6 +30,8 @@ pub fn small_station() -> Station {
     ],
   }
 }
+
+pub fn small_station_text() -> Text { json.encode(small_station()) }
 
 pub fn anna(hour: Size, service: Service) -> Field { :power(Slot { hour, machine: 0, service }) }
 pub fn berta(hour: Size, service: Service) -> Field { :power(Slot { hour, machine: 1, service }) }

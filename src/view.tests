@@ -1,12 +1,13 @@
-// A Session runs the view with no terminal.
-import clock { FakeClock }
+// What the screen shows, and what each key does.
 import io
 import json
 import random
-import system { FakeDisk }
+import ./app { Standing }
 import ./declaration
+import ./desk {
+  Desk, declared_pumping, disk_with, open_app, single_spaced, stopped_clock, write_file,
+}
 import ./draft
-import ./folder { Folder }
 import ./keys {
   backspace, ctrl_c, ctrl_l, ctrl_u, ctrl_z, delete, down, end, enter, escape, f2, home, left,
   page_down, page_up, paste, right, shift_tab, special_keys, tab, up, water,
@@ -15,50 +16,20 @@ import ./model
 import ./plan { Plan, Service, Slot }
 import ./samples {
   alpine_day, anna, berta, declaration_file, draft_file, example_plan, example_station, moment_of,
-  plan_with, small_station, station_file,
+  plan_with, small_station, small_station_text, station_file,
 }
 import ./station { Lake, Station }
 
-fn disk_with_station() -> FakeDisk {
-  var disk = FakeDisk.new()
-  disk.files[station_file] = json.encode(small_station()).into_bytes()
-  disk
-}
-
-fn stopped_clock() -> FakeClock {
-  var stopped = FakeClock.new()
-  (stopped.ms, stopped.frozen) = (moment_of("2027-01-08T10:00:00Z").ms(), true)
-  stopped
-}
-
-with Fs, Disk, FileInfo, FileControl = disk_with_station(), Clock = stopped_clock()
-
-type Desk { app: App, session: ui.Session }
-
-fn Desk.new(size: (Int, Int) = (80, 24)) -> Desk {
-  Desk { app: App.open(Folder { path: "pass" }, none, Clock.now()), session: ui.Session.new(size) }
-}
-
-// Returns the text on the screen after these keys are typed.
-fn Desk.press(edit self, keys: Str) -> Text {
-  @session.send_keys(keys, uses_alt: false)
-  @session.render((edit provider) => with ui.View = edit provider { show(edit @app) }).text()
-}
-
-// Returns the text on the screen a second later.
-fn Desk.wait(edit self) -> Text {
-  @session.advance(1s)
-  @press("")
-}
+with Fs, Disk, FileInfo, FileControl = disk_with(small_station_text()), Clock = stopped_clock()
 
 test "the form opens on the next day, and asks for the levels" {
-  var desk = Desk.new()
-  screen = desk.press("")
+  var desk = Desk.open()
+  screen = desk.screen
   expect screen.contains("Sat 9 Jan 2027, Toy") and screen.contains("upper lake's level is missing")
 }
 
 test "keys fill in the plan, find the promise that breaks, and cut it back" {
-  var desk = Desk.new()
+  var desk = Desk.open()
   expect desk.press("{water(500, 500)}{right}40{enter}r{tab}{right}20{enter}")
     .contains("Can't keep 02:00: 20 MW of standby")
   expect desk.press("{home}b").contains("Berta, standby at 02:00: 0 to 11 MW fits.")
@@ -70,9 +41,8 @@ test "keys fill in the plan, find the promise that breaks, and cut it back" {
 }
 
 test "no cut is offered that would break the hours before the broken one" {
-  Fs.files[station_file] = copy example_station.bytes
-  var desk = Desk.new()
-  _ = desk.press(water(3_000_000, 2_380_000, inflows: (10_000, 0)))
+  write_file(station_file, example_station)
+  var desk = Desk.open(water(3_000_000, 2_380_000, inflows: (10_000, 0)))
   screen = desk.press("{right}100{enter.repeat(4)}150{enter}150{enter}{page_up}")
   expect screen.contains("Can't keep 05:00") and screen.contains(" 00:00     0 ×      100 none ")
 
@@ -81,7 +51,7 @@ test "no cut is offered that would break the hours before the broken one" {
 }
 
 test "a slip inside a number is refused, and neither dropped nor obeyed" {
-  var desk = Desk.new()
+  var desk = Desk.open()
   typed = each("1.5", "2m", "2c", paste("1{enter}2"))
   expect desk.press("{water(500, 500)}{typed}{enter}").contains("isn't a whole number")
   expect not desk.press(escape).contains("isn't a whole number")
@@ -89,7 +59,7 @@ test "a slip inside a number is refused, and neither dropped nor obeyed" {
 }
 
 test "pasting a whole column doesn't hide the form, or why it's refused" {
-  var desk = Desk.new()
+  var desk = Desk.open()
   screen = desk.press("{water(500, 500)}{paste("10\n".repeat(24))}{enter}")
   expect screen.contains("isn't a whole number") and screen.contains(" 05:00 ")
 }
@@ -99,7 +69,7 @@ test "nothing that's pasted hides the hours or a warning" (
   count: u8,
   has_lines: Bool,
 ) {
-  var desk = Desk.new()
+  var desk = Desk.open()
   Fs.free_bytes = 0
   _ = desk.press(water(500, 500))
   desk.session.send_event(:paste("{piece}{if has_lines { "\n" } else { "" }}".repeat(count)))
@@ -109,7 +79,7 @@ test "nothing that's pasted hides the hours or a warning" (
 }
 
 test "q doesn't drop a number that's refused" {
-  var desk = Desk.new()
+  var desk = Desk.open()
   expect desk.press("{water(500, 500)}1.5q").contains("isn't a whole number")
     and not desk.session.has_quit()
   _ = desk.press(escape)
@@ -146,35 +116,27 @@ const all_keys: List<Text> = [
 ]
 
 test "any keys work on a screen of any size" (columns: u8, rows: u8, choices: [u8; 12]) {
-  Fs.files[declaration_file("2027-01-08")] =
-    declaration.encode(plan_with([]), alpine_day("2027-01-08")).into_bytes()
-  var desk = Desk.new((Int(columns), Int(rows)))
+  write_file(
+    declaration_file("2027-01-08"),
+    declaration.encode(plan_with([]), alpine_day("2027-01-08")),
+  )
+  var desk = Desk.open(size: (Int(columns), Int(rows)))
   _ = desk.press(water(500, 500))
   for choice in choices { _ = desk.press(all_keys[choice % all_keys.size]) }
   expect not desk.session.has_quit()
 }
 
 test "the draft catches up once the disk has room again" {
-  var desk = Desk.new()
+  var desk = Desk.open()
   Fs.free_bytes = 0
   expect desk.press(water(500, 500)).contains("The draft isn't saved")
   Fs.free_bytes = 1_000_000
   expect not desk.press(right).contains("The draft isn't saved")
-  expect Desk.new().app.form.plan == plan_with([])
-}
-
-fn declared_pumping(hour: Int) -> Int {
-  json.parse(Fs.files[declaration_file()])
-    .at("hours")
-    .item(hour)
-    .at("machines")
-    .item(0)
-    .at("pump_mw")
-    .int()
+  expect open_app().form.plan == plan_with([])
 }
 
 test "a day that can't be kept isn't declared, and its first broken promise is selected" {
-  var desk = Desk.new()
+  var desk = Desk.open()
   expect desk.press("s").contains("Nothing was declared")
   screen = desk.press("{water(500, 500)}{right}50{enter}rrr{home}s")
   expect screen.contains("Can't keep 02:00") and screen.contains("Not declared")
@@ -183,15 +145,9 @@ test "a day that can't be kept isn't declared, and its first broken promise is s
 
 // Opens a blank form at the example station, and types these keys.
 fn at_example(keys: Str) -> Desk {
-  Fs.files[station_file] = copy example_station.bytes
-  var desk = Desk.new()
-  _ = desk.press(keys)
+  write_file(station_file, example_station)
+  var desk = Desk.open(keys)
   desk
-}
-
-// Checks the first line of the verdict, and the explanation under it, which may be wrapped.
-fn Desk.expect_verdict(edit self, headline: Str, reason: Str) {
-  expect @press("").words().list().join(" ").contains("{headline} {reason}")
 }
 
 const night_of_pumping = "140{enter}rrrr"
@@ -204,7 +160,7 @@ test "the night's pumping is named when the inflow overfills the lake later, and
   )
   screen = desk.press(page_down)
   expect screen.contains("!15:00 ") and not desk.press("b").contains("!04:00 ")
-  expect desk.press("").contains("Unit 1, pumping at 04:00: 0 to 10 MW fits.")
+  expect desk.screen.contains("Unit 1, pumping at 04:00: 0 to 10 MW fits.")
   expect desk.press("ms").contains("Saved as") and declared_pumping(4) == 10
 }
 
@@ -249,7 +205,7 @@ fn declared_volume(name: Str) -> Int? {
 
 test "the open standby counts in the columns, the verdict, the room and the declaration" {
   var desk = at_example("{water(700_000, open_standby: 102_000)}{right}150{enter}r")
-  expect desk.press("").lines().any(line => {
+  expect desk.screen.lines().any(line => {
     line.starts_with(" 00:00") and line.contains(" 496,000   598,000 1,502,000 1,604,000")
   })
 
@@ -263,7 +219,7 @@ test "the open standby counts in the columns, the verdict, the room and the decl
 
 test "the open standby may take the upper lake to its minimum" {
   var desk = at_example(water(700_000))
-  expect desk.press("").contains(" Open standby, m³            0 0 +300,000")
+  expect desk.screen.contains(" Open standby, m³            0 0 +300,000")
   expect desk.press("{up}{up}300000{enter}").contains("Every promise can be kept.")
 }
 
@@ -301,7 +257,7 @@ test "standby that would use the reserve is named, and can be cut back" {
     "Can't keep 19:00: 100 MW of standby on Unit 1.",
     "With all standby called, the upper lake would end the day 20,000 m³ below its reserve.",
   )
-  expect desk.press("").contains("!23:00 ")
+  expect desk.screen.contains("!23:00 ")
   expect desk.press("bms").contains("Saved as") and desk.app.form.plan.hours[19][0].standby == 70
   expect declared_volume("reserve_m3") == 850_000 and declared_volume("open_standby_m3") is none
 }
@@ -326,26 +282,25 @@ test "the reserve is selected if withdrawing every promise isn't enough" {
 }
 
 test "the open standby and the reserve are drafted and undone, and have to be typed" {
-  var desk = Desk.new()
-  _ = desk.press(water(500, 500, open_standby: 7, reserve: 8))
-  expect Desk.new().app.form.plan == plan_with([(:open_standby, 7), (:reserve, 8)])
+  var desk = Desk.open(water(500, 500, open_standby: 7, reserve: 8))
+  expect open_app().form.plan == plan_with([(:open_standby, 7), (:reserve, 8)])
   expect desk.press("u").contains("Reserve: 0 to 493 m³ fits.")
   expect desk.press("u").contains("Open standby: 0 to 400 m³ fits.")
-  expect desk.press("m").contains("has to be typed") and Desk.new().app.form.plan == plan_with([])
+  expect desk.press("m").contains("has to be typed") and open_app().form.plan == plan_with([])
 }
 
 test "a number that's still being typed is declared too, or else nothing is" {
-  var desk = Desk.new()
+  var desk = Desk.open()
   expect desk.press("{water(500, 500)}12.s").contains("isn't a whole number")
     and not Fs.files.has(declaration_file())
   expect desk.press("{backspace}s").contains("Saved as declarations/2027-01-09.json")
-  expect declared_pumping(0) == 12 and Desk.new().app.standing() == :declared
+  expect declared_pumping(0) == 12 and open_app().standing() == :declared
 }
 
 test "a declaration is only replaced after y, and is out of date until then" {
-  var desk = Desk.new()
+  var desk = Desk.open()
   expect desk.press("{water(500, 500)}12s13{enter}").contains("Declaration is out of date")
-  expect Desk.new().app.standing() == :outdated
+  expect open_app().standing() == :outdated
   expect desk.press("s9{enter}").contains("Replace the declaration?")
   expect desk.press("n").contains("Declaration is out of date") and declared_pumping(0) == 12
   expect desk.press("sy").contains("Declared")
@@ -353,9 +308,8 @@ test "a declaration is only replaced after y, and is out of date until then" {
 }
 
 test "a declaration that appears while the form is open is only replaced after y too" {
-  var desk = Desk.new()
-  _ = desk.press(water(500, 500))
-  Fs.files[declaration_file()] = copy "sent by hand".bytes
+  var desk = Desk.open(water(500, 500))
+  write_file(declaration_file(), "sent by hand")
   expect desk.press("s").contains("Replace the declaration?")
   expect Fs.files[declaration_file()] == "sent by hand".bytes
 }
@@ -406,7 +360,7 @@ test "a y to a day that has begun doesn't replace a declaration that has appeare
   var desk = at_example("{water(700_000)}100")
   Clock.ms = moment_of(midnight).ms()
   _ = desk.press("s")
-  Fs.files[declaration_file()] = copy "sent by hand".bytes
+  write_file(declaration_file(), "sent by hand")
   both = desk.press("y")
   expect both.contains(begun) and both.contains(replacing)
   expect Fs.files[declaration_file()] == "sent by hand".bytes
@@ -416,10 +370,9 @@ test "a y to a day that has begun doesn't replace a declaration that has appeare
 test "once the day has begun, only a y to a screen that says so changes the declaration" (
   seed: u64,
 ) {
-  var rng = random.new(seed), desk = Desk.new()
-  _ = desk.press(water(500, 500))
+  var rng = random.new(seed), desk = Desk.open(water(500, 500))
   for _ in 0..20 {
-    was_told = desk.press("").contains(begun)
+    was_told = desk.screen.contains(begun)
     before = copy Fs.files.get(declaration_file())
 
     // The clock may be set back as well as run on.
@@ -436,19 +389,18 @@ test "once the day has begun, only a y to a screen that says so changes the decl
 fn edit_station(change: fn(edit Station)) {
   var station = small_station()
   change(edit station)
-  Fs.files[station_file] = json.encode(station).into_bytes()
+  write_file(station_file, json.encode(station))
 }
 
 test "derating a machine puts its declaration out of date" {
-  var desk = Desk.new()
+  var desk = Desk.open()
   expect desk.press("{water(500, 500)}40s").contains("Declared")
   edit_station((edit station) => station.machines[0].pump.max_mw = 39)
-  expect Desk.new().app.standing() == :outdated
+  expect open_app().standing() == :outdated
 }
 
 test "a change to the station while the form is open counts, even after undo" {
-  var desk = Desk.new()
-  _ = desk.press("{water(500, 500)}40{enter}1{enter}")
+  var desk = Desk.open("{water(500, 500)}40{enter}1{enter}")
   change = each(0..3)
   edit_station((edit station) => match change {
     0 => station.machines[0].pump.max_mw = 39
@@ -466,8 +418,7 @@ test "a change to the station while the form is open counts, even after undo" {
 }
 
 test "the next number goes where it would have, after a change to the station" {
-  var desk = Desk.new()
-  _ = desk.press("{water(500, 500)}{tab}11{enter}")
+  var desk = Desk.open("{water(500, 500)}{tab}11{enter}")
   edit_station((edit station) => station.machines.reverse())
   _ = desk.press("s12{enter}")
   expect desk.app.form.plan.moved_to(small_station())
@@ -475,14 +426,14 @@ test "the next number goes where it would have, after a change to the station" {
 }
 
 test "a change to the station counts even while the form waits for y" {
-  var desk = Desk.new()
+  var desk = Desk.open()
   expect desk.press("{water(500, 500)}12s13s").contains("Replace the declaration?")
   edit_station((edit station) => station.machines[0].pump.max_mw = 12)
   expect desk.press("y").contains("Nothing was declared") and declared_pumping(0) == 12
 }
 
 test "a change to the station counts at the y for a day that has begun too" {
-  var desk = Desk.new()
+  var desk = Desk.open()
   Clock.ms = moment_of(midnight).ms()
   expect desk.press("{water(500, 500)}13s").contains(begun)
   edit_station((edit station) => station.machines[0].pump.max_mw = 12)
@@ -490,7 +441,7 @@ test "a change to the station counts at the y for a day that has begun too" {
 }
 
 test "a day that only the changed station can keep is declared, with each machine's own entries" {
-  var desk = Desk.new()
+  var desk = Desk.open()
   expect desk.press("{water(500, 500)}{tab}21{enter}22").contains("Can't keep 00:00")
   edit_station((edit station) => {
     station.machines.reverse()
@@ -498,29 +449,27 @@ test "a day that only the changed station can keep is declared, with each machin
   })
 
   expect desk.press("s").contains("Saved as") and declared_pumping(1) == 22
-  expect Desk.new().app.form.plan == desk.app.form.plan and Desk.new().app.standing() == :declared
+  expect open_app().form.plan == desk.app.form.plan and open_app().standing() == :declared
 }
 
 test "nothing is declared or lost while the station's file doesn't fit the form" {
-  var desk = Desk.new()
-  _ = desk.press(water(500, 500))
-  original = json.encode(small_station())
+  var desk = Desk.open(water(500, 500))
+  original = small_station_text()
   (source, reason) = each(
     ("torn", "station.json: "),
     (original.replace("Anna", "Clara"), "there are entries for Anna"),
     (original.replace("Zurich", "London"), "another time zone"),
   )
-  Fs.files[station_file] = copy source.bytes
+  write_file(station_file, source)
   expect desk.press("12s").contains(reason) and not Fs.files.has(declaration_file())
   expect desk.app.form.plan == plan_with([(anna(0, :pump), 12)])
 
-  Fs.files[station_file] = copy original.bytes
+  write_file(station_file, original)
   expect desk.press("s").contains("Saved as") and declared_pumping(0) == 12
 }
 
 test "a number that's being typed stays with its machine when the station changes" {
-  var desk = Desk.new()
-  _ = desk.press("{water(500, 500)}{tab}1")
+  var desk = Desk.open("{water(500, 500)}{tab}1")
   edit_station((edit station) => station.machines.reverse())
   expect desk.wait().contains("station.json has changed")
   _ = desk.press("2{enter}")
@@ -528,8 +477,7 @@ test "a number that's being typed stays with its machine when the station change
 }
 
 test "a number that's being typed for a machine that has gone isn't given to another" {
-  var desk = Desk.new()
-  _ = desk.press("{water(500, 500)}{tab}1")
+  var desk = Desk.open("{water(500, 500)}{tab}1")
   edit_station((edit station) => station.machines[1].name = "Clara")
   expect desk.wait().contains("there are entries for Berta")
   _ = desk.press(escape)
@@ -538,9 +486,8 @@ test "a number that's being typed for a machine that has gone isn't given to ano
 }
 
 test "the form warns for as long as it can't read the station, and keeps its undo" {
-  var desk = Desk.new()
-  _ = desk.press("{water(500, 500)}12s")
-  Fs.files[station_file] = copy "torn".bytes
+  var desk = Desk.open("{water(500, 500)}12s")
+  write_file(station_file, "torn")
   expect desk.wait().contains("This form may be out of date: station.json: ")
   expect desk.press(right).contains("This form may be") and desk.app.standing() == :outdated
 
@@ -551,13 +498,12 @@ test "the form warns for as long as it can't read the station, and keeps its und
 }
 
 test "within a second, an open form agrees with one that's opened afresh" (seed: u64) {
-  var rng = random.new(seed), desk = Desk.new()
-  _ = desk.press(water(500, 500))
+  var rng = random.new(seed), desk = Desk.open(water(500, 500))
   for _ in 0..10 {
     match rng.below(7) {
       0 => _ = desk.press("{rng.below(30)}{tab}")
       1 => _ = Fs.files.swap_remove(declaration_file())
-      2 => Fs.files[declaration_file()] = copy "sent by hand".bytes
+      2 => write_file(declaration_file(), "sent by hand")
       3 => edit_station((edit station) => {
         station.machines[rng.below(2)].pump.max_mw = rng.below(40)
         station.lakes.upper.max_m3 -= rng.below(2)
@@ -566,22 +512,21 @@ test "within a second, an open form agrees with one that's opened afresh" (seed:
       4 => {
         source = copy Fs.files[station_file]
         misfits = [source.replace("lakes", "seas"), source.replace("Zurich", "Vienna")]
-        Fs.files[station_file] = misfits[rng.below(2)]
+        write_file(station_file, misfits[rng.below(2)])
         _ = desk.press("s")
-        Fs.files[station_file] = source
+        write_file(station_file, source)
       }
       else => _ = desk.press("sy{escape}")
     }
 
     _ = desk.wait()
-    fresh = Desk.new().app
+    fresh = open_app()
     expect desk.app.standing() == fresh.standing() and desk.app.form.plan == fresh.form.plan
   }
 }
 
 test "a declaration that can't be saved isn't reported as saved, and can be tried again" {
-  var desk = Desk.new()
-  _ = desk.press("{water(500, 500)}12s13{enter}")
+  var desk = Desk.open("{water(500, 500)}12s13{enter}")
   Fs.free_bytes = 0
   expect desk.press("sy").contains("Can't save the declaration") and declared_pumping(0) == 12
   expect desk.press(right).contains("Saving the declaration failed")
@@ -590,17 +535,16 @@ test "a declaration that can't be saved isn't reported as saved, and can be trie
 }
 
 test "a power cut leaves the old or the new files, and the new if they were reported as saved" {
-  var desk = Desk.new()
-  _ = desk.press("{water(500, 500)}12s13")
+  var desk = Desk.open("{water(500, 500)}12s13")
   Disk.power_loss_after = each(0..16)
   _ = desk.press("sy")
   Disk.restart(each(0..4))
 
-  drafted = Desk.new().app.form.plan.get(anna(0, :pump))
+  drafted = open_app().form.plan.get(anna(0, :pump))
   expect drafted == 13 or (drafted == 12 and desk.app.draft_failure is not none)
 
   // If the disk had already stopped when the folder was read, no save was tried.
-  unsaved: app.Standing = if desk.app.refresh_failure is none { :failed } else { :outdated }
+  unsaved: Standing = if desk.app.refresh_failure is none { :failed } else { :outdated }
   expect declared_pumping(0) == 13 or (declared_pumping(0) == 12 and desk.app.standing() == unsaved)
 }
 
@@ -632,11 +576,11 @@ test "a typed day is declared as it was typed, exactly if the model can keep it"
     for lake in Lake.all { typed.set(:inflow(lake), 0) }
   }
 
-  Fs.files[station_file] = json.encode(typed.station).into_bytes()
-  var desk = Desk.new()
+  write_file(station_file, json.encode(typed.station))
+  var desk = Desk.open()
   screen = desk.press("{keys_for(typed)}s")
   whole_day = model.lengthened(typed, 24, repeats: false)
-  expect Desk.new().app.form.plan == whole_day
+  expect open_app().form.plan == whole_day
   if model.first_failed(whole_day) is none {
     expect screen.contains("Saved as")
     expect Fs.files[declaration_file()].utf8_lossy().words().list().join("")
@@ -644,12 +588,6 @@ test "a typed day is declared as it was typed, exactly if the model can keep it"
   } else {
     expect screen.contains("Nothing was declared") and not Fs.files.has(declaration_file())
   }
-}
-
-fn Desk.on(date: Str) -> Desk {
-  requested = Date.parse(date) else panic("that's a date")
-  app = App.open(Folder { path: "pass" }, requested, Clock.now())
-  Desk { app, session: ui.Session.new((80, 24)) }
 }
 
 // Declares 9 January at the example station, and returns what that carries into the 10th.
@@ -670,27 +608,27 @@ const replacing_entries = "Replace the entries?"
 
 test "c fills a blank form from the previous day's declaration, and drafts it" {
   expected = declare_busy_day()
-  var desk = Desk.on("2027-01-10")
+  var desk = Desk.open(date: "2027-01-10")
   screen = desk.press("c")
   expect screen.contains(carried) and screen.contains("c carry  s declare  q quit")
   desk.expect_verdict(
     "Can't keep 18:00: 150 MW of generation on Unit 1.",
     "With all standby called, the upper lake would end the day 38,000 m³ below its reserve.",
   )
-  expect desk.app.form.plan == expected and Desk.on("2027-01-10").app.form.plan == expected
+  expect desk.app.form.plan == expected and open_app("2027-01-10").form.plan == expected
 }
 
 test "c only replaces entries after a y, and one u brings them back" {
   expected = declare_busy_day()
-  var desk = Desk.on("2027-01-10")
-  _ = desk.press(each("800000{enter}", "{page_down}{up}1{enter}", "{end}{tab}1{enter}"))
+  var desk =
+    Desk.open(each("800000{enter}", "{page_down}{up}1{enter}", "{end}{tab}1{enter}"), "2027-01-10")
   before = copy desk.app.form.plan
   expect desk.press("c").contains(replacing_entries)
   expect not desk.press(each("n", escape)).contains(replacing_entries)
   expect desk.app.form.plan == before
   expect desk.press("cy").contains(carried) and desk.app.form.plan == expected
   _ = desk.press("u")
-  expect desk.app.form.plan == before and Desk.on("2027-01-10").app.form.plan == before
+  expect desk.app.form.plan == before and open_app("2027-01-10").form.plan == before
 }
 
 test "c says if the declaration is missing, unreadable or damaged, and changes nothing" {
@@ -703,12 +641,11 @@ test "c says if the declaration is missing, unreadable or damaged, and changes n
     (declaration_file(), saved.replace("reserve_m3", "reserv_m3"), "is damaged"),
     (declaration_file(), saved.replace("01-09", "01-08"), "is damaged: it's for another date"),
   )
-  Fs.files[path] = copy text.bytes
+  write_file(path, text)
 
-  var desk = Desk.on("2027-01-10")
-  _ = desk.press(each("", "800000{enter}"))
+  var desk = Desk.open(each("", "800000{enter}"), "2027-01-10")
   (before, files) = (copy desk.app.form.plan, copy Fs.files)
-  screen = desk.press("c").words().list().join(" ")
+  screen = single_spaced(desk.press("c"))
   expect screen.contains("Can't carry over: ") and screen.contains(reason)
   expect not screen.contains(replacing_entries)
     and desk.app.form.plan == before
@@ -717,7 +654,7 @@ test "c says if the declaration is missing, unreadable or damaged, and changes n
 
 test "c goes by the declaration as it is at the y" {
   _ = declare_busy_day()
-  var desk = Desk.on("2027-01-10"), earlier = Desk.new()
+  var desk = Desk.open(date: "2027-01-10"), earlier = Desk.open()
   expect desk.press("800000{enter}c").contains(replacing_entries)
   expect earlier.press("1000001sy").contains("Saved as")
   expect desk.press("y").contains("Upper     976,001")
@@ -730,8 +667,8 @@ test "c goes by the declaration as it is at the y" {
 
 test "c goes by the station as it is at that key, and names a machine that has gone" {
   _ = declare_busy_day()
-  var desk = Desk.on("2027-01-10")
-  Fs.files[station_file] = example_station.replace("Unit 2", "Unit 3").into_bytes()
+  var desk = Desk.open(date: "2027-01-10")
+  write_file(station_file, example_station.replace("Unit 2", "Unit 3"))
   screen = desk.press("c")
   expect screen.contains(carried) and screen.contains("Gone from the station, so left out: Unit 2.")
   expect desk.app.form.plan.hours[19][1].standby == 0 and desk.app.form.plan.open_standby == 55_000
@@ -741,14 +678,14 @@ test "c goes by the station as it is at that key, and names a machine that has g
 
 test "c leaves out a machine that has gone even if the form has entries for it, and can be undone" {
   _ = declare_busy_day()
-  var desk = Desk.on("2027-01-10"), smaller = Station.from_json(example_station)
+  var desk = Desk.open(date: "2027-01-10"), smaller = Station.from_json(example_station)
   _ = desk.press("{page_down}{tab}5{enter}")
   before = copy desk.app.form.plan
   smaller.machines.truncate(1)
-  Fs.files[station_file] = json.encode(smaller).into_bytes()
+  write_file(station_file, json.encode(smaller))
   expect desk.press("cy").contains("left out: Unit 2.")
   expect not desk.wait().contains("out of date") and desk.app.form.plan.station == smaller
-  expect Desk.on("2027-01-10").app.form.plan == desk.app.form.plan
+  expect open_app("2027-01-10").form.plan == desk.app.form.plan
 
   expect desk.press("us").contains(`there are entries for "Unit 2"`)
     and desk.app.form.plan == before
@@ -756,22 +693,21 @@ test "c leaves out a machine that has gone even if the form has entries for it, 
 
 test "c goes by the form's station, with a warning, while the file is of no use" {
   expected = declare_busy_day()
-  var desk = Desk.on("2027-01-10")
+  var desk = Desk.open(date: "2027-01-10")
   source =
     each(example_station.replace("lakes", "seas"), example_station.replace("Zurich", "London"))
-  Fs.files[station_file] = source.into_bytes()
+  write_file(station_file, source)
   expect desk.press("c").contains("This form may be out of date") and desk.app.form.plan == expected
 }
 
 test "the calendar's first day has none to carry over" {
-  var desk = Desk.on("0000-01-01")
+  var desk = Desk.open(date: "0000-01-01")
   expect desk.press("c").contains("the calendar has no earlier day")
 }
 
 // Carries a day over, and checks the first machine's pumping from 00:00 on.
 fn carried_into(date: Str, pumping: [Int]) -> Desk {
-  var desk = Desk.on(date)
-  _ = desk.press("c")
+  var desk = Desk.open("c", date)
   expect desk.app.form.plan.hours[..pumping.size].map(duties => Int(duties[0].pump)) == pumping
   desk
 }
@@ -780,8 +716,7 @@ const rising_night = "{water()}{enter}10{enter}20{enter}30{enter}"
 
 test "an hour that comes twice is filled twice, and its first is carried on" {
   _ = at_example("")
-  var first = Desk.on("2027-10-30")
-  _ = first.press("{rising_night}s")
+  var first = Desk.open("{rising_night}s", "2027-10-30")
   var second = carried_into("2027-10-31", [0, 10, 20, 20, 30, 0])
   expect second.press("{page_down}{enter}{enter}{enter}25s").contains(" 02:00b   25 ")
   _ = carried_into("2027-11-01", [0, 10, 20, 30, 0])
@@ -789,8 +724,7 @@ test "an hour that comes twice is filled twice, and its first is carried on" {
 
 test "an hour that's skipped is dropped, and is 0 on the day after" {
   _ = at_example("")
-  var first = Desk.on("2027-03-27")
-  _ = first.press("{rising_night}s")
+  var first = Desk.open("{rising_night}s", "2027-03-27")
   var second = carried_into("2027-03-28", [0, 10, 30, 0])
   _ = second.press("s")
   _ = carried_into("2027-03-29", [0, 10, 0, 30, 0])
@@ -800,25 +734,20 @@ test "an hour that's skipped is dropped, and is 0 on the day after" {
 const to_morning_standby = "{right}{right}{page_down}"
 const standby_block = "{water()}{to_morning_standby}30f"
 
-// Checks the entries on the form, and those in its draft.
-fn Desk.expect_plan(self, expected: Plan) {
-  expect @app.form.plan == expected and Desk.new().app.form.plan == expected
-}
-
 // Goes to the last hour, and returns its row with single spaces.
 fn Desk.last_row(edit self) -> Text {
   row = @press(end).lines().first_where(line => line.first_bytes(6).ends_with("23:00"))
-  (row else panic("the selected hour is shown")).words().list().join(" ")
+  single_spaced(row else panic("the selected hour is shown"))
 }
 
 test "f fills the typed power down to the day's end, and that's drafted and declared" {
   var desk = at_example(standby_block)
   block = example_plan([(0, :standby, 30, 6, 24)])
-  expect desk.press("").contains(" Filled 17 hours.")
+  expect desk.screen.contains(" Filled 17 hours.")
   expect desk.app.form.cursor.field == anna(6, :standby)
   desk.expect_plan(block)
   expect desk.last_row().ends_with(" 632,800 1,000,000 1,400,000 1,767,200")
-  expect not desk.press("").contains("Filled") and desk.press("s").contains("Saved as")
+  expect not desk.screen.contains("Filled") and desk.press("s").contains("Saved as")
   expect Fs.files[declaration_file()].utf8_lossy().words().list().join("")
     == model.declaration(block, "2027-01-09", model.clock_times(0, 24, 1)).replace(" ", "")
 }
@@ -839,7 +768,7 @@ test "f cuts nothing to fit the water" {
   var expected = example_plan([(0, :generate, 100, 18, 24)])
   expected.set(:level(:upper), 700_000)
   desk.expect_plan(expected)
-  expect desk.press("").contains(" Filled 5 hours.")
+  expect desk.screen.contains(" Filled 5 hours.")
   desk.expect_verdict(
     "Can't keep 22:00: 100 MW of generation on Unit 1.",
     "The upper lake would end the hour 40,000 m³ below its minimum.",
@@ -870,7 +799,7 @@ test "f counts the hours that it changes, and leaves the other services and mach
 test "f fills every later hour of a day on which the clocks change" {
   (date, count, volume) = each(("2027-10-31", 23, "1,126,000"), ("2027-03-28", 21, "1,115,500"))
   _ = at_example("")
-  var desk = Desk.on(date)
+  var desk = Desk.open(date: date)
   expect desk.press("{water()}{tab}{enter}10f").contains(" Filled {count} hours.")
   expect desk.app.form.plan.hours.map(duties => Int(duties[1].pump))
     == [0] + List.filled(count + 1, 10)
@@ -887,7 +816,7 @@ test "an f that changes nothing leaves nothing to undo" {
 test "f enters a number in the last hours, and one u takes it back" {
   (hour, notice) = each((23, " Nothing to fill."), (22, " Filled 1 hour."))
   var desk = at_example("{water()}{right}{right}{enter.repeat(hour)}20f")
-  expect desk.press("").contains(notice)
+  expect desk.screen.contains(notice)
   desk.expect_plan(example_plan([(0, :standby, 20, hour, 24)]))
   _ = desk.press("u")
   desk.expect_plan(example_plan())
@@ -909,8 +838,8 @@ test "above the hours f is refused, and in a number there it's a slip" {
 test "f works before the levels are in" {
   var desk = at_example("{page_down}{to_morning_standby}30f")
   expect desk.app.form.plan.hours == example_plan([(0, :standby, 30, 6, 24)]).hours
-  expect desk.press("").contains("upper lake's level is missing")
-  expect Desk.new().app.form.plan == desk.app.form.plan
+  expect desk.screen.contains("upper lake's level is missing")
+  expect open_app().form.plan == desk.app.form.plan
 }
 
 test "f fills no hour if the machine is promised the other way in one, and names the first" {
@@ -935,7 +864,7 @@ test "the key help lists f, on one line, wherever it works" {
     ("3", "enter enter it  escape cancel  s declare  q quit"),
   )
   var desk = at_example(keys)
-  expect desk.press("").lines()[23].trim() == help
+  expect desk.screen.lines()[23].trim() == help
 }
 
 test "Shift-Tab enters the number and goes to the previous machine, or round to the last" {
@@ -954,7 +883,7 @@ test "a key that the form doesn't use is a slip that shows, until it's removed" 
 
 test "with no number being typed, a key that the form doesn't use does nothing" {
   var desk = at_example(standby_block)
-  before = desk.press("")
+  before = desk.screen
   expect desk.press(f2) == before
 }
 
@@ -974,9 +903,8 @@ test "any key but Ctrl-C, Ctrl-L and Ctrl-Z ends a number, or is a slip that Bac
 
 // Opens this day at the example station, and types these keys.
 fn example_on(date: Str, keys: Str) -> Desk {
-  Fs.files[station_file] = copy example_station.bytes
-  var desk = Desk.on(date)
-  _ = desk.press(keys)
+  write_file(station_file, example_station)
+  var desk = Desk.open(keys, date)
   desk
 }
 
@@ -990,7 +918,7 @@ test "c refuses a declaration that has lost an hour, or has one twice" {
     else => saved.hours.insert(10, saved.hours[10])
   }
 
-  Fs.files[declaration_file("2027-02-01")] = json.encode(saved).into_bytes()
+  write_file(declaration_file("2027-02-01"), json.encode(saved))
   var desk = example_on("2027-02-02", each("", "800000{enter}"))
   (before, files) = (copy desk.app.form.plan, copy Fs.files)
   screen = desk.press("c")
@@ -1003,12 +931,12 @@ test "c refuses a declaration that has lost an hour, or has one twice" {
 test "c names the hour that the day before skipped" {
   _ = example_on("2027-03-27", "{water()}s")
   var short = example_on("2027-03-28", "c")
-  expect short.press("").contains("Carried over") and not short.press("").contains("It had no")
+  expect short.screen.contains("Carried over") and not short.screen.contains("It had no")
   _ = short.press("{page_down}{right}{right}5fs")
 
   var next = example_on("2027-03-29", "c")
-  expect next.press("").contains(" Carried over from Sun 28 Mar 2027.")
-  expect next.press("").contains(" It had no 02:00, so that hour is 0.")
+  expect next.screen.contains(" Carried over from Sun 28 Mar 2027.")
+  expect next.screen.contains(" It had no 02:00, so that hour is 0.")
   expect next.app.form.plan.open_standby == 78_200
   expect next.app.form.plan.hours.map(duties => Int(duties[0].standby))
     == [5, 5, 0] + List.filled(21, 5)
@@ -1025,20 +953,22 @@ fn files_beside_draft() -> List<(Text, List<u8>)> {
 test "a key keeps and names the draft that it replaces, exactly if someone else wrote that" (
   seed: u64,
 ) {
-  Fs.files[declaration_file("2027-01-08")] =
-    declaration.encode(plan_with([]), alpine_day("2027-01-08")).into_bytes()
-  var rng = random.new(seed), desk = Desk.new(), theirs: List<u8>? = none
+  write_file(
+    declaration_file("2027-01-08"),
+    declaration.encode(plan_with([]), alpine_day("2027-01-08")),
+  )
+  var rng = random.new(seed), desk = Desk.open(), theirs: List<u8>? = none
   for step in 0..30 {
     match rng.below(8) {
       0 => {
-        Fs.files[draft_file()] = draft.encode(plan_with([(:reserve, 100 + step)])).into_bytes()
+        write_file(draft_file(), draft.encode(plan_with([(:reserve, 100 + step)])))
         theirs = Fs.files[draft_file()]
       }
       1 => {
         _ = Fs.files.swap_remove(draft_file())
         theirs = none
       }
-      2 => (desk, theirs) = (Desk.new(), none)
+      2 => (desk, theirs) = (Desk.open(), none)
       3 => Fs.free_bytes = [0, 1_000_000, 1_000_000][rng.below(3)]
       else => {
         before = files_beside_draft()
@@ -1060,8 +990,7 @@ test "a key keeps and names the draft that it replaces, exactly if someone else 
 }
 
 test "another draft survives a failure or a power cut at any point in a save" {
-  var desk = Desk.new()
-  _ = desk.press(water(500, 500))
+  var desk = Desk.open(water(500, 500))
   io.save("pass/drafts/2027-01-09.json", "theirs")
   (change, is_power_cut) = (each(0..24), each(false, true))
   if is_power_cut { Disk.power_loss_after = change } else { Disk.failing_changes = [change] }
@@ -1078,9 +1007,8 @@ test "another draft survives a failure or a power cut at any point in a save" {
 }
 
 test "another draft is kept once, however often the save is tried" {
-  var desk = Desk.new()
-  _ = desk.press(water(500, 500))
-  Fs.files[draft_file()] = copy "theirs".bytes
+  var desk = Desk.open(water(500, 500))
+  write_file(draft_file(), "theirs")
   Fs.free_bytes = 100
   expect desk.press("5{enter}6{enter}").contains("The draft isn't saved")
   Fs.free_bytes = 1_000_000
@@ -1090,24 +1018,18 @@ test "another draft is kept once, however often the save is tried" {
 const has_changed = "Mon 1 Feb 2027 has changed since it was carried over."
 const check_next_day = "Check Tue 2 Feb 2027, which is already planned."
 
-// Returns the screen after these keys, on a form that's opened afresh.
-fn screen_on(date: Str, keys: Str = "") -> Text {
-  var desk = example_on(date, keys)
-  desk.press("")
-}
-
 // Opens 2 February, which is declared, after the day that it was carried from has been changed.
 fn day_promised_twice() -> Desk {
   _ = example_on("2027-02-01", "{water()}s")
   _ = example_on("2027-02-02", "c{page_down}{right}30fs")
-  screen = screen_on("2027-02-01", "{page_down}{right}{right}30fsy")
+  screen = Desk.open("{page_down}{right}{right}30fsy", "2027-02-01").screen
   expect screen.contains("Saved as") and screen.contains(check_next_day)
   example_on("2027-02-02", "")
 }
 
 test "a carried day warns that the day before has changed, until it starts from the new volumes" {
   var desk = day_promised_twice()
-  screen = desk.press("")
+  screen = desk.screen
   expect screen.contains(has_changed)
   expect screen.contains("c would give levels 1,000,000 and 1,400,000, open standby 489,600 m³.")
   expect screen.contains("Declared") and screen.contains("Every promise can be kept.")
@@ -1125,8 +1047,9 @@ test "c accepts the new volumes until it's undone, and s accepts them for good" 
   var desk = day_promised_twice()
   declared = copy Fs.files[declaration_file("2027-02-02")]
   expect not desk.press("cy").contains(has_changed)
-  expect desk.press("u").contains(has_changed) and screen_on("2027-02-02").contains(has_changed)
-  for screen in [desk.press("s"), screen_on("2027-02-02")] {
+  expect desk.press("u").contains(has_changed)
+    and Desk.open(date: "2027-02-02").screen.contains(has_changed)
+  for screen in [desk.press("s"), Desk.open(date: "2027-02-02").screen] {
     expect screen.contains("Declared") and not screen.contains(has_changed)
   }
 
@@ -1136,10 +1059,10 @@ test "c accepts the new volumes until it's undone, and s accepts them for good" 
 test "neither a corrected level nor a change that ends with the same volumes gives a warning" {
   at_eight = "{right}{enter.repeat(8)}"
   _ = example_on("2027-02-01", "{water()}{at_eight}10s")
-  expect not screen_on("2027-02-02", "c990000{enter}").contains(has_changed)
-  screen = screen_on("2027-02-01", "{page_down}{at_eight}0{enter}10sy")
+  expect not Desk.open("c990000{enter}", "2027-02-02").screen.contains(has_changed)
+  screen = Desk.open("{page_down}{at_eight}0{enter}10sy", "2027-02-01").screen
   expect screen.contains("Saved as") and not screen.contains(check_next_day)
-  expect not screen_on("2027-02-02").contains(has_changed)
+  expect not Desk.open(date: "2027-02-02").screen.contains(has_changed)
 }
 
 // The upper level, the lower level and the open standby.
@@ -1148,7 +1071,7 @@ type Water = (Int, Int, Int)
 test "a day warns exactly if the one before ends with volumes that it neither starts from nor accepted" (
   seed: u64,
 ) {
-  var rng = random.new(seed), desk = Desk.new()
+  var rng = random.new(seed), desk = Desk.open()
   var ending: Water? = none, accepted: Water? = none
 
   // For each change that can be undone, whether it was a c, and what was accepted before it.
@@ -1159,14 +1082,16 @@ test "a day warns exactly if the one before ends with volumes that it neither st
       0 | 1 => {
         (upper, lower, open) = (500 + rng.below(2), 500 + rng.below(2), rng.below(2))
         eve = plan_with([(:level(:upper), upper), (:level(:lower), lower), (:open_standby, open)])
-        Fs.files[declaration_file("2027-01-08")] =
-          declaration.encode(eve, alpine_day("2027-01-08")).into_bytes()
+        write_file(
+          declaration_file("2027-01-08"),
+          declaration.encode(eve, alpine_day("2027-01-08")),
+        )
         ending = (upper, lower, open)
       }
       2 => {
         if Fs.files.swap_remove(declaration_file("2027-01-08")) is some(text)
             and rng.below(2) == 0 {
-          Fs.files[declaration_file("2027-01-08")] = text.replace("T10:", "T11:")
+          write_file(declaration_file("2027-01-08"), text.replace("T10:", "T11:"))
         }
 
         ending = none
@@ -1188,10 +1113,9 @@ test "a day warns exactly if the one before ends with volumes that it neither st
         _ = desk.press("sy{escape}")
         if accepted is not none and ending is not none { accepted = ending }
       }
-      else => (desk, changes) = (Desk.new(), [])
+      else => (desk, changes) = (Desk.open(), [])
     }
 
-    _ = desk.press("")
     now = copy desk.app.form.plan
     is_stale = accepted is not none
       and ending != accepted
@@ -1207,8 +1131,9 @@ test "the next day is pointed out exactly if it's planned, and other final volum
   (replaced, next) =
     (each("", "{water()}s", "{water()}1s"), each("drafts", "declarations", "elsewhere"))
   _ = example_on("2027-02-01", replaced)
-  Fs.files["pass/{next}/2027-02-02.json"] = []
-  screen = screen_on("2027-02-01", "{water()}0{enter}1s{if replaced == "" { "" } else { "y" }}")
+  write_file("pass/{next}/2027-02-02.json", [])
+  screen =
+    Desk.open("{water()}0{enter}1s{if replaced == "" { "" } else { "y" }}", "2027-02-01").screen
   expect screen.contains("Saved as")
   expect screen.contains(check_next_day) == (replaced == "{water()}s" and next != "elsewhere")
 }
@@ -1230,13 +1155,13 @@ test "an s that's refused, declined or fails accepts nothing" {
 
 test "the selected field stays in view under several warnings at once" {
   var desk = day_promised_twice()
-  Fs.files[draft_file("2027-02-02")] = copy "theirs".bytes
+  write_file(draft_file("2027-02-02"), "theirs")
   _ = desk.press("{home}900000{enter}-10000{enter}{end}")
   Fs.free_bytes = 0
   _ = desk.press("{right}{right}7f")
-  Fs.files[station_file] = example_station.replace("140", "139").into_bytes()
+  write_file(station_file, example_station.replace("140", "139"))
   _ = desk.wait()
-  Fs.files[station_file] = example_station.replace("Unit 1", "Unit 3").into_bytes()
+  write_file(station_file, example_station.replace("Unit 1", "Unit 3"))
   screen = desk.wait()
   for text in [
     " 23:00 ",
