@@ -57,6 +57,57 @@ fn refusal() -> Text {
   outcome.stderr
 }
 
+// These enter `plan_that_pumps(100)`.
+const keys_to_pump = "{water(700_000)}100{enter}"
+
+fn plan_that_pumps(mw: Int) -> Plan {
+  var plan = example_plan([(0, :pump, mw, 0, 1)])
+  plan.set(:level(:upper), 700_000)
+  plan
+}
+
+// # Starting and stopping
+
+test "it says what keeps it from starting" with scenarios {
+  at_station(() => {
+    expect refusal().contains("can't use the terminal")
+    write_file(station_file, example_station.replace("Zurich", "Zermatt"))
+    expect refusal().contains("there's no time zone")
+    write_file(station_file, example_station.replace("540", "0"))
+    expect refusal().contains("machines[0].pump.m3_per_mwh")
+    expect run_command("nowhere").stderr.contains("no such file or folder")
+    expect run_command("pass --date 2027-02-30").exit_code == 2
+  })
+}
+
+test "a second form for the station is kept out while the first is open" with scenarios {
+  at_station(() => {
+    first = open_form()
+    expect refusal() == "day-declaration: this station's form is already open somewhere else\n"
+    press(first, flowing_water, "Every promise can be kept")
+    quit(first)
+  })
+}
+
+test "Ctrl-C isn't a success" with scenarios {
+  typed = each("", "3")
+  at_station(() => {
+    process = open_form()
+    process.type_text("{typed}{ctrl_c}")
+    expect process.wait_for_exit(5s) == 130
+  })
+}
+
+test "the screen is put back after SIGTERM" with scenarios {
+  at_station(() => {
+    process = open_form()
+    process.signal(:term)
+    expect process.wait_for_exit(10s) == 143 and not screen(process).contains("Steinbock Pass")
+  })
+}
+
+// # Keys
+
 test "the form checks each entry as it's made" with scenarios {
   at_station(() => {
     process = open_form()
@@ -153,34 +204,100 @@ test "the terminal is never asked to report the mouse" with scenarios {
   })
 }
 
-test "Ctrl-C isn't a success" with scenarios {
-  typed = each("", "3")
+// # Declaring, and the last line
+
+test "the last line says whether the day was declared" with scenarios {
   at_station(() => {
-    process = open_form()
-    process.type_text("{typed}{ctrl_c}")
-    expect process.wait_for_exit(5s) == 130
+    first = open_form()
+    press(first, flowing_water, "Every promise can be kept")
+    quit(first)
+    expect screen(first).trim() == "Sat 9 Jan 2027: Not declared"
+    expect read_file(declaration_file()) is none
+
+    second = open_form()
+    press(second, "s", "Saved as")
+    quit(second)
+    expect screen(second).trim() == "Sat 9 Jan 2027: Declared"
+    expect read_file(declaration_file())?.contains(`"start_m3": 1500000`) == true
   })
 }
 
-test "the screen is put back after SIGTERM" with scenarios {
+test "a form that's left open past midnight asks before it declares" with scenarios {
   at_station(() => {
-    process = open_form()
-    process.signal(:term)
-    expect process.wait_for_exit(10s) == 143 and not screen(process).contains("Steinbock Pass")
+    process = open_form("pass")
+    press(process, keys_to_pump, "pumping at 01:00")
+    scenarios.wait(1m)
+    press(process, "s", "The day has already begun")
+    expect read_file(declaration_file()) is none
+    press(process, "y", "Saved as declarations/2027-01-09.json")
+    quit(process)
   })
 }
 
-test "it says what keeps it from starting" with scenarios {
+test "a pump that's taken out of service while the form is open can't be declared" with scenarios {
   at_station(() => {
-    expect refusal().contains("can't use the terminal")
-    write_file(station_file, example_station.replace("Zurich", "Zermatt"))
-    expect refusal().contains("there's no time zone")
-    write_file(station_file, example_station.replace("540", "0"))
-    expect refusal().contains("machines[0].pump.m3_per_mwh")
-    expect run_command("nowhere").stderr.contains("no such file or folder")
-    expect run_command("pass --date 2027-02-30").exit_code == 2
+    process = open_form()
+    press(process, flowing_water, "Every promise can be kept")
+    write_file(station_file, example_station.replace(`"max_mw": 140`, `"max_mw": 0`))
+    press(process, "100s", "Its pump is rated for 0 MW")
+    quit(process)
+    expect screen(process).trim() == "Sat 9 Jan 2027: Not declared"
+    expect read_file(declaration_file()) is none
   })
 }
+
+test "the last line allows for a change to the station since the day was declared" with scenarios {
+  (station, standing) = each(
+    (example_station.replace(`"max_mw": 140`, `"max_mw": 100`), "Declared"),
+    (example_station.replace(`"max_mw": 140`, `"max_mw": 99`), "Declaration is out of date"),
+    (example_station.replace("Unit 1", "Unit 3"), "Declaration is out of date"),
+  )
+  is_signaled = each(false, true)
+  at_station(() => {
+    process = open_form()
+    press(process, "{flowing_water}100s", "Saved as")
+    write_file(station_file, station)
+    if is_signaled { process.signal(:term) } else { process.type_text("q") }
+    expect process.wait_for_exit(10s) == if is_signaled { 143 } else { 0 }
+    expect screen(process).trim() == "Sat 9 Jan 2027: {standing}"
+  })
+}
+
+test "an open form stops saying Declared once its pump is derated" with scenarios {
+  at_station(() => {
+    process = open_form()
+    press(process, "{flowing_water}100s", "Saved as")
+    write_file(station_file, example_station.replace(`"max_mw": 140`, `"max_mw": 50`))
+    press(process, "", "Declaration is out of date")
+    expect screen(process).contains("!00:00   100 -50 ")
+    quit(process)
+  })
+}
+
+test "the last line doesn't say Declared if the declaration has been overwritten" with scenarios {
+  at_station(() => {
+    process = open_form()
+    press(process, "{flowing_water}100s", "Saved as")
+    write_file(declaration_file(), "another plan")
+    quit(process)
+    expect screen(process).trim() == "Sat 9 Jan 2027: Declaration is out of date"
+  })
+}
+
+test "the last line says Declared, even if s was pressed while the station was half written"
+    with scenarios {
+  at_station(() => {
+    process = open_form()
+    press(process, "{flowing_water}100s", "Saved as")
+    write_file(station_file, "torn")
+    press(process, "s", "Can't save the declaration")
+    write_file(station_file, example_station)
+    quit(process)
+    expect screen(process).trim() == "Sat 9 Jan 2027: Declared"
+  })
+}
+
+// # Drafts
 
 test "entries come back after a kill, and so does one that's typed just before quitting"
     with scenarios {
@@ -200,12 +317,33 @@ test "entries come back after a kill, and so does one that's typed just before q
   })
 }
 
-test "a second form for the station is kept out while the first is open" with scenarios {
+test "a day that's carried over opens with the same entries after q" with scenarios {
   at_station(() => {
     first = open_form()
-    expect refusal() == "day-declaration: this station's form is already open somewhere else\n"
-    press(first, flowing_water, "Every promise can be kept")
+    press(first, "{keys_to_pump}{right}{right}50s", "Saved as")
     quit(first)
+
+    for keys in ["c", ""] {
+      next = open_form("pass --date 2027-01-10")
+      press(next, keys, "Upper     754,000")
+      expect screen(next).contains("Open standby, m³       34,000")
+        and screen(next).contains(" 00:00   100 ")
+      quit(next)
+    }
+  })
+}
+
+test "a power that's filled down opens with the same entries after q" with scenarios {
+  at_station(() => {
+    first = open_form("pass --date 2027-10-31")
+    press(first, "{water()}{tab}{enter}10f", "Filled 23 hours.")
+    quit(first)
+
+    second = open_form("pass --date 2027-10-31")
+    press(second, "{page_down}{tab}", " 02:00b   10 ")
+    expect screen(second).contains(" 02:00a   10 ") and screen(second).contains(" 00:00     0 ")
+    press(second, end, " 1,126,000 1,126,000 ")
+    quit(second)
   })
 }
 
@@ -231,9 +369,6 @@ test "a draft that can't be saved is printed at the end" with scenarios {
 fn remove(path: Path) {
   main_host().run_function(() => io.remove_tree(path) catch e { panic("{e}") })
 }
-
-// These enter `plan_that_pumps(100)`.
-const keys_to_pump = "{water(700_000)}100{enter}"
 
 test "a draft that's deleted while the form is open is written again at q" with scenarios {
   has_folder_gone = each(false, true)
@@ -314,12 +449,6 @@ fn meddle(meddling: Meddling) {
 }
 
 fn blank_plan() -> Plan { Plan.blank(Station.from_json(example_station), 24) }
-
-fn plan_that_pumps(mw: Int) -> Plan {
-  var plan = example_plan([(0, :pump, mw, 0, 1)])
-  plan.set(:level(:upper), 700_000)
-  plan
-}
 
 table Exit  | code: Int {
   q         | 0
@@ -439,126 +568,5 @@ test "two forms that end at the same time lose neither's entries" with scenarios
     expect first.wait_for_exit(5s) == 0 and second.wait_for_exit(5s) == 0
     drafts = drafts_named_in(screen(first) + screen(second)) + [read_file(draft_file()) else ""]
     expect drafts.sorted() == [100, 7].map(mw => draft.encode(plan_that_pumps(mw)))
-  })
-}
-
-test "the last line says whether the day was declared" with scenarios {
-  at_station(() => {
-    first = open_form()
-    press(first, flowing_water, "Every promise can be kept")
-    quit(first)
-    expect screen(first).trim() == "Sat 9 Jan 2027: Not declared"
-    expect read_file(declaration_file()) is none
-
-    second = open_form()
-    press(second, "s", "Saved as")
-    quit(second)
-    expect screen(second).trim() == "Sat 9 Jan 2027: Declared"
-    expect read_file(declaration_file())?.contains(`"start_m3": 1500000`) == true
-  })
-}
-
-test "a day that's carried over opens with the same entries after q" with scenarios {
-  at_station(() => {
-    first = open_form()
-    press(first, "{keys_to_pump}{right}{right}50s", "Saved as")
-    quit(first)
-
-    for keys in ["c", ""] {
-      next = open_form("pass --date 2027-01-10")
-      press(next, keys, "Upper     754,000")
-      expect screen(next).contains("Open standby, m³       34,000")
-        and screen(next).contains(" 00:00   100 ")
-      quit(next)
-    }
-  })
-}
-
-test "a power that's filled down opens with the same entries after q" with scenarios {
-  at_station(() => {
-    first = open_form("pass --date 2027-10-31")
-    press(first, "{water()}{tab}{enter}10f", "Filled 23 hours.")
-    quit(first)
-
-    second = open_form("pass --date 2027-10-31")
-    press(second, "{page_down}{tab}", " 02:00b   10 ")
-    expect screen(second).contains(" 02:00a   10 ") and screen(second).contains(" 00:00     0 ")
-    press(second, end, " 1,126,000 1,126,000 ")
-    quit(second)
-  })
-}
-
-test "a form that's left open past midnight asks before it declares" with scenarios {
-  at_station(() => {
-    process = open_form("pass")
-    press(process, keys_to_pump, "pumping at 01:00")
-    scenarios.wait(1m)
-    press(process, "s", "The day has already begun")
-    expect read_file(declaration_file()) is none
-    press(process, "y", "Saved as declarations/2027-01-09.json")
-    quit(process)
-  })
-}
-
-test "a pump that's taken out of service while the form is open can't be declared" with scenarios {
-  at_station(() => {
-    process = open_form()
-    press(process, flowing_water, "Every promise can be kept")
-    write_file(station_file, example_station.replace(`"max_mw": 140`, `"max_mw": 0`))
-    press(process, "100s", "Its pump is rated for 0 MW")
-    quit(process)
-    expect screen(process).trim() == "Sat 9 Jan 2027: Not declared"
-    expect read_file(declaration_file()) is none
-  })
-}
-
-test "the last line allows for a change to the station since the day was declared" with scenarios {
-  (station, standing) = each(
-    (example_station.replace(`"max_mw": 140`, `"max_mw": 100`), "Declared"),
-    (example_station.replace(`"max_mw": 140`, `"max_mw": 99`), "Declaration is out of date"),
-    (example_station.replace("Unit 1", "Unit 3"), "Declaration is out of date"),
-  )
-  is_signaled = each(false, true)
-  at_station(() => {
-    process = open_form()
-    press(process, "{flowing_water}100s", "Saved as")
-    write_file(station_file, station)
-    if is_signaled { process.signal(:term) } else { process.type_text("q") }
-    expect process.wait_for_exit(10s) == if is_signaled { 143 } else { 0 }
-    expect screen(process).trim() == "Sat 9 Jan 2027: {standing}"
-  })
-}
-
-test "an open form stops saying Declared once its pump is derated" with scenarios {
-  at_station(() => {
-    process = open_form()
-    press(process, "{flowing_water}100s", "Saved as")
-    write_file(station_file, example_station.replace(`"max_mw": 140`, `"max_mw": 50`))
-    press(process, "", "Declaration is out of date")
-    expect screen(process).contains("!00:00   100 -50 ")
-    quit(process)
-  })
-}
-
-test "the last line doesn't say Declared if the declaration has been overwritten" with scenarios {
-  at_station(() => {
-    process = open_form()
-    press(process, "{flowing_water}100s", "Saved as")
-    write_file(declaration_file(), "another plan")
-    quit(process)
-    expect screen(process).trim() == "Sat 9 Jan 2027: Declaration is out of date"
-  })
-}
-
-test "the last line says Declared, even if s was pressed while the station was half written"
-    with scenarios {
-  at_station(() => {
-    process = open_form()
-    press(process, "{flowing_water}100s", "Saved as")
-    write_file(station_file, "torn")
-    press(process, "s", "Can't save the declaration")
-    write_file(station_file, example_station)
-    quit(process)
-    expect screen(process).trim() == "Sat 9 Jan 2027: Declared"
   })
 }
