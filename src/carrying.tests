@@ -1,10 +1,11 @@
 // Filling the form from the previous day's declaration with c.
 import json
-import ./declaration
-import ./desk { Desk, disk_with, open_app, single_spaced, stopped_clock, write_file }
+import ./desk {
+  Desk, disk_with, edit_declaration, open_app, single_spaced, stopped_clock, write_file,
+}
 import ./keys { end, enter, escape, page_down, right, tab, up, water }
 import ./plan { Plan }
-import ./samples { declaration_file, example_station, station_file }
+import ./samples { declaration_file, example_plan, example_station, station_file }
 import ./station { Station }
 
 with Fs, Disk, FileInfo, FileControl = disk_with(example_station), Clock = stopped_clock()
@@ -50,6 +51,13 @@ test "c only replaces entries after a y, and one u brings them back" {
   expect desk.app.form.plan == before and open_app("2027-01-10").form.plan == before
 }
 
+test "c asks nothing once every entry has been undone" {
+  _ = Desk.open("{water()}s", "2027-02-01")
+  desk = Desk.open("5{enter}uc", "2027-02-02")
+  expect desk.screen.contains("Carried over from Mon 1 Feb 2027.")
+  desk.expect_plan(example_plan())
+}
+
 test "c says if the declaration is missing, unreadable or damaged, and changes nothing" {
   _ = declare_busy_day()
   saved = Fs.files.swap_remove(declaration_file())?.utf8_lossy() else panic("it was declared")
@@ -73,15 +81,14 @@ test "c says if the declaration is missing, unreadable or damaged, and changes n
 
 test "c refuses a declaration that has lost an hour, or has one twice" {
   _ = Desk.open("{water()}{right}{right}10fs", "2027-02-01")
-  var saved = declaration.decode(Fs.files[declaration_file("2027-02-01")])
-  match each(0..4) {
+  change = each(0..4)
+  edit_declaration("2027-02-01", (edit saved) => match change {
     0 => saved.hours.remove_range(10, 14)
     1 => saved.hours.remove_range(0, 1)
     2 => saved.hours.remove_range(0, 23)
     else => saved.hours.insert(10, saved.hours[10])
-  }
+  })
 
-  write_file(declaration_file("2027-02-01"), json.encode(saved))
   var desk = Desk.open(each("", "800000{enter}"), "2027-02-02")
   (before, files) = (copy desk.app.form.plan, copy Fs.files)
   screen = desk.press("c")
@@ -89,6 +96,19 @@ test "c refuses a declaration that has lost an hour, or has one twice" {
   expect not screen.contains(replacing_entries)
     and desk.app.form.plan == before
     and Fs.files == files
+}
+
+test "a machine that's missing from some hours gets 0 there, without a word" {
+  _ = Desk.open("{water()}{tab}{right}{right}10fs", "2027-02-01")
+  edit_declaration("2027-02-01", (edit saved) => {
+    for hour in 10..14 { saved.hours[hour].machines.truncate(1) }
+  })
+
+  desk = Desk.open("c", "2027-02-02")
+  expect single_spaced(desk.screen).contains("called. Carried over from Mon 1 Feb 2027. tab unit")
+  var expected = example_plan([(1, :standby, 10, 0, 10), (1, :standby, 10, 14, 24)])
+  expected.set(:open_standby, 168_000)
+  desk.expect_plan(expected)
 }
 
 test "c goes by the declaration as it is at the y" {
@@ -113,6 +133,16 @@ test "c goes by the station as it is at that key, and names a machine that has g
   expect desk.app.form.plan.hours[19][1].standby == 0 and desk.app.form.plan.open_standby == 55_000
   _ = desk.press("u")
   expect desk.app.form.plan.is_blank()
+}
+
+test "c carries the water even if every machine has gone, and names them all" {
+  _ = Desk.open("{water()}5{tab}6s", "2027-02-01")
+  write_file(station_file, example_station.replace("Unit", "Set"))
+  desk = Desk.open("c", "2027-02-02")
+  expect desk.screen.contains("Gone from the station, so left out: Unit 1, Unit 2.")
+  plan = desk.app.form.plan
+  expect plan.get(:level(:upper)) == 1_005_850 and plan.get(:level(:lower)) == 1_394_150
+  expect plan.hours == example_plan().hours
 }
 
 test "c leaves out a machine that has gone even if the form has entries for it, and can be undone" {

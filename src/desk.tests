@@ -6,9 +6,10 @@ import json
 import system { FakeDisk }
 import extra/term_ui as ui
 import ./app { App }
+import ./declaration { Declaration }
 import ./folder { Folder }
 import ./plan { Plan }
-import ./samples { date_of, declaration_file, example_station, moment_of, station_file }
+import ./samples { alpine_day, date_of, declaration_file, example_station, moment_of, station_file }
 import ./view
 
 with Fs, Disk, FileInfo, FileControl = disk_with(example_station)
@@ -28,6 +29,16 @@ pub fn stopped_clock() -> FakeClock {
 
 // Changes a file behind the form's back.
 pub fn write_file(path: Str, text: [u8]) { Fs.files[path] = copy text }
+
+pub fn write_declaration(plan: Plan, date: Str) {
+  write_file(declaration_file(date), declaration.encode(plan, alpine_day(date)))
+}
+
+pub fn edit_declaration(date: Str, change: fn(edit Declaration)) {
+  var saved = declaration.decode(Fs.files[declaration_file(date)])
+  change(edit saved)
+  write_file(declaration_file(date), json.encode(saved))
+}
 
 // Returns what a form that's opened now would hold, without drawing it.
 pub fn open_app(date: Str? = none) -> App {

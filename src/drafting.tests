@@ -1,11 +1,10 @@
 // Saving the entries as a draft, and keeping a draft that someone else wrote.
 import io
 import random
-import ./declaration
-import ./desk { Desk, disk_with, open_app, stopped_clock, write_file }
+import ./desk { Desk, disk_with, open_app, stopped_clock, write_declaration, write_file }
 import ./draft
 import ./keys { enter, escape, page_down, right, water }
-import ./samples { alpine_day, declaration_file, draft_file, plan_with, small_station_text }
+import ./samples { draft_file, plan_with, small_station_text }
 
 with Fs, Disk, FileInfo, FileControl = disk_with(small_station_text()), Clock = stopped_clock()
 
@@ -37,10 +36,7 @@ fn files_beside_draft() -> List<(Text, List<u8>)> {
 test "a key keeps and names the draft that it replaces, exactly if someone else wrote that" (
   seed: u64,
 ) {
-  write_file(
-    declaration_file("2027-01-08"),
-    declaration.encode(plan_with([]), alpine_day("2027-01-08")),
-  )
+  write_declaration(plan_with([]), "2027-01-08")
   var rng = random.new(seed), desk = Desk.open(), theirs: List<u8>? = none
   for step in 0..30 {
     match rng.below(8) {

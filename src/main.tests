@@ -386,6 +386,24 @@ test "a draft that's deleted while the form is open is written again at q" with 
   })
 }
 
+test "a declared day whose draft has gone opens blank, and q changes neither file" with scenarios {
+  at_station(() => {
+    first = open_form("pass --date 2027-02-01")
+    press(first, "{water()}5fs", "Saved as")
+    quit(first)
+    declared = read_file(declaration_file("2027-02-01")) else panic("it was saved")
+    remove("pass/drafts/2027-02-01.json")
+
+    second = open_form("pass --date 2027-02-01")
+    press(second, "", "The upper lake's level is missing.")
+    expect screen(second).contains("Declaration is out of date")
+      and screen(second).contains(" 00:00     0 ")
+    quit(second)
+    expect read_file(draft_file("2027-02-01")) is none
+    expect read_file(declaration_file("2027-02-01")) == declared
+  })
+}
+
 test "a draft that can't be saved makes the exit 1 after a signal too" with scenarios {
   at_station(() => {
     process = open_form()
@@ -525,6 +543,27 @@ test "a backup that's restored while the form is open is kept, and named before 
       expect printed.trim().lines().last() == "Sat 9 Jan 2027: Not declared"
       expect read_file(draft_file()) == draft.encode(plan_that_pumps(0))
     }
+  })
+}
+
+test "the screen names the latest kept draft, and all are named before the last line"
+    with scenarios {
+  at_station(() => {
+    process = open_form("pass --date 2027-02-01")
+    press(process, water(), "pumping at 00:00")
+    write_file(draft_file("2027-02-01"), "one")
+    press(process, "5{enter}", "drafts/2027-02-01.kept-1.json")
+    write_file(draft_file("2027-02-01"), "two")
+    press(process, "6{enter}", "drafts/2027-02-01.kept-2.json")
+    expect not screen(process).contains("kept-1")
+    quit(process)
+
+    expect screen(process).trim().lines().map(line => "{line.trim()}") == [
+      "Another draft was found, and is kept as drafts/2027-02-01.kept-1.json",
+      "Another draft was found, and is kept as drafts/2027-02-01.kept-2.json",
+      "Mon 1 Feb 2027: Not declared",
+    ]
+    expect drafts_named_in(screen(process)) == ["one", "two"]
   })
 }
 

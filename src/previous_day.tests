@@ -1,11 +1,10 @@
 // A day that's declared again after the next one was carried from it.
 import random
-import ./declaration
-import ./desk { Desk, disk_with, stopped_clock, write_file }
+import ./desk { Desk, disk_with, edit_declaration, stopped_clock, write_declaration, write_file }
 import ./keys { down, end, enter, escape, home, page_down, right, up, water }
 import ./samples {
-  alpine_day, declaration_file, draft_file, example_plan, example_station, plan_with,
-  small_station_text, station_file,
+  declaration_file, draft_file, example_plan, example_station, plan_with, small_station_text,
+  station_file,
 }
 
 with Fs, Disk, FileInfo, FileControl = disk_with(example_station), Clock = stopped_clock()
@@ -78,10 +77,7 @@ test "a day warns exactly if the one before ends with volumes that it neither st
       0 | 1 => {
         (upper, lower, open) = (500 + rng.below(2), 500 + rng.below(2), rng.below(2))
         eve = plan_with([(:level(:upper), upper), (:level(:lower), lower), (:open_standby, open)])
-        write_file(
-          declaration_file("2027-01-08"),
-          declaration.encode(eve, alpine_day("2027-01-08")),
-        )
+        write_declaration(eve, "2027-01-08")
         ending = (upper, lower, open)
       }
       2 => {
@@ -132,6 +128,22 @@ test "the next day is pointed out exactly if it's planned, and other final volum
     Desk.open("{water()}0{enter}1s{if replaced == "" { "" } else { "y" }}", "2027-02-01").screen
   expect screen.contains("Saved as")
   expect screen.contains(check_next_day) == (replaced == "{water()}s" and next != "elsewhere")
+}
+
+test "replacing a damaged declaration points out the next day, unless it ends the same" {
+  _ = Desk.open("{water()}s", "2027-02-01")
+  _ = Desk.open("c", "2027-02-02")
+  write_file(declaration_file("2027-02-01"), "torn")
+  after_torn = Desk.open("sy", "2027-02-01").screen
+  expect after_torn.contains("Saved as") and after_torn.contains(check_next_day)
+  expect not Desk.open(date: "2027-02-02").screen.contains(has_changed)
+
+  edit_declaration("2027-02-01", (edit saved) => saved.hours.remove_range(0, 5))
+  after_cut = Desk.open("sy", "2027-02-01").screen
+  expect after_cut.contains("Saved as") and not after_cut.contains("Check")
+
+  edit_declaration("2027-02-01", (edit saved) => saved.hours[23].lakes_at_end.lower.highest_m3 += 1)
+  expect Desk.open("sy", "2027-02-01").screen.contains(check_next_day)
 }
 
 test "s doesn't accept volumes that the form has had no time to warn of" {

@@ -4,8 +4,8 @@ import random
 import ./desk { Desk, declared_pumping, disk_with, open_app, stopped_clock, write_file }
 import ./keys { enter, escape, right, tab, water }
 import ./samples {
-  anna, berta, declaration_file, moment_of, plan_with, small_station, small_station_text,
-  station_file,
+  anna, berta, declaration_file, example_plan, example_station, moment_of, plan_with, small_station,
+  small_station_text, station_file,
 }
 import ./station { Station }
 
@@ -108,6 +108,19 @@ test "a number that's being typed for a machine that has gone isn't given to ano
   _ = desk.press(escape)
   expect desk.wait().contains("station.json has changed")
   expect desk.app.form.plan.moved_to(small_station()) == plan_with([])
+}
+
+test "when the selected machine goes, the first is selected, and undo ends" {
+  write_file(station_file, example_station)
+  var desk = Desk.open("{water()}5{enter}{tab}{right}", "2027-02-01")
+  var smaller = Station.from_json(example_station)
+  smaller.machines.truncate(1)
+  write_file(station_file, json.encode(smaller))
+  screen = desk.wait()
+  expect screen.contains("station.json has changed")
+    and screen.contains("Unit 1, generation at 01:00")
+  expect desk.press("u").contains("There's nothing to undo.")
+  desk.expect_plan(example_plan([(0, :pump, 5, 0, 1)]).moved_to(smaller))
 }
 
 test "the form warns for as long as it can't read the station, and keeps its undo" {

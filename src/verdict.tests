@@ -146,3 +146,10 @@ test "the reserve is selected if withdrawing every promise isn't enough" {
   expect desk.app.form.cursor.field == :reserve and not Fs.files.has(declaration_file())
   expect desk.press(enter).contains(" 00:00     0 +140 ")
 }
+
+test "a reserve above the upper lake's maximum is blamed on the pumping" {
+  Desk.open(water(reserve: 5_000_000), "2027-02-01").expect_verdict(
+    "Can't keep the reserve: the plan doesn't pump enough.",
+    "The upper lake would end the day 4,000,000 m³ below its reserve.",
+  )
+}

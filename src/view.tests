@@ -1,13 +1,11 @@
 // What the screen shows, and what each key does.
-import ./declaration
-import ./desk { Desk, disk_with, stopped_clock, write_file }
+import ./desk { Desk, disk_with, stopped_clock, write_declaration, write_file }
 import ./keys {
   backspace, ctrl_c, ctrl_l, ctrl_u, ctrl_z, delete, down, end, enter, escape, f2, home, left,
   page_down, page_up, paste, right, shift_tab, special_keys, tab, up, water,
 }
 import ./samples {
-  alpine_day, anna, berta, declaration_file, example_plan, example_station, plan_with,
-  small_station_text, station_file,
+  anna, berta, example_plan, example_station, plan_with, small_station_text, station_file,
 }
 
 with Fs, Disk, FileInfo, FileControl = disk_with(small_station_text()), Clock = stopped_clock()
@@ -96,10 +94,7 @@ const all_keys: List<Text> = [
 ]
 
 test "any keys work on a screen of any size" (columns: u8, rows: u8, choices: [u8; 12]) {
-  write_file(
-    declaration_file("2027-01-08"),
-    declaration.encode(plan_with([]), alpine_day("2027-01-08")),
-  )
+  write_declaration(plan_with([]), "2027-01-08")
   var desk = Desk.open(size: (Int(columns), Int(rows)))
   _ = desk.press(water(500, 500))
   for choice in choices { _ = desk.press(all_keys[choice % all_keys.size]) }
