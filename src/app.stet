@@ -80,7 +80,7 @@ pub fn App.open(folder: Folder, requested: Date?, now: Moment) -> App {
   var app = App {
     folder,
     day: planned,
-    form: Form.new(contents.plan, contents.carried_from),
+    form: Form.new(contents),
     drafted,
     draft_source: file?.source,
     declared,
@@ -169,7 +169,7 @@ fn App.write_draft(edit self) {
   }
 
   @drafted = @form.contents()
-  @draft_source = draft.encode(@form.plan, @form.carried_from).into_bytes()
+  @draft_source = draft.encode(@form.contents()).into_bytes()
   @draft_failure = none
 }
 

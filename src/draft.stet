@@ -17,7 +17,8 @@ Draft is Json { is_saved = true }
 // The part of a form that's drafted.
 pub data Contents { plan: Plan, carried_from: Start? = none }
 
-pub fn encode(plan: Plan, carried_from: Start? = none) -> Text {
+pub fn encode(contents: Contents) -> Text {
+  Contents { plan, carried_from } = contents
   var machines = Map<Text, List<Duty>>()
   for index, machine in plan.station.machines {
     machines[machine.name] = plan.hours.map(duties => duties[index])

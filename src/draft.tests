@@ -1,4 +1,4 @@
-import ./samples { anna, berta, plan_with, small_station }
+import ./samples { anna, berta, draft_of, plan_with, small_station }
 
 type Hour = Int where 0 <= it < 3
 
@@ -23,7 +23,8 @@ test "a draft reads back as it was" (
     plan.set(field, mw) catch :both_directions {}
   }
 
-  expect decode(encode(plan, carried_from), small_station(), 3) == Contents { plan, carried_from }
+  contents = Contents { plan, carried_from }
+  expect decode(encode(contents), small_station(), 3) == contents
 }
 
 test "an old draft has no open standby and no reserve, and wasn't carried over" {
@@ -33,14 +34,14 @@ test "an old draft has no open standby and no reserve, and wasn't carried over" 
 }
 
 test "entries stay with their machine when the station's list changes" {
-  saved = encode(plan_with([(berta(5, :pump), 9)]))
+  saved = draft_of(plan_with([(berta(5, :pump), 9)]))
   machines = small_station().machines
   changed = Station { ..small_station(), machines: each(machines.reversed(), copy machines[1..]) }
   expect decode(saved, changed, 24).plan.hours[5][0] == Duty { pump: 9 }
 }
 
 test "a draft that doesn't fit is refused, and not trimmed to fit" {
-  saved = encode(plan_with([(berta(5, :pump), 9)]))
+  saved = draft_of(plan_with([(berta(5, :pump), 9)]))
   toy = small_station()
   expect decode(saved.replace("Berta", "Clara"), toy, 24) fails Misfit.unknown_machine("Clara")
   expect decode(saved, toy, 23) fails Misfit.wrong_hour_count("Berta")

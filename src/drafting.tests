@@ -2,9 +2,8 @@
 import io
 import random
 import ./desk { Desk, disk_with, open_app, stopped_clock, write_declaration, write_file }
-import ./draft
 import ./keys { enter, escape, page_down, right, water }
-import ./samples { draft_file, plan_with, small_station_text }
+import ./samples { draft_file, draft_of, plan_with, small_station_text }
 
 with Fs, Disk, FileInfo, FileControl = disk_with(small_station_text()), Clock = stopped_clock()
 
@@ -41,7 +40,7 @@ test "a key keeps and names the draft that it replaces, exactly if someone else 
   for step in 0..30 {
     match rng.below(8) {
       0 => {
-        write_file(draft_file(), draft.encode(plan_with([(:reserve, 100 + step)])))
+        write_file(draft_file(), draft_of(plan_with([(:reserve, 100 + step)])))
         theirs = Fs.files[draft_file()]
       }
       1 => {

@@ -50,7 +50,7 @@ OtherDraft is Shown {
 
 // Fails with OtherDraft if the file holds anything but this draft, or what's `replaceable`.
 pub fn Folder.save_draft(self, contents: Contents, date: Date, replaceable: [u8]?) {
-  text = draft.encode(contents.plan, contents.carried_from).into_bytes()
+  text = draft.encode(contents).into_bytes()
   io.make_folders("{@path}/drafts")
   io.update(@draft_path(date), wait: time_for_other_form, found => {
     claim succeeds == (found is none or found == replaceable or found == text)

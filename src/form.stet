@@ -44,7 +44,8 @@ pub type Form {
 
 type Complaint { text: Text }
 
-pub fn Form.new(take plan: Plan, carried_from: Start? = none) -> Form {
+pub fn Form.new(take contents: Contents) -> Form {
+  Contents { plan, carried_from } = take contents
   Form { plan, carried_from }
 }
 

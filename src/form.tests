@@ -1,8 +1,8 @@
 import ./model { Check }
-import ./samples { anna, berta, plan_with, small_station }
+import ./samples { anna, berta, form_of, plan_with, small_station }
 
 fn form_at(field: Field, entries: [(Field, Int)] = []) -> Form {
-  var form = Form.new(plan_with(entries))
+  var form = form_of(plan_with(entries))
   form.cursor.select(field)
   form
 }
@@ -83,7 +83,7 @@ test "using all the room cuts back a promise that's too large, if that's enough"
 test "using all the room makes nothing worse, and mends the day if this field can" (seed: u64) {
   for plan in model.drawn_plans(seed, 3) + model.drawn_tight_reserves(seed, 1) {
     for slot in model.slots(plan) {
-      var form = Form.new(plan)
+      var form = form_of(plan)
       form.cursor.select(:power(slot))
       form.apply(:use_all_room)
       expect not model.is_worse(form.plan, plan)
@@ -121,7 +121,7 @@ test "the cursor goes to the promise that the model names, or else to the field 
 ) {
   near_the_end = model.drawn_late_breaches(seed) + model.drawn_tight_reserves(seed)
   for plan in model.drawn_plans(seed) + near_the_end {
-    var form = Form.new(plan)
+    var form = form_of(plan)
     form.apply(:go_to_breach)
     expect form.plan == plan
     match (model.first_failed(plan), model.promise_to_name(plan)) {
@@ -148,7 +148,7 @@ test "a fill enters what's typed and keeps the selection, and is one change or n
 }
 
 fn check_fill(start: Plan, slot: Slot, typed: Str) {
-  var form = Form.new(start)
+  var form = form_of(start)
   form.cursor.select(:power(slot))
   form.apply(:type_text(typed))
   filling = form.fill_down()
@@ -179,7 +179,7 @@ type Step = act(Action) | number(u8) | fill_down
 
 test "whatever is done can be undone" (steps: List<Step>, has_levels: Bool) {
   start = if has_levels { plan_with([], 3) } else { Plan.blank(small_station(), 3) }
-  var form = Form.new(start)
+  var form = form_of(start)
   for step in steps {
     match step {
       :act(action) => form.apply(action)

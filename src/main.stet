@@ -74,7 +74,7 @@ fn main() -> u8 {
 
   name_kept_drafts(app)
   if app.draft_failure is some(why) {
-    Console.print(draft.encode(app.form.plan, app.form.carried_from))
+    Console.print(draft.encode(app.form.contents()))
     return io.report(
       1,
       "day-declaration: can't save the draft, so it's printed above: {system.unquoted_line(why)}",

@@ -12,7 +12,7 @@ import ./keys {
 }
 import ./plan { Plan }
 import ./samples {
-  declaration_file, draft_file, example_plan, example_station, moment_of, station_file,
+  declaration_file, draft_file, draft_of, example_plan, example_station, moment_of, station_file,
 }
 import ./station { Station }
 
@@ -189,7 +189,7 @@ test "Ctrl-L, Ctrl-Z and resizing leave a number alone" with scenarios {
     if key == ctrl_z { process.signal(:cont) }
     process.type_text("4{enter}")
     quit(process)
-    expect read_file(draft_file()) == draft.encode(plan_that_pumps(34))
+    expect read_file(draft_file()) == draft_of(plan_that_pumps(34))
   })
 }
 
@@ -424,7 +424,7 @@ test "a signal that comes just after q doesn't cut short the draft's save" with 
     scenarios.wait(100ms)
     process.signal(:hup)
     expect process.wait_for_exit(10s) == 129
-    expect read_file(draft_file()) == draft.encode(plan_that_pumps(100))
+    expect read_file(draft_file()) == draft_of(plan_that_pumps(100))
   })
 }
 
@@ -462,7 +462,7 @@ fn meddle(meddling: Meddling) {
     :deleted => remove("pass/drafts/2027-01-09.json")
     :folder_deleted => remove("pass/drafts")
     :torn => write_file(draft_file(), "torn")
-    :other_entries => write_file(draft_file(), draft.encode(plan_that_pumps(99)))
+    :other_entries => write_file(draft_file(), draft_of(plan_that_pumps(99)))
   }
 }
 
@@ -494,7 +494,7 @@ test "however the form ends, its entries are in the draft, or else it prints the
 ) with scenarios {
   plan = if entries is :made_now | :made_earlier { plan_that_pumps(100) } else { blank_plan() }
   at_station(() => {
-    if entries is :made_earlier { write_file(draft_file(), draft.encode(plan)) }
+    if entries is :made_earlier { write_file(draft_file(), draft_of(plan)) }
     process = open_form()
     if entries is :made_now | :undone { press(process, keys_to_pump, "pumping at 01:00") }
     if entries is :undone { press(process, "uuu", "upper lake's level is missing") }
@@ -509,10 +509,10 @@ test "however the form ends, its entries are in the draft, or else it prints the
     if entries is :never_made or meddling is :reformatted | :station_changed {
       expect code == exit.code and read_file(draft_file()) == found
     } else if is_disk_full {
-      expect code == 1 and process.terminal_output().contains(draft.encode(plan).trim())
+      expect code == 1 and process.terminal_output().contains(draft_of(plan).trim())
       expect read_file(draft_file()) == found
     } else {
-      expect code == exit.code and read_file(draft_file()) == draft.encode(plan)
+      expect code == exit.code and read_file(draft_file()) == draft_of(plan)
       expect drafts_named_in(screen(process)) == if found is some(text) { [text] } else { [] }
     }
   })
@@ -541,7 +541,7 @@ test "a backup that's restored while the form is open is kept, and named before 
       printed += screen(process)
       expect drafts_named_in(printed) == backups
       expect printed.trim().lines().last() == "Sat 9 Jan 2027: Not declared"
-      expect read_file(draft_file()) == draft.encode(plan_that_pumps(0))
+      expect read_file(draft_file()) == draft_of(plan_that_pumps(0))
     }
   })
 }
@@ -606,6 +606,6 @@ test "two forms that end at the same time lose neither's entries" with scenarios
 
     expect first.wait_for_exit(5s) == 0 and second.wait_for_exit(5s) == 0
     drafts = drafts_named_in(screen(first) + screen(second)) + [read_file(draft_file()) else ""]
-    expect drafts.sorted() == [100, 7].map(mw => draft.encode(plan_that_pumps(mw)))
+    expect drafts.sorted() == [100, 7].map(mw => draft_of(plan_that_pumps(mw)))
   })
 }

@@ -4,6 +4,8 @@ import time { Date }
 import tzdata
 import zone { Zone }
 import ./day { Day }
+import ./draft { Contents }
+import ./form { Form }
 import ./plan { Field, Plan, Service, Slot }
 import ./station { Limits, Machine, PerLake, Rating, Station }
 
@@ -58,6 +60,9 @@ pub fn example_plan(blocks: [(Size, Service, Int, Size, Size)] = []) -> Plan {
 
   made
 }
+
+pub fn form_of(take plan: Plan) -> Form { Form.new(Contents { plan }) }
+pub fn draft_of(take plan: Plan) -> Text { draft.encode(Contents { plan }) }
 
 pub fn date_of(text: Str) -> Date { Date.parse(text) else panic("that's a date") }
 pub fn moment_of(text: Str) -> Moment { time.parse(text) else panic("that's a time") }

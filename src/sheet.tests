@@ -1,11 +1,11 @@
 import ./model
-import ./samples { alpine_day, anna, berta, plan_with, small_station, winter_day }
+import ./samples { alpine_day, anna, berta, form_of, plan_with, small_station, winter_day }
 import ./station { PerLake, Station }
 
 fn texts(lines: [Line]) -> List<Text> { lines.map(line => line.map(run => run.text).join("")) }
 
 test "each reading has its room beside it" {
-  expect texts(readings(Form.new(plan_with([(:inflow(:upper), 10)])))) == [
+  expect texts(readings(form_of(plan_with([(:inflow(:upper), 10)])))) == [
     " Lake    Level, m³ room                     Inflow, m³/h room",
     " Upper         500 -400 +260                          10 -26 +10",
     " Lower         500 -450 +700                           0 -18 +29",
@@ -16,7 +16,7 @@ test "each reading has its room beside it" {
 
 test "each hour shows its fields, their room and both lakes" {
   plan = plan_with([(anna(0, :pump), 10), (berta(1, :standby), 30), (anna(2, :generate), 60)])
-  expect texts(hours(Form.new(plan), winter_day(), 2, 80, 6)) == [
+  expect texts(hours(form_of(plan), winter_day(), 2, 80, 6)) == [
     "        Anna (1 of 2), MW                 Upper lake, m³  Lower lake, m³",
     " Hour   Pump room   Gen room  Stby room   lowest highest  lowest highest",
     " Limit    40         50 with standby         100   1,000      50   1,200",
@@ -27,7 +27,7 @@ test "each hour shows its fields, their room and both lakes" {
 }
 
 test "the table follows the cursor, and shows more machines on a wider screen" {
-  var form = Form.new(plan_with([], 25))
+  var form = form_of(plan_with([], 25))
   form.apply(:move(:bottom))
   form.apply(:move(:next_machine))
   narrow = texts(hours(form, alpine_day("2027-10-31"), none, 80, 5))
@@ -43,7 +43,7 @@ test "the largest lakes fit in 80 columns" {
   var plan =
     Plan.blank(Station { ..small_station(), lakes: PerLake { upper: limits, lower: limits } }, 24)
   for lake in Lake.all { plan.set(:level(lake), 500_000_000) }
-  form = Form.new(plan)
+  form = form_of(plan)
   lines = texts(readings(form) + hours(form, winter_day(), none, 80, 10))
   expect lines.all(line => unicode.display_width(line) <= 80)
   expect lines.last()?.ends_with(" 500000000 500000000") == true
@@ -51,7 +51,7 @@ test "the largest lakes fit in 80 columns" {
 
 test "a lake that overflows doesn't push the other off an 80-column screen" {
   plan = plan_with([(:level(:upper), station.max_volume), (:inflow(:upper), 1)])
-  lines = texts(hours(Form.new(plan), winter_day(), none, 80, 4))
+  lines = texts(hours(form_of(plan), winter_day(), none, 80, 4))
   expect unicode.display_width(lines[3]) <= 80 and lines[3].ends_with(" 500")
 }
 
@@ -65,7 +65,7 @@ test "a volume is put in words only where its digits don't fit" {
     (80, " !too high !too high  !too low  !too low"),
     (84, "!1000000023!1000000023!-119999500!-119999500"),
   )
-  expect texts(hours(Form.new(plan), winter_day(), none, columns, 27))[26].ends_with(ending)
+  expect texts(hours(form_of(plan), winter_day(), none, columns, 27))[26].ends_with(ending)
 }
 
 test "the hours fit any screen of 80 columns or more, whatever is entered" (
@@ -80,7 +80,7 @@ test "the hours fit any screen of 80 columns or more, whatever is entered" (
   large.machines[0] = station.Machine { name: "Anna", pump: rating, turbine: rating }
   entered = plan_with([(:level(:upper), level), (:inflow(:lower), inflow), (anna(0, service), mw)])
   for columns in [80, 80 + Int(spare)] {
-    lines = texts(hours(Form.new(entered.moved_to(large)), winter_day(), none, columns, 27))
+    lines = texts(hours(form_of(entered.moved_to(large)), winter_day(), none, columns, 27))
     expect lines.all(line => unicode.display_width(line) <= columns)
   }
 }
@@ -161,12 +161,12 @@ test "the widest rooms beside the readings fit in 80 columns, so that no digit i
   plan.set(:inflow(:upper), each(-9_999_999, 0, 9_999_999))
   plan.set(each(Field.open_standby, Field.reserve), each(0, station.max_volume))
   plan.set(anna(0, each(Service.pump, Service.generate)), 1)
-  expect texts(readings(Form.new(plan))).all(line => unicode.display_width(line) <= 80)
+  expect texts(readings(form_of(plan))).all(line => unicode.display_width(line) <= 80)
 }
 
 test "each row has its own machines' entries and room, and the model's volumes" (seed: u64) {
   for plan in model.drawn_plans(seed, 2) {
-    rows = texts(hours(Form.new(plan), winter_day(), none, 200, 20)).last_items(plan.hours.size)
+    rows = texts(hours(form_of(plan), winter_day(), none, 200, 20)).last_items(plan.hours.size)
     for hour, row in rows {
       var expected: List<Text> = ["0{hour}:00"]
       for slot in model.slots(plan).filter(slot => slot.hour == hour) {
