@@ -12,7 +12,7 @@ import ./declaration
 import ./draft { Contents }
 import ./folder { Folder, OtherDraft }
 import ./form { Action, Form }
-import ./plan { Filling, Plan, Start, has_same_entries }
+import ./plan { Filling, Plan, Handover, has_same_entries }
 import ./station { Station }
 
 // How the saved declaration compares with what's on the form.
@@ -55,7 +55,7 @@ pub type App {
   // The declaration's file, as it was last read or written.
   declared: List<u8>?,
   // Where the previous day's declaration ended when it was last read, if it was sound.
-  previous_end: Start? = none,
+  previous_end: Handover? = none,
   // After a save that failed, even a file that reads right may not survive a power cut.
   has_failed_to_declare: Bool = false,
   pub readonly notice: Notice? = none,
@@ -215,8 +215,8 @@ pub fn App.declare(edit self, agreed: Concerns = Concerns {}) {
   claim if @notice is some(:refused) { not balance.can_be_kept(@form.plan) }
 
   // Only a save accepts the previous day's volumes, and only those that the form already knew of.
-  claim @form.carried_from == old @form.carried_from
-    or (@notice is some(:saved(_)) and @form.carried_from == old @previous_end)
+  claim @form.accepted_handover == old @form.accepted_handover
+    or (@notice is some(:saved(_)) and @form.accepted_handover == old @previous_end)
 
   // Declaring never adjusts an entry to make the day fit.
   claim if old @form.typed == "" {
@@ -290,12 +290,19 @@ pub fn App.declare(edit self, agreed: Concerns = Concerns {}) {
 
 // Returns the next day, if it may have been planned from volumes that this declaration replaces.
 fn App.day_to_check(self, saved: [u8]) -> Date? {
-  if declaration.final_volumes(try @declared) == declaration.final_volumes(saved) { return none }
+  if handover_in(try @declared) == handover_in(saved) { return none }
   next = try @day.date.plus_days(1)
 
   // If the folder can't say, it's safer to have the planner look.
   may_be_planned = @folder.is_planned(next) catch _ { true }
   if may_be_planned { next } else { none }
+}
+
+// Damage in other hours doesn't count here. The next day may have been carried over before it was
+// done, and needs no second look if the water that it started from stays the same.
+fn handover_in(source: [u8]) -> Handover? {
+  declared = declaration.decode(source) catch _ { return none }
+  declared.handover()
 }
 
 // Fills the form from the previous day's declaration. If that would replace entries, it asks first,
@@ -313,7 +320,7 @@ pub fn App.carry_over(edit self, may_replace: Bool = false) {
   }
 
   claim if @notice is some(:carried(_, _)) {
-    @form.carried_from == @form.plan.start() and @is_drafted_or_flagged()
+    @form.accepted_handover == @form.plan.start() and @is_drafted_or_flagged()
   }
 
   // Otherwise no entry changes, and without consent it only fills a form that's blank.
@@ -335,7 +342,7 @@ pub fn App.carry_over(edit self, may_replace: Bool = false) {
   }
 
   @form.fill(carried.plan)
-  @previous_end = @form.carried_from
+  @previous_end = @form.accepted_handover
   @save_draft()
   @notice = :carried(from, carried.gaps)
 }
@@ -382,20 +389,20 @@ fn App.follow_previous_day(edit self) {
   }
 
   @previous_end = none
-  if @form.carried_from is none { return }
+  if @form.accepted_handover is none { return }
   date = @day.date.plus_days(-1) else return
 
   // One that's missing, unreadable or damaged has no volumes to warn of.
   {
     source = @folder.read_declaration(date) else return
-    @previous_end = carry.start_after(declaration.decode(source), @day)
+    @previous_end = carry.checked_handover(declaration.decode(source), @day)
   } catch _ {}
 }
 
 // Returns where the previous day now ends, if this day was carried over, and neither starts there
 // nor has accepted that.
-pub fn App.unaccepted_start(self) -> Start? {
-  (accepted, end) = (try @form.carried_from, try @previous_end)
+pub fn App.unaccepted_start(self) -> Handover? {
+  (accepted, end) = (try @form.accepted_handover, try @previous_end)
   if end == accepted or end == @form.plan.start() { none } else { end }
 }
 
@@ -403,7 +410,7 @@ fn App.follow_station(edit self) {
   claim if fails { @form.plan == old @form.plan }
   claim @form.plan == old @form.plan or has_same_entries(@form.plan, old @form.plan)
   claim @form == old @form or form.keeps_place(@form, old @form)
-  claim @form.carried_from == old @form.carried_from
+  claim @form.accepted_handover == old @form.accepted_handover
 
   station = @folder.read_station()
   if station == @form.plan.station { return }

@@ -3,8 +3,8 @@ import time
 import ./balance
 import ./day { Day }
 import ./declaration { Declaration, DeclaredHour }
-import ./plan { Duty, Plan, Reading, Start }
-import ./station { Lake, PerLake, Station, Volume }
+import ./plan { Duty, Plan, Reading, Handover }
+import ./station { Lake, PerLake, Station }
 
 part carry_proof
 
@@ -44,7 +44,7 @@ pub fn carry_over(previous: Declaration, station: Station, day: Day) -> Carried 
     }
   }
 
-  Start { levels, open_standby } = start_after(previous, day)
+  Handover { levels, open_standby } = checked_handover(previous, day)
   readings = PerLake {
     upper: Reading { level: levels.upper, inflow: previous.lakes.upper.inflow_m3_per_hour },
     lower: Reading { level: levels.lower, inflow: previous.lakes.lower.inflow_m3_per_hour },
@@ -56,23 +56,13 @@ pub fn carry_over(previous: Declaration, station: Station, day: Day) -> Carried 
   Carried { plan, gaps }
 }
 
-// Returns where the declaration leaves this day to start, or fails if it's damaged.
-pub fn start_after(previous: Declaration, day: Day) -> Start {
+// Returns what the declaration hands over to this day, or fails if any part of it is damaged.
+pub fn checked_handover(previous: Declaration, day: Day) -> Handover {
   claim if succeeds { is_end_of(result, previous) }
 
   check_times(previous, day)
   for hour in previous.hours { check_duties(hour) }
-
-  end = previous.hours.last() else fail Damage.wrong_hours
-  PerLake { upper, lower } = end.lakes_at_end
-  volumes = [upper.lowest_m3, upper.highest_m3, lower.lowest_m3, lower.highest_m3]
-  if volumes.any(m3 => Volume.of(m3) is none) { fail Damage.impossible_volumes }
-
-  // Standby only moves water down, so it opens the same gap in both lakes.
-  gap = upper.highest_m3 - upper.lowest_m3
-  if gap < 0 or gap != lower.highest_m3 - lower.lowest_m3 { fail Damage.impossible_volumes }
-
-  Start { levels: PerLake { upper: upper.highest_m3, lower: lower.lowest_m3 }, open_standby: gap }
+  previous.handover() else fail Damage.impossible_volumes
 }
 
 // The "17" of 2027-01-09T17:00:00+01:00.

@@ -29,9 +29,9 @@ spec fn starts_where_it_ends(plan: Plan, previous: Declaration) -> Bool {
 }
 
 // These are the volumes of just those plans that start where the declaration ends.
-pub spec fn is_end_of(start: Start, previous: Declaration) -> Bool {
+pub spec fn is_end_of(handover: Handover, previous: Declaration) -> Bool {
   every plan: Plan {
-    (plan.start() == start) == starts_where_it_ends(plan, previous)
+    (plan.start() == handover) == starts_where_it_ends(plan, previous)
   }
 }
 

@@ -4,7 +4,7 @@ import time { Date }
 import ./balance
 import ./day { Day }
 import ./forecast { Outlook }
-import ./plan { Inflow, Plan }
+import ./plan { Handover, Inflow, Plan }
 import ./station { Lake, PerLake, Power, Volume }
 
 pub data Declaration {
@@ -40,10 +40,19 @@ pub fn encode(plan: Plan, day: Day) -> Text {
 
 pub fn decode(source: [u8]) -> Declaration { json.decode_saved<Declaration>(source) }
 
-// Returns none if the text doesn't read as a declaration that has hours.
-pub fn final_volumes(source: [u8]) -> PerLake<Spread>? {
-  declared = decode(source) catch _ { return none }
-  declared.hours.last()?.lakes_at_end
+// Returns the water that the day ends with, or none if no day could start from that. It looks only
+// at the last hour, so before you plan a day from it, use `carry.checked_handover`.
+pub fn Declaration.handover(self) -> Handover? {
+  PerLake { upper, lower } = try @hours.last()?.lakes_at_end
+  volumes = [upper.lowest_m3, upper.highest_m3, lower.lowest_m3, lower.highest_m3]
+  if volumes.any(m3 => Volume.of(m3) is none) { return none }
+
+  // Standby only moves water down, so it opens the same gap in both lakes.
+  gap = upper.highest_m3 - upper.lowest_m3
+  if gap < 0 or gap != lower.highest_m3 - lower.lowest_m3 { return none }
+
+  levels: PerLake<Volume> = PerLake { upper: upper.highest_m3, lower: lower.lowest_m3 }
+  Handover { levels, open_standby: gap }
 }
 
 fn declare(plan: Plan, day: Day) -> Declaration {

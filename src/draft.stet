@@ -1,7 +1,7 @@
 // The saved form of a plan that's still being worked on. Its machines go by name, so that entries
 // stay with their machine when the station file changes.
 import json { Json }
-import ./plan { Duty, Plan, Reading, Service, Slot, Start }
+import ./plan { Duty, Plan, Reading, Service, Slot, Handover }
 import ./station { Lake, PerLake, Station, Volume }
 
 data Draft {
@@ -9,16 +9,19 @@ data Draft {
   open_standby: Volume = 0,
   reserve: Volume = 0,
   machines: Map<Text, List<Duty>>,
-  carried_from: Start? = none,
+  accepted_handover: Handover? = none,
 }
 
-Draft is Json { is_saved = true }
+Draft is Json {
+  is_saved = true
+  accepted_handover as "carried_from"
+}
 
 // The part of a form that's drafted.
-pub data Contents { plan: Plan, carried_from: Start? = none }
+pub data Contents { plan: Plan, accepted_handover: Handover? = none }
 
 pub fn encode(contents: Contents) -> Text {
-  Contents { plan, carried_from } = contents
+  Contents { plan, accepted_handover } = contents
   var machines = Map<Text, List<Duty>>()
   for index, machine in plan.station.machines {
     machines[machine.name] = plan.hours.map(duties => duties[index])
@@ -29,7 +32,7 @@ pub fn encode(contents: Contents) -> Text {
     open_standby: plan.open_standby,
     reserve: plan.reserve,
     machines,
-    carried_from,
+    accepted_handover,
   }
 
   json.encode(saved) + "\n"
@@ -56,7 +59,7 @@ pub fn decode(source: [u8], station: Station, hour_count: Size) -> Contents {
     if duties.any(duty => duty != Duty {}) { restore_machine(edit plan, name, duties) }
   }
 
-  Contents { plan, carried_from: saved.carried_from }
+  Contents { plan, accepted_handover: saved.accepted_handover }
 }
 
 fn restore_water(edit plan: Plan, saved: Draft) {

@@ -7,7 +7,7 @@ test "a draft reads back as it was" (
   lower: Reading,
   open_standby: Volume,
   reserve: Volume,
-  carried_from: Start?,
+  accepted_handover: Handover?,
   entries: List<(Hour, Bool, Service, station.Power)>,
 ) {
   var plan = Plan.blank(small_station(), 3)
@@ -23,7 +23,7 @@ test "a draft reads back as it was" (
     plan.set(field, mw) catch :both_directions {}
   }
 
-  contents = Contents { plan, carried_from }
+  contents = Contents { plan, accepted_handover }
   expect decode(encode(contents), small_station(), 3) == contents
 }
 
@@ -31,6 +31,12 @@ test "an old draft has no open standby and no reserve, and wasn't carried over" 
   lake = `{"level":500,"inflow":0}`
   saved = `{"lakes":{"upper":LAKE,"lower":LAKE},"machines":{}}`.replace("LAKE", lake)
   expect decode(saved, small_station(), 24) == Contents { plan: plan_with([]) }
+}
+
+test "the accepted handover is saved as carried_from" {
+  handover = Handover { levels: PerLake { upper: 1, lower: 2 }, open_standby: 3 }
+  expect encode(Contents { plan: plan_with([]), accepted_handover: handover })
+    .contains(`"carried_from":{"levels":{"upper":1,"lower":2},"open_standby":3}`)
 }
 
 test "entries stay with their machine when the station's list changes" {

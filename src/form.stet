@@ -5,7 +5,7 @@ import ./breach
 import ./cursor { Cursor, Move }
 import ./draft { Contents }
 import ./plan {
-  Field, Filling, MachineGone, Plan, Refusal, Slot, Start, differ_only_at, differ_only_below,
+  Field, Filling, MachineGone, Plan, Refusal, Slot, Handover, differ_only_at, differ_only_below,
   is_filling,
 }
 import ./room
@@ -28,12 +28,13 @@ pub type Action =
 type Change { before: Frozen<Plan>, field: Field, kind: ChangeKind = :entry }
 
 // Undoing an entry mustn't take back what a declaration has accepted since.
-type ChangeKind = entry | carry(was_carried_from: Start?)
+type ChangeKind = entry | carry(accepted_before: Handover?)
 
 pub type Form {
   pub readonly plan: Plan,
-  // The previous day's final volumes, as they were last carried over or accepted.
-  pub readonly carried_from: Start?,
+  // The previous day's handover, as it was last accepted by carrying it over or by declaring. It's
+  // none if the day wasn't carried over.
+  pub readonly accepted_handover: Handover?,
   pub readonly cursor: Cursor = Cursor {},
   // What has been typed in the selected field, and isn't yet part of the plan.
   pub readonly typed: Text = "",
@@ -45,11 +46,13 @@ pub type Form {
 type Complaint { text: Text }
 
 pub fn Form.new(take contents: Contents) -> Form {
-  Contents { plan, carried_from } = take contents
-  Form { plan, carried_from }
+  Contents { plan, accepted_handover } = take contents
+  Form { plan, accepted_handover }
 }
 
-pub fn Form.contents(self) -> Contents { Contents { plan: @plan, carried_from: @carried_from } }
+pub fn Form.contents(self) -> Contents {
+  Contents { plan: @plan, accepted_handover: @accepted_handover }
+}
 
 pub fn Form.is_typing(self) -> Bool { not @typed.is_empty() }
 
@@ -63,7 +66,7 @@ pub fn Form.apply(edit self, action: Action) {
   // No action but undo changes any field other than the selected one.
   claim action is :undo or differ_only_at(old @plan, @plan, old @cursor.field)
   claim if action is :use_all_room { balance.is_no_worse(@plan, old @plan) }
-  claim action is :undo or @carried_from == old @carried_from
+  claim action is :undo or @accepted_handover == old @accepted_handover
 
   @complaint = none
   @perform(action) catch refused { @complaint = refused.text }
@@ -73,7 +76,7 @@ pub fn Form.apply(edit self, action: Action) {
 pub fn Form.finish_typing(edit self) -> Bool {
   claim differ_only_at(old @plan, @plan, old @cursor.field)
   claim if old @typed == "" { result and @plan == old @plan }
-  claim @carried_from == old @carried_from
+  claim @accepted_handover == old @accepted_handover
 
   @complaint = none
   @enter_typed() catch refused { @complaint = refused.text }
@@ -142,17 +145,17 @@ pub fn Form.fill(edit self, take plan: Plan) {
   @history.push(Change {
     before: Frozen.of(@plan),
     field: @cursor.field,
-    kind: :carry(@carried_from),
+    kind: :carry(@accepted_handover),
   })
 
-  @carried_from = plan.start()
+  @accepted_handover = plan.start()
   @switch_to(plan)
   @complaint = none
 }
 
-// Has a day that was carried over count as carried from these volumes.
-pub fn Form.accept(edit self, previous_end: Start) {
-  if @carried_from is not none { @carried_from = previous_end }
+// Does nothing unless the day was carried over.
+pub fn Form.accept(edit self, handover: Handover) {
+  if @accepted_handover is not none { @accepted_handover = handover }
 }
 
 // The selection stays with its machine's name, or else goes to the first.
@@ -281,7 +284,7 @@ fn Form.use_all_room(edit self) {
 fn Form.undo(edit self) {
   change = @history.pop() else fail Complaint { text: "There's nothing to undo." }
   @typed.clear()
-  if change.kind is :carry(earlier) { @carried_from = earlier }
+  if change.kind is :carry(earlier) { @accepted_handover = earlier }
   @switch_to(change.before)
   @cursor.select(change.field)
 }

@@ -11,8 +11,9 @@ pub type Inflow = Int where -max_inflow <= it <= max_inflow
 // safe default for it.
 pub data Reading { level: Volume? = none, inflow: Inflow = 0 }
 
-// The water that a day starts from, which is also a way to give what the day before ends with.
-pub data Start { levels: PerLake<Volume>, open_standby: Volume }
+// The water that one day ends with and the next starts from. The levels are those if no standby is
+// called, and the open standby is all that may be.
+pub data Handover { levels: PerLake<Volume>, open_standby: Volume }
 
 pub type Service = pump | generate | standby
 
@@ -99,9 +100,9 @@ pub fn Plan.has_levels(self) -> Bool {
   @readings.upper.level is not none and @readings.lower.level is not none
 }
 
-pub fn Plan.start(self) -> Start? {
+pub fn Plan.start(self) -> Handover? {
   levels = PerLake { upper: try @readings.upper.level, lower: try @readings.lower.level }
-  Start { levels, open_standby: @open_standby }
+  Handover { levels, open_standby: @open_standby }
 }
 
 pub fn Plan.is_blank(self) -> Bool { self == Plan.blank(@station, @hours.size) }

@@ -7,7 +7,7 @@ import ./breach { Breach }
 import ./carry { Gaps }
 import ./day { Day, date_title }
 import ./form { Action }
-import ./plan { Filling, Start }
+import ./plan { Filling, Handover }
 import ./sheet { Line }
 import ./wording
 
@@ -115,7 +115,7 @@ fn show_verdict(app: App, found: Breach?) {
   ui.text(verdict.reason)
 }
 
-fn show_new_start(start: Start, day: Day) {
+fn show_new_start(start: Handover, day: Day) {
   previous = day.date.plus_days(-1) else panic("that day has a declaration")
   levels = "{start.levels.upper.with_commas()} and {start.levels.lower.with_commas()}"
   ui.text("{date_title(previous)} has changed since it was carried over.", style: caution)
