@@ -13,7 +13,7 @@ import ./draft { Contents }
 import ./folder { Folder, OtherDraft }
 import ./form { Action, Form }
 import ./plan { Filling, Plan, Handover, has_same_entries }
-import ./station { Station }
+import ./station_watch
 
 // How the saved declaration compares with what's on the form.
 pub table Standing | title: Str {
@@ -352,18 +352,12 @@ fn App.read_previous_day(self) -> (Date, Carried) {
   source = @folder.read_declaration(date)
     else fail error.other("there's no declaration for {system.unquoted_line(day.date_title(date))}")
 
-  carried = carry.carry_over(declaration.decode(source), @present_station(), @day) catch e {
+  station = station_watch.station_to_carry_into(@folder, @form.plan.station)
+  carried = carry.carry_over(declaration.decode(source), station, @day) catch e {
     fail error.other("declarations/{date}.json is damaged: {e}")
   }
 
   (date, carried)
-}
-
-// The form stays at an old station while it has entries for a machine that has gone, but carrying
-// over replaces those. If the file is of no use, the form is already warning of that.
-fn App.present_station(self) -> Station {
-  station = @folder.read_station() catch _ { return @form.plan.station }
-  if station.time_zone == @form.plan.station.time_zone { station } else { @form.plan.station }
 }
 
 // Reads the declarations and the station again, since others may change them at any time.
@@ -412,16 +406,9 @@ fn App.follow_station(edit self) {
   claim @form == old @form or form.keeps_place(@form, old @form)
   claim @form.accepted_handover == old @form.accepted_handover
 
-  station = @folder.read_station()
-  if station == @form.plan.station { return }
-  if station.time_zone != @form.plan.station.time_zone {
-    fail error.other("station.json has another time zone now, so open the form again")
-  }
-
+  moved = station_watch.follow(@folder, @form) else return
   was_drafted = @drafted == @form.contents()
-  @form = @form.moved_to(station) catch gone {
-    fail error.other("there are entries for {gone.name}, which has gone from station.json")
-  }
+  @form = moved
 
   // The draft's entries go by name too, so it still holds them.
   if was_drafted { @drafted = @form.contents() }
