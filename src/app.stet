@@ -1,18 +1,18 @@
 // One day's form, together with what the station's folder holds for that day.
 import error
 import json
-import system
 import time { Date }
 import tzdata
 import ./balance
 import ./breach
-import ./carry { Carried, Gaps }
+import ./carry { Gaps }
 import ./day { Day }
 import ./declaration
 import ./draft { Contents }
 import ./folder { Folder, OtherDraft }
 import ./form { Action, Form }
 import ./plan { Filling, Plan, Handover, has_same_entries }
+import ./previous_day { PreviousDay }
 import ./station_watch
 
 // How the saved declaration compares with what's on the form.
@@ -54,8 +54,7 @@ pub type App {
   pub readonly draft_failure: Text? = none,
   // The declaration's file, as it was last read or written.
   declared: List<u8>?,
-  // Where the previous day's declaration ended when it was last read, if it was sound.
-  previous_end: Handover? = none,
+  pub readonly previous_day: PreviousDay? = none,
   // After a save that failed, even a file that reads right may not survive a power cut.
   has_failed_to_declare: Bool = false,
   pub readonly notice: Notice? = none,
@@ -216,7 +215,7 @@ pub fn App.declare(edit self, agreed: Concerns = Concerns {}) {
 
   // Only a save accepts the previous day's volumes, and only those that the form already knew of.
   claim @form.accepted_handover == old @form.accepted_handover
-    or (@notice is some(:saved(_)) and @form.accepted_handover == old @previous_end)
+    or (@notice is some(:saved(_)) and @form.accepted_handover == old @previous_day?.handover)
 
   // Declaring never adjusts an entry to make the day fit.
   claim if old @form.typed == "" {
@@ -243,7 +242,6 @@ pub fn App.declare(edit self, agreed: Concerns = Concerns {}) {
   }
 
   now = Clock.now()
-  known_end = @previous_end
   @dismiss()
   if not @finish_typing() { return }
 
@@ -280,12 +278,15 @@ pub fn App.declare(edit self, agreed: Concerns = Concerns {}) {
   @notice = :saved(@day_to_check(saved))
   @declared = saved
   @has_failed_to_declare = false
+  @accept_handover()
+}
 
-  // The planner has had no warning of volumes that were first read at this key press.
-  if known_end is some(end) and end == @previous_end {
-    @form.accept(end)
-    @save_draft()
-  }
+// Declaring a day accepts the previous day's handover, once the planner could be warned of it.
+fn App.accept_handover(edit self) {
+  previous = @previous_day else return
+  if previous.is_new { return }
+  @form.accept(previous.handover)
+  @save_draft()
 }
 
 // Returns the next day, if it may have been planned from volumes that this declaration replaces.
@@ -331,7 +332,7 @@ pub fn App.carry_over(edit self, may_replace: Bool = false) {
 
   @dismiss()
   @refresh()
-  (from, carried) = @read_previous_day() catch e {
+  (from, carried) = previous_day.carry_over(@folder, @day, @form.plan.station) catch e {
     @notice = :carry_failed("{e}")
     return
   }
@@ -342,22 +343,9 @@ pub fn App.carry_over(edit self, may_replace: Bool = false) {
   }
 
   @form.fill(carried.plan)
-  @previous_end = @form.accepted_handover
+  @previous_day = @form.accepted_handover.map(handover => PreviousDay { date: from, handover })
   @save_draft()
   @notice = :carried(from, carried.gaps)
-}
-
-fn App.read_previous_day(self) -> (Date, Carried) {
-  date = @day.date.plus_days(-1) else fail error.other("the calendar has no earlier day")
-  source = @folder.read_declaration(date)
-    else fail error.other("there's no declaration for {system.unquoted_line(day.date_title(date))}")
-
-  station = station_watch.station_to_carry_into(@folder, @form.plan.station)
-  carried = carry.carry_over(declaration.decode(source), station, @day) catch e {
-    fail error.other("declarations/{date}.json is damaged: {e}")
-  }
-
-  (date, carried)
 }
 
 // Reads the declarations and the station again, since others may change them at any time.
@@ -372,32 +360,13 @@ pub fn App.refresh(edit self) {
   }
 }
 
+// Only a day that was carried over depends on the one before.
 fn App.follow_previous_day(edit self) {
-  claim if @previous_end is some(end) {
-    last Folder.read_declaration(_, date) returned found
-      and date == @day.date.plus_days(-1)
-      and found is some(text)
-      and any previous: declaration.Declaration {
-        json.means_as_saved(json.unmarked(text), previous) and carry.is_end_of(end, previous)
-      }
+  @previous_day = if @form.accepted_handover is none {
+    none
+  } else {
+    previous_day.read_again(@folder, @day, @previous_day)
   }
-
-  @previous_end = none
-  if @form.accepted_handover is none { return }
-  date = @day.date.plus_days(-1) else return
-
-  // One that's missing, unreadable or damaged has no volumes to warn of.
-  {
-    source = @folder.read_declaration(date) else return
-    @previous_end = carry.checked_handover(declaration.decode(source), @day)
-  } catch _ {}
-}
-
-// Returns where the previous day now ends, if this day was carried over, and neither starts there
-// nor has accepted that.
-pub fn App.unaccepted_start(self) -> Handover? {
-  (accepted, end) = (try @form.accepted_handover, try @previous_end)
-  if end == accepted or end == @form.plan.start() { none } else { end }
 }
 
 fn App.follow_station(edit self) {

@@ -8,6 +8,7 @@ import ./carry { Gaps }
 import ./day { Day, date_title }
 import ./form { Action }
 import ./plan { Filling, Handover }
+import ./previous_day { PreviousDay }
 import ./sheet { Line }
 import ./wording
 
@@ -33,7 +34,10 @@ pub fn show(edit app: App) {
   ui.separator()
   ui.column(padding: (1, 0), () => {
     show_verdict(app, found)
-    if app.unaccepted_start() is some(start) { show_new_start(start, app.day) }
+    if app.previous_day is some(previous) and previous.needs_warning(app.form) {
+      show_changed_handover(previous)
+    }
+
     if app.has_new_station {
       ui.text("station.json has changed, so the day was checked again.", style: caution)
     }
@@ -115,12 +119,12 @@ fn show_verdict(app: App, found: Breach?) {
   ui.text(verdict.reason)
 }
 
-fn show_new_start(start: Handover, day: Day) {
-  previous = day.date.plus_days(-1) else panic("that day has a declaration")
-  levels = "{start.levels.upper.with_commas()} and {start.levels.lower.with_commas()}"
-  ui.text("{date_title(previous)} has changed since it was carried over.", style: caution)
+fn show_changed_handover(previous: PreviousDay) {
+  Handover { levels, open_standby } = previous.handover
+  volumes = "{levels.upper.with_commas()} and {levels.lower.with_commas()}"
+  ui.text("{date_title(previous.date)} has changed since it was carried over.", style: caution)
   ui.text(
-    "c would give levels {levels}, open standby {start.open_standby.with_commas()} m³.",
+    "c would give levels {volumes}, open standby {open_standby.with_commas()} m³.",
     style: caution,
   )
 }
