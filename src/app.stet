@@ -9,7 +9,8 @@ import ./carry { Gaps }
 import ./day { Day }
 import ./declaration
 import ./draft { Contents }
-import ./folder { Folder, OtherDraft }
+import ./drafting { Drafter }
+import ./folder { Folder }
 import ./form { Action, Form }
 import ./plan { Filling, Plan, Handover, has_same_entries }
 import ./previous_day { PreviousDay }
@@ -45,13 +46,7 @@ pub type App {
   folder: Folder,
   pub readonly day: Day,
   pub readonly form: Form,
-  // What the draft held when it was last read or written, or none if there never was one.
-  drafted: Contents?,
-  // The draft's file at that time.
-  draft_source: List<u8>?,
-  // The files in drafts/ where this form has kept the drafts that someone else wrote.
-  pub readonly kept_drafts: List<Text> = [],
-  pub readonly draft_failure: Text? = none,
+  pub readonly drafter: Drafter,
   // The declaration's file, as it was last read or written.
   declared: List<u8>?,
   pub readonly previous_day: PreviousDay? = none,
@@ -73,15 +68,13 @@ pub fn App.open(folder: Folder, requested: Date?, now: Moment) -> App {
   date = requested else day.tomorrow(now, time_zone)
   planned = Day.of(date, time_zone) else fail error.other("{date} can't be divided into hours")
   file = folder.read_draft(station, planned)
-  drafted = file?.contents
-  contents = drafted else Contents { plan: Plan.blank(station, planned.hours.size) }
+  contents = file?.contents else Contents { plan: Plan.blank(station, planned.hours.size) }
   declared = folder.read_declaration(date)
   var app = App {
     folder,
     day: planned,
     form: Form.new(contents),
-    drafted,
-    draft_source: file?.source,
+    drafter: Drafter.new(file),
     declared,
   }
 
@@ -94,7 +87,7 @@ pub fn App.apply(edit self, action: Action) {
 
   @dismiss()
   @form.apply(action)
-  @save_draft()
+  @draft_edits()
 }
 
 // Returns false if what has been typed is refused.
@@ -102,7 +95,7 @@ pub fn App.finish_typing(edit self) -> Bool {
   claim @is_drafted_or_flagged()
 
   is_entered = @form.finish_typing()
-  @save_draft()
+  @draft_edits()
   is_entered
 }
 
@@ -111,94 +104,36 @@ pub fn App.fill_down(edit self) {
 
   @dismiss()
   if @form.fill_down() is some(filling) { @notice = :filling(filling) }
-  @save_draft()
+  @draft_edits()
 }
 
 spec fn App.is_drafted_or_flagged(self) -> Bool {
-  @drafted == @form.contents() or @draft_failure is not none or @is_untouched()
+  @drafter.failure is not none or @is_drafted_or_untouched()
 }
 
-// A day gets no draft until something is entered in it.
-fn App.is_untouched(self) -> Bool { @drafted is none and @form.plan.is_blank() }
+spec fn App.is_drafted_or_untouched(self) -> Bool {
+  @drafter.holds(@form.contents()) or @drafter.is_untouched(@form.contents())
+}
 
-// After a failure the planner can go on working, and each edit or move tries the save again.
-fn App.save_draft(edit self) {
+fn App.draft_edits(edit self) {
   // It only counts as drafted once it has been saved, and a failure is only cleared by a save.
-  claim if @draft_failure is none
-      and (old @draft_failure is not none
-        or (old @drafted != @form.contents() and not (old self).is_untouched())) {
-    last Folder.save_draft(_, saved, date) returned _
-      and saved == @form.contents()
-      and date == @day.date
+  claim if @drafter.failure is none
+      and (old @drafter.failure is not none or not (old self).is_drafted_or_untouched()) {
+    drafting.was_saved(@form.contents(), @day)
   }
 
-  // A save that failed may still have replaced the file.
-  if @draft_failure is none and (@drafted == @form.contents() or @is_untouched()) { return }
-  @write_draft()
+  @drafter.save_if_edited(@folder, @day, @form.contents())
 }
 
-// For when the form ends. This goes by the file, since others may have removed or changed it.
-pub fn App.secure_draft(edit self) {
-  // Unless a failure is recorded, any entries were just read back from the draft, or saved to it.
-  claim if @draft_failure is none and not (old self).is_untouched() {
-    (last Folder.read_draft(_, _, read_day) returned found
-        and read_day == @day
-        and found?.contents == @form.contents())
-      or (last Folder.save_draft(_, saved, date) returned _
-        and saved == @form.contents()
-        and date == @day.date)
+// Makes sure that the draft's file has the entries, as the form ends.
+pub fn App.close(edit self) {
+  claim if @drafter.failure is none and not (old self).drafter.is_untouched(@form.contents()) {
+    drafting.was_read_back(@form.contents(), @day) or drafting.was_saved(@form.contents(), @day)
   }
 
   claim @form.plan == old @form.plan
 
-  if @draft_failure is none and (@is_untouched() or @is_in_draft()) { return }
-  @write_draft()
-}
-
-// A draft that can't be read is no more use than one that has gone.
-fn App.is_in_draft(self) -> Bool {
-  found = @folder.read_draft(@form.plan.station, @day) catch _ { return false }
-  found?.contents == @form.contents()
-}
-
-fn App.write_draft(edit self) {
-  @replace_draft() catch e {
-    @draft_failure = "{e}"
-    return
-  }
-
-  @drafted = @form.contents()
-  @draft_source = draft.encode(@form.contents()).into_bytes()
-  @draft_failure = none
-}
-
-fn App.replace_draft(edit self) {
-  // It only replaces what this form last loaded or saved, or what it has kept.
-  claim before Folder.save_draft(_, _, _, replaceable) {
-    replaceable == old @draft_source
-      or (last App.keep_draft(_, kept) returned _ and replaceable == kept)
-  }
-
-  @folder.save_draft(@form.contents(), @day.date, @draft_source) catch OtherDraft(other) {
-    @keep_draft(other.source)
-    @folder.save_draft(@form.contents(), @day.date, other.source)
-  }
-}
-
-fn App.keep_draft(edit self, source: [u8]) {
-  claim if succeeds {
-    (last Folder.keep_draft(_, kept, _) returned name
-        and kept == source
-        and @kept_drafts == old @kept_drafts + [name])
-      or (last Folder.has_kept(_, kept, name) returned true
-        and kept == source
-        and @kept_drafts.has(name))
-  }
-
-  // A save that's being tried again may have got this far already.
-  is_retry = @draft_failure is not none
-  if is_retry and @kept_drafts.last() is some(name) and @folder.has_kept(source, name) { return }
-  @kept_drafts.push(@folder.keep_draft(source, @day.date))
+  @drafter.save_unless_in_file(@folder, @day, @form.contents())
 }
 
 // Saves the declaration, or else selects the first promise that can't be kept. If the day has
@@ -286,7 +221,7 @@ fn App.accept_handover(edit self) {
   previous = @previous_day else return
   if previous.is_new { return }
   @form.accept(previous.handover)
-  @save_draft()
+  @draft_edits()
 }
 
 // Returns the next day, if it may have been planned from volumes that this declaration replaces.
@@ -344,7 +279,7 @@ pub fn App.carry_over(edit self, may_replace: Bool = false) {
 
   @form.fill(carried.plan)
   @previous_day = @form.accepted_handover.map(handover => PreviousDay { date: from, handover })
-  @save_draft()
+  @draft_edits()
   @notice = :carried(from, carried.gaps)
 }
 
@@ -376,11 +311,8 @@ fn App.follow_station(edit self) {
   claim @form.accepted_handover == old @form.accepted_handover
 
   moved = station_watch.follow(@folder, @form) else return
-  was_drafted = @drafted == @form.contents()
+  @drafter.follow_move(@form.contents(), moved.contents())
   @form = moved
-
-  // The draft's entries go by name too, so it still holds them.
-  if was_drafted { @drafted = @form.contents() }
   @has_new_station = true
 }
 

@@ -139,7 +139,7 @@ test "a power cut leaves the old or the new files, and the new if they were repo
   Disk.restart(each(0..4))
 
   drafted = open_app().form.plan.get(anna(0, :pump))
-  expect drafted == 13 or (drafted == 12 and desk.app.draft_failure is not none)
+  expect drafted == 13 or (drafted == 12 and desk.app.drafter.failure is not none)
 
   // If the disk had already stopped when the folder was read, no save was tried.
   unsaved: Standing = if desk.app.refresh_failure is none { :failed } else { :outdated }

@@ -48,8 +48,9 @@ OtherDraft is Shown {
   fn text(self) -> LogLine { "someone else is changing it" }
 }
 
-// Fails with OtherDraft if the file holds anything but this draft, or what's `replaceable`.
-pub fn Folder.save_draft(self, contents: Contents, date: Date, replaceable: [u8]?) {
+// Returns the bytes that it saved. Fails with OtherDraft if the file holds anything but those, or
+// what's `replaceable`.
+pub fn Folder.save_draft(self, contents: Contents, date: Date, replaceable: [u8]?) -> List<u8> {
   text = draft.encode(contents).into_bytes()
   io.make_folders("{@path}/drafts")
   io.update(@draft_path(date), wait: time_for_other_form, found => {
@@ -61,6 +62,8 @@ pub fn Folder.save_draft(self, contents: Contents, date: Date, replaceable: [u8]
 
     text
   })
+
+  text
 }
 
 // Saves this beside the day's draft, and returns the unused name that it was given.

@@ -10,6 +10,7 @@ import unix
 import extra/term_ui as ui
 import ./app { App }
 import ./draft
+import ./drafting { Drafter }
 import ./event_loop
 import ./folder { Folder }
 import ./wording
@@ -31,8 +32,8 @@ claim never uses files except [
   Folder.save_declaration,
 ]
 
-// Likewise, the rule on `replace_draft` covers every draft that's replaced.
-claim never uses Folder.save_draft except [App.replace_draft]
+// Likewise, the rule on `save_keeping_other` covers every draft that's replaced.
+claim never uses Folder.save_draft except [Drafter.save_keeping_other]
 
 // A declaration goes by the station as its file is when the planner asks, and not an earlier one.
 claim before Folder.save_declaration(folder, plan, _) inside App.declare {
@@ -49,14 +50,14 @@ fn run_on_screen(edit app: App) -> (ui.Ending, unix.SignalKind?) {
     ending = event_loop.run(edit app, screen)
 
     // Signals are still caught here, so one that comes now leaves time for the save.
-    as_cleanup(() => app.secure_draft())
+    as_cleanup(() => app.close())
     ending
   })
 }
 
 // Any that the screen has named are included, since it may only have shown for an instant.
 fn name_kept_drafts(app: App) {
-  for name in app.kept_drafts { Console.print(wording.kept_draft(name)) }
+  for name in app.drafter.kept { Console.print(wording.kept_draft(name)) }
 }
 
 fn main() -> u8 {
@@ -73,7 +74,7 @@ fn main() -> u8 {
   }
 
   name_kept_drafts(app)
-  if app.draft_failure is some(why) {
+  if app.drafter.failure is some(why) {
     Console.print(draft.encode(app.form.contents()))
     return io.report(
       1,

@@ -47,8 +47,8 @@ pub fn show(edit app: App) {
     }
 
     show_status(app)
-    if app.kept_drafts.last() is some(name) { ui.text(wording.kept_draft(name), style: caution) }
-    if app.draft_failure is some(why) {
+    if app.drafter.kept.last() is some(name) { ui.text(wording.kept_draft(name), style: caution) }
+    if app.drafter.failure is some(why) {
       ui.text("The draft isn't saved: {why}", style: sheet.alarm)
     }
 
