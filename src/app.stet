@@ -4,54 +4,28 @@ import json
 import time { Date }
 import tzdata
 import ./balance
-import ./breach
-import ./carry { Gaps }
+import ./carry
 import ./day { Day }
 import ./declaration
+import ./declaring { Concerns, Declarer, Declaring, Standing }
 import ./draft { Contents }
 import ./drafting { Drafter }
 import ./folder { Folder }
 import ./form { Action, Form }
-import ./plan { Filling, Plan, Handover, has_same_entries }
-import ./previous_day { PreviousDay }
+import ./plan { Filling, Plan, has_same_entries }
+import ./previous_day { Carrying, PreviousDay }
 import ./station_watch
 
-// How the saved declaration compares with what's on the form.
-pub table Standing | title: Str {
-  undeclared       | "Not declared"
-  declared         | "Declared"
-  outdated         | "Declaration is out of date"
-  failed           | "Saving the declaration failed"
-}
-
-// The things about declaring that the planner has to agree to first.
-pub data Concerns { has_begun: Bool = false, would_replace: Bool = false }
-
-fn Concerns.are_within(self, agreed: Concerns) -> Bool {
-  (agreed.has_begun or not @has_begun) and (agreed.would_replace or not @would_replace)
-}
-
 // What came of asking to declare, carry a day over or fill down. It's shown until the next key.
-pub type Notice =
-  | saved(day_to_check: Date?)
-  | refused
-  | question(Concerns)
-  | failed(Text)
-  | carried(from: Date, gaps: Gaps)
-  | carry_question(from: Date)
-  | carry_failed(Text)
-  | filling(Filling)
+pub type Notice = declaring(Declaring) | carrying(Carrying) | filling(Filling)
 
 pub type App {
   folder: Folder,
   pub readonly day: Day,
   pub readonly form: Form,
   pub readonly drafter: Drafter,
-  // The declaration's file, as it was last read or written.
-  declared: List<u8>?,
+  declarer: Declarer,
   pub readonly previous_day: PreviousDay? = none,
-  // After a save that failed, even a file that reads right may not survive a power cut.
-  has_failed_to_declare: Bool = false,
   pub readonly notice: Notice? = none,
   // The station has changed since the last key. This is shown along with the notice.
   pub readonly has_new_station: Bool = false,
@@ -69,13 +43,12 @@ pub fn App.open(folder: Folder, requested: Date?, now: Moment) -> App {
   planned = Day.of(date, time_zone) else fail error.other("{date} can't be divided into hours")
   file = folder.read_draft(station, planned)
   contents = file?.contents else Contents { plan: Plan.blank(station, planned.hours.size) }
-  declared = folder.read_declaration(date)
   var app = App {
     folder,
     day: planned,
     form: Form.new(contents),
     drafter: Drafter.new(file),
-    declared,
+    declarer: Declarer.open(folder, planned),
   }
 
   app.follow_previous_day()
@@ -145,12 +118,13 @@ pub fn App.declare(edit self, agreed: Concerns = Concerns {}) {
     saved == @form.plan and saved_day == @day
   }
 
-  claim (@notice is some(:saved(_))) == (Folder.save_declaration returned _)
-  claim if @notice is some(:refused) { not balance.can_be_kept(@form.plan) }
+  claim (@notice is some(:declaring(:saved(_)))) == (Folder.save_declaration returned _)
+  claim if @notice is some(:declaring(:refused)) { not balance.can_be_kept(@form.plan) }
 
   // Only a save accepts the previous day's volumes, and only those that the form already knew of.
   claim @form.accepted_handover == old @form.accepted_handover
-    or (@notice is some(:saved(_)) and @form.accepted_handover == old @previous_day?.handover)
+    or (@notice is some(:declaring(:saved(_)))
+      and @form.accepted_handover == old @previous_day?.handover)
 
   // Declaring never adjusts an entry to make the day fit.
   claim if old @form.typed == "" {
@@ -171,7 +145,7 @@ pub fn App.declare(edit self, agreed: Concerns = Concerns {}) {
   }
 
   // It only asks about a day that can be kept, and says that it has begun exactly if it has.
-  claim if @notice is some(:question(asked)) {
+  claim if @notice is some(:declaring(:question(asked))) {
     balance.can_be_kept(@form.plan)
       and (last Clock.now returned time and asked.has_begun == (time >= @day.start))
   }
@@ -181,39 +155,14 @@ pub fn App.declare(edit self, agreed: Concerns = Concerns {}) {
   if not @finish_typing() { return }
 
   @refresh()
-  if @refresh_failure is some(why) {
-    @notice = :failed(why)
-    return
+  outcome: Declaring = match @refresh_failure {
+    some(why) => :failed(why)
+    none => @declarer.declare(@folder, @day, @form.plan, now, agreed)
   }
 
-  plan = @form.plan
-  if breach.first_breach(plan) is not none {
-    @form.apply(:go_to_breach)
-    @notice = :refused
-    return
-  }
-
-  concerns = Concerns {
-    has_begun: now >= @day.start,
-    would_replace: @declared is not none and not @is_declared(),
-  }
-
-  if not concerns.are_within(agreed) {
-    @notice = :question(concerns)
-    return
-  }
-
-  @folder.save_declaration(plan, @day) catch e {
-    @has_failed_to_declare = true
-    @notice = :failed("{e}")
-    return
-  }
-
-  saved = declaration.encode(plan, @day).into_bytes()
-  @notice = :saved(@day_to_check(saved))
-  @declared = saved
-  @has_failed_to_declare = false
-  @accept_handover()
+  if outcome is :refused { @form.apply(:go_to_breach) }
+  if outcome is :saved(_) { @accept_handover() }
+  @notice = :declaring(outcome)
 }
 
 // Declaring a day accepts the previous day's handover, once the planner could be warned of it.
@@ -224,28 +173,11 @@ fn App.accept_handover(edit self) {
   @draft_edits()
 }
 
-// Returns the next day, if it may have been planned from volumes that this declaration replaces.
-fn App.day_to_check(self, saved: [u8]) -> Date? {
-  if handover_in(try @declared) == handover_in(saved) { return none }
-  next = try @day.date.plus_days(1)
-
-  // If the folder can't say, it's safer to have the planner look.
-  may_be_planned = @folder.is_planned(next) catch _ { true }
-  if may_be_planned { next } else { none }
-}
-
-// Damage in other hours doesn't count here. The next day may have been carried over before it was
-// done, and needs no second look if the water that it started from stays the same.
-fn handover_in(source: [u8]) -> Handover? {
-  declared = declaration.decode(source) catch _ { return none }
-  declared.handover()
-}
-
 // Fills the form from the previous day's declaration. If that would replace entries, it asks first,
 // and takes a second call that `may_replace` them.
 pub fn App.carry_over(edit self, may_replace: Bool = false) {
   // A day that's reported as carried over follows the declaration that was read in this call.
-  claim if @notice is some(:carried(from, _)) {
+  claim if @notice is some(:carrying(:carried(from, _))) {
     last Folder.read_declaration(_, date) returned found
       and date == from
       and found is some(text)
@@ -255,12 +187,12 @@ pub fn App.carry_over(edit self, may_replace: Bool = false) {
       }
   }
 
-  claim if @notice is some(:carried(_, _)) {
+  claim if @notice is some(:carrying(:carried(_, _))) {
     @form.accepted_handover == @form.plan.start() and @is_drafted_or_flagged()
   }
 
   // Otherwise no entry changes, and without consent it only fills a form that's blank.
-  claim @notice is some(:carried(_, _))
+  claim @notice is some(:carrying(:carried(_, _)))
     or @form.plan == old @form.plan
     or has_same_entries(@form.plan, old @form.plan)
   claim before Form.fill(form, _) { may_replace or form.plan.is_blank() }
@@ -268,19 +200,19 @@ pub fn App.carry_over(edit self, may_replace: Bool = false) {
   @dismiss()
   @refresh()
   (from, carried) = previous_day.carry_over(@folder, @day, @form.plan.station) catch e {
-    @notice = :carry_failed("{e}")
+    @notice = :carrying(:failed("{e}"))
     return
   }
 
   if not may_replace and not @form.plan.is_blank() {
-    @notice = :carry_question(from)
+    @notice = :carrying(:question(from))
     return
   }
 
   @form.fill(carried.plan)
   @previous_day = @form.accepted_handover.map(handover => PreviousDay { date: from, handover })
   @draft_edits()
-  @notice = :carried(from, carried.gaps)
+  @notice = :carrying(:carried(from, carried.gaps))
 }
 
 // Reads the declarations and the station again, since others may change them at any time.
@@ -288,7 +220,7 @@ pub fn App.refresh(edit self) {
   @follow_previous_day()
   @refresh_failure = none
   {
-    @declared = @folder.read_declaration(@day.date)
+    @declarer.read_again(@folder, @day)
     @follow_station()
   } catch e {
     @refresh_failure = "{e}"
@@ -321,16 +253,6 @@ pub fn App.dismiss(edit self) {
   @has_new_station = false
 }
 
-// The limits are checked again, since a machine may have been derated after it was declared.
-fn App.is_declared(self) -> Bool {
-  @refresh_failure is none
-    and @declared is some(saved)
-    and breach.first_breach(@form.plan) is none
-    and saved == declaration.encode(@form.plan, @day).bytes
-}
-
 pub fn App.standing(self) -> Standing {
-  if @has_failed_to_declare { return :failed }
-  if @declared is none { return :undeclared }
-  if @is_declared() { :declared } else { :outdated }
+  @declarer.standing(@form.plan, @day, is_caught_up: @refresh_failure is none)
 }

@@ -1,7 +1,6 @@
 // Declaring a day with s, and the questions that come first.
 import json
 import random
-import ./app { Standing }
 import ./desk { Desk, declared_pumping, disk_with, open_app, stopped_clock, write_file }
 import ./keys { backspace, enter, escape, home, page_up, right, up, water }
 import ./model

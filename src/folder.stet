@@ -102,7 +102,8 @@ pub fn Folder.is_planned(self, date: Date) -> Bool {
   io.exists(@draft_path(date)) or io.exists(@declaration_path(date))
 }
 
-pub fn Folder.save_declaration(self, plan: Plan, day: Day) {
+// Returns the bytes that it saved.
+pub fn Folder.save_declaration(self, plan: Plan, day: Day) -> List<u8> {
   // Nothing is ever declared that the station can't deliver.
   proved require balance.can_be_kept(plan)
 
@@ -114,5 +115,7 @@ pub fn Folder.save_declaration(self, plan: Plan, day: Day) {
   claim never uses files except [io.make_folders, io.save]
 
   io.make_folders("{@path}/declarations")
-  io.save(@declaration_path(day.date), declaration.encode(plan, day))
+  text = declaration.encode(plan, day).into_bytes()
+  io.save(@declaration_path(day.date), text)
+  text
 }

@@ -3,7 +3,7 @@ import error
 import json
 import system
 import time { Date }
-import ./carry { Carried }
+import ./carry { Carried, Gaps }
 import ./day { Day, date_title }
 import ./declaration { Declaration }
 import ./folder { Folder }
@@ -43,6 +43,9 @@ pub fn PreviousDay.needs_warning(self, form: Form) -> Bool {
   accepted = form.accepted_handover else return false
   @handover != accepted and @handover != form.plan.start()
 }
+
+// What came of asking to carry the previous day over.
+pub type Carrying = carried(from: Date, gaps: Gaps) | question(from: Date) | failed(Text)
 
 // Returns the previous day's date, and the plan that its declaration makes for this day.
 pub fn carry_over(folder: Folder, day: Day, on_form: Station) -> (Date, Carried) {

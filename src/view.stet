@@ -2,10 +2,11 @@
 import time { Date }
 import extra/term_ui as ui
 import extra/tui { Style }
-import ./app { App, Concerns }
+import ./app { App }
 import ./breach { Breach }
 import ./carry { Gaps }
 import ./day { Day, date_title }
+import ./declaring { Concerns }
 import ./form { Action }
 import ./plan { Filling, Handover }
 import ./previous_day { PreviousDay }
@@ -42,7 +43,7 @@ pub fn show(edit app: App) {
       ui.text("station.json has changed, so the day was checked again.", style: caution)
     }
 
-    if app.refresh_failure is some(why) and app.notice != some(:failed(why)) {
+    if app.refresh_failure is some(why) and app.notice != some(:declaring(:failed(why))) {
       ui.text("This form may be out of date: {why}", style: sheet.alarm)
     }
 
@@ -56,8 +57,8 @@ pub fn show(edit app: App) {
   })
 
   handle_keys(edit app)
-  if app.notice is some(:question(concerns)) { confirm(edit app, concerns) }
-  if app.notice is some(:carry_question(from)) { confirm_carry(edit app, from) }
+  if app.notice is some(:declaring(:question(concerns))) { confirm_declaring(edit app, concerns) }
+  if app.notice is some(:carrying(:question(from))) { confirm_carrying(edit app, from) }
 }
 
 fn show_title(app: App) {
@@ -75,14 +76,14 @@ fn show_title(app: App) {
   })
 }
 
-fn confirm(edit app: App, concerns: Concerns) {
+fn confirm_declaring(edit app: App, concerns: Concerns) {
   (title, yes, no) = if concerns.would_replace {
     ("Replace the declaration?", "replace", "keep")
   } else {
     ("Declare the day anyway?", "declare", "cancel")
   }
 
-  ui.dialog("confirm", title, gap: 1, () => {
+  ui.dialog("declare", title, gap: 1, () => {
     if concerns.would_replace {
       ui.text("A different one is already saved for {app.day.title()}.")
     }
@@ -94,7 +95,7 @@ fn confirm(edit app: App, concerns: Concerns) {
   })
 }
 
-fn confirm_carry(edit app: App, from: Date) {
+fn confirm_carrying(edit app: App, from: Date) {
   ui.dialog("carry", "Replace the entries?", gap: 1, () => {
     ui.text("Carrying over {date_title(from)} replaces every entry on this form.")
     if ui.is_pressed(:char('y'), help: "replace") { app.carry_over(may_replace: true) }
@@ -130,14 +131,15 @@ fn show_changed_handover(previous: PreviousDay) {
 }
 
 fn show_status(app: App) {
-  match app.notice {
-    some(:saved(day_to_check)) => show_saved(app.day.date, day_to_check)
-    some(:refused) => ui.text("Nothing was declared. Mend this first.", style: sheet.alarm)
-    some(:failed(why)) => ui.text("Can't save the declaration: {why}", style: sheet.alarm)
-    some(:carried(from, gaps)) => show_carried(from, gaps)
-    some(:carry_failed(why)) => ui.text("Can't carry over: {why}", style: sheet.alarm)
-    some(:filling(filling)) => show_filling(filling, app.day)
-    some(:question(_) | :carry_question(_)) | none => show_selected_field(app)
+  notice = app.notice else return show_selected_field(app)
+  match notice {
+    :declaring(:saved(day_to_check)) => show_saved(app.day.date, day_to_check)
+    :declaring(:refused) => ui.text("Nothing was declared. Mend this first.", style: sheet.alarm)
+    :declaring(:failed(why)) => ui.text("Can't save the declaration: {why}", style: sheet.alarm)
+    :carrying(:carried(from, gaps)) => show_carried(from, gaps)
+    :carrying(:failed(why)) => ui.text("Can't carry over: {why}", style: sheet.alarm)
+    :declaring(:question(_)) | :carrying(:question(_)) => show_selected_field(app)
+    :filling(filling) => show_filling(filling, app.day)
   }
 }
 
