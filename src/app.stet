@@ -173,7 +173,7 @@ fn App.accept_handover(edit self) {
   @draft_edits()
 }
 
-// Fills the form from the previous day's declaration. If that would replace entries, it asks first,
+// Takes every entry from the previous day's declaration. If the form has entries, it asks first,
 // and takes a second call that `may_replace` them.
 pub fn App.carry_over(edit self, may_replace: Bool = false) {
   // A day that's reported as carried over follows the declaration that was read in this call.
@@ -191,11 +191,11 @@ pub fn App.carry_over(edit self, may_replace: Bool = false) {
     @form.accepted_handover == @form.plan.start() and @is_drafted_or_flagged()
   }
 
-  // Otherwise no entry changes, and without consent it only fills a form that's blank.
+  // Otherwise no entry changes, and without consent it only carries into a form that's blank.
   claim @notice is some(:carrying(:carried(_, _)))
     or @form.plan == old @form.plan
     or has_same_entries(@form.plan, old @form.plan)
-  claim before Form.fill(form, _) { may_replace or form.plan.is_blank() }
+  claim before Form.carry_over(form, _) { may_replace or form.plan.is_blank() }
 
   @dismiss()
   @refresh()
@@ -209,7 +209,7 @@ pub fn App.carry_over(edit self, may_replace: Bool = false) {
     return
   }
 
-  @form.fill(carried.plan)
+  @form.carry_over(carried.plan)
   @previous_day = @form.accepted_handover.map(handover => PreviousDay { date: from, handover })
   @draft_edits()
   @notice = :carrying(:carried(from, carried.gaps))

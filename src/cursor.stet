@@ -1,5 +1,6 @@
-// Which field is selected, and where each move leads. The lakes' readings, the open standby and the
-// reserve lie above a grid that has a row for each hour, and three columns for each machine.
+// Which field is selected, and where each move leads. The water fields, which are the levels, the
+// inflows, the open standby and the reserve, lie above a grid. That has a row for each hour, and
+// three columns for each machine.
 import ./plan { Field, Plan, Service, Slot }
 
 const hours_per_page = 6
@@ -17,8 +18,8 @@ pub type Move =
   | top
   | bottom
 
-// `slot` is the last field that was selected in the grid, so that a visit to the readings doesn't
-// lose the machine.
+// `slot` is the last field that was selected in the grid, so that a visit to the water fields
+// doesn't lose the machine.
 pub data Cursor {
   field: Field = :level(:upper),
   slot: Slot = Slot { hour: 0, machine: 0, service: :pump },
@@ -33,7 +34,7 @@ pub fn Cursor.move(edit self, move: Move, plan: Plan) {
   @select(match move {
     :top => :level(:upper)
     :bottom => @in_hour(plan.hours.size - 1)
-    else => if @field is :power(_) { @within_grid(move, plan) } else { @from_readings(move) }
+    else => if @field is :power(_) { @within_grid(move, plan) } else { @from_water_fields(move) }
   })
 }
 
@@ -44,7 +45,7 @@ pub fn Cursor.on_machine(self, machine: Size) -> Cursor {
   Cursor { field: if @field is :power(_) { :power(slot) } else { @field }, slot }
 }
 
-fn Cursor.from_readings(self, move: Move) -> Field {
+fn Cursor.from_water_fields(self, move: Move) -> Field {
   match (@field, move) {
     (:level(lake), :right | :onward | :next_machine) => :inflow(lake)
     (:inflow(lake), :left | :previous_machine) => :level(lake)

@@ -38,7 +38,7 @@ test "going to the previous machine retraces going to the next" {
   expect cursor.field == start
 }
 
-test "the column is kept during a visit to the readings" {
+test "the column is kept during a visit to the water fields" {
   expect field_after([:page_down, :next_machine, :up, :up, :up]) == :level(:lower)
   expect field_after([:page_down, :next_machine, :up, :down]) == berta(0, :pump)
 }

@@ -139,7 +139,7 @@ pub fn one_undo_reverses_a_fill(form: Form) -> Bool {
 
 // Replaces every entry with a plan that's carried over, as one change. The plan may be at a station
 // that the old entries don't fit.
-pub fn Form.fill(edit self, take plan: Plan) {
+pub fn Form.carry_over(edit self, take plan: Plan) {
   require plan.hours.size == @plan.hours.size
 
   @history.push(Change {

@@ -1,4 +1,4 @@
-// Lays out the form's two tables as lines of styled text: the lakes' readings, and the hours.
+// Lays out the form's two tables as lines of styled text: the water fields, and the hours.
 import unicode
 import extra/tui { Run, Style }
 import ./day { Day }
@@ -18,29 +18,29 @@ const room_style = Style { color: :cyan }
 // With one machine and the largest lakes, both tables fit in 80 columns.
 const label_width = 7
 const lake_width = 6
-const reading_width = 12
-const reading_room_width = 26
+const water_field_width = 12
+const water_room_width = 26
 const power_width = 5
 const power_room_width = 6
 const machine_width = 3 * (power_width + power_room_width)
 const full_lake_width = " {station.max_volume}".size
 
-pub fn readings(form: Form) -> List<Line> {
+pub fn water_fields(form: Form) -> List<Line> {
   titles = [
     " Lake".pad_end(lake_width),
-    unicode.pad_start("Level, m³", reading_width),
-    " room".pad_end(reading_room_width),
-    unicode.pad_start("Inflow, m³/h", reading_width),
+    unicode.pad_start("Level, m³", water_field_width),
+    " room".pad_end(water_room_width),
+    unicode.pad_start("Inflow, m³/h", water_field_width),
     " room",
   ]
   var lines: List<Line> = [[Run { text: titles.join(""), style: heading }]]
   for lake in Lake.all {
     lines.push([
       Run { text: " {lake_title(lake)}".pad_end(lake_width) },
-      entry(form, :level(lake), reading_width),
-      reading_room(form.plan, :level(lake), reading_room_width),
-      entry(form, :inflow(lake), reading_width),
-      reading_room(form.plan, :inflow(lake), 0),
+      entry(form, :level(lake), water_field_width),
+      water_field_room(form.plan, :level(lake), water_room_width),
+      entry(form, :inflow(lake), water_field_width),
+      water_field_room(form.plan, :inflow(lake), 0),
     ])
   }
 
@@ -51,9 +51,9 @@ pub fn readings(form: Form) -> List<Line> {
 
 fn volume_line(form: Form, title: Str, field: Field) -> Line {
   [
-    Run { text: unicode.pad_end(" {title}, m³", lake_width + reading_width) },
-    entry(form, field, reading_width),
-    reading_room(form.plan, field, 0),
+    Run { text: unicode.pad_end(" {title}, m³", lake_width + water_field_width) },
+    entry(form, field, water_field_width),
+    water_field_room(form.plan, field, 0),
   ]
 }
 
@@ -76,8 +76,8 @@ fn entry(form: Form, field: Field, width: Size) -> Run {
   Run { text: unicode.pad_start(text, width), style }
 }
 
-// How far a reading can go down, and how far up.
-fn reading_room(plan: Plan, field: Field, width: Size) -> Run {
+// How far a water field can go down, and how far up.
+fn water_field_room(plan: Plan, field: Field, width: Size) -> Run {
   found = room.room_for(plan, field) else return Run { text: " ".repeat(width) }
   text = if found.is_empty() { " none" } else { " {signed(found.least)} {signed(found.most)}" }
   Run {

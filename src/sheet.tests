@@ -4,8 +4,8 @@ import ./station { PerLake, Station }
 
 fn texts(lines: [Line]) -> List<Text> { lines.map(line => line.map(run => run.text).join("")) }
 
-test "each reading has its room beside it" {
-  expect texts(readings(form_of(plan_with([(:inflow(:upper), 10)])))) == [
+test "each water field has its room beside it" {
+  expect texts(water_fields(form_of(plan_with([(:inflow(:upper), 10)])))) == [
     " Lake    Level, m³ room                     Inflow, m³/h room",
     " Upper         500 -400 +260                          10 -26 +10",
     " Lower         500 -450 +700                           0 -18 +29",
@@ -44,7 +44,7 @@ test "the largest lakes fit in 80 columns" {
     Plan.blank(Station { ..small_station(), lakes: PerLake { upper: limits, lower: limits } }, 24)
   for lake in Lake.all { plan.set(:level(lake), 500_000_000) }
   form = form_of(plan)
-  lines = texts(readings(form) + hours(form, winter_day(), none, 80, 10))
+  lines = texts(water_fields(form) + hours(form, winter_day(), none, 80, 10))
   expect lines.all(line => unicode.display_width(line) <= 80)
   expect lines.last()?.ends_with(" 500000000 500000000") == true
 }
@@ -115,7 +115,7 @@ test "either end of the room beside a reading makes nothing worse, and one more 
   for plan in model.drawn_plans(seed, 5) {
     for field in Lake.all.flat_map(lake => [Field.level(lake), Field.inflow(lake)]) {
       value = plan.get(field) else panic("both levels are in")
-      shown = reading_room(plan, field, 0).text.trim()
+      shown = water_field_room(plan, field, 0).text.trim()
       if shown.words().filter_map(number_in) is [least, most] {
         for (change, step) in [(least, -1), (most, 1)] {
           used = model.with_entry(plan, field, value + change) else panic("it can't be entered")
@@ -136,7 +136,7 @@ test "the room of the open standby or the reserve makes nothing worse, and one m
   field: Field = if is_reserve { :reserve } else { :open_standby }
   for plan in model.drawn_plans(seed, 10) + model.drawn_tight_reserves(seed, 5) {
     value = plan.get(field) else panic("it always has a value")
-    shown = reading_room(plan, field, 0).text.trim()
+    shown = water_field_room(plan, field, 0).text.trim()
     if shown.words().filter_map(number_in) is [least, most] {
       for (end, step) in [(value + least, -1), (value + most, 1)] {
         used = model.with_entry(plan, field, end) else panic("it can't be entered")
@@ -152,7 +152,7 @@ test "the room of the open standby or the reserve makes nothing worse, and one m
   }
 }
 
-test "the widest rooms beside the readings fit in 80 columns, so that no digit is cut off" {
+test "the widest rooms beside the water fields fit in 80 columns, so that no digit is cut off" {
   limits = Limits { min_m3: 0, max_m3: station.max_volume }
   var plan =
     Plan.blank(Station { ..small_station(), lakes: PerLake { upper: limits, lower: limits } }, 24)
@@ -161,7 +161,7 @@ test "the widest rooms beside the readings fit in 80 columns, so that no digit i
   plan.set(:inflow(:upper), each(-9_999_999, 0, 9_999_999))
   plan.set(each(Field.open_standby, Field.reserve), each(0, station.max_volume))
   plan.set(anna(0, each(Service.pump, Service.generate)), 1)
-  expect texts(readings(form_of(plan))).all(line => unicode.display_width(line) <= 80)
+  expect texts(water_fields(form_of(plan))).all(line => unicode.display_width(line) <= 80)
 }
 
 test "each row has its own machines' entries and room, and the model's volumes" (seed: u64) {

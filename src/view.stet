@@ -25,7 +25,7 @@ pub fn show(edit app: App) {
 
   found = breach.first_breach(app.form.plan)
   show_title(app)
-  show_lines(sheet.readings(app.form))
+  show_lines(sheet.water_fields(app.form))
   ui.separator()
   ui.with_size((columns, rows) => {
     broken_hour = if found is some(:in_hour(hour, _)) { some(hour) } else { none }
