@@ -23,6 +23,21 @@ pub proof fn named_promise_adds(
   }
 }
 
+// Likewise, it leaves the upper lake less far under its reserve.
+pub proof fn named_promise_uses_reserve(plan: Plan, cut: Plan, call: Call, m3: Int, slot: Slot) {
+  require is_under_reserve(m3, plan, call)
+  require plan.has(:power(slot)) and differ_only_at(plan, cut, :power(slot))
+
+  claim if slot_to_blame_for_reserve(plan, call, m3) == slot and cut.get(:power(slot)) == 0 {
+    balance.reserve_shortfall(cut, call) < m3
+  }
+
+  if plan.get(:power(slot)) is some(mw) and cut.get(:power(slot)) == 0 {
+    room.volumes_shift(plan, cut, :power(slot), -mw, plan.hours.size)
+    room.readings_change(plan, cut, :power(slot), -mw)
+  }
+}
+
 // If none is named, the lake passes that limit in that hour whichever promises are cut or
 // withdrawn.
 pub proof fn no_cut_would_mend(plan: Plan, cut: Plan, hour: Size, call: Call, overrun: Overrun) {
@@ -33,9 +48,20 @@ pub proof fn no_cut_would_mend(plan: Plan, cut: Plan, hour: Size, call: Call, ov
   }
 
   if slot_to_blame(plan, hour, :water(call, overrun)) returns none {
-    hour_adds_nothing(plan, hour, call, overrun, 0)
-    cuts_gain_at_most(plan, cut, call, call, overrun, hour, hour + 1)
-    cuts_gain_at_most(plan, cut, call, call, overrun, 0, hour)
+    cuts_fall_short(plan, cut, hour, call, call, overrun)
+  }
+}
+
+// Likewise, the upper lake ends the day under its reserve.
+pub proof fn no_cut_would_keep_reserve(plan: Plan, cut: Plan, call: Call, m3: Int) {
+  require plan.hours.size > 0 and is_under_reserve(m3, plan, call) and promises_no_more(cut, plan)
+
+  claim if slot_to_blame_for_reserve(plan, call, m3) returns none {
+    balance.reserve_shortfall(cut, call) > 0
+  }
+
+  if slot_to_blame_for_reserve(plan, call, m3) returns none {
+    cuts_fall_short(plan, cut, plan.hours.size - 1, call, call, upper_lake_short_by(m3))
   }
 }
 
@@ -46,9 +72,39 @@ pub proof fn open_standby_is_at_fault(plan: Plan, hour: Size, overrun: Overrun) 
 
   claim plan.open_standby > 0
 
-  hour_adds_nothing(plan, hour, :full, overrun, 0)
-  cuts_gain_at_most(plan, plan, :full, :unused, overrun, hour, hour + 1)
-  cuts_gain_at_most(plan, plan, :full, :unused, overrun, 0, hour)
+  cuts_fall_short(plan, plan, hour, :full, :unused, overrun)
+}
+
+// The same holds if only standby uses the reserve, though the verdict then blames the pumping.
+pub proof fn open_standby_uses_reserve(plan: Plan, m3: Int) {
+  require plan.hours.size > 0 and is_under_reserve(m3, plan, :full)
+  require is_blame_for_reserve(none, :full, m3, plan)
+
+  claim plan.open_standby > 0
+
+  cuts_fall_short(plan, plan, plan.hours.size - 1, :full, :unused, upper_lake_short_by(m3))
+}
+
+// If no promise is to blame, no cuts make up the overrun between the day's start and this hour's
+// end.
+proof fn cuts_fall_short(
+  plan: Plan,
+  cut: Plan,
+  hour: Size,
+  call: Call,
+  cut_call: Call,
+  overrun: Overrun,
+) {
+  require hour < plan.hours.size and is_blame_for(none, :water(call, overrun), plan, hour)
+  require promises_no_more(cut, plan) and (cut_call == call or cut_call is :unused)
+
+  claim relief(plan, cut, call, cut_call, overrun, hour + 1)
+      - relief(plan, cut, call, cut_call, overrun, 0)
+    < overrun.m3
+
+  hour_adds_nothing(plan, hour, call, overrun, 0)
+  cuts_gain_at_most(plan, cut, call, cut_call, overrun, hour, hour + 1)
+  cuts_gain_at_most(plan, cut, call, cut_call, overrun, 0, hour)
 }
 
 proof fn hour_adds_nothing(plan: Plan, hour: Size, call: Call, overrun: Overrun, first: Size) {
@@ -138,7 +194,6 @@ spec fn past_limit(plan: Plan, call: Call, overrun: Overrun, elapsed: Int) -> In
   match overrun.bound {
     :minimum => balance.shortfall(plan, overrun.lake, call, elapsed)
     :maximum => balance.surplus(plan, overrun.lake, call, elapsed)
-    :reserve => balance.reserve_shortfall(plan, call)
   }
 }
 
@@ -157,14 +212,13 @@ spec fn promises_no_more(cut: Plan, plan: Plan) -> Bool {
     }
 }
 
-// When no promise is blamed for a lake's minimum or maximum, the inflow does run toward that limit.
+// When no promise is blamed for a lake's limit, the inflow does run toward that limit.
 pub proof fn inflow_is_at_fault(plan: Plan, hour: Size, cause: Cause) {
   require is_first_breach(:in_hour(hour, cause), plan) and is_blame_for(none, cause, plan, hour)
 
   claim cause is :water(_, overrun) and match overrun.bound {
     :minimum => plan.readings.at(overrun.lake).inflow < 0
     :maximum => plan.readings.at(overrun.lake).inflow > 0
-    :reserve => true
   }
 
   if cause is :water(call, overrun) {

@@ -7,16 +7,21 @@ import ./station { Lake, Limits, Machine, PerLake }
 
 part breach_proof, blame_proof
 
-// The reserve is a second minimum, which only the upper lake has, and only in the last hour.
-pub type Bound = minimum | maximum | reserve
+pub type Bound = minimum | maximum
 
 // A lake is past one of its limits, by `m3`.
-pub data Overrun { lake: Lake, bound: Bound, m3: Int } where bound is not :reserve or lake is :upper
+pub data Overrun { lake: Lake, bound: Bound, m3: Int }
 
 pub type Cause = over_rating(machine: Size) | water(Call, Overrun)
-pub type Breach = no_level(Lake) | at_start(Call, Overrun) | in_hour(Size, Cause)
 
-pub fn Cause.is_reserve(self) -> Bool { self is :water(_, overrun) and overrun.bound is :reserve }
+pub type Breach =
+  | no_level(Lake)
+  | at_start(Call, Overrun)
+  | in_hour(Size, Cause)
+  | under_reserve(Call, m3: Int)
+
+// What a breach is blamed on, which the verdict names and `b` selects.
+pub type Fault = level(Lake) | open_standby | promise(Slot) | inflow(hour: Size) | reserve
 
 pub fn first_breach(plan: Plan) -> Breach? {
   claim (result is none) == balance.can_be_kept(plan)
@@ -36,17 +41,16 @@ pub fn first_breach(plan: Plan) -> Breach? {
     if cause_in_hour(plan, hour, outlook) is some(cause) { return :in_hour(hour, cause) }
   }
 
-  cause = try cause_at_end(plan, outlooks.last() else start)
-  :in_hour(outlooks.size - 1, cause)
+  reserve_breach(plan, outlooks.last() else start)
 }
 
-fn cause_at_end(plan: Plan, end: Outlook) -> Cause? {
+fn reserve_breach(plan: Plan, end: Outlook) -> Breach? {
   proved require forecast.is_outlook_after(end, plan, plan.hours.size)
 
   proof balance.standby_only_lowers(plan, plan.hours.size)
   call: Call = if end.unused.upper < plan.reserve { :unused } else { :full }
   m3 = plan.reserve - end.volume(:upper, call)
-  if m3 > 0 { :water(call, Overrun { lake: :upper, bound: :reserve, m3 }) } else { none }
+  if m3 > 0 { :under_reserve(call, m3) } else { none }
 }
 
 // Standby is blamed last, so that it's only named if the schedule alone would hold.
@@ -94,9 +98,37 @@ fn overrun_of(lake: Lake, limits: Limits, volume: Int) -> Overrun? {
   none
 }
 
+// Returns the hour at whose end the breach shows, or none if the day can't start.
+pub fn Breach.hour(self, plan: Plan) -> Size? {
+  match self {
+    :no_level(_) | :at_start(_, _) => none
+    :in_hour(hour, _) => hour
+    :under_reserve(_, _) => plan.hours.size - 1
+  }
+}
+
+pub fn fault_for(plan: Plan, breach: Breach) -> Fault {
+  claim if is_first_breach(breach, plan) { is_fault_for(result, breach, plan) }
+
+  match breach {
+    :no_level(lake) => :level(lake)
+    :at_start(:unused, overrun) => :level(overrun.lake)
+    :at_start(:full, _) => :open_standby
+    :in_hour(hour, cause) => match slot_to_blame(plan, hour, cause) {
+      some(slot) => :promise(slot)
+      none if cause is :water(:full, _) => :open_standby
+      none => :inflow(hour)
+    }
+    :under_reserve(call, m3) => match slot_to_blame_for_reserve(plan, call, m3) {
+      some(slot) => :promise(slot)
+      none => :reserve
+    }
+  }
+}
+
 // Returns the hour's first promise that this cause breaks, or an earlier one if none in the hour
 // adds to it. There's none if the lake would pass its limit without any of them.
-pub fn slot_to_blame(plan: Plan, hour: Size, cause: Cause) -> Slot? {
+fn slot_to_blame(plan: Plan, hour: Size, cause: Cause) -> Slot? {
   claim if is_cause(cause, plan, hour) { is_blame_for(result, cause, plan, hour) }
 
   match cause {
@@ -104,14 +136,27 @@ pub fn slot_to_blame(plan: Plan, hour: Size, cause: Cause) -> Slot? {
       service = service_over_rating(plan.station.machines[machine], plan.hours[hour][machine])
       Slot { hour, machine, service }
     }
-    :water(call, overrun) => {
-      for service in services_behind(call, overrun) {
-        if first_unkept(plan, hour, service, overrun.m3) is some(slot) { return slot }
-      }
-
-      earlier_unkept(plan, hour, call, overrun)
-    }
+    :water(call, overrun) => slot_behind(plan, hour, call, overrun)
   }
+}
+
+// The same promise is blamed as if the upper lake ended the day that far below its minimum.
+fn slot_to_blame_for_reserve(plan: Plan, call: Call, m3: Int) -> Slot? {
+  claim if m3 > 0 { is_blame_for_reserve(result, call, m3, plan) }
+
+  slot_behind(plan, plan.hours.size - 1, call, Overrun { lake: :upper, bound: :minimum, m3 })
+}
+
+fn slot_behind(plan: Plan, hour: Size, call: Call, overrun: Overrun) -> Slot? {
+  claim if hour < plan.hours.size and overrun.m3 > 0 {
+    is_blame_for(result, :water(call, overrun), plan, hour)
+  }
+
+  for service in services_behind(call, overrun) {
+    if first_unkept(plan, hour, service, overrun.m3) is some(slot) { return slot }
+  }
+
+  earlier_unkept(plan, hour, call, overrun)
 }
 
 // The services that take the lake toward the limit that it passes, in the order that they give way.

@@ -67,7 +67,7 @@ test "the reserve only counts at the day's end, and after every other limit" {
   var plan = plan_with([(:reserve, 500), (anna(0, :generate), 30), (anna(23, :pump), 40)])
   expect first_breach(plan) is none
   plan.set(:reserve, 501)
-  expect first_breach(plan) == water(23, :unused, :upper, :reserve, 1)
+  expect first_breach(plan) == :under_reserve(:unused, 1)
   plan.set(:level(:lower), 1000)
   plan.set(berta(23, :standby), 30)
   expect first_breach(plan) == water(23, :full, :lower, :maximum, 10)
@@ -78,6 +78,11 @@ fn as_check(plan: Plan, breach: Breach) -> Check {
     :no_level(_) => panic("both levels are in")
     :at_start(call, overrun) => overrun_as_check(0, call, overrun)
     :in_hour(hour, :water(call, overrun)) => overrun_as_check(hour + 1, call, overrun)
+    :under_reserve(call, m3) => Check {
+      elapsed: plan.hours.size,
+      limit: :reserve(call is :full),
+      excess: m3,
+    }
     :in_hour(hour, :over_rating(index)) => {
       spare = Service.all.map(service => {
         spare_mw(plan.station.machines[index], plan.hours[hour][index], service)
@@ -92,7 +97,6 @@ fn overrun_as_check(elapsed: Int, call: Call, overrun: Overrun) -> Check {
   limit: model.Limit = match overrun.bound {
     :minimum => :minimum(overrun.lake, call is :full)
     :maximum => :maximum(overrun.lake, call is :full)
-    :reserve => :reserve(call is :full)
   }
 
   Check { elapsed, limit, excess: overrun.m3 }

@@ -8,6 +8,7 @@ spec fn is_first_breach(breach: Breach, plan: Plan) -> Bool {
       and (lake is :upper or plan.readings.upper.level is not none)
     :at_start(call, overrun) => plan.has_levels() and is_overrun(overrun, plan, call, 0)
     :in_hour(hour, cause) => balance.is_kept_for(plan, hour) and is_cause(cause, plan, hour)
+    :under_reserve(call, m3) => is_under_reserve(m3, plan, call)
   }
 }
 
@@ -32,7 +33,6 @@ spec fn is_overrun(overrun: Overrun, plan: Plan, call: Call, elapsed: Int) -> Bo
   is_exact = match overrun.bound {
     :minimum => volume == limits.min_m3 - overrun.m3
     :maximum => volume == limits.max_m3 + overrun.m3
-    :reserve => return elapsed == plan.hours.size and is_under_reserve(overrun, plan, call)
   }
 
   overrun.m3 > 0
@@ -43,32 +43,46 @@ spec fn is_overrun(overrun: Overrun, plan: Plan, call: Call, elapsed: Int) -> Bo
 }
 
 // The reserve comes after every other limit of the day.
-spec fn is_under_reserve(overrun: Overrun, plan: Plan, call: Call) -> Bool {
+spec fn is_under_reserve(m3: Int, plan: Plan, call: Call) -> Bool {
   balance.is_kept_for(plan, plan.hours.size)
-    and overrun.m3 > 0
-    and overrun.m3 == balance.reserve_shortfall(plan, call)
+    and m3 > 0
+    and m3 == balance.reserve_shortfall(plan, call)
     and (call is :unused or balance.reserve_shortfall(plan, :unused) == 0)
 }
 
-// It's the level or the open standby that the day can't start with, or the promise that's to blame.
-pub spec fn is_field_to_mend(field: Field, breach: Breach, plan: Plan) -> Bool {
-  match breach {
-    :no_level(lake) => field == :level(lake)
-    :at_start(:unused, overrun) => field == :level(overrun.lake)
-    :at_start(:full, _) => field is :open_standby
-    :in_hour(hour, cause) => (field is :power(slot) and is_blame_for(slot, cause, plan, hour))
-      or (is_blame_for(none, cause, plan, hour) and is_fallback(field, cause, hour))
+// It's the level or the open standby that the day can't start with, or else the promise that's to
+// blame, if there is one.
+spec fn is_fault_for(fault: Fault, breach: Breach, plan: Plan) -> Bool {
+  match (breach, fault) {
+    (:no_level(lake), _) => fault == :level(lake)
+    (:at_start(:unused, overrun), _) => fault == :level(overrun.lake)
+    (:at_start(:full, _), _) => fault is :open_standby
+    (:in_hour(hour, cause), :promise(slot)) => is_blame_for(slot, cause, plan, hour)
+    (:in_hour(hour, cause), _) => is_blame_for(none, cause, plan, hour)
+      and if cause is :water(:full, _) { fault is :open_standby } else { fault == :inflow(hour) }
+    (:under_reserve(call, m3), :promise(slot)) => is_blame_for_reserve(slot, call, m3, plan)
+    (:under_reserve(call, m3), _) =>
+      is_blame_for_reserve(none, call, m3, plan) and fault is :reserve
   }
 }
 
-// The field to select when no promise is to blame.
-spec fn is_fallback(field: Field, cause: Cause, hour: Int) -> Bool {
-  match cause {
-    :water(_, Overrun { bound: :reserve, .. }) => field is :reserve
-    :water(:full, _) => field is :open_standby
-    else => field is :power(slot) and slot.hour == hour
+// It's the field that's at fault, or where that's the inflow, any power in the broken hour.
+pub spec fn is_field_to_mend(field: Field, breach: Breach, plan: Plan) -> Bool {
+  match field {
+    :level(lake) => is_fault_for(:level(lake), breach, plan)
+    :inflow(_) => false
+    :open_standby => is_fault_for(:open_standby, breach, plan)
+    :reserve => is_fault_for(:reserve, breach, plan)
+    :power(slot) =>
+      is_fault_for(:promise(slot), breach, plan) or is_fault_for(:inflow(slot.hour), breach, plan)
   }
 }
+
+spec fn is_blame_for_reserve(blamed: Slot?, call: Call, m3: Int, plan: Plan) -> Bool {
+  is_blame_for(blamed, :water(call, upper_lake_short_by(m3)), plan, plan.hours.size - 1)
+}
+
+spec fn upper_lake_short_by(m3: Int) -> Overrun { Overrun { lake: :upper, bound: :minimum, m3 } }
 
 // A promise in the broken hour can't be kept, and no other that can't comes before it. Only if none
 // in that hour adds to the breach is an earlier one blamed, or none.

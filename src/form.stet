@@ -299,15 +299,11 @@ fn Form.go_to_breach(edit self) {
 
   @enter_typed()
   found = breach.first_breach(@plan) else fail Complaint { text: "No promise is broken." }
-  @cursor.select(match found {
-    :no_level(lake) => :level(lake)
-    :at_start(:unused, overrun) => :level(overrun.lake)
-    :at_start(:full, _) => :open_standby
-    :in_hour(hour, cause) => match breach.slot_to_blame(@plan, hour, cause) {
-      some(slot) => :power(slot)
-      none if cause.is_reserve() => :reserve
-      none if cause is :water(:full, _) => :open_standby
-      none => @cursor.in_hour(hour)
-    }
+  @cursor.select(match breach.fault_for(@plan, found) {
+    :level(lake) => :level(lake)
+    :open_standby => :open_standby
+    :promise(slot) => :power(slot)
+    :inflow(hour) => @cursor.in_hour(hour)
+    :reserve => :reserve
   })
 }

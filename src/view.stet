@@ -28,7 +28,7 @@ pub fn show(edit app: App) {
   show_lines(sheet.water_fields(app.form))
   ui.separator()
   ui.with_size((columns, rows) => {
-    broken_hour = if found is some(:in_hour(hour, _)) { some(hour) } else { none }
+    broken_hour = found?.hour(app.form.plan)
     show_lines(sheet.hours(app.form, app.day, broken_hour, columns, rows))
   })
 

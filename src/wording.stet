@@ -1,54 +1,34 @@
 // Puts breaches, fields and their room into the planner's words.
 import ./balance { Call }
-import ./breach { Breach, Cause, Overrun }
-import ./day { Day, Hour }
+import ./breach { Breach, Fault, Overrun }
+import ./day { Day }
 import ./plan { Field, Plan, Service, Slot }
 import ./room
+import ./station { Lake }
 
 // A headline, and a line that explains it.
 pub data Verdict { headline: Text, reason: Text }
 
 pub fn verdict(plan: Plan, day: Day, found: Breach?) -> Verdict {
-  match found {
-    none => Verdict {
-      headline: "Every promise can be kept.",
-      reason: "Both lakes stay within their limits, whether or not standby is called.",
-    }
-    some(:no_level(lake)) => Verdict {
-      headline: "The {lake.name} lake's level is missing.",
-      reason: "Enter what it will hold when the day begins.",
-    }
-    some(:at_start(:unused, overrun)) => Verdict {
-      headline: "The day can't start from these levels.",
-      reason: "The {overrun.lake.name} lake is {excess(overrun)}.",
-    }
-    some(:at_start(:full, overrun)) => Verdict {
-      headline: "Can't keep the open standby.",
-      reason: "With all standby called, the {overrun.lake.name} lake would be {excess(overrun)}.",
-    }
-    some(:in_hour(hour, cause)) => {
-      blamed = breach.slot_to_blame(plan, hour, cause)
-      is_earlier = blamed is some(slot) and slot.hour < hour
-      Verdict {
-        headline: match blamed {
-          some(slot) => "Can't keep {day.hours[slot.hour].label}: {promise(plan, slot)}."
-          none => headline_without_promise(day.hours[hour], cause)
-        },
-        reason: match cause {
-          :water(call, overrun) if cause.is_reserve() => reserve_reason(call, overrun)
-          :water(call, overrun) if is_earlier => later_reason(day.hours[hour], call, overrun)
-          else => reason(plan, hour, cause)
-        },
-      }
-    }
+  first = found else return Verdict {
+    headline: "Every promise can be kept.",
+    reason: "Both lakes stay within their limits, whether or not standby is called.",
   }
+
+  fault = breach.fault_for(plan, first)
+  Verdict { headline: headline(plan, day, first, fault), reason: reason(plan, day, first, fault) }
 }
 
-fn headline_without_promise(hour: Hour, cause: Cause) -> Text {
-  match cause {
-    _ if cause.is_reserve() => "Can't keep the reserve: the plan doesn't pump enough."
-    :water(:full, _) => "Can't keep {hour.label}: the plan doesn't offset the open standby."
-    else => "Can't keep {hour.label}: the plan doesn't offset the inflow."
+fn headline(plan: Plan, day: Day, found: Breach, fault: Fault) -> Text {
+  match fault {
+    :level(lake) if found is :no_level(_) => "The {lake.name} lake's level is missing."
+    :level(_) => "The day can't start from these levels."
+    :open_standby if found is :in_hour(hour, _) =>
+      "Can't keep {day.hours[hour].label}: the plan doesn't offset the open standby."
+    :open_standby => "Can't keep the open standby."
+    :promise(slot) => "Can't keep {day.hours[slot.hour].label}: {promise(plan, slot)}."
+    :inflow(hour) => "Can't keep {day.hours[hour].label}: the plan doesn't offset the inflow."
+    :reserve => "Can't keep the reserve: the plan doesn't pump enough."
   }
 }
 
@@ -57,40 +37,44 @@ fn promise(plan: Plan, slot: Slot) -> Text {
   "{mw} MW of {service_name(slot.service)} on {plan.station.machines[slot.machine].name}"
 }
 
-fn reason(plan: Plan, hour: Size, cause: Cause) -> Text {
-  match cause {
-    :water(:unused, overrun) => "The {overrun.lake.name} lake would end the hour {excess(overrun)}."
-    :water(:full, overrun) =>
-      "With all standby called, the {overrun.lake.name} lake would be {excess(overrun)}."
-    :over_rating(index) => {
-      machine = plan.station.machines[index]
-      duty = plan.hours[hour][index]
-      if duty.pump > 0 { return "Its pump is rated for {machine.pump.max_mw} MW." }
-      "Generation and standby come to {duty.generate + duty.standby} MW, and its turbine is rated for {machine.turbine.max_mw} MW."
+fn reason(plan: Plan, day: Day, found: Breach, fault: Fault) -> Text {
+  match found {
+    :no_level(_) => "Enter what it will hold when the day begins."
+    :at_start(call, overrun) => {
+      verb = if call is :unused { "is" } else { "would be" }
+      lake_sentence(overrun.lake, call, "{verb} {excess(overrun)}")
     }
+    :in_hour(hour, :over_rating(machine)) => rating_reason(plan, hour, machine)
+    :in_hour(hour, :water(call, overrun)) => {
+      is_earlier = fault is :promise(slot) and slot.hour < hour
+      lake_sentence(overrun.lake, call, match (call, is_earlier) {
+        (:unused, false) => "would end the hour {excess(overrun)}"
+        (:full, false) => "would be {excess(overrun)}"
+        // The headline has the promise's hour, so these give the one in which the limit is passed.
+        (:unused, true) => "would end the {day.hours[hour].label} hour {excess(overrun)}"
+        (:full, true) => "would be {excess(overrun)} in the {day.hours[hour].label} hour"
+      })
+    }
+    :under_reserve(call, m3) =>
+      lake_sentence(:upper, call, "would end the day {m3.with_commas()} m³ below its reserve")
   }
 }
 
-// The headline has the promise's hour, so this gives the one in which the limit is passed.
-fn later_reason(hour: Hour, call: Call, overrun: Overrun) -> Text {
-  lake = "{overrun.lake.name} lake"
-  match call {
-    :unused => "The {lake} would end the {hour.label} hour {excess(overrun)}."
-    :full =>
-      "With all standby called, the {lake} would be {excess(overrun)} in the {hour.label} hour."
-  }
-}
-
-fn reserve_reason(call: Call, overrun: Overrun) -> Text {
-  match call {
-    :unused => "The upper lake would end the day {excess(overrun)}."
-    :full => "With all standby called, the upper lake would end the day {excess(overrun)}."
-  }
+fn lake_sentence(lake: Lake, call: Call, rest: Str) -> Text {
+  opening = if call is :full { "With all standby called, the" } else { "The" }
+  "{opening} {lake.name} lake {rest}."
 }
 
 fn excess(overrun: Overrun) -> Text {
   side = if overrun.bound is :maximum { "above" } else { "below" }
   "{overrun.m3.with_commas()} m³ {side} its {overrun.bound.name}"
+}
+
+fn rating_reason(plan: Plan, hour: Size, index: Size) -> Text {
+  machine = plan.station.machines[index]
+  duty = plan.hours[hour][index]
+  if duty.pump > 0 { return "Its pump is rated for {machine.pump.max_mw} MW." }
+  "Generation and standby come to {duty.generate + duty.standby} MW, and its turbine is rated for {machine.turbine.max_mw} MW."
 }
 
 table service_name(service: Service) -> Str {
