@@ -167,6 +167,11 @@ pub fn App.declare(edit self, agreed: Concerns = Concerns {}) {
 
 // Declaring a day accepts the previous day's handover, once the planner could be warned of it.
 fn App.accept_handover(edit self) {
+  claim @form.accepted_handover == old @form.accepted_handover
+    or (old @previous_day is some(seen)
+      and not seen.is_new
+      and @form.accepted_handover == seen.handover)
+
   previous = @previous_day else return
   if previous.is_new { return }
   @form.accept(previous.handover)
@@ -217,6 +222,10 @@ pub fn App.carry_over(edit self, may_replace: Bool = false) {
 
 // Reads the declarations and the station again, since others may change them at any time.
 pub fn App.refresh(edit self) {
+  claim if @previous_day is some(previous) and not previous.is_new {
+    old @previous_day?.handover == previous.handover
+  }
+
   @follow_previous_day()
   @refresh_failure = none
   {

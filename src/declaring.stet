@@ -1,5 +1,6 @@
 // Saves the day's declaration, and knows how the one that's saved compares with the form.
 import time { Date }
+import ./balance
 import ./breach
 import ./day { Day }
 import ./declaration
@@ -48,6 +49,8 @@ pub fn Declarer.declare(
   now: Moment,
   agreed: Concerns,
 ) -> Declaring {
+  claim (result is :refused) == not balance.can_be_kept(plan)
+
   if breach.first_breach(plan) is not none { return :refused }
 
   concerns = Concerns {

@@ -65,6 +65,7 @@ pub fn Form.typed_excerpt(self) -> Text {
 pub fn Form.apply(edit self, action: Action) {
   // No action but undo changes any field other than the selected one.
   claim action is :undo or differ_only_at(old @plan, @plan, old @cursor.field)
+  claim if action is :go_to_breach and old @typed == "" { @plan == old @plan }
   claim if action is :use_all_room { balance.is_no_worse(@plan, old @plan) }
   claim action is :undo or @accepted_handover == old @accepted_handover
 
@@ -75,6 +76,7 @@ pub fn Form.apply(edit self, action: Action) {
 // Enters whatever has been typed. Returns false, with a complaint, if that's refused.
 pub fn Form.finish_typing(edit self) -> Bool {
   claim differ_only_at(old @plan, @plan, old @cursor.field)
+  claim if result { @typed == "" }
   claim if old @typed == "" { result and @plan == old @plan }
   claim @accepted_handover == old @accepted_handover
 

@@ -33,6 +33,8 @@ pub fn read_again(folder: Folder, day: Day, earlier: PreviousDay?) -> PreviousDa
       }
   }
 
+  claim if result is some(found) { found.is_new == (earlier?.handover != found.handover) }
+
   (date, previous) = read(folder, day) catch _ { return none }
   handover = carry.checked_handover(previous, day) catch _ { return none }
   PreviousDay { date, handover, is_new: earlier?.handover != handover }
