@@ -1,4 +1,14 @@
 // Runs the view so that a signal ends it even if the terminal has stopped taking output.
+//
+// A signal only interrupts a call that waits, and std's screen has writes that block instead. On a
+// hung terminal, those would use up the time for saving the draft. So they go through a queue:
+//
+//     term_ui's output    -> QueuedScreen -+
+//                                          +-> OutputQueue -> send_queued -> the terminal
+//     std's, at a SIGCONT -> QueuedStdout -+
+//
+// `send_queued` waits, so a signal can interrupt it. It's called at each draw, before a suspend and
+// at the end.
 import screen_io { ScreenIo }
 import system
 import terminal
@@ -9,63 +19,65 @@ import ./view
 pub fn run(edit app: App, screen: terminal.Screen) -> ui.Ending {
   // With Alt, an Esc that arrives together with the next key would be read as that, and not cancel.
   options = ui.Options { uses_mouse: false, uses_alt: false }
-  with Unsent = Backlog {}, ScreenIo = screen.io(), ScreenIo = Interruptible { screen } {
-    ending = ui.run(edit app, options, (edit draft, edit provider) => with ui.View = edit provider {
-      view.show(edit draft)
+  with OutputQueue = Queue {}, ScreenIo = screen.io(), ScreenIo = QueuedScreen { screen } {
+    // At each event, the view edits a copy of the app, which term_ui keeps unless the view panics.
+    ending = ui.run(edit app, options, (edit app_copy, edit provider) => {
+      with ui.View = edit provider { view.show(edit app_copy) }
     })
 
-    _ = flush()
+    _ = send_queued()
     ending
   }
 }
 
-// The terminal's own provider waits for what it writes even after a signal, which would use up the
-// time for saving the draft.
-type Interruptible { screen: terminal.Screen }
+// It's a port because the tasks that draw and that wait for a resize both add to it.
+shared port OutputQueue = Queue { add, remove_all }
 
-Interruptible is ScreenIo {
+type Queue { output: List<u8> = [] }
+
+fn Queue.add(edit self, data: [u8]) { @output.extend(data) }
+fn Queue.remove_all(edit self) -> List<u8> { replace(edit @output, []) }
+
+// After a signal the rest is dropped. It isn't missed, since `full_screen` puts the terminal back.
+fn send_queued() -> Bool {
+  match Stdout.write_unbuffered(OutputQueue.remove_all(), more_ms: 0) {
+    :done => true
+    :torn(_) | :canceled | :timed_out | :failed(_) | :malformed => false
+  }
+}
+
+// The operations that it forwards go to std's screen.
+type QueuedScreen { screen: terminal.Screen }
+
+QueuedScreen is ScreenIo {
   forward size, palette, is_full_screen, hold, release, read
 
-  // This operation may block but not wait, and a signal only interrupts a wait.
-  fn write(self, text: Str) { Unsent.add(text) }
+  // This operation isn't allowed to wait, so the text goes out with the next one that is.
+  fn write(self, text: Str) { OutputQueue.add(text) }
 
   fn draw(self, text: Str) -> ScreenIo.draw {
-    Unsent.add(text)
-    if flush() { :done } else { :canceled }
+    OutputQueue.add(text)
+    if send_queued() { :done } else { :canceled }
   }
 
-  // This takes the screen again at a SIGCONT, which often comes along with a SIGTERM or a SIGHUP.
+  // At a SIGCONT, which often comes along with a SIGTERM or a SIGHUP, std takes the screen again.
+  // It writes to Stdout for that, and not to ScreenIo, so those writes are queued too.
   fn wait_for_resize(self) -> ScreenIo.wait_for_resize {
-    with Stdout = Deferred {} {
+    with Stdout = QueuedStdout {} {
       if @screen.wait_for_resize() { :resized } else { :canceled }
     }
   }
 
   fn suspend(self) -> ScreenIo.suspend {
-    if flush() { ScreenIo.suspend() } else { :canceled }
+    if send_queued() { ScreenIo.suspend() } else { :canceled }
   }
 }
 
-type Deferred {}
+type QueuedStdout {}
 
-Deferred is Stdout {
+QueuedStdout is Stdout {
   forward write_unbuffered
 
-  fn write(self, data: [u8]) { Unsent.add(data) }
+  fn write(self, data: [u8]) { OutputQueue.add(data) }
   fn flush(self) -> Stdout.flush { :done }
-}
-
-shared port Unsent = Backlog { add, remove_all }
-
-type Backlog { output: List<u8> = [] }
-
-fn Backlog.add(edit self, data: [u8]) { @output.extend(data) }
-fn Backlog.remove_all(edit self) -> List<u8> { replace(edit @output, []) }
-
-// After a signal the rest is dropped. It isn't missed, since `full_screen` puts the terminal back.
-fn flush() -> Bool {
-  match Stdout.write_unbuffered(Unsent.remove_all(), more_ms: 0) {
-    :done => true
-    :torn(_) | :canceled | :timed_out | :failed(_) | :malformed => false
-  }
 }
