@@ -202,12 +202,12 @@ fn handle_keys(edit app: App) {
   // In the middle of a number, a letter is a slip such as 2m, and mustn't act as a command. The
   // exceptions are those that enter the number first.
   if app.form.is_typing() {
-    if ui.is_pressed(:enter, help: "enter it") { app.apply(:move(:onward)) }
-    if ui.is_pressed(:escape, help: "cancel") { app.apply(:cancel) }
+    list_editing_key(edit app, :enter, "enter it")
+    list_editing_key(edit app, :escape, "cancel")
     is_in_power = app.form.cursor.field is :power(_)
     if is_in_power and ui.is_pressed(:char('f'), help: "fill") { app.fill_down() }
   } else {
-    if ui.is_pressed(:tab, help: "unit") { app.apply(:move(:next_machine)) }
+    list_editing_key(edit app, :tab, "unit")
     if ui.is_pressed(:char('r'), help: "ditto") { app.apply(:repeat_previous_hour) }
     if ui.is_pressed(:char('f'), help: "fill") { app.fill_down() }
     if ui.is_pressed(:char('m'), help: "max") { app.apply(:use_all_room) }
@@ -219,10 +219,19 @@ fn handle_keys(edit app: App) {
   if ui.is_pressed(:char('s'), help: "declare") { app.declare() }
   if ui.is_pressed(:char('q'), help: "quit") and app.finish_typing() { ui.quit() }
 
-  ui.on_event(event => {
-    app.apply(editing_action(event, app.form.is_typing()) else return false)
-    true
-  })
+  ui.on_event(event => edit_with(edit app, event))
+}
+
+// Only `is_pressed` can put a key in the help, and it then takes that key before `on_event` does.
+// So this passes the key on, and it does the same whether or not it's listed.
+fn list_editing_key(edit app: App, key: tui.Key, help: Str) {
+  if ui.is_pressed(key, help: help) { _ = edit_with(edit app, :key(key, :plain)) }
+}
+
+// Returns false if the event is left to term_ui.
+fn edit_with(edit app: App, event: tui.Event) -> Bool {
+  app.apply(editing_action(event, app.form.is_typing()) else return false)
+  true
 }
 
 fn editing_action(event: tui.Event, is_typing: Bool) -> Action? {
