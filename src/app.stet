@@ -238,6 +238,8 @@ pub fn App.refresh(edit self) {
 
 // Only a day that was carried over depends on the one before.
 fn App.follow_previous_day(edit self) {
+  claim if @previous_day is some(previous) { previous_day.was_read(previous.handover, @day) }
+
   @previous_day = if @form.accepted_handover is none {
     none
   } else {

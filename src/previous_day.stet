@@ -23,16 +23,6 @@ pub data PreviousDay {
 // Returns none if the declaration is missing, unreadable or damaged, since there's then nothing to
 // warn of. `earlier` is what the last call returned.
 pub fn read_again(folder: Folder, day: Day, earlier: PreviousDay?) -> PreviousDay? {
-  claim if result is some(found) {
-    last Folder.read_declaration(_, date) returned source
-      and date == day.date.plus_days(-1)
-      and source is some(text)
-      and any previous: Declaration {
-        json.means_as_saved(json.unmarked(text), previous)
-          and carry.is_end_of(found.handover, previous)
-      }
-  }
-
   claim if result is some(found) { found.is_new == (earlier?.handover != found.handover) }
 
   (date, previous) = read(folder, day) catch _ { return none }
@@ -68,4 +58,14 @@ fn read(folder: Folder, day: Day) -> (Date, Declaration) {
 
 fn damaged(date: Date, why: LogLine) -> error.Error {
   error.other("declarations/{date}.json is damaged: {why}")
+}
+
+// The latest declaration to be read was the previous day's, and it ends with this handover.
+pub spec fn was_read(handover: Handover, day: Day) -> Bool {
+  last Folder.read_declaration(_, date) returned source
+    and date == day.date.plus_days(-1)
+    and source is some(text)
+    and any previous: Declaration {
+      json.means_as_saved(json.unmarked(text), previous) and carry.is_end_of(handover, previous)
+    }
 }
