@@ -28,6 +28,16 @@ test "keys fill in the plan, find the promise that breaks, and cut it back" {
   expect desk.press(delete).contains("Every promise can be kept")
 }
 
+const readme: Str = embed "../README.md"
+
+test "the README's first day runs as it's shown" {
+  write_file(station_file, example_station)
+  var desk = Desk.open("{water(700_000)}{right}150{enter}r{right}150{enter}b", "2030-01-09")
+  expect readme.contains(desk.screen.lines().map(line => line.trim_end()).join("\n"))
+  expect desk.press("ms").contains("Saved as declarations/2030-01-09.json")
+  expect desk.app.form.plan.get(anna(2, :standby)) == 141
+}
+
 test "a slip inside a number is refused, and neither dropped nor obeyed" {
   var desk = Desk.open()
   typed = each("1.5", "2m", "2c", paste("1{enter}2"))
