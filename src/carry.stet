@@ -3,7 +3,7 @@ import time
 import ./balance
 import ./day { Day }
 import ./declaration { Declaration, DeclaredHour }
-import ./plan { Duty, Plan, Reading, Handover }
+import ./plan { Duty, Handover, Plan, Reading }
 import ./station { Lake, PerLake, Station }
 
 part carry_proof

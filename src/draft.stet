@@ -1,7 +1,7 @@
 // The saved form of a plan that's still being worked on. Its machines go by name, so that entries
 // stay with their machine when the station file changes.
 import json { Json }
-import ./plan { Duty, Plan, Reading, Service, Slot, Handover }
+import ./plan { Duty, Handover, Plan, Reading, Service, Slot }
 import ./station { Lake, PerLake, Station, Volume }
 
 data Draft {

@@ -5,7 +5,7 @@ import ./breach
 import ./cursor { Cursor, Move }
 import ./draft { Contents }
 import ./plan {
-  Field, Filling, MachineGone, Plan, Refusal, Slot, Handover, differ_only_at, differ_only_below,
+  Field, Filling, Handover, MachineGone, Plan, Refusal, Slot, differ_only_at, differ_only_below,
   is_filling,
 }
 import ./room
