@@ -229,8 +229,8 @@ proof fn compare_machines(plan: Plan, first: Plan, second: Plan, field: Field, f
   claim balance.machines_are_no_worse(second, first) != is_overloaded
 
   if field is :power(slot) {
-    duty_changes(plan, first, field, from, slot.hour, slot.machine)
-    duty_changes(plan, second, field, to, slot.hour, slot.machine)  // Only this duty differs.
+    duty_changes(plan, first, field, from, slot.hour, slot.machine)  // Both edit the same duty.
+    duty_changes(plan, second, field, to, slot.hour, slot.machine)   // Only this duty differs.
   }
 
   if not is_overloaded {
@@ -239,8 +239,8 @@ proof fn compare_machines(plan: Plan, first: Plan, second: Plan, field: Field, f
         balance.overload(second, hour, index) <= balance.overload(first, hour, index)
       }
     } by {
-      duty_changes(plan, first, field, from, hour, index)
-      duty_changes(plan, second, field, to, hour, index)  // Any other is the same in both.
+      duty_changes(plan, first, field, from, hour, index)  // Each is compared by way of `plan`.
+      duty_changes(plan, second, field, to, hour, index)   // Any other is the same in both.
     }
   }
 }
